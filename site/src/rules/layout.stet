@@ -1,0 +1,114 @@
+// How one board is sawn into parts. A Layout can only be made by sawing, and its claims are the
+// rules of the saw, so whatever chooses the cuts can't break them.
+import ./geometry { Cut, Direction, Extent, Kerf, Mm, Rect }
+
+// Whether a part's length has to follow the grain.
+pub type Grain = along | either_way
+
+// One copy of a line in a cutting list. `part` is that line's id.
+pub data Piece { part: Int, extent: Extent, grain: Grain }
+
+// The ways that the piece may lie on a board.
+pub fn Piece.may_lie_as(self, extent: Extent) -> Bool {
+  extent == @extent or (@grain == :either_way and extent == @extent.turned())
+}
+
+pub fn Piece.fits_on(self, board: Extent) -> Bool {
+  board.holds(@extent) or (@grain == :either_way and board.holds(@extent.turned()))
+}
+
+pub data Placement { piece: Piece, rect: Rect }
+
+pub fn Placement.is_turned(self) -> Bool { @rect.extent() != @piece.extent }
+
+// Whether `rect` is the board itself, or falls free at one of these cuts.
+fn is_sawn_free(rect: Rect, board: Extent, cuts: [Cut], kerf: Kerf) -> Bool {
+  rect == board.rect() or cuts.any(cut => cut.frees(rect, kerf))
+}
+
+pub type Layout {
+  pub readonly board: Extent,
+  pub readonly kerf: Kerf,
+  pub readonly cuts: List<Cut>,
+  pub readonly placements: List<Placement>,
+  pub readonly spares: List<Rect>,
+}
+  // Each cut goes right through the board, or through a panel that an earlier cut set free.
+  claim every i in 0..@cuts.size { is_sawn_free(@cuts[i].panel, @board, @cuts[..i], @kerf) }
+  // Those cuts set each part free, at its exact size and with its grain the right way.
+  claim every placed in @placements { is_sawn_free(placed.rect, @board, @cuts, @kerf) }
+  claim every placed in @placements { placed.piece.may_lie_as(placed.rect.extent()) }
+  // No part hangs off the board, is nicked by the blade, or is within a kerf of another.
+  claim every placed in @placements { @board.rect().contains(placed.rect) }
+  claim every placed in @placements {
+    every cut in @cuts { cut.misses(placed.rect, @kerf) }
+  }
+  claim every i in 0..@placements.size {
+    every j in 0..i { @placements[i].rect.is_clear_of(@placements[j].rect, @kerf) }
+  }
+  // The same is true of the spare wood, which is where the next part will come from.
+  claim every spare in @spares { is_sawn_free(spare, @board, @cuts, @kerf) }
+  claim every spare in @spares { @board.rect().contains(spare) }
+  claim every spare in @spares {
+    every cut in @cuts { cut.misses(spare, @kerf) }
+  }
+  claim every spare in @spares {
+    every placed in @placements { spare.is_clear_of(placed.rect, @kerf) }
+  }
+  claim every i in 0..@spares.size {
+    every j in 0..i { @spares[i].is_clear_of(@spares[j], @kerf) }
+  }
+
+pub fn Layout.new(board: Extent, kerf: Kerf) -> Layout {
+  Layout { board, kerf, cuts: [], placements: [], spares: [board.rect()] }
+}
+
+pub fn Layout.pieces(self) -> List<Piece> { @placements.map(placed => placed.piece) }
+
+pub fn Layout.copies(self, piece: Piece) -> Int {
+  @placements.count(placed => placed.piece == piece)
+}
+
+pub fn Layout.used_area(self) -> Int { @placements.sum(placed => placed.piece.extent.area()) }
+
+// Where to take a piece from: which spare, lying which way, and with which cut first.
+pub data Spot { spare: Size, extent: Extent, first_cut: Direction }
+
+// Saws the piece from the top left corner of a spare, in two cuts at most.
+pub fn Layout.place(edit self, piece: Piece, spot: Spot) {
+  require spot.spare < @spares.size and @spares[spot.spare].extent().holds(spot.extent)
+  require piece.may_lie_as(spot.extent)
+  claim @board == old @board and @kerf == old @kerf
+  claim @pieces() == old @pieces() + [piece]
+
+  if spot.first_cut == :rip { @trim(spot.spare, :rip, spot.extent.width) }
+  @trim(spot.spare, :crosscut, spot.extent.length)
+  @trim(spot.spare, :rip, spot.extent.width)
+  @placements.push(Placement { piece, rect: @spares.remove(spot.spare) })
+}
+
+// Cuts a spare down to `measure`, if it's larger. What comes off becomes another spare.
+fn Layout.trim(edit self, index: Size, direction: Direction, measure: Mm) {
+  require index < @spares.size
+
+  panel = @spares[index]
+  (start, end) = if direction == :rip {
+    (panel.top, panel.bottom)
+  } else {
+    (panel.left, panel.right)
+  }
+
+  if start + measure >= end { return }
+
+  cut = Cut { panel, direction, at: start + measure }
+  @cuts.push(cut)
+  @spares[index] = cut.near()
+  if cut.far(@kerf) is some(rest) { @spares.push(rest) }
+}
+
+// Turns one copy of the piece back into spare wood. Returns false if there's none here.
+pub fn Layout.strike(edit self, piece: Piece) -> Bool {
+  index = @placements.find_where(placed => placed.piece == piece) else return false
+  @spares.push(@placements.remove(index).rect)
+  true
+}

@@ -1,0 +1,39 @@
+import ./geometry { Extent, Rect }
+
+const shelf = Piece { part: 1, extent: Extent { length: 600, width: 300 }, grain: :along }
+
+fn sawn(board: Extent, first_cut: Direction) -> Layout {
+  var layout = Layout(board, 3)
+  layout.place(shelf, Spot { spare: 0, extent: shelf.extent, first_cut })
+  layout
+}
+
+test "ripping first leaves a long strip, and the blade takes its width from the spares" {
+  layout = sawn(Extent { length: 1000, width: 500 }, :rip)
+  expect layout.cuts.map(cut => (cut.direction, cut.measure())) == [(:rip, 300), (:crosscut, 600)]
+  expect layout.placements[0].rect == Rect { left: 0, top: 0, right: 600, bottom: 300 }
+  expect layout.spares.map(spare => spare.extent().label()) == ["1000 × 197", "397 × 300"]
+}
+
+test "crosscutting first leaves a wide end" {
+  layout = sawn(Extent { length: 1000, width: 500 }, :crosscut)
+  expect layout.spares.map(spare => spare.extent().label()) == ["397 × 500", "600 × 197"]
+}
+
+test "an exact fit needs no cut, and a sliver thinner than the blade leaves no spare" {
+  expect sawn(shelf.extent, :rip).cuts.is_empty()
+  trimmed = sawn(Extent { length: 603, width: 301 }, :rip)
+  expect trimmed.cuts.size == 2 and trimmed.spares.is_empty()
+}
+
+test "only a part whose grain doesn't matter may be turned" {
+  across = Extent { length: 300, width: 600 }
+  expect not shelf.fits_on(across)
+  expect Piece { ..shelf, grain: :either_way }.fits_on(across)
+}
+
+test "a piece that's struck out becomes spare wood" {
+  var layout = sawn(shelf.extent, :rip)
+  expect layout.strike(shelf) and not layout.strike(shelf)
+  expect layout.spares == [shelf.extent.rect()]
+}
