@@ -1,0 +1,104 @@
+// Choosing which pieces to take from a board, and where. These are rules of thumb, which look for a
+// good layout and not the best one. Whatever they choose, Layout keeps it fit to saw.
+import ./geometry { Direction, Extent, Kerf }
+import ./layout { Layout, Piece, Spot }
+
+// A board that has been filled, and the pieces that it had no room for.
+pub data Filled { layout: Layout, left_over: List<Piece> }
+
+// Which cut to make first, when a piece needs two.
+pub type Habit = keep_largest_spare | rip_first | crosscut_first
+
+pub type Order = largest | longest | widest
+
+pub spec fn copies_in(pieces: [Piece], piece: Piece) -> Int {
+  pieces.count(other => other == piece)
+}
+
+// Whether each piece is on the board or left over, and none has been made up.
+pub spec fn accounts_for(filled: Filled, pieces: [Piece]) -> Bool {
+  every piece: Piece {
+    filled.layout.copies(piece) + copies_in(filled.left_over, piece) == copies_in(pieces, piece)
+  }
+}
+
+pub fn in_order(pieces: [Piece], order: Order) -> List<Piece> {
+  claim is_permutation(result, pieces)
+
+  pieces.sorted_by(piece => rank(piece, order))
+}
+
+// The part's id breaks ties, so that the same pieces pack the same way however they're listed.
+fn rank(piece: Piece, order: Order) -> (Int, Int, Int) {
+  extent = piece.extent
+  match order {
+    :largest => (-extent.area(), -extent.length, piece.part)
+    :longest => (-extent.length, -extent.width, piece.part)
+    :widest => (-extent.width, -extent.length, piece.part)
+  }
+}
+
+// Takes the pieces in the order given, and skips any that no longer fit.
+pub fn fill(board: Extent, kerf: Kerf, pieces: [Piece], habit: Habit) -> Filled {
+  claim result.layout.board == board and result.layout.kerf == kerf
+  claim accounts_for(result, pieces)
+
+  var layout = Layout(board, kerf), left_over = List<Piece>()
+  for piece in pieces {
+    if snuggest_spot(layout, piece, habit) is some(spot) {
+      layout.place(piece, spot)
+    } else {
+      left_over.push(piece)
+    }
+  }
+
+  Filled { layout, left_over }
+}
+
+// Tries every order and habit, and keeps whichever uses the most of the board.
+pub fn fill_best(board: Extent, kerf: Kerf, pieces: [Piece]) -> Filled {
+  claim result.layout.board == board and result.layout.kerf == kerf
+  claim accounts_for(result, pieces)
+
+  var best = Filled { layout: Layout(board, kerf), left_over: pieces }
+  for order in Order.all {
+    ordered = in_order(pieces, order)
+    for habit in Habit.all {
+      filled = fill(board, kerf, ordered, habit)
+      if filled.layout.used_area() > best.layout.used_area() { best = filled }
+    }
+  }
+
+  best
+}
+
+// The spare that the piece comes closest to filling, along either of its sides.
+fn snuggest_spot(layout: Layout, piece: Piece, habit: Habit) -> Spot? {
+  var best: Spot? = none, least_slack = Int.max_value()
+  for index, spare in layout.spares {
+    room = spare.extent()
+    for extent in [piece.extent, piece.extent.turned()] {
+      if not room.holds(extent) or not piece.may_lie_as(extent) { continue }
+
+      slack = min(room.length - extent.length, room.width - extent.width)
+      if slack < least_slack {
+        best = Spot { spare: index, extent, first_cut: first_cut(habit, room, extent) }
+        least_slack = slack
+      }
+    }
+  }
+
+  best
+}
+
+fn first_cut(habit: Habit, room: Extent, extent: Extent) -> Direction {
+  match habit {
+    :rip_first => :rip
+    :crosscut_first => :crosscut
+    :keep_largest_spare => {
+      strip = room.length * (room.width - extent.width)
+      end = (room.length - extent.length) * room.width
+      if strip >= end { :rip } else { :crosscut }
+    }
+  }
+}
