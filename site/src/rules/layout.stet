@@ -1,5 +1,6 @@
 // How one board is sawn into parts. A Layout can only be made by sawing, and its claims are the
 // rules of the saw, so whatever chooses the cuts can't break them.
+import json { Json }
 import ./geometry { Cut, Direction, Extent, Kerf, Mm, Rect }
 
 // Whether a part's length has to follow the grain.
@@ -26,6 +27,12 @@ fn is_sawn_free(rect: Rect, board: Extent, cuts: [Cut], kerf: Kerf) -> Bool {
   rect == board.rect() or cuts.any(cut => cut.frees(rect, kerf))
 }
 
+fn comes_out_whole(rect: Rect, board: Extent, cuts: [Cut], kerf: Kerf) -> Bool {
+  is_sawn_free(rect, board, cuts, kerf)
+    and board.rect().contains(rect)
+    and cuts.all(cut => cut.misses(rect, kerf))
+}
+
 pub type Layout {
   pub readonly board: Extent,
   pub readonly kerf: Kerf,
@@ -34,30 +41,28 @@ pub type Layout {
   pub readonly spares: List<Rect>,
 }
   // Each cut goes right through the board, or through a panel that an earlier cut set free.
+  // allow(slow-guard): one offcut has few cuts.
   claim every i in 0..@cuts.size { is_sawn_free(@cuts[i].panel, @board, @cuts[..i], @kerf) }
-  // Those cuts set each part free, at its exact size and with its grain the right way.
-  claim every placed in @placements { is_sawn_free(placed.rect, @board, @cuts, @kerf) }
+  // Each part is the size on its cutting list, and its grain runs the right way.
   claim every placed in @placements { placed.piece.may_lie_as(placed.rect.extent()) }
-  // No part hangs off the board, is nicked by the blade, or is within a kerf of another.
-  claim every placed in @placements { @board.rect().contains(placed.rect) }
-  claim every placed in @placements {
-    every cut in @cuts { cut.misses(placed.rect, @kerf) }
-  }
+  // Those cuts set each part free. It doesn't hang off the board, and the blade never nicks it.
+  // allow(slow-guard): one offcut has few parts.
+  claim every placed in @placements { comes_out_whole(placed.rect, @board, @cuts, @kerf) }
+  // No part is within a kerf of another.
+  // allow(slow-guard): one offcut has few parts.
   claim every i in 0..@placements.size {
     every j in 0..i { @placements[i].rect.is_clear_of(@placements[j].rect, @kerf) }
   }
   // The same is true of the spare wood, which is where the next part will come from.
-  claim every spare in @spares { is_sawn_free(spare, @board, @cuts, @kerf) }
-  claim every spare in @spares { @board.rect().contains(spare) }
-  claim every spare in @spares {
-    every cut in @cuts { cut.misses(spare, @kerf) }
-  }
-  claim every spare in @spares {
-    every placed in @placements { spare.is_clear_of(placed.rect, @kerf) }
-  }
+  // allow(slow-guard): one offcut has few spares.
   claim every i in 0..@spares.size {
-    every j in 0..i { @spares[i].is_clear_of(@spares[j], @kerf) }
+    comes_out_whole(@spares[i], @board, @cuts, @kerf)
+      and (every placed in @placements { @spares[i].is_clear_of(placed.rect, @kerf) })
+      and (every j in 0..i { @spares[i].is_clear_of(@spares[j], @kerf) })
   }
+
+// A saved layout is tested against those claims as it's read.
+pub Layout is Json
 
 pub fn Layout.new(board: Extent, kerf: Kerf) -> Layout {
   Layout { board, kerf, cuts: [], placements: [], spares: [board.rect()] }

@@ -37,3 +37,28 @@ test "a piece that's struck out becomes spare wood" {
   expect layout.strike(shelf) and not layout.strike(shelf)
   expect layout.spares == [shelf.extent.rect()]
 }
+
+data Forgery is Json {
+  board: Extent = Extent { length: 100, width: 100 },
+  kerf: Int = 3,
+  cuts: List<Cut> = [],
+  spares: List<Rect> = [],
+  placements: List<Placement>,
+}
+
+fn saved_without_cuts(rects: [Rect]) -> Text {
+  lying_in = rects.map(rect => Placement { piece: Piece { ..shelf, extent: rect.extent() }, rect })
+  json.encode(Forgery { placements: lying_in })
+}
+
+test "a saved layout isn't believed if no edge-to-edge cuts could make it" {
+  pinwheel = [
+    Rect { left: 0, top: 0, right: 60, bottom: 30 },
+    Rect { left: 70, top: 0, right: 100, bottom: 60 },
+    Rect { left: 40, top: 70, right: 100, bottom: 100 },
+    Rect { left: 0, top: 40, right: 30, bottom: 100 },
+  ]
+  whole = Rect { left: 0, top: 0, right: 100, bottom: 100 }
+  expect json.try_decode<Layout>(saved_without_cuts(pinwheel)) is none
+  expect json.try_decode<Layout>(saved_without_cuts([whole])) is not none
+}

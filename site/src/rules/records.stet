@@ -1,0 +1,72 @@
+// The things that a carpenter writes down. Records refer to each other by id.
+import ./geometry { Extent }
+import ./layout { Grain, Layout, Piece }
+
+pub type Money = Decimal(2)
+pub type Price = Money where 0 <= it <= 100_000, "Enter a price from 0 to 100,000."
+pub type Thickness = Decimal(1) where 0 < it <= 300, "Enter a thickness up to 300 mm."
+
+pub const max_quantity = 200
+pub type Quantity = Int where 1 <= it <= max_quantity, "Enter a quantity from 1 to 200."
+
+pub table Form | one: Str | many: Str {
+  sheet        | "sheet"  | "sheets"
+  board        | "board"  | "boards"
+}
+
+pub fn Form.counted(self, count: Int) -> Text { count.with_noun(@one, @many) }
+
+// How a material is drawn. It plays no part in the rules.
+pub table Tone | label: Str {
+  birch        | "Pale, like birch"
+  pine         | "Yellow, like pine"
+  oak          | "Golden, like oak"
+  walnut       | "Dark, like walnut"
+}
+
+// One wood at one thickness, and the size and price in which it's sold. Parts and offcuts have no
+// thickness of their own, so two of the same material can't differ in it.
+pub data Material {
+  name: Text,
+  thickness: Thickness,
+  form: Form,
+  extent: Extent,
+  price: Price,
+  tone: Tone,
+}
+
+pub fn Material.label(self) -> Text {
+  millimetres = "{@thickness}"
+  "{millimetres.strip_suffix(".0") else millimetres} mm {@name}"
+}
+
+pub data Kitchen { name: Text }
+
+// A line in a kitchen's cutting list.
+pub data Part {
+  kitchen: Int,
+  name: Text,
+  material: Int,
+  extent: Extent,
+  grain: Grain,
+  quantity: Quantity,
+}
+
+pub fn Part.piece(self, id: Int) -> Piece { Piece { part: id, extent: @extent, grain: @grain } }
+
+pub type Pile = queue | stock | scrap
+
+pub data Offcut { material: Int, extent: Extent, note: Text = "", pile: Pile = :queue }
+
+// The parts of one kitchen that are to come from one offcut.
+pub data Reservation { kitchen: Int, layout: Layout }
+
+pub fn Reservation.copies_of(self, part: Int) -> Int {
+  @layout.placements.count(placed => placed.piece.part == part)
+}
+
+pub table Currency | code: Str | label: Str {
+  pound            | "GBP"     | "Pounds (£)"
+  euro             | "EUR"     | "Euros (€)"
+  dollar           | "USD"     | "Dollars ($)"
+}

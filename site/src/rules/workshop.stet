@@ -1,0 +1,123 @@
+// Everything that the page saves. Other files change it only through these methods, and each of
+// them has to keep the claims, so no screen can book a part twice or keep a stale reservation.
+import json { Json }
+import ./geometry { Kerf }
+import ./layout { Piece }
+import ./records { Currency, Kitchen, Material, Offcut, Part, Pile, Reservation }
+
+pub type Refusal = gone | in_use | already_reserved | unsuitable | parts_taken
+
+pub type Workshop {
+  pub readonly kerf: Kerf = 3,
+  pub currency: Currency = :pound,
+  pub readonly materials: Map<Int, Material> = Map(),
+  pub readonly kitchens: Map<Int, Kitchen> = Map(),
+  pub readonly parts: Map<Int, Part> = Map(),
+  // An offcut's id is the number to chalk on it.
+  pub readonly offcuts: Map<Int, Offcut> = Map(),
+  // These go by the offcut's id, and are in the order that they were made.
+  pub readonly reservations: Map<Int, Reservation> = Map(),
+  next_id: Int = 1,
+  pub readonly next_offcut: Int = 1,
+}
+  // No part is reserved twice: the whole rack never holds more copies than its kitchen needs.
+  // allow(slow-guard): a rack has tens of reservations.
+  claim every id, part in @parts { copies_reserved(@reservations, id) <= part.quantity }
+  // A reservation is drawn for its offcut as it is now, and for today's saw. It's never on scrap.
+  // allow(slow-guard): this looks once at each reserved part.
+  claim every id, reservation in @reservations {
+    @offcuts.get(id) is some(offcut) and suits(reservation, offcut, @parts, @kerf)
+  }
+  claim every _, part in @parts {
+    @kitchens.has(part.kitchen) and @materials.has(part.material)
+  }
+  claim every _, offcut in @offcuts { @materials.has(offcut.material) }
+  claim every id, _ in @materials { id < @next_id }
+  claim every id, _ in @kitchens { id < @next_id }
+  claim every id, _ in @parts { id < @next_id }
+  claim every id, _ in @offcuts { id < @next_offcut }
+
+pub Workshop is Json
+
+spec fn copies_reserved(reservations: Map<Int, Reservation>, part: Int) -> Int {
+  reservations.values().sum(reservation => reservation.copies_of(part))
+}
+
+fn suits(reservation: Reservation, offcut: Offcut, parts: Map<Int, Part>, kerf: Kerf) -> Bool {
+  layout = reservation.layout
+  offcut.pile != :scrap
+    and layout.board == offcut.extent
+    and layout.kerf == kerf
+    and not layout.placements.is_empty()
+    and layout.placements.all(
+      placed => is_listed(placed.piece, reservation.kitchen, offcut.material, parts)
+    )
+}
+
+// Whether the kitchen's cutting list has just this piece, in this wood and thickness.
+fn is_listed(piece: Piece, kitchen: Int, material: Int, parts: Map<Int, Part>) -> Bool {
+  parts.get(piece.part) is some(part)
+    and part.kitchen == kitchen
+    and part.material == material
+    and part.extent == piece.extent
+    and part.grain == piece.grain
+}
+
+pub fn Workshop.new() -> Workshop { Workshop {} }
+
+pub fn Workshop.reserved_copies(self, part: Int) -> Int {
+  claim result == copies_reserved(@reservations, part)
+
+  @reservations.values().sum(reservation => reservation.copies_of(part))
+}
+
+pub fn Workshop.add_material(edit self, material: Material) -> Int {
+  @next_id += 1
+  @materials[@next_id - 1] = material
+  @next_id - 1
+}
+
+pub fn Workshop.add_kitchen(edit self, name: Str) -> Int {
+  @next_id += 1
+  @kitchens[@next_id - 1] = Kitchen { name }
+  @next_id - 1
+}
+
+pub fn Workshop.add_part(edit self, part: Part) -> Int {
+  if not @kitchens.has(part.kitchen) or not @materials.has(part.material) { fail Refusal.gone }
+  @next_id += 1
+  @parts[@next_id - 1] = part
+  @next_id - 1
+}
+
+pub fn Workshop.add_offcut(edit self, offcut: Offcut) -> Int {
+  if not @materials.has(offcut.material) { fail Refusal.gone }
+  @next_offcut += 1
+  @offcuts[@next_offcut - 1] = offcut
+  @next_offcut - 1
+}
+
+pub fn Workshop.reserve(edit self, id: Int, reservation: Reservation) {
+  claim if fails { identical(self, old self) } else { @reservations.get(id) == reservation }
+  claim every other, kept in old @reservations { @reservations.get(other) == kept }
+
+  offcut = @offcuts.get(id) else fail Refusal.gone
+  if @reservations.has(id) { fail Refusal.already_reserved }
+  if not suits(reservation, offcut, @parts, @kerf) { fail Refusal.unsuitable }
+  if @parts.any(
+    (part_id, part) => @reserved_copies(part_id) + reservation.copies_of(part_id) > part.quantity
+  ) {
+    fail Refusal.parts_taken
+  }
+
+  // If it's ever released, it needs a new decision.
+  @offcuts[id].pile = :queue
+  @reservations[id] = reservation
+}
+
+// Moving an offcut that's reserved puts its parts back on the shopping list.
+pub fn Workshop.move_offcut(edit self, id: Int, pile: Pile) {
+  if not @offcuts.has(id) { fail Refusal.gone }
+  @reservations.retain((other, _) => other != id)
+  @offcuts[id].pile = pile
+}
