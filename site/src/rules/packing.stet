@@ -72,6 +72,18 @@ pub fn fill_best(board: Extent, kerf: Kerf, pieces: [Piece]) -> Filled {
   best
 }
 
+// The same pieces on the same board, for another saw, if they all still fit.
+pub fn relaid(layout: Layout, kerf: Kerf) -> Layout? {
+  pieces = layout.pieces()
+  for habit in Habit.all {
+    filled = fill(layout.board, kerf, pieces, habit)
+    if filled.left_over.is_empty() { return filled.layout }
+  }
+
+  best = fill_best(layout.board, kerf, pieces)
+  if best.left_over.is_empty() { best.layout } else { none }
+}
+
 // The spare that the piece comes closest to filling, along either of its sides.
 fn snuggest_spot(layout: Layout, piece: Piece, habit: Habit) -> Spot? {
   var best: Spot? = none, least_slack = Int.max_value()

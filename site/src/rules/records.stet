@@ -65,6 +65,10 @@ pub fn Reservation.copies_of(self, part: Int) -> Int {
   @layout.placements.count(placed => placed.piece.part == part)
 }
 
+pub fn Reservation.supplies(self, part: Int) -> Bool {
+  @layout.placements.any(placed => placed.piece.part == part)
+}
+
 pub table Currency | code: Str | label: Str {
   pound            | "GBP"     | "Pounds (£)"
   euro             | "EUR"     | "Euros (€)"

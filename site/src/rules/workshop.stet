@@ -1,9 +1,12 @@
 // Everything that the page saves. Other files change it only through these methods, and each of
 // them has to keep the claims, so no screen can book a part twice or keep a stale reservation.
 import json { Json }
-import ./geometry { Kerf }
+import ./geometry { Extent, Kerf }
 import ./layout { Piece }
+import ./packing
 import ./records { Currency, Kitchen, Material, Offcut, Part, Pile, Reservation }
+
+part workshop_edits
 
 pub type Refusal = gone | in_use | already_reserved | unsuitable | parts_taken
 

@@ -1,4 +1,4 @@
-import ./helpers { forge, offcut, reservation_of, sides, thin, workshop_with }
+import ./helpers { extent, forge, mill, offcut, reservation_of, sides, thick, thin, workshop_with }
 
 test "a part can't be reserved from a second offcut until the first lets it go" {
   var shop = workshop_with(3, [offcut(1500, 600), offcut(1500, 600)])
@@ -27,4 +27,82 @@ test "a reservation has to suit the offcut's thickness, size and pile, and the p
   expect shop.reserve(9, reservation) fails Refusal.gone
   shop.move_offcut(1, :scrap)
   expect shop.reserve(1, reservation) fails Refusal.unsuitable
+}
+
+// Two sides are reserved from offcut 1, with just 3 mm between them, and then one from offcut 2.
+fn booked() -> Workshop {
+  var shop = workshop_with(4, [offcut(1443, 600), offcut(800, 600)])
+  shop.reserve(1, reservation_of(shop, 1, 2))
+  shop.reserve(2, reservation_of(shop, 2, 1))
+  shop
+}
+
+test "a part keeps its offcuts through a new name, and loses them with a new size or thickness" {
+  side = booked().parts[sides]
+  for (changed, kept) in [
+    (Part { ..side, name: "End panel" }, 2),
+    (Part { ..side, extent: extent(700, 560) }, 0),
+    (Part { ..side, material: thin }, 0),
+    (Part { ..side, grain: :either_way }, 0),
+  ] {
+    var shop = booked()
+    shop.change_part(sides, changed)
+    expect shop.reservations.size == kept
+  }
+}
+
+test "a lower quantity releases the latest offcuts, and no more than it has to" {
+  var shop = booked()
+  shop.change_part(sides, Part { ..shop.parts[sides], quantity: 3 })
+  expect shop.reservations.keys() == [1, 2]
+  shop.change_part(sides, Part { ..shop.parts[sides], quantity: 2 })
+  expect shop.reservations.keys() == [1]
+  shop.change_part(sides, Part { ..shop.parts[sides], quantity: 1 })
+  expect shop.reservations.is_empty()
+
+  shop = booked()
+  shop.change_part(sides, Part { ..shop.parts[sides], quantity: 1 })
+  expect shop.reservations.keys() == [2]
+}
+
+test "an offcut that's measured again is released, but a new note changes nothing" {
+  var shop = booked()
+  shop.change_offcut(1, thick, extent(1443, 600), "Under the bench")
+  shop.change_offcut(2, thick, extent(790, 600), "")
+  expect shop.reservations.keys() == [1]
+}
+
+test "a wider blade releases only the offcut that it no longer fits" {
+  var shop = booked()
+  shop.set_kerf(2)
+  expect shop.reservations.keys() == [1, 2]
+  shop.set_kerf(4)
+  expect shop.reservations.keys() == [2]
+}
+
+test "removing a kitchen frees its offcuts, and removing another leaves them reserved" {
+  var shop = booked()
+  shop.remove_kitchen(forge)
+  expect shop.reservations.size == 2
+  shop.remove_kitchen(mill)
+  expect shop.reservations.is_empty() and shop.parts.is_empty() and shop.offcuts.size == 2
+}
+
+test "removing a part frees the offcuts that it was to come from" {
+  var shop = booked()
+  shop.remove_part(sides)
+  expect shop.reservations.is_empty() and shop.offcuts.size == 2
+}
+
+test "a material can't be removed while anything is made of it" {
+  var shop = booked()
+  expect shop.remove_material(thick) fails Refusal.in_use
+  shop.remove_material(thin)
+  expect shop.materials.keys() == [thick]
+}
+
+test "a workshop reads back as it was saved, unless its parts are overbooked" {
+  saved = json.encode(booked())
+  expect json.decode<Workshop>(saved) == booked()
+  expect json.try_decode<Workshop>(saved.replace(`"quantity":4`, `"quantity":2`)) is none
 }
