@@ -42,7 +42,7 @@ pub type Workshop {
 
 pub Workshop is Json
 
-spec fn copies_reserved(reservations: Map<Int, Reservation>, part: Int) -> Int {
+pub spec fn copies_reserved(reservations: Map<Int, Reservation>, part: Int) -> Int {
   reservations.values().sum(reservation => reservation.copies_of(part))
 }
 
