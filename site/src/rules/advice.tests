@@ -1,0 +1,114 @@
+import ./helpers { forge, mill, offcut, part, reservation_of, thin, workshop_with }
+import ./layout { Grain }
+import ./quote
+
+fn advice_for(shop: Workshop) -> Map<Int, Advice> { advise(shop, quote.quotes(shop)) }
+fn cost(shop: Workshop) -> Money { quote.quotes(shop).sum(it => it.cost()) }
+
+test "an offcut that takes the seventh side saves a sheet, and then the next one saves nothing" {
+  var shop = workshop_with(7, [offcut(800, 600), offcut(800, 600)])
+  :saves(best) = advice_for(shop)[2].verdict else panic("it should save a sheet")
+  expect best.sheets_saved == 1 and best.saving == 60
+
+  shop.reserve(2, best.reservation)
+  expect advice_for(shop).keys() == [1] and advice_for(shop)[1].verdict == :only_fits
+}
+
+test "the kitchen that saves a sheet is put before the one that fills the offcut" {
+  var shop = workshop_with(6, [offcut(800, 600)])
+  _ = shop.add_part(part("Shelf", 1, 300, 200, kitchen: forge))
+  suggestions = advice_for(shop)[1].suggestions
+  expect suggestions.map(it => (it.reservation.kitchen, it.sheets_saved)) == [(forge, 1), (mill, 0)]
+}
+
+test "a small part that keeps a sheet on the list is preferred to a large one that doesn't" {
+  var shop = workshop_with(1, [offcut(2440, 400)])
+  shop.remove_part(helpers.sides)
+  _ = shop.add_part(part("Panel", 1, 2440, 950))
+  _ = shop.add_part(part("Plinth", 1, 2440, 260))
+  _ = shop.add_part(part("Shelf", 1, 300, 300))
+  :saves(best) = advice_for(shop)[1].verdict else panic("it should save a sheet")
+  expect best.reservation.layout.pieces().map(piece => piece.extent.label()) == ["300 × 300"]
+}
+
+test "two offcuts that only empty a sheet together are offered together, unless one is scrap" {
+  var shop = workshop_with(8, [offcut(730, 570), offcut(800, 600), offcut(720, 560)])
+  :saves_with(team) = advice_for(shop)[1].verdict else panic("they should be a team")
+  expect team.members.keys() == [2, 1] and team.saving == 60
+  expect advice_for(shop)[3].verdict == :only_fits
+
+  shop.move_offcut(1, :scrap)
+  shop.move_offcut(2, :scrap)
+  expect advice_for(shop).all((_, advice) => advice.verdict == :only_fits)
+}
+
+test "when nothing fits, it says why, and keeps only what's big enough to be useful" {
+  var shop = workshop_with(1, [
+    offcut(800, 600, material: thin),
+    offcut(600, 800),
+    offcut(719, 560),
+    offcut(399, 200),
+    offcut(720, 560),
+  ])
+  expect advice_for(shop).values()[..4].map(it => it.verdict)
+    == [:keep(:not_needed), :keep(:wrong_grain), :keep(:too_small), :scrap(:too_small)]
+
+  shop.reserve(5, reservation_of(shop, 5, 1))
+  expect advice_for(shop)[2].verdict == :keep(:all_reserved)
+}
+
+type Step = Int where 1 <= it <= 12
+data Wanted { length: Step, width: Step, quantity: Step, grain: Grain, is_for_forge: Bool }
+type Few<T> = List<T> where it.size <= 6
+
+fn generated(parts: [Wanted], offcuts: [(Step, Step)]) -> Workshop {
+  var shop = workshop_with(1, offcuts.map(((length, width)) => offcut(length * 130, width * 90)))
+  for wanted in parts {
+    kitchen = if wanted.is_for_forge { forge } else { mill }
+    _ = shop.add_part(
+      part(
+        "Part",
+        wanted.quantity.ceil_div(3),
+        wanted.length * 110,
+        wanted.width * 70,
+        kitchen: kitchen,
+        grain: wanted.grain,
+      )
+    )
+  }
+
+  shop
+}
+
+fn check_promises(shop: Workshop, id: Int, advice: Advice) {
+  for suggested in advice.suggestions {
+    var after = copy shop
+    after.reserve(id, suggested.reservation)
+    expect cost(shop) - cost(after) == suggested.saving
+  }
+
+  if advice.verdict is :saves_with(team) {
+    var after = copy shop
+    for member, reservation in team.members { after.reserve(member, reservation) }
+    expect team.members.size > 1 and team.saving > 0 and cost(shop) - cost(after) == team.saving
+  }
+
+  extent = shop.offcuts[id].extent
+  can_supply = shop.parts.any(
+    (part_id, listed) => shop.reserved_copies(part_id) < listed.quantity
+      and listed.piece(part_id).fits_on(extent)
+  )
+  expect advice.suggestions.is_empty() == not can_supply
+}
+
+test "all through the queue, every suggestion can be reserved and saves just what it promised" (
+  parts: Few<Wanted>,
+  offcuts: Few<(Step, Step)>,
+) {
+  var shop = generated(parts, offcuts)
+  for next in 1..=offcuts.size {
+    all_advice = advice_for(shop)
+    for id, advice in all_advice { check_promises(shop, id, advice) }
+    if all_advice[next].suggestions.first() is some(best) { shop.reserve(next, best.reservation) }
+  }
+}

@@ -1,0 +1,51 @@
+// Trying one offcut against one kitchen's shopping list.
+import ./geometry { Extent }
+import ./layout { Layout, Piece }
+import ./packing { Habit, Order }
+import ./purchase { Purchase }
+
+pub data Trial { layout: Layout, sheets_saved: Int }
+
+// The layout that saves the most sheets, and of those the one that uses the most of the offcut.
+// It's none if no part fits.
+pub fn best_trial(offcut: Extent, purchase: Purchase) -> Trial? {
+  trials = candidates(offcut, purchase)
+    .map(layout => Trial { layout, sheets_saved: sheets_saved(purchase, layout) })
+  trials.max_by(trial => (trial.sheets_saved, trial.layout.used_area(), -trial.layout.cuts.size))
+}
+
+fn sheets_saved(purchase: Purchase, layout: Layout) -> Int {
+  // Packing is slow, and there's no point if the rest has too much area to go on fewer sheets.
+  area_left = purchase.sheets.sum(sheet => sheet.used_area()) - layout.used_area()
+  if area_left > (purchase.sheets.size - 1) * purchase.board.area() { return 0 }
+
+  purchase.sheets.size - purchase.without(layout.pieces()).sheets.size
+}
+
+// Layouts that each take a different set of parts.
+fn candidates(offcut: Extent, purchase: Purchase) -> List<Layout> {
+  var by_parts = Map<List<Int>, Layout>()
+  for pieces in orders_to_try(offcut, purchase) {
+    for habit in Habit.all {
+      layout = packing.fill(offcut, purchase.kerf, pieces, habit).layout
+      if layout.placements.is_empty() { continue }
+
+      parts = layout.placements.map(placed => placed.piece.part).sorted()
+      if by_parts.get(parts) is some(rival) and rival.cuts.size <= layout.cuts.size { continue }
+      by_parts[parts] = layout
+    }
+  }
+
+  by_parts.values()
+}
+
+// The biggest parts use an offcut best, but it's those on the emptiest sheet that keep it on the
+// shopping list. So both get a turn at going first.
+fn orders_to_try(offcut: Extent, purchase: Purchase) -> List<List<Piece>> {
+  fitting = purchase.pieces().filter(piece => piece.fits_on(offcut))
+  emptiest_first = purchase.sheets
+    .sorted_by(sheet => sheet.used_area())
+    .flat_map(sheet => packing.in_order(sheet.pieces(), :largest))
+    .filter(piece => piece.fits_on(offcut))
+  Order.all.map(order => packing.in_order(fitting, order)) + [emptiest_first]
+}
