@@ -1,8 +1,9 @@
 // What to do with each offcut that isn't reserved, given the shopping list as it stands.
 import ./geometry { Extent }
+import ./layout { Layout }
 import ./quote { Line, Quote }
 import ./records { Form, Money, Offcut, Reservation }
-import ./suggestion
+import ./trial
 import ./workshop { Workshop }
 
 // An offcut that no part fits is still worth its place in the rack if it's this big.
@@ -16,61 +17,81 @@ pub fn is_useful(extent: Extent, form: Form) -> Bool {
   extent.holds(least) or (form == :sheet and extent.holds(least.turned()))
 }
 
-// What reserving this offcut by itself would do for one kitchen.
-pub data Suggestion { reservation: Reservation, sheets_saved: Int, saving: Money }
+// Offcuts to reserve for one kitchen, by their ids and in this order, and what that would save.
+// There's usually one. There are several if none saves a sheet alone, but together they do.
+pub data Suggestion { kitchen: Int, layouts: Map<Int, Layout>, sheets_saved: Int, saving: Money }
 
-// Offcuts that save nothing alone, but empty a sheet between them. The members go by offcut, in
-// the order to reserve them.
-pub data Team { kitchen: Int, members: Map<Int, Reservation>, sheets_saved: Int, saving: Money }
+pub fn Suggestion.is_team(self) -> Bool { @layouts.size > 1 }
+
+pub fn Suggestion.reserve_in(self, edit shop: Workshop) {
+  for id, layout in @layouts { shop.reserve(id, Reservation { kitchen: @kitchen, layout }) }
+}
+
+// These are in the order of the queue.
+pub type Verdict = saves | saves_in_team | only_fits | keep | scrap
 
 // Why no part can come from an offcut.
 pub type Miss = not_needed | all_reserved | wrong_grain | too_small
 
-// These are in the order of the queue.
-pub type Verdict = saves(Suggestion) | saves_with(Team) | only_fits | keep(Miss) | scrap(Miss)
-
 // There's a suggestion for each kitchen that has a part to fit, and the best one is first.
-pub data Advice { suggestions: List<Suggestion>, verdict: Verdict }
+pub data Advice { verdict: Verdict, suggestions: List<Suggestion> = [], miss: Miss? = none }
+
+pub fn Advice.saving(self) -> Money {
+  if @suggestions.is_empty() { 0 } else { @suggestions[0].saving }
+}
 
 pub fn advise(shop: Workshop, quotes: [Quote]) -> Map<Int, Advice> {
   lines = quotes.flat_map(quote => quote.lines)
   var advice = Map<Int, Advice>()
   for id, offcut in shop.offcuts {
     if not shop.reservations.has(id) {
-      advice[id] = advise_alone(offcut, shop.materials[offcut.material].form, lines)
+      advice[id] = advise_alone(id, offcut, shop.materials[offcut.material].form, lines)
     }
   }
 
   for line in lines {
     team = find_team(line, free_agents(shop, advice, line)) else continue
-    for id, _ in team.members { advice[id].verdict = :saves_with(team) }
+    for id, _ in team.layouts {
+      advice[id].verdict = :saves_in_team
+      advice[id].suggestions.insert(0, team)
+    }
   }
 
   advice
 }
 
-fn advise_alone(offcut: Offcut, form: Form, all_lines: [Line]) -> Advice {
-  lines = all_lines.filter(line => line.material_id == offcut.material)
-  suggestions = lines
-    .filter_map(line => suggest(offcut.extent, line))
-    .sorted_by(it => (-it.sheets_saved, -it.reservation.layout.used_area()))
-
-  verdict: Verdict = match suggestions.first() {
-    some(best) if best.sheets_saved > 0 => :saves(best)
-    some(_) => :only_fits
-    none if is_useful(offcut.extent, form) => :keep(miss(offcut.extent, lines))
-    none => :scrap(miss(offcut.extent, lines))
-  }
-
-  Advice { suggestions, verdict }
+// The offcuts that await a decision, from the one that saves the most down to the kindling.
+pub fn queue(shop: Workshop, advice: Map<Int, Advice>) -> List<Int> {
+  waiting = advice.keys().filter(id => shop.offcuts[id].pile == :queue)
+  waiting.sorted_by(id => (Int(advice[id].verdict), -advice[id].saving().units))
 }
 
-fn suggest(offcut: Extent, line: Line) -> Suggestion? {
-  trial = try suggestion.best_trial(offcut, line.purchase)
+fn advise_alone(id: Int, offcut: Offcut, form: Form, all_lines: [Line]) -> Advice {
+  lines = all_lines.filter(line => line.material_id == offcut.material)
+  var suggestions = lines.filter_map(line => suggest(id, offcut.extent, line))
+  suggestions.sort_by(it => (-it.sheets_saved, -it.layouts[id].used_area()))
+
+  if suggestions.is_empty() {
+    verdict: Verdict = if is_useful(offcut.extent, form) { :keep } else { :scrap }
+    return Advice { verdict, miss: miss(offcut.extent, lines) }
+  }
+
+  Advice { verdict: if suggestions[0].sheets_saved > 0 { :saves } else { :only_fits }, suggestions }
+}
+
+fn suggest(id: Int, offcut: Extent, line: Line) -> Suggestion? {
+  tried = try trial.best(offcut, line.purchase)
+  var layouts = Map<Int, Layout>()
+  layouts[id] = tried.layout
+  priced(line, layouts, tried.sheets_saved)
+}
+
+fn priced(line: Line, take layouts: Map<Int, Layout>, sheets_saved: Int) -> Suggestion {
   Suggestion {
-    reservation: Reservation { kitchen: line.kitchen, layout: trial.layout },
-    sheets_saved: trial.sheets_saved,
-    saving: line.material.price * trial.sheets_saved,
+    kitchen: line.kitchen,
+    layouts,
+    sheets_saved,
+    saving: line.material.price * sheets_saved,
   }
 }
 
@@ -95,29 +116,14 @@ fn free_agents(shop: Workshop, advice: Map<Int, Advice>, line: Line) -> List<(In
 }
 
 // Reserves the offcuts one after another, on paper, until a sheet leaves the list.
-fn find_team(line: Line, offcuts: [(Int, Extent)]) -> Team? {
-  var purchase = copy line.purchase, members = Map<Int, Reservation>()
+fn find_team(line: Line, offcuts: [(Int, Extent)]) -> Suggestion? {
+  var purchase = copy line.purchase, layouts = Map<Int, Layout>()
   for (id, extent) in offcuts {
-    trial = suggestion.best_trial(extent, purchase) else continue
-    members[id] = Reservation { kitchen: line.kitchen, layout: trial.layout }
-    if trial.sheets_saved > 0 {
-      saving = line.material.price * trial.sheets_saved
-      return Team { kitchen: line.kitchen, members, sheets_saved: trial.sheets_saved, saving }
-    }
-
-    purchase = purchase.without(trial.layout.pieces())
+    tried = trial.best(extent, purchase) else continue
+    layouts[id] = tried.layout
+    if tried.sheets_saved > 0 { return priced(line, layouts, tried.sheets_saved) }
+    purchase = purchase.without(tried.layout.pieces())
   }
 
   none
-}
-
-// Sorts the offcuts that save the most to the front, and the kindling to the back.
-pub fn Verdict.rank(self) -> (Int, Money) {
-  match self {
-    :saves(best) => (0, -best.saving)
-    :saves_with(team) => (1, -team.saving)
-    :only_fits => (2, 0)
-    :keep(_) => (3, 0)
-    :scrap(_) => (4, 0)
-  }
 }

@@ -7,10 +7,10 @@ fn cost(shop: Workshop) -> Money { quote.quotes(shop).sum(it => it.cost()) }
 
 test "an offcut that takes the seventh side saves a sheet, and then the next one saves nothing" {
   var shop = workshop_with(7, [offcut(800, 600), offcut(800, 600)])
-  :saves(best) = advice_for(shop)[2].verdict else panic("it should save a sheet")
+  best = advice_for(shop)[2].suggestions[0]
   expect best.sheets_saved == 1 and best.saving == 60
 
-  shop.reserve(2, best.reservation)
+  best.reserve_in(edit shop)
   expect advice_for(shop).keys() == [1] and advice_for(shop)[1].verdict == :only_fits
 }
 
@@ -18,7 +18,7 @@ test "the kitchen that saves a sheet is put before the one that fills the offcut
   var shop = workshop_with(6, [offcut(800, 600)])
   _ = shop.add_part(part("Shelf", 1, 300, 200, kitchen: forge))
   suggestions = advice_for(shop)[1].suggestions
-  expect suggestions.map(it => (it.reservation.kitchen, it.sheets_saved)) == [(forge, 1), (mill, 0)]
+  expect suggestions.map(it => (it.kitchen, it.sheets_saved)) == [(forge, 1), (mill, 0)]
 }
 
 test "a small part that keeps a sheet on the list is preferred to a large one that doesn't" {
@@ -27,14 +27,15 @@ test "a small part that keeps a sheet on the list is preferred to a large one th
   _ = shop.add_part(part("Panel", 1, 2440, 950))
   _ = shop.add_part(part("Plinth", 1, 2440, 260))
   _ = shop.add_part(part("Shelf", 1, 300, 300))
-  :saves(best) = advice_for(shop)[1].verdict else panic("it should save a sheet")
-  expect best.reservation.layout.pieces().map(piece => piece.extent.label()) == ["300 × 300"]
+  best = advice_for(shop)[1].suggestions[0]
+  expect best.sheets_saved == 1
+  expect best.layouts[1].pieces().map(piece => piece.extent.label()) == ["300 × 300"]
 }
 
 test "two offcuts that only empty a sheet together are offered together, unless one is scrap" {
   var shop = workshop_with(8, [offcut(730, 570), offcut(800, 600), offcut(720, 560)])
-  :saves_with(team) = advice_for(shop)[1].verdict else panic("they should be a team")
-  expect team.members.keys() == [2, 1] and team.saving == 60
+  team = advice_for(shop)[1].suggestions[0]
+  expect team.layouts.keys() == [2, 1] and team.saving == 60
   expect advice_for(shop)[3].verdict == :only_fits
 
   shop.move_offcut(1, :scrap)
@@ -50,11 +51,25 @@ test "when nothing fits, it says why, and keeps only what's big enough to be use
     offcut(399, 200),
     offcut(720, 560),
   ])
-  expect advice_for(shop).values()[..4].map(it => it.verdict)
-    == [:keep(:not_needed), :keep(:wrong_grain), :keep(:too_small), :scrap(:too_small)]
+  expect advice_for(shop).values()[..4].map(it => (it.verdict, it.miss)) == [
+    (:keep, some(:not_needed)), (:keep, some(:wrong_grain)), (:keep, some(:too_small)),
+    (:scrap, some(:too_small)),
+  ]
 
   shop.reserve(5, reservation_of(shop, 5, 1))
-  expect advice_for(shop)[2].verdict == :keep(:all_reserved)
+  expect advice_for(shop)[2].miss == some(:all_reserved)
+}
+
+test "the queue has the largest saving first and the kindling last, and no stock" {
+  var shop = workshop_with(7, [
+    offcut(50, 50),
+    offcut(800, 600, material: thin),
+    offcut(800, 600),
+    offcut(800, 600),
+  ])
+  _ = shop.add_part(part("Back", 1, 700, 500, material: thin))
+  shop.move_offcut(3, :stock)
+  expect queue(shop, advice_for(shop)) == [4, 2, 1]
 }
 
 type Step = Int where 1 <= it <= 12
@@ -83,14 +98,12 @@ fn generated(parts: [Wanted], offcuts: [(Step, Step)]) -> Workshop {
 fn check_promises(shop: Workshop, id: Int, advice: Advice) {
   for suggested in advice.suggestions {
     var after = copy shop
-    after.reserve(id, suggested.reservation)
+    suggested.reserve_in(edit after)
     expect cost(shop) - cost(after) == suggested.saving
   }
 
-  if advice.verdict is :saves_with(team) {
-    var after = copy shop
-    for member, reservation in team.members { after.reserve(member, reservation) }
-    expect team.members.size > 1 and team.saving > 0 and cost(shop) - cost(after) == team.saving
+  if advice.verdict == :saves_in_team {
+    expect advice.suggestions[0].is_team() and advice.saving() > 0
   }
 
   extent = shop.offcuts[id].extent
@@ -107,8 +120,11 @@ test "all through the queue, every suggestion can be reserved and saves just wha
 ) {
   var shop = generated(parts, offcuts)
   for next in 1..=offcuts.size {
+    // It may have been reserved along with an earlier one.
+    if shop.reservations.has(next) { continue }
+
     all_advice = advice_for(shop)
     for id, advice in all_advice { check_promises(shop, id, advice) }
-    if all_advice[next].suggestions.first() is some(best) { shop.reserve(next, best.reservation) }
+    if all_advice[next].suggestions.first() is some(best) { best.reserve_in(edit shop) }
   }
 }

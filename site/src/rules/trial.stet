@@ -8,7 +8,7 @@ pub data Trial { layout: Layout, sheets_saved: Int }
 
 // The layout that saves the most sheets, and of those the one that uses the most of the offcut.
 // It's none if no part fits.
-pub fn best_trial(offcut: Extent, purchase: Purchase) -> Trial? {
+pub fn best(offcut: Extent, purchase: Purchase) -> Trial? {
   trials = candidates(offcut, purchase)
     .map(layout => Trial { layout, sheets_saved: sheets_saved(purchase, layout) })
   trials.max_by(trial => (trial.sheets_saved, trial.layout.used_area(), -trial.layout.cuts.size))
