@@ -1,0 +1,70 @@
+.board {
+  position: relative;
+  aspect-ratio: var(--ratio);
+  width: min(100%, var(--tallest, 20rem) * var(--ratio));
+  min-width: 2px;
+  min-height: 2px;
+  border-radius: 2px;
+  box-shadow: 0 0 0 1px var(--wood-edge), 0 3px 0 1px var(--wood-edge);
+  color: var(--wood-ink);
+}
+
+/* Whatever isn't a part is hatched as waste. */
+.has-parts::before {
+  content: "";
+  position: absolute;
+  inset: 0;
+  background: repeating-linear-gradient(135deg, #4a2c0f2e 0 1px, #fffaf073 1px 7px);
+}
+
+.board > div { position: absolute; }
+
+.part {
+  container-type: size;
+  display: grid;
+  place-items: center;
+  overflow: hidden;
+  outline: 1px solid var(--wood-edge);
+  outline-offset: -1px;
+}
+
+.part span { max-width: 94cqw; font-size: 0.8rem; line-height: 1.2; text-align: center; }
+.part b, .part small { display: block; overflow: hidden; white-space: nowrap; text-overflow: ellipsis; }
+.part small { color: inherit; font-size: 0.9em; font-variant-numeric: tabular-nums; }
+
+@container (height < 34px) {
+  .part span { display: flex; gap: 0.5em; align-items: baseline; font-size: 0.68rem; }
+  .part small { flex: none; }
+}
+
+@container (height < 34px) and (width < 120px) { .part small { position: absolute; opacity: 0; } }
+@container (width < 76px) { .part span { font-size: 0.68rem; } }
+
+@container (width < 56px) and (height > 56px) {
+  .part span { writing-mode: vertical-rl; max-width: none; max-height: 94cqh; }
+}
+
+@container (width < 28px) { .part small { position: absolute; opacity: 0; } }
+@container (height < 12px) or (width < 14px) or ((width < 48px) and (height <= 56px)) { .part span { position: absolute; opacity: 0; } }
+
+.cut { min-width: 1px; min-height: 1px; background: var(--cut-color, #3b2410); }
+.cut.lit { z-index: 2; background: var(--ember); box-shadow: 0 0 0 1.5px var(--ember); }
+.lit-panel { z-index: 1; background: #ffffff40; outline: 2px dashed var(--ember); }
+
+.cut i {
+  position: absolute;
+  z-index: 3;
+  display: grid;
+  place-items: center;
+  width: 1.15rem;
+  height: 1.15rem;
+  translate: -50% -50%;
+  border-radius: 50%;
+  background: #3b2410;
+  color: #fff;
+  font: 600 0.68rem/1 var(--font-sans);
+}
+
+.rip i { top: 50%; }
+.crosscut i { left: 50%; }
+.lit i { background: var(--ember); }

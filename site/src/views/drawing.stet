@@ -1,0 +1,69 @@
+// A board drawn to scale, with its parts and its cuts. It's made of boxes and not of SVG, so that
+// the labels stay the same size at any scale, and the style sheet can drop those that don't fit.
+import ../rules/geometry { Cut, Extent, Rect }
+import ../rules/layout { Layout }
+import ../rules/records { Tone }
+import ../state
+
+// With more cuts than this, their numbers would hide the parts.
+const most_numbered_cuts = 16
+
+pub view Drawing(layout: Layout, tone: Tone, numbers_cuts: Bool = false, lit_cut: Int? = none) {
+  board = layout.board
+
+  <div
+    class="board wood tone-{tone.name}"
+    class.has-parts={not layout.placements.is_empty()}
+    role="img"
+    aria-label={describe(layout)}
+    style.--ratio={F64(board.length) / F64(board.width)}
+  >
+    for i, placed in layout.placements key i {
+      <Area class="part wood" rect={placed.rect} board={board}>
+        <span>
+          <b>{state.part_name(placed.piece.part)}</b>" "<small>{placed.piece.extent.label()}</small>
+        </span>
+      </Area>
+    }
+    for i, cut in layout.cuts key i {
+      if i == lit_cut { <Area class="lit-panel" rect={cut.panel} board={board}/> }
+      <Area
+        class="cut {cut.direction.name}"
+        class.lit={i == lit_cut}
+        rect={blade(cut, layout)}
+        board={board}
+      >
+        if numbers_cuts and (layout.cuts.size <= most_numbered_cuts or i == lit_cut) {
+          <i>"{i + 1}"</i>
+        }
+      </Area>
+    }
+  </div>
+}
+
+view Area(rect: Rect, board: Extent, children: view(), ...div) {
+  <div
+    style.left="{percent(rect.left, board.length)}%"
+    style.top="{percent(rect.top, board.width)}%"
+    style.width="{percent(rect.extent().length, board.length)}%"
+    style.height="{percent(rect.extent().width, board.width)}%"
+    ...
+  >
+    children()
+  </div>
+}
+
+fn percent(part: Int, whole: Int) -> F64 { (F64(part) * 10_000.0 / F64(whole)).round() / 100.0 }
+
+// The wood that the cut turns to dust.
+fn blade(cut: Cut, layout: Layout) -> Rect {
+  end = cut.at + layout.kerf
+  match cut.direction {
+    :rip => Rect { ..cut.panel, top: cut.at, bottom: min(end, cut.panel.bottom) }
+    :crosscut => Rect { ..cut.panel, left: cut.at, right: min(end, cut.panel.right) }
+  }
+}
+
+fn describe(layout: Layout) -> Text {
+  "A board of {layout.board.label()} mm, with {layout.placements.size.with_noun("part", "parts")} marked on it"
+}

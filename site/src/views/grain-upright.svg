@@ -1,0 +1,7 @@
+<svg xmlns="http://www.w3.org/2000/svg" width="240" height="600">
+  <filter id="grain" x="0" y="0" width="100%" height="100%">
+    <feTurbulence type="fractalNoise" baseFrequency="0.3 0.008" numOctaves="3" seed="7" stitchTiles="stitch"/>
+    <feColorMatrix values="0 0 0 0 0.16  0 0 0 0 0.06  0 0 0 0 0.01  0.95 0 0 0 -0.38"/>
+  </filter>
+  <rect width="240" height="600" filter="url(#grain)"/>
+</svg>
