@@ -18,3 +18,8 @@ html, body { background: var(--paper); }
 .tone-pine { --wood: #f1cf82; --wood-edge: #ad8433; --wood-ink: #3b2410; }
 .tone-oak { --wood: #d9a663; --wood-edge: #8d5f26; --wood-ink: #2d1a08; }
 .tone-walnut { --wood: #7d5438; --wood-edge: #3f2716; --wood-ink: #fff6e8; }
+
+.eyebrow { color: var(--muted-foreground); font: 600 0.72rem/1.4 var(--font-sans); letter-spacing: 0.08em; text-transform: uppercase; }
+
+/* The number that's chalked on an offcut. */
+.chalk { flex: none; padding: 0.3rem 0.55rem; border-radius: 0.35rem; background: var(--beam); color: #f8eedd; font: italic 600 1rem/1.2 var(--font-heading); white-space: nowrap; print-color-adjust: exact; }

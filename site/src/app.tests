@@ -1,10 +1,116 @@
 import test_tabs { css, open_tab }
+import ./pages { advice_shown, bay, open_workshop, pick }
+import ./rules/helpers { forge, offcut, part, thin, workshop_with }
 
 with test_tabs
 
 test "a first visit opens on the sample, with its most valuable offcut drawn" {
   tab = open_tab("/")
   expect tab.texts(css(".bay h2")) == ["To decide 11", "Reserved 0", "Stock 1", "Scrap 1"]
-  expect tab.texts(css(".bench h2")) == ["No. 1 · 18 mm birch ply"]
+  expect tab.texts(css(".bench h2")) == ["18 mm birch ply, 1310 × 720"]
   expect tab.count(css(".bench .part")) > 0
+}
+
+test "the drawing and the cuts show where each part lies, with the blade between them" {
+  tab = open_workshop(workshop_with(2, [offcut(2000, 800)]))
+  expect tab.texts(css(".bench .part")) == ["Side 720 × 560", "Side 720 × 560"]
+  expect tab.attribute(css(".bench .part:nth-child(2)"), "style")
+    == "left: 36.15%; top: 0%; width: 36%; height: 70%;"
+  expect tab.texts(css(".cuts li"))
+    == ["Rip 560 from 2000 × 800", "Crosscut 720 from 2000 × 560", "Crosscut 720 from 1277 × 560"]
+  expect tab.texts(css(".measure")) == ["800", "2000 along the grain"]
+
+  tab.hover(css(".cuts li:nth-child(3)"))
+  expect tab.texts(css(".cut.lit")) == ["3"]
+}
+
+test "reserving one offcut changes the advice on the next, and releasing it changes that back" {
+  tab = open_workshop(workshop_with(7, [offcut(800, 600), offcut(800, 600)]))
+  expect tab.texts(css(".tag")) == ["£60", "£60"]
+  expect advice_shown(tab)
+    == ["Saves £60.00", "Cut these parts from it, and Mill needs 1 sheet less."]
+
+  tab.click("Reserve")
+  expect tab.is_visible("Reserved No. 1 for Mill, saving £60.00.")
+  expect (bay(tab, "queue"), bay(tab, "reserved")) == ("2", "1") and tab.count(css(".tag")) == 0
+  expect advice_shown(tab)
+    == ["Saves nothing yet", "These parts fit, but Mill would still need just as many sheets."]
+
+  pick(tab, 1)
+  expect advice_shown(tab)
+    == ["Mill", "Its parts are off the shopping list. Reserving it saved 1 sheet, worth £60.00."]
+  tab.click("Release")
+  expect tab.texts(css(".tag")) == ["£60", "£60"]
+}
+
+test "offcuts that only save together are reserved together, and undone together" {
+  tab = open_workshop(workshop_with(8, [offcut(800, 600), offcut(800, 600)]))
+  expect advice_shown(tab) == [
+    "Saves £60.00",
+    "It saves nothing alone. Reserve it with No. 2, and Mill needs 1 sheet less.",
+  ]
+  tab.click("Reserve both")
+  expect bay(tab, "reserved") == "1 2"
+  tab.click("Undo")
+  expect bay(tab, "queue") == "1 2" and tab.is_disabled("Undo")
+  tab.click("Redo")
+  expect bay(tab, "reserved") == "1 2"
+}
+
+test "he can give an offcut to another kitchen than the one that's suggested" {
+  var shop = workshop_with(6, [offcut(800, 600)])
+  _ = shop.add_part(part("Shelf", 1, 300, 200, kitchen: forge))
+  tab = open_workshop(shop)
+  expect tab.texts(css(".options button")) == ["Forge saves £60", "Mill no saving"]
+  expect tab.texts(css(".bench .part")) == ["Shelf 300 × 200"]
+
+  tab.click("Mill no saving")
+  expect tab.texts(css(".bench .part")) == ["Side 720 × 560"]
+  tab.click("Reserve")
+  expect tab.is_visible("Reserved No. 1 for Mill.")
+}
+
+test "offcuts that nothing fits are kept or scrapped, and stay put after a reload" {
+  tab = open_workshop(workshop_with(1, [
+    offcut(100, 100),
+    offcut(800, 600, material: thin),
+    offcut(600, 800),
+  ]))
+  expect advice_shown(tab)
+    == ["Worth keeping", "No kitchen has a part in 6 mm ply. It's big enough to suit a later job."]
+  expect tab.is_disabled("Reserve")
+  tab.click("Keep")
+  expect tab.has_text(css(".reason"), "its grain would run the wrong way")
+  tab.click("Keep")
+  expect advice_shown(tab)[0] == "Let it go"
+  tab.click("Scrap")
+  tab.reload()
+  expect (bay(tab, "queue"), bay(tab, "stock"), bay(tab, "scrap")) == ("", "2 3", "1")
+}
+
+test "a useful offcut on the scrap pile still shows its worth, and can be rescued" {
+  tab = open_workshop(workshop_with(7, [offcut(800, 600)]))
+  tab.click("Scrap")
+  expect tab.texts(css(".bay-scrap .tag")) == ["£60"]
+  pick(tab, 1)
+  tab.click("Back to the queue")
+  tab.click("Reserve")
+  expect bay(tab, "reserved") == "1"
+}
+
+test "a double click decides on one offcut, and not on the next as well" {
+  tab = open_workshop(workshop_with(1, [offcut(100, 100), offcut(100, 100)]))
+  tab.double_click("Scrap")
+  expect (bay(tab, "queue"), bay(tab, "scrap")) == ("2", "1")
+}
+
+test "two tabs see each other's reservations, and Undo doesn't erase the other's" {
+  first = open_workshop(workshop_with(1, [offcut(800, 600), offcut(800, 600), offcut(9, 9)]))
+  second = open_tab("/")
+  pick(second, 3)
+  second.click("Scrap")
+  pick(second, 2)
+  first.click("Reserve")
+  expect second.is_disabled("Reserve") and second.is_disabled("Undo")
+  expect second.has_text(css(".reason"), "Every part in 18 mm ply is already reserved.")
 }

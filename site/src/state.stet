@@ -1,28 +1,59 @@
 // The saved workshop, and all that's worked out from it.
 import locale
 import storage
+import extra/undo
+import widgets/toasts
 import ./rules/advice as advising
-import ./rules/quote
+import ./rules/quote { Line }
 import ./rules/records { Money }
 import ./rules/sample
+import ./rules/workshop { Refusal, Workshop }
 
-live store = storage.slot("workshop", sample.workshop())
+var history = undo.History<Workshop>.new(max_steps: 100)
+
+// Undo would erase another tab's work, so it starts over when one saves.
+live store = storage.slot("workshop", sample.workshop(), on.outside_change: @history.clear())
 
 pub live shop = @store.value
 pub live quotes = quote.quotes(@shop)
 pub live advice = advising.advise(@shop, @quotes)
 pub live queue = advising.queue(@shop, @advice)
 
-// The offcut that was picked out of the rack, ahead of its turn.
-var picked: Int? = none
+// Makes a change as one step that can be undone. If it's refused, this says so and returns false.
+pub fn change(make_change: pure fn(edit Workshop) fails Refusal) -> ignorable Bool {
+  before = @store.change(saved => {
+    was = copy saved
+    make_change(edit saved)
+    was
+  }) catch refusal {
+    toasts.show(explain(refusal), kind: :error)
+    return false
+  }
 
-pub live on_bench: Int? = if @picked is some(id) and @shop.offcuts.has(id) {
-  id
-} else {
-  @queue.first()
+  if before != @shop { @history.record(before) }
+  true
 }
 
-pub fn put_on_bench(id: Int?) { @picked = id }
+table explain(refusal: Refusal) -> Str {
+  :gone             => "That has been removed in the meantime, so nothing was changed."
+  :in_use           => "Some parts or offcuts are made of this, so it has to stay."
+  :already_reserved => "That offcut is already reserved."
+  :unsuitable       => "That layout no longer suits the offcut, so nothing was reserved."
+  :parts_taken      => "Some of those parts are already reserved from another offcut."
+}
+
+pub live can_undo = @history.can_undo()
+pub live can_redo = @history.can_redo()
+
+pub fn undo_change() {
+  var restored = copy @shop
+  if @history.undo(edit restored) { @store.set(restored) }
+}
+
+pub fn redo_change() {
+  var restored = copy @shop
+  if @history.redo(edit restored) { @store.set(restored) }
+}
 
 pub fn money(amount: Money) -> Text { locale.money(amount, @shop.currency.code) }
 pub fn kitchen_name(id: Int) -> Text { @shop.kitchens.get(id)?.name else "" }
@@ -31,4 +62,9 @@ pub fn part_name(id: Int) -> Text { @shop.parts.get(id)?.name else "" }
 // For a tag, where there's no room for ".00".
 pub fn short_money(amount: Money) -> Text {
   locale.money(amount, @shop.currency.code, decimals: if amount.units % 100 == 0 { 0 } else { 2 })
+}
+
+pub fn line(kitchen: Int, material: Int) -> Line? {
+  found = try @quotes.first_where(it => it.kitchen == kitchen)
+  found.lines.first_where(it => it.material_id == material)
 }

@@ -1,16 +1,91 @@
-// The offcut that's being decided on.
+// The offcut that's being decided on: its drawing, and beside that the advice and the buttons.
+import ../decisions
+import ../rules/advice { Suggestion }
+import ../rules/geometry { Cut }
 import ../rules/layout { Layout }
+import ../rules/records { Tone }
 import ../state
+import ../wording
 import ./drawing { Drawing }
+import ./verdict { Verdict }
 
 pub view Bench(id: Int) {
   offcut = state.shop.offcuts.get(id) else return
   material = state.shop.materials[offcut.material]
-  layout = state.advice.get(id)?.suggestions.first()?.layouts.get(id)
-    else Layout(offcut.extent, state.shop.kerf)
 
-  <article class="bench">
-    <h2>"No. {id} · {material.label()}"</h2>
-    <Drawing layout={layout} tone={material.tone} numbers_cuts={true}/>
+  <article class="bench" aria-label="On the bench">
+    <header>
+      <span class="chalk">"No. {id}"</span>
+      <hgroup>
+        <h2>"{material.label()}, {offcut.extent.label()}"</h2>
+        if not offcut.note.is_empty() { <p>{offcut.note}</p> }
+      </hgroup>
+    </header>
+    <div class="plan">
+      if decisions.options.size > 1 { <Options id={id}/> }
+      <Plan
+        layout={layout_of(id) else Layout(offcut.extent, state.shop.kerf)}
+        tone={material.tone}
+        key={id}
+      />
+    </div>
+    <Verdict id={id} offcut={offcut} material={material}/>
   </article>
+}
+
+fn layout_of(id: Int) -> Layout? {
+  if state.shop.reservations.get(id) is some(reservation) { return reservation.layout }
+  decisions.suggestion?.layouts.get(id)
+}
+
+view Options(id: Int) {
+  <div class="options" role="group" aria-label="Kitchens that it could go to">
+    for i, option in decisions.options key i {
+      <button
+        class="small"
+        aria-pressed={option == decisions.suggestion}
+        on.click={decisions.prefer(option)}
+      >
+        "{option_name(option, id)} "
+        <small>
+          if option.sheets_saved > 0 {
+            "saves {state.short_money(option.saving)}"
+          } else {
+            "no saving"
+          }
+        </small>
+      </button>
+    }
+  </div>
+}
+
+fn option_name(option: Suggestion, id: Int) -> Text {
+  name = state.kitchen_name(option.kitchen)
+  others = option.layouts.keys().filter(other => other != id)
+  if others.is_empty() { name } else { "{name}, with {wording.numbers(others)}" }
+}
+
+// The drawing with its measurements, and the cuts in order. Pointing at a cut lights it up.
+pub view Plan(layout: Layout, tone: Tone) {
+  var lit_cut: Int? = none
+
+  <figure style.--ratio={F64(layout.board.length) / F64(layout.board.width)}>
+    <Drawing layout={layout} tone={tone} numbers_cuts={true} lit_cut={@lit_cut}/>
+    <span class="measure across">"{layout.board.width}"</span>
+    <span class="measure along">"{layout.board.length} along the grain"</span>
+  </figure>
+  if not layout.cuts.is_empty() {
+    <ol class="cuts" aria-label="Cuts, in order">
+      for i, cut in layout.cuts key i {
+        <li on.pointerenter={@lit_cut = i} on.pointerleave={@lit_cut = none}>
+          <b>{instruction(cut)}</b>
+          <small>" from {cut.panel.extent().label()}"</small>
+        </li>
+      }
+    </ol>
+  }
+}
+
+fn instruction(cut: Cut) -> Text {
+  if cut.direction == :rip { "Rip {cut.measure()}" } else { "Crosscut {cut.measure()}" }
 }

@@ -28,12 +28,12 @@
   outline-offset: -1px;
 }
 
-.part span { max-width: 94cqw; font-size: 0.8rem; line-height: 1.2; text-align: center; }
+.part span { display: flex; flex-direction: column; max-width: 94cqw; font-size: 0.8rem; line-height: 1.2; text-align: center; }
 .part b, .part small { display: block; overflow: hidden; white-space: nowrap; text-overflow: ellipsis; }
 .part small { color: inherit; font-size: 0.9em; font-variant-numeric: tabular-nums; }
 
 @container (height < 34px) {
-  .part span { display: flex; gap: 0.5em; align-items: baseline; font-size: 0.68rem; }
+  .part span { flex-direction: row; gap: 0.5em; align-items: baseline; font-size: 0.68rem; }
   .part small { flex: none; }
 }
 

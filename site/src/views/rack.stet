@@ -1,4 +1,5 @@
 // The rack, where each offcut stands on end in one of four bays.
+import ../decisions
 import ../rules/records { Pile }
 import ../state
 
@@ -35,9 +36,9 @@ view Plank(id: Int) {
   <button
     class="plain plank"
     aria-label="Offcut {id}, {material.label()}, {offcut.extent.label()}"
-    aria-pressed={state.on_bench == id}
+    aria-pressed={decisions.on_bench == id}
     data-tip="{material.label()}, {offcut.extent.label()}"
-    on.click={state.put_on_bench(id)}
+    on.click={decisions.put_on_bench(id)}
   >
     if state.advice.get(id) is some(advice) and advice.saving() > 0 {
       <span class="tag" class.shared={advice.verdict == :saves_in_team}>

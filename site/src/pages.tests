@@ -1,0 +1,21 @@
+// Helpers for the page tests, most of which open the small workshop of rules/helpers.tests.
+import json
+import test_tabs { BrowserTab, css, open_blank_tab }
+import ./rules/workshop { Workshop }
+
+pub fn open_workshop(shop: Workshop) -> BrowserTab {
+  tab = open_blank_tab()
+  tab.visit("/")
+  tab.store(:local, "workshop", json.encode(shop))
+  tab.reload()
+  tab
+}
+
+// The numbers on the offcuts in one bay of the rack.
+pub fn bay(tab: BrowserTab, name: Str) -> Text { tab.texts(css(".bay-{name} .timber")).join(" ") }
+
+pub fn advice_shown(tab: BrowserTab) -> List<Text> {
+  tab.texts(css(".verdict h3, .verdict .reason"))
+}
+
+pub fn pick(tab: BrowserTab, id: Int) { tab.click(css(".plank[aria-label^='Offcut {id},']")) }

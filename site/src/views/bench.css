@@ -1,0 +1,62 @@
+.bench {
+  display: grid;
+  grid-template: "header verdict" auto "plan verdict" 1fr / minmax(0, 1fr) 18.5rem;
+  min-height: 27rem;
+  border: 1px solid var(--border);
+  border-radius: 0.75rem;
+  background: var(--card);
+}
+
+header { display: flex; grid-area: header; gap: 0.75rem; align-items: center; min-height: 3.9rem; padding: 1rem 1.25rem 0; }
+hgroup { flex: 1; min-width: 0; gap: 0; overflow-wrap: anywhere; }
+h2 { font: 600 1.3rem/1.2 var(--font-heading); }
+
+.plan { display: flex; grid-area: plan; flex-direction: column; gap: 0.9rem; padding: 0.75rem 1.25rem 1.25rem; }
+
+.options { display: flex; flex-wrap: wrap; gap: 0.4rem; }
+.options button { height: auto; border-radius: 1rem; white-space: normal; }
+.options [aria-pressed="true"] { border-color: var(--primary); background: var(--selected); }
+
+figure {
+  --tallest: 15rem;
+  display: grid;
+  grid-template-columns: minmax(0, calc(var(--tallest) * var(--ratio))) auto;
+  gap: 0.6rem;
+  justify-content: center;
+  margin: auto 0;
+  padding: 0.6rem 0 0 0.5rem;
+}
+
+/* A measurement has a line on each side of it, as on a workshop drawing. */
+.measure { display: flex; gap: 0.4rem; align-items: center; justify-content: center; color: var(--muted-foreground); font-size: 0.78rem; line-height: 1; white-space: nowrap; }
+.measure::before, .measure::after { content: ""; flex: 1; block-size: 9px; background: linear-gradient(var(--input) 0 0) center / 100% 1px no-repeat; }
+.measure::before { border-inline-start: 1px solid var(--input); }
+.measure::after { border-inline-end: 1px solid var(--input); }
+.across { writing-mode: vertical-rl; }
+.across::before, .across::after { background-size: 1px 100%; }
+
+.cuts { display: grid; grid-template-columns: repeat(auto-fill, minmax(11.6rem, 1fr)); gap: 0 0.25rem; margin: 0; padding: 0; list-style: none; counter-reset: cut; font-size: 0.8rem; }
+.cuts li { margin: 0; padding: 0.15rem 0.2rem; border-radius: 0.3rem; white-space: nowrap; cursor: default; counter-increment: cut; }
+.cuts li:hover { background: var(--secondary); }
+.cuts b { font-weight: 600; }
+.cuts small { font-size: 0.72rem; }
+
+.cuts li::before {
+  content: counter(cut);
+  display: inline-grid;
+  place-items: center;
+  width: 1.15rem;
+  height: 1.15rem;
+  margin-inline-end: 0.3rem;
+  border-radius: 50%;
+  background: var(--beam);
+  color: #fff;
+  font-size: 0.68rem;
+  font-weight: 600;
+}
+
+@media (width < 50rem) {
+  .bench { grid-template: "header" "plan" "verdict" / minmax(0, 1fr); min-height: 0; }
+  header, .plan { padding-inline: 0.85rem; }
+  h2 { font-size: 1.1rem; }
+}

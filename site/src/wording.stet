@@ -1,0 +1,42 @@
+// The sentences in which the page gives its advice.
+import locale
+import ./rules/advice { Miss, Suggestion }
+import ./rules/records { Material, Pile }
+import ./state
+
+pub fn numbers(offcuts: [Int]) -> Text { locale.list(offcuts.map(id => "No. {id}")) }
+
+pub fn reserved(done: Suggestion) -> Text {
+  news = "Reserved {numbers(done.layouts.keys())} for {state.kitchen_name(done.kitchen)}"
+  if done.sheets_saved > 0 { "{news}, saving {state.money(done.saving)}." } else { "{news}." }
+}
+
+pub fn moved(id: Int, pile: Pile) -> Text {
+  match pile {
+    :queue => "No. {id} is back in the queue."
+    :stock => "No. {id} is kept as stock."
+    :scrap => "No. {id} is on the scrap pile."
+  }
+}
+
+pub fn effect(suggestion: Suggestion, id: Int, material: Material) -> Text {
+  kitchen = state.kitchen_name(suggestion.kitchen)
+  fewer = "{kitchen} needs {material.form.counted(suggestion.sheets_saved)} less"
+  if suggestion.is_team() {
+    others = numbers(suggestion.layouts.keys().filter(other => other != id))
+    "It saves nothing alone. Reserve it with {others}, and {fewer}."
+  } else if suggestion.sheets_saved > 0 {
+    "Cut these parts from it, and {fewer}."
+  } else {
+    "These parts fit, but {kitchen} would still need just as many {material.form.many}."
+  }
+}
+
+pub fn why_nothing_fits(miss: Miss, material: Material) -> Text {
+  match miss {
+    :not_needed => "No kitchen has a part in {material.label()}."
+    :all_reserved => "Every part in {material.label()} is already reserved."
+    :wrong_grain => "A part would fit sideways, but its grain would run the wrong way."
+    :too_small => "It's too small for any part that's still needed."
+  }
+}
