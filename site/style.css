@@ -8,9 +8,13 @@
   --wall: light-dark(#eae0cd, #29231d);
   --beam: light-dark(#4a3320, #4d3825);
   --ember: #d4491a;
+  --inset: light-dark(#fcf9f3, #26221d);
 }
 
 html, body { background: var(--paper); }
+
+h1, h2, h3, p { margin: 0; }
+h1, h2, h3 { font-family: var(--font-heading); }
 
 /* Wood keeps its own colors in dark mode and on paper. */
 .wood { background: var(--grain, url(./grain.svg)) var(--wood); print-color-adjust: exact; }

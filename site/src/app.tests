@@ -114,3 +114,47 @@ test "two tabs see each other's reservations, and Undo doesn't erase the other's
   expect second.is_disabled("Reserve") and second.is_disabled("Undo")
   expect second.has_text(css(".reason"), "Every part in 18 mm ply is already reserved.")
 }
+
+test "a quote's cost falls by whole sheets, and only that kitchen's does" {
+  var shop = workshop_with(7, [offcut(800, 600), offcut(800, 600)])
+  _ = shop.add_part(part("Back", 1, 700, 500, material: thin))
+  _ = shop.add_part(part("Worktop", 1, 2400, 650, kitchen: forge))
+  tab = open_workshop(shop)
+  expect tab.texts(css(".quote .cost")) == ["£145.00", "£60.00"]
+  expect tab.texts(css(".change b")) == ["2 sheets", "1 sheet"]
+  expect tab.attribute(css(".change dd:first-of-type .meter"), "aria-label") == "Used: 82%, 14%"
+  expect tab.attribute(css(".change dd:last-of-type .meter"), "aria-label") == "Used: 82%"
+
+  tab.click("Reserve")
+  tab.click("Reserve")
+  expect tab.texts(css(".quote .cost")) == ["£85.00", "£60.00"]
+  expect tab.texts(css(".quote .what")) == ["1 × 18 mm ply", "1 × 6 mm ply", "1 × 18 mm ply"]
+  expect tab.texts(css(".quote .price")) == ["£60.00", "£25.00", "£60.00"]
+  expect tab.texts(css(".quote .saving")) == ["Was £145.00. Offcuts save £60.00."]
+  expect tab.count(css(".quote .saved")) == 1
+  expect tab.texts(css(".total")) == ["£60.00 saved"]
+  expect tab.is_visible("2 reserved offcuts take £60.00 off the quotes.")
+}
+
+test "a quote says when it leaves out a part that's too big to price" {
+  var shop = workshop_with(1, [])
+  _ = shop.add_part(part("Worktop", 2, 3000, 600))
+  tab = open_workshop(shop)
+  expect tab.is_visible("The rack is empty")
+  expect tab.texts(css(".quote .warning"))
+    == ["This leaves out 2 parts too big to come from a new sheet or board."]
+}
+
+test "when the queue is clear, it points out stock that would save money" {
+  tab = open_workshop(workshop_with(7, [offcut(800, 600)]))
+  tab.click("Keep")
+  expect tab.is_visible("Take another look at No. 1, which could still save money.")
+}
+
+test "the queue can be worked through with the keys" {
+  tab = open_workshop(workshop_with(1, [offcut(800, 600), offcut(500, 500), offcut(9, 9)]))
+  for key in ["r", "r", "k", "s"] { tab.press(key) }
+  expect (bay(tab, "reserved"), bay(tab, "stock"), bay(tab, "scrap")) == ("1", "2", "3")
+  tab.press("ctrl+z")
+  expect bay(tab, "queue") == "3"
+}

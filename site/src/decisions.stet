@@ -52,6 +52,7 @@ pub fn reserve() {
 
 pub fn move_to(destination: Pile) {
   id = @on_bench else return
+  if @pile == destination { return }
   if not state.change(shop => shop.move_offcut(id, destination)) { return }
 
   toasts.show(wording.moved(id, destination), duration: 3s)

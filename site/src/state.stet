@@ -16,6 +16,7 @@ live store = storage.slot("workshop", sample.workshop(), on.outside_change: @his
 
 pub live shop = @store.value
 pub live quotes = quote.quotes(@shop)
+pub live total_saving: Money = @quotes.sum(it => it.saving())
 pub live advice = advising.advise(@shop, @quotes)
 pub live queue = advising.queue(@shop, @advice)
 

@@ -40,3 +40,11 @@ pub fn why_nothing_fits(miss: Miss, material: Material) -> Text {
     :too_small => "It's too small for any part that's still needed."
   }
 }
+
+pub fn tally() -> Text {
+  reserved_count = state.shop.reservations.size
+  if reserved_count == 0 { return "None is reserved, so the quotes are as they were." }
+
+  offcuts = reserved_count.with_noun("reserved offcut takes", "reserved offcuts take")
+  "{offcuts} {state.money(state.total_saving)} off the quotes."
+}

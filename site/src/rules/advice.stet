@@ -1,6 +1,7 @@
 // What to do with each offcut that isn't reserved, given the shopping list as it stands.
 import ./geometry { Extent }
 import ./layout { Layout }
+import ./purchase { Purchase }
 import ./quote { Line, Quote }
 import ./records { Form, Money, Offcut, Reservation }
 import ./trial
@@ -25,6 +26,12 @@ pub fn Suggestion.is_team(self) -> Bool { @layouts.size > 1 }
 
 pub fn Suggestion.reserve_in(self, edit shop: Workshop) {
   for id, layout in @layouts { shop.reserve(id, Reservation { kitchen: @kitchen, layout }) }
+}
+
+pub fn Suggestion.purchase_after(self, before: Purchase) -> Purchase {
+  var after = copy before
+  for _, layout in @layouts { after = after.without(layout.pieces()) }
+  after
 }
 
 // These are in the order of the queue.

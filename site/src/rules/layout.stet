@@ -76,6 +76,9 @@ pub fn Layout.copies(self, piece: Piece) -> Int {
 
 pub fn Layout.used_area(self) -> Int { @placements.sum(placed => placed.piece.extent.area()) }
 
+// It's rounded up, so that a sheet with anything on it never looks empty.
+pub fn Layout.percent_used(self) -> Int { (@used_area() * 100).ceil_div(@board.area()) }
+
 // Where to take a piece from: which spare, lying which way, and with which cut first.
 pub data Spot { spare: Size, extent: Extent, first_cut: Direction }
 

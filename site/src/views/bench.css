@@ -15,10 +15,11 @@ h2 { font: 600 1.3rem/1.2 var(--font-heading); }
 
 .options { display: flex; flex-wrap: wrap; gap: 0.4rem; }
 .options button { height: auto; border-radius: 1rem; white-space: normal; }
-.options [aria-pressed="true"] { border-color: var(--primary); background: var(--selected); }
+.options [aria-pressed="true"] { background: var(--selected); box-shadow: inset 0 0 0 1.5px var(--primary-text); }
+.options small { color: var(--muted-foreground); }
 
 figure {
-  --tallest: 15rem;
+  --tallest: 16rem;
   display: grid;
   grid-template-columns: minmax(0, calc(var(--tallest) * var(--ratio))) auto;
   gap: 0.6rem;
@@ -35,7 +36,7 @@ figure {
 .across { writing-mode: vertical-rl; }
 .across::before, .across::after { background-size: 1px 100%; }
 
-.cuts { display: grid; grid-template-columns: repeat(auto-fill, minmax(11.6rem, 1fr)); gap: 0 0.25rem; margin: 0; padding: 0; list-style: none; counter-reset: cut; font-size: 0.8rem; }
+.cuts { display: grid; grid-template-columns: repeat(auto-fill, minmax(12.2rem, 1fr)); gap: 0 0.25rem; margin: 0; padding: 0; list-style: none; counter-reset: cut; font-size: 0.8rem; }
 .cuts li { margin: 0; padding: 0.15rem 0.2rem; border-radius: 0.3rem; white-space: nowrap; cursor: default; counter-increment: cut; }
 .cuts li:hover { background: var(--secondary); }
 .cuts b { font-weight: 600; }

@@ -5,6 +5,7 @@ import ../rules/advice { Advice, Suggestion }
 import ../rules/records { Material, Offcut, Reservation }
 import ../state
 import ../wording
+import ./sheet_meter { SheetMeter }
 
 pub view Verdict(id: Int, offcut: Offcut, material: Material) {
   <section class="verdict" aria-label="Advice">
@@ -12,7 +13,7 @@ pub view Verdict(id: Int, offcut: Offcut, material: Material) {
       if state.shop.reservations.get(id) is some(reservation) {
         <Booked id={id} reservation={reservation} material_id={offcut.material}/>
       } else if decisions.suggestion is some(suggestion) {
-        <Suggested id={id} suggestion={suggestion} material={material}/>
+        <Suggested id={id} suggestion={suggestion} material_id={offcut.material}/>
       } else if state.advice.get(id) is some(advice) {
         <NoFit advice={advice} material={material}/>
       }
@@ -37,7 +38,10 @@ view Booked(id: Int, reservation: Reservation, material_id: Int) {
   </p>
 }
 
-view Suggested(id: Int, suggestion: Suggestion, material: Material) {
+view Suggested(id: Int, suggestion: Suggestion, material_id: Int) {
+  line = state.line(suggestion.kitchen, material_id) else return
+  material = line.material
+
   if suggestion.sheets_saved > 0 {
     <p class="eyebrow good">
       if suggestion.is_team() { "Better together" } else { "Save this offcut" }
@@ -48,6 +52,15 @@ view Suggested(id: Int, suggestion: Suggestion, material: Material) {
     <h3>"Saves nothing yet"</h3>
   }
   <p class="reason">{wording.effect(suggestion, id, material)}</p>
+
+  after = suggestion.purchase_after(line.purchase)
+
+  <dl class="change">
+    <dt>"To buy now"<b>{material.form.counted(line.sheets())}</b></dt>
+    <dd><SheetMeter purchase={line.purchase} material={material} saved={0}/></dd>
+    <dt>"If reserved"<b>{material.form.counted(after.sheets.size)}</b></dt>
+    <dd><SheetMeter purchase={after} material={material} saved={suggestion.sheets_saved}/></dd>
+  </dl>
 }
 
 view NoFit(advice: Advice, material: Material) {
@@ -88,6 +101,7 @@ view Buttons(id: Int) {
         class="main"
         class.primary={(decisions.suggestion?.sheets_saved else 0) > 0}
         disabled={not decisions.can_reserve}
+        aria-keyshortcuts="r"
         on.decide={decisions.reserve()}
       >
         <Icon name={icons.bookmark_check}/>
@@ -101,6 +115,7 @@ view Buttons(id: Int) {
     <Decide
       class.primary={verdict == :keep and decisions.pile == :queue}
       disabled={decisions.pile == :stock}
+      aria-keyshortcuts="k"
       on.decide={decisions.move_to(:stock)}
     >
       <Icon name={icons.library}/>"Keep"
@@ -108,6 +123,7 @@ view Buttons(id: Int) {
     <Decide
       class.burn={verdict == :scrap and decisions.pile != :scrap}
       disabled={decisions.pile == :scrap}
+      aria-keyshortcuts="s"
       on.decide={decisions.move_to(:scrap)}
     >
       <Icon name={icons.flame}/>"Scrap"

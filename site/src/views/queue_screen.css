@@ -1,0 +1,13 @@
+.screen { display: grid; grid-template-columns: minmax(0, 1fr) 17.5rem; gap: 1.25rem; align-items: start; }
+.work, aside { display: flex; flex-direction: column; gap: 0.75rem; }
+
+.clear { display: flex; flex-direction: column; gap: 0.75rem; align-items: center; justify-content: center; min-height: 24rem; padding: 2rem 1rem; border: 1px solid var(--border); border-radius: 0.75rem; background: var(--card); text-align: center; }
+.clear > :global(svg) { width: 2.5rem; height: 2.5rem; color: #b9823a; }
+.clear h2 { font: 600 1.9rem/1.1 var(--font-heading); }
+.overlooked { color: var(--primary-text); font-weight: 600; }
+
+@media (width < 70rem) {
+  .screen { grid-template-columns: minmax(0, 1fr); }
+  aside { display: grid; grid-template-columns: repeat(auto-fill, minmax(17rem, 1fr)); }
+  aside h2 { grid-column: 1 / -1; }
+}

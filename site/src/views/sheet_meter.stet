@@ -1,0 +1,27 @@
+// A row of little sheets, each shaded by how much of it is used. It shows why a saving comes in
+// whole sheets: nothing changes until the last one is empty.
+import ../rules/purchase { Purchase }
+import ../rules/records { Material }
+
+// `saved` is how many more to draw, crossed out.
+pub view SheetMeter(purchase: Purchase, material: Material, saved: Int) {
+  <span
+    class="meter form-{material.form.name} tone-{material.tone.name}"
+    role="img"
+    aria-label={describe(purchase)}
+  >
+    for i, sheet in purchase.sheets key i {
+      <span
+        class="sheet"
+        style.--used="{sheet.percent_used()}%"
+        data-tip="{sheet.percent_used()}% used"
+      ></span>
+    }
+    for i in 0..saved { <span class="sheet saved" data-tip="Not needed"></span> }
+  </span>
+}
+
+fn describe(purchase: Purchase) -> Text {
+  if purchase.sheets.is_empty() { return "None to buy" }
+  "Used: {purchase.sheets.map(sheet => "{sheet.percent_used()}%").join(", ")}"
+}
