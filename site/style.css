@@ -27,3 +27,8 @@ h1, h2, h3 { font-family: var(--font-heading); }
 
 /* The number that's chalked on an offcut. */
 .chalk { flex: none; padding: 0.3rem 0.55rem; border-radius: 0.35rem; background: var(--beam); color: #f8eedd; font: italic 600 1rem/1.2 var(--font-heading); white-space: nowrap; print-color-adjust: exact; }
+
+.pair { display: grid; grid-template-columns: 1fr 1fr; gap: 0.35rem 1rem; align-items: start; }
+.pair > * { min-width: 0; margin: 0; }
+.pair > small { grid-column: 1 / -1; }
+footer .remove { margin-inline-end: auto; color: var(--destructive); }

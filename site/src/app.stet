@@ -1,5 +1,6 @@
 // Save This Offcut: a keep-or-burn queue for a carpenter's leftover boards.
 import icons { Icon }
+import widgets/dialog
 import widgets/shortcuts { Command }
 import widgets/toasts
 import widgets/tooltips
@@ -39,6 +40,7 @@ view Page() {
   >
     <Masthead/>
     <main><QueueScreen/></main>
+    <dialog.ConfirmDialog/>
     <toasts.ToastList/>
     <tooltips.Tooltips/>
   </div>

@@ -158,3 +158,20 @@ test "the queue can be worked through with the keys" {
   tab.press("ctrl+z")
   expect bay(tab, "queue") == "3"
 }
+
+test "emptying the scrap pile asks first only if there's money on it" {
+  tab = open_workshop(workshop_with(7, [offcut(800, 600), offcut(9, 9)]))
+  pick(tab, 2)
+  tab.click("Scrap")
+  tab.click("Empty the scrap pile")
+  expect (bay(tab, "queue"), bay(tab, "scrap")) == ("1", "")
+
+  tab.click("Scrap")
+  tab.click("Empty the scrap pile")
+  expect tab.is_visible("No. 1 could still save money.")
+  tab.click("Cancel")
+  expect bay(tab, "scrap") == "1"
+  tab.click("Empty the scrap pile")
+  tab.click("Empty it")
+  expect tab.is_visible("The rack is empty")
+}

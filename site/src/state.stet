@@ -8,6 +8,7 @@ import ./rules/quote { Line }
 import ./rules/records { Money }
 import ./rules/sample
 import ./rules/workshop { Refusal, Workshop }
+import ./wording
 
 var history = undo.History<Workshop>.new(max_steps: 100)
 
@@ -32,6 +33,19 @@ pub fn change(make_change: pure fn(edit Workshop) fails Refusal) -> ignorable Bo
   }
 
   if before != @shop { @history.record(before) }
+  true
+}
+
+// Makes a change that may cost some offcuts their reservations, and says so if it does.
+pub fn correct(make_change: pure fn(edit Workshop) fails Refusal) -> ignorable Bool {
+  reserved = @shop.reservations.keys()
+  if not change(make_change) { return false }
+
+  released = reserved.filter(id => not @shop.reservations.has(id))
+  if not released.is_empty() {
+    toasts.show(wording.released(released), kind: :warning, duration: 10s)
+  }
+
   true
 }
 

@@ -11,6 +11,10 @@ pub fn reserved(done: Suggestion) -> Text {
   if done.sheets_saved > 0 { "{news}, saving {state.money(done.saving)}." } else { "{news}." }
 }
 
+pub fn released(offcuts: [Int]) -> Text {
+  "That released {numbers(offcuts)}, now back in the queue."
+}
+
 pub fn moved(id: Int, pile: Pile) -> Text {
   match pile {
     :queue => "No. {id} is back in the queue."

@@ -1,4 +1,5 @@
 // The offcut that's being decided on: its drawing, and beside that the advice and the buttons.
+import icons { Icon }
 import ../decisions
 import ../rules/advice { Suggestion }
 import ../rules/geometry { Cut }
@@ -9,7 +10,7 @@ import ../wording
 import ./drawing { Drawing }
 import ./verdict { Verdict }
 
-pub view Bench(id: Int) {
+pub view Bench(id: Int, on.correct) {
   offcut = state.shop.offcuts.get(id) else return
   material = state.shop.materials[offcut.material]
 
@@ -20,6 +21,14 @@ pub view Bench(id: Int) {
         <h2>"{material.label()}, {offcut.extent.label()}"</h2>
         if not offcut.note.is_empty() { <p>{offcut.note}</p> }
       </hgroup>
+      <button
+        class="ghost icon"
+        aria-label="Edit this offcut"
+        data-tip="Edit"
+        on.click={on.correct()}
+      >
+        <Icon name={icons.pencil}/>
+      </button>
     </header>
     <div class="plan">
       if decisions.options.size > 1 { <Options id={id}/> }

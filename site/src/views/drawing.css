@@ -37,15 +37,15 @@
   .part small { flex: none; }
 }
 
-@container (height < 34px) and (width < 120px) { .part small { position: absolute; opacity: 0; } }
+@container (height < 34px) and (width < 120px) { .part small { font-size: 0; } }
 @container (width < 76px) { .part span { font-size: 0.68rem; } }
 
 @container (width < 56px) and (height > 56px) {
   .part span { writing-mode: vertical-rl; max-width: none; max-height: 94cqh; }
 }
 
-@container (width < 28px) { .part small { position: absolute; opacity: 0; } }
-@container (height < 12px) or (width < 14px) or ((width < 48px) and (height <= 56px)) { .part span { position: absolute; opacity: 0; } }
+@container (width < 28px) { .part small { font-size: 0; } }
+@container (height < 12px) or (width < 14px) or ((width < 48px) and (height <= 56px)) { .part span { font-size: 0; } }
 
 .cut { min-width: 1px; min-height: 1px; background: var(--cut-color, #3b2410); }
 .cut.lit { z-index: 2; background: var(--ember); box-shadow: 0 0 0 1.5px var(--ember); }

@@ -1,17 +1,36 @@
 // The main screen: the rack, the offcut on the bench, and the quotes that it affects.
 import icons { Icon }
+import widgets/dialog
+import widgets/toasts
 import ../decisions
 import ../state
 import ../wording
 import ./bench { Bench }
+import ./offcut_form { OffcutForm }
 import ./quote_card { QuoteCard }
 import ./rack { Rack }
 
+type Editing = nothing | new_offcut | offcut(Int)
+
 pub view QueueScreen() {
+  var editing = Editing.nothing
+
   <div class="screen">
     <div class="work">
+      <div class="toolbar">
+        <button on.click={@editing = :new_offcut}><Icon name={icons.plus}/>"Add offcut"</button>
+        if state.shop.offcuts.any((_, offcut) => offcut.pile == :scrap) {
+          <button class="ghost" on.click={empty_scrap_pile()}>
+            <Icon name={icons.flame}/>"Empty the scrap pile"
+          </button>
+        }
+      </div>
       <Rack/>
-      if decisions.on_bench is some(id) { <Bench id={id}/> } else { <EmptyBench/> }
+      if decisions.on_bench is some(id) {
+        <Bench id={id} on.correct={@editing = :offcut(id)}/>
+      } else {
+        <EmptyBench/>
+      }
     </div>
     <aside aria-label="Quotes">
       <h2 class="eyebrow">"Material for each quote"</h2>
@@ -20,11 +39,39 @@ pub view QueueScreen() {
         <p class="muted">"There are no kitchens to try the offcuts against yet."</p>
       }
     </aside>
+    match @editing {
+      :nothing => {}
+      :new_offcut => <OffcutForm id={none} on.close={@editing = :nothing}/>
+      :offcut(id) => <OffcutForm id={id} on.close={@editing = :nothing}/>
+    }
   </div>
 }
 
+action empty_scrap_pile() {
+  skip if running
+
+  valuable = worth_money().filter(id => state.shop.offcuts[id].pile == :scrap)
+  if not valuable.is_empty() {
+    detail = "{wording.numbers(valuable)} could still save money."
+    if not await dialog.confirm(
+      "Empty the scrap pile?",
+      detail: detail,
+      accept: "Empty it",
+      is_destructive: true,
+    ) {
+      return
+    }
+  }
+
+  if state.change(shop => shop.empty_scrap_pile()) { toasts.show("The scrap pile is empty.") }
+}
+
+fn worth_money() -> List<Int> {
+  state.advice.keys().filter(id => state.advice[id].saving() > 0)
+}
+
 view EmptyBench() {
-  overlooked = state.advice.keys().filter(id => state.advice[id].saving() > 0)
+  overlooked = worth_money()
 
   <section class="clear">
     <Icon name={icons.ruler}/>
