@@ -2,21 +2,35 @@
 import icons { Icon }
 import widgets/dialog
 import widgets/shortcuts { Command }
+import widgets/tabs
 import widgets/toasts
 import widgets/tooltips
 import ./decisions
 import ./state
+import ./views/kitchens_screen { KitchensScreen }
 import ./views/queue_screen { QueueScreen }
+
+table Screen | title: Str {
+  offcuts    | "Offcuts"
+  kitchens   | "Kitchens"
+}
+
+var screen = Screen.offcuts
 
 type Shortcut = reserve | keep | scrap | undo | redo
 
-const commands: List<Command<Shortcut>> = [
-  Command { id: :reserve, label: "Reserve", keys: "r" },
-  Command { id: :keep, label: "Keep as stock", keys: "k" },
-  Command { id: :scrap, label: "Scrap", keys: "s" },
+const history_keys: List<Command<Shortcut>> = [
   Command { id: :undo, label: "Undo", keys: "mod+z" },
   Command { id: :redo, label: "Redo", keys: "mod+shift+z" },
 ]
+
+const bench_keys: List<Command<Shortcut>> = [
+  Command { id: :reserve, label: "Reserve", keys: "r" },
+  Command { id: :keep, label: "Keep as stock", keys: "k" },
+  Command { id: :scrap, label: "Scrap", keys: "s" },
+]
+
+live commands = if @screen == :offcuts { history_keys + bench_keys } else { history_keys }
 
 fn run(shortcut: Shortcut) {
   match shortcut {
@@ -35,11 +49,18 @@ view Page() {
   <div
     class="page"
     on.keydown={
-      if not event.repeat and @listener.press(event, commands) is some(shortcut) { run(shortcut) }
+      if not event.repeat and @listener.press(event, @commands) is some(shortcut) { run(shortcut) }
     }
   >
     <Masthead/>
-    <main><QueueScreen/></main>
+    <main>
+      <tabs.Panel id="screens">
+        match @screen {
+          :offcuts => <QueueScreen/>
+          :kitchens => <KitchensScreen/>
+        }
+      </tabs.Panel>
+    </main>
     <dialog.ConfirmDialog/>
     <toasts.ToastList/>
     <tooltips.Tooltips/>
@@ -49,6 +70,16 @@ view Page() {
 view Masthead() {
   <header class="masthead">
     <h1><img src="/icon.svg" alt=""/>"Save This Offcut"</h1>
+    <tabs.Tabs
+      id="screens"
+      class="screens"
+      aria-label="Screens"
+      items={Screen.all}
+      selected={@screen}
+      on.select={@screen = value}
+    >
+      view label(item) { {item.title} }
+    </tabs.Tabs>
     <p class="total"><strong>{state.money(state.total_saving)}</strong>" saved"</p>
     <div class="history">
       <button

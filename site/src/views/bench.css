@@ -14,8 +14,6 @@ h2 { font: 600 1.3rem/1.2 var(--font-heading); }
 .plan { display: flex; grid-area: plan; flex-direction: column; gap: 0.9rem; padding: 0.75rem 1.25rem 1.25rem; }
 
 .options { display: flex; flex-wrap: wrap; gap: 0.4rem; }
-.options button { height: auto; border-radius: 1rem; white-space: normal; }
-.options [aria-pressed="true"] { background: var(--selected); box-shadow: inset 0 0 0 1.5px var(--primary-text); }
 .options small { color: var(--muted-foreground); }
 
 figure {

@@ -51,7 +51,7 @@ view Options(id: Int) {
   <div class="options" role="group" aria-label="Kitchens that it could go to">
     for i, option in decisions.options key i {
       <button
-        class="small"
+        class="pill small"
         aria-pressed={option == decisions.suggestion}
         on.click={decisions.prefer(option)}
       >

@@ -49,3 +49,19 @@ pub view SizeFields(edit length: Mm?, edit width: Mm?, autofocus: Bool = false) 
 pub fn extent_of(length: Mm?, width: Mm?) -> Extent? {
   Extent { length: try length, width: try width }
 }
+
+pub view NameField(edit name: Text, example: Str) {
+  <label>
+    "Name"
+    // The pattern turns down a name that's all spaces.
+    <input
+      id="name"
+      required
+      autofocus
+      autocomplete="off"
+      pattern=".*\\S.*"
+      placeholder={example}
+      value={edit @name}
+    />
+  </label>
+}

@@ -1,0 +1,90 @@
+import test_tabs { BrowserTab, css }
+import ../pages { advice_shown, bay, open_workshop }
+import ../rules/helpers { offcut, workshop_with }
+
+with test_tabs
+
+fn rows(tab: BrowserTab) -> List<Text> { tab.texts(css("tbody tr:has(button)")) }
+fn cost(tab: BrowserTab) -> List<Text> { tab.texts(css(".quote .cost")) }
+
+// Mill needs seven sides, and one of them is reserved from offcut 1.
+fn open_with_reservation() -> BrowserTab {
+  tab = open_workshop(workshop_with(7, [offcut(800, 600)]))
+  tab.click("Reserve")
+  tab.click("Kitchens")
+  tab
+}
+
+test "a new kitchen's part is priced, and an offcut is then tried against it" {
+  tab = open_workshop(workshop_with(1, [offcut(300, 700)]))
+  tab.click("Kitchens")
+  tab.click("New kitchen")
+  tab.type("Name", "Vicarage")
+  tab.click("Save")
+  expect tab.is_visible("No parts yet. Add one, or paste a whole list.")
+
+  tab.click("Add part")
+  tab.type("Name", "Shelf")
+  tab.type("Length in mm", "600")
+  tab.type("Width in mm", "250")
+  tab.click("The grain may run either way")
+  tab.click("Add to the list")
+  expect rows(tab) == ["Shelf 1 600 250 18 mm ply Either way"] and cost(tab) == ["£60.00"]
+
+  tab.click("Offcuts")
+  expect advice_shown(tab)[1] == "Cut these parts from it, and Vicarage needs 1 sheet less."
+}
+
+test "a blank name or an impossible quantity isn't taken" {
+  tab = open_with_reservation()
+  tab.click("Edit Side")
+  for (name, quantity) in [("  ", "7"), ("Side", "0"), ("Side", "201"), ("Side", "")] {
+    tab.type("Name", name)
+    tab.type("Quantity", quantity)
+    tab.click("Save")
+    expect tab.count(css("dialog")) == 1
+  }
+
+  tab.press("escape")
+  expect rows(tab) == ["Side 7 720 560 18 mm ply Along 1 from No. 1"]
+}
+
+test "a new quantity keeps the reservation, and a new size releases it" {
+  tab = open_with_reservation()
+  tab.click("Edit Side")
+  tab.type("Quantity", "14")
+  tab.click("Save")
+  expect rows(tab) == ["Side 14 720 560 18 mm ply Along 1 from No. 1"] and cost(tab) == ["£180.00"]
+
+  tab.click("Edit Side")
+  tab.type("Length in mm", "730")
+  tab.click("Save")
+  expect rows(tab) == ["Side 14 730 560 18 mm ply Along"]
+  expect tab.is_visible("That released No. 1, now back in the queue.")
+}
+
+test "removing a part takes it off the quote" {
+  tab = open_with_reservation()
+  tab.click("Edit Side")
+  tab.click("Remove")
+  expect rows(tab).is_empty() and cost(tab) == ["£0.00"]
+}
+
+test "a quote that's lost gives its offcuts back, and the bench's keys do nothing here" {
+  tab = open_with_reservation()
+  tab.click("More for this kitchen")
+  tab.click("Remove this quote")
+  expect tab.texts(css(".panel h2")) == ["Forge"]
+  tab.press("s")
+  tab.click("Offcuts")
+  expect bay(tab, "queue") == "1"
+}
+
+test "a kitchen can be renamed" {
+  tab = open_with_reservation()
+  tab.click("More for this kitchen")
+  tab.click("Rename")
+  tab.type("Name", "Old Mill")
+  tab.press("enter")
+  expect tab.texts(css("nav .pill")) == ["Old Mill", "Forge"]
+}
