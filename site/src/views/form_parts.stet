@@ -13,9 +13,9 @@ pub view FormDialog(title: Str, children: view(), on.submit, on.close) {
   </dialog.AlertDialog>
 }
 
-pub view MaterialField(edit material: Int?) {
+pub view MaterialField(edit material: Int?, label: Str = "Material") {
   <label>
-    "Material"
+    {label}
     <select required value={edit @material}>
       for id, each_material in state.shop.materials key id {
         <option value="{id}">{each_material.label()}</option>

@@ -7,6 +7,7 @@ import ../state
 import ./cutting_list { CuttingList }
 import ./form_parts { FormDialog, NameField }
 import ./part_form { PartForm }
+import ./paste_form { PasteForm }
 import ./quote_card { QuoteCard }
 
 // This outlasts the screen, so that he comes back to the same kitchen.
@@ -43,7 +44,7 @@ pub view KitchensScreen() {
   </div>
 }
 
-type Editing = nothing | name | new_part | part(Int)
+type Editing = nothing | name | pasted_list | new_part | part(Int)
 
 view KitchenPanel(quote: Quote) {
   var editing = Editing.nothing
@@ -51,6 +52,9 @@ view KitchenPanel(quote: Quote) {
   <section class="panel">
     <header>
       <h2>{quote.name}</h2>
+      <button on.click={@editing = :pasted_list}>
+        <Icon name={icons.clipboard_paste}/>"Paste a list"
+      </button>
       <button class="primary" on.click={@editing = :new_part}>
         <Icon name={icons.plus}/>"Add part"
       </button>
@@ -64,6 +68,7 @@ view KitchenPanel(quote: Quote) {
     match @editing {
       :nothing => {}
       :name => <KitchenForm id={quote.kitchen} on.close={@editing = :nothing}/>
+      :pasted_list => <PasteForm kitchen={quote.kitchen} on.close={@editing = :nothing}/>
       :new_part => <PartForm kitchen={quote.kitchen} id={none} on.close={@editing = :nothing}/>
       :part(id) => <PartForm kitchen={quote.kitchen} id={id} on.close={@editing = :nothing}/>
     }

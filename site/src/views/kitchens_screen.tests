@@ -88,3 +88,19 @@ test "a kitchen can be renamed" {
   tab.press("enter")
   expect tab.texts(css("nav .pill")) == ["Old Mill", "Forge"]
 }
+
+test "a pasted list is added whole, once every line can be read, and is one step to undo" {
+  tab = open_with_reservation()
+  tab.click("Forge")
+  tab.click("Paste a list")
+  tab.type("Lines", "Shelf, 4, 564, 280\nBack, 2, 700, wide, 6 mm ply")
+  expect tab.is_visible("Line 2 needs sizes in whole millimetres, from 1 to 10,000.")
+  expect tab.is_disabled("Add 4 parts")
+
+  tab.type("Lines", "Shelf, 4, 564, 280\nBack, 2, 700, 500, 6 mm ply")
+  tab.click("Add 6 parts")
+  expect rows(tab) == ["Shelf 4 564 280 18 mm ply Along", "Back 2 700 500 6 mm ply Along"]
+  expect cost(tab) == ["£85.00"]
+  tab.click("Undo")
+  expect rows(tab).is_empty()
+}

@@ -1,0 +1,85 @@
+// Reading a cutting list that's pasted from a spreadsheet, or typed with commas. Each line has a
+// name, a quantity, a length and a width, and may go on to a material and a grain.
+import csv
+import unicode
+import ./geometry { Extent, Mm }
+import ./layout { Grain }
+import ./records { Material, Part, Quantity }
+
+pub table Fault | advice: Str {
+  shape         | "needs a name, a quantity, a length and a width"
+  quantity      | "needs a quantity from 1 to 200"
+  size          | "needs sizes in whole millimetres, from 1 to 10,000"
+  material      | "names a material that isn't under Workshop"
+  grain         | "has a grain that isn't “along” or “either way”"
+}
+
+pub data Problem { line: Int, fault: Fault }
+pub data Pasted { parts: List<Part> = [], problems: List<Problem> = [] }
+
+// `usual` is the material for lines that don't name one.
+pub fn read(text: Str, kitchen: Int, materials: Map<Int, Material>, usual: Int) -> Pasted {
+  var pasted = Pasted {}
+  for index, line in text.lines() {
+    cells = cells_in(line)
+    is_first = pasted == Pasted {}
+    if line.is_blank() or (is_first and is_heading(cells)) { continue }
+
+    part = read_part(cells, kitchen, materials, usual) catch fault {
+      pasted.problems.push(Problem { line: index + 1, fault })
+      continue
+    }
+
+    pasted.parts.push(part)
+  }
+
+  pasted
+}
+
+fn cells_in(line: Str) -> List<Text> {
+  // A spreadsheet doesn't quote the inch mark in a name such as 24" door, so tabs are just split.
+  if line.has('\t') {
+    return line.split('\t').list().map(cell => Text(unicode.trim(cell)))
+  }
+
+  rows = csv.rows(line, ',') catch _ { return [] }
+  rows.flat_map(row => row.map(cell => Text(unicode.trim(cell))))
+}
+
+fn is_heading(cells: [Text]) -> Bool {
+  cells.size >= 4 and cells.all(cell => not cell.bytes.any(byte => byte.is_digit()))
+}
+
+fn read_part(cells: [Text], kitchen: Int, materials: Map<Int, Material>, usual: Int) -> Part {
+  [name, quantity, length, width, ..] = cells else fail Fault.shape
+  if name.is_empty() { fail Fault.shape }
+
+  Part {
+    kitchen,
+    name,
+    quantity: Quantity.of(quantity.to_int() else 0) else fail Fault.quantity,
+    extent: Extent { length: read_mm(length), width: read_mm(width) },
+    material: read_material(cells.get(4) else "", materials, usual),
+    grain: read_grain(cells.get(5) else ""),
+  }
+}
+
+fn read_mm(cell: Str) -> Mm { Mm.of(cell.to_int() else 0) else fail Fault.size }
+
+// "18mm Birch ply" names the same material as "18 mm birch ply".
+fn read_material(cell: Str, materials: Map<Int, Material>, usual: Int) -> Int {
+  if cell.is_empty() { return usual }
+
+  materials.keys().first_where(id => key_of(materials[id].label()) == key_of(cell))
+    else fail Fault.material
+}
+
+fn key_of(label: Str) -> Text { unicode.name_key(label.replace(" ", "")) }
+
+fn read_grain(cell: Str) -> Grain {
+  match key_of(cell)[..] {
+    "" | "along" => :along
+    "eitherway" | "either" | "any" => :either_way
+    else => fail Fault.grain
+  }
+}

@@ -1,0 +1,1 @@
+textarea { min-height: 8rem; max-height: 40dvh; white-space: pre; }
