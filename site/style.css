@@ -7,6 +7,8 @@
   --paper: light-dark(#f7f2e8, #171411);
   --wall: light-dark(#eae0cd, #29231d);
   --beam: light-dark(#4a3320, #4d3825);
+  --background: light-dark(#fff, #1f1b17);
+  --card: light-dark(#fff, #1f1b17);
   --secondary: light-dark(#ece3d2, #332c24);
   --accent: light-dark(#e3d8c3, #3d352c);
   --border: light-dark(#e6dcc8, #37302a);
@@ -36,7 +38,7 @@ h1, h2, h3 { font-family: var(--font-heading); }
 .pair > small { grid-column: 1 / -1; }
 footer .remove { margin-inline-end: auto; color: var(--destructive); }
 
-.panel { --background: var(--card); display: flex; flex-direction: column; gap: 0.9rem; min-width: 0; padding: 1rem 1.25rem 1.25rem; border: 1px solid var(--border); border-radius: 0.75rem; background: var(--card); }
+.panel { display: flex; flex-direction: column; gap: 0.9rem; min-width: 0; padding: 1rem 1.25rem 1.25rem; border: 1px solid var(--border); border-radius: 0.75rem; background: var(--card); }
 .panel > header { display: flex; flex-wrap: wrap; gap: 0.5rem; align-items: center; }
 .panel > header h2 { margin-inline-end: auto; font-size: 1.4rem; overflow-wrap: anywhere; }
 
@@ -45,3 +47,8 @@ footer .remove { margin-inline-end: auto; color: var(--destructive); }
 .pill[aria-pressed="true"] { background: var(--selected); box-shadow: inset 0 0 0 1.5px var(--primary-text); }
 
 @media (width < 44rem) { .panel { padding-inline: 0.85rem; } }
+
+@media print {
+  :root { --paper: #fff; }
+  .panel { padding: 0; border: 0; }
+}

@@ -19,3 +19,8 @@ main > :global([role="tabpanel"]) { margin: 0; padding: 0; }
   h1 img { display: none; }
   .total, .total strong { font-size: 0.85rem; }
 }
+
+@media print {
+  .page { padding: 0; }
+  .masthead { display: none; }
+}

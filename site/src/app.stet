@@ -9,10 +9,12 @@ import ./decisions
 import ./state
 import ./views/kitchens_screen { KitchensScreen }
 import ./views/queue_screen { QueueScreen }
+import ./views/shopping_screen { ShoppingScreen }
 
 table Screen | title: Str {
   offcuts    | "Offcuts"
   kitchens   | "Kitchens"
+  shopping   | "Shopping list"
 }
 
 var screen = Screen.offcuts
@@ -58,6 +60,7 @@ view Page() {
         match @screen {
           :offcuts => <QueueScreen/>
           :kitchens => <KitchensScreen/>
+          :shopping => <ShoppingScreen/>
         }
       </tabs.Panel>
     </main>

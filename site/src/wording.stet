@@ -1,7 +1,9 @@
 // The sentences in which the page gives its advice.
 import locale
 import ./rules/advice { Miss, Suggestion }
+import ./rules/layout { Piece }
 import ./rules/records { Material, Pile }
+import ./rules/shopping
 import ./state
 
 pub fn numbers(offcuts: [Int]) -> Text { locale.list(offcuts.map(id => "No. {id}")) }
@@ -51,4 +53,16 @@ pub fn tally() -> Text {
 
   offcuts = reserved_count.with_noun("reserved offcut takes", "reserved offcuts take")
   "{offcuts} {state.money(state.total_saving)} off the quotes."
+}
+
+pub fn part_counts(pieces: [Piece]) -> Text {
+  shopping.count_copies(pieces).map(counted).join(", ")
+}
+
+fn counted(piece: Piece, count: Int) -> Text {
+  "{count} × {state.part_name(piece.part)} ({piece.extent.label()})"
+}
+
+pub fn left_out(count: Int) -> Text {
+  "This leaves out {count.with_noun("part", "parts")} too big to come from a new sheet or board."
 }

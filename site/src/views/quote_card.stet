@@ -1,6 +1,7 @@
 // What one kitchen's material will cost, line by line.
 import ../rules/quote { Quote }
 import ../state
+import ../wording
 import ./sheet_meter { SheetMeter }
 
 pub view QuoteCard(quote: Quote) {
@@ -23,9 +24,7 @@ pub view QuoteCard(quote: Quote) {
       </div>
     }
     if quote.unpriced() > 0 {
-      <p class="warning">
-        "This leaves out {quote.unpriced().with_noun("part", "parts")} too big to come from a new sheet or board."
-      </p>
+      <p class="warning">{wording.left_out(quote.unpriced())}</p>
     }
   </section>
 }

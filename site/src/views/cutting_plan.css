@@ -1,0 +1,21 @@
+header strong { font-size: 1.1rem; }
+.material { display: flex; flex-direction: column; gap: 0.3rem; padding-top: 0.9rem; border-top: 1px solid var(--border); }
+h3 { font-size: 1.1rem; }
+.from-new { color: var(--muted-foreground); }
+
+.boards { --tallest: 24rem; display: grid; grid-template-columns: repeat(auto-fill, minmax(min(100%, 22rem), 1fr)); gap: 1rem 1.25rem; align-items: start; margin-top: 0.5rem; }
+.form-board .boards { grid-template-columns: repeat(auto-fill, minmax(min(100%, 34rem), 1fr)); }
+
+figure { margin: 0; break-inside: avoid; }
+figcaption { margin-top: 0.5rem; color: var(--muted-foreground); font-size: 0.8rem; }
+figcaption b { color: var(--primary-text); }
+
+/* An offcut is drawn at the scale of the new wood beside it. */
+.to-scale { width: clamp(4rem, 100% * var(--share), 100%); }
+.reserved :global(.board) { outline: 2px solid var(--primary-text); outline-offset: 3px; }
+
+@media print {
+  .cutting-plan { margin-top: 1.5rem; }
+  .material { break-inside: avoid; }
+  .boards { grid-template-columns: 1fr 1fr; }
+}

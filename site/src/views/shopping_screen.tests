@@ -1,0 +1,57 @@
+import test_tabs { BrowserTab, css }
+import ../pages { open_workshop }
+import ../rules/helpers { forge, offcut, part, thin, workshop_with }
+
+with test_tabs
+
+fn order(tab: BrowserTab) -> List<Text> {
+  tab.texts(css(".order tbody tr:has(td + td), .order .sum"))
+}
+
+test "a reserved part leaves the shopping list, and the sheet goes with it" {
+  var shop = workshop_with(7, [offcut(800, 600)])
+  _ = shop.add_part(part("Back", 1, 700, 500, kitchen: forge, material: thin))
+  _ = shop.add_part(part("Worktop", 1, 2400, 650, kitchen: forge))
+  tab = open_workshop(shop)
+  tab.click("Shopping list")
+  expect order(tab) == [
+    "18 mm ply 2440 × 1220 3 sheets £60.00 £180.00",
+    "6 mm ply 2440 × 1220 1 sheet £25.00 £25.00",
+    "Total £205.00",
+  ]
+  expect tab.texts(css(".from-new"))[0] == "From 2 sheets: 7 × Side (720 × 560)"
+
+  tab.click("Offcuts")
+  tab.click("Reserve")
+  tab.click("Shopping list")
+  expect order(tab)[2] == "Offcuts save £60.00. Total £145.00"
+
+  tab.click("Mill")
+  expect order(tab)
+    == ["18 mm ply 2440 × 1220 1 sheet £60.00 £60.00", "Offcuts save £60.00. Total £60.00"]
+  expect tab.texts(css(".from-new, figcaption")) == [
+    "From 1 sheet: 6 × Side (720 × 560)",
+    "New sheet 1, 82% used",
+    "Offcut No. 1: 1 × Side (720 × 560)",
+  ]
+  expect (tab.count(css(".new .part")), tab.count(css(".reserved .part"))) == (6, 1)
+}
+
+test "there's nothing to buy when offcuts supply it all" {
+  tab = open_workshop(workshop_with(1, [offcut(800, 600)]))
+  tab.click("Reserve")
+  tab.click("Shopping list")
+  expect tab.is_visible("There's nothing to buy.")
+}
+
+test "a part that's too big to price is named" {
+  var shop = workshop_with(1, [])
+  _ = shop.add_part(part("Worktop", 2, 3000, 600))
+  tab = open_workshop(shop)
+  tab.click("Shopping list")
+  expect tab.texts(css(".warning")) == [
+    "This leaves out 2 parts too big to come from a new sheet or board.",
+    "Too big for a new sheet, and not priced: 2 × Worktop (3000 × 600)",
+  ]
+  expect tab.texts(css(".from-new")) == ["From 1 sheet: 1 × Side (720 × 560)"]
+}
