@@ -10,11 +10,13 @@ import ./state
 import ./views/kitchens_screen { KitchensScreen }
 import ./views/queue_screen { QueueScreen }
 import ./views/shopping_screen { ShoppingScreen }
+import ./views/workshop_screen { WorkshopScreen }
 
 table Screen | title: Str {
   offcuts    | "Offcuts"
   kitchens   | "Kitchens"
   shopping   | "Shopping list"
+  workshop   | "Workshop"
 }
 
 var screen = Screen.offcuts
@@ -61,6 +63,7 @@ view Page() {
           :offcuts => <QueueScreen/>
           :kitchens => <KitchensScreen/>
           :shopping => <ShoppingScreen/>
+          :workshop => <WorkshopScreen/>
         }
       </tabs.Panel>
     </main>

@@ -66,20 +66,16 @@ fn read_part(cells: [Text], kitchen: Int, materials: Map<Int, Material>, usual: 
 
 fn read_mm(cell: Str) -> Mm { Mm.of(cell.to_int() else 0) else fail Fault.size }
 
-// "18mm Birch ply" names the same material as "18 mm birch ply".
 fn read_material(cell: Str, materials: Map<Int, Material>, usual: Int) -> Int {
   if cell.is_empty() { return usual }
 
-  materials.keys().first_where(id => key_of(materials[id].label()) == key_of(cell))
-    else fail Fault.material
+  materials.keys().first_where(id => materials[id].is_called(cell)) else fail Fault.material
 }
 
-fn key_of(label: Str) -> Text { unicode.name_key(label.replace(" ", "")) }
-
 fn read_grain(cell: Str) -> Grain {
-  match key_of(cell)[..] {
+  match cell.lower_ascii()[..] {
     "" | "along" => :along
-    "eitherway" | "either" | "any" => :either_way
+    "either way" | "either" | "any" => :either_way
     else => fail Fault.grain
   }
 }

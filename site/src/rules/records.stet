@@ -1,4 +1,5 @@
 // The things that a carpenter writes down. Records refer to each other by id.
+import unicode
 import ./geometry { Extent }
 import ./layout { Grain, Layout, Piece }
 
@@ -38,6 +39,11 @@ pub data Material {
 pub fn Material.label(self) -> Text {
   millimetres = "{@thickness}"
   "{millimetres.strip_suffix(".0") else millimetres} mm {@name}"
+}
+
+// "18mm Birch ply" names the same material as "18 mm birch ply".
+pub fn Material.is_called(self, label: Str) -> Bool {
+  unicode.name_key(@label().replace(" ", "")) == unicode.name_key(label.replace(" ", ""))
 }
 
 pub data Kitchen { name: Text }
