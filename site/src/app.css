@@ -8,6 +8,7 @@ h1 img { width: 1.9rem; height: 1.9rem; }
 main > :global([role="tabpanel"]) { margin: 0; padding: 0; }
 .total { margin-inline-start: auto; color: var(--muted-foreground); white-space: nowrap; }
 .total strong { color: var(--primary-text); font-size: 1.15rem; font-variant-numeric: tabular-nums; }
+.alert { margin-bottom: 0.9rem; }
 .history { display: flex; margin-inline-start: -0.75rem; }
 
 @media (width < 58rem) { .screens { order: 1; width: 100%; min-height: 2.6rem; } }

@@ -58,6 +58,11 @@ view Page() {
   >
     <Masthead/>
     <main>
+      if state.is_unreadable {
+        <p class="alert warning" role="alert">
+          "What was saved in this browser can't be read, so this is the sample. You can restore a backup under Workshop."
+        </p>
+      }
       <tabs.Panel id="screens">
         match @screen {
           :offcuts => <QueueScreen/>

@@ -16,6 +16,7 @@ var history = undo.History<Workshop>.new(max_steps: 100)
 live store = storage.slot("workshop", sample.workshop(), on.outside_change: @history.clear())
 
 pub live shop = @store.value
+pub live is_unreadable = @store.is_unreadable
 pub live quotes = quote.quotes(@shop)
 pub live total_saving: Money = @quotes.sum(it => it.saving())
 pub live advice = advising.advise(@shop, @quotes)

@@ -61,15 +61,10 @@ const rack: List<(Stuff, Mm, Mm, Text, Pile)> = [
   (:carcass, 290, 130, "", :scrap),
 ]
 
-// The sample's materials, with no kitchens or offcuts.
-pub fn bare_workshop() -> Workshop {
-  var shop = Workshop()
-  for stuff in Stuff.all { _ = shop.add_material(stuff.material) }
-  shop
-}
-
 pub fn workshop() -> Workshop {
-  var shop = bare_workshop()
+  var shop = Workshop()
+  shop.is_sample = true
+  for stuff in Stuff.all { _ = shop.add_material(stuff.material) }
   fill(edit shop) catch _ { panic("the sample names a material that it doesn't have") }
   shop
 }

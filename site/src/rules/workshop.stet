@@ -11,17 +11,18 @@ part workshop_edits
 pub type Refusal = gone | in_use | already_reserved | unsuitable | parts_taken
 
 pub type Workshop {
-  pub readonly kerf: Kerf = 3,
-  pub currency: Currency = :pound,
-  pub readonly materials: Map<Int, Material> = Map(),
-  pub readonly kitchens: Map<Int, Kitchen> = Map(),
-  pub readonly parts: Map<Int, Part> = Map(),
+  pub readonly kerf: Kerf,
+  pub currency: Currency,
+  pub readonly materials: Map<Int, Material>,
+  pub readonly kitchens: Map<Int, Kitchen>,
+  pub readonly parts: Map<Int, Part>,
   // An offcut's id is the number to chalk on it.
-  pub readonly offcuts: Map<Int, Offcut> = Map(),
+  pub readonly offcuts: Map<Int, Offcut>,
   // These go by the offcut's id, and are in the order that they were made.
-  pub readonly reservations: Map<Int, Reservation> = Map(),
-  next_id: Int = 1,
-  pub readonly next_offcut: Int = 1,
+  pub readonly reservations: Map<Int, Reservation>,
+  next_id: Int,
+  pub readonly next_offcut: Int,
+  pub is_sample: Bool,
 }
   // No part is reserved twice: the whole rack never holds more copies than its kitchen needs.
   // allow(slow-guard): a rack has tens of reservations.
@@ -66,7 +67,20 @@ fn is_listed(piece: Piece, kitchen: Int, material: Int, parts: Map<Int, Part>) -
     and part.grain == piece.grain
 }
 
-pub fn Workshop.new() -> Workshop { Workshop {} }
+pub fn Workshop.new() -> Workshop {
+  Workshop {
+    kerf: 3,
+    currency: :pound,
+    materials: Map(),
+    kitchens: Map(),
+    parts: Map(),
+    offcuts: Map(),
+    reservations: Map(),
+    next_id: 1,
+    next_offcut: 1,
+    is_sample: false,
+  }
+}
 
 pub fn Workshop.reserved_copies(self, part: Int) -> Int {
   claim result == copies_reserved(@reservations, part)

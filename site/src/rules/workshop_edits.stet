@@ -60,6 +60,17 @@ pub fn Workshop.empty_scrap_pile(edit self) {
   @offcuts.retain((_, offcut) => offcut.pile != :scrap)
 }
 
+// Keeps only the price list and the settings.
+pub fn Workshop.start_afresh(edit self) {
+  self = Workshop {
+    ..Workshop(),
+    kerf: @kerf,
+    currency: @currency,
+    materials: @materials,
+    next_id: @next_id,
+  }
+}
+
 // Each reservation is drawn again for the new blade, or released if its parts no longer fit.
 pub fn Workshop.set_kerf(edit self, kerf: Kerf) {
   if kerf == @kerf { return }

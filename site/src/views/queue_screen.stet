@@ -5,6 +5,7 @@ import widgets/toasts
 import ../decisions
 import ../state
 import ../wording
+import ./backup { SampleNote }
 import ./bench { Bench }
 import ./offcut_form { OffcutForm }
 import ./quote_card { QuoteCard }
@@ -19,6 +20,7 @@ pub view QueueScreen() {
     <div class="work">
       <div class="toolbar">
         <button on.click={@editing = :new_offcut}><Icon name={icons.plus}/>"Add offcut"</button>
+        if state.shop.is_sample { <SampleNote/> }
         if state.shop.offcuts.any((_, offcut) => offcut.pile == :scrap) {
           <button class="ghost" on.click={empty_scrap_pile()}>
             <Icon name={icons.flame}/>"Empty the scrap pile"

@@ -5,12 +5,13 @@ import extra/data_table
 import ../rules/geometry { Kerf, max_kerf }
 import ../rules/records { Currency, Material, Money, Tone }
 import ../state
+import ./backup { BackupPanel }
 import ./material_form { MaterialForm }
 
 pub view WorkshopScreen() {
   <div class="screen">
     <Materials/>
-    <div class="side"><Settings/></div>
+    <div class="side"><Settings/><BackupPanel/></div>
   </div>
 }
 

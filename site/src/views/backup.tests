@@ -1,0 +1,55 @@
+import test_tabs { BrowserTab, css, open_tab }
+import ../pages { bay, open_workshop }
+import ../rules/helpers { offcut, workshop_with }
+
+with test_tabs
+
+fn choose_backup(tab: BrowserTab, text: Str) {
+  tab.add_file("offcuts.json", "application/json", text.bytes)
+  tab.type(css("input[type=file]"), "offcuts.json")
+}
+
+test "the sample makes way for an empty rack, which keeps the materials" {
+  tab = open_tab("/")
+  tab.click("Start my own")
+  tab.click("Remove them")
+  expect tab.is_visible("The rack is empty") and not tab.is_visible("Start my own")
+  expect tab.count(css(".quote")) == 0
+
+  tab.click("Add offcut")
+  tab.type("Material", "20 mm oak")
+  tab.type("Length in mm", "900")
+  tab.type("Width in mm", "90")
+  tab.press("enter")
+  expect tab.is_visible("Added. Chalk a 1 on it.")
+}
+
+test "a backup brings back the reservations" {
+  tab = open_workshop(workshop_with(7, [offcut(800, 600)]))
+  tab.click("Reserve")
+  tab.click("Workshop")
+  tab.click("Back up")
+  backup = tab.downloads()[0].text()
+  tab.click("Start afresh")
+  tab.click("Remove them")
+
+  choose_backup(tab, backup)
+  expect tab.is_visible("It has 2 kitchens and 1 offcut, and replaces everything that's here.")
+  tab.click("Replace")
+  tab.click("Offcuts")
+  expect bay(tab, "reserved") == "1" and tab.texts(css(".total strong")) == ["£60.00"]
+}
+
+test "some other file isn't taken for a backup" {
+  tab = open_tab("/")
+  tab.click("Workshop")
+  choose_backup(tab, each("\{}", "Side, 2, 720, 560"))
+  expect tab.is_visible("That isn't a backup of a workshop, so nothing was changed.")
+}
+
+test "it says so when what's saved can't be read" {
+  tab = open_tab("/")
+  tab.store(:local, "workshop", "\{\"kerf\": 0}")
+  tab.reload()
+  expect tab.has_text(css(".alert"), "can't be read")
+}
