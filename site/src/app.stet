@@ -91,7 +91,11 @@ view Masthead() {
     >
       view label(item) { {item.title} }
     </tabs.Tabs>
-    <p class="total"><strong>{state.money(state.total_saving)}</strong>" saved"</p>
+    <p class="total">
+      <strong>{state.money(state.total_saving)}</strong>
+      " saved"
+      <span class="wide-only">" on open quotes"</span>
+    </p>
     <div class="history">
       <button
         class="ghost icon"

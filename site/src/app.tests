@@ -132,7 +132,7 @@ test "a quote's cost falls by whole sheets, and only that kitchen's does" {
   expect tab.texts(css(".quote .price")) == ["£60.00", "£25.00", "£60.00"]
   expect tab.texts(css(".quote .saving")) == ["Was £145.00. Offcuts save £60.00."]
   expect tab.count(css(".quote .saved")) == 1
-  expect tab.texts(css(".total")) == ["£60.00 saved"]
+  expect tab.texts(css(".total")) == ["£60.00 saved on open quotes"]
   expect tab.is_visible("2 reserved offcuts take £60.00 off the quotes.")
 }
 

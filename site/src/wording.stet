@@ -66,3 +66,15 @@ fn counted(piece: Piece, count: Int) -> Text {
 pub fn left_out(count: Int) -> Text {
   "This leaves out {count.with_noun("part", "parts")} too big to come from a new sheet or board."
 }
+
+pub fn finishing(kitchen: Int) -> Text {
+  (used, leftovers) = (state.shop.reserved_for(kitchen), state.shop.leftovers_of(kitchen))
+  var text = "Its quote and cutting list will go."
+  if not used.is_empty() { text += " {numbers(used)} will leave the rack." }
+  if not leftovers.is_empty() {
+    sizes = locale.list(leftovers.map(offcut => offcut.extent.label()))
+    text += " What's left and worth keeping will join the queue: {sizes}."
+  }
+
+  text
+}

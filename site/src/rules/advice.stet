@@ -7,17 +7,6 @@ import ./records { Form, Money, Offcut, Reservation }
 import ./trial
 import ./workshop { Workshop }
 
-// An offcut that no part fits is still worth its place in the rack if it's this big.
-pub table smallest_useful(form: Form) -> Extent {
-  :sheet => Extent { length: 400, width: 200 }
-  :board => Extent { length: 400, width: 40 }
-}
-
-pub fn is_useful(extent: Extent, form: Form) -> Bool {
-  least = smallest_useful(form)
-  extent.holds(least) or (form == :sheet and extent.holds(least.turned()))
-}
-
 // Offcuts to reserve for one kitchen, by their ids and in this order, and what that would save.
 // There's usually one. There are several if none saves a sheet alone, but together they do.
 pub data Suggestion { kitchen: Int, layouts: Map<Int, Layout>, sheets_saved: Int, saving: Money }
@@ -79,7 +68,7 @@ fn advise_alone(id: Int, offcut: Offcut, form: Form, all_lines: [Line]) -> Advic
   suggestions.sort_by(it => (-it.sheets_saved, -it.layouts[id].used_area()))
 
   if suggestions.is_empty() {
-    verdict: Verdict = if is_useful(offcut.extent, form) { :keep } else { :scrap }
+    verdict: Verdict = if form.is_worth_keeping(offcut.extent) { :keep } else { :scrap }
     return Advice { verdict, miss: miss(offcut.extent, lines) }
   }
 

@@ -17,6 +17,14 @@ pub table Form | one: Str | many: Str {
 
 pub fn Form.counted(self, count: Int) -> Text { count.with_noun(@one, @many) }
 
+// Whether a piece is big enough to earn its place in the rack, with no part in mind for it.
+pub fn Form.is_worth_keeping(self, extent: Extent) -> Bool {
+  match self {
+    :sheet => max(extent.length, extent.width) >= 400 and min(extent.length, extent.width) >= 200
+    :board => extent.length >= 400 and extent.width >= 40
+  }
+}
+
 // How a material is drawn. It plays no part in the rules.
 pub table Tone | label: Str {
   birch        | "Pale, like birch"

@@ -26,6 +26,35 @@ pub fn Workshop.remove_kitchen(edit self, id: Int) {
   @kitchens.retain((other, _) => other != id)
 }
 
+// The kitchen has been built, so its offcuts are used up. What's left of them joins the queue.
+pub fn Workshop.finish_kitchen(edit self, id: Int) {
+  if not @kitchens.has(id) { fail Refusal.gone }
+
+  leftovers = @leftovers_of(id)
+  for used in @reserved_for(id) { @remove_offcut(used) }
+  @remove_kitchen(id)
+  for leftover in leftovers { _ = @add_offcut(leftover) }
+}
+
+pub fn Workshop.reserved_for(self, kitchen: Int) -> List<Int> {
+  @reservations.keys().filter(id => @reservations[id].kitchen == kitchen)
+}
+
+// The pieces that will be worth keeping, once the kitchen's offcuts have been cut as drawn.
+pub fn Workshop.leftovers_of(self, kitchen: Int) -> List<Offcut> {
+  var leftovers = List<Offcut>()
+  for id in @reserved_for(kitchen) {
+    material = @offcuts[id].material
+    for spare in @reservations[id].layout.spares {
+      if @materials[material].form.is_worth_keeping(spare.extent()) {
+        leftovers.push(Offcut { material, extent: spare.extent(), note: "Left from No. {id}" })
+      }
+    }
+  }
+
+  leftovers
+}
+
 pub fn Workshop.change_part(edit self, id: Int, part: Part) {
   if not @parts.has(id) { fail Refusal.gone }
   if not @kitchens.has(part.kitchen) or not @materials.has(part.material) { fail Refusal.gone }

@@ -1,9 +1,11 @@
 // The kitchens that are being quoted, and the cutting list of one of them.
 import icons { Icon }
+import widgets/dialog
 import widgets/menus
 import widgets/toasts
 import ../rules/quote { Quote }
 import ../state
+import ../wording
 import ./cutting_list { CuttingList }
 import ./form_parts { FormDialog, NameField }
 import ./part_form { PartForm }
@@ -61,6 +63,7 @@ view KitchenPanel(quote: Quote) {
       <menus.Menu class="ghost icon" aria-label="More for this kitchen">
         view label() { <Icon name={icons.ellipsis}/> }
         <menus.MenuItem on.click={@editing = :name}>"Rename"</menus.MenuItem>
+        <menus.MenuItem on.click={finish(quote.kitchen)}>"Mark as built"</menus.MenuItem>
         <menus.MenuItem on.click={remove(quote.kitchen)}>"Remove this quote"</menus.MenuItem>
       </menus.Menu>
     </header>
@@ -73,6 +76,15 @@ view KitchenPanel(quote: Quote) {
       :part(id) => <PartForm kitchen={quote.kitchen} id={id} on.close={@editing = :nothing}/>
     }
   </section>
+}
+
+action finish(kitchen: Int) {
+  skip if running
+
+  question = "Is {state.kitchen_name(kitchen)} built?"
+  if await dialog.confirm(question, detail: wording.finishing(kitchen), accept: "It's built") {
+    state.change(shop => shop.finish_kitchen(kitchen))
+  }
 }
 
 fn remove(kitchen: Int) {

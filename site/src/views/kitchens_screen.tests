@@ -104,3 +104,19 @@ test "a pasted list is added whole, once every line can be read, and is one step
   tab.click("Undo")
   expect rows(tab).is_empty()
 }
+
+test "a kitchen that's built uses up its offcuts, and only the useful leftover comes back" {
+  tab = open_workshop(workshop_with(7, [offcut(1300, 600), offcut(9, 9)]))
+  tab.click("Reserve")
+  tab.click("Kitchens")
+  tab.click("More for this kitchen")
+  tab.click("Mark as built")
+  expect tab.is_visible(
+    "Its quote and cutting list will go. No. 1 will leave the rack. What's left and worth keeping will join the queue: 577 × 600."
+  )
+  tab.click("It's built")
+  tab.click("Offcuts")
+  expect (bay(tab, "queue"), bay(tab, "reserved")) == ("3 2", "")
+  expect tab.texts(css(".bench header")) == ["No. 3 18 mm ply, 577 × 600 Left from No. 1"]
+  expect tab.texts(css(".quote h3")) == ["Forge"]
+}

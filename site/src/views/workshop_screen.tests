@@ -29,7 +29,7 @@ test "a wider saw releases an offcut whose parts no longer fit, and Undo brings 
   tab = open_with_tight_fit()
   tab.type("Width of the saw's cut", "4 mm")
   expect tab.is_visible("That released No. 1, now back in the queue.")
-  expect tab.texts(css(".total")) == ["£0.00 saved"]
+  expect tab.texts(css(".total")) == ["£0.00 saved on open quotes"]
   tab.click("Undo")
   expect tab.value("Width of the saw's cut") == "3"
   tab.click("Offcuts")
