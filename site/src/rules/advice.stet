@@ -45,6 +45,7 @@ pub fn advise(shop: Workshop, quotes: [Quote]) -> Map<Int, Advice> {
     }
   }
 
+  put_best_first(edit advice, shop)
   for line in lines {
     team = find_team(line, free_agents(shop, advice, line)) else continue
     for id, _ in team.layouts {
@@ -64,15 +65,36 @@ pub fn queue(shop: Workshop, advice: Map<Int, Advice>) -> List<Int> {
 
 fn advise_alone(id: Int, offcut: Offcut, form: Form, all_lines: [Line]) -> Advice {
   lines = all_lines.filter(line => line.material_id == offcut.material)
-  var suggestions = lines.filter_map(line => suggest(id, offcut.extent, line))
-  suggestions.sort_by(it => (-it.sheets_saved, -it.layouts[id].used_area()))
-
+  suggestions = lines.filter_map(line => suggest(id, offcut.extent, line))
   if suggestions.is_empty() {
     verdict: Verdict = if form.is_worth_keeping(offcut.extent) { :keep } else { :scrap }
     return Advice { verdict, miss: miss(offcut.extent, lines) }
   }
 
-  Advice { verdict: if suggestions[0].sheets_saved > 0 { :saves } else { :only_fits }, suggestions }
+  saves_any = suggestions.any(it => it.sheets_saved > 0)
+  Advice { verdict: if saves_any { :saves } else { :only_fits }, suggestions }
+}
+
+// Between two kitchens that would save as much, an offcut goes to the one that fewer offcuts can
+// help. That leaves the others something to save.
+fn put_best_first(edit advice: Map<Int, Advice>, shop: Workshop) {
+  var savers = Map<(Int, Int), Int>()
+  for id, given in advice {
+    offcut = shop.offcuts[id]
+    for it in given.suggestions {
+      if it.sheets_saved > 0 and offcut.pile != :scrap {
+        savers.get_or_insert((it.kitchen, offcut.material), 0) += 1
+      }
+    }
+  }
+
+  for id in advice.keys() {
+    material = shop.offcuts[id].material
+    advice[id].suggestions.sort_by(it => {
+      rivals = if it.sheets_saved > 0 { savers.get((it.kitchen, material)) else 0 } else { 0 }
+      (-it.sheets_saved, rivals, -it.layouts[id].used_area())
+    })
+  }
 }
 
 fn suggest(id: Int, offcut: Extent, line: Line) -> Suggestion? {

@@ -21,6 +21,13 @@ test "the kitchen that saves a sheet is put before the one that fills the offcut
   expect suggestions.map(it => (it.kitchen, it.sheets_saved)) == [(forge, 1), (mill, 0)]
 }
 
+test "an offcut goes to the kitchen that no other offcut can help" {
+  var shop = workshop_with(7, [offcut(1000, 600), offcut(730, 570)])
+  _ = shop.add_part(part("Plinth", 1, 1000, 150, kitchen: forge))
+  expect advice_for(shop)[1].suggestions.map(it => (it.kitchen, it.sheets_saved))
+    == [(forge, 1), (mill, 1)]
+}
+
 test "a small part that keeps a sheet on the list is preferred to a large one that doesn't" {
   var shop = workshop_with(1, [offcut(2440, 400)])
   shop.remove_part(helpers.sides)
