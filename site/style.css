@@ -9,8 +9,8 @@
   --beam: light-dark(#4a3320, #4d3825);
   --background: light-dark(#fff, #1f1b17);
   --card: light-dark(#fff, #1f1b17);
-  --secondary: light-dark(#ece3d2, #332c24);
-  --accent: light-dark(#e3d8c3, #3d352c);
+  --secondary: light-dark(#f0e8d8, #332c24);
+  --accent: light-dark(#f3ecde, #362f27);
   --border: light-dark(#e6dcc8, #37302a);
   --ember: #d4491a;
   --inset: light-dark(#fcf9f3, #26221d);

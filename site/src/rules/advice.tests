@@ -1,3 +1,4 @@
+import random
 import ./helpers { forge, mill, offcut, part, reservation_of, thin, workshop_with }
 import ./layout { Grain }
 import ./quote
@@ -134,4 +135,20 @@ test "all through the queue, every suggestion can be reserved and saves just wha
     for id, advice in all_advice { check_promises(shop, id, advice) }
     if all_advice[next].suggestions.first() is some(best) { best.reserve_in(edit shop) }
   }
+}
+
+test "a busy workshop of a thousand parts keeps its promises too" {
+  var rng = random.new(1)
+  parts = List.filled_by(400, _ => Wanted {
+    length: 1 + rng.below(12),
+    width: 1 + rng.below(12),
+    quantity: 1 + rng.below(12),
+    grain: :along,
+    is_for_forge: rng.below(2) == 0,
+  })
+
+  shop = generated(parts, [(12, 12), (12, 9), (9, 9), (7, 8), (5, 6), (1, 1)])
+  all_advice = advice_for(shop)
+  expect all_advice.any((_, advice) => advice.saving() > 0)
+  for id, advice in all_advice { check_promises(shop, id, advice) }
 }

@@ -15,7 +15,7 @@ pub fn Piece.may_lie_as(self, extent: Extent) -> Bool {
 }
 
 pub fn Piece.fits_on(self, board: Extent) -> Bool {
-  board.holds(@extent) or (@grain == :either_way and board.holds(@extent.turned()))
+  board.holds(@extent) or (@grain == :either_way and board.turned().holds(@extent))
 }
 
 pub data Placement { piece: Piece, rect: Rect }

@@ -45,7 +45,9 @@ pub fn fill(board: Extent, kerf: Kerf, pieces: [Piece], habit: Habit) -> Filled 
 
   var layout = Layout(board, kerf), left_over = List<Piece>()
   for piece in pieces {
-    if snuggest_spot(layout, piece, habit) is some(spot) {
+    // Copies of a part come in runs, and if there was no room for one there's none for the next.
+    is_hopeless = left_over.last() is some(last) and last == piece
+    if not is_hopeless and snuggest_spot(layout, piece, habit) is some(spot) {
       layout.place(piece, spot)
     } else {
       left_over.push(piece)
@@ -89,6 +91,8 @@ fn snuggest_spot(layout: Layout, piece: Piece, habit: Habit) -> Spot? {
   var best: Spot? = none, least_slack = Int.max_value()
   for index, spare in layout.spares {
     room = spare.extent()
+    if not piece.fits_on(room) { continue }
+
     for extent in [piece.extent, piece.extent.turned()] {
       if not room.holds(extent) or not piece.may_lie_as(extent) { continue }
 

@@ -4,6 +4,10 @@ import ./geometry { Extent, Kerf }
 import ./layout { Layout, Piece }
 import ./packing { copies_in }
 
+// Each offcut is tried in many ways, and packing a large kitchen afresh for each would take
+// seconds.
+const most_sheets_repacked = 8
+
 pub type Purchase {
   pub readonly board: Extent,
   pub readonly kerf: Kerf,
@@ -41,8 +45,7 @@ pub fn Purchase.pieces(self) -> List<Piece> {
   @sheets.flat_map(sheet => sheet.pieces()) + @oversize
 }
 
-// The estimate once these pieces have come from somewhere else. Packing fewer pieces afresh can,
-// by bad luck, take more sheets. The old layouts are then kept, with gaps where the pieces were.
+// The estimate once these pieces have come from somewhere else.
 pub fn Purchase.without(self, taken: [Piece]) -> Purchase {
   claim result.board == @board and result.kerf == @kerf
   claim result.sheets.size <= @sheets.size
@@ -52,9 +55,33 @@ pub fn Purchase.without(self, taken: [Piece]) -> Purchase {
 
   var struck = copy self
   for piece in taken { struck.strike(piece) }
+  struck.close_gaps()
+  struck
+}
 
-  repacked = Purchase(@board, @kerf, struck.pieces())
-  if repacked.sheets.size <= struck.sheets.size { repacked } else { struck }
+// Packs the emptiest sheets afresh. By bad luck that can take more sheets than before, and then the
+// old layouts are kept, gaps and all.
+fn Purchase.close_gaps(edit self) {
+  claim @board == old @board and @kerf == old @kerf
+  claim @sheets.size <= old @sheets.size
+  claim every piece: Piece { @copies(piece) == (old self).copies(piece) }
+
+  @sheets.sort_by(sheet => -sheet.used_area())
+  settled = max(0, @sheets.size - most_sheets_repacked)
+  loose = Purchase { ..self, sheets: @sheets[settled..], oversize: [] }
+  repacked = Purchase(@board, @kerf, loose.pieces())
+  if settled + repacked.sheets.size > @sheets.size { return }
+
+  prove every piece: Piece {
+    @sheets[..settled].sum(sheet => sheet.copies(piece))
+        + repacked.copies(piece)
+        + copies_in(@oversize, piece)
+      == (old self).copies(piece)
+  }
+
+  @sheets.truncate(settled)
+  @sheets.extend(repacked.sheets)
+  @oversize.extend(repacked.oversize)
 }
 
 // Takes one copy off the last sheet that has one, since later sheets are nearer to being empty.

@@ -44,3 +44,8 @@ test "a piece is oversize just when it can't come from a sheet" (sizes: List<(Si
   expect purchase.oversize.size == wanted.count(piece => not piece.fits_on(sheet))
   expect purchase.pieces().size == wanted.size
 }
+
+test "a piece that doesn't fit is no reason to skip a different one" {
+  purchase = Purchase(sheet, 3, pieces(1, 100, 1250) + pieces(1, 100, 50))
+  expect purchase.sheets.size == 1 and purchase.oversize.size == 1
+}

@@ -9,17 +9,28 @@ pub data Trial { layout: Layout, sheets_saved: Int }
 // The layout that saves the most sheets, and of those the one that uses the most of the offcut.
 // It's none if no part fits.
 pub fn best(offcut: Extent, purchase: Purchase) -> Trial? {
-  trials = candidates(offcut, purchase)
-    .map(layout => Trial { layout, sheets_saved: sheets_saved(purchase, layout) })
-  trials.max_by(trial => (trial.sheets_saved, trial.layout.used_area(), -trial.layout.cuts.size))
+  var found: Trial? = none
+  for layout in candidates(offcut, purchase).sorted_by(it => (-it.used_area(), it.cuts.size)) {
+    // Packing is slow, so it's only done for a layout that stands a chance of winning.
+    most = most_sheets_saved(purchase, layout)
+    if found is some(leader) and most <= leader.sheets_saved { break }
+
+    sheets_saved = if most == 0 {
+      0
+    } else {
+      purchase.sheets.size - purchase.without(layout.pieces()).sheets.size
+    }
+
+    if sheets_saved > (found?.sheets_saved else -1) { found = Trial { layout, sheets_saved } }
+  }
+
+  found
 }
 
-fn sheets_saved(purchase: Purchase, layout: Layout) -> Int {
-  // Packing is slow, and there's no point if the rest has too much area to go on fewer sheets.
+// What would be saved if the other parts could be packed with no waste at all.
+fn most_sheets_saved(purchase: Purchase, layout: Layout) -> Int {
   area_left = purchase.sheets.sum(sheet => sheet.used_area()) - layout.used_area()
-  if area_left > (purchase.sheets.size - 1) * purchase.board.area() { return 0 }
-
-  purchase.sheets.size - purchase.without(layout.pieces()).sheets.size
+  purchase.sheets.size - max(0, area_left).ceil_div(purchase.board.area())
 }
 
 // Layouts that each take a different set of parts.
