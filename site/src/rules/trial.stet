@@ -6,9 +6,24 @@ import ./purchase { Purchase }
 
 pub data Trial { layout: Layout, sheets_saved: Int }
 
+// Whether the layout is for this offcut and this saw.
+fn is_drawn_for(layout: Layout, offcut: Extent, purchase: Purchase) -> Bool {
+  layout.board == offcut and layout.kerf == purchase.kerf
+}
+
+// Whether any sheets that the trial promises would really leave the estimate.
+fn is_honest(trial: Trial, purchase: Purchase) -> Bool {
+  trial.sheets_saved == 0
+    or purchase.without(trial.layout.pieces()).sheets.size
+      == purchase.sheets.size - trial.sheets_saved
+}
+
 // The layout that saves the most sheets, and of those the one that uses the most of the offcut.
 // It's none if no part fits.
 pub fn best(offcut: Extent, purchase: Purchase) -> Trial? {
+  claim if result is some(trial) { is_drawn_for(trial.layout, offcut, purchase) }
+  claim if result is some(trial) { is_honest(trial, purchase) }
+
   var found: Trial? = none
   for layout in candidates(offcut, purchase).sorted_by(it => (-it.used_area(), it.cuts.size)) {
     // Packing is slow, so it's only done for a layout that stands a chance of winning.
@@ -35,6 +50,8 @@ fn most_sheets_saved(purchase: Purchase, layout: Layout) -> Int {
 
 // Layouts that each take a different set of parts.
 fn candidates(offcut: Extent, purchase: Purchase) -> List<Layout> {
+  claim every layout in result { is_drawn_for(layout, offcut, purchase) }
+
   var by_parts = Map<List<Int>, Layout>()
   for pieces in orders_to_try(offcut, purchase) {
     for habit in Habit.all {
