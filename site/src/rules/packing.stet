@@ -7,7 +7,18 @@ import ./layout { Layout, Piece, Spot }
 pub data Filled { layout: Layout, left_over: List<Piece> }
 
 // Which cut to make first, when a piece needs two.
-pub type Habit = keep_largest_spare | rip_first | crosscut_first
+pub type Opening = keep_largest_spare | rip_first | crosscut_first
+
+// Which way to lay a piece that may be turned.
+pub type Turning = snuggest | most_copies
+
+pub data Habit { opening: Opening, turning: Turning }
+
+pub fn habits_for(pieces: [Piece]) -> List<Habit> {
+  may_turn = pieces.any(piece => piece.grain == :either_way)
+  turnings = Turning.all.filter(turning => may_turn or turning == :snuggest)
+  turnings.flat_map(turning => Opening.all.map(opening => Habit { opening, turning }))
+}
 
 pub type Order = largest | longest | widest
 
@@ -65,7 +76,7 @@ pub fn fill_best(board: Extent, kerf: Kerf, pieces: [Piece]) -> Filled {
   var best = Filled { layout: Layout(board, kerf), left_over: pieces }
   for order in Order.all {
     ordered = in_order(pieces, order)
-    for habit in Habit.all {
+    for habit in habits_for(pieces) {
       filled = fill(board, kerf, ordered, habit)
       if filled.layout.used_area() > best.layout.used_area() { best = filled }
     }
@@ -77,7 +88,7 @@ pub fn fill_best(board: Extent, kerf: Kerf, pieces: [Piece]) -> Filled {
 // The same pieces on the same board, for another saw, if they all still fit.
 pub fn relaid(layout: Layout, kerf: Kerf) -> Layout? {
   pieces = layout.pieces()
-  for habit in Habit.all {
+  for habit in habits_for(pieces) {
     filled = fill(layout.board, kerf, pieces, habit)
     if filled.left_over.is_empty() { return filled.layout }
   }
@@ -93,22 +104,40 @@ fn snuggest_spot(layout: Layout, piece: Piece, habit: Habit) -> Spot? {
     room = spare.extent()
     if not piece.fits_on(room) { continue }
 
-    for extent in [piece.extent, piece.extent.turned()] {
-      if not room.holds(extent) or not piece.may_lie_as(extent) { continue }
-
-      slack = min(room.length - extent.length, room.width - extent.width)
-      if slack < least_slack {
-        best = Spot { spare: index, extent, first_cut: first_cut(habit, room, extent) }
-        least_slack = slack
-      }
+    extent = lay(piece, room, layout.kerf, habit.turning)
+    if slack(room, extent) < least_slack {
+      best = Spot { spare: index, extent, first_cut: first_cut(habit.opening, room, extent) }
+      least_slack = slack(room, extent)
     }
   }
 
   best
 }
 
-fn first_cut(habit: Habit, room: Extent, extent: Extent) -> Direction {
-  match habit {
+// Which way round to lay a piece that fits in `room`.
+fn lay(piece: Piece, room: Extent, kerf: Kerf, turning: Turning) -> Extent {
+  (straight, turned) = (piece.extent, piece.extent.turned())
+  if piece.grain == :along or not room.holds(turned) { return straight }
+  if not room.holds(straight) { return turned }
+
+  is_better_turned = match turning {
+    :snuggest => slack(room, turned) < slack(room, straight)
+    :most_copies => copies_to_fill(room, turned, kerf) > copies_to_fill(room, straight, kerf)
+  }
+
+  if is_better_turned { turned } else { straight }
+}
+
+fn slack(room: Extent, extent: Extent) -> Int {
+  min(room.length - extent.length, room.width - extent.width)
+}
+
+fn copies_to_fill(room: Extent, extent: Extent, kerf: Kerf) -> Int {
+  ((room.length + kerf) / (extent.length + kerf)) * ((room.width + kerf) / (extent.width + kerf))
+}
+
+fn first_cut(opening: Opening, room: Extent, extent: Extent) -> Direction {
+  match opening {
     :rip_first => :rip
     :crosscut_first => :crosscut
     :keep_largest_spare => {

@@ -19,6 +19,11 @@ test "parts that may be turned can need fewer sheets" {
   expect sheets_for(pieces(3, 1200, 800, grain: :either_way)) == 1
 }
 
+test "six backs that may be turned come from one sheet, whichever way round they're written" {
+  expect sheets_for(pieces(6, 716, 596, grain: :either_way)) == 1
+  expect sheets_for(pieces(6, 596, 716, grain: :either_way)) == 1
+}
+
 test "the blade's width decides whether two halves come from one sheet" {
   expect sheets_for(pieces(2, 2440, 610)) == 2
   expect sheets_for(pieces(2, 2440, 608), kerf: 4) == 1

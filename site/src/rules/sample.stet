@@ -49,14 +49,14 @@ const rack: List<(Stuff, Mm, Mm, Text, Pile)> = [
   (:carcass, 1310, 720, "From the vicarage dresser", :queue),
   (:oak, 1130, 148, "Quarter sawn", :queue),
   (:carcass, 830, 590, "", :queue),
-  (:backing, 1240, 530, "", :queue),
+  (:backing, 1240, 620, "", :queue),
   (:oak, 790, 146, "", :queue),
   (:carcass, 340, 760, "End of a sheet", :queue),
   (:oak, 620, 75, "", :queue),
   (:carcass, 1180, 310, "Pencil marks on one face", :queue),
   (:thick_oak, 940, 180, "From the pub's bar top", :queue),
   (:oak, 240, 110, "", :queue),
-  (:backing, 380, 170, "", :queue),
+  (:backing, 1030, 505, "", :queue),
   (:backing, 690, 440, "", :stock),
   (:carcass, 290, 130, "", :scrap),
 ]

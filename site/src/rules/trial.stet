@@ -54,7 +54,7 @@ fn candidates(offcut: Extent, purchase: Purchase) -> List<Layout> {
 
   var by_parts = Map<List<Int>, Layout>()
   for pieces in orders_to_try(offcut, purchase) {
-    for habit in Habit.all {
+    for habit in packing.habits_for(pieces) {
       layout = packing.fill(offcut, purchase.kerf, pieces, habit).layout
       if layout.placements.is_empty() { continue }
 
