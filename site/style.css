@@ -46,7 +46,14 @@ footer .remove { margin-inline-end: auto; color: var(--destructive); }
 .pill { height: auto; border-radius: 1.2rem; background: transparent; box-shadow: inset 0 0 0 1px var(--input); white-space: normal; overflow-wrap: anywhere; }
 .pill[aria-pressed="true"] { background: var(--selected); box-shadow: inset 0 0 0 1.5px var(--primary-text); }
 
-@media (width < 44rem) { .panel { padding-inline: 0.85rem; } }
+/* Notices keep clear of the buttons that decide. */
+.toasts { width: 17.5rem; }
+
+@media (width < 44rem) {
+  .panel { padding-inline: 0.85rem; }
+  .panel > header:has(button + button) h2 { flex-basis: 100%; }
+  .toasts { --toasts-inset: 0.5rem 0.75rem auto auto; }
+}
 
 @media print {
   :root { --paper: #fff; }

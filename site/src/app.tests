@@ -49,6 +49,7 @@ test "offcuts that only save together are reserved together, and undone together
     "Saves £60.00",
     "It saves nothing alone. Reserve it with No. 2, and Mill needs 1 sheet less.",
   ]
+  expect tab.texts(css(".partners p")) == ["With No. 2: 1 × Side (720 × 560)"]
   tab.click("Reserve both")
   expect bay(tab, "reserved") == "1 2"
   tab.click("Undo")
@@ -174,4 +175,34 @@ test "emptying the scrap pile asks first only if there's money on it" {
   tab.click("Empty the scrap pile")
   tab.click("Empty it")
   expect tab.is_visible("The rack is empty")
+}
+
+test "a part that's turned says so, and is drawn that way round" {
+  var shop = workshop_with(1, [offcut(400, 1000)])
+  _ = shop.add_part(part("Back", 1, 500, 300, grain: :either_way))
+  tab = open_workshop(shop)
+  expect tab.texts(css(".bench .part")) == ["Back 500 × 300, turned"]
+  expect tab.attribute(css(".bench .part"), "style")
+    == "left: 0%; top: 0%; width: 75%; height: 50%;"
+}
+
+test "a long row of sheets is cut short, and still adds up" {
+  tab = open_workshop(workshop_with(61, [offcut(800, 600)]))
+  expect tab.texts(css(".change b")) == ["11 sheets", "10 sheets"]
+  expect tab.texts(css(".change .skipped")) == ["7 +", "7 +"]
+  expect (tab.count(css(".change .sheet")), tab.count(css(".change .saved"))) == (8, 1)
+}
+
+test "every screen fits a phone" {
+  tab = open_tab("/")
+  tab.resize(360, 740)
+  for title in ["Offcuts", "Kitchens", "Shopping list", "Workshop"] {
+    tab.click(title)
+    expect not tab.overflows_horizontally(css("html"))
+  }
+}
+
+test "nothing that's pressed or typed at random breaks the page" {
+  set_time_limit(180s)
+  open_tab("/").run_random_steps(80)
 }

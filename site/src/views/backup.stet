@@ -23,7 +23,7 @@ pub view BackupPanel() {
       >
         <Icon name={icons.upload}/>"Restore"
       </uploads.FileButton>
-      <button class="ghost" on.click={start_afresh()}>"Start afresh"</button>
+      <button on.click={start_afresh()}>"Start afresh"</button>
     </div>
   </section>
 }

@@ -34,11 +34,15 @@ figure {
 .across { writing-mode: vertical-rl; }
 .across::before, .across::after { background-size: 1px 100%; }
 
-.cuts { display: grid; grid-template-columns: repeat(auto-fill, minmax(12.2rem, 1fr)); gap: 0 0.25rem; margin: 0; padding: 0; list-style: none; counter-reset: cut; font-size: 0.8rem; }
-.cuts li { margin: 0; padding: 0.15rem 0.2rem; border-radius: 0.3rem; white-space: nowrap; cursor: default; counter-increment: cut; }
+.partners { display: grid; gap: 0.75rem; margin: 0; padding: 0.9rem 0 0; border-top: 1px dashed var(--input); list-style: none; font-size: 0.82rem; }
+.partners li { --tallest: 5.5rem; display: grid; grid-template-columns: minmax(0, 2fr) minmax(0, 3fr); gap: 1rem; align-items: center; margin: 0; }
+.partners b { color: var(--primary-text); }
+
+.cuts { columns: 12.1rem; column-gap: 0.25rem; margin: 0; padding: 0; list-style: none; counter-reset: cut; font-size: 0.8rem; }
+.cuts li { margin: 0; padding: 0.15rem 0.2rem; border-radius: 0.3rem; break-inside: avoid; white-space: nowrap; cursor: default; counter-increment: cut; }
 .cuts li:hover { background: var(--secondary); }
 .cuts b { font-weight: 600; }
-.cuts small { font-size: 0.72rem; }
+.cuts small { color: var(--muted-foreground); font-size: 0.7rem; }
 
 .cuts li::before {
   content: counter(cut);
@@ -54,8 +58,11 @@ figure {
   font-weight: 600;
 }
 
+/* On a phone, the decision comes straight after the drawing, and the cuts go last. */
 @media (width < 50rem) {
-  .bench { grid-template: "header" "plan" "verdict" / minmax(0, 1fr); min-height: 0; }
-  header, .plan { padding-inline: 0.85rem; }
+  .bench { display: flex; flex-direction: column; gap: 0.75rem; min-height: 0; padding-bottom: 0.75rem; }
+  .plan { display: contents; }
+  header, .plan > * { padding-inline: 0.85rem; }
   h2 { font-size: 1.1rem; }
+  .cuts { order: 1; }
 }

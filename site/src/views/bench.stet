@@ -37,6 +37,9 @@ pub view Bench(id: Int, on.correct) {
         tone={material.tone}
         key={id}
       />
+      if decisions.suggestion is some(suggestion) and suggestion.is_team() {
+        <Partners id={id} team={suggestion} tone={material.tone}/>
+      }
     </div>
     <Verdict id={id} offcut={offcut} material={material}/>
   </article>
@@ -74,8 +77,20 @@ fn option_name(option: Suggestion, id: Int) -> Text {
   if others.is_empty() { name } else { "{name}, with {wording.numbers(others)}" }
 }
 
+// The other offcuts that would be reserved along with this one.
+view Partners(id: Int, team: Suggestion, tone: Tone) {
+  <ul class="partners" aria-label="Reserved with it">
+    for partner, layout in team.layouts if partner != id key partner {
+      <li>
+        <Drawing layout={layout} tone={tone}/>
+        <p><b>"With No. {partner}"</b>": {wording.part_counts(layout.pieces())}"</p>
+      </li>
+    }
+  </ul>
+}
+
 // The drawing with its measurements, and the cuts in order. Pointing at a cut lights it up.
-pub view Plan(layout: Layout, tone: Tone) {
+view Plan(layout: Layout, tone: Tone) {
   var lit_cut: Int? = none
 
   <figure style.--ratio={F64(layout.board.length) / F64(layout.board.width)}>

@@ -38,12 +38,12 @@ fn row_for(id: Int, part: Part) -> Row {
 pub view CuttingList(kitchen: Int, on.correct: Int) {
   live rows = rows_for(kitchen)
   live columns = [
-    data_table.column("name", "Part"),
-    data_table.column("quantity", "Qty", width: 76),
-    data_table.column("length", "Length", width: 92),
-    data_table.column("width", "Width", width: 88),
-    data_table.column("material", "Material", width: 170),
-    data_table.column("grain", "Grain", width: 110),
+    data_table.column("name", "Part", cell_class: "wrap"),
+    data_table.column("quantity", "Qty", width: 76, cell_class: "wide-only"),
+    data_table.column("length", "Length", width: 92, cell_class: "wide-only"),
+    data_table.column("width", "Width", width: 88, cell_class: "wide-only"),
+    data_table.column("material", "Material", width: 170, cell_class: "wide-only"),
+    data_table.column("grain", "Grain", width: 110, cell_class: "wide-only"),
     data_table.column("reserved", "From offcuts", width: 170, cell_class: "wrap"),
     data_table.actions_column("Edit"),
   ]
@@ -56,6 +56,9 @@ pub view CuttingList(kitchen: Int, on.correct: Int) {
   >
     view cell(row, field) {
       match field {
+        "name" => {
+          "{row.name} " <small class="narrow-only muted">{summary(row)}</small>
+        }
         "reserved" => if row.reserved > 0 { <span class="success">{sources(row)}</span> }
         "actions" => <button
           class="ghost icon small"
@@ -74,4 +77,9 @@ fn sources(row: Row) -> Text {
   offcuts =
     state.shop.reservations.keys().filter(id => state.shop.reservations[id].supplies(row.id))
   "{row.reserved} from {wording.numbers(offcuts)}"
+}
+
+// On a phone, this stands in for five columns.
+fn summary(row: Row) -> Text {
+  "{row.quantity} of {row.length} × {row.width} in {row.material}, grain {row.grain.lower_ascii()}"
 }

@@ -19,9 +19,17 @@ pub view Drawing(layout: Layout, tone: Tone, numbers_cuts: Bool = false, lit_cut
     style.--ratio={F64(board.length) / F64(board.width)}
   >
     for i, placed in layout.placements key i {
-      <Area class="part wood" rect={placed.rect} board={board}>
+      <Area
+        class="part wood"
+        data-tip="{state.part_name(placed.piece.part)}, {placed.piece.extent.label()}"
+        rect={placed.rect}
+        board={board}
+      >
         <span>
-          <b>{state.part_name(placed.piece.part)}</b>" "<small>{placed.piece.extent.label()}</small>
+          <b>{state.part_name(placed.piece.part)}</b>" "
+          <small>
+            {placed.piece.extent.label()}if placed.is_turned() { ", turned" }
+          </small>
         </span>
       </Area>
     }

@@ -38,7 +38,9 @@ pub view QueueScreen() {
       <h2 class="eyebrow">"Material for each quote"</h2>
       for quote in state.quotes { <QuoteCard quote={quote}/> }
       if state.quotes.is_empty() {
-        <p class="muted">"There are no kitchens to try the offcuts against yet."</p>
+        <p class="muted">
+          "There are no kitchens to try the offcuts against yet. Add one under Kitchens."
+        </p>
       }
     </aside>
     match @editing {

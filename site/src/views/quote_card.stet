@@ -20,7 +20,12 @@ pub view QuoteCard(quote: Quote) {
       <div class="line">
         <span class="what">"{line.sheets()} × {line.material.label()}"</span>
         <span class="price">{state.money(line.cost())}</span>
-        <SheetMeter purchase={line.purchase} material={line.material} saved={line.sheets_saved()}/>
+        <SheetMeter
+          purchase={line.purchase}
+          material={line.material}
+          saved={line.sheets_saved()}
+          room={7}
+        />
       </div>
     }
     if quote.unpriced() > 0 {

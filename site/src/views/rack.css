@@ -53,7 +53,12 @@ h2 span { margin-inline-start: 0.2rem; color: #e2c08d; }
 .tag { padding: 0 0.3rem; border: 1px solid var(--primary); border-radius: 0.6rem; background: var(--primary); color: var(--primary-foreground); font: 600 0.68rem/1.35 var(--font-sans); white-space: nowrap; }
 .tag.shared { border-style: dashed; background: var(--card); color: var(--primary-text); }
 
+.bay-queue:has(li:nth-child(8)) { min-width: 40%; }
+
 @media (width < 44rem) {
-  .rack { --height: 4rem; overflow-x: auto; }
-  .bay { flex: 1 0 auto; }
+  .rack { --height: 2.2rem; display: grid; grid-template-columns: repeat(3, minmax(0, 1fr)); }
+  .bay { min-width: 0; }
+  .bay-queue { --height: 3.6rem; grid-column: 1 / -1; }
+  ul { min-height: calc(var(--height) + 0.6rem); }
+  h2 { padding-inline: 0.45rem; font-size: 0.66rem; }
 }

@@ -3,14 +3,19 @@
 import ../rules/purchase { Purchase }
 import ../rules/records { Material }
 
-// `saved` is how many more to draw, crossed out.
-pub view SheetMeter(purchase: Purchase, material: Material, saved: Int) {
+// `saved` is how many more to draw, crossed out. If that makes over `room`, the first sheets are
+// only counted, since they're the full ones.
+pub view SheetMeter(purchase: Purchase, material: Material, saved: Int, room: Int) {
+  excess = purchase.sheets.size + saved - room
+  skipped = if excess > 0 { min(excess + 1, purchase.sheets.size) } else { 0 }
+
   <span
     class="meter form-{material.form.name} tone-{material.tone.name}"
     role="img"
     aria-label={describe(purchase)}
   >
-    for i, sheet in purchase.sheets key i {
+    if skipped > 0 { <span class="skipped">"{skipped} +"</span> }
+    for i, sheet in purchase.sheets[skipped..] key i {
       <span
         class="sheet"
         style.--used="{sheet.percent_used()}%"

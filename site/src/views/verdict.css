@@ -9,12 +9,12 @@
   background: var(--inset);
 }
 
-.advice { display: flex; flex-direction: column; gap: 0.4rem; min-height: 15.5rem; overflow-wrap: anywhere; }
+.advice { display: flex; flex-direction: column; gap: 0.4rem; min-height: 16rem; overflow-wrap: anywhere; }
 h3 { font: 600 1.9rem/1.1 var(--font-heading); }
 .good { color: var(--primary-text); }
 .hot { color: light-dark(#b23a10, #ff9a70); }
 
-.change { --sheet-width: 3.1rem; display: grid; gap: 0.25rem; margin: 0.3rem 0 0; font-size: 0.82rem; }
+.change { --sheet-width: 2.6rem; display: grid; gap: 0.25rem; margin: 0.3rem 0 0; font-size: 0.82rem; }
 .change dt { display: flex; justify-content: space-between; margin-top: 0.35rem; color: var(--muted-foreground); font-weight: 400; }
 .change b { color: var(--foreground); font-weight: 600; }
 .change dd { margin: 0; }
@@ -31,6 +31,6 @@ h3 { font: 600 1.9rem/1.1 var(--font-heading); }
 .burn { border-color: transparent; background: #b23a10; color: #fff; }
 
 @media (width < 50rem) {
-  .verdict { padding: 1rem 0.85rem; border-block-start: 1px solid var(--border); border-inline-start: 0; border-radius: 0 0 0.75rem 0.75rem; }
+  .verdict { padding: 1rem 0.85rem; border-block: 1px solid var(--border); border-inline-start: 0; border-radius: 0; }
   .advice { min-height: 0; }
 }

@@ -57,9 +57,11 @@ view Suggested(id: Int, suggestion: Suggestion, material_id: Int) {
 
   <dl class="change">
     <dt>"To buy now"<b>{material.form.counted(line.sheets())}</b></dt>
-    <dd><SheetMeter purchase={line.purchase} material={material} saved={0}/></dd>
+    <dd><SheetMeter purchase={line.purchase} material={material} saved={0} room={5}/></dd>
     <dt>"If reserved"<b>{material.form.counted(after.sheets.size)}</b></dt>
-    <dd><SheetMeter purchase={after} material={material} saved={suggestion.sheets_saved}/></dd>
+    <dd>
+      <SheetMeter purchase={after} material={material} saved={suggestion.sheets_saved} room={5}/>
+    </dd>
   </dl>
 }
 

@@ -1,0 +1,1 @@
+@media (width < 44rem) { small { display: block; font-weight: 400; } }
