@@ -53,3 +53,14 @@ test "it says so when what's saved can't be read" {
   tab.reload()
   expect tab.has_text(css(".alert"), "can't be read")
 }
+
+test "once he adds a kitchen, the page stops calling his work a sample" {
+  tab = open_tab("/")
+  expect tab.is_visible("Start my own")
+  tab.click("Kitchens")
+  tab.click("New kitchen")
+  tab.type("Name", "Vicarage")
+  tab.press("enter")
+  tab.click("Offcuts")
+  expect not tab.is_visible("Start my own")
+}

@@ -42,6 +42,12 @@ pub view QueueScreen() {
           "There are no kitchens to try the offcuts against yet. Add one under Kitchens."
         </p>
       }
+      if not worth_money().is_empty() {
+        <p class="legend">
+          "A tag in the rack is what that offcut would save if you reserved it next. Dashed tags share one saving. "
+          "Tags don't add up, since two offcuts may be after the same parts."
+        </p>
+      }
     </aside>
     match @editing {
       :nothing => {}
