@@ -115,6 +115,14 @@ pub fn Workshop.add_offcut(edit self, offcut: Offcut) -> Int {
 }
 
 pub fn Workshop.reserve(edit self, id: Int, reservation: Reservation) {
+  spec is_free = (old @offcuts).get(id) is some(it)
+    and not (old @reservations).has(id)
+    and suits(reservation, it, old @parts, old @kerf)
+  spec is_needed = every part_id, part in old @parts {
+    copies_reserved(old @reservations, part_id) + reservation.copies_of(part_id) <= part.quantity
+  }
+
+  claim succeeds == (is_free and is_needed)
   claim if fails { identical(self, old self) } else { @reservations.get(id) == reservation }
   claim every other, kept in old @reservations { @reservations.get(other) == kept }
 
