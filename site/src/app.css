@@ -22,6 +22,6 @@ main > :global([role="tabpanel"]) { margin: 0; padding: 0; }
 }
 
 @media print {
-  .page { padding: 0; }
+  .page { padding: 0 0.5rem; }
   .masthead { display: none; }
 }

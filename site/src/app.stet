@@ -65,7 +65,7 @@ view Page() {
       }
       <tabs.Panel id="screens">
         match @screen {
-          :offcuts => <QueueScreen/>
+          :offcuts => <QueueScreen on.shop={@screen = :shopping}/>
           :kitchens => <KitchensScreen/>
           :shopping => <ShoppingScreen/>
           :workshop => <WorkshopScreen/>

@@ -135,6 +135,8 @@ test "a quote's cost falls by whole sheets, and only that kitchen's does" {
   expect tab.count(css(".quote .saved")) == 1
   expect tab.texts(css(".total")) == ["£60.00 saved on open quotes"]
   expect tab.is_visible("2 reserved offcuts take £60.00 off the quotes.")
+  tab.click("See what's left to buy")
+  expect tab.is_visible("Total £145.00")
 }
 
 test "a quote says when it leaves out a part that's too big to price" {

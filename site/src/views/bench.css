@@ -26,6 +26,8 @@ figure {
   padding: 0.6rem 0 0 0.5rem;
 }
 
+.plan:has(.partners) figure { --tallest: 11rem; }
+
 /* A measurement has a line on each side of it, as on a workshop drawing. */
 .measure { display: flex; gap: 0.4rem; align-items: center; justify-content: center; color: var(--muted-foreground); font-size: 0.78rem; line-height: 1; white-space: nowrap; }
 .measure::before, .measure::after { content: ""; flex: 1; block-size: 9px; background: linear-gradient(var(--input) 0 0) center / 100% 1px no-repeat; }

@@ -1,5 +1,6 @@
 .screen { display: grid; grid-template-columns: minmax(0, 1fr) 17.5rem; gap: 1.25rem; align-items: start; }
 .work, aside { display: flex; flex-direction: column; gap: 0.75rem; }
+.work { outline: none; }
 .toolbar { display: flex; flex-wrap: wrap; gap: 0.5rem 1rem; align-items: center; justify-content: space-between; }
 aside h2 { display: flex; align-items: end; min-height: 2.25rem; }
 

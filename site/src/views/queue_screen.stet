@@ -13,11 +13,11 @@ import ./rack { Rack }
 
 type Editing = nothing | new_offcut | offcut(Int)
 
-pub view QueueScreen() {
+pub view QueueScreen(on.shop) {
   var editing = Editing.nothing
 
   <div class="screen">
-    <div class="work">
+    <div class="work" tabindex="-1">
       <div class="toolbar">
         <button on.click={@editing = :new_offcut}><Icon name={icons.plus}/>"Add offcut"</button>
         if state.shop.is_sample { <SampleNote/> }
@@ -31,7 +31,7 @@ pub view QueueScreen() {
       if decisions.on_bench is some(id) {
         <Bench id={id} on.correct={@editing = :offcut(id)}/>
       } else {
-        <EmptyBench/>
+        <EmptyBench on.shop={on.shop()}/>
       }
     </div>
     <aside aria-label="Quotes">
@@ -80,7 +80,7 @@ fn worth_money() -> List<Int> {
   state.advice.keys().filter(id => state.advice[id].saving() > 0)
 }
 
-view EmptyBench() {
+view EmptyBench(on.shop) {
   overlooked = worth_money()
 
   <section class="clear">
@@ -96,6 +96,7 @@ view EmptyBench() {
           "Take another look at {wording.numbers(overlooked)}, which could still save money."
         </p>
       }
+      <button class="primary" on.click={on.shop()}>"See what's left to buy"</button>
     }
   </section>
 }
