@@ -12,12 +12,17 @@ pub type Opening = keep_largest_spare | rip_first | crosscut_first
 // Which way to lay a piece that may be turned.
 pub type Turning = snuggest | most_copies
 
-pub data Habit { opening: Opening, turning: Turning }
+pub table Habit | opening: Opening    | turning: Turning {
+  thrifty       | :keep_largest_spare | :snuggest
+  in_strips     | :rip_first          | :snuggest
+  in_lengths    | :crosscut_first     | :snuggest
+  in_grids      | :keep_largest_spare | :most_copies
+}
 
+// If no piece may be turned, the last habit would only repeat the first.
 pub fn habits_for(pieces: [Piece]) -> List<Habit> {
   may_turn = pieces.any(piece => piece.grain == :either_way)
-  turnings = Turning.all.filter(turning => may_turn or turning == :snuggest)
-  turnings.flat_map(turning => Opening.all.map(opening => Habit { opening, turning }))
+  Habit.all.filter(habit => may_turn or habit != :in_grids)
 }
 
 pub type Order = largest | longest | widest
