@@ -208,3 +208,24 @@ test "nothing that's pressed or typed at random breaks the page" {
   set_time_limit(180s)
   open_tab("/").run_random_steps(80)
 }
+
+test "a later rip is measured from its own panel, and its blade is drawn where it cuts" {
+  var shop = workshop_with(1, [offcut(400, 1000)])
+  _ = shop.add_part(part("Shelf", 2, 400, 300))
+  tab = open_workshop(shop)
+  expect tab.texts(css(".cuts li")) == ["Rip 300 from 400 × 1000", "Rip 300 from 400 × 697"]
+  expect tab.attribute(css(".bench .cut:last-child"), "style")
+    == "left: 0%; top: 60.3%; width: 100%; height: 0.3%;"
+}
+
+test "one offcut can save two sheets, and the total adds up every kitchen" {
+  var shop = workshop_with(7, [offcut(3000, 1220), offcut(400, 400)])
+  _ = shop.add_part(part("Back", 1, 400, 400, kitchen: forge))
+  tab = open_workshop(shop)
+  expect advice_shown(tab)
+    == ["Saves £120.00", "Cut these parts from it, and Mill needs 2 sheets less."]
+  tab.click("Reserve")
+  tab.click("Reserve")
+  expect tab.texts(css(".total strong")) == ["£180.00"]
+  expect tab.texts(css(".quote .cost")) == ["£0.00", "£0.00"]
+}

@@ -106,3 +106,9 @@ test "a workshop reads back as it was saved, unless its parts are overbooked" {
   expect json.decode<Workshop>(saved) == booked()
   expect json.try_decode<Workshop>(saved.replace(`"quantity":4`, `"quantity":2`)) is none
 }
+
+test "finishing one kitchen leaves another's offcuts alone" {
+  var shop = booked()
+  shop.finish_kitchen(forge)
+  expect shop.reservations.keys() == [1, 2] and shop.offcuts.keys() == [1, 2]
+}
