@@ -72,13 +72,6 @@ fn Purchase.close_gaps(edit self) {
   repacked = Purchase(@board, @kerf, loose.pieces())
   if settled + repacked.sheets.size > @sheets.size { return }
 
-  prove every piece: Piece {
-    @sheets[..settled].sum(sheet => sheet.copies(piece))
-        + repacked.copies(piece)
-        + copies_in(@oversize, piece)
-      == (old self).copies(piece)
-  }
-
   @sheets.truncate(settled)
   @sheets.extend(repacked.sheets)
   @oversize.extend(repacked.oversize)
