@@ -43,7 +43,7 @@ fn Line.credit(edit self, offcut: Int, layout: Layout) {
   @purchase = rest
 }
 
-// The reservations are replayed in order, so a new one can only ever lower the estimate.
+// The reservations are replayed in order, so a new one never raises the estimate.
 pub fn line_for(shop: Workshop, kitchen: Int, material_id: Int) -> Line {
   // Nobody runs short or buys twice: each copy of a part is either on the list or reserved.
   claim every id, part in shop.parts {

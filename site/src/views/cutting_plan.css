@@ -1,9 +1,25 @@
 header strong { font-size: 1.1rem; }
-.material { display: flex; flex-direction: column; gap: 0.3rem; padding-top: 0.9rem; border-top: 1px solid var(--border); }
+
+.material {
+  display: flex;
+  flex-direction: column;
+  gap: 0.3rem;
+  padding-top: 0.9rem;
+  border-top: 1px solid var(--border);
+}
+
 h3 { font-size: 1.1rem; }
 .from-new { color: var(--muted-foreground); }
 
-.boards { --tallest: 24rem; display: grid; grid-template-columns: repeat(auto-fill, minmax(min(100%, 22rem), 1fr)); gap: 1rem 1.25rem; align-items: start; margin-top: 0.5rem; }
+.boards {
+  --tallest: 24rem;
+  display: grid;
+  grid-template-columns: repeat(auto-fill, minmax(min(100%, 22rem), 1fr));
+  gap: 1rem 1.25rem;
+  align-items: start;
+  margin-top: 0.5rem;
+}
+
 .form-board .boards { grid-template-columns: repeat(auto-fill, minmax(min(100%, 34rem), 1fr)); }
 
 figure { margin: 0; break-inside: avoid; }

@@ -28,8 +28,22 @@
   outline-offset: -1px;
 }
 
-.part span { display: flex; flex-direction: column; max-width: 94cqw; font-size: 0.8rem; line-height: 1.2; text-align: center; }
-.part b, .part small { display: block; overflow: hidden; white-space: nowrap; text-overflow: ellipsis; }
+.part span {
+  display: flex;
+  flex-direction: column;
+  max-width: 94cqw;
+  font-size: 0.8rem;
+  line-height: 1.2;
+  text-align: center;
+}
+
+.part b, .part small {
+  display: block;
+  overflow: hidden;
+  white-space: nowrap;
+  text-overflow: ellipsis;
+}
+
 .part small { color: inherit; font-size: 0.9em; font-variant-numeric: tabular-nums; }
 
 @container (height < 34px) {
@@ -45,7 +59,10 @@
 }
 
 @container (width < 28px) { .part small { font-size: 0; } }
-@container (height < 12px) or (width < 14px) or ((width < 48px) and (height <= 56px)) { .part span { font-size: 0; } }
+
+@container (height < 12px) or (width < 14px) or ((width < 48px) and (height <= 56px)) {
+  .part span { font-size: 0; }
+}
 
 .cut { min-width: 1px; min-height: 1px; background: var(--cut-color, #3b2410); }
 .cut.lit { z-index: 2; background: var(--ember); box-shadow: 0 0 0 1.5px var(--ember); }

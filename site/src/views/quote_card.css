@@ -1,9 +1,25 @@
-.quote { display: flex; flex-direction: column; gap: 0.55rem; padding: 0.9rem 1rem 1rem; border: 1px solid var(--border); border-radius: 0.75rem; background: var(--card); font-size: 0.85rem; }
+.quote {
+  display: flex;
+  flex-direction: column;
+  gap: 0.55rem;
+  padding: 0.9rem 1rem 1rem;
+  border: 1px solid var(--border);
+  border-radius: 0.75rem;
+  background: var(--card);
+  font-size: 0.85rem;
+}
+
 header { display: flex; gap: 0.5rem; align-items: baseline; justify-content: space-between; }
 h3 { min-width: 0; font: 600 1.1rem/1.2 var(--font-heading); overflow-wrap: anywhere; }
 
 /* The cost is drawn afresh when it changes, so it flashes. */
-.cost { border-radius: 0.25rem; font-size: 1.05rem; font-variant-numeric: tabular-nums; animation: flash 1.2s ease-out; }
+.cost {
+  border-radius: 0.25rem;
+  font-size: 1.05rem;
+  font-variant-numeric: tabular-nums;
+  animation: flash 1.2s ease-out;
+}
+
 @keyframes flash { from { background: var(--selected); box-shadow: 0 0 0 0.3rem var(--selected); } }
 
 .saving { margin-top: -0.35rem; color: var(--primary-text); font-weight: 600; font-size: 0.8rem; }

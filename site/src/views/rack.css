@@ -16,7 +16,10 @@ ul {
 }
 
 .bay-reserved ul { background: color-mix(in oklab, var(--success-mark) 16%, var(--wall)); }
-.bay-scrap ul { background: linear-gradient(transparent 20%, color-mix(in oklab, var(--ember) 38%, transparent)), var(--wall); }
+
+.bay-scrap ul {
+  background: linear-gradient(transparent 20%, color-mix(in oklab, var(--ember) 38%, transparent)), var(--wall);
+}
 
 /* The heading is the shelf that the planks stand on. */
 h2 {
@@ -33,7 +36,14 @@ h2 {
 
 h2 span { margin-inline-start: 0.2rem; color: #e2c08d; }
 
-.plank { display: flex; flex-direction: column; align-items: center; gap: 0.3rem; padding: 0.3rem 0.22rem 0; background: none; }
+.plank {
+  display: flex;
+  flex-direction: column;
+  align-items: center;
+  gap: 0.3rem;
+  padding: 0.3rem 0.22rem 0;
+  background: none;
+}
 
 .timber {
   --grain: url(./grain-upright.svg);
@@ -48,9 +58,21 @@ h2 span { margin-inline-start: 0.2rem; color: #e2c08d; }
 }
 
 .plank:hover .timber { filter: brightness(1.06); }
-.plank[aria-pressed="true"] .timber { box-shadow: 0 0 0 2px var(--background), 0 0 0 4px var(--primary); }
 
-.tag { padding: 0 0.3rem; border: 1px solid var(--primary); border-radius: 0.6rem; background: var(--primary); color: var(--primary-foreground); font: 600 0.68rem/1.35 var(--font-sans); white-space: nowrap; }
+.plank[aria-pressed="true"] .timber {
+  box-shadow: 0 0 0 2px var(--background), 0 0 0 4px var(--primary);
+}
+
+.tag {
+  padding: 0 0.3rem;
+  border: 1px solid var(--primary);
+  border-radius: 0.6rem;
+  background: var(--primary);
+  color: var(--primary-foreground);
+  font: 600 0.68rem/1.35 var(--font-sans);
+  white-space: nowrap;
+}
+
 .tag.shared { border-style: dashed; background: var(--card); color: var(--primary-text); }
 
 .bay-queue:has(li:nth-child(8)) { min-width: 40%; }

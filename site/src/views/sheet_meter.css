@@ -9,7 +9,14 @@
   print-color-adjust: exact;
 }
 
-.skipped { min-width: var(--sheet-width, 1.9rem); color: var(--muted-foreground); font-size: 0.75rem; line-height: 1; text-align: center; }
+.skipped {
+  min-width: var(--sheet-width, 1.9rem);
+  color: var(--muted-foreground);
+  font-size: 0.75rem;
+  line-height: 1;
+  text-align: center;
+}
+
 .form-board .sheet { aspect-ratio: 3.5; }
 
 .saved {
