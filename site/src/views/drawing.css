@@ -52,7 +52,8 @@
 }
 
 @container (height < 34px) and (width < 120px) { .part small { font-size: 0; } }
-@container (width < 76px) { .part span { font-size: 0.68rem; } }
+@container (width < 110px) { .part em { font-size: 0; } }
+@container (width < 90px) { .part span { font-size: 0.68rem; } }
 
 @container (width < 56px) and (height > 56px) {
   .part span { writing-mode: vertical-rl; max-width: none; max-height: 94cqh; }

@@ -28,7 +28,7 @@ pub view Drawing(layout: Layout, tone: Tone, numbers_cuts: Bool = false, lit_cut
         <span>
           <b>{state.part_name(placed.piece.part)}</b>" "
           <small>
-            {placed.piece.extent.label()}if placed.is_turned() { ", turned" }
+            {placed.piece.extent.label()}if placed.is_turned() { <em>", turned"</em> }
           </small>
         </span>
       </Area>
