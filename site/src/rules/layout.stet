@@ -40,9 +40,10 @@ pub type Layout {
   pub readonly placements: List<Placement>,
   pub readonly spares: List<Rect>,
 }
-  // Each cut goes right through the board, or through a panel that an earlier cut set free.
+  // Each cut goes right through the board, or through a panel that an earlier cut set free and that
+  // no other has touched since.
   // allow(slow-guard): one offcut has few cuts.
-  claim every i in 0..@cuts.size { is_sawn_free(@cuts[i].panel, @board, @cuts[..i], @kerf) }
+  claim every i in 0..@cuts.size { comes_out_whole(@cuts[i].panel, @board, @cuts[..i], @kerf) }
   // Each part is the size on its cutting list, and its grain runs the right way.
   claim every placed in @placements { placed.piece.may_lie_as(placed.rect.extent()) }
   // Those cuts set each part free. It doesn't hang off the board, and the blade never nicks it.

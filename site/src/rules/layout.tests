@@ -62,3 +62,13 @@ test "a saved layout isn't believed if no edge-to-edge cuts could make it" {
   expect json.try_decode<Layout>(saved_without_cuts(pinwheel)) is none
   expect json.try_decode<Layout>(saved_without_cuts([whole])) is not none
 }
+
+test "a saved layout isn't believed if it cuts through a panel that's already in two pieces" {
+  whole = Rect { left: 0, top: 0, right: 100, bottom: 100 }
+  rip = Cut { panel: whole, direction: :rip, at: 40 }
+  for (panel, is_believed) in [(whole, false), (rip.near(), true)] {
+    cuts: List<Cut> = [rip, Cut { panel, direction: :crosscut, at: 40 }]
+    saved = json.encode(Forgery { cuts, placements: [] })
+    expect (json.try_decode<Layout>(saved) is not none) == is_believed
+  }
+}
