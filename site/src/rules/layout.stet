@@ -115,6 +115,33 @@ fn Layout.trim(edit self, index: Size, direction: Direction, measure: Mm) {
   if cut.far(@kerf) is some(rest) { @spares.push(rest) }
 }
 
+// The same cuts at the same settings of the fence, with another blade. It's none if a part no
+// longer fits in its panel, which only a wider blade can cause.
+pub fn Layout.sawn_again(self, kerf: Kerf) -> Layout? {
+  // For each of the new spares, this has the panel that it stands for in the old layout.
+  var again = Layout(@board, kerf), origins: List<Rect?> = [@board.rect()]
+  for cut in @cuts {
+    index = origins.find(cut.panel) else continue
+    again.trim(index, cut.direction, cut.measure())
+    origins[index] = cut.near()
+    if again.spares.size > origins.size { origins.push(cut.far(@kerf)) }
+  }
+
+  for placed in @placements {
+    spot = Spot {
+      spare: try origins.find(placed.rect),
+      extent: placed.rect.extent(),
+      first_cut: :rip,
+    }
+
+    if not again.spares[spot.spare].extent().holds(spot.extent) { return none }
+    again.place(placed.piece, spot)
+    _ = origins.remove(spot.spare)
+  }
+
+  again
+}
+
 // Turns one copy of the piece back into spare wood. Returns false if there's none here.
 pub fn Layout.strike(edit self, piece: Piece) -> Bool {
   index = @placements.find_where(placed => placed.piece == piece) else return false

@@ -72,3 +72,20 @@ test "a saved layout isn't believed if it cuts through a panel that's already in
     expect (json.try_decode<Layout>(saved) is not none) == is_believed
   }
 }
+
+type Small = Int where 1 <= it <= 40
+
+test "any layout can be sawn again with a blade that's no wider" (
+  kerfs: (Kerf, Kerf),
+  tries: List<(Small, Small, Small, Direction)>,
+) {
+  var layout = Layout(Extent { length: 90, width: 60 }, max(kerfs.0, kerfs.1))
+  for (part, length, width, first_cut) in tries {
+    extent = Extent { length, width }
+    spare = layout.spares.find_where(it => it.extent().holds(extent)) else continue
+    layout.place(Piece { part, extent, grain: :along }, Spot { spare, extent, first_cut })
+  }
+
+  expect layout.sawn_again(layout.kerf) == layout
+  expect layout.sawn_again(min(kerfs.0, kerfs.1))?.pieces() == layout.pieces()
+}

@@ -99,7 +99,10 @@ pub fn relaid(layout: Layout, kerf: Kerf) -> Layout? {
   }
 
   best = fill_best(layout.board, kerf, pieces)
-  if best.left_over.is_empty() { best.layout } else { none }
+  if best.left_over.is_empty() { return best.layout }
+
+  // The rules of thumb can miss a layout that they found for the old saw, even with more room.
+  layout.sawn_again(kerf)
 }
 
 // The spare that the piece comes closest to filling, along either of its sides.

@@ -1,4 +1,6 @@
-import ./helpers { extent, forge, mill, offcut, reservation_of, sides, thick, thin, workshop_with }
+import ./helpers {
+  extent, forge, mill, offcut, part, reservation_of, sides, thick, thin, workshop_with,
+}
 
 test "a part can't be reserved from a second offcut until the first lets it go" {
   var shop = workshop_with(3, [offcut(1500, 600), offcut(1500, 600)])
@@ -78,6 +80,24 @@ test "a wider blade releases only the offcut that it no longer fits" {
   expect shop.reservations.keys() == [1, 2]
   shop.set_kerf(4)
   expect shop.reservations.keys() == [2]
+}
+
+test "a thinner blade keeps a reservation that the rules of thumb can't lay out again" {
+  var shop = workshop_with(1, [offcut(810, 580)])
+  var pieces = List<Piece>()
+  for wanted in [
+    part("Rail", 2, 450, 160, grain: :either_way),
+    part("Back", 1, 430, 410, grain: :either_way),
+    part("Shelf", 1, 210, 310),
+  ] {
+    pieces.grow_by(wanted.quantity, wanted.piece(shop.add_part(wanted)))
+  }
+
+  layout = packing.fill(extent(810, 580), 3, pieces, :in_grids).layout
+  expect layout.pieces() == pieces
+  shop.reserve(1, Reservation { kitchen: mill, layout })
+  shop.set_kerf(2)
+  expect shop.reservations.get(1)?.layout.pieces() == pieces
 }
 
 test "removing a kitchen frees its offcuts, and removing another leaves them reserved" {
