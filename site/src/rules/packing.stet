@@ -21,6 +21,8 @@ pub table Habit | opening: Opening    | turning: Turning {
 
 // If no piece may be turned, the last habit would only repeat the first.
 pub fn habits_for(pieces: [Piece]) -> List<Habit> {
+  claim not result.is_empty()
+
   may_turn = pieces.any(piece => piece.grain == :either_way)
   Habit.all.filter(habit => may_turn or habit != :in_grids)
 }
@@ -58,9 +60,14 @@ fn rank(piece: Piece, order: Order) -> (Int, Int, Int) {
 pub fn fill(board: Extent, kerf: Kerf, pieces: [Piece], habit: Habit) -> Filled {
   claim result.layout.board == board and result.layout.kerf == kerf
   claim accounts_for(result, pieces)
+  claim result.layout.placements.is_empty() == pieces.all(piece => not piece.fits_on(board))
 
   var layout = Layout(board, kerf), left_over = List<Piece>()
   for piece in pieces {
+    invariant if layout.placements.is_empty() {
+      layout.spares == [board.rect()] and left_over.all(it => not it.fits_on(board))
+    }
+
     // Copies of a part come in runs, and if there was no room for one there's none for the next.
     is_hopeless = left_over.last() is some(last) and last == piece
     if not is_hopeless and snuggest_spot(layout, piece, habit) is some(spot) {
@@ -77,11 +84,17 @@ pub fn fill(board: Extent, kerf: Kerf, pieces: [Piece], habit: Habit) -> Filled 
 pub fn fill_best(board: Extent, kerf: Kerf, pieces: [Piece]) -> Filled {
   claim result.layout.board == board and result.layout.kerf == kerf
   claim accounts_for(result, pieces)
+  claim result.layout.placements.is_empty() == pieces.all(piece => not piece.fits_on(board))
 
   var best = Filled { layout: Layout(board, kerf), left_over: pieces }
-  for order in Order.all {
+  spec can_start = pieces.any(piece => piece.fits_on(board))
+  for orders_tried, order in Order.all {
+    invariant if can_start and orders_tried > 0 { not best.layout.placements.is_empty() }
+
     ordered = in_order(pieces, order)
-    for habit in habits_for(pieces) {
+    for habits_tried, habit in habits_for(pieces) {
+      invariant if can_start and orders_tried + habits_tried > 0 { not best.layout.placements.is_empty() }
+
       filled = fill(board, kerf, ordered, habit)
       if filled.layout.used_area() > best.layout.used_area() { best = filled }
     }
@@ -107,8 +120,13 @@ pub fn relaid(layout: Layout, kerf: Kerf) -> Layout? {
 
 // The spare that the piece comes closest to filling, along either of its sides.
 fn snuggest_spot(layout: Layout, piece: Piece, habit: Habit) -> Spot? {
+  claim (result is none) == layout.spares.all(spare => not piece.fits_on(spare.extent()))
+
   var best: Spot? = none, least_slack = Int.max_value()
   for index, spare in layout.spares {
+    invariant if best is none { least_slack == Int.max_value() }
+    invariant (best is none) == layout.spares[..index].all(it => not piece.fits_on(it.extent()))
+
     room = spare.extent()
     if not piece.fits_on(room) { continue }
 

@@ -18,9 +18,17 @@ pub type Purchase {
   claim every sheet in @sheets { sheet.board == @board and sheet.kerf == @kerf }
   // Nobody is told to buy a sheet that has nothing on it.
   claim every sheet in @sheets { not sheet.placements.is_empty() }
+  // A part is left unpriced just when it can't come from a new sheet.
+  claim every piece in @oversize { not piece.fits_on(@board) }
 
 pub spec fn Purchase.copies(self, piece: Piece) -> Int {
   @sheets.sum(sheet => sheet.copies(piece)) + copies_in(@oversize, piece)
+}
+
+// Every copy of a part that fits is on a sheet that's paid for, and no other part is.
+pub proof fn prices_just_what_fits(purchase: Purchase, piece: Piece) {
+  claim purchase.sheets.sum(sheet => sheet.copies(piece))
+    == if piece.fits_on(purchase.board) { purchase.copies(piece) } else { 0 }
 }
 
 // Fills one sheet after another, each as full as it will go.
