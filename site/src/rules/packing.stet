@@ -93,7 +93,9 @@ pub fn fill_best(board: Extent, kerf: Kerf, pieces: [Piece]) -> Filled {
 
     ordered = in_order(pieces, order)
     for habits_tried, habit in habits_for(pieces) {
-      invariant if can_start and orders_tried + habits_tried > 0 { not best.layout.placements.is_empty() }
+      invariant if can_start and orders_tried + habits_tried > 0 {
+        not best.layout.placements.is_empty()
+      }
 
       filled = fill(board, kerf, ordered, habit)
       if filled.layout.used_area() > best.layout.used_area() { best = filled }

@@ -2,7 +2,7 @@
 import ./layout { Layout, Piece }
 import ./packing { copies_in }
 import ./purchase { Purchase }
-import ./records { Material, Money }
+import ./records { Material, Money, Part }
 import ./workshop { Workshop }
 
 // The whole sheets that left the estimate when one offcut was reserved. It's often none.
@@ -23,7 +23,12 @@ pub type Line {
 
 pub fn Line.sheets(self) -> Size { @purchase.sheets.size }
 pub fn Line.sheets_saved(self) -> Int { @sheets_without_offcuts - @sheets() }
-pub fn Line.cost(self) -> Money { @material.price * @sheets() }
+
+pub fn Line.cost(self) -> Money {
+  claim result.units == @material.price.units * @purchase.sheets.size
+
+  @material.price * @sheets()
+}
 
 pub fn Line.saving(self) -> Money {
   claim result.units == @material.price.units * (@sheets_without_offcuts - @purchase.sheets.size)
@@ -34,6 +39,8 @@ pub fn Line.saving(self) -> Money {
 
 // Takes a reserved offcut's parts off the shopping list.
 fn Line.credit(edit self, offcut: Int, layout: Layout) {
+  claim identical(self, Line { ..old self, purchase: @purchase, credits: @credits })
+  claim @purchase.kerf == old @purchase.kerf
   claim every piece: Piece {
     @purchase.copies(piece) == max(0, (old @purchase).copies(piece) - layout.copies(piece))
   }
@@ -41,6 +48,29 @@ fn Line.credit(edit self, offcut: Int, layout: Layout) {
   rest = @purchase.without(layout.pieces())
   @credits.push(Credit { offcut, sheets: @purchase.sheets.size - rest.sheets.size })
   @purchase = rest
+}
+
+// How many of this piece the kitchen's cutting list has, in this wood and thickness.
+pub spec fn copies_listed(parts: Map<Int, Part>, kitchen: Int, material: Int, piece: Piece) -> Int {
+  part = parts.get(piece.part) else return 0
+  is_here = part.kitchen == kitchen and part.material == material
+  if is_here and part.extent == piece.extent and part.grain == piece.grain {
+    part.quantity
+  } else {
+    0
+  }
+}
+
+// Whether the line is for today's sheet, price and saw, and has the parts of its own kitchen and
+// material that aren't reserved, and nothing else.
+pub spec fn Line.is_true_to(self, shop: Workshop) -> Bool {
+  shop.materials.get(@material_id) == @material
+    and @purchase.kerf == shop.kerf
+    and every piece: Piece {
+      listed = copies_listed(shop.parts, @kitchen, @material_id, piece)
+      reserved = workshop.copies_reserved(shop.reservations, piece.part)
+      @purchase.copies(piece) == if listed == 0 { 0 } else { listed - reserved }
+    }
 }
 
 // The reservations are replayed in order, so a new one never raises the estimate.
@@ -53,8 +83,11 @@ pub fn line_for(shop: Workshop, kitchen: Int, material_id: Int) -> Line {
     }
   }
 
+  claim result.kitchen == kitchen and result.material_id == material_id
+  claim result.is_true_to(shop)
+
   material = shop.materials[material_id]
-  purchase = Purchase(material.extent, shop.kerf, pieces_needed(shop, kitchen, material_id))
+  purchase = Purchase(material.extent, shop.kerf, pieces_needed(shop.parts, kitchen, material_id))
   var line = Line {
     kitchen,
     material_id,
@@ -71,6 +104,10 @@ pub fn line_for(shop: Workshop, kitchen: Int, material_id: Int) -> Line {
         reserved = shop.reservations.values()[..done].sum(earlier => earlier.copies_of(id))
         line.purchase.copies(part.piece(id)) == max(0, part.quantity - reserved)
       }
+    }
+
+    invariant every piece: Piece {
+      line.purchase.copies(piece) <= copies_listed(shop.parts, kitchen, material_id, piece)
     }
 
     reservation = shop.reservations[offcut]
@@ -90,18 +127,16 @@ pub fn line_for(shop: Workshop, kitchen: Int, material_id: Int) -> Line {
   line
 }
 
-fn pieces_needed(shop: Workshop, kitchen: Int, material: Int) -> List<Piece> {
-  claim every id, part in shop.parts {
-    if part.kitchen == kitchen and part.material == material {
-      copies_in(result, part.piece(id)) == part.quantity
-    }
+fn pieces_needed(parts: Map<Int, Part>, kitchen: Int, material: Int) -> List<Piece> {
+  claim every piece: Piece {
+    copies_in(result, piece) == copies_listed(parts, kitchen, material, piece)
   }
 
   var pieces = List<Piece>()
-  for id, part in shop.parts {
-    invariant every other, listed in shop.parts {
-      is_added = not _rest.has(other) and listed.kitchen == kitchen and listed.material == material
-      copies_in(pieces, listed.piece(other)) == if is_added { listed.quantity } else { 0 }
+  for id, part in parts {
+    invariant every piece: Piece {
+      copies_in(pieces, piece)
+        == if _rest.has(piece.part) { 0 } else { copies_listed(parts, kitchen, material, piece) }
     }
 
     if part.kitchen == kitchen and part.material == material {
@@ -114,11 +149,41 @@ fn pieces_needed(shop: Workshop, kitchen: Int, material: Int) -> List<Piece> {
 
 pub data Quote { key kitchen: Int, name: Text, lines: List<Line> }
 
-pub fn Quote.cost(self) -> Money { @lines.sum(line => line.cost()) }
-pub fn Quote.saving(self) -> Money { @lines.sum(line => line.saving()) }
+pub fn Quote.cost(self) -> Money {
+  claim result.units == @lines.sum(line => line.material.price.units * line.purchase.sheets.size)
+
+  @lines.sum(line => line.cost())
+}
+
+pub fn Quote.saving(self) -> Money {
+  claim result.units
+    == @lines.sum(line => line.material.price.units * line.credits.sum(credit => credit.sheets))
+
+  @lines.sum(line => line.saving())
+}
+
 pub fn Quote.unpriced(self) -> Int { @lines.sum(line => line.purchase.oversize.size) }
 
+// Whether the quote has one true line for each material that its kitchen needs, and no other.
+pub spec fn Quote.is_true_to(self, shop: Workshop) -> Bool {
+  (every line in @lines { line.kitchen == @kitchen and line.is_true_to(shop) })
+    and (every i in 0..@lines.size {
+      every j in 0..i { @lines[i].material_id != @lines[j].material_id }
+    })
+    and (every _, part in shop.parts {
+      part.kitchen != @kitchen or any line in @lines { line.material_id == part.material }
+    })
+    and (every line in @lines {
+      any _, part in shop.parts {
+        part.kitchen == @kitchen and part.material == line.material_id
+      }
+    })
+}
+
 pub fn quotes(shop: Workshop) -> List<Quote> {
+  claim result.map(quote => quote.kitchen) == shop.kitchens.keys()
+  claim every quote in result { quote.is_true_to(shop) }
+
   shop.kitchens.map((id, kitchen) => {
     materials = shop.materials.keys().filter(material => needs(shop, id, material))
     Quote {
