@@ -1,14 +1,68 @@
 // The order for the timber yard, and the parts that are still to come from it.
 import ./layout { Piece }
-import ./quote { Quote }
+import ./packing { copies_in }
+import ./quote { Line, Quote }
 import ./records { Material, Money }
 
 pub data Item { material_id: Int, material: Material, sheets: Int, cost: Money }
 
+spec fn pennies(line: Line) -> Int { line.material.price.units * line.purchase.sheets.size }
+
+spec fn sheets_of(lines: [Line], material_id: Int) -> Int {
+  lines.sum(line => if line.material_id == material_id { line.purchase.sheets.size } else { 0 })
+}
+
+spec fn pennies_of(lines: [Line], material_id: Int) -> Int {
+  lines.sum(line => if line.material_id == material_id { pennies(line) } else { 0 })
+}
+
+// Whether the item is one of these lines' materials, and adds up all the lines that have it.
+spec fn adds_up(item: Item, lines: [Line]) -> Bool {
+  item.sheets == sheets_of(lines, item.material_id)
+    and item.cost.units == pennies_of(lines, item.material_id)
+    and any line in lines {
+      line.material_id == item.material_id and line.material == item.material
+    }
+}
+
 // One item for each material that has to be bought, in the order that the materials were added.
 pub fn items(quotes: [Quote]) -> List<Item> {
+  spec all_lines = quotes.flat_map(quote => quote.lines)
+  claim every item in result { item.sheets > 0 and adds_up(item, all_lines) }
+
+  // No material is ordered twice, or forgotten.
+  claim every i in 0..result.size {
+    every j in 0..i { result[j].material_id < result[i].material_id }
+  }
+
+  claim every line in all_lines {
+    line.purchase.sheets.is_empty() or any item in result { item.material_id == line.material_id }
+  }
+
+  // The order costs what the quotes do.
+  claim result.sum(item => item.cost.units) == quotes.sum(quote => quote.lines.sum(pennies))
+
+  proof lines_cost_what_quotes_do(quotes)
+  lines = quotes.flat_map(quote => quote.lines)
   var by_material = Map<Int, Item>()
-  for line in quotes.flat_map(quote => quote.lines) {
+  for done, line in lines {
+    invariant every id: Int {
+      (by_material.get(id)?.sheets else 0) == sheets_of(lines[..done], id)
+        and (by_material.get(id)?.cost.units else 0) == pennies_of(lines[..done], id)
+    }
+
+    invariant every id, item in by_material {
+      item.material_id == id
+        and item.sheets > 0
+        and any it in lines { it.material_id == id and it.material == item.material }
+    }
+
+    invariant every it in lines[..done] {
+      it.purchase.sheets.is_empty() or by_material.has(it.material_id)
+    }
+
+    invariant by_material.values().sum(item => item.cost.units) == lines[..done].sum(pennies)
+
     if line.sheets() == 0 { continue }
 
     none_yet = Item { material_id: line.material_id, material: line.material, sheets: 0, cost: 0 }
@@ -20,9 +74,24 @@ pub fn items(quotes: [Quote]) -> List<Item> {
   by_material.values().sorted_by(item => item.material_id)
 }
 
+proof fn lines_cost_what_quotes_do(quotes: [Quote]) {
+  claim quotes.flat_map(quote => quote.lines).sum(pennies)
+    == quotes.sum(quote => quote.lines.sum(pennies))
+
+  if quotes.size > 0 { lines_cost_what_quotes_do(quotes[..quotes.size - 1]) }
+}
+
 // How many copies there are of each part, in the order of the cutting list.
 pub fn count_copies(pieces: [Piece]) -> Map<Piece, Int> {
+  claim every piece: Piece { (result.get(piece) else 0) == copies_in(pieces, piece) }
+
+  ordered = pieces.sorted_by(it => it.part)
   var counts = Map<Piece, Int>()
-  for piece in pieces.sorted_by(it => it.part) { counts.get_or_insert(piece, 0) += 1 }
+  for done, piece in ordered {
+    invariant every it: Piece { (counts.get(it) else 0) == copies_in(ordered[..done], it) }
+
+    counts.get_or_insert(piece, 0) += 1
+  }
+
   counts
 }
