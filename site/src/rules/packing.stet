@@ -105,8 +105,16 @@ pub fn fill_best(board: Extent, kerf: Kerf, pieces: [Piece]) -> Filled {
   best
 }
 
+pub spec fn has_same_pieces(a: Layout, b: Layout) -> Bool {
+  every piece: Piece { a.copies(piece) == b.copies(piece) }
+}
+
 // The same pieces on the same board, for another saw, if they all still fit.
 pub fn relaid(layout: Layout, kerf: Kerf) -> Layout? {
+  claim if result is some(it) {
+    it.board == layout.board and it.kerf == kerf and has_same_pieces(it, layout)
+  }
+
   pieces = layout.pieces()
   for habit in habits_for(pieces) {
     filled = fill(layout.board, kerf, pieces, habit)

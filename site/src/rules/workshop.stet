@@ -7,6 +7,7 @@ import ./packing
 import ./records { Currency, Kitchen, Material, Offcut, Part, Pile, Reservation }
 
 part workshop_edits
+part workshop_proofs
 
 pub type Refusal = gone | in_use | already_reserved | unsuitable | parts_taken
 
@@ -67,6 +68,27 @@ fn is_listed(piece: Piece, kitchen: Int, material: Int, parts: Map<Int, Part>) -
     and part.grain == piece.grain
 }
 
+// What must never happen at the saw, said without the helpers that `reserve` decides by.
+pub proof fn no_reservation_misleads(shop: Workshop) {
+  // No part is cut from wood of another kind or thickness.
+  claim every id, reservation in shop.reservations {
+    every placed in reservation.layout.placements {
+      shop.parts.get(placed.piece.part) is some(part)
+        and shop.offcuts.get(id) is some(offcut)
+        and shop.materials[part.material] == shop.materials[offcut.material]
+        and placed.piece
+          == Piece { part: placed.piece.part, extent: part.extent, grain: part.grain }
+    }
+  }
+
+  // No part is cut more often than it's wanted.
+  claim every id, part in shop.parts {
+    shop.reservations.values()
+        .sum(it => it.layout.placements.count(placed => placed.piece.part == id))
+      <= part.quantity
+  }
+}
+
 pub fn Workshop.new() -> Workshop {
   Workshop {
     kerf: 3,
@@ -88,19 +110,40 @@ pub fn Workshop.reserved_copies(self, part: Int) -> Int {
   @reservations.values().sum(reservation => reservation.copies_of(part))
 }
 
+// Whether `now` is `before` with one more entry at its end.
+spec fn is_added<T: Equal + Copy>(
+  now: Map<Int, T>,
+  before: Map<Int, T>,
+  id: Int,
+  value: T,
+) -> Bool {
+  now.keys() == before.keys() + [id] and every key: Int {
+    now.get(key) == if key == id { some(value) } else { before.get(key) }
+  }
+}
+
 pub fn Workshop.add_material(edit self, material: Material) -> Int {
+  claim identical(self, Workshop { ..old self, materials: @materials, next_id: @next_id })
+  claim is_added(@materials, old @materials, result, material)
+
   @next_id += 1
   @materials[@next_id - 1] = material
   @next_id - 1
 }
 
 pub fn Workshop.add_kitchen(edit self, name: Str) -> Int {
+  claim identical(self, Workshop { ..old self, kitchens: @kitchens, next_id: @next_id })
+  claim is_added(@kitchens, old @kitchens, result, Kitchen { name })
+
   @next_id += 1
   @kitchens[@next_id - 1] = Kitchen { name }
   @next_id - 1
 }
 
 pub fn Workshop.add_part(edit self, part: Part) -> Int {
+  claim identical(self, Workshop { ..old self, parts: @parts, next_id: @next_id })
+  claim if succeeds { is_added(@parts, old @parts, result, part) }
+
   if not @kitchens.has(part.kitchen) or not @materials.has(part.material) { fail Refusal.gone }
   @next_id += 1
   @parts[@next_id - 1] = part
@@ -108,21 +151,27 @@ pub fn Workshop.add_part(edit self, part: Part) -> Int {
 }
 
 pub fn Workshop.add_offcut(edit self, offcut: Offcut) -> Int {
+  claim identical(self, Workshop { ..old self, offcuts: @offcuts, next_offcut: @next_offcut })
+  claim if succeeds { is_added(@offcuts, old @offcuts, result, offcut) }
+
   if not @materials.has(offcut.material) { fail Refusal.gone }
   @next_offcut += 1
   @offcuts[@next_offcut - 1] = offcut
   @next_offcut - 1
 }
 
-pub fn Workshop.reserve(edit self, id: Int, reservation: Reservation) {
-  spec is_free = (old @offcuts).get(id) is some(it)
-    and not (old @reservations).has(id)
-    and suits(reservation, it, old @parts, old @kerf)
-  spec is_needed = every part_id, part in old @parts {
-    copies_reserved(old @reservations, part_id) + reservation.copies_of(part_id) <= part.quantity
-  }
+// Whether the offcut is free, the reservation suits it, and all of its parts are still needed.
+pub spec fn Workshop.would_accept(self, id: Int, reservation: Reservation) -> Bool {
+  @offcuts.get(id) is some(offcut)
+    and not @reservations.has(id)
+    and suits(reservation, offcut, @parts, @kerf)
+    and every part_id, part in @parts {
+      copies_reserved(@reservations, part_id) + reservation.copies_of(part_id) <= part.quantity
+    }
+}
 
-  claim succeeds == (is_free and is_needed)
+pub fn Workshop.reserve(edit self, id: Int, reservation: Reservation) {
+  claim succeeds == (old self).would_accept(id, reservation)
   claim if fails { identical(self, old self) } else { @reservations.get(id) == reservation }
   claim every other, kept in old @reservations { @reservations.get(other) == kept }
 
@@ -140,8 +189,19 @@ pub fn Workshop.reserve(edit self, id: Int, reservation: Reservation) {
   @reservations[id] = reservation
 }
 
+// Whether this offcut is now free, and every other reservation is as it was.
+spec fn Workshop.releases_only(self, before: Workshop, id: Int) -> Bool {
+  every other: Int {
+    @reservations.get(other) == if other == id { none } else { before.reservations.get(other) }
+  }
+}
+
 // Moving an offcut that's reserved puts its parts back on the shopping list.
 pub fn Workshop.move_offcut(edit self, id: Int, pile: Pile) {
+  claim succeeds == (old @offcuts).has(id)
+  claim if succeeds { @offcuts[id].pile == pile }
+  claim @releases_only(old self, id)
+
   if not @offcuts.has(id) { fail Refusal.gone }
   @reservations.retain((other, _) => other != id)
   @offcuts[id].pile = pile

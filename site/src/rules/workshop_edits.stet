@@ -1,7 +1,10 @@
-// Corrections and removals. Each one releases the reservations that it would make untrue.
+// Corrections and removals. Each one releases the reservations that it would make untrue, and its
+// claims say that it releases no others.
 part of workshop
 
 pub fn Workshop.change_material(edit self, id: Int, material: Material) {
+  claim identical(self, Workshop { ..old self, materials: @materials })
+
   if not @materials.has(id) { fail Refusal.gone }
   @materials[id] = material
 }
@@ -11,16 +14,38 @@ pub fn Workshop.uses_material(self, id: Int) -> Bool {
 }
 
 pub fn Workshop.remove_material(edit self, id: Int) {
+  claim identical(self, Workshop { ..old self, materials: @materials })
+
   if @uses_material(id) { fail Refusal.in_use }
   @materials.retain((other, _) => other != id)
 }
 
 pub fn Workshop.rename_kitchen(edit self, id: Int, name: Str) {
+  claim identical(self, Workshop { ..old self, kitchens: @kitchens })
+
   if not @kitchens.has(id) { fail Refusal.gone }
   @kitchens[id].name = name
 }
 
+// Whether this kitchen has gone with its parts and reservations, and the others still have theirs.
+spec fn Workshop.has_lost_just_kitchen(self, before: Workshop, id: Int) -> Bool {
+  every key: Int {
+    (part, reservation) = (before.parts.get(key), before.reservations.get(key))
+    @kitchens.get(key) == (if key == id { none } else { before.kitchens.get(key) })
+      and @parts.get(key) == (if part?.kitchen == id { none } else { part })
+      and @reservations.get(key) == (if reservation?.kitchen == id { none } else { reservation })
+  }
+}
+
 pub fn Workshop.remove_kitchen(edit self, id: Int) {
+  claim @has_lost_just_kitchen(old self, id)
+  claim identical(self, Workshop {
+    ..old self,
+    kitchens: @kitchens,
+    parts: @parts,
+    reservations: @reservations,
+  })
+
   @reservations.retain((_, reservation) => reservation.kitchen != id)
   @parts.retain((_, part) => part.kitchen != id)
   @kitchens.retain((other, _) => other != id)
@@ -56,6 +81,14 @@ pub fn Workshop.leftovers_of(self, kitchen: Int) -> List<Offcut> {
 }
 
 pub fn Workshop.change_part(edit self, id: Int, part: Part) {
+  claim if fails { identical(self, old self) } else { @parts.get(id) == part }
+  claim every other, kept in @reservations { (old @reservations).get(other) == kept }
+
+  // One is released only if it has this part, and couldn't be made again beside those that remain.
+  claim every other, reservation in old @reservations {
+    @reservations.has(other) or (reservation.supplies(id) and not @would_accept(other, reservation))
+  }
+
   if not @parts.has(id) { fail Refusal.gone }
   if not @kitchens.has(part.kitchen) or not @materials.has(part.material) { fail Refusal.gone }
 
@@ -65,19 +98,53 @@ pub fn Workshop.change_part(edit self, id: Int, part: Part) {
 }
 
 pub fn Workshop.remove_part(edit self, id: Int) {
+  claim every other: Int {
+    @parts.get(other) == if other == id { none } else { (old @parts).get(other) }
+  }
+
+  claim every other: Int {
+    before = (old @reservations).get(other)
+    @reservations.get(other) == if before is some(it) and it.supplies(id) { none } else { before }
+  }
+
   @reservations.retain((_, reservation) => not reservation.supplies(id))
   @parts.retain((other, _) => other != id)
 }
 
 pub fn Workshop.change_offcut(edit self, id: Int, material: Int, extent: Extent, note: Str) {
+  spec is_remeasured =
+    (old @offcuts).get(id) is some(it) and (it.material != material or it.extent != extent)
+  claim if succeeds {
+    @offcuts[id].material == material and @offcuts[id].extent == extent
+  }
+
+  claim if succeeds and is_remeasured {
+    @releases_only(old self, id)
+  } else {
+    @reservations == old @reservations
+  }
+
   if not @offcuts.has(id) or not @materials.has(material) { fail Refusal.gone }
 
   before = replace(edit @reservations, Map())
   @offcuts[id] = Offcut { material, extent, note, pile: @offcuts[id].pile }
   @reserve_again(before)
+  prove every other, _ in before { other == id or @reservations.has(other) }
+  prove if is_remeasured and before.get(id) is some(it) {
+    it.layout.placements.size > 0
+        and not is_listed(it.layout.placements[0].piece, it.kitchen, material, @parts)
+      or it.layout.board != extent
+  }
+
+  prove if is_remeasured { not @reservations.has(id) }
 }
 
 pub fn Workshop.remove_offcut(edit self, id: Int) {
+  claim @releases_only(old self, id)
+  claim every other: Int {
+    @offcuts.get(other) == if other == id { none } else { (old @offcuts).get(other) }
+  }
+
   @reservations.retain((other, _) => other != id)
   @offcuts.retain((other, _) => other != id)
 }
@@ -102,11 +169,46 @@ pub fn Workshop.start_afresh(edit self) {
 
 // Each reservation is drawn again for the new blade, or released if its parts no longer fit.
 pub fn Workshop.set_kerf(edit self, kerf: Kerf) {
+  claim @kerf == kerf
+  claim every id, now in @reservations {
+    (old @reservations).get(id) is some(before)
+      and now.kitchen == before.kitchen
+      and packing.has_same_pieces(now.layout, before.layout)
+  }
+
+  claim every id, before in old @reservations {
+    @reservations.has(id) or packing.relaid(before.layout, kerf) is none
+  }
+
   if kerf == @kerf { return }
 
   var redrawn = Map<Int, Reservation>()
-  for id, reservation in @reservations {
+  for done, id in @reservations.keys() {
+    invariant every other, now in redrawn {
+      @reservations.keys()[..done].has(other)
+        and @reservations.get(other) is some(before)
+        and now.kitchen == before.kitchen
+        and packing.has_same_pieces(now.layout, before.layout)
+        and suits(now, @offcuts[other], @parts, kerf)
+    }
+
+    invariant every other in @reservations.keys()[..done] {
+      redrawn.has(other) or packing.relaid(@reservations[other].layout, kerf) is none
+    }
+
+    invariant every part, _ in @parts {
+      copies_reserved(redrawn, part) <= @reservations.values()[..done].sum(it => it.copies_of(part))
+    }
+
+    reservation = @reservations[id]
+    prove reservation == @reservations.values()[done]
     layout = packing.relaid(reservation.layout, kerf) else continue
+    proof redrawing_keeps_parts(
+      reservation,
+      Reservation { ..reservation, layout },
+      @offcuts[id],
+      @parts,
+    )
     redrawn[id] = Reservation { ..reservation, layout }
   }
 
@@ -117,7 +219,30 @@ pub fn Workshop.set_kerf(edit self, kerf: Kerf) {
 
 // Makes these reservations in their old order. One that's now refused stays released.
 fn Workshop.reserve_again(edit self, reservations: Map<Int, Reservation>) {
-  for id, reservation in reservations {
-    @reserve(id, reservation) catch _ { continue }
+  proved require @reservations.is_empty()
+  claim identical(self, Workshop { ..old self, offcuts: @offcuts, reservations: @reservations })
+  claim @has_same_wood(old self)
+  claim every id, kept in @reservations { reservations.get(id) == kept }
+  claim every id, reservation in reservations {
+    @reservations.has(id) or @has_reason_to_release(id, reservation, reservations)
+  }
+
+  for done, id in reservations.keys() {
+    invariant @has_same_wood(old self)
+    invariant every other, kept in @reservations {
+      reservations.get(other) == kept and reservations.keys()[..done].has(other)
+    }
+
+    invariant every part: Int {
+      copies_reserved(@reservations, part)
+        <= reservations.values()[..done].sum(it => it.copies_of(part))
+    }
+
+    invariant every other in reservations.keys()[..done] {
+      @reservations.has(other) or @has_reason_to_release(other, reservations[other], reservations)
+    }
+
+    prove reservations[id] == reservations.values()[done]
+    @reserve(id, reservations[id]) catch _ { continue }
   }
 }

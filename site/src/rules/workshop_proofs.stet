@@ -1,0 +1,50 @@
+// What the proofs about edits need, and nothing else does.
+part of workshop
+
+// Whether the rack has the same offcuts, and the same ones are scrap.
+spec fn Workshop.has_same_wood(self, before: Workshop) -> Bool {
+  every id: Int {
+    (now, was) = (@offcuts.get(id), before.offcuts.get(id))
+    now?.material == was?.material
+      and now?.extent == was?.extent
+      and (now?.pile == :scrap) == (was?.pile == :scrap)
+  }
+}
+
+// Whether it no longer suits its offcut, or has a part of which there were too many in `all`, and
+// for which there's now no room.
+spec fn Workshop.has_reason_to_release(
+  self,
+  id: Int,
+  reservation: Reservation,
+  all: Map<Int, Reservation>,
+) -> Bool {
+  offcut = @offcuts.get(id) else return true
+  not suits(reservation, offcut, @parts, @kerf) or any part_id, part in @parts {
+    reservation.copies_of(part_id) > 0
+      and copies_reserved(all, part_id) > part.quantity
+      and copies_reserved(@reservations, part_id) + reservation.copies_of(part_id) > part.quantity
+  }
+}
+
+proof fn redrawing_keeps_parts(
+  before: Reservation,
+  now: Reservation,
+  offcut: Offcut,
+  parts: Map<Int, Part>,
+) {
+  require suits(before, offcut, parts, before.layout.kerf)
+  require now.kitchen == before.kitchen and now.layout.board == before.layout.board
+  require packing.has_same_pieces(now.layout, before.layout)
+  claim suits(now, offcut, parts, now.layout.kerf)
+  claim every id, _ in parts { now.copies_of(id) == before.copies_of(id) }
+
+  prove now.layout.copies(before.layout.placements[0].piece) > 0
+  prove every placed in now.layout.placements { before.layout.copies(placed.piece) > 0 }
+  prove every placed in now.layout.placements {
+    is_listed(placed.piece, now.kitchen, offcut.material, parts)
+  }
+
+  prove every id, part in parts { now.copies_of(id) == now.layout.copies(part.piece(id)) }
+  prove every id, part in parts { before.copies_of(id) == before.layout.copies(part.piece(id)) }
+}
