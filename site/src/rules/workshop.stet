@@ -151,7 +151,9 @@ pub fn Workshop.add_part(edit self, part: Part) -> Int {
 }
 
 pub fn Workshop.add_offcut(edit self, offcut: Offcut) -> Int {
+  claim succeeds == (old @materials).has(offcut.material)
   claim identical(self, Workshop { ..old self, offcuts: @offcuts, next_offcut: @next_offcut })
+  claim if succeeds { result == old @next_offcut and @next_offcut == result + 1 }
   claim if succeeds { is_added(@offcuts, old @offcuts, result, offcut) }
 
   if not @materials.has(offcut.material) { fail Refusal.gone }

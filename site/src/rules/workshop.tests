@@ -132,3 +132,31 @@ test "finishing one kitchen leaves another's offcuts alone" {
   shop.finish_kitchen(forge)
   expect shop.reservations.keys() == [1, 2] and shop.offcuts.keys() == [1, 2]
 }
+
+test "a kitchen that's built returns each useful leftover in its own wood, under a new number" {
+  var shop = workshop_with(1, [
+    offcut(1300, 900),
+    offcut(1000, 150, material: thin),
+    offcut(1000, 1000),
+    offcut(500, 500),
+  ])
+  shop.change_material(thin, Material { ..shop.materials[thin], form: :board })
+  rail = shop.add_part(part("Rail", 1, 700, 70, material: thin))
+  shelf = shop.add_part(part("Shelf", 1, 300, 300, kitchen: forge))
+  shop.reserve(2, reservation_of(shop, 2, 1, part_id: rail))
+  shop.reserve(3, reservation_of(shop, 3, 1, part_id: shelf))
+  shop.reserve(1, reservation_of(shop, 1, 1))
+  shop.move_offcut(4, :stock)
+
+  // The rail's end, of 297 × 70, is too short to keep.
+  shop.finish_kitchen(mill)
+  expect shop.offcuts.map((id, it) => (id, it.material, it.extent.label(), it.pile, it.note)) == [
+    (3, thick, "1000 × 1000", :queue, ""),
+    (4, thick, "500 × 500", :stock, ""),
+    (5, thin, "1000 × 77", :queue, "Left from No. 2"),
+    (6, thick, "577 × 900", :queue, "Left from No. 1"),
+    (7, thick, "720 × 337", :queue, "Left from No. 1"),
+  ]
+  expect shop.reservations.keys() == [3] and shop.parts.keys() == [shelf]
+  expect shop.finish_kitchen(mill) fails Refusal.gone
+}
