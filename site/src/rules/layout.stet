@@ -75,7 +75,19 @@ pub fn Layout.copies(self, piece: Piece) -> Int {
   @placements.count(placed => placed.piece == piece)
 }
 
-pub fn Layout.used_area(self) -> Int { @placements.sum(placed => placed.piece.extent.area()) }
+pub fn Layout.used_area(self) -> Int {
+  claim result == @area_of_parts()
+
+  @placements.sum(placed => placed.piece.extent.area())
+}
+
+pub spec fn Piece.area(self) -> Int { @extent.length * @extent.width }
+pub spec fn Layout.area_of_parts(self) -> Int { @placements.sum(placed => placed.piece.area()) }
+
+spec fn area_of(rect: Rect) -> Int { (rect.right - rect.left) * (rect.bottom - rect.top) }
+
+// All the wood that hasn't turned to dust.
+pub spec fn Layout.area_left(self) -> Int { @area_of_parts() + @spares.sum(area_of) }
 
 // It's rounded up, so that a sheet with anything on it never looks empty.
 pub fn Layout.percent_used(self) -> Int { (@used_area() * 100).ceil_div(@board.area()) }
@@ -89,16 +101,21 @@ pub fn Layout.place(edit self, piece: Piece, spot: Spot) {
   require piece.may_lie_as(spot.extent)
   claim @board == old @board and @kerf == old @kerf
   claim @pieces() == old @pieces() + [piece]
+  claim @area_of_parts() == (old self).area_of_parts() + piece.area()
+  claim @area_left() <= (old self).area_left()
 
   if spot.first_cut == :rip { @trim(spot.spare, :rip, spot.extent.width) }
   @trim(spot.spare, :crosscut, spot.extent.length)
   @trim(spot.spare, :rip, spot.extent.width)
+  prove @spares[spot.spare].extent() == spot.extent
+  prove area_of(@spares[spot.spare]) == piece.area()
   @placements.push(Placement { piece, rect: @spares.remove(spot.spare) })
 }
 
 // Cuts a spare down to `measure`, if it's larger. What comes off becomes another spare.
 fn Layout.trim(edit self, index: Size, direction: Direction, measure: Mm) {
   require index < @spares.size
+  claim @spares.sum(area_of) <= (old @spares).sum(area_of)
 
   panel = @spares[index]
   (start, end) = if direction == :rip {
@@ -110,6 +127,10 @@ fn Layout.trim(edit self, index: Size, direction: Direction, measure: Mm) {
   if start + measure >= end { return }
 
   cut = Cut { panel, direction, at: start + measure }
+  prove area_of(cut.near()) + (cut.far(@kerf).map(area_of) else 0) <= area_of(panel) by {
+    cases direction
+  }
+
   @cuts.push(cut)
   @spares[index] = cut.near()
   if cut.far(@kerf) is some(rest) { @spares.push(rest) }

@@ -40,6 +40,15 @@ pub spec fn accounts_for(filled: Filled, pieces: [Piece]) -> Bool {
   }
 }
 
+pub spec fn area_of(pieces: [Piece]) -> Int { pieces.sum(piece => piece.area()) }
+
+// Whether the pieces have the area that they had, and those on the board have no more than it does.
+pub spec fn conserves_area(filled: Filled, pieces: [Piece]) -> Bool {
+  layout = filled.layout
+  layout.area_of_parts() + area_of(filled.left_over) == area_of(pieces)
+    and layout.area_of_parts() <= layout.board.length * layout.board.width
+}
+
 pub fn in_order(pieces: [Piece], order: Order) -> List<Piece> {
   claim is_permutation(result, pieces)
 
@@ -60,10 +69,13 @@ fn rank(piece: Piece, order: Order) -> (Int, Int, Int) {
 pub fn fill(board: Extent, kerf: Kerf, pieces: [Piece], habit: Habit) -> Filled {
   claim result.layout.board == board and result.layout.kerf == kerf
   claim accounts_for(result, pieces)
+  claim conserves_area(result, pieces)
   claim result.layout.placements.is_empty() == pieces.all(piece => not piece.fits_on(board))
 
   var layout = Layout(board, kerf), left_over = List<Piece>()
-  for piece in pieces {
+  for done, piece in pieces {
+    invariant layout.area_left() <= board.length * board.width
+    invariant layout.area_of_parts() + area_of(left_over) == area_of(pieces[..done])
     invariant if layout.placements.is_empty() {
       layout.spares == [board.rect()] and left_over.all(it => not it.fits_on(board))
     }
@@ -84,6 +96,7 @@ pub fn fill(board: Extent, kerf: Kerf, pieces: [Piece], habit: Habit) -> Filled 
 pub fn fill_best(board: Extent, kerf: Kerf, pieces: [Piece]) -> Filled {
   claim result.layout.board == board and result.layout.kerf == kerf
   claim accounts_for(result, pieces)
+  claim conserves_area(result, pieces)
   claim result.layout.placements.is_empty() == pieces.all(piece => not piece.fits_on(board))
 
   var best = Filled { layout: Layout(board, kerf), left_over: pieces }

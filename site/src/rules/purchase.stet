@@ -2,7 +2,7 @@
 // list of real layouts, so it only ever changes by whole sheets.
 import ./geometry { Extent, Kerf }
 import ./layout { Layout, Piece }
-import ./packing { copies_in }
+import ./packing { area_of, copies_in }
 
 // Each offcut is tried in many ways, and packing a large kitchen afresh for each would take
 // seconds.
@@ -18,12 +18,15 @@ pub type Purchase {
   claim every sheet in @sheets { sheet.board == @board and sheet.kerf == @kerf }
   // Nobody is told to buy a sheet that has nothing on it.
   claim every sheet in @sheets { not sheet.placements.is_empty() }
+  claim every sheet in @sheets { sheet.area_of_parts() <= @board.length * @board.width }
   // A part is left unpriced just when it can't come from a new sheet.
   claim every piece in @oversize { not piece.fits_on(@board) }
 
 pub spec fn Purchase.copies(self, piece: Piece) -> Int {
   @sheets.sum(sheet => sheet.copies(piece)) + copies_in(@oversize, piece)
 }
+
+pub spec fn Purchase.area_on_sheets(self) -> Int { @sheets.sum(sheet => sheet.area_of_parts()) }
 
 // Every copy of a part that fits is on a sheet that's paid for, and no other part is.
 pub proof fn prices_just_what_fits(purchase: Purchase, piece: Piece) {
@@ -35,6 +38,7 @@ pub proof fn prices_just_what_fits(purchase: Purchase, piece: Piece) {
 pub fn Purchase.new(board: Extent, kerf: Kerf, pieces: [Piece]) -> Purchase {
   claim result.board == board and result.kerf == kerf
   claim every piece: Piece { result.copies(piece) == copies_in(pieces, piece) }
+  claim result.area_on_sheets() + area_of(result.oversize) == area_of(pieces)
 
   var sheets = List<Layout>(), waiting: List<Piece> = pieces
   while not waiting.is_empty() {
@@ -49,6 +53,7 @@ pub fn Purchase.new(board: Extent, kerf: Kerf, pieces: [Piece]) -> Purchase {
 
 pub fn Purchase.pieces(self) -> List<Piece> {
   claim every piece: Piece { copies_in(result, piece) == @copies(piece) }
+  claim area_of(result) == @area_on_sheets() + area_of(@oversize)
 
   @sheets.flat_map(sheet => sheet.pieces()) + @oversize
 }
@@ -57,12 +62,22 @@ pub fn Purchase.pieces(self) -> List<Piece> {
 pub fn Purchase.without(self, taken: [Piece]) -> Purchase {
   claim result.board == @board and result.kerf == @kerf
   claim result.sheets.size <= @sheets.size
+  claim result.area_on_sheets() >= @area_on_sheets() - area_of(taken)
   claim every piece: Piece {
     result.copies(piece) == max(0, @copies(piece) - copies_in(taken, piece))
   }
 
   var struck = copy self
-  for piece in taken { struck.strike(piece) }
+  for done, piece in taken {
+    invariant every it: Piece {
+      struck.copies(it) == max(0, @copies(it) - copies_in(taken[..done], it))
+    }
+
+    invariant struck.area_on_sheets() >= @area_on_sheets() - area_of(taken[..done])
+
+    struck.strike(piece)
+  }
+
   struck.close_gaps()
   struck
 }
@@ -72,12 +87,18 @@ pub fn Purchase.without(self, taken: [Piece]) -> Purchase {
 fn Purchase.close_gaps(edit self) {
   claim @board == old @board and @kerf == old @kerf
   claim @sheets.size <= old @sheets.size
+  claim @area_on_sheets() == (old self).area_on_sheets()
   claim every piece: Piece { @copies(piece) == (old self).copies(piece) }
 
   @sheets.sort_by(sheet => -sheet.used_area())
   settled = max(0, @sheets.size - most_sheets_repacked)
   loose = Purchase { ..self, sheets: @sheets[settled..], oversize: [] }
   repacked = Purchase(@board, @kerf, loose.pieces())
+  prove every piece in repacked.oversize { false } by {
+    prices_just_what_fits(loose, piece)
+    prove copies_in(repacked.oversize, piece) > 0
+  }
+
   if settled + repacked.sheets.size > @sheets.size { return }
 
   @sheets.truncate(settled)
@@ -87,6 +108,13 @@ fn Purchase.close_gaps(edit self) {
 
 // Takes one copy off the last sheet that has one, since later sheets are nearer to being empty.
 fn Purchase.strike(edit self, piece: Piece) {
+  claim @board == old @board and @kerf == old @kerf and @sheets.size <= old @sheets.size
+  claim every it: Piece {
+    @copies(it) == max(0, (old self).copies(it) - Int(it == piece))
+  }
+
+  claim @area_on_sheets() >= (old self).area_on_sheets() - piece.area()
+
   if @sheets.find_last_where(sheet => sheet.copies(piece) > 0) is some(index) {
     _ = @sheets[index].strike(piece)
     if @sheets[index].placements.is_empty() { _ = @sheets.remove(index) }

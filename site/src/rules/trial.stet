@@ -1,7 +1,7 @@
 // Trying one offcut against one kitchen's shopping list.
 import ./geometry { Extent }
 import ./layout { Layout, Piece }
-import ./packing { Habit, Order }
+import ./packing { Habit, Order, copies_in }
 import ./purchase { Purchase }
 
 pub data Trial { layout: Layout, sheets_saved: Int }
@@ -11,11 +11,19 @@ fn is_drawn_for(layout: Layout, offcut: Extent, purchase: Purchase) -> Bool {
   layout.board == offcut and layout.kerf == purchase.kerf
 }
 
-// Whether any sheets that the trial promises would really leave the estimate.
+// Whether the layout has some parts, and no more copies of any than are still to be bought.
+pub spec fn is_still_needed(layout: Layout, purchase: Purchase) -> Bool {
+  not layout.placements.is_empty()
+    and every piece: Piece { layout.copies(piece) <= purchase.copies(piece) }
+}
+
+// Whether taking the trial's parts out of the estimate removes just the sheets that it promises.
 fn is_honest(trial: Trial, purchase: Purchase) -> Bool {
-  trial.sheets_saved == 0
-    or purchase.without(trial.layout.pieces()).sheets.size
-      == purchase.sheets.size - trial.sheets_saved
+  purchase.without(trial.layout.pieces()).sheets.size == purchase.sheets.size - trial.sheets_saved
+}
+
+pub spec fn has_part_for(offcut: Extent, purchase: Purchase) -> Bool {
+  any piece: Piece { purchase.copies(piece) > 0 and piece.fits_on(offcut) }
 }
 
 // The layout that saves the most sheets, and of those the one that uses the most of the offcut.
@@ -23,6 +31,8 @@ fn is_honest(trial: Trial, purchase: Purchase) -> Bool {
 pub fn best(offcut: Extent, purchase: Purchase) -> Trial? {
   claim if result is some(trial) { is_drawn_for(trial.layout, offcut, purchase) }
   claim if result is some(trial) { is_honest(trial, purchase) }
+  claim if result is some(trial) { is_still_needed(trial.layout, purchase) }
+  claim (result is none) == not has_part_for(offcut, purchase)
 
   var found: Trial? = none
   for layout in candidates(offcut, purchase).sorted_by(it => (-it.used_area(), it.cuts.size)) {
@@ -44,6 +54,9 @@ pub fn best(offcut: Extent, purchase: Purchase) -> Trial? {
 
 // What would be saved if the other parts could be packed with no waste at all.
 fn most_sheets_saved(purchase: Purchase, layout: Layout) -> Int {
+  claim result >= 0
+  claim result >= purchase.sheets.size - purchase.without(layout.pieces()).sheets.size
+
   area_left = purchase.sheets.sum(sheet => sheet.used_area()) - layout.used_area()
   purchase.sheets.size - max(0, area_left).ceil_div(purchase.board.area())
 }
@@ -51,17 +64,39 @@ fn most_sheets_saved(purchase: Purchase, layout: Layout) -> Int {
 // Layouts that each take a different set of parts.
 fn candidates(offcut: Extent, purchase: Purchase) -> List<Layout> {
   claim every layout in result { is_drawn_for(layout, offcut, purchase) }
+  claim every layout in result { is_still_needed(layout, purchase) }
+  claim result.is_empty() == not has_part_for(offcut, purchase)
 
   var by_parts = Map<List<Int>, Layout>()
-  for pieces in orders_to_try(offcut, purchase) {
-    for habit in packing.habits_for(pieces) {
+  spec can_start = has_part_for(offcut, purchase)
+  for orders_tried, pieces in orders_to_try(offcut, purchase) {
+    invariant every _, it in by_parts {
+      is_drawn_for(it, offcut, purchase) and is_still_needed(it, purchase)
+    }
+
+    invariant if can_start and orders_tried > 0 { not by_parts.is_empty() }
+
+    for habits_tried, habit in packing.habits_for(pieces) {
+      invariant every _, it in by_parts {
+        is_drawn_for(it, offcut, purchase) and is_still_needed(it, purchase)
+      }
+
+      invariant if can_start and orders_tried + habits_tried > 0 { not by_parts.is_empty() }
+
       layout = packing.fill(offcut, purchase.kerf, pieces, habit).layout
       if layout.placements.is_empty() { continue }
 
+      prove is_still_needed(layout, purchase)
       parts = layout.placements.map(placed => placed.piece.part).sorted()
       if by_parts.get(parts) is some(rival) and rival.cuts.size <= layout.cuts.size { continue }
       by_parts[parts] = layout
     }
+  }
+
+  prove every _, it in by_parts { can_start } by {
+    spec first = it.placements[0].piece
+    prove it.copies(first) > 0 and first.fits_on(offcut)
+    prove purchase.copies(first) > 0
   }
 
   by_parts.values()
@@ -70,10 +105,45 @@ fn candidates(offcut: Extent, purchase: Purchase) -> List<Layout> {
 // The biggest parts use an offcut best, but it's those on the emptiest sheet that keep it on the
 // shopping list. So both get a turn at going first.
 fn orders_to_try(offcut: Extent, purchase: Purchase) -> List<List<Piece>> {
-  fitting = purchase.pieces().filter(piece => piece.fits_on(offcut))
-  emptiest_first = purchase.sheets
-    .sorted_by(sheet => sheet.used_area())
-    .flat_map(sheet => packing.in_order(sheet.pieces(), :largest))
-    .filter(piece => piece.fits_on(offcut))
-  Order.all.map(order => packing.in_order(fitting, order)) + [emptiest_first]
+  claim every pieces in result {
+    every piece: Piece { copies_in(pieces, piece) <= purchase.copies(piece) }
+  }
+
+  claim if has_part_for(offcut, purchase) {
+    result.size > 0 and result[0].any(piece => piece.fits_on(offcut))
+  }
+
+  fitting = those_that_fit(offcut, purchase.pieces())
+  prove if has_part_for(offcut, purchase) { fitting.size > 0 }
+  orders = Order.all.map(order => packing.in_order(fitting, order))
+  prove every pieces in orders { is_permutation(pieces, fitting) }
+  prove if has_part_for(offcut, purchase) { orders[0].size > 0 and orders[0][0].fits_on(offcut) }
+  orders + [those_that_fit(offcut, emptiest_first(purchase))]
+}
+
+fn those_that_fit(offcut: Extent, pieces: [Piece]) -> List<Piece> {
+  claim every piece in result { piece.fits_on(offcut) }
+  claim every piece: Piece {
+    copies_in(result, piece) == if piece.fits_on(offcut) { copies_in(pieces, piece) } else { 0 }
+  }
+
+  pieces.filter(piece => piece.fits_on(offcut))
+}
+
+fn emptiest_first(purchase: Purchase) -> List<Piece> {
+  claim every piece: Piece { copies_in(result, piece) <= purchase.copies(piece) }
+
+  sheets = purchase.sheets.sorted_by(sheet => sheet.used_area())
+  var pieces = List<Piece>()
+  for done, sheet in sheets {
+    invariant every piece: Piece {
+      copies_in(pieces, piece) == sheets[..done].sum(it => it.copies(piece))
+    }
+
+    ordered = packing.in_order(sheet.pieces(), :largest)
+    prove every piece: Piece { copies_in(ordered, piece) == sheet.copies(piece) }
+    pieces.extend(ordered)
+  }
+
+  pieces
 }
