@@ -82,6 +82,25 @@ pub fn Purchase.without(self, taken: [Piece]) -> Purchase {
   struck
 }
 
+// The estimate once these layouts' parts have been taken out, one layout after another. It's none
+// only if `without` panics or never ends.
+pub spec fn Purchase.after(self, layouts: [Layout]) -> Purchase? {
+  last = layouts.last() else return self
+  before = try @after(layouts[..layouts.size - 1])
+  if not (before.without(last.pieces()) returns _) { return none }
+  before.without(last.pieces())
+}
+
+pub proof fn after_both(purchase: Purchase, first: [Layout], second: [Layout]) {
+  claim purchase.after(first + second)
+    == if purchase.after(first) is some(it) { it.after(second) } else { none }
+
+  if second.size > 0 {
+    after_both(purchase, first, second[..second.size - 1])
+    prove (first + second)[..first.size + second.size - 1] == first + second[..second.size - 1]
+  }
+}
+
 // Packs the emptiest sheets afresh. By bad luck that can take more sheets than before, and then the
 // old layouts are kept, gaps and all.
 fn Purchase.close_gaps(edit self) {

@@ -1,7 +1,7 @@
 // What each kitchen's material costs, and what the reserved offcuts have taken off that.
 import ./layout { Layout, Piece }
 import ./packing { copies_in }
-import ./purchase { Purchase }
+import ./purchase as purchasing { Purchase }
 import ./records { Material, Money, Part }
 import ./workshop { Workshop }
 
@@ -41,6 +41,8 @@ pub fn Line.saving(self) -> Money {
 fn Line.credit(edit self, offcut: Int, layout: Layout) {
   claim identical(self, Line { ..old self, purchase: @purchase, credits: @credits })
   claim @purchase.kerf == old @purchase.kerf
+  claim (old @purchase).after([layout]) == @purchase
+  claim @credits.map(it => it.offcut) == (old @credits).map(it => it.offcut) + [offcut]
   claim every piece: Piece {
     @purchase.copies(piece) == max(0, (old @purchase).copies(piece) - layout.copies(piece))
   }
@@ -61,11 +63,29 @@ pub spec fn copies_listed(parts: Map<Int, Part>, kitchen: Int, material: Int, pi
   }
 }
 
+// What the kitchen would buy of this material if nothing were reserved.
+pub spec fn full_estimate(shop: Workshop, kitchen: Int, material: Int) -> Purchase? {
+  sheet = (try shop.materials.get(material)).extent
+  if not (Purchase(sheet, shop.kerf, pieces_needed(shop.parts, kitchen, material)) returns _) {
+    return none
+  }
+
+  Purchase(sheet, shop.kerf, pieces_needed(shop.parts, kitchen, material))
+}
+
+// What it has to buy, once its reservations have been taken out in the order that they were made.
+pub spec fn estimate(shop: Workshop, kitchen: Int, material: Int) -> Purchase? {
+  (try full_estimate(shop, kitchen, material)).after(shop.booked(kitchen, material).map(it => it.1))
+}
+
 // Whether the line is for today's sheet, price and saw, and has the parts of its own kitchen and
 // material that aren't reserved, and nothing else.
 pub spec fn Line.is_true_to(self, shop: Workshop) -> Bool {
   shop.materials.get(@material_id) == @material
     and @purchase.kerf == shop.kerf
+    and full_estimate(shop, @kitchen, @material_id)?.sheets.size == @sheets_without_offcuts
+    and estimate(shop, @kitchen, @material_id) == @purchase
+    and @credits.map(it => it.offcut) == shop.booked(@kitchen, @material_id).map(it => it.0)
     and every piece: Piece {
       listed = copies_listed(shop.parts, @kitchen, @material_id, piece)
       reserved = workshop.copies_reserved(shop.reservations, piece.part)
@@ -98,7 +118,18 @@ pub fn line_for(shop: Workshop, kitchen: Int, material_id: Int) -> Line {
   }
 
   offcuts = shop.reservations.keys()
+  spec full = line.purchase
+  spec entries = shop.reservations.entry_list()
+  spec var replayed: [(Int, Layout)] = []
   for done, offcut in offcuts {
+    invariant replayed
+      == entries[..done]
+        .filter(
+          it => it.value.kitchen == kitchen and shop.offcuts.get(it.key)?.material == material_id
+        )
+        .map(it => (it.key, it.value.layout))
+    invariant full.after(replayed.map(it => it.1)) == line.purchase
+    invariant line.credits.map(it => it.offcut) == replayed.map(it => it.0)
     invariant every id, part in shop.parts {
       if part.kitchen == kitchen and part.material == material_id {
         reserved = shop.reservations.values()[..done].sum(earlier => earlier.copies_of(id))
@@ -121,6 +152,8 @@ pub fn line_for(shop: Workshop, kitchen: Int, material_id: Int) -> Line {
 
     if reservation.kitchen == kitchen and shop.offcuts[offcut].material == material_id {
       line.credit(offcut, reservation.layout)
+      proof purchasing.after_both(full, replayed.map(it => it.1), [reservation.layout])
+      spec replayed += [(offcut, reservation.layout)]
     }
   }
 

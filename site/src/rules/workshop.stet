@@ -2,7 +2,7 @@
 // them has to keep the claims, so no screen can book a part twice or keep a stale reservation.
 import json { Json }
 import ./geometry { Extent, Kerf }
-import ./layout { Piece }
+import ./layout { Layout, Piece }
 import ./packing
 import ./records { Currency, Kitchen, Material, Offcut, Part, Pile, Reservation }
 
@@ -162,6 +162,27 @@ pub fn Workshop.add_offcut(edit self, offcut: Offcut) -> Int {
   @next_offcut - 1
 }
 
+// The offcuts of one material that are reserved for a kitchen, with their layouts, oldest first.
+pub spec fn Workshop.booked(self, kitchen: Int, material: Int) -> [(Int, Layout)] {
+  @reservations.entry_list()
+    .filter(it => it.value.kitchen == kitchen and @offcuts.get(it.key)?.material == material)
+    .map(it => (it.key, it.value.layout))
+}
+
+// Whether these have been booked for this kitchen and material, and nothing else has changed hands.
+pub spec fn Workshop.books_just(
+  self,
+  before: Workshop,
+  kitchen: Int,
+  material: Int,
+  added: [(Int, Layout)],
+) -> Bool {
+  every key: (Int, Int) {
+    @booked(key.0, key.1)
+      == before.booked(key.0, key.1) + if key == (kitchen, material) { added } else { [] }
+  }
+}
+
 // Whether the offcut is free, the reservation suits it, and all of its parts are still needed.
 pub spec fn Workshop.would_accept(self, id: Int, reservation: Reservation) -> Bool {
   @offcuts.get(id) is some(offcut)
@@ -176,6 +197,19 @@ pub fn Workshop.reserve(edit self, id: Int, reservation: Reservation) {
   claim succeeds == (old self).would_accept(id, reservation)
   claim if fails { identical(self, old self) } else { @reservations.get(id) == reservation }
   claim every other, kept in old @reservations { @reservations.get(other) == kept }
+  claim identical(self, Workshop { ..old self, offcuts: @offcuts, reservations: @reservations })
+  claim @has_same_wood(old self)
+  claim if succeeds { is_added(@reservations, old @reservations, id, reservation) }
+  claim if succeeds {
+    every part: Int {
+      copies_reserved(@reservations, part)
+        == copies_reserved(old @reservations, part) + reservation.copies_of(part)
+    }
+  }
+
+  claim if succeeds {
+    @books_just(old self, reservation.kitchen, @offcuts[id].material, [(id, reservation.layout)])
+  }
 
   offcut = @offcuts.get(id) else fail Refusal.gone
   if @reservations.has(id) { fail Refusal.already_reserved }
@@ -189,6 +223,7 @@ pub fn Workshop.reserve(edit self, id: Int, reservation: Reservation) {
   // If it's ever released, it needs a new decision.
   @offcuts[id].pile = :queue
   @reservations[id] = reservation
+  proof booking_comes_last(old self, self, id, reservation)
 }
 
 // Whether this offcut is now free, and every other reservation is as it was.

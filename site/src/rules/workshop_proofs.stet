@@ -2,7 +2,7 @@
 part of workshop
 
 // Whether the rack has the same offcuts, and the same ones are scrap.
-spec fn Workshop.has_same_wood(self, before: Workshop) -> Bool {
+pub spec fn Workshop.has_same_wood(self, before: Workshop) -> Bool {
   every id: Int {
     (now, was) = (@offcuts.get(id), before.offcuts.get(id))
     now?.material == was?.material
@@ -47,4 +47,25 @@ proof fn redrawing_keeps_parts(
 
   prove every id, part in parts { now.copies_of(id) == now.layout.copies(part.piece(id)) }
   prove every id, part in parts { before.copies_of(id) == before.layout.copies(part.piece(id)) }
+}
+
+proof fn booking_comes_last(before: Workshop, now: Workshop, id: Int, reservation: Reservation) {
+  require now.has_same_wood(before) and now.offcuts.has(id)
+  require now.reservations.entry_list()
+    == before.reservations.entry_list() + [MapEntry { key: id, value: reservation }]
+  claim now.books_just(before, reservation.kitchen, now.offcuts[id].material, [
+    (id, reservation.layout),
+  ])
+
+  prove every key: (Int, Int) {
+    is_here = key == (reservation.kitchen, now.offcuts[id].material)
+    now.booked(key.0, key.1)
+      == before.booked(key.0, key.1) + if is_here { [(id, reservation.layout)] } else { [] }
+  } by {
+    filter_same(
+      before.reservations.entry_list(),
+      it => it.value.kitchen == key.0 and before.offcuts.get(it.key)?.material == key.1,
+      it => it.value.kitchen == key.0 and now.offcuts.get(it.key)?.material == key.1,
+    )
+  }
 }
