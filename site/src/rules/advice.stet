@@ -1,17 +1,46 @@
 // What to do with each offcut that isn't reserved, given the shopping list as it stands.
 import ./geometry { Extent }
-import ./layout { Layout }
-import ./purchase { Purchase }
+import ./layout { Layout, Piece }
+import ./purchase as purchasing { Purchase }
 import ./quote { Line, Quote }
 import ./records { Form, Money, Offcut, Reservation }
 import ./trial
 import ./workshop { Workshop }
+
+part advice_proofs
 
 // Offcuts to reserve for one kitchen, by their ids and in this order, and what that would save.
 // There's usually one. There are several if none saves a sheet alone, but together they do.
 pub data Suggestion { kitchen: Int, layouts: Map<Int, Layout>, sheets_saved: Int, saving: Money }
 
 pub fn Suggestion.is_team(self) -> Bool { @layouts.size > 1 }
+
+// Whether each layout is drawn for a free offcut of the line's material, and for its saw.
+pub spec fn are_drawn_for(layouts: Map<Int, Layout>, shop: Workshop, line: Line) -> Bool {
+  every id, layout in layouts {
+    shop.offcuts.get(id) is some(offcut)
+      and not shop.reservations.has(id)
+      and offcut.material == line.material_id
+      and layout.board == offcut.extent
+      and layout.kerf == line.purchase.kerf
+      and not layout.placements.is_empty()
+  }
+}
+
+// Whether it takes only parts that this line has still to buy, and its saving is the price of the
+// sheets that would then leave the line.
+pub spec fn Suggestion.is_sound(self, shop: Workshop, line: Line) -> Bool {
+  @kitchen == line.kitchen
+    and are_drawn_for(@layouts, shop, line)
+    and (every piece: Piece {
+      @layouts.values().sum(it => it.copies(piece)) <= line.purchase.copies(piece)
+    })
+    and (if line.purchase.after(@layouts.values()) is some(rest) {
+      @sheets_saved == line.purchase.sheets.size - rest.sheets.size
+    })
+    and @sheets_saved >= 0
+    and @saving.units == line.material.price.units * @sheets_saved
+}
 
 pub fn Suggestion.reserve_in(self, edit shop: Workshop) {
   for id, layout in @layouts { shop.reserve(id, Reservation { kitchen: @kitchen, layout }) }
@@ -36,21 +65,81 @@ pub fn Advice.saving(self) -> Money {
   if @suggestions.is_empty() { 0 } else { @suggestions[0].saving }
 }
 
-pub fn advise(shop: Workshop, quotes: [Quote]) -> Map<Int, Advice> {
-  lines = quotes.flat_map(quote => quote.lines)
-  var advice = Map<Int, Advice>()
-  for id, offcut in shop.offcuts {
-    if not shop.reservations.has(id) {
-      advice[id] = advise_alone(id, offcut, shop.materials[offcut.material].form, lines)
+// Whether the verdict says what the suggestions come to, and the one that saves most is first.
+pub spec fn Advice.is_consistent(self) -> Bool {
+  (@verdict is :keep | :scrap) == @suggestions.is_empty()
+    and (@verdict is :saves | :saves_in_team) == @suggestions.any(it => it.sheets_saved > 0)
+}
+
+pub spec fn Advice.has_best_first(self) -> Bool {
+  every it in @suggestions { it.sheets_saved <= @suggestions[0].sheets_saved }
+}
+
+// Whether every suggestion is a sound one for this offcut, and there's one for each line that has a
+// part to fit.
+pub spec fn Advice.is_sound(self, id: Int, shop: Workshop, lines: [Line]) -> Bool {
+  offcut = shop.offcuts.get(id) else return false
+  @is_consistent()
+    and (every it in @suggestions {
+      it.layouts.has(id) and any line in lines { it.is_sound(shop, line) }
+    })
+    and every line in lines {
+      if line.material_id == offcut.material and trial.has_part_for(offcut.extent, line.purchase) {
+        any it in @suggestions { it.kitchen == line.kitchen }
+      }
     }
+}
+
+pub fn advise(shop: Workshop, quotes: [Quote]) -> Map<Int, Advice> {
+  claim every id: Int {
+    result.has(id) == (shop.offcuts.has(id) and not shop.reservations.has(id))
   }
 
+  claim every id, given in result {
+    given.is_sound(id, shop, quotes.flat_map(quote => quote.lines)) and given.has_best_first()
+  }
+
+  lines = quotes.flat_map(quote => quote.lines)
+  var advice = Map<Int, Advice>()
+  for id, _ in shop.offcuts {
+    invariant every other: Int {
+      advice.has(other)
+        == (shop.offcuts.has(other) and not shop.reservations.has(other) and not _rest.has(other))
+    }
+
+    invariant every other, given in advice { given.is_sound(other, shop, lines) }
+
+    if not shop.reservations.has(id) { advice[id] = advise_alone(id, shop, lines) }
+  }
+
+  spec alone = advice
   put_best_first(edit advice, shop)
+  prove every id, given in advice { given.is_sound(id, shop, lines) } by {
+    order_keeps_advice_sound(alone[id], given, id, shop, lines)
+  }
+
   for line in lines {
-    team = find_team(line, free_agents(shop, advice, line)) else continue
+    invariant every id: Int { advice.has(id) == alone.has(id) }
+    invariant every id, given in advice {
+      given.is_sound(id, shop, lines) and given.has_best_first()
+    }
+
+    team = find_team(shop, line, free_agents(shop, advice, line)) else continue
+    prove team.is_sound(shop, line)
     for id, _ in team.layouts {
+      invariant every other: Int { advice.has(other) == alone.has(other) }
+      invariant every other, given in advice {
+        given.is_sound(other, shop, lines) and given.has_best_first()
+      }
+
+      invariant every other, _ in team.layouts {
+        if _rest.has(other) { advice.get(other)?.verdict == :only_fits }
+      }
+
+      spec before = advice[id]
       advice[id].verdict = :saves_in_team
       advice[id].suggestions.insert(0, team)
+      proof a_team_keeps_advice_sound(before, advice[id], team, id, shop, line, lines)
     }
   }
 
@@ -63,9 +152,28 @@ pub fn queue(shop: Workshop, advice: Map<Int, Advice>) -> List<Int> {
   waiting.sorted_by(id => (Int(advice[id].verdict), -advice[id].saving().units))
 }
 
-fn advise_alone(id: Int, offcut: Offcut, form: Form, all_lines: [Line]) -> Advice {
+fn advise_alone(id: Int, shop: Workshop, all_lines: [Line]) -> Advice {
+  proved require shop.offcuts.has(id) and not shop.reservations.has(id)
+  claim result.is_sound(id, shop, all_lines)
+
+  offcut = shop.offcuts[id]
+  form = shop.materials[offcut.material].form
   lines = all_lines.filter(line => line.material_id == offcut.material)
-  suggestions = lines.filter_map(line => suggest(id, offcut.extent, line))
+  var suggestions = List<Suggestion>()
+  for done, line in lines {
+    invariant every it in suggestions {
+      it.layouts.has(id) and any other in all_lines { it.is_sound(shop, other) }
+    }
+
+    invariant every other in lines[..done] {
+      if trial.has_part_for(offcut.extent, other.purchase) {
+        any it in suggestions { it.kitchen == other.kitchen }
+      }
+    }
+
+    if suggest(id, shop, line) is some(it) { suggestions.push(it) }
+  }
+
   if suggestions.is_empty() {
     verdict: Verdict = if form.is_worth_keeping(offcut.extent) { :keep } else { :scrap }
     return Advice { verdict, miss: miss(offcut.extent, lines) }
@@ -78,6 +186,11 @@ fn advise_alone(id: Int, offcut: Offcut, form: Form, all_lines: [Line]) -> Advic
 // Between two kitchens that would save as much, an offcut goes to the one that fewer offcuts can
 // help. That leaves the others something to save.
 fn put_best_first(edit advice: Map<Int, Advice>, shop: Workshop) {
+  claim every id: Int { advice.has(id) == (old advice).has(id) }
+  claim every id, given in advice {
+    given.is_reordering_of((old advice)[id]) and given.has_best_first()
+  }
+
   var savers = Map<(Int, Int), Int>()
   for id, given in advice {
     offcut = shop.offcuts[id]
@@ -88,7 +201,12 @@ fn put_best_first(edit advice: Map<Int, Advice>, shop: Workshop) {
     }
   }
 
-  for id in advice.keys() {
+  ids = advice.keys()
+  for done, id in ids {
+    invariant every other: Int { advice.has(other) == (old advice).has(other) }
+    invariant every other, given in advice { given.is_reordering_of((old advice)[other]) }
+    invariant every other in ids[..done] { advice[other].has_best_first() }
+
     material = shop.offcuts[id].material
     advice[id].suggestions.sort_by(it => {
       rivals = if it.sheets_saved > 0 { savers.get((it.kitchen, material)) else 0 } else { 0 }
@@ -97,8 +215,13 @@ fn put_best_first(edit advice: Map<Int, Advice>, shop: Workshop) {
   }
 }
 
-fn suggest(id: Int, offcut: Extent, line: Line) -> Suggestion? {
-  tried = try trial.best(offcut, line.purchase)
+fn suggest(id: Int, shop: Workshop, line: Line) -> Suggestion? {
+  proved require shop.offcuts.get(id)?.material == line.material_id
+    and not shop.reservations.has(id)
+  claim if result is some(it) { it.layouts.has(id) and it.is_sound(shop, line) }
+  claim (result is none) == not trial.has_part_for(shop.offcuts[id].extent, line.purchase)
+
+  tried = try trial.best(shop.offcuts[id].extent, line.purchase)
   var layouts = Map<Int, Layout>()
   layouts[id] = tried.layout
   priced(line, layouts, tried.sheets_saved)
@@ -121,24 +244,56 @@ fn miss(offcut: Extent, lines: [Line]) -> Miss {
 }
 
 // The offcuts of this material that have no better use, largest first.
-fn free_agents(shop: Workshop, advice: Map<Int, Advice>, line: Line) -> List<(Int, Extent)> {
-  var found = List<(Int, Extent)>()
-  for id, offcut in shop.offcuts {
-    is_available = offcut.material == line.material_id and offcut.pile != :scrap
-    if is_available and advice.get(id)?.verdict is some(:only_fits) {
-      found.push((id, offcut.extent))
-    }
+fn free_agents(shop: Workshop, advice: Map<Int, Advice>, line: Line) -> List<Int> {
+  claim every id in result {
+    shop.offcuts.get(id)?.material == line.material_id and advice.get(id)?.verdict == :only_fits
   }
 
-  found.sorted_by(((_, extent)) => -extent.area())
+  claim every i in 0..result.size {
+    every j in 0..i { result[i] != result[j] }
+  }
+
+  found = shop.offcuts.keys().filter(id => {
+    offcut = shop.offcuts[id]
+    is_available = offcut.material == line.material_id and offcut.pile != :scrap
+    is_available and advice.get(id)?.verdict is some(:only_fits)
+  })
+
+  found.sorted_by(id => -shop.offcuts[id].extent.area())
 }
 
 // Reserves the offcuts one after another, on paper, until a sheet leaves the list.
-fn find_team(line: Line, offcuts: [(Int, Extent)]) -> Suggestion? {
+fn find_team(shop: Workshop, line: Line, offcuts: [Int]) -> Suggestion? {
+  proved require every id in offcuts {
+    shop.offcuts.get(id)?.material == line.material_id and not shop.reservations.has(id)
+  }
+
+  proved require every i in 0..offcuts.size {
+    every j in 0..i { offcuts[i] != offcuts[j] }
+  }
+
+  claim if result is some(team) { team.is_sound(shop, line) and team.sheets_saved > 0 }
+  claim if result is some(team) {
+    every id, _ in team.layouts { offcuts.has(id) }
+  }
+
   var purchase = copy line.purchase, layouts = Map<Int, Layout>()
-  for (id, extent) in offcuts {
-    tried = trial.best(extent, purchase) else continue
+  for done, id in offcuts {
+    invariant every other, _ in layouts { offcuts[..done].has(other) }
+    invariant are_drawn_for(layouts, shop, line)
+    invariant line.purchase.after(layouts.values()) == purchase
+    invariant purchase.kerf == line.purchase.kerf
+      and purchase.sheets.size == line.purchase.sheets.size
+    invariant every piece: Piece {
+      layouts.values().sum(it => it.copies(piece)) + purchase.copies(piece)
+        == line.purchase.copies(piece)
+    }
+
+    tried = trial.best(shop.offcuts[id].extent, purchase) else continue
+    spec earlier = layouts.values()
     layouts[id] = tried.layout
+    prove layouts.values() == earlier + [tried.layout]
+    proof purchasing.after_both(line.purchase, earlier, [tried.layout])
     if tried.sheets_saved > 0 { return priced(line, layouts, tried.sheets_saved) }
     purchase = purchase.without(tried.layout.pieces())
   }

@@ -30,7 +30,7 @@ pub spec fn has_part_for(offcut: Extent, purchase: Purchase) -> Bool {
 // It's none if no part fits.
 pub fn best(offcut: Extent, purchase: Purchase) -> Trial? {
   claim if result is some(trial) { is_drawn_for(trial.layout, offcut, purchase) }
-  claim if result is some(trial) { is_honest(trial, purchase) }
+  claim if result is some(trial) { trial.sheets_saved >= 0 and is_honest(trial, purchase) }
   claim if result is some(trial) { is_still_needed(trial.layout, purchase) }
   claim (result is none) == not has_part_for(offcut, purchase)
 
