@@ -5,7 +5,7 @@ import ./purchase as purchasing { Purchase }
 import ./quote { Line, Quote }
 import ./records { Form, Money, Offcut, Reservation }
 import ./trial
-import ./workshop { Workshop }
+import ./workshop { Workshop, copies_reserved }
 
 part advice_proofs
 
@@ -42,8 +42,74 @@ pub spec fn Suggestion.is_sound(self, shop: Workshop, line: Line) -> Bool {
     and @saving.units == line.material.price.units * @sheets_saved
 }
 
+// Whether the workshop would take each of its layouts, and needs all of their parts together.
+pub spec fn Suggestion.is_open(self, shop: Workshop) -> Bool {
+  (every id, layout in @layouts {
+    shop.would_accept(id, Reservation { kitchen: @kitchen, layout })
+  })
+    and every id, part in shop.parts {
+      copies_reserved(shop.reservations, id) + @layouts.values().sum(it => copies_of(it, id))
+        <= part.quantity
+    }
+}
+
+spec fn copies_of(layout: Layout, part: Int) -> Int {
+  layout.placements.count(placed => placed.piece.part == part)
+}
+
 pub fn Suggestion.reserve_in(self, edit shop: Workshop) {
-  for id, layout in @layouts { shop.reserve(id, Reservation { kitchen: @kitchen, layout }) }
+  claim if @is_open(old shop) { succeeds }
+  claim identical(shop.parts, old shop.parts)
+    and identical(shop.materials, old shop.materials)
+    and shop.kerf == old shop.kerf
+  claim every material: Int {
+    if succeeds and @layouts.keys().all(id => (old shop).offcuts.get(id)?.material == material) {
+      shop.books_just(
+        old shop,
+        @kitchen,
+        material,
+        @layouts.entry_list().map(it => (it.key, it.value)),
+      )
+    }
+  }
+
+  for done, id in @layouts.keys() {
+    invariant identical(shop.parts, old shop.parts)
+      and identical(shop.materials, old shop.materials)
+      and shop.kerf == old shop.kerf
+    invariant shop.has_same_wood(old shop)
+    invariant every other: Int {
+      shop.reservations.has(other)
+        == ((old shop).reservations.has(other) or @layouts.keys()[..done].has(other))
+    }
+
+    invariant every part: Int {
+      copies_reserved(shop.reservations, part)
+        == copies_reserved((old shop).reservations, part)
+          + @layouts.values()[..done].sum(it => copies_of(it, part))
+    }
+
+    invariant every material: Int {
+      if @layouts.keys().all(it => (old shop).offcuts.get(it)?.material == material) {
+        shop.books_just(
+          old shop,
+          @kitchen,
+          material,
+          @layouts.entry_list()[..done].map(it => (it.key, it.value)),
+        )
+      }
+    }
+
+    reservation = Reservation { kitchen: @kitchen, layout: @layouts[id] }
+    prove reservation.layout == @layouts.values()[done]
+    prove every part: Int {
+      @layouts.values()[..done].sum(it => copies_of(it, part)) + reservation.copies_of(part)
+        <= @layouts.values().sum(it => copies_of(it, part))
+    }
+
+    prove if @is_open(old shop) { shop.would_accept(id, reservation) }
+    shop.reserve(id, reservation)
+  }
 }
 
 pub fn Suggestion.purchase_after(self, before: Purchase) -> Purchase {
