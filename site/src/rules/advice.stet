@@ -113,8 +113,16 @@ pub fn Suggestion.reserve_in(self, edit shop: Workshop) {
 }
 
 pub fn Suggestion.purchase_after(self, before: Purchase) -> Purchase {
+  claim before.after(@layouts.values()) == result
+
   var after = copy before
-  for _, layout in @layouts { after = after.without(layout.pieces()) }
+  layouts = @layouts.values()
+  for done, layout in layouts {
+    invariant before.after(layouts[..done]) == after
+
+    after = after.without(layout.pieces())
+  }
+
   after
 }
 
@@ -214,6 +222,13 @@ pub fn advise(shop: Workshop, quotes: [Quote]) -> Map<Int, Advice> {
 
 // The offcuts that await a decision, from the one that saves the most down to the kindling.
 pub fn queue(shop: Workshop, advice: Map<Int, Advice>) -> List<Int> {
+  claim is_permutation(result, advice.keys().filter(id => shop.offcuts.get(id)?.pile == :queue))
+  claim every i in 1..result.size {
+    (first, next) = (advice[result[i - 1]], advice[result[i]])
+    Int(first.verdict) < Int(next.verdict)
+      or (first.verdict == next.verdict and first.saving() >= next.saving())
+  }
+
   waiting = advice.keys().filter(id => shop.offcuts[id].pile == :queue)
   waiting.sorted_by(id => (Int(advice[id].verdict), -advice[id].saving().units))
 }
