@@ -1,0 +1,370 @@
+// A season in the workshop: decisions and edits at random, with three materials and any saw. After
+// each one, all that the page would show is checked against plain sums from the brief. Those share
+// no geometry or counting with the rules, and mustn't be merged with them.
+import json
+import random { Rng }
+import ./advice { Advice, Suggestion }
+import ./geometry { Extent, Kerf }
+import ./helpers { extent }
+import ./layout { Layout }
+import ./quote { Quote }
+import ./records { Material, Money, Offcut, Part, Pile, Reservation }
+import ./shopping
+import ./workshop { Workshop }
+
+// ---- What happens
+
+fn one_of(edit rng: Rng, ids: [Int]) -> Int? {
+  if ids.is_empty() { none } else { ids[rng.below(ids.size)] }
+}
+
+// Sizes lie near a coarse grid, so that the blade's width often decides whether a part fits.
+fn any_extent(edit rng: Rng, steps: Int) -> Extent {
+  extent(200 * (1 + rng.below(steps)) - rng.below(8), 100 * (1 + rng.below(steps)) - rng.below(8))
+}
+
+fn any_material(edit rng: Rng) -> Material {
+  Material {
+    name: "ply",
+    thickness: if rng.below(2) == 0 { 6 } else { 18 },
+    form: if rng.below(2) == 0 { :sheet } else { :board },
+    extent: extent(600 + 200 * rng.below(3), 300 + 100 * rng.below(3)),
+    price: Money.units(if rng.below(8) == 0 { 0 } else { rng.below(9999) }),
+    tone: :birch,
+  }
+}
+
+fn any_part(edit rng: Rng, shop: Workshop) -> Part? {
+  Part {
+    kitchen: try one_of(edit rng, shop.kitchens.keys()),
+    name: "Part",
+    material: try one_of(edit rng, shop.materials.keys()),
+    extent: any_extent(edit rng, if rng.below(8) == 0 { 5 } else { 2 }),
+    grain: if rng.below(3) == 0 { :either_way } else { :along },
+    quantity: 1 + rng.below(5),
+  }
+}
+
+fn any_offcut(edit rng: Rng, shop: Workshop) -> Offcut? {
+  Offcut { material: try one_of(edit rng, shop.materials.keys()), extent: any_extent(edit rng, 4) }
+}
+
+fn stock_up(edit rng: Rng, edit shop: Workshop, count: Int) {
+  for _ in 0..count {
+    if any_part(edit rng, shop) is some(part) { _ = shop.add_part(part) }
+    if any_offcut(edit rng, shop) is some(offcut) { _ = shop.add_offcut(offcut) }
+  }
+}
+
+type Event =
+  | reserve
+  | move_offcut
+  | stock_up
+  | change_quantity
+  | change_part
+  | remove_part
+  | change_offcut
+  | remove_offcut
+  | change_material
+  | set_kerf
+  | finish_kitchen
+  | remove_kitchen
+  | empty_scrap_pile
+
+// Returns the offcuts that should be reserved afterwards, in order.
+fn happen(event: Event, edit rng: Rng, edit shop: Workshop) -> List<Int> {
+  before = copy shop
+  held = before.reservations.keys()
+  offcut_id = one_of(edit rng, shop.offcuts.keys()) else return held
+  part_id = one_of(edit rng, shop.parts.keys()) else return held
+  kitchen = shop.parts[part_id].kitchen
+  match event {
+    :reserve => {
+      options = advice.advise(shop, quote.quotes(shop)).get(offcut_id)?.suggestions else []
+      if options.is_empty() or shop.offcuts[offcut_id].pile == :scrap { return held }
+      chosen = options[rng.below(options.size)]
+      chosen.reserve_in(edit shop)
+      held + chosen.layouts.keys()
+    }
+    :move_offcut => {
+      shop.move_offcut(offcut_id, Pile.all[rng.below(3)])
+      held.filter(id => id != offcut_id)
+    }
+    :stock_up => {
+      stock_up(edit rng, edit shop, 2)
+      held
+    }
+    :change_quantity => {
+      quantity = 1 + rng.below(4)
+      shop.change_part(part_id, Part { ..before.parts[part_id], quantity })
+      var kept = List<Int>()
+      for id in held {
+        if (kept + [id]).sum(it => drawn(before.reservations[it].layout, part_id)) <= quantity {
+          kept.push(id)
+        }
+      }
+
+      kept
+    }
+    :change_part => {
+      changed = any_part(edit rng, shop) else return held
+      shop.change_part(part_id, Part { ..changed, quantity: before.parts[part_id].quantity })
+      is_same = shop.parts[part_id] == before.parts[part_id]
+      held.filter(id => is_same or drawn(before.reservations[id].layout, part_id) == 0)
+    }
+    :remove_part => {
+      shop.remove_part(part_id)
+      held.filter(id => drawn(before.reservations[id].layout, part_id) == 0)
+    }
+    :change_offcut => {
+      was = before.offcuts[offcut_id]
+      other = any_offcut(edit rng, shop) else return held
+      size = if rng.below(2) == 0 { was.extent } else { other.extent }
+      shop.change_offcut(offcut_id, other.material, size, "Measured again")
+      held.filter(id => id != offcut_id or (other.material == was.material and size == was.extent))
+    }
+    :remove_offcut => {
+      shop.remove_offcut(offcut_id)
+      held.filter(id => id != offcut_id)
+    }
+    :change_material => {
+      shop.change_material(before.parts[part_id].material, any_material(edit rng))
+      held
+    }
+    :set_kerf => {
+      shop.set_kerf(1 + rng.below(12))
+      held.filter(
+        id => has_room_for_blade(before.reservations[id].layout, shop.kerf)
+          or shop.reservations.has(id)
+      )
+    }
+    :finish_kitchen | :remove_kitchen => {
+      if event == :finish_kitchen {
+        shop.finish_kitchen(kitchen)
+      } else {
+        shop.remove_kitchen(kitchen)
+      }
+
+      check_rack_after(before, shop, if event == :finish_kitchen { kitchen } else { none })
+      _ = shop.add_kitchen("Next")
+      stock_up(edit rng, edit shop, 3)
+      held.filter(id => before.reservations[id].kitchen != kitchen)
+    }
+    :empty_scrap_pile => {
+      shop.empty_scrap_pile()
+      held
+    }
+  }
+}
+
+// ---- What has to hold
+
+fn drawn(layout: Layout, part: Int) -> Int { layout.placements.count(it => it.piece.part == part) }
+
+fn unreserved(shop: Workshop, part: Int) -> Int {
+  shop.parts[part].quantity - shop.reservations.values().sum(it => drawn(it.layout, part))
+}
+
+fn may_lie_in(part: Part, length: Int, width: Int) -> Bool {
+  (a, b) = (part.extent.length, part.extent.width)
+  (a <= length and b <= width) or (part.grain == :either_way and b <= length and a <= width)
+}
+
+// Any layout has room for a thinner blade, and a single part for any.
+fn has_room_for_blade(layout: Layout, kerf: Kerf) -> Bool {
+  kerf <= layout.kerf or layout.placements.size == 1
+}
+
+// Follows the cuts as they're listed beside a drawing, by the fence's setting alone, and returns
+// the pieces on the floor. Each has its left, top, length and width.
+fn saw_up(layout: Layout, board: Extent, kerf: Int) -> List<(Int, Int, Int, Int)> {
+  var floor: List<(Int, Int, Int, Int)> = [(0, 0, board.length, board.width)]
+  for cut in layout.cuts {
+    panel = cut.panel
+    index = floor.find((panel.left, panel.top, panel.right - panel.left, panel.bottom - panel.top))
+    (x, y, length, width) = floor.remove(index else panic("a cut's panel isn't on the floor"))
+    fence = cut.measure()
+    if cut.direction == :rip {
+      floor.extend([(x, y, length, fence), (x, y + fence + kerf, length, width - fence - kerf)])
+    } else {
+      floor.extend([(x, y, fence, width), (x + fence + kerf, y, length - fence - kerf, width)])
+    }
+  }
+
+  floor.filter(it => it.2 > 0 and it.3 > 0)
+}
+
+// Returns what's left on the floor once the parts have been picked up.
+fn check_drawing(
+  shop: Workshop,
+  layout: Layout,
+  board: Extent,
+  kitchen: Int,
+  material: Int,
+) -> List<(Int, Int, Int, Int)> {
+  var floor = saw_up(layout, board, shop.kerf)
+  expect not layout.placements.is_empty()
+  for placed in layout.placements {
+    part = shop.parts[placed.piece.part]
+    index = floor.find_where(it => it.0 == placed.rect.left and it.1 == placed.rect.top)
+    (_, _, length, width) = floor.remove(index else panic("a part isn't on the floor"))
+    expect may_lie_in(part, length, width)
+      and length * width == part.extent.length * part.extent.width
+    expect part.kitchen == kitchen and part.material == material
+  }
+
+  floor
+}
+
+fn check_on_offcut(
+  shop: Workshop,
+  id: Int,
+  layout: Layout,
+  kitchen: Int,
+) -> List<(Int, Int, Int, Int)> {
+  check_drawing(shop, layout, shop.offcuts[id].extent, kitchen, shop.offcuts[id].material)
+}
+
+fn check_rack_after(before: Workshop, shop: Workshop, built: Int?) {
+  var rack = List<(Int, Int, Int)>()
+  for id, offcut in before.offcuts {
+    if before.reservations.get(id) is some(it) and it.kitchen == built {
+      is_sheet = before.materials[offcut.material].form == :sheet
+      for (_, _, length, width) in check_on_offcut(before, id, it.layout, it.kitchen) {
+        is_useful = if is_sheet {
+          min(length, width) >= 200 and max(length, width) >= 400
+        } else {
+          length >= 400 and width >= 40
+        }
+
+        if is_useful { rack.push((offcut.material, length, width)) }
+      }
+    } else {
+      rack.push((offcut.material, offcut.extent.length, offcut.extent.width))
+    }
+  }
+
+  expect shop.offcuts
+      .map((_, it) => (it.material, Int(it.extent.length), Int(it.extent.width)))
+      .sorted()
+    == rack.sorted()
+}
+
+fn check_quotes(shop: Workshop, quotes: [Quote]) {
+  expect quotes.map(it => it.kitchen) == shop.kitchens.keys()
+  lines = quotes.flat_map(it => it.lines)
+  for id, part in shop.parts {
+    sheet = shop.materials[part.material].extent
+    priced = lines.sum(line => line.purchase.sheets.sum(it => drawn(it, id)))
+    unpriced = lines.sum(line => line.purchase.oversize.count(it => it.part == id))
+    left = unreserved(shop, id)
+    expect left >= 0
+    expect (priced, unpriced)
+      == if may_lie_in(part, sheet.length, sheet.width) { (left, 0) } else { (0, left) }
+  }
+
+  var bare = copy shop
+  for id in shop.reservations.keys() { bare.move_offcut(id, :queue) }
+  full_prices = quote.quotes(bare)
+  for i, given in quotes {
+    var cost: Money = 0
+    for line in given.lines {
+      material = shop.materials[line.material_id]
+      for sheet in line.purchase.sheets {
+        _ = check_drawing(shop, sheet, material.extent, given.kitchen, line.material_id)
+        cost += material.price
+      }
+    }
+
+    expect given.cost() == cost and given.saving() == full_prices[i].cost() - cost
+  }
+
+  expect shopping.items(quotes).sum(it => it.material.price * it.sheets)
+    == quotes.sum(it => it.cost())
+}
+
+fn check_suggestion(shop: Workshop, quotes: [Quote], suggestion: Suggestion) {
+  var after = copy shop
+  for id, layout in suggestion.layouts {
+    _ = check_on_offcut(shop, id, layout, suggestion.kitchen)
+    if suggestion.is_team() { expect shop.offcuts[id].pile != :scrap }
+    after.move_offcut(id, :queue)
+  }
+
+  suggestion.reserve_in(edit after)
+  expect quote.quotes(after).map(it => it.cost())
+    == quotes.map(it => if it.kitchen == suggestion.kitchen {
+      it.cost() - suggestion.saving
+    } else {
+      it.cost()
+    })
+}
+
+fn check_advice(shop: Workshop, quotes: [Quote], all_advice: Map<Int, Advice>) {
+  expect all_advice.keys() == shop.offcuts.keys().filter(id => not shop.reservations.has(id))
+  for id, given in all_advice {
+    offcut = shop.offcuts[id]
+    takers = shop.kitchens.keys().filter(
+      kitchen => shop.parts.any(
+        (part_id, part) => part.kitchen == kitchen
+          and part.material == offcut.material
+          and unreserved(shop, part_id) > 0
+          and may_lie_in(part, offcut.extent.length, offcut.extent.width)
+      )
+    )
+    expect given.suggestions.filter(it => not it.is_team()).map(it => it.kitchen).sorted() == takers
+    expect (given.verdict == :saves_in_team) == (given.suggestions.first()?.is_team() else false)
+    expect given.saving() == (given.suggestions.map(it => it.saving).max() else 0)
+    for suggestion in given.suggestions { check_suggestion(shop, quotes, suggestion) }
+  }
+}
+
+// Returns the kinds of thing that came up.
+fn run_season(seed: u64, event_count: Int) -> Set<Text> {
+  var rng = random.new(seed), shop = Workshop(), seen = Set<Text>()
+  shop.set_kerf(1 + rng.below(12))
+  for _ in 0..3 { _ = shop.add_material(any_material(edit rng)) }
+  for name in ["Mill", "Forge"] { _ = shop.add_kitchen(name) }
+  stock_up(edit rng, edit shop, 9)
+
+  for _ in 0..event_count {
+    event: Event = if rng.below(2) == 0 { :reserve } else { Event.all[rng.below(Event.all.size)] }
+    held = shop.reservations.size
+    expected = happen(event, edit rng, edit shop)
+    expect shop.reservations.keys() == expected
+    for id, it in shop.reservations { _ = check_on_offcut(shop, id, it.layout, it.kitchen) }
+
+    quotes = quote.quotes(shop)
+    all_advice = advice.advise(shop, quotes)
+    check_quotes(shop, quotes)
+    check_advice(shop, quotes, all_advice)
+
+    if expected.size < held { seen.add("released by {event.name}") }
+    if quotes.any(it => it.unpriced() > 0) { seen.add("unpriced") }
+    for _, given in all_advice { seen.add(given.verdict.name) }
+  }
+
+  expect quote.quotes(json.decode<Workshop>(json.encode(shop))) == quote.quotes(shop)
+  seen
+}
+
+test "through any decisions and edits, the drawings, quotes and advice all add up" (seed: u64) {
+  set_time_limit(120s)
+  _ = run_season(seed, 25)
+}
+
+test "those seasons reach every verdict, and every way to lose a reservation" {
+  set_time_limit(120s)
+  var seen = Set<Text>()
+  for seed in 0..40 {
+    for kind in run_season(u64(seed), 40) { seen.add(kind) }
+  }
+
+  losses = [
+    "move_offcut", "change_quantity", "change_part", "remove_part", "change_offcut",
+    "remove_offcut", "set_kerf", "finish_kitchen", "remove_kitchen",
+  ]
+  wanted = ["saves", "saves_in_team", "only_fits", "keep", "scrap", "unpriced"].map(it => Text(it))
+    + losses.map(it => "released by {it}")
+  expect wanted.filter(it => not seen.has(it)) == []
+}
