@@ -1,6 +1,7 @@
+import json
 import test_tabs { css, open_tab }
 import ./pages { advice_shown, bay, open_workshop, pick }
-import ./rules/helpers { forge, offcut, part, thin, workshop_with }
+import ./rules/helpers { forge, offcut, part, reservation_of, thin, workshop_with }
 
 with test_tabs
 
@@ -114,6 +115,32 @@ test "two tabs see each other's reservations, and Undo doesn't erase the other's
   first.click("Reserve")
   expect second.is_disabled("Reserve") and second.is_disabled("Undo")
   expect second.has_text(css(".reason"), "Every part in 18 mm ply is already reserved.")
+}
+
+test "a team is refused whole if another tab has just taken one of its offcuts" {
+  var shop = workshop_with(8, [offcut(800, 600), offcut(800, 600)])
+  tab = open_workshop(shop)
+
+  // The page has yet to hear of this, so the bench still offers both.
+  shop.move_offcut(2, :scrap)
+  tab.store(:local, "workshop", json.encode(shop), is_heard: false)
+  tab.click("Reserve both")
+  expect tab.is_visible("That layout no longer suits the offcut, so nothing was reserved.")
+  expect bay(tab, "reserved") == ""
+  tab.reload()
+  expect (bay(tab, "queue"), bay(tab, "reserved"), bay(tab, "scrap")) == ("1", "", "2")
+}
+
+test "reservations keep their order through a reload, so the same offcut keeps the credit" {
+  var shop = workshop_with(8, [offcut(800, 600), offcut(800, 600)])
+  for id in [2, 1] { shop.reserve(id, reservation_of(shop, id, 1)) }
+  tab = open_workshop(shop)
+  tab.click("Workshop")
+  tab.type("Currency", "Euros (€)")
+  tab.reload()
+  expect bay(tab, "reserved") == "2 1"
+  pick(tab, 1)
+  expect tab.has_text(css(".reason"), "Reserving it saved 1 sheet, worth €60.00.")
 }
 
 test "a quote's cost falls by whole sheets, and only that kitchen's does" {
