@@ -101,6 +101,7 @@ pub fn Layout.place(edit self, piece: Piece, spot: Spot) {
   require piece.may_lie_as(spot.extent)
   claim @board == old @board and @kerf == old @kerf
   claim @pieces() == old @pieces() + [piece]
+  claim every it: Piece { @copies(it) == (old self).copies(it) + Int(it == piece) }
   claim @area_of_parts() == (old self).area_of_parts() + piece.area()
   claim @area_left() <= (old self).area_left()
 

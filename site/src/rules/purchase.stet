@@ -28,6 +28,11 @@ pub spec fn Purchase.copies(self, piece: Piece) -> Int {
 
 pub spec fn Purchase.area_on_sheets(self) -> Int { @sheets.sum(sheet => sheet.area_of_parts()) }
 
+pub proof fn sheets_hold_their_parts(purchase: Purchase) {
+  claim purchase.area_on_sheets()
+    <= purchase.sheets.size * (purchase.board.length * purchase.board.width)
+}
+
 // Every copy of a part that fits is on a sheet that's paid for, and no other part is.
 pub proof fn prices_just_what_fits(purchase: Purchase, piece: Piece) {
   claim purchase.sheets.sum(sheet => sheet.copies(piece))

@@ -2,7 +2,7 @@
 import ./geometry { Extent }
 import ./layout { Layout, Piece }
 import ./packing { Habit, Order, copies_in }
-import ./purchase { Purchase }
+import ./purchase as purchasing { Purchase }
 
 pub data Trial { layout: Layout, sheets_saved: Int }
 
@@ -18,8 +18,9 @@ pub spec fn is_still_needed(layout: Layout, purchase: Purchase) -> Bool {
 }
 
 // Whether taking the trial's parts out of the estimate removes just the sheets that it promises.
-fn is_honest(trial: Trial, purchase: Purchase) -> Bool {
-  purchase.without(trial.layout.pieces()).sheets.size == purchase.sheets.size - trial.sheets_saved
+spec fn is_honest(trial: Trial, purchase: Purchase) -> Bool {
+  rest = purchase.after([trial.layout]) else return true
+  rest.sheets.size == purchase.sheets.size - trial.sheets_saved
 }
 
 pub spec fn has_part_for(offcut: Extent, purchase: Purchase) -> Bool {
@@ -36,6 +37,8 @@ pub fn best(offcut: Extent, purchase: Purchase) -> Trial? {
 
   var found: Trial? = none
   for layout in candidates(offcut, purchase).sorted_by(it => (-it.used_area(), it.cuts.size)) {
+    invariant if found is some(it) { it.sheets_saved >= 0 and is_honest(it, purchase) }
+
     // Packing is slow, so it's only done for a layout that stands a chance of winning.
     most = most_sheets_saved(purchase, layout)
     if found is some(leader) and most <= leader.sheets_saved { break }
@@ -46,6 +49,7 @@ pub fn best(offcut: Extent, purchase: Purchase) -> Trial? {
       purchase.sheets.size - purchase.without(layout.pieces()).sheets.size
     }
 
+    prove sheets_saved >= 0 and is_honest(Trial { layout, sheets_saved }, purchase)
     if sheets_saved > (found?.sheets_saved else -1) { found = Trial { layout, sheets_saved } }
   }
 
@@ -55,9 +59,20 @@ pub fn best(offcut: Extent, purchase: Purchase) -> Trial? {
 // What would be saved if the other parts could be packed with no waste at all.
 fn most_sheets_saved(purchase: Purchase, layout: Layout) -> Int {
   claim result >= 0
-  claim result >= purchase.sheets.size - purchase.without(layout.pieces()).sheets.size
+  claim if purchase.after([layout]) is some(rest) {
+    0 <= purchase.sheets.size - rest.sheets.size <= result
+  }
 
   area_left = purchase.sheets.sum(sheet => sheet.used_area()) - layout.used_area()
+  prove area_left == purchase.area_on_sheets() - layout.area_of_parts()
+  proof purchasing.sheets_hold_their_parts(purchase)
+  prove if purchase.after([layout]) is some(rest) {
+    rest.sheets.size <= purchase.sheets.size
+      and area_left <= rest.sheets.size * purchase.board.area()
+  } by {
+    if purchase.after([layout]) is some(it) { purchasing.sheets_hold_their_parts(it) }
+  }
+
   purchase.sheets.size - max(0, area_left).ceil_div(purchase.board.area())
 }
 
