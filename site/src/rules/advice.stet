@@ -193,15 +193,9 @@ pub fn advise(shop: Workshop, quotes: [Quote]) -> Map<Int, Advice> {
   }
 
   for line in lines {
-    invariant every id: Int { advice.has(id) == alone.has(id) }
-    invariant every id, given in advice {
-      given.is_sound(id, shop, lines) and given.has_best_first()
-    }
-
     team = find_team(shop, line, free_agents(shop, advice, line)) else continue
     prove team.is_sound(shop, line)
     for id, _ in team.layouts {
-      invariant every other: Int { advice.has(other) == alone.has(other) }
       invariant every other, given in advice {
         given.is_sound(other, shop, lines) and given.has_best_first()
       }

@@ -128,9 +128,7 @@ fn Layout.trim(edit self, index: Size, direction: Direction, measure: Mm) {
   if start + measure >= end { return }
 
   cut = Cut { panel, direction, at: start + measure }
-  prove area_of(cut.near()) + (cut.far(@kerf).map(area_of) else 0) <= area_of(panel) by {
-    cases direction
-  }
+  prove area_of(cut.near()) + (cut.far(@kerf).map(area_of) else 0) <= area_of(panel)
 
   @cuts.push(cut)
   @spares[index] = cut.near()

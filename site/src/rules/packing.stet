@@ -74,10 +74,6 @@ pub fn fill(board: Extent, kerf: Kerf, pieces: [Piece], habit: Habit) -> Filled 
 
   var layout = Layout(board, kerf), left_over = List<Piece>()
   for done, piece in pieces {
-    invariant every it: Piece {
-      layout.copies(it) + copies_in(left_over, it) == copies_in(pieces[..done], it)
-    }
-
     invariant layout.area_left() <= board.length * board.width
     invariant layout.area_of_parts() + area_of(left_over) == area_of(pieces[..done])
     invariant if layout.placements.is_empty() {
@@ -106,9 +102,6 @@ pub fn fill_best(board: Extent, kerf: Kerf, pieces: [Piece]) -> Filled {
   var best = Filled { layout: Layout(board, kerf), left_over: pieces }
   spec can_start = pieces.any(piece => piece.fits_on(board))
   for orders_tried, order in Order.all {
-    invariant can_start or best.layout.placements.is_empty()
-    invariant if can_start and orders_tried > 0 { not best.layout.placements.is_empty() }
-
     ordered = in_order(pieces, order)
     for habits_tried, habit in habits_for(pieces) {
       invariant can_start or best.layout.placements.is_empty()
@@ -117,9 +110,7 @@ pub fn fill_best(board: Extent, kerf: Kerf, pieces: [Piece]) -> Filled {
       }
 
       filled = fill(board, kerf, ordered, habit)
-      prove filled.layout.placements.is_empty() == not can_start
       proof parts_have_area(filled.layout)
-      proof parts_have_area(best.layout)
       if filled.layout.used_area() > best.layout.used_area() { best = filled }
     }
   }
@@ -165,7 +156,6 @@ fn snuggest_spot(layout: Layout, piece: Piece, habit: Habit) -> Spot? {
   var best: Spot? = none, least_slack = Int.max_value()
   for index, spare in layout.spares {
     invariant if best is none { least_slack == Int.max_value() }
-    invariant (best is none) == layout.spares[..index].all(it => not piece.fits_on(it.extent()))
 
     room = spare.extent()
     if not piece.fits_on(room) { continue }

@@ -74,10 +74,6 @@ pub fn Purchase.without(self, taken: [Piece]) -> Purchase {
 
   var struck = copy self
   for done, piece in taken {
-    invariant every it: Piece {
-      struck.copies(it) == max(0, @copies(it) - copies_in(taken[..done], it))
-    }
-
     invariant struck.area_on_sheets() >= @area_on_sheets() - area_of(taken[..done])
 
     struck.strike(piece)
@@ -100,10 +96,7 @@ pub proof fn after_both(purchase: Purchase, first: [Layout], second: [Layout]) {
   claim purchase.after(first + second)
     == if purchase.after(first) is some(it) { it.after(second) } else { none }
 
-  if second.size > 0 {
-    after_both(purchase, first, second[..second.size - 1])
-    prove (first + second)[..first.size + second.size - 1] == first + second[..second.size - 1]
-  }
+  if second.size > 0 { after_both(purchase, first, second[..second.size - 1]) }
 }
 
 // Packs the emptiest sheets afresh. By bad luck that can take more sheets than before, and then the

@@ -37,8 +37,6 @@ pub fn best(offcut: Extent, purchase: Purchase) -> Trial? {
 
   var found: Trial? = none
   for layout in candidates(offcut, purchase).sorted_by(it => (-it.used_area(), it.cuts.size)) {
-    invariant if found is some(it) { it.sheets_saved >= 0 and is_honest(it, purchase) }
-
     // Packing is slow, so it's only done for a layout that stands a chance of winning.
     most = most_sheets_saved(purchase, layout)
     if found is some(leader) and most <= leader.sheets_saved { break }
@@ -49,7 +47,6 @@ pub fn best(offcut: Extent, purchase: Purchase) -> Trial? {
       purchase.sheets.size - purchase.without(layout.pieces()).sheets.size
     }
 
-    prove sheets_saved >= 0 and is_honest(Trial { layout, sheets_saved }, purchase)
     if sheets_saved > (found?.sheets_saved else -1) { found = Trial { layout, sheets_saved } }
   }
 
@@ -64,7 +61,6 @@ fn most_sheets_saved(purchase: Purchase, layout: Layout) -> Int {
   }
 
   area_left = purchase.sheets.sum(sheet => sheet.used_area()) - layout.used_area()
-  prove area_left == purchase.area_on_sheets() - layout.area_of_parts()
   proof purchasing.sheets_hold_their_parts(purchase)
   prove if purchase.after([layout]) is some(rest) {
     rest.sheets.size <= purchase.sheets.size
@@ -89,13 +85,7 @@ fn candidates(offcut: Extent, purchase: Purchase) -> List<Layout> {
       is_drawn_for(it, offcut, purchase) and is_still_needed(it, purchase)
     }
 
-    invariant if can_start and orders_tried > 0 { not by_parts.is_empty() }
-
     for habits_tried, habit in packing.habits_for(pieces) {
-      invariant every _, it in by_parts {
-        is_drawn_for(it, offcut, purchase) and is_still_needed(it, purchase)
-      }
-
       invariant if can_start and orders_tried + habits_tried > 0 { not by_parts.is_empty() }
 
       layout = packing.fill(offcut, purchase.kerf, pieces, habit).layout
@@ -111,7 +101,6 @@ fn candidates(offcut: Extent, purchase: Purchase) -> List<Layout> {
   prove every _, it in by_parts { can_start } by {
     spec first = it.placements[0].piece
     prove it.copies(first) > 0 and first.fits_on(offcut)
-    prove purchase.copies(first) > 0
   }
 
   by_parts.values()
@@ -129,9 +118,7 @@ fn orders_to_try(offcut: Extent, purchase: Purchase) -> List<List<Piece>> {
   }
 
   fitting = those_that_fit(offcut, purchase.pieces())
-  prove if has_part_for(offcut, purchase) { fitting.size > 0 }
   orders = Order.all.map(order => packing.in_order(fitting, order))
-  prove every pieces in orders { is_permutation(pieces, fitting) }
   prove if has_part_for(offcut, purchase) { orders[0].size > 0 and orders[0][0].fits_on(offcut) }
   orders + [those_that_fit(offcut, emptiest_first(purchase))]
 }

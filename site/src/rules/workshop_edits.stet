@@ -78,12 +78,6 @@ pub fn Workshop.finish_kitchen(edit self, id: Int) {
   leftovers = @leftovers_of(id)
   used = @reserved_for(id)
   for done, offcut in used {
-    invariant identical(self, Workshop {
-      ..old self,
-      offcuts: @offcuts,
-      reservations: @reservations,
-    })
-
     invariant every key: Int {
       is_gone = used[..done].has(key)
       @offcuts.get(key) == (if is_gone { none } else { (old @offcuts).get(key) })
@@ -95,14 +89,8 @@ pub fn Workshop.finish_kitchen(edit self, id: Int) {
 
   @remove_kitchen(id)
   prove @has_lost_just_kitchen(old self, id)
-  spec cleared = self
   for done, leftover in leftovers {
-    invariant identical(self, Workshop { ..cleared, offcuts: @offcuts, next_offcut: @next_offcut })
     invariant @next_offcut == first_new + done
-    invariant every key: Int {
-      key >= first_new or @offcuts.get(key) == cleared.offcuts.get(key)
-    }
-
     invariant every i in 0..done { @offcuts.get(first_new + i) == leftovers[i] }
 
     _ = @add_offcut(leftover)
@@ -207,6 +195,8 @@ pub fn Workshop.change_offcut(edit self, id: Int, material: Int, extent: Extent,
   @offcuts[id] = Offcut { material, extent, note, pile: @offcuts[id].pile }
   @reserve_again(before)
   prove every other, _ in before { other == id or @reservations.has(other) }
+
+  // If only the material is new, the reservation's first part is no longer listed in it.
   prove if is_remeasured and before.get(id) is some(it) {
     it.layout.placements.size > 0
         and not is_listed(it.layout.placements[0].piece, it.kitchen, material, @parts)

@@ -39,8 +39,6 @@ proof fn redrawing_keeps_parts(
   claim suits(now, offcut, parts, now.layout.kerf)
   claim every id, _ in parts { now.copies_of(id) == before.copies_of(id) }
 
-  prove now.layout.copies(before.layout.placements[0].piece) > 0
-  prove every placed in now.layout.placements { before.layout.copies(placed.piece) > 0 }
   prove every placed in now.layout.placements {
     is_listed(placed.piece, now.kitchen, offcut.material, parts)
   }
