@@ -3,7 +3,7 @@ import ./geometry { Extent }
 import ./layout { Layout, Piece }
 import ./purchase as purchasing { Purchase }
 import ./quote { Line, Quote }
-import ./records { Form, Money, Offcut, Reservation }
+import ./records { Money, Reservation }
 import ./trial
 import ./workshop { Workshop, copies_reserved }
 

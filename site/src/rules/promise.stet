@@ -1,5 +1,5 @@
-// The page's promise, from end to end. Nothing calls this. It takes a suggestion as the Reserve
-// button does, and is proved to return true for every workshop.
+// The page's promises, from end to end. Nothing calls these functions. Each gets its advice as the
+// page does, and is proved to return true for every workshop.
 import ./advice
 import ./purchase
 import ./quote
@@ -50,4 +50,33 @@ pub fn is_kept(shop: Workshop, offcut: Int, option: Int, kitchen: Int, material:
 
   prove was.sheets() - now.sheets() == suggestion.sheets_saved
   was.cost() - now.cost() == suggestion.saving
+}
+
+// Nobody is told to burn an offcut, or that nothing fits it, while a kitchen could use it.
+pub fn overlooks_no_part(shop: Workshop, offcut_id: Int, part_id: Int) -> Bool {
+  claim result
+
+  offcut = shop.offcuts.get(offcut_id) else return true
+  part = shop.parts.get(part_id) else return true
+  piece = part.piece(part_id)
+  is_wanted = part.material == offcut.material and shop.reserved_copies(part_id) < part.quantity
+  if shop.reservations.has(offcut_id) or not is_wanted or not piece.fits_on(offcut.extent) {
+    return true
+  }
+
+  quotes = quote.quotes(shop)
+  spec lines = quotes.flat_map(it => it.lines)
+  prove any it in quotes { it.kitchen == part.kitchen }
+  prove any line in lines {
+    line.kitchen == part.kitchen and line.material_id == part.material and line.is_true_to(shop)
+  }
+
+  prove any line in lines {
+    line.kitchen == part.kitchen
+      and line.material_id == part.material
+      and line.purchase.copies(piece) > 0
+  }
+
+  given = advice.advise(shop, quotes).get(offcut_id) else return false
+  given.verdict is not (:keep | :scrap) and given.suggestions.any(it => it.kitchen == part.kitchen)
 }

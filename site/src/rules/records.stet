@@ -80,6 +80,8 @@ pub fn Reservation.copies_of(self, part: Int) -> Int {
 }
 
 pub fn Reservation.supplies(self, part: Int) -> Bool {
+  claim result == (@copies_of(part) > 0)
+
   @layout.placements.any(placed => placed.piece.part == part)
 }
 

@@ -110,6 +110,18 @@ pub fn Workshop.reserved_copies(self, part: Int) -> Int {
   @reservations.values().sum(reservation => reservation.copies_of(part))
 }
 
+// Whether `now` has this value under this id, and is otherwise as it was.
+spec fn is_replaced<T: Equal + Copy>(
+  now: Map<Int, T>,
+  before: Map<Int, T>,
+  id: Int,
+  value: T,
+) -> Bool {
+  every key: Int {
+    now.get(key) == if key == id { some(value) } else { before.get(key) }
+  }
+}
+
 // Whether `now` is `before` with one more entry at its end.
 spec fn is_added<T: Equal + Copy>(
   now: Map<Int, T>,
@@ -117,9 +129,7 @@ spec fn is_added<T: Equal + Copy>(
   id: Int,
   value: T,
 ) -> Bool {
-  now.keys() == before.keys() + [id] and every key: Int {
-    now.get(key) == if key == id { some(value) } else { before.get(key) }
-  }
+  now.keys() == before.keys() + [id] and is_replaced(now, before, id, value)
 }
 
 pub fn Workshop.add_material(edit self, material: Material) -> Int {
@@ -141,6 +151,7 @@ pub fn Workshop.add_kitchen(edit self, name: Str) -> Int {
 }
 
 pub fn Workshop.add_part(edit self, part: Part) -> Int {
+  claim succeeds == ((old @kitchens).has(part.kitchen) and (old @materials).has(part.material))
   claim identical(self, Workshop { ..old self, parts: @parts, next_id: @next_id })
   claim if succeeds { is_added(@parts, old @parts, result, part) }
 
@@ -236,7 +247,11 @@ spec fn Workshop.releases_only(self, before: Workshop, id: Int) -> Bool {
 // Moving an offcut that's reserved puts its parts back on the shopping list.
 pub fn Workshop.move_offcut(edit self, id: Int, pile: Pile) {
   claim succeeds == (old @offcuts).has(id)
-  claim if succeeds { @offcuts[id].pile == pile }
+  claim identical(self, Workshop { ..old self, offcuts: @offcuts, reservations: @reservations })
+  claim if succeeds {
+    is_replaced(@offcuts, old @offcuts, id, Offcut { ..(old @offcuts)[id], pile })
+  }
+
   claim @releases_only(old self, id)
 
   if not @offcuts.has(id) { fail Refusal.gone }

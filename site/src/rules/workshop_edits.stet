@@ -3,6 +3,8 @@
 part of workshop
 
 pub fn Workshop.change_material(edit self, id: Int, material: Material) {
+  claim succeeds == (old @materials).has(id)
+  claim if succeeds { is_replaced(@materials, old @materials, id, material) }
   claim identical(self, Workshop { ..old self, materials: @materials })
 
   if not @materials.has(id) { fail Refusal.gone }
@@ -146,7 +148,12 @@ pub fn Workshop.leftovers_of(self, kitchen: Int) -> List<Offcut> {
 }
 
 pub fn Workshop.change_part(edit self, id: Int, part: Part) {
-  claim if fails { identical(self, old self) } else { @parts.get(id) == part }
+  claim succeeds
+    == ((old @parts).has(id)
+      and (old @kitchens).has(part.kitchen)
+      and (old @materials).has(part.material))
+  claim @has_same_wood(old self)
+  claim if fails { identical(self, old self) } else { is_replaced(@parts, old @parts, id, part) }
   claim every other, kept in @reservations { (old @reservations).get(other) == kept }
 
   // One is released only if it has this part, and couldn't be made again beside those that remain.
@@ -163,6 +170,7 @@ pub fn Workshop.change_part(edit self, id: Int, part: Part) {
 }
 
 pub fn Workshop.remove_part(edit self, id: Int) {
+  claim identical(self, Workshop { ..old self, parts: @parts, reservations: @reservations })
   claim every other: Int {
     @parts.get(other) == if other == id { none } else { (old @parts).get(other) }
   }
@@ -179,6 +187,8 @@ pub fn Workshop.remove_part(edit self, id: Int) {
 pub fn Workshop.change_offcut(edit self, id: Int, material: Int, extent: Extent, note: Str) {
   spec is_remeasured =
     (old @offcuts).get(id) is some(it) and (it.material != material or it.extent != extent)
+  claim succeeds == ((old @offcuts).has(id) and (old @materials).has(material))
+  claim identical(self, Workshop { ..old self, offcuts: @offcuts, reservations: @reservations })
   claim if succeeds {
     @offcuts[id].material == material and @offcuts[id].extent == extent
   }
@@ -237,7 +247,7 @@ pub fn Workshop.start_afresh(edit self) {
 
 // Each reservation is drawn again for the new blade, or released if its parts no longer fit.
 pub fn Workshop.set_kerf(edit self, kerf: Kerf) {
-  claim @kerf == kerf
+  claim @kerf == kerf and identical(@parts, old @parts) and @has_same_wood(old self)
   claim every id, now in @reservations {
     (old @reservations).get(id) is some(before)
       and now.kitchen == before.kitchen
