@@ -31,36 +31,62 @@ reloaded or another tab changes something.
 
 ### Proved
 
-These are claims in site/src/rules. Some say nothing about a call that panics or never ends.
+These are claims in site/src/rules. Most say nothing about a call that panics or never ends, and
+nothing proves that the packing doesn't. They stop at the values that the screens are given.
 
-- **Straight cuts, grain and the saw's width** (layout.stet). In every layout, each cut runs edge to
-  edge through the board, or through a panel that an earlier cut set free. Each part falls free at
-  its exact size, and is only turned if its grain may run either way. No part hangs off the board,
-  is touched by the blade, or lies within the saw's width of another. The geometry that these claims
-  are written in, such as what a cut leaves on each side, is only tested.
-- **Thickness** (workshop.stet). A reserved part is of its offcut's material, which is one wood at
-  one thickness. The reservation matches that offcut's size, the cutting list and the saw as they
-  are now, whatever has been edited since. That *suggestions* only pair the same material is tested,
-  and is checked again whenever one is reserved.
+- **Straight cuts, grain and the saw's width** (layout.stet, saw_laws.stet). In every layout, each
+  cut runs edge to edge through the board, or through a panel that an earlier cut set free and
+  that's still whole. Each part falls free at its exact size, and is only turned if its grain may
+  run either way. No part hangs off the board, is touched by the blade, or lies within the saw's
+  width of another. What a cut leaves, misses and turns to dust is proved a second time for each
+  square millimetre, in terms that the sawing doesn't use.
+- **Thickness** (workshop.stet, advice.stet). A part is only suggested or reserved from an offcut of
+  its own material, which is one wood at one thickness. A reservation matches that offcut's size,
+  the cutting list and the saw as they are now, whatever has been edited since.
 - **No part is reserved from two offcuts** (workshop.stet). The whole rack never holds more copies
   of a part than its cutting list asks for. A reservation that keeps these rules, on a free offcut,
   is never refused.
-- **Reserved parts leave the shopping list** (quote.stet). In a kitchen's estimate for a material,
-  the copies of each part plus those that are reserved come to exactly its quantity.
-- **Savings are whole sheets or boards** (quote.stet, purchase.stet, trial.stet). The saving on a
-  material is its price times the sheets that have left the estimate. Taking parts out never adds a
-  sheet, no sheet is credited to two offcuts, and no empty sheet is bought. If the trial of one
-  offcut promises sheets, taking its parts out of the estimate removes just that many.
+- **Reserved parts leave the shopping list** (quote.stet, purchase.stet). Every kitchen has a quote,
+  with one line for each material that it needs. A line has exactly that kitchen's unreserved parts
+  of that material, packed for today's sheet and saw. A part is left unpriced just when it's too big
+  for a new sheet, and no empty sheet is bought.
+- **The costs add up** (quote.stet, shopping.stet). A quote costs each line's sheets times their
+  price. The shopping list has each material once, with the sheets and cost of all its lines, and
+  comes to what the quotes do.
+- **Savings are whole sheets or boards** (quote.stet, purchase.stet). The saving on a material is
+  its price times the sheets that have left the estimate, counted from the estimate with nothing
+  reserved. Taking parts out never adds a sheet, and no sheet is credited to two offcuts.
+- **A suggestion saves just what it shows** (promise.stet, advice.stet, trial.stet). That goes for
+  one offcut or a team, and for a saving of nothing. It can be reserved, unless it has an offcut
+  that's on the scrap pile. Its line's cost then falls by that amount, and no other line's changes.
+- **No usable offcut is written off** (promise.stet, advice.stet). If a part that's still needed
+  fits a free offcut, there's a suggestion for that part's kitchen, and the advice isn't to scrap it
+  or only keep it. The suggestion that saves the most sheets is first. The queue has each offcut
+  that awaits a decision, by verdict and then by saving.
+- **An edit releases no more than it has to** (workshop.stet, workshop_edits.stet). Removing an
+  offcut, a part or a kitchen releases just its own reservations, as does moving or measuring an
+  offcut again. Changing a part only releases one that has that part and couldn't be made again.
+  Adding anything, or changing a material, releases none. A new blade keeps each one, with the same
+  parts, if a new drawing is found for it. Finding that drawing is only tested.
+- **A kitchen that's built** (workshop_edits.stet) takes just its own offcuts from the rack. Each
+  spare in their drawings that's worth keeping joins the queue once, at its size and in its
+  material. Which sizes are worth keeping is only tested.
 
-Saved data and backups are checked against the first three as they're read, and refused if they fail.
+### Checked as the page runs
+
+Saved data and backups are checked against the first three rules as they're read, and refused if
+they fail. A suggestion is checked again as it's reserved, in case another tab has changed things.
 
 ### Only tested
 
-- That a suggestion is found whenever a part fits, that it can be reserved, and that the quotes then
-  fall by just the money that it promised, also for a team of offcuts. These run on generated
-  workshops too.
-- The order of the queue, the advice to keep or scrap, and which reservations an edit releases.
-- The totals over materials and kitchens, and that a part is only left unpriced if it's too big.
+season.tests makes random decisions and edits in workshops with three materials and any saw. After
+each, a plain model saws up every drawing, adds up every quote and tries every suggestion.
+
+- That a thinner blade releases nothing, and that edits and reloads keep the reservations in order.
+- That a team is found, which kitchen is first when two would save as much, whether an offcut that
+  nothing fits is to be kept or scrapped, and the reason that's given.
+- That the screens are given the current workshop's quotes and advice, and the sums that they do
+  themselves: the price tags, the total saved, the order's total and the count of unpriced parts.
 - Everything that's drawn or worded, and pasting, backups, Undo and two tabs at once.
 
 ### Not promised
@@ -79,13 +105,15 @@ offcuts, a decision took about half a second on the machine that this was built 
 - A part that's too big for a new sheet or board is left out of the cost, and the quote says so.
 - The offcut that empties a sheet gets the credit for it, even if earlier ones helped.
 - Editing a part, an offcut or the saw releases any reservation that no longer holds, and says so.
+  A thinner blade never does. A wider one may, even if some cleverer drawing would still fit.
 - An offcut that no part fits is worth keeping from 400 × 200 for sheets, and 400 × 40 for boards.
 
 ## The code
 
 site/src/rules has no vars or views. Read it in this order: geometry, layout, packing, purchase,
-records, workshop, quote, trial and advice. state.stet saves the workshop and derives the rest,
-decisions.stet follows the bench, and site/src/views draws it all.
+records, workshop, quote, trial and advice. saw_laws, promise and the two _proofs files are only
+there to be proved. state.stet saves the workshop and derives the rest, decisions.stet follows the
+bench, and site/src/views draws it all.
 
 It uses Stet's look, data_table, dialog, menus, tabs, toasts, tooltips, shortcuts, uploads, icons and
 undo. It leaves these parts, which might seem to fit:
