@@ -37,3 +37,21 @@ test "any text can be read without a panic" (text: Text) {
   result = pasted(text)
   expect result.parts.size + result.problems.size <= text.lines().size
 }
+
+test "a list isn't taken if its heading says that the columns are in another order or unit" {
+  text = each(
+    "Part\tQty\tWidth\tLength\nDoor\t2\t400\t720",
+    "Part\tLength\tWidth\tQty\nRail\t180\t70\t4",
+    "Part, Qty, Length (cm), Width (cm)\nDoor, 2, 72, 40",
+  )
+  expect pasted(text).problems.map(it => it.line) == [1]
+}
+
+test "neither an unfinished first part nor a seventh column is dropped without a word" {
+  text = each("Plinth, tbc, tbc, tbc\nDoor, 2, 720, 400", "Back, 2, 700, 500, , , 6 mm ply")
+  expect pasted(text).problems.map(it => it.line) == [1]
+}
+
+test "a typed name may have an inch mark" {
+  expect pasted("24\" door, 2, 720, 560").parts == [part("24\" door", 2, 720, 560)]
+}
