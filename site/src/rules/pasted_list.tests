@@ -55,3 +55,41 @@ test "neither an unfinished first part nor a seventh column is dropped without a
 test "a typed name may have an inch mark" {
   expect pasted("24\" door, 2, 720, 560").parts == [part("24\" door", 2, 720, 560)]
 }
+
+// Six titles and the cells under them, in the page's order, and then some that it has no use for.
+const spreadsheet: List<(Text, Text)> = [
+  ("Part", "24\" door"),
+  ("Quantity", "2"),
+  ("Length (mm)", "180"),
+  ("Width", "70"),
+  ("Material", "6 mm ply"),
+  ("Grain", "any"),
+  ("Width, cm", "7"),
+  ("Length in inches", "7"),
+  ("Thickness", "6"),
+]
+
+type Position = Int where 0 <= it < 9
+type ColumnCount = Int where 4 <= it <= 9
+
+test "whatever its columns, a list is either read as its heading says or refused" (
+  swaps: List<(Position, Position)>,
+  count: ColumnCount,
+  has_tabs: Bool,
+) {
+  var columns = copy spreadsheet
+  for (a, b) in swaps[..min(2, swaps.size)] { columns.swap(a, b) }
+  columns.truncate(count)
+
+  separator = if has_tabs { "\t" } else { ", " }
+  result =
+    pasted("{columns.map(it => it.0).join(separator)}\n{columns.map(it => it.1).join(separator)}")
+  if count <= 6 and columns == spreadsheet[..count] {
+    material = if count >= 5 { thin } else { thick }
+    grain: Grain = if count == 6 { :either_way } else { :along }
+    expect result
+      == Pasted { parts: [part("24\" door", 2, 180, 70, material: material, grain: grain)] }
+  } else {
+    expect not result.problems.is_empty()
+  }
+}
