@@ -12,6 +12,8 @@ pub table Fault | advice: Str {
   size          | "needs sizes in whole millimetres, from 1 to 10,000"
   material      | "names a material that isn't under Workshop"
   grain         | "has a grain that isn't “along” or “either way”"
+  extra         | "has more columns than name, quantity, length, width, material and grain"
+  heading       | "isn't a part, or a heading of name, quantity, length and width, in that order and in mm"
 }
 
 pub data Problem { line: Int, fault: Fault }
@@ -23,7 +25,14 @@ pub fn read(text: Str, kitchen: Int, materials: Map<Int, Material>, usual: Int) 
   for index, line in text.lines() {
     cells = cells_in(line)
     is_first = pasted == Pasted {}
-    if line.is_blank() or (is_first and is_heading(cells)) { continue }
+    if cells.is_empty() { continue }
+    if is_first and is_heading(cells) {
+      if not has_usual_columns(cells) {
+        pasted.problems.push(Problem { line: index + 1, fault: :heading })
+      }
+
+      continue
+    }
 
     part = read_part(cells, kitchen, materials, usual) catch fault {
       pasted.problems.push(Problem { line: index + 1, fault })
@@ -36,23 +45,53 @@ pub fn read(text: Str, kitchen: Int, materials: Map<Int, Material>, usual: Int) 
   pasted
 }
 
+// Empty cells at the end of the line are left out.
 fn cells_in(line: Str) -> List<Text> {
-  // A spreadsheet doesn't quote the inch mark in a name such as 24" door, so tabs are just split.
-  if line.has('\t') {
-    return line.split('\t').list().map(cell => Text(unicode.trim(cell)))
-  }
+  var cells = split(line).map(cell => Text(unicode.trim(cell)))
+  while cells.last() == "" { _ = cells.pop() }
+  cells
+}
 
-  rows = csv.rows(line, ',') catch _ { return [] }
-  rows.flat_map(row => row.map(cell => Text(unicode.trim(cell))))
+// Neither a spreadsheet nor a typist quotes the inch mark in a name such as 24" door. So tabs are
+// just split, and so are the commas of a line that isn't valid CSV.
+fn split(line: Str) -> List<Text> {
+  if line.has('\t') { return line.split('\t').list().map(cell => Text(cell)) }
+
+  rows = csv.rows(line, ',') catch _ { return line.split(',').list().map(cell => Text(cell)) }
+  rows.flat_map(row => row)
 }
 
 fn is_heading(cells: [Text]) -> Bool {
   cells.size >= 4 and cells.all(cell => not cell.bytes.any(byte => byte.is_digit()))
 }
 
+// What a heading may call each column, in the order that the columns are read.
+const titles: List<List<Text>> = [
+  ["name", "part", "parts", "part name", "item", "description", "component", "label"],
+  ["quantity", "qty", "no", "number", "count"],
+  ["length", "len", "l"],
+  ["width", "w"],
+  ["material", "wood"],
+  ["grain"],
+]
+
+// Under any other heading, the numbers would be read as something that they aren't.
+fn has_usual_columns(heading: [Text]) -> Bool {
+  if heading.size > titles.size { return false }
+
+  for column, cell in heading {
+    var title = unicode.lower(cell)
+    for ending in ["(mm)", " in mm", " mm", "."] { title = title.replace(ending, "") }
+    if not titles[column].has(title.trim()) { return false }
+  }
+
+  true
+}
+
 fn read_part(cells: [Text], kitchen: Int, materials: Map<Int, Material>, usual: Int) -> Part {
   [name, quantity, length, width, ..] = cells else fail Fault.shape
   if name.is_empty() { fail Fault.shape }
+  if cells.size > titles.size { fail Fault.extra }
 
   Part {
     kitchen,

@@ -93,3 +93,8 @@ test "whatever its columns, a list is either read as its heading says or refused
     expect not result.problems.is_empty()
   }
 }
+
+test "empty cells and rows at the edge of a selection are passed over" {
+  text = "Item,Qty.,L (mm),Width in mm,,,\nDoor,2,720,400,,,\n,,,,,,"
+  expect pasted(text) == Pasted { parts: [part("Door", 2, 720, 400)] }
+}
