@@ -256,3 +256,31 @@ test "one offcut can save two sheets, and the total adds up every kitchen" {
   expect tab.texts(css(".total strong")) == ["£180.00"]
   expect tab.texts(css(".quote .cost")) == ["£0.00", "£0.00"]
 }
+
+test "saving a form doesn't put back what another tab has corrected since it was opened" {
+  first = open_workshop(workshop_with(7, []))
+  second = open_tab("/")
+  for tab in [first, second] {
+    tab.click("Kitchens")
+    tab.click("Edit Side")
+  }
+
+  second.type("Quantity", "14")
+  second.click("Save")
+  first.type("Name", "End")
+  first.click("Save")
+  expect second.texts(css(".quote .cost")) == ["£180.00"]
+}
+
+test "Undo doesn't erase an offcut that another tab has only just added" {
+  var shop = workshop_with(7, [offcut(800, 600)])
+  tab = open_workshop(shop)
+  tab.click("Keep")
+
+  shop.move_offcut(1, :stock)
+  _ = shop.add_offcut(offcut(900, 600))
+  tab.store(:local, "workshop", json.encode(shop), is_heard: false)
+  tab.click("Undo")
+  tab.reload()
+  expect (bay(tab, "queue"), bay(tab, "stock")) == ("2", "1")
+}
