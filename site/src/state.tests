@@ -1,0 +1,85 @@
+// Two tabs at once. Whatever this tab was in the middle of, what the other has saved stays saved.
+import json
+import test_tabs { BrowserTab }
+import ./pages { open_workshop }
+import ./rules/helpers { extent, offcut, sides, thick, workshop_with }
+import ./rules/records { Material, Part }
+
+with test_tabs
+
+type Record = part | offcut | material
+
+// The other tab's work, on each kind of record.
+fn remeasure(record: Record, edit saved: Workshop) {
+  match record {
+    :part => saved.change_part(sides, Part { ..saved.parts[sides], extent: extent(700, 500) })
+    :offcut => saved.change_offcut(1, thick, extent(790, 590), "")
+    :material => {
+      saved.change_material(thick, Material {
+        ..saved.materials[thick],
+        extent: extent(2500, 1250),
+      })
+    }
+  }
+}
+
+fn size_of(record: Record, saved: Workshop) -> Text {
+  match record {
+    :part => saved.parts[sides].extent.label()
+    :offcut => saved.offcuts[1].extent.label()
+    :material => saved.materials[thick].extent.label()
+  }
+}
+
+fn words_on(record: Record, saved: Workshop) -> Text {
+  match record {
+    :part => saved.parts[sides].name
+    :offcut => saved.offcuts[1].note
+    :material => saved.materials[thick].name
+  }
+}
+
+fn start_rewording(record: Record, tab: BrowserTab) {
+  (screen, button, field) = match record {
+    :part => ("Kitchens", "Edit Side", "Name")
+    :offcut => ("Offcuts", "Edit this offcut", "Note")
+    :material => ("Workshop", "Edit 18 mm ply", "Name")
+  }
+
+  tab.click(screen)
+  tab.click(button)
+  tab.type(field, "reworded")
+}
+
+fn saved_in(tab: BrowserTab) -> Workshop {
+  json.decode<Workshop>(tab.stored(:local, "workshop") else panic("nothing is saved"))
+}
+
+// Returns the workshop as the other tab left it.
+fn remeasure_elsewhere(record: Record, tab: BrowserTab, is_heard: Bool) -> Workshop {
+  var saved = saved_in(tab)
+  remeasure(record, edit saved)
+  tab.store(:local, "workshop", json.encode(saved), is_heard: is_heard)
+  saved
+}
+
+test "no form erases another tab's work, and only a change to its own record holds it up" {
+  set_time_limit(120s)
+  (here, there) = (Record.all[each(0..3)], Record.all[each(0..3)])
+  tab = open_workshop(workshop_with(7, [offcut(800, 600)]))
+  start_rewording(here, tab)
+  theirs = remeasure_elsewhere(there, tab, each(true, false))
+  tab.click("Save")
+
+  expect size_of(there, saved_in(tab)) == size_of(there, theirs)
+  expect (words_on(here, saved_in(tab)) == "reworded") == (here != there)
+  expect tab.is_visible("Save") == (here == there)
+}
+
+test "nor does any button, before this tab has heard of that work" {
+  tab = open_workshop(workshop_with(7, [offcut(800, 600), offcut(800, 600), offcut(800, 600)]))
+  for button in ["Keep", "Keep", "Undo"] { tab.click(button) }
+  theirs = remeasure_elsewhere(:offcut, tab, false)
+  tab.click(each("Undo", "Redo", "Reserve", "Keep", "Scrap"))
+  expect saved_in(tab).offcuts[1] == theirs.offcuts[1]
+}
