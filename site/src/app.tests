@@ -269,6 +269,9 @@ test "saving a form doesn't put back what another tab has corrected since it was
   second.click("Save")
   first.type("Name", "End")
   first.click("Save")
+  expect first.is_visible(
+    "Another tab has changed that, so this wasn't saved. Close it and open it again."
+  )
   expect second.texts(css(".quote .cost")) == ["£180.00"]
 }
 
@@ -283,4 +286,12 @@ test "Undo doesn't erase an offcut that another tab has only just added" {
   tab.click("Undo")
   tab.reload()
   expect (bay(tab, "queue"), bay(tab, "stock")) == ("2", "1")
+}
+
+test "Undo still works when the browser has no room to save" {
+  tab = open_workshop(workshop_with(7, [offcut(800, 600)]))
+  tab.set_storage_full(true)
+  tab.click("Scrap")
+  tab.click("Undo")
+  expect bay(tab, "queue") == "1"
 }

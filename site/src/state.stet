@@ -52,6 +52,7 @@ pub fn correct(make_change: pure fn(edit Workshop) fails Refusal) -> ignorable B
 
 table explain(refusal: Refusal) -> Str {
   :gone             => "That has been removed in the meantime, so nothing was changed."
+  :changed          => "Another tab has changed that, so this wasn't saved. Close it and open it again."
   :in_use           => "Some parts or offcuts are made of this, so it has to stay."
   :already_reserved => "That offcut is already reserved."
   :unsuitable       => "That layout no longer suits the offcut, so nothing was reserved."
@@ -63,12 +64,18 @@ pub live can_redo = @history.can_redo()
 
 pub fn undo_change() {
   var restored = copy @shop
-  if @history.undo(edit restored) { @store.set(restored) }
+  if @history.undo(edit restored) { go_to(restored) }
 }
 
 pub fn redo_change() {
   var restored = copy @shop
-  if @history.redo(edit restored) { @store.set(restored) }
+  if @history.redo(edit restored) { go_to(restored) }
+}
+
+// Another tab may have saved a moment ago, before this one has heard. Then its work stands.
+fn go_to(restored: Workshop) {
+  shown = copy @shop
+  @store.change(saved => if saved == shown { saved = restored })
 }
 
 pub fn money(amount: Money) -> Text { locale.money(amount, @shop.currency.code) }

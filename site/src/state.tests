@@ -1,6 +1,6 @@
 // Two tabs at once. Whatever this tab was in the middle of, what the other has saved stays saved.
 import json
-import test_tabs { BrowserTab }
+import test_tabs { BrowserTab, css }
 import ./pages { open_workshop }
 import ./rules/helpers { extent, offcut, sides, thick, workshop_with }
 import ./rules/records { Material, Part }
@@ -73,7 +73,7 @@ test "no form erases another tab's work, and only a change to its own record hol
 
   expect size_of(there, saved_in(tab)) == size_of(there, theirs)
   expect (words_on(here, saved_in(tab)) == "reworded") == (here != there)
-  expect tab.is_visible("Save") == (here == there)
+  expect tab.count(css("dialog")) == Int(here == there)
 }
 
 test "nor does any button, before this tab has heard of that work" {

@@ -1,11 +1,13 @@
 // Adding a material to the price list, or correcting one.
 import ../rules/geometry { Mm }
 import ../rules/records { Form, Material, Price, Thickness, Tone }
+import ../rules/workshop { ensure_unchanged }
 import ../state
 import ./form_parts { FormDialog, NameField, SizeFields, extent_of }
 
 // `id` is none for a new material.
 pub view MaterialForm(id: Int?, on.close) {
+  var opened = saved(id)
   var name: Text = saved(id)?.name else ""
   var thickness: Thickness? = saved(id)?.thickness
   var form: Form = saved(id)?.form else :sheet
@@ -29,7 +31,13 @@ pub view MaterialForm(id: Int?, on.close) {
     if state.shop.materials.any((other, it) => other != id and it.is_called(material.label())) {
       @clash = material.label()
     } else if id is some(known) {
-      if state.change(shop => shop.change_material(known, material)) { on.close() }
+      was = copy @opened
+      is_saved = state.change(shop => {
+        ensure_unchanged(shop.materials.get(known), was)
+        shop.change_material(known, material)
+      })
+
+      if is_saved { on.close() }
     } else if state.change(shop => { _ = shop.add_material(material) }) {
       on.close()
     }

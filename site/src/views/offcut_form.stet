@@ -3,11 +3,13 @@ import widgets/toasts
 import ../decisions
 import ../rules/geometry { Mm }
 import ../rules/records { Offcut }
+import ../rules/workshop { ensure_unchanged }
 import ../state
 import ./form_parts { FormDialog, MaterialField, SizeFields, extent_of }
 
 // `id` is none for a new offcut.
 pub view OffcutForm(id: Int?, on.close) {
+  var opened = saved(id)
   var material: Int? = saved(id)?.material else likely_material()
   var length: Mm? = saved(id)?.extent.length
   var width: Mm? = saved(id)?.extent.width
@@ -22,11 +24,13 @@ pub view OffcutForm(id: Int?, on.close) {
     }
 
     if id is some(known) {
-      if state.correct(
-        shop => shop.change_offcut(known, offcut.material, offcut.extent, offcut.note)
-      ) {
-        on.close()
-      }
+      was = copy @opened
+      is_saved = state.correct(shop => {
+        ensure_unchanged(shop.offcuts.get(known), was)
+        shop.change_offcut(known, offcut.material, offcut.extent, offcut.note)
+      })
+
+      if is_saved { on.close() }
     } else if add(offcut) {
       if not @adds_more { return on.close() }
       (@length, @width, @note) = (none, none, "")

@@ -2,11 +2,13 @@
 import widgets/toasts
 import ../rules/geometry { Mm }
 import ../rules/records { Part, Quantity }
+import ../rules/workshop { ensure_unchanged }
 import ../state
 import ./form_parts { FormDialog, MaterialField, NameField, SizeFields, extent_of }
 
 // `id` is none for a new part.
 pub view PartForm(kitchen: Int, id: Int?, on.close) {
+  var opened = saved(id)
   var name: Text = saved(id)?.name else ""
   var quantity: Quantity? = saved(id)?.quantity else 1
   var material: Int? = saved(id)?.material else likely_material()
@@ -26,7 +28,13 @@ pub view PartForm(kitchen: Int, id: Int?, on.close) {
     }
 
     if id is some(known) {
-      if state.correct(shop => shop.change_part(known, part)) { on.close() }
+      was = copy @opened
+      is_saved = state.correct(shop => {
+        ensure_unchanged(shop.parts.get(known), was)
+        shop.change_part(known, part)
+      })
+
+      if is_saved { on.close() }
     } else if state.change(shop => { _ = shop.add_part(part) }) {
       if not @adds_more { return on.close() }
       toasts.show("Added {part.quantity} × {part.name}.", duration: 3s)
