@@ -64,3 +64,12 @@ test "once he adds a kitchen, the page stops calling his work a sample" {
   tab.click("Offcuts")
   expect not tab.is_visible("Start my own")
 }
+
+test "an offcut that he has measured isn't offered as a sample to throw away" {
+  tab = open_tab("/")
+  tab.click("Add offcut")
+  tab.type("Length in mm", "900")
+  tab.type("Width in mm", "90")
+  tab.press("enter")
+  expect not tab.is_visible("Start my own")
+}
