@@ -73,3 +73,37 @@ test "an offcut that he has measured isn't offered as a sample to throw away" {
   tab.press("enter")
   expect not tab.is_visible("Start my own")
 }
+
+type Entry = new_offcut | offcut | new_part | part | pasted_list | new_kitchen | kitchen
+
+// The screen, the buttons that open the form, and what he types in it.
+fn steps_for(entry: Entry) -> (Str, List<Str>, List<(Str, Str)>) {
+  size: List<(Str, Str)> = [("Length in mm", "900"), ("Width in mm", "90")]
+  name: List<(Str, Str)> = [("Name", "Mine")]
+  match entry {
+    :new_offcut => ("Offcuts", ["Add offcut"], size)
+    :offcut => ("Offcuts", ["Edit this offcut"], size)
+    :new_part => ("Kitchens", ["Add part"], name + size)
+    :part => ("Kitchens", ["Edit Wall side"], size)
+    :pasted_list => ("Kitchens", ["Paste a list"], [("Lines", "Mine, 1, 900, 90")])
+    :new_kitchen => ("Kitchens", ["New kitchen"], name)
+    :kitchen => ("Kitchens", ["More for this kitchen", "Rename"], name)
+  }
+}
+
+test "it's a sample while he only tries it out, and no longer once he enters anything" {
+  set_time_limit(120s)
+  tab = open_tab("/")
+  for key in ["r", "k", "s"] { tab.press(key) }
+  tab.click("Empty the scrap pile")
+  if tab.count(css("dialog")) > 0 { tab.click("Empty it") }
+  expect tab.is_visible("Start my own")
+
+  (screen, buttons, typed) = steps_for(Entry.all[each(0..Entry.all.size)])
+  tab.click(screen)
+  for button in buttons { tab.click(button) }
+  for (field, text) in typed { tab.type(field, text) }
+  tab.click(css("dialog .primary"))
+  tab.click("Offcuts")
+  expect not tab.is_visible("Start my own")
+}
