@@ -69,6 +69,18 @@ pub fn workshop() -> Workshop {
   shop
 }
 
+// Whether throwing away the kitchens and offcuts would lose nothing that he has entered.
+pub fn is_all_samples(shop: Workshop) -> Bool {
+  if not shop.is_sample { return false }
+
+  original = workshop()
+  shop.kitchens.all((id, kitchen) => original.kitchens.get(id) == kitchen)
+    and shop.parts.all((id, part) => original.parts.get(id) == part)
+    and shop.offcuts.all(
+      (id, offcut) => original.offcuts.get(id) is some(it) and offcut == Offcut { ..it, pile: offcut.pile }
+    )
+}
+
 fn fill(edit shop: Workshop) {
   add_kitchen(edit shop, "Mill Cottage", mill_cottage)
   add_kitchen(edit shop, "The Old Forge", old_forge)

@@ -29,6 +29,7 @@ pub type Workshop {
   pub readonly reservations: Map<Int, Reservation>,
   next_id: Int,
   pub readonly next_offcut: Int,
+  // Whether it began as the sample.
   pub is_sample: Bool,
 }
   // No part is reserved twice: the whole rack never holds more copies than its kitchen needs.

@@ -4,7 +4,6 @@ import widgets/dialog
 import widgets/menus
 import widgets/toasts
 import ../rules/quote { Quote }
-import ../rules/workshop { Workshop }
 import ../state
 import ../wording
 import ./cutting_list { CuttingList }
@@ -93,12 +92,6 @@ fn remove(kitchen: Int) {
   if state.correct(shop => shop.remove_kitchen(kitchen)) { toasts.show("{name} is removed.") }
 }
 
-// With a kitchen of his own in it, the workshop is no longer offered as a sample to throw away.
-fn add_own_kitchen(edit shop: Workshop, name: Str) {
-  _ = shop.add_kitchen(name)
-  shop.is_sample = false
-}
-
 // `id` is none for a new kitchen.
 view KitchenForm(id: Int?, on.close) {
   var name = if id is some(known) { state.kitchen_name(known) } else { "" }
@@ -107,7 +100,7 @@ view KitchenForm(id: Int?, on.close) {
     title: Text = @name.trim()
     if id is some(known) {
       state.change(shop => shop.rename_kitchen(known, title))
-    } else if state.change(shop => add_own_kitchen(edit shop, title)) {
+    } else if state.change(shop => { _ = shop.add_kitchen(title) }) {
       @chosen = state.shop.kitchens.keys().last()
     }
 

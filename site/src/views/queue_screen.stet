@@ -3,6 +3,7 @@ import icons { Icon }
 import widgets/dialog
 import widgets/toasts
 import ../decisions
+import ../rules/sample
 import ../state
 import ../wording
 import ./backup { SampleNote }
@@ -20,7 +21,7 @@ pub view QueueScreen(on.shop) {
     <div class="work" tabindex="-1">
       <div class="toolbar">
         <button on.click={@editing = :new_offcut}><Icon name={icons.plus}/>"Add offcut"</button>
-        if state.shop.is_sample { <SampleNote/> }
+        if sample.is_all_samples(state.shop) { <SampleNote/> }
         if state.shop.offcuts.any((_, offcut) => offcut.pile == :scrap) {
           <button class="ghost" on.click={empty_scrap_pile()}>
             <Icon name={icons.flame}/>"Empty the scrap pile"
