@@ -295,3 +295,12 @@ test "Undo still works when the browser has no room to save" {
   tab.click("Undo")
   expect bay(tab, "queue") == "1"
 }
+
+test "keeping an offcut that's reserved says that it's no longer reserved" {
+  tab = open_workshop(workshop_with(7, [offcut(800, 600)]))
+  tab.click("Reserve")
+  pick(tab, 1)
+  tab.click("Keep")
+  expect tab.texts(css(".quote .cost"))[0] == "£120.00"
+  expect tab.is_visible("That released No. 1, so its parts are back on the shopping list.")
+}
