@@ -304,3 +304,15 @@ test "keeping an offcut that's reserved says that it's no longer reserved" {
   expect tab.texts(css(".quote .cost"))[0] == "£120.00"
   expect tab.is_visible("That released No. 1, so its parts are back on the shopping list.")
 }
+
+test "whichever way a reserved offcut leaves the bench, he's told that its parts have to be bought" {
+  tab = open_workshop(workshop_with(7, [offcut(800, 600), offcut(9, 9)]))
+  tab.click("Reserve")
+  pick(tab, each(1, 2))
+  is_reserved = tab.count(css(".verdict .main", text: "Release")) == 1
+  way = each("Keep", "Scrap", "Remove")
+  if way == "Remove" { tab.click("Edit this offcut") }
+  tab.click(way)
+  expect (bay(tab, "reserved") == "") == is_reserved
+  expect tab.has_text(css(".toasts"), "its parts are back on the shopping list") == is_reserved
+}
