@@ -53,7 +53,15 @@ pub fn reserve() {
 pub fn move_to(destination: Pile) {
   id = @on_bench else return
   if @pile == destination { return }
-  if not state.change(shop => shop.move_offcut(id, destination)) { return }
+
+  // Release says what it does, but Keep and Scrap don't.
+  is_moved = if destination == :queue {
+    state.change(shop => shop.move_offcut(id, destination))
+  } else {
+    state.correct(shop => shop.move_offcut(id, destination))
+  }
+
+  if not is_moved { return }
 
   toasts.show(wording.moved(id, destination), duration: 3s)
 

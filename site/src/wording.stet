@@ -14,7 +14,11 @@ pub fn reserved(done: Suggestion) -> Text {
 }
 
 pub fn released(offcuts: [Int]) -> Text {
-  "That released {numbers(offcuts)}, now back in the queue."
+  if offcuts.all(id => state.shop.offcuts.get(id)?.pile == :queue) {
+    "That released {numbers(offcuts)}, now back in the queue."
+  } else {
+    "That released {numbers(offcuts)}, so its parts are back on the shopping list."
+  }
 }
 
 pub fn moved(id: Int, pile: Pile) -> Text {

@@ -39,7 +39,7 @@ pub view OffcutForm(id: Int?, on.close) {
   }
 
   fn remove(known: Int) {
-    if state.change(shop => shop.remove_offcut(known)) {
+    if state.correct(shop => shop.remove_offcut(known)) {
       toasts.show("No. {known} is removed from the rack.")
     }
 
