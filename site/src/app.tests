@@ -316,3 +316,25 @@ test "whichever way a reserved offcut leaves the bench, he's told that its parts
   expect (bay(tab, "reserved") == "") == is_reserved
   expect tab.has_text(css(".toasts"), "its parts are back on the shopping list") == is_reserved
 }
+
+test "parts that are too small to label are still named beside their drawing" {
+  var shop = workshop_with(1, [offcut(2400, 500)])
+  _ = shop.add_part(part("Cleat", 18, 120, 45))
+  tab = open_workshop(shop)
+  expect tab.texts(css(".bench .parts")) == ["18 × Cleat (120 × 45)"]
+}
+
+test "the arrow keys light up each cut, even where there are too many to number" {
+  var shop = workshop_with(1, [offcut(2400, 500)])
+  _ = shop.add_part(part("Cleat", 18, 120, 45))
+  tab = open_workshop(shop)
+  expect tab.count(css(".cut i")) == 0
+  tab.press_in(css(".cuts"), "down")
+  expect tab.texts(css(".cut.lit")) == ["2"]
+  for _ in 0..2 { tab.press("up") }
+  expect tab.texts(css(".cut.lit")) == ["1"]
+  for _ in 0..20 { tab.press("down") }
+  expect tab.texts(css(".cut.lit")) == ["19"]
+  tab.press("tab")
+  expect tab.count(css(".cut.lit")) == 0
+}
