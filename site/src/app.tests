@@ -1,5 +1,5 @@
 import json
-import test_tabs { css, open_tab }
+import test_tabs { BrowserTab, css, open_tab }
 import ./pages { advice_shown, bay, open_workshop, pick }
 import ./rules/helpers { forge, offcut, part, reservation_of, thin, workshop_with }
 
@@ -337,4 +337,39 @@ test "the arrow keys light up each cut, even where there are too many to number"
   expect tab.texts(css(".cut.lit")) == ["19"]
   tab.press("tab")
   expect tab.count(css(".cut.lit")) == 0
+}
+
+// The parts that are drawn inside `holder`, as their tooltips name them.
+fn parts_drawn(tab: BrowserTab, holder: Str) -> List<Text> {
+  count = tab.count(css("{holder} .part"))
+  List.filled_by(
+    count,
+    i => tab.attribute(css("{holder} .part:nth-child({i + 1})"), "data-tip") else "",
+  )
+}
+
+fn check_parts_are_named(tab: BrowserTab, holder: Str) {
+  tips = parts_drawn(tab, holder)
+  expect not tips.is_empty()
+  for tip in Set.of(tips) {
+    (name, some(size)) = tip.cut_text(", ") else panic("a tooltip has a name and a size")
+    expect tab.has_text(css(holder), "{tips.count(it => it == tip)} × {name} ({size})")
+  }
+}
+
+test "whatever a drawing's tooltips say of its parts is also written beside it" {
+  set_time_limit(120s)
+  tab = open_tab("/")
+  pick(tab, 4)
+  for holder in [".plan > figure", ".partners li"] { check_parts_are_named(tab, holder) }
+  tab.click("Reserve both")
+  pick(tab, 4)
+  check_parts_are_named(tab, ".plan > figure")
+
+  tab.click("Shopping list")
+  tab.click("Mill Cottage")
+  for material in 1..=3 {
+    figures = ".material:nth-of-type({material}) figure"
+    for i in 1..=tab.count(css(figures)) { check_parts_are_named(tab, "{figures}:nth-child({i})") }
+  }
 }
