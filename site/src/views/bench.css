@@ -32,15 +32,19 @@ h2 { font: 600 1.3rem/1.2 var(--font-heading); }
 
 figure {
   --tallest: 16rem;
-  display: grid;
-  grid-template-columns: minmax(0, calc(var(--tallest) * var(--ratio))) auto;
-  gap: 0.6rem;
-  justify-content: center;
   margin: auto 0;
   padding: 0.6rem 0 0 0.5rem;
 }
 
+.measured {
+  display: grid;
+  grid-template-columns: minmax(0, calc(var(--tallest) * var(--ratio))) auto;
+  gap: 0.6rem;
+  justify-content: center;
+}
+
 .plan:has(.partners) figure { --tallest: 11rem; }
+.parts { margin: 0.6rem 0 0; font-size: 0.82rem; text-align: center; }
 
 /* A measurement has a line on each side of it, as on a workshop drawing. */
 .measure {
@@ -107,7 +111,7 @@ figure {
   counter-increment: cut;
 }
 
-.cuts li:hover { background: var(--secondary); }
+.cuts .lit { background: var(--secondary); }
 .cuts b { font-weight: 600; }
 .cuts small { color: var(--muted-foreground); font-size: 0.7rem; }
 

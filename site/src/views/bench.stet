@@ -89,19 +89,35 @@ view Partners(id: Int, team: Suggestion, tone: Tone) {
   </ul>
 }
 
-// The drawing with its measurements, and the cuts in order. Pointing at a cut lights it up.
+// The drawing with its measurements, and the cuts in order. Pointing at a cut lights it up, and so
+// do the arrow keys. The list is one stop for Tab, since it may have hundreds of cuts.
 view Plan(layout: Layout, tone: Tone) {
   var lit_cut: Int? = none
 
+  fn step(change: Int) { @lit_cut = ((@lit_cut else 0) + change).clamp(0, layout.cuts.size - 1) }
+
   <figure style.--ratio={F64(layout.board.length) / F64(layout.board.width)}>
-    <Drawing layout={layout} tone={tone} numbers_cuts={true} lit_cut={@lit_cut}/>
-    <span class="measure across">"{layout.board.width}"</span>
-    <span class="measure along">"{layout.board.length} along the grain"</span>
+    <div class="measured">
+      <Drawing layout={layout} tone={tone} numbers_cuts={true} lit_cut={@lit_cut}/>
+      <span class="measure across">"{layout.board.width}"</span>
+      <span class="measure along">"{layout.board.length} along the grain"</span>
+    </div>
+    if not layout.placements.is_empty() {
+      <figcaption class="parts">{wording.part_counts(layout.pieces())}</figcaption>
+    }
   </figure>
   if not layout.cuts.is_empty() {
-    <ol class="cuts" aria-label="Cuts, in order">
+    <ol
+      class="cuts"
+      aria-label="Cuts, in order"
+      tabindex="0"
+      on.focus={step(0)}
+      on.blur={@lit_cut = none}
+      on.keydown.down.prevent={step(1)}
+      on.keydown.up.prevent={step(-1)}
+    >
       for i, cut in layout.cuts key i {
-        <li on.pointerenter={@lit_cut = i} on.pointerleave={@lit_cut = none}>
+        <li class.lit={i == @lit_cut} on.pointerenter={@lit_cut = i} on.pointerleave={@lit_cut = none}>
           <b>{instruction(cut)}</b>
           <small>" from {cut.panel.extent().label()}"</small>
         </li>

@@ -30,7 +30,10 @@ view MaterialPlan(line: Line) {
       for i, sheet in purchase.sheets key i {
         <figure class="new">
           <Drawing layout={sheet} tone={material.tone}/>
-          <figcaption>"New {material.form.one} {i + 1}, {sheet.percent_used()}% used"</figcaption>
+          <figcaption>
+            "New {material.form.one} {i + 1}, {sheet.percent_used()}% used: "
+            {wording.part_counts(sheet.pieces())}
+          </figcaption>
         </figure>
       }
       for credit in line.credits key credit.offcut { <Reserved id={credit.offcut} line={line}/> }

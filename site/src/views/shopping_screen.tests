@@ -31,7 +31,7 @@ test "a reserved part leaves the shopping list, and the sheet goes with it" {
     == ["18 mm ply 2440 × 1220 1 sheet £60.00 £60.00", "Offcuts save £60.00. Total £60.00"]
   expect tab.texts(css(".from-new, figcaption")) == [
     "From 1 sheet: 6 × Side (720 × 560)",
-    "New sheet 1, 82% used",
+    "New sheet 1, 82% used: 6 × Side (720 × 560)",
     "Offcut No. 1: 1 × Side (720 × 560)",
   ]
   expect (tab.count(css(".new .part")), tab.count(css(".reserved .part"))) == (6, 1)
