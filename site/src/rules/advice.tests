@@ -152,3 +152,12 @@ test "a busy workshop of a thousand parts keeps its promises too" {
   expect all_advice.any((_, advice) => advice.saving() > 0)
   for id, advice in all_advice { check_promises(shop, id, advice) }
 }
+
+test "an offcut with room for all that's on the only sheet saves that sheet" {
+  var shop = workshop_with(1, [offcut(2300, 405)])
+  shop.remove_part(helpers.sides)
+  _ = shop.add_part(part("Shelf", 1, 600, 300))
+  _ = shop.add_part(part("Plinth", 2, 1500, 100))
+  _ = shop.add_part(part("Rail", 2, 1100, 100))
+  expect advice_for(shop)[1].saving() == 60
+}
