@@ -161,3 +161,23 @@ test "an offcut with room for all that's on the only sheet saves that sheet" {
   _ = shop.add_part(part("Rail", 2, 1100, 100))
   expect advice_for(shop)[1].saving() == 60
 }
+
+test "any offcut that the last sheet's drawing fits on saves a sheet" (
+  parts: Few<Wanted>,
+  first: (Step, Step)?,
+  margin: (Step, Step),
+) {
+  var shop = generated(parts, if first is some(size) { [size] } else { [] })
+
+  // A reservation may leave gaps in the drawing.
+  if advice_for(shop).get(1)?.suggestions.first() is some(it) { it.reserve_in(edit shop) }
+
+  for line in quote.quotes(shop).flat_map(it => it.lines) {
+    drawn = (line.purchase.sheets.last() else continue).placements
+    length = (drawn.map(it => it.rect.right).max() else 0) + margin.0 - 1
+    width = (drawn.map(it => it.rect.bottom).max() else 0) + margin.1 - 1
+    id = shop.add_offcut(offcut(length, width))
+    expect advice_for(shop)[id].suggestions
+      .any(it => it.kitchen == line.kitchen and not it.is_team() and it.sheets_saved > 0)
+  }
+}
