@@ -135,15 +135,15 @@ fn Layout.trim(edit self, index: Size, direction: Direction, measure: Mm) {
   if cut.far(@kerf) is some(rest) { @spares.push(rest) }
 }
 
-// The same cuts at the same settings of the fence, with another blade. It's none if a part no
-// longer fits in its panel, which only a wider blade can cause.
-pub fn Layout.sawn_again(self, kerf: Kerf) -> Layout? {
+// The same cuts at the same settings of the fence, on another board or with another blade. It's
+// none if a part no longer fits in its panel, which takes a smaller board or a wider blade.
+pub fn Layout.sawn_again(self, board: Extent, kerf: Kerf) -> Layout? {
   claim if result is some(it) {
-    it.board == @board and it.kerf == kerf and it.pieces() == @pieces()
+    it.board == board and it.kerf == kerf and it.pieces() == @pieces()
   }
 
   // For each of the new spares, this has the panel that it stands for in the old layout.
-  var again = Layout(@board, kerf), origins: List<Rect?> = [@board.rect()]
+  var again = Layout(board, kerf), origins: List<Rect?> = [@board.rect()]
   for cut in @cuts {
     index = origins.find(cut.panel) else continue
     again.trim(index, cut.direction, cut.measure())

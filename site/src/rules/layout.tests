@@ -86,6 +86,6 @@ test "any layout can be sawn again with a blade that's no wider" (
     layout.place(Piece { part, extent, grain: :along }, Spot { spare, extent, first_cut })
   }
 
-  expect layout.sawn_again(layout.kerf) == layout
-  expect layout.sawn_again(min(kerfs.0, kerfs.1))?.pieces() == layout.pieces()
+  expect layout.sawn_again(layout.board, layout.kerf) == layout
+  expect layout.sawn_again(layout.board, min(kerfs.0, kerfs.1))?.pieces() == layout.pieces()
 }

@@ -146,7 +146,7 @@ pub fn relaid(layout: Layout, kerf: Kerf) -> Layout? {
   if best.left_over.is_empty() { return best.layout }
 
   // The rules of thumb can miss a layout that they found for the old saw, even with more room.
-  layout.sawn_again(kerf)
+  layout.sawn_again(layout.board, kerf)
 }
 
 // The spare that the piece comes closest to filling, along either of its sides.

@@ -98,12 +98,26 @@ fn candidates(offcut: Extent, purchase: Purchase) -> List<Layout> {
     }
   }
 
+  // The rules of thumb can miss a layout that they found for a new sheet.
+  if last_sheet_on(offcut, purchase) is some(layout) {
+    parts = layout.placements.map(placed => placed.piece.part).sorted()
+    if not by_parts.has(parts) { by_parts[parts] = layout }
+  }
+
   prove every _, it in by_parts { can_start } by {
     spec first = it.placements[0].piece
     prove it.copies(first) > 0 and first.fits_on(offcut)
   }
 
   by_parts.values()
+}
+
+fn last_sheet_on(offcut: Extent, purchase: Purchase) -> Layout? {
+  claim if result is some(it) {
+    is_drawn_for(it, offcut, purchase) and is_still_needed(it, purchase)
+  }
+
+  (try purchase.sheets.last()).sawn_again(offcut, purchase.kerf)
 }
 
 // The biggest parts use an offcut best, but it's those on the emptiest sheet that keep it on the
