@@ -181,3 +181,14 @@ test "any offcut that the last sheet's drawing fits on saves a sheet" (
       .any(it => it.kitchen == line.kitchen and not it.is_team() and it.sheets_saved > 0)
   }
 }
+
+test "a team doesn't use up an offcut that the saving can do without" {
+  var shop = workshop_with(1, [offcut(1500, 400), offcut(1100, 600), offcut(1300, 700)])
+  shop.remove_part(helpers.sides)
+  _ = shop.add_part(part("Shelf", 4, 300, 500))
+  _ = shop.add_part(part("Plinth", 4, 1200, 200))
+  _ = shop.add_part(part("Larder side", 4, 1800, 600))
+  team = advice_for(shop)[1].suggestions[0]
+  expect team.layouts.keys() == [3, 1] and team.saving == 60
+  expect advice_for(shop)[2].verdict == :only_fits
+}
