@@ -77,7 +77,8 @@ pub fn is_all_samples(shop: Workshop) -> Bool {
   shop.kitchens.all((id, kitchen) => original.kitchens.get(id) == kitchen)
     and shop.parts.all((id, part) => original.parts.get(id) == part)
     and shop.offcuts.all(
-      (id, offcut) => original.offcuts.get(id) is some(it) and offcut == Offcut { ..it, pile: offcut.pile }
+      (id, offcut) => original.offcuts.get(id) is some(it)
+        and offcut == Offcut { ..it, pile: offcut.pile }
     )
 }
 

@@ -94,7 +94,9 @@ view Partners(id: Int, team: Suggestion, tone: Tone) {
 view Plan(layout: Layout, tone: Tone) {
   var lit_cut: Int? = none
 
-  fn step(change: Int) { @lit_cut = ((@lit_cut else 0) + change).clamp(0, layout.cuts.size - 1) }
+  fn step(change: Int) {
+    @lit_cut = ((@lit_cut else 0) + change).clamp(0, layout.cuts.size - 1)
+  }
 
   <figure style.--ratio={F64(layout.board.length) / F64(layout.board.width)}>
     <div class="measured">
@@ -117,7 +119,11 @@ view Plan(layout: Layout, tone: Tone) {
       on.keydown.up.prevent={step(-1)}
     >
       for i, cut in layout.cuts key i {
-        <li class.lit={i == @lit_cut} on.pointerenter={@lit_cut = i} on.pointerleave={@lit_cut = none}>
+        <li
+          class.lit={i == @lit_cut}
+          on.pointerenter={@lit_cut = i}
+          on.pointerleave={@lit_cut = none}
+        >
           <b>{instruction(cut)}</b>
           <small>" from {cut.panel.extent().label()}"</small>
         </li>
