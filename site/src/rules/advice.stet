@@ -27,9 +27,20 @@ pub spec fn are_drawn_for(layouts: Map<Int, Layout>, shop: Workshop, line: Line)
   }
 }
 
+pub spec fn Suggestion.is_sound(self, shop: Workshop, line: Line) -> Bool {
+  @is_honest(shop, line) and (not @is_team() or @layouts.keys().all(id => @needs(id, line)))
+}
+
+// Whether the other offcuts, cut as they're drawn, would save less without this one.
+pub spec fn Suggestion.needs(self, id: Int, line: Line) -> Bool {
+  others = @layouts.entry_list().filter(it => it.key != id).map(it => it.value)
+  rest = line.purchase.after(others) else return true
+  line.purchase.sheets.size - rest.sheets.size < @sheets_saved
+}
+
 // Whether it takes only parts that this line has still to buy, and its saving is the price of the
 // sheets that would then leave the line.
-pub spec fn Suggestion.is_sound(self, shop: Workshop, line: Line) -> Bool {
+pub spec fn Suggestion.is_honest(self, shop: Workshop, line: Line) -> Bool {
   @kitchen == line.kitchen
     and are_drawn_for(@layouts, shop, line)
     and (every piece: Piece {
