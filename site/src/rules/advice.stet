@@ -125,6 +125,7 @@ pub fn Suggestion.reserve_in(self, edit shop: Workshop) {
 
 pub fn Suggestion.purchase_after(self, before: Purchase) -> Purchase {
   claim before.after(@layouts.values()) == result
+  claim result.sheets.size <= before.sheets.size
 
   var after = copy before
   layouts = @layouts.values()
@@ -204,7 +205,8 @@ pub fn advise(shop: Workshop, quotes: [Quote]) -> Map<Int, Advice> {
   }
 
   for line in lines {
-    team = find_team(shop, line, free_agents(shop, advice, line)) else continue
+    gathered = find_team(shop, line, free_agents(shop, advice, line)) else continue
+    team = without_passengers(gathered, shop, line)
     prove team.is_sound(shop, line)
     for id, _ in team.layouts {
       invariant every other, given in advice {
@@ -216,7 +218,14 @@ pub fn advise(shop: Workshop, quotes: [Quote]) -> Map<Int, Advice> {
       }
 
       spec before = advice[id]
-      advice[id].verdict = :saves_in_team
+      if team.is_team() {
+        advice[id].verdict = :saves_in_team
+      } else {
+        // All the others were passengers, so this is a better drawing than its own trial found.
+        advice[id].verdict = :saves
+        advice[id].suggestions.retain(it => it.kitchen != team.kitchen)
+      }
+
       advice[id].suggestions.insert(0, team)
       proof a_team_keeps_advice_sound(before, advice[id], team, id, shop, line, lines)
     }
@@ -358,7 +367,7 @@ fn find_team(shop: Workshop, line: Line, offcuts: [Int]) -> Suggestion? {
     every j in 0..i { offcuts[i] != offcuts[j] }
   }
 
-  claim if result is some(team) { team.is_sound(shop, line) and team.sheets_saved > 0 }
+  claim if result is some(team) { team.is_honest(shop, line) and team.sheets_saved > 0 }
   claim if result is some(team) {
     every id, _ in team.layouts { offcuts.has(id) }
   }
@@ -385,4 +394,35 @@ fn find_team(shop: Workshop, line: Line, offcuts: [Int]) -> Suggestion? {
   }
 
   none
+}
+
+// An offcut that joined a team early may not be needed once the later ones have.
+fn without_passengers(take team: Suggestion, shop: Workshop, line: Line) -> Suggestion {
+  proved require team.is_honest(shop, line) and team.sheets_saved > 0
+  claim result.is_sound(shop, line) and result.sheets_saved >= team.sheets_saved
+  claim every id, _ in result.layouts { team.layouts.has(id) }
+
+  var lean = copy team
+  loop {
+    invariant lean.is_honest(shop, line) and lean.sheets_saved >= team.sheets_saved
+    invariant every id, _ in lean.layouts { team.layouts.has(id) }
+
+    passenger = lean.layouts.keys()
+        .first_where(id => lean.less(id, shop, line).sheets_saved >= lean.sheets_saved)
+      else return lean
+    lean = lean.less(passenger, shop, line)
+  }
+}
+
+// The other offcuts of a team, and what they'd save by themselves.
+fn Suggestion.less(self, id: Int, shop: Workshop, line: Line) -> Suggestion {
+  proved require @is_honest(shop, line)
+  claim result.is_honest(shop, line)
+  claim every other, _ in result.layouts { @layouts.has(other) }
+  claim @needs(id, line) == (result.sheets_saved < @sheets_saved)
+
+  var others = copy self
+  others.layouts.retain((other, _) => other != id)
+  rest = others.purchase_after(line.purchase)
+  priced(line, others.layouts, line.sheets() - rest.sheets.size)
 }

@@ -192,3 +192,14 @@ test "a team doesn't use up an offcut that the saving can do without" {
   expect team.layouts.keys() == [3, 1] and team.saving == 60
   expect advice_for(shop)[2].verdict == :only_fits
 }
+
+test "if all the rest of its team were passengers, an offcut saves by itself" {
+  var shop = workshop_with(1, [offcut(1168, 562), offcut(1302, 752)])
+  shop.remove_part(helpers.sides)
+  _ = shop.add_part(part("Back", 6, 845, 560, grain: :either_way))
+  _ = shop.add_part(part("Floor", 6, 564, 560))
+  _ = shop.add_part(part("Plinth", 3, 1587, 100))
+  all_advice = advice_for(shop)
+  expect all_advice.values().map(it => it.verdict) == [:saves, :only_fits]
+  expect all_advice[1].suggestions.map(it => (it.layouts.keys(), it.sheets_saved)) == [([1], 1)]
+}

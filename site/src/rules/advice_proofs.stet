@@ -30,7 +30,11 @@ proof fn a_team_keeps_advice_sound(
     and team.is_sound(shop, line)
     and team.sheets_saved > 0
     and team.layouts.has(id)
-  require now.verdict == :saves_in_team and identical(now.suggestions, [team] + before.suggestions)
+  require now.verdict is :saves | :saves_in_team
+  require identical(
+    now.suggestions,
+    [team] + before.suggestions.filter(it => team.is_team() or it.kitchen != team.kitchen),
+  )
   claim now.is_sound(id, shop, lines) and now.has_best_first()
 }
 
