@@ -373,3 +373,10 @@ test "whatever a drawing's tooltips say of its parts is also written beside it" 
     for i in 1..=tab.count(css(figures)) { check_parts_are_named(tab, "{figures}:nth-child({i})") }
   }
 }
+
+test "emptying the scrap pile asks first if two offcuts on it would save a sheet together" {
+  tab = open_workshop(workshop_with(8, [offcut(800, 600), offcut(800, 600)]))
+  for _ in 0..2 { tab.press("s") }
+  tab.click("Empty the scrap pile")
+  expect tab.is_visible("No. 1 and No. 2 could still save money.")
+}
