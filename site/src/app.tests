@@ -380,3 +380,18 @@ test "emptying the scrap pile asks first if two offcuts on it would save a sheet
   tab.click("Empty the scrap pile")
   expect tab.is_visible("No. 1 and No. 2 could still save money.")
 }
+
+test "the scrap pile is asked about just when the queue would show a price for something on it" {
+  set_time_limit(120s)
+  shop = workshop_with(each(6, 7, 8, 9), List.filled(3, offcut(800, 600)))
+  scrapped = each(1, 2, 3)
+  tab = open_workshop(shop)
+  is_worth_money = tab.count(css(".plank[aria-label^='Offcut 1,'] .tag")) > 0
+  for id in 1..=scrapped {
+    pick(tab, id)
+    tab.press("s")
+  }
+
+  tab.click("Empty the scrap pile")
+  expect tab.count(css("dialog")) == Int(is_worth_money)
+}
