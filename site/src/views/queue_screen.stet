@@ -3,6 +3,7 @@ import icons { Icon }
 import widgets/dialog
 import widgets/toasts
 import ../decisions
+import ../rules/advice
 import ../rules/sample
 import ../state
 import ../wording
@@ -61,7 +62,7 @@ pub view QueueScreen(on.shop) {
 action empty_scrap_pile() {
   skip if running
 
-  valuable = worth_money().filter(id => state.shop.offcuts[id].pile == :scrap)
+  valuable = advice.worth_rescuing(state.shop, state.quotes)
   if not valuable.is_empty() {
     detail = "{wording.numbers(valuable)} could still save money."
     if not await dialog.confirm(
