@@ -95,6 +95,12 @@ pub fn Layout.percent_used(self) -> Int { (@used_area() * 100).ceil_div(@board.a
 // Where to take a piece from: which spare, lying which way, and with which cut first.
 pub data Spot { spare: Size, extent: Extent, first_cut: Direction }
 
+pub spec fn Layout.has_room_for(self, piece: Piece, spot: Spot) -> Bool {
+  spot.spare < @spares.size
+    and @spares[spot.spare].extent().holds(spot.extent)
+    and piece.may_lie_as(spot.extent)
+}
+
 // Saws the piece from the top left corner of a spare, in two cuts at most.
 pub fn Layout.place(edit self, piece: Piece, spot: Spot) {
   require spot.spare < @spares.size and @spares[spot.spare].extent().holds(spot.extent)

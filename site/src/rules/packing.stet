@@ -136,6 +136,9 @@ pub fn relaid(layout: Layout, kerf: Kerf) -> Layout? {
     it.board == layout.board and it.kerf == kerf and has_same_pieces(it, layout)
   }
 
+  claim terminates
+  claim never panics except [prelude.Slice.sum]
+
   pieces = layout.pieces()
   for habit in habits_for(pieces) {
     filled = fill(layout.board, kerf, pieces, habit)
@@ -152,10 +155,12 @@ pub fn relaid(layout: Layout, kerf: Kerf) -> Layout? {
 // The spare that the piece comes closest to filling, along either of its sides.
 fn snuggest_spot(layout: Layout, piece: Piece, habit: Habit) -> Spot? {
   claim (result is none) == layout.spares.all(spare => not piece.fits_on(spare.extent()))
+  claim if result is some(spot) { layout.has_room_for(piece, spot) }
 
   var best: Spot? = none, least_slack = Int.max_value()
   for index, spare in layout.spares {
     invariant if best is none { least_slack == Int.max_value() }
+    invariant if best is some(spot) { layout.has_room_for(piece, spot) }
 
     room = spare.extent()
     if not piece.fits_on(room) { continue }

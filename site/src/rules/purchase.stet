@@ -44,9 +44,13 @@ pub fn Purchase.new(board: Extent, kerf: Kerf, pieces: [Piece]) -> Purchase {
   claim result.board == board and result.kerf == kerf
   claim every piece: Piece { result.copies(piece) == copies_in(pieces, piece) }
   claim result.area_on_sheets() + area_of(result.oversize) == area_of(pieces)
+  claim terminates
+  claim never panics except [prelude.Slice.sum]
 
   var sheets = List<Layout>(), waiting: List<Piece> = pieces
   while not waiting.is_empty() {
+    decreases area_of(waiting)
+
     filled = packing.fill_best(board, kerf, waiting)
     if filled.layout.placements.is_empty() { break }
     sheets.push(filled.layout)
@@ -66,6 +70,8 @@ pub fn Purchase.pieces(self) -> List<Piece> {
 // The estimate once these pieces have come from somewhere else.
 pub fn Purchase.without(self, taken: [Piece]) -> Purchase {
   claim result.board == @board and result.kerf == @kerf
+  claim terminates
+  claim never panics except [prelude.Slice.sum]
   claim result.sheets.size <= @sheets.size
   claim result.area_on_sheets() >= @area_on_sheets() - area_of(taken)
   claim every piece: Piece {
