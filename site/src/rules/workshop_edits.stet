@@ -16,6 +16,12 @@ pub fn Workshop.uses_material(self, id: Int) -> Bool {
 }
 
 pub fn Workshop.remove_material(edit self, id: Int) {
+  claim fails == (old self).uses_material(id)
+  claim every other: Int {
+    @materials.get(other)
+      == if succeeds and other == id { none } else { (old @materials).get(other) }
+  }
+
   claim identical(self, Workshop { ..old self, materials: @materials })
 
   if @uses_material(id) { fail Refusal.in_use }
@@ -23,6 +29,8 @@ pub fn Workshop.remove_material(edit self, id: Int) {
 }
 
 pub fn Workshop.rename_kitchen(edit self, id: Int, name: Str) {
+  claim succeeds == (old @kitchens).has(id)
+  claim if succeeds { is_replaced(@kitchens, old @kitchens, id, Kitchen { name }) }
   claim identical(self, Workshop { ..old self, kitchens: @kitchens })
 
   if not @kitchens.has(id) { fail Refusal.gone }
