@@ -12,27 +12,49 @@ been tried in Chromium.
     stet prove          # proves the claims
     stet release        # writes the site to site/dist
 
+## Questions for the owner
+
+1. **Should an offcut be credited with a sheet that better packing would have saved anyway?** Today
+   it is. Parts of 1600 × 500, 1000 × 400 and four of 700 × 400 are quoted at two sheets, and an
+   offcut of 1600 × 500 "saves" one, though all six can be cut from one sheet. In generated kitchens
+   about 6% of savings were like this, and 17% in long lists of boards. The quote does fall by what
+   was shown. The alternative is a slower search, and to lower the quote without crediting anyone.
+2. **Should a material's thickness be fixed once the rack has offcuts of it?** Today, changing 18 mm
+   ply to 15 mm relabels those offcuts too, and keeps their reservations. That's right for a typing
+   mistake, and wrong for a change of stock. The alternative is to refuse, or to ask which it is.
+3. **Is the browser's storage safe enough?** A browser that's killed can lose the last minute of
+   changes. Saved data that can't be read is set aside at the next change, under the key
+   `workshop.unread`, and the page has no way to get it back. The alternative is to move the data to
+   storage that outlasts a crash, and to offer what was set aside as a download.
+
 ## Using it
 
-It opens on a sample workshop. **Start my own** clears that away.
+It opens on a sample workshop. **Start my own** clears that away, and is offered until he enters an
+offcut, a part or a kitchen. After that there's **Start afresh**, under Workshop.
 
 - **Offcuts** has the rack, with the most valuable offcut on the bench. **Reserve** it (R), **Keep**
   it as stock (K) or **Scrap** it (S). Offcuts that only empty a sheet together are offered
   together. Stock and scrap go on being tried, and get a price tag if a new quote could use them.
+  Scrap joins no team, but emptying the pile asks first if it could save money in one. In the list
+  of cuts, the pointer or the arrow keys light up each cut.
 - **Kitchens** has the cutting lists. Type them in, or paste them from a spreadsheet. When a kitchen
   is marked as built, its offcuts are used up, and their useful leftovers join the queue.
+  A pasted list's columns are name, quantity, length and width in mm, and then perhaps material and
+  grain. It's refused if it has more, or a heading that isn't recognized as saying just that.
 - **Shopping list** has what's left to buy, and a cutting plan to print.
 - **Workshop** has the materials and their prices, the width of the saw's cut, and backups.
 
 Everything is saved in the browser. Undo (Ctrl+Z) goes back up to 100 changes, until the page is
-reloaded or another tab changes something.
+reloaded or another tab changes something. A form for an offcut, a part or a material isn't saved if
+another tab has changed that record since it was opened.
 
 ## The rules, and how they're checked
 
 ### Proved
 
-These are claims in site/src/rules. Most say nothing about a call that panics or never ends, and
-nothing proves that the packing doesn't. They stop at the values that the screens are given.
+These are claims in site/src/rules. Most say nothing about a call that panics or never ends. The
+packing is proved to end, and not to panic unless the sum of one board's parts overflows, but the
+quotes and advice that use it aren't. They stop at the values that the screens are given.
 
 - **Straight cuts, grain and the saw's width** (layout.stet, saw_laws.stet). In every layout, each
   cut runs edge to edge through the board, or through a panel that an earlier cut set free and
@@ -59,6 +81,7 @@ nothing proves that the packing doesn't. They stop at the values that the screen
 - **A suggestion saves just what it shows** (promise.stet, advice.stet, trial.stet). That goes for
   one offcut or a team, and for a saving of nothing. It can be reserved, unless it has an offcut
   that's on the scrap pile. Its line's cost then falls by that amount, and no other line's changes.
+  A team has no passenger: without any one of its offcuts, the rest as drawn would save less.
 - **No usable offcut is written off** (promise.stet, advice.stet). If a part that's still needed
   fits a free offcut, there's a suggestion for that part's kitchen, and the advice isn't to scrap it
   or only keep it. The suggestion that saves the most sheets is first. The queue has each offcut
@@ -83,8 +106,9 @@ season.tests makes random decisions and edits in workshops with three materials 
 each, a plain model saws up every drawing, adds up every quote and tries every suggestion.
 
 - That a thinner blade releases nothing, and that edits and reloads keep the reservations in order.
-- That a team is found, which kitchen is first when two would save as much, whether an offcut that
-  nothing fits is to be kept or scrapped, and the reason that's given.
+- That an offcut saves a sheet if the drawing of the last new sheet fits on it.
+- That a team is found, that it has no scrap in it, which kitchen is first when two would save as
+  much, whether an offcut that nothing fits is to be kept or scrapped, and the reason that's given.
 - That the screens are given the current workshop's quotes and advice, and the sums that they do
   themselves: the price tags, the total saved, the order's total and the count of unpriced parts.
 - Everything that's drawn or worded, and pasting, backups, Undo and two tabs at once.
@@ -92,8 +116,9 @@ each, a plain model saws up every drawing, adds up every quote and tries every s
 ### Not promised
 
 The packing uses rules of thumb. Each estimate is a real cutting plan, but a cleverer one might
-need fewer sheets, or find a saving that this misses. With five kitchens, 1,000 parts and 60
-offcuts, a decision took about half a second on the machine that this was built on.
+need fewer sheets, or find a saving that this misses. A team may not be the smallest that there is.
+With five kitchens, 1,000 parts and 60 offcuts, a decision took about half a second on the machine
+that this was built on. A team of twenty small offcuts adds about a second.
 
 ## What the brief left open
 
@@ -106,6 +131,7 @@ offcuts, a decision took about half a second on the machine that this was built 
 - The offcut that empties a sheet gets the credit for it, even if earlier ones helped.
 - Editing a part, an offcut or the saw releases any reservation that no longer holds, and says so.
   A thinner blade never does. A wider one may, even if some cleverer drawing would still fit.
+- Keeping, scrapping or removing a reserved offcut releases it, and says so.
 - An offcut that no part fits is worth keeping from 400 × 200 for sheets, and 400 × 40 for boards.
 
 ## The code
