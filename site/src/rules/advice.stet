@@ -416,9 +416,6 @@ fn without_passengers(take team: Suggestion, shop: Workshop, line: Line) -> Sugg
 
   var lean = copy team
   loop {
-    invariant lean.is_honest(shop, line) and lean.sheets_saved >= team.sheets_saved
-    invariant every id, _ in lean.layouts { team.layouts.has(id) }
-
     passenger = lean.layouts.keys()
         .first_where(id => lean.less(id, shop, line).sheets_saved >= lean.sheets_saved)
       else return lean

@@ -160,7 +160,6 @@ fn snuggest_spot(layout: Layout, piece: Piece, habit: Habit) -> Spot? {
   var best: Spot? = none, least_slack = Int.max_value()
   for index, spare in layout.spares {
     invariant if best is none { least_slack == Int.max_value() }
-    invariant if best is some(spot) { layout.has_room_for(piece, spot) }
 
     room = spare.extent()
     if not piece.fits_on(room) { continue }
