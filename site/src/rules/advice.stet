@@ -27,6 +27,7 @@ pub spec fn are_drawn_for(layouts: Map<Int, Layout>, shop: Workshop, line: Line)
   }
 }
 
+// Whether it saves what it shows, and a team uses up no offcut for nothing.
 pub spec fn Suggestion.is_sound(self, shop: Workshop, line: Line) -> Bool {
   @is_honest(shop, line) and (not @is_team() or @layouts.keys().all(id => @needs(id, line)))
 }

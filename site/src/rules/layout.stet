@@ -95,6 +95,7 @@ pub fn Layout.percent_used(self) -> Int { (@used_area() * 100).ceil_div(@board.a
 // Where to take a piece from: which spare, lying which way, and with which cut first.
 pub data Spot { spare: Size, extent: Extent, first_cut: Direction }
 
+// Whether `place` can take the piece from there.
 pub spec fn Layout.has_room_for(self, piece: Piece, spot: Spot) -> Bool {
   spot.spare < @spares.size
     and @spares[spot.spare].extent().holds(spot.extent)
