@@ -1,0 +1,63 @@
+#!/usr/bin/env node
+// A change that the page has shown for two seconds outlasts a browser that's killed.
+import assert from "node:assert/strict"
+import { readFileSync } from "node:fs"
+import { setTimeout as sleep } from "node:timers/promises"
+import { launch, newProfile, serve } from "./support/chromium.mjs"
+
+const address = await serve(process.env.SITE)
+
+// As an earlier version of the page saved it. No. 1 is reserved, and saves £60.
+const oldWorkshop = readFileSync(new URL("support/old_workshop.json", import.meta.url), "utf8")
+
+async function open(profile) {
+  const browser = await launch(profile)
+  await browser.visit(address)
+  await browser.until(() => document.querySelector(".total") !== null)
+  return browser
+}
+
+// A browser that was last closed in the ordinary way, with this text saved by an earlier version.
+async function profileWith(saved) {
+  const profile = newProfile(), browser = await launch(profile)
+  await browser.visit(`${address}icon.svg`)
+  await browser.run(saved => localStorage.setItem("workshop", saved), saved)
+  await browser.quit()
+  return profile
+}
+
+async function killAndReopen(browser, profile) {
+  await sleep(2000)
+  await browser.kill()
+  const again = await open(profile)
+
+  // What a crash took comes back a moment after the page opens.
+  await sleep(2000)
+  return again
+}
+
+async function addOffcut(browser, length) {
+  await browser.click("Add offcut")
+  await browser.type("Length in mm", `${length}`)
+  await browser.type("Width in mm", "300")
+  await browser.click("Add to the rack")
+  await browser.until(() => document.querySelector("dialog") === null)
+}
+
+async function fiveOffcuts() {
+  const profile = await profileWith(oldWorkshop)
+  let browser = await open(profile)
+  for (const length of [501, 502, 503, 504, 505]) {
+    await sleep(2000)
+    await addOffcut(browser, length)
+  }
+
+  browser = await killAndReopen(browser, profile)
+  assert.deepEqual(await browser.texts(".bay-queue .timber"), ["2", "3", "4", "5", "6"])
+  assert.deepEqual(await browser.texts(".bay-reserved .timber"), ["1"])
+  assert.deepEqual(await browser.texts(".total strong"), ["£60.00"])
+  assert.deepEqual(await browser.texts(".alert"), [])
+  await browser.kill()
+}
+
+await fiveOffcuts()
