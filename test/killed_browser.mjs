@@ -60,4 +60,42 @@ async function fiveOffcuts() {
   await browser.kill()
 }
 
-await fiveOffcuts()
+const shown = browser => browser.texts(".total strong, .bay, .quote, .alert")
+
+const changes = {
+  keep: browser => browser.click("Keep"),
+  add: browser => addOffcut(browser, 900),
+  async reserve(browser) {
+    await browser.run(() => document.querySelector(".verdict .main").click())
+  },
+  async undo(browser) {
+    await browser.click("Scrap")
+    await sleep(500)
+    await browser.click("Undo")
+  },
+  async startAfresh(browser) {
+    await browser.click("Workshop")
+    await browser.click("Start afresh")
+    await browser.click("Remove them")
+    await browser.click("Offcuts")
+  },
+}
+
+async function everyKindOfChange(names) {
+  const profile = newProfile()
+  let browser = await open(profile)
+  for (const name of names) {
+    await changes[name](browser)
+    await sleep(300)
+    const before = await shown(browser)
+    browser = await killAndReopen(browser, profile)
+    assert.deepEqual(await shown(browser), before, `${name} was lost`)
+  }
+
+  await browser.kill()
+}
+
+await Promise.all([
+  fiveOffcuts(),
+  everyKindOfChange(["keep", "reserve", "add", "undo", "startAfresh"]),
+])

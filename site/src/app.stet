@@ -12,6 +12,9 @@ import ./views/queue_screen { QueueScreen }
 import ./views/shopping_screen { ShoppingScreen }
 import ./views/workshop_screen { WorkshopScreen }
 
+// Nothing is saved where a browser that's killed could lose it.
+claim before Storage.set(area, _, text) { area == :unsent or text is none }
+
 table Screen | title: Str {
   offcuts    | "Offcuts"
   kitchens   | "Kitchens"
