@@ -6,7 +6,7 @@ import ./rules/workshop { Workshop }
 pub fn open_workshop(shop: Workshop) -> BrowserTab {
   tab = open_blank_tab()
   tab.visit("/")
-  tab.store(:local, "workshop", json.encode(shop))
+  tab.store(:unsent, "workshop", json.encode(shop))
   tab.reload()
   tab
 }

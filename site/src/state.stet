@@ -8,15 +8,27 @@ import ./rules/quote { Line }
 import ./rules/records { Money }
 import ./rules/sample
 import ./rules/workshop { Refusal, Workshop }
+import ./saved_texts
 import ./wording
 
 var history = undo.History<Workshop>.new(max_steps: 100)
 
+var inherited = saved_texts.inherited()
+live starting_point = saved_texts.read(@inherited else "") else sample.workshop()
+
 // Undo would erase another tab's work, so it starts over when one saves.
-live store = storage.slot("workshop", sample.workshop(), on.outside_change: @history.clear())
+live store =
+  storage.slot(saved_texts.key, @starting_point, area: :unsent, on.outside_change: @history.clear())
+
+live other_tabs = storage.watch(saved_texts.key, on.outside_change: look_again())
+
+fn look_again() { @inherited = saved_texts.inherited() }
 
 pub live shop = @store.value
-pub live is_unreadable = @store.is_unreadable
+
+pub live is_unreadable =
+  @store.is_unreadable or (@inherited is some(text) and saved_texts.read(text) is none)
+
 pub live quotes = quote.quotes(@shop)
 pub live total_saving: Money = @quotes.sum(it => it.saving())
 pub live advice = advising.advise(@shop, @quotes)
@@ -24,6 +36,8 @@ pub live queue = advising.queue(@shop, @advice)
 
 // Makes a change as one step that can be undone. If it's refused, this says so and returns false.
 pub fn change(make_change: pure fn(edit Workshop) fails Refusal) -> ignorable Bool {
+  // A tab with an earlier version may have saved a moment ago, before this one has heard.
+  @inherited = saved_texts.inherited()
   before = @store.change(saved => {
     was = copy saved
     make_change(edit saved)

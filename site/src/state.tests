@@ -52,14 +52,14 @@ fn start_rewording(record: Record, tab: BrowserTab) {
 }
 
 fn saved_in(tab: BrowserTab) -> Workshop {
-  json.decode<Workshop>(tab.stored(:local, "workshop") else panic("nothing is saved"))
+  json.decode<Workshop>(tab.stored(:unsent, "workshop") else panic("nothing is saved"))
 }
 
 // Returns the workshop as the other tab left it.
 fn remeasure_elsewhere(record: Record, tab: BrowserTab, is_heard: Bool) -> Workshop {
   var saved = saved_in(tab)
   remeasure(record, edit saved)
-  tab.store(:local, "workshop", json.encode(saved), is_heard: is_heard)
+  tab.store(:unsent, "workshop", json.encode(saved), is_heard: is_heard)
   saved
 }
 
