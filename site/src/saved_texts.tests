@@ -1,4 +1,4 @@
-import test_tabs { BrowserTab, open_blank_tab, open_tab }
+import test_tabs { BrowserTab, css, open_blank_tab, open_tab }
 import ./pages { bay }
 import ./rules/helpers { offcut, reservation_of, workshop_with }
 
@@ -50,4 +50,26 @@ test "it's still there if the browser had no room for the first change" {
   expect rack(tab) == ["1", "", "2 3"]
   tab.reload()
   expect rack(tab) == ["1", "2 3", ""]
+}
+
+fn cut_short(text: Str) -> Text { text[..text.size - 20] }
+
+fn discard_first(tab: BrowserTab, answer: Str = "Discard it") {
+  tab.click(css(".alert:nth-of-type(1) button", text: "Discard"))
+  tab.click(answer)
+}
+
+test "a damaged workshop can be downloaded through changes and reloads, until he discards it" {
+  damaged = cut_short(saved_with(3))
+  tab = open_earlier(damaged)
+  expect tab.has_text(css(".alert"), "can't be read")
+  tab.click("Keep")
+  tab.reload()
+  expect tab.has_text(css(".alert"), "can't be read")
+  tab.click("Download")
+  expect tab.downloads().map(it => it.text()) == [damaged]
+
+  discard_first(tab)
+  tab.reload()
+  expect tab.count(css(".alert")) == 0 and bay(tab, "stock") == "1 12"
 }
