@@ -1,3 +1,4 @@
+import random
 import test_tabs { BrowserTab, css, open_blank_tab, open_tab }
 import ./pages { bay }
 import ./rules/helpers { offcut, reservation_of, workshop_with }
@@ -72,4 +73,91 @@ test "a damaged workshop can be downloaded through changes and reloads, until he
   discard_first(tab)
   tab.reload()
   expect tab.count(css(".alert")) == 0 and bay(tab, "stock") == "1 12"
+}
+
+// Downloads everything that's on offer.
+fn on_offer(tab: BrowserTab) -> List<Text> {
+  earlier = tab.downloads().size
+  for i in 1..=tab.count(css(".alert")) {
+    tab.click(css(".alert:nth-of-type({i}) button", text: "Download"))
+  }
+
+  tab.downloads()[earlier..].map(it => it.text())
+}
+
+const damage: List<Text> = ["", "\{\"kerf\": 0}", "\u{feff} Eiche × 2\r\n\t\"🪚\" \\u00d7\n"]
+
+type Step = damage | unheard_damage | change | undo | reload | discard | decline | start_afresh
+
+// Returns what should be on offer afterwards.
+fn take_step(step: Step, tab: BrowserTab, kept: [Text], new_text: Str) -> List<Text> {
+  match step {
+    :damage | :unheard_damage => {
+      // What was there is first set aside, so that it's the page that keeps or loses it.
+      _ = take_step(:change, tab, kept, "")
+      tab.store(:unsent, "workshop", new_text, is_heard: step == :damage)
+      if step == :unheard_damage { _ = take_step(:change, tab, kept, "") }
+      return kept + [Text(new_text)]
+    }
+    :change => {
+      is_thin = tab.value("Width of the saw's cut") == "2"
+      tab.type("Width of the saw's cut", if is_thin { "4 mm" } else { "2 mm" })
+    }
+    :undo => tab.press("ctrl+z")
+    :reload => {
+      tab.reload()
+      tab.click("Workshop")
+    }
+    :discard => if on_offer(tab).first() is some(first) {
+      discard_first(tab)
+      return kept.filter(it => it != first)
+    }
+    :decline => if not kept.is_empty() { discard_first(tab, answer: "Cancel") }
+    :start_afresh => {
+      tab.click("Start afresh")
+      tab.click("Remove them")
+    }
+  }
+
+  kept
+}
+
+test "whatever can't be read is on offer, exactly as it was saved, until he discards just that" {
+  set_time_limit(120s)
+  var rng = random.new(each(0..3)), kept = List<Text>(), steps: List<Step> = Step.all
+  tab = open_blank_tab()
+  for i, name in ["workshop", "workshop.unread", "workshop.unread.2"] {
+    kept.push(damage[(i + rng.below(2)) % damage.size] + "!".repeat(i))
+    tab.store(:local, name, kept[i])
+  }
+
+  tab.visit("/")
+  tab.click("Workshop")
+  steps.extend([:damage, :discard, :reload])
+  rng.shuffle(edit steps)
+  for i, step in steps {
+    kept = take_step(step, tab, kept, "{damage[i % damage.size]}{i}")
+    expect on_offer(tab).sorted() == kept.sorted()
+  }
+}
+
+test "another tab's warning goes when he discards the data, and what it has saved since stays" {
+  first = open_tab("/")
+  first.store(:unsent, "workshop", "damaged")
+  second = open_tab("/")
+  first.click("Discard")
+  second.click("Keep")
+  first.click("Discard it")
+  expect first.count(css(".alert")) == 0 and second.count(css(".alert")) == 0
+  first.reload()
+  expect first.count(css(".alert")) == 0 and bay(first, "stock") == "1 12"
+}
+
+test "it stays on offer if the browser has no room to set it aside" {
+  tab = open_tab("/")
+  tab.store(:unsent, "workshop", "damaged")
+  tab.set_storage_full(true)
+  tab.click("Keep")
+  tab.reload()
+  expect on_offer(tab) == ["damaged"]
 }
