@@ -36,7 +36,6 @@ main > :global([role="tabpanel"]) { margin: 0; padding: 0; }
   font-variant-numeric: tabular-nums;
 }
 
-.alert { margin-bottom: 0.9rem; }
 .history { display: flex; margin-inline-start: -0.75rem; }
 
 @media (width < 58rem) { .screens { order: 1; width: 100%; min-height: 2.6rem; } }

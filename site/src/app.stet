@@ -6,14 +6,19 @@ import widgets/tabs
 import widgets/toasts
 import widgets/tooltips
 import ./decisions
+import ./saved_texts
 import ./state
 import ./views/kitchens_screen { KitchensScreen }
 import ./views/queue_screen { QueueScreen }
+import ./views/set_aside { SetAsideWarnings }
 import ./views/shopping_screen { ShoppingScreen }
 import ./views/workshop_screen { WorkshopScreen }
 
 // Nothing is saved where a browser that's killed could lose it.
 claim before Storage.set(area, _, text) { area == :unsent or text is none }
+
+// Nothing that was set aside is thrown away unless he has confirmed it.
+claim before saved_texts.discard(_) { dialog.confirm returned true }
 
 table Screen | title: Str {
   offcuts    | "Offcuts"
@@ -61,11 +66,7 @@ view Page() {
   >
     <Masthead/>
     <main>
-      if state.is_unreadable {
-        <p class="alert warning" role="alert">
-          "What was saved in this browser can't be read, so this is the sample. You can restore a backup under Workshop."
-        </p>
-      }
+      <SetAsideWarnings/>
       <tabs.Panel id="screens">
         match @screen {
           :offcuts => <QueueScreen on.shop={@screen = :shopping}/>

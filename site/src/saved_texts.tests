@@ -1,5 +1,5 @@
 import random
-import test_tabs { BrowserTab, css, open_blank_tab, open_tab }
+import test_tabs { BrowserTab, css, open_blank_tab, open_tab, wait }
 import ./pages { bay }
 import ./rules/helpers { offcut, reservation_of, workshop_with }
 
@@ -82,6 +82,8 @@ fn on_offer(tab: BrowserTab) -> List<Text> {
     tab.click(css(".alert:nth-of-type({i}) button", text: "Download"))
   }
 
+  // After ten downloads in quick succession, the rest come a moment later.
+  wait(2s)
   tab.downloads()[earlier..].map(it => it.text())
 }
 

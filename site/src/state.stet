@@ -13,6 +13,7 @@ import ./wording
 
 var history = undo.History<Workshop>.new(max_steps: 100)
 
+pub var set_aside = saved_texts.set_aside()
 var inherited = saved_texts.inherited()
 live starting_point = saved_texts.read(@inherited else "") else sample.workshop()
 
@@ -22,13 +23,22 @@ live store =
 
 live other_tabs = storage.watch(saved_texts.key, on.outside_change: look_again())
 
-fn look_again() { @inherited = saved_texts.inherited() }
+fn look_again() { (@inherited, @set_aside) = (saved_texts.inherited(), saved_texts.set_aside()) }
+
+// It looks before and after, since this tab may not have heard what another has just stored.
+fn save<R: Owned, E>(make_change: pure fn(edit Workshop) -> R fails E) -> R fails E {
+  @inherited = saved_texts.inherited()
+  outcome = @store.change(make_change)
+  look_again()
+  outcome
+}
+
+pub fn discard(text: Str) {
+  saved_texts.discard(text)
+  look_again()
+}
 
 pub live shop = @store.value
-
-pub live is_unreadable =
-  @store.is_unreadable or (@inherited is some(text) and saved_texts.read(text) is none)
-
 pub live quotes = quote.quotes(@shop)
 pub live total_saving: Money = @quotes.sum(it => it.saving())
 pub live advice = advising.advise(@shop, @quotes)
@@ -36,9 +46,7 @@ pub live queue = advising.queue(@shop, @advice)
 
 // Makes a change as one step that can be undone. If it's refused, this says so and returns false.
 pub fn change(make_change: pure fn(edit Workshop) fails Refusal) -> ignorable Bool {
-  // A tab with an earlier version may have saved a moment ago, before this one has heard.
-  @inherited = saved_texts.inherited()
-  before = @store.change(saved => {
+  before = save(saved => {
     was = copy saved
     make_change(edit saved)
     was
@@ -89,7 +97,7 @@ pub fn redo_change() {
 // Another tab may have saved a moment ago, before this one has heard. Then its work stands.
 fn go_to(restored: Workshop) {
   shown = copy @shop
-  @store.change(saved => if saved == shown { saved = restored })
+  save(saved => if saved == shown { saved = restored })
 }
 
 pub fn money(amount: Money) -> Text { locale.money(amount, @shop.currency.code) }
