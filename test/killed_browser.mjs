@@ -95,7 +95,23 @@ async function everyKindOfChange(names) {
   await browser.kill()
 }
 
+async function damagedWorkshop() {
+  const profile = await profileWith(oldWorkshop.slice(0, -20))
+  let browser = await open(profile)
+  await browser.click("Keep")
+  browser = await killAndReopen(browser, profile)
+  assert.equal((await browser.texts(".alert")).length, 1)
+
+  await browser.click("Discard")
+  await browser.click("Discard it")
+  browser = await killAndReopen(browser, profile)
+  assert.deepEqual(await browser.texts(".alert"), [])
+  assert.deepEqual(await browser.texts(".bay-stock .timber"), ["1", "12"])
+  await browser.kill()
+}
+
 await Promise.all([
   fiveOffcuts(),
+  damagedWorkshop(),
   everyKindOfChange(["keep", "reserve", "add", "undo", "startAfresh"]),
 ])

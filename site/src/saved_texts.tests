@@ -163,3 +163,29 @@ test "it stays on offer if the browser has no room to set it aside" {
   tab.reload()
   expect on_offer(tab) == ["damaged"]
 }
+
+test "what an earlier version's tab saves after this one has taken over is offered too" {
+  tab = open_earlier(saved_with(3))
+  tab.click("Keep")
+  tab.reload()
+  expect on_offer(tab) == []
+
+  tab.store(:local, "workshop", saved_with(4))
+  expect tab.has_text(css(".alert"), "an earlier version of this page")
+  tab.click("Keep")
+  tab.reload()
+  expect on_offer(tab) == [saved_with(4)] and rack(tab) == ["1", "", "2 3"]
+  discard_first(tab)
+  tab.reload()
+  expect on_offer(tab) == [] and rack(tab) == ["1", "", "2 3"]
+}
+
+test "the workshop that was taken over doesn't come back when a later one is damaged" {
+  tab = open_earlier(saved_with(3))
+  tab.click("Keep")
+  tab.store(:unsent, "workshop", "damaged")
+  tab.reload()
+  expect on_offer(tab) == ["damaged"] and tab.is_visible("Start my own")
+  discard_first(tab)
+  expect on_offer(tab) == [] and tab.is_visible("Start my own")
+}

@@ -29,6 +29,7 @@ fn look_again() { (@inherited, @set_aside) = (saved_texts.inherited(), saved_tex
 fn save<R: Owned, E>(make_change: pure fn(edit Workshop) -> R fails E) -> R fails E {
   @inherited = saved_texts.inherited()
   outcome = @store.change(make_change)
+  if @inherited is some(text) { saved_texts.take_over(text) }
   look_again()
   outcome
 }
