@@ -1,0 +1,69 @@
+import test_tabs { BrowserTab, css }
+import ../pages { bay, open_workshop, pick }
+import ../rules/helpers { offcut, reservation_of, thick, workshop_with }
+import ../rules/workshop { Workshop }
+
+with test_tabs
+
+// One side is reserved from No. 1, and No. 2 is on the scrap pile.
+fn booked() -> Workshop {
+  var shop = workshop_with(1, [offcut(730, 570), offcut(300, 300)])
+  shop.change_material(thick, Material { ..shop.materials[thick], name: "birch ply", price: 96 })
+  shop.reserve(1, reservation_of(shop, 1, 1))
+  shop.move_offcut(2, :scrap)
+  shop
+}
+
+fn save_ply(tab: BrowserTab, thickness: Str) {
+  tab.click("Workshop")
+  tab.click("Edit 18 mm birch ply")
+  tab.type("Thickness in mm", thickness)
+  tab.type("Price of one", "80")
+  tab.click("Save")
+}
+
+fn price_list(tab: BrowserTab) -> List<Text> {
+  tab.click("Workshop")
+  tab.texts(css("tbody tr:has(button)")).map(row => row.replace(" 2440 × 1220 sheet", ""))
+}
+
+// Both offcuts and the side are of this material, the reservation stands, and it saves this much.
+fn check_rack(tab: BrowserTab, label: Str, saved: Str) {
+  tab.click("Offcuts")
+  expect (bay(tab, "reserved"), bay(tab, "scrap")) == ("1", "2")
+  for id in 1..=2 {
+    pick(tab, id)
+    expect tab.texts(css(".bench h2"))[0].starts_with("{label},")
+  }
+
+  expect tab.texts(css(".total strong")) == [saved]
+  tab.click("Kitchens")
+  expect tab.has_text(css("tbody tr:has(button)"), label)
+}
+
+const question = "The rack has 2 offcuts of 18 mm birch ply."
+const different_stock = "It's different stock"
+const mistake = "It was a mistake"
+
+test "different stock is added as a new material, and the rack stays as it was" {
+  tab = open_workshop(booked())
+  save_ply(tab, "15")
+  expect tab.has_text(css("dialog"), question)
+  tab.click(different_stock)
+  expect price_list(tab) == ["18 mm birch ply £96.00", "6 mm ply £25.00", "15 mm birch ply £80.00"]
+  check_rack(tab, "18 mm birch ply", "£96.00")
+  tab.click("Undo")
+  expect price_list(tab) == ["18 mm birch ply £96.00", "6 mm ply £25.00"]
+  expect tab.is_disabled("Undo")
+}
+
+test "a thickness that was a mistake is corrected everywhere, and the reservation stands" {
+  tab = open_workshop(booked())
+  save_ply(tab, "15")
+  tab.click(mistake)
+  expect price_list(tab) == ["15 mm birch ply £80.00", "6 mm ply £25.00"]
+  check_rack(tab, "15 mm birch ply", "£80.00")
+  tab.click("Undo")
+  check_rack(tab, "18 mm birch ply", "£96.00")
+  expect tab.is_disabled("Undo")
+}
