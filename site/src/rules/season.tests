@@ -8,7 +8,7 @@ import ./geometry { Extent, Kerf }
 import ./helpers { extent }
 import ./layout { Layout }
 import ./quote { Quote }
-import ./records { Material, Money, Offcut, Part, Pile, Reservation }
+import ./records { Material, Money, Offcut, Part, Pile, Reservation, Thickness }
 import ./shopping
 import ./workshop { Workshop }
 
@@ -163,6 +163,10 @@ fn drawn(layout: Layout, part: Int) -> Int { layout.placements.count(it => it.pi
 
 fn unreserved(shop: Workshop, part: Int) -> Int {
   shop.parts[part].quantity - shop.reservations.values().sum(it => drawn(it.layout, part))
+}
+
+fn thickness_of_each_offcut(shop: Workshop) -> Map<Int, Thickness> {
+  Map.of(shop.offcuts.keys(), id => (id, shop.materials[shop.offcuts[id].material].thickness))
 }
 
 fn may_lie_in(part: Part, length: Int, width: Int) -> Bool {
@@ -330,7 +334,12 @@ fn run_season(seed: u64, event_count: Int) -> Set<Text> {
   for _ in 0..event_count {
     event: Event = if rng.below(2) == 0 { :reserve } else { Event.all[rng.below(Event.all.size)] }
     held = shop.reservations.size
+    thicknesses = thickness_of_each_offcut(shop)
     expected = happen(event, edit rng, edit shop)
+    if event != :change_offcut {
+      for id, now in thickness_of_each_offcut(shop) { expect (thicknesses.get(id) else now) == now }
+    }
+
     expect shop.reservations.keys() == expected
     for id, it in shop.reservations { _ = check_on_offcut(shop, id, it.layout, it.kitchen) }
 

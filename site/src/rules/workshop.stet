@@ -4,7 +4,7 @@ import json { Json }
 import ./geometry { Extent, Kerf }
 import ./layout { Layout, Piece }
 import ./packing
-import ./records { Currency, Kitchen, Material, Offcut, Part, Pile, Reservation }
+import ./records { Currency, Kitchen, Material, Offcut, Part, Pile, Reservation, Thickness }
 
 part workshop_edits
 part workshop_proofs

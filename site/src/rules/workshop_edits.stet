@@ -2,7 +2,13 @@
 // claims say that it releases no others.
 part of workshop
 
+spec fn Workshop.thickness_of(self, offcut: Int) -> Thickness? {
+  @materials.get((try @offcuts.get(offcut)).material)?.thickness
+}
+
 pub fn Workshop.change_material(edit self, id: Int, material: Material) {
+  // No wood on the rack is relabelled with another thickness.
+  claim every offcut: Int { @thickness_of(offcut) == (old self).thickness_of(offcut) }
   claim succeeds == (old @materials).has(id)
   claim if succeeds { is_replaced(@materials, old @materials, id, material) }
   claim identical(self, Workshop { ..old self, materials: @materials })
