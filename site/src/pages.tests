@@ -11,6 +11,10 @@ pub fn open_workshop(shop: Workshop) -> BrowserTab {
   tab
 }
 
+pub fn saved_in(tab: BrowserTab) -> Workshop {
+  json.decode<Workshop>(tab.stored(:unsent, "workshop") else panic("nothing is saved"))
+}
+
 // The numbers on the offcuts in one bay of the rack.
 pub fn bay(tab: BrowserTab, name: Str) -> Text { tab.texts(css(".bay-{name} .timber")).join(" ") }
 

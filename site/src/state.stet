@@ -77,6 +77,7 @@ table explain(refusal: Refusal) -> Str {
   :gone             => "That has been removed in the meantime, so nothing was changed."
   :changed          => "Another tab has changed that, so this wasn't saved. Close it and open it again."
   :in_use           => "Some parts or offcuts are made of this, so it has to stay."
+  :would_relabel    => "Another tab has just added an offcut of this, so it wasn't saved. Try again."
   :already_reserved => "That offcut is already reserved."
   :unsuitable       => "That layout no longer suits the offcut, so nothing was reserved."
   :parts_taken      => "Some of those parts are already reserved from another offcut."

@@ -1,7 +1,7 @@
 // Two tabs at once. Whatever this tab was in the middle of, what the other has saved stays saved.
 import json
 import test_tabs { BrowserTab, css }
-import ./pages { open_workshop }
+import ./pages { open_workshop, saved_in }
 import ./rules/helpers { extent, offcut, sides, thick, workshop_with }
 import ./rules/records { Material, Part }
 
@@ -49,10 +49,6 @@ fn start_rewording(record: Record, tab: BrowserTab) {
   tab.click(screen)
   tab.click(button)
   tab.type(field, "reworded")
-}
-
-fn saved_in(tab: BrowserTab) -> Workshop {
-  json.decode<Workshop>(tab.stored(:unsent, "workshop") else panic("nothing is saved"))
 }
 
 // Returns the workshop as the other tab left it.

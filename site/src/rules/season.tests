@@ -66,6 +66,7 @@ type Event =
   | change_offcut
   | remove_offcut
   | change_material
+  | correct_material
   | set_kerf
   | finish_kitchen
   | remove_kitchen
@@ -128,7 +129,14 @@ fn happen(event: Event, edit rng: Rng, edit shop: Workshop) -> List<Int> {
       held.filter(id => id != offcut_id)
     }
     :change_material => {
-      shop.change_material(before.parts[part_id].material, any_material(edit rng))
+      shop.change_material(before.parts[part_id].material, any_material(edit rng)) catch refusal {
+        expect refusal == :would_relabel and shop == before
+      }
+
+      held
+    }
+    :correct_material => {
+      shop.correct_material(before.parts[part_id].material, any_material(edit rng))
       held
     }
     :set_kerf => {
@@ -336,7 +344,7 @@ fn run_season(seed: u64, event_count: Int) -> Set<Text> {
     held = shop.reservations.size
     thicknesses = thickness_of_each_offcut(shop)
     expected = happen(event, edit rng, edit shop)
-    if event != :change_offcut {
+    if event is not (:change_offcut | :correct_material) {
       for id, now in thickness_of_each_offcut(shop) { expect (thicknesses.get(id) else now) == now }
     }
 

@@ -9,7 +9,7 @@ import ./records { Currency, Kitchen, Material, Offcut, Part, Pile, Reservation,
 part workshop_edits
 part workshop_proofs
 
-pub type Refusal = gone | changed | in_use | already_reserved | unsuitable | parts_taken
+pub type Refusal = gone | changed | in_use | would_relabel | already_reserved | unsuitable | parts_taken
 
 // A form saves its whole record, which would undo any change that was made since it was opened.
 pub fn ensure_unchanged<T: Equal>(now: T?, opened: T?) {

@@ -6,9 +6,27 @@ spec fn Workshop.thickness_of(self, offcut: Int) -> Thickness? {
   @materials.get((try @offcuts.get(offcut)).material)?.thickness
 }
 
+// How many offcuts, in any pile, would get another thickness if this replaced the material.
+pub fn Workshop.relabelled_by(self, id: Int, material: Material) -> Int {
+  if @materials.get(id)?.thickness == material.thickness { return 0 }
+  @offcuts.values().count(offcut => offcut.material == id)
+}
+
 pub fn Workshop.change_material(edit self, id: Int, material: Material) {
   // No wood on the rack is relabelled with another thickness.
   claim every offcut: Int { @thickness_of(offcut) == (old self).thickness_of(offcut) }
+  claim succeeds
+    == ((old @materials).get(id) is some(was)
+      and (was.thickness == material.thickness or (old @offcuts).all((_, it) => it.material != id)))
+  claim if succeeds { is_replaced(@materials, old @materials, id, material) }
+  claim identical(self, Workshop { ..old self, materials: @materials })
+
+  if @relabelled_by(id, material) > 0 { fail Refusal.would_relabel }
+  @correct_material(id, material)
+}
+
+// He has said that the old thickness was a mistake, so its offcuts and parts all get the new one.
+pub fn Workshop.correct_material(edit self, id: Int, material: Material) {
   claim succeeds == (old @materials).has(id)
   claim if succeeds { is_replaced(@materials, old @materials, id, material) }
   claim identical(self, Workshop { ..old self, materials: @materials })

@@ -1,9 +1,13 @@
 // Adding a material to the price list, or correcting one.
+import widgets/dialog
 import ../rules/geometry { Mm }
 import ../rules/records { Form, Material, Price, Thickness, Tone }
-import ../rules/workshop { ensure_unchanged }
+import ../rules/workshop { Refusal, ensure_unchanged }
 import ../state
 import ./form_parts { FormDialog, NameField, SizeFields, extent_of }
+
+// What he means by a new thickness, when the rack has offcuts of the old one.
+type Meaning = mistake | different_stock
 
 // `id` is none for a new material.
 pub view MaterialForm(id: Int?, on.close) {
@@ -16,25 +20,44 @@ pub view MaterialForm(id: Int?, on.close) {
   var price: Price? = saved(id)?.price
   var tone: Tone = saved(id)?.tone else :birch
   var clash: Text? = none
+  var is_asking = false
 
-  fn submit() {
-    material = Material {
-      name: @name.trim(),
-      thickness: @thickness else return,
-      form: @form,
-      extent: extent_of(@length, @width) else return,
-      price: @price else return,
-      tone: @tone,
-    }
+  live entered: Material? = Material {
+    name: @name.trim(),
+    thickness: try @thickness,
+    form: @form,
+    extent: try extent_of(@length, @width),
+    price: try @price,
+    tone: @tone,
+  }
+
+  live relabelled = if id is some(known) and @entered is some(material) {
+    state.shop.relabelled_by(known, material)
+  } else {
+    0
+  }
+
+  fn submit(meaning: Meaning? = none) {
+    material = copy @entered else return
+    (@is_asking, @clash) = (false, none)
 
     // Two that look alike in a menu would never be tried against each other's parts.
     if state.shop.materials.any((other, it) => other != id and it.is_called(material.label())) {
       @clash = material.label()
+    } else if meaning is none and @relabelled > 0 and saved(id) == @opened {
+      @is_asking = true
     } else if id is some(known) {
-      was = copy @opened
+      (was, told) = (copy @opened, @relabelled)
       is_saved = state.change(shop => {
         ensure_unchanged(shop.materials.get(known), was)
-        shop.change_material(known, material)
+        match meaning {
+          none => shop.change_material(known, material)
+          some(:different_stock) => _ = shop.add_material(material)
+          some(:mistake) => {
+            if shop.relabelled_by(known, material) > told { fail Refusal.would_relabel }
+            shop.correct_material(known, material)
+          }
+        }
       })
 
       if is_saved { on.close() }
@@ -85,6 +108,34 @@ pub view MaterialForm(id: Int?, on.close) {
       <button class="primary">"Save"</button>
     </footer>
   </FormDialog>
+  if @is_asking and @opened is some(was) and @entered is some(now) {
+    <ThicknessQuestion
+      was={was}
+      now={now}
+      count={@relabelled}
+      on.answer={submit(value)}
+      on.close={@is_asking = false}
+    />
+  }
+}
+
+view ThicknessQuestion(was: Material, now: Material, count: Int, on.answer: Meaning, on.close) {
+  <dialog.AlertDialog aria-label="Is it a mistake, or different stock?" on.close={on.close()}>
+    <h2>"Is it a mistake, or different stock?"</h2>
+    <p>"The rack has {count.with_noun("offcut", "offcuts")} of {was.label()}."</p>
+    <p class="muted">
+      "If the old thickness was a mistake, its offcuts and parts all become {now.label()}, and reservations stay."
+    </p>
+    <p class="muted">
+      "If it's different stock, {now.label()} is added as a new material, and {was.label()} stays as it is."
+    </p>
+    <footer>
+      // A second Enter mustn't answer for him.
+      <button class="ghost" autofocus on.click={on.close()}>"Go back"</button>
+      <button on.click={on.answer(:mistake)}>"It was a mistake"</button>
+      <button on.click={on.answer(:different_stock)}>"It's different stock"</button>
+    </footer>
+  </dialog.AlertDialog>
 }
 
 fn saved(id: Int?) -> Material? { state.shop.materials.get(try id) }

@@ -1,6 +1,7 @@
+import json
 import test_tabs { BrowserTab, css }
-import ../pages { bay, open_workshop, pick }
-import ../rules/helpers { offcut, reservation_of, thick, workshop_with }
+import ../pages { bay, open_workshop, pick, saved_in }
+import ../rules/helpers { extent, offcut, reservation_of, thick, thin, workshop_with }
 import ../rules/workshop { Workshop }
 
 with test_tabs
@@ -66,4 +67,55 @@ test "a thickness that was a mistake is corrected everywhere, and the reservatio
   tab.click("Undo")
   check_rack(tab, "18 mm birch ply", "£96.00")
   expect tab.is_disabled("Undo")
+}
+
+test "he can go back to the form, with nothing saved" {
+  tab = open_workshop(booked())
+  save_ply(tab, "15")
+  tab.press(each("enter", "escape"))
+  expect tab.count(css("dialog")) == 1 and tab.value("Thickness in mm") == "15"
+  expect saved_in(tab) == booked()
+}
+
+test "nothing is asked about a price, or about a thickness that no offcut has" {
+  var shop = booked()
+  thickness = each("18", "15")
+  if thickness == "15" {
+    for id in 1..=2 { shop.change_offcut(id, thin, extent(730, 570), "") }
+  }
+
+  tab = open_workshop(shop)
+  save_ply(tab, thickness)
+  expect tab.count(css("dialog")) == 0
+  expect price_list(tab) == ["{thickness} mm birch ply £80.00", "6 mm ply £25.00"]
+}
+
+test "a name and thickness that another material has are refused, even if it has only just come" {
+  var shop = booked()
+  tab = open_workshop(shop)
+  save_ply(tab, "15")
+  _ = shop.add_material(Material { ..shop.materials[thick], thickness: 15 })
+  tab.store(:unsent, "workshop", json.encode(shop))
+  tab.click(each(mistake, different_stock))
+  expect tab.is_visible("There's already a 15 mm birch ply.")
+  tab.click("Save")
+  expect tab.count(css("dialog")) == 1 and saved_in(tab) == shop
+}
+
+test "an offcut that another tab has only just added isn't relabelled before he's told of it" {
+  var shop = booked()
+  is_asked = each(true, false)
+  if not is_asked {
+    for id in 1..=2 { shop.remove_offcut(id) }
+  }
+
+  tab = open_workshop(shop)
+  _ = shop.add_offcut(offcut(900, 600))
+  tab.store(:unsent, "workshop", json.encode(shop), is_heard: false)
+  save_ply(tab, "15")
+  if is_asked { tab.click(mistake) }
+  expect saved_in(tab) == shop
+
+  tab.click("Save")
+  expect tab.has_text(css("dialog"), if is_asked { "3 offcuts of" } else { "1 offcut of" })
 }
