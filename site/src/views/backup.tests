@@ -1,5 +1,6 @@
+import json
 import test_tabs { BrowserTab, css, open_tab }
-import ../pages { bay, open_workshop }
+import ../pages { bay, open_workshop, saved_in }
 import ../rules/helpers { offcut, workshop_with }
 
 with test_tabs
@@ -45,6 +46,21 @@ test "some other file isn't taken for a backup" {
   tab.click("Workshop")
   choose_backup(tab, each("\{}", "Side, 2, 720, 560"))
   expect tab.is_visible("That isn't a backup of a workshop, so nothing was changed.")
+}
+
+test "a backup whose numbering leaves no room to go on is refused, and nothing changes" {
+  shop = workshop_with(7, [offcut(800, 600)])
+  backup = json.encode(workshop_with(7, []))
+  (name, number) = each(("next_offcut", 1), ("next_id", 6))
+  tab = open_workshop(shop)
+  tab.click("Workshop")
+  choose_backup(tab, backup.replace("\"{name}\":{number}", "\"{name}\":9223372036854775807"))
+  expect tab.is_visible("That isn't a backup of a workshop, so nothing was changed.")
+  expect tab.count(css("dialog")) == 0 and saved_in(tab) == shop
+
+  choose_backup(tab, backup)
+  tab.click("Replace")
+  expect saved_in(tab) == workshop_with(7, [])
 }
 
 test "it says so when what's saved can't be read" {
