@@ -9,7 +9,14 @@ import ./records { Currency, Kitchen, Material, Offcut, Part, Pile, Reservation,
 part workshop_edits
 part workshop_proofs
 
-pub type Refusal = gone | changed | in_use | would_relabel | already_reserved | unsuitable | parts_taken
+pub type Refusal =
+  | gone
+  | changed
+  | in_use
+  | would_relabel
+  | already_reserved
+  | unsuitable
+  | parts_taken
 
 // A form saves its whole record, which would undo any change that was made since it was opened.
 pub fn ensure_unchanged<T: Equal>(now: T?, opened: T?) {
@@ -109,6 +116,18 @@ pub fn Workshop.new() -> Workshop {
     next_offcut: 1,
     is_sample: false,
   }
+}
+
+// That's one new record a second for thirty years.
+const numbers_to_spare = 1_000_000_000
+
+pub fn from_backup(text: Str) -> Workshop? {
+  // Whatever is restored, he can go on adding to it.
+  claim if result is some(shop) {
+    max(shop.next_id, shop.next_offcut) + numbers_to_spare <= Int.max_value()
+  }
+
+  json.try_decode<Workshop>(text)
 }
 
 pub fn Workshop.reserved_copies(self, part: Int) -> Int {

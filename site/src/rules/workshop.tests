@@ -160,3 +160,35 @@ test "a kitchen that's built returns each useful leftover in its own wood, under
   expect shop.reservations.keys() == [3] and shop.parts.keys() == [shelf]
   expect shop.finish_kitchen(mill) fails Refusal.gone
 }
+
+// The text, with each run of digits in turn replaced by `number`.
+fn with_each_number_edited(text: Str, number: Int) -> List<Text> {
+  var edited = List<Text>(), at = 0
+  while at < text.size {
+    end = text.bytes.skip(at, ascii_set("0123456789"))
+    if end > at { edited.push("{text[..at]}{number}{text[end..]}") }
+    at = end + 1
+  }
+
+  edited
+}
+
+test "whichever number in a backup is edited, he can go on adding to one that's restored" {
+  number = each(Int.max_value(), Int.max_value() - 1, Int.max_value() - 150, 1 << 62, 1 << 53, 0)
+  for text in with_each_number_edited(json.encode(booked()), number) {
+    var shop = from_backup(text) else continue
+    for _ in 0..100 {
+      material = shop.add_material(shop.materials[thick])
+      kitchen = shop.add_kitchen("Next")
+      _ = shop.add_part(part("Side", 1, 720, 560, kitchen: kitchen, material: material))
+      for _ in 0..2 { _ = shop.add_offcut(offcut(800, 600, material: material)) }
+    }
+
+    expect json.decode<Workshop>(json.encode(shop)) == shop
+  }
+}
+
+test "a backup with high numbers is restored, if there's room after them" {
+  high = Workshop { ..booked(), next_id: 1 << 62, next_offcut: 1 << 62 }
+  expect from_backup(json.encode(high)) == high
+}

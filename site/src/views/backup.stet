@@ -5,7 +5,7 @@ import json
 import uploads
 import widgets/dialog
 import widgets/toasts
-import ../rules/workshop { Workshop }
+import ../rules/workshop
 import ../state
 
 pub view BackupPanel() {
@@ -36,7 +36,7 @@ action restore(file: File) {
   skip if running
 
   text = await Files.read_text(file)
-  restored = json.try_decode<Workshop>(text else "") else return toasts.show(
+  restored = workshop.from_backup(text else "") else return toasts.show(
     "That isn't a backup of a workshop, so nothing was changed.",
     kind: :error,
   )
