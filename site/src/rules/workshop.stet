@@ -121,13 +121,15 @@ pub fn Workshop.new() -> Workshop {
 // That's one new record a second for thirty years.
 const numbers_to_spare = 1_000_000_000
 
+// This asks more than the type does, since a workshop that's already saved has to open regardless.
 pub fn from_backup(text: Str) -> Workshop? {
   // Whatever is restored, he can go on adding to it.
   claim if result is some(shop) {
     max(shop.next_id, shop.next_offcut) + numbers_to_spare <= Int.max_value()
   }
 
-  json.try_decode<Workshop>(text)
+  shop = try json.try_decode<Workshop>(text)
+  if max(shop.next_id, shop.next_offcut) > Int.max_value() - numbers_to_spare { none } else { shop }
 }
 
 pub fn Workshop.reserved_copies(self, part: Int) -> Int {
