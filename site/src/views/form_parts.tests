@@ -1,6 +1,6 @@
 import test_tabs { BrowserTab, css }
 import ../pages { bay, open_workshop }
-import ../rules/helpers { workshop_with }
+import ../rules/helpers { offcut, workshop_with }
 
 with test_tabs
 
@@ -22,4 +22,49 @@ test "a length that's refused says what's allowed, until it's put right" {
   expect refusals(tab) == []
   tab.click("Add to the rack")
   expect bay(tab, "queue") == "1"
+}
+
+// What a field has to say, some entries that it refuses, and those at its limits, which it takes.
+fn rule_for(label: Str) -> (Str, List<Str>, List<Str>) {
+  match label {
+    "Length in mm" | "Width in mm" => (size_rule, ["720.5", "0", "10001"], ["1", "10000"])
+    "Quantity" => ("Enter a whole number, from 1 to 200.", ["2.5", "0", "201"], ["1", "200"])
+    "Thickness in mm" => (
+      "Enter millimetres from 0.1 to 300, with at most one decimal place.",
+      ["18.25", "0", "300.1"],
+      ["0.1", "300"],
+    )
+    "Price of one" => (
+      "Enter a price from 0 to 100,000, with at most two decimal places.",
+      ["9.9999", "-1", "100000.01"],
+      ["0", "100000"],
+    )
+    else => panic("no rule is known for {label}")
+  }
+}
+
+test "in every form, each number that's refused says what's allowed, and its limits are taken" {
+  set_time_limit(120s)
+  (screen, button) =
+    each(("Offcuts", "Edit this offcut"), ("Kitchens", "Edit Side"), ("Workshop", "Edit 6 mm ply"))
+  tab = open_workshop(workshop_with(1, [offcut(800, 600)]))
+  tab.click(screen)
+  tab.click(button)
+  labels = tab.texts(css("dialog label:has([inputmode])"))
+  expect labels.size >= 2
+  for label in labels {
+    (rule, refused, taken) = rule_for(label)
+    for entry in refused + ["lots", ""] {
+      tab.type(label, entry)
+      tab.press("enter")
+      expect refusals(tab) == [rule]
+    }
+
+    for entry in taken {
+      tab.type(label, entry)
+      tab.press("enter")
+      expect tab.count(css("dialog")) == 0
+      tab.click(if screen == "Workshop" { css("tbody tr:last-of-type button") } else { button })
+    }
+  }
 }
