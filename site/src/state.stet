@@ -23,7 +23,9 @@ live store =
 
 live other_tabs = storage.watch(saved_texts.key, on.outside_change: look_again())
 
-fn look_again() { (@inherited, @set_aside) = (saved_texts.inherited(), saved_texts.set_aside()) }
+fn look_again() {
+  (@inherited, @set_aside) = (saved_texts.inherited(), saved_texts.set_aside())
+}
 
 // It looks before and after, since this tab may not have heard what another has just stored.
 fn save<R: Owned, E>(make_change: pure fn(edit Workshop) -> R fails E) -> R fails E {

@@ -8,7 +8,7 @@ import ./records { Material, Part, Quantity }
 
 pub table Fault | advice: Str {
   shape         | "needs a name, a quantity, a length and a width"
-  quantity      | "needs a quantity from 1 to 200"
+  quantity      | "needs a quantity from 1 to 200, as a whole number"
   size          | "needs sizes in whole millimetres, from 1 to 10,000"
   material      | "names a material that isn't under Workshop"
   grain         | "has a grain that isn't “along” or “either way”"

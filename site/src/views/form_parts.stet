@@ -1,4 +1,5 @@
 // The pieces that the page's forms share.
+import browser
 import widgets/dialog
 import ../rules/geometry { Extent, Mm }
 import ../state
@@ -25,10 +26,37 @@ pub view MaterialField(edit material: Int?, label: Str = "Material") {
   </label>
 }
 
+// The label and message of an input that's tied to a number. Left to itself, such an input would
+// only say "This isn't valid."
+pub view NumberField(label: Str, allowed: Str, is_valid: Bool, children: view()) {
+  var was_refused = false
+
+  fn refuse(event: Event) {
+    event.prevent_default()
+    @was_refused = true
+    input = event.target?.as<HTMLInputElement>() else return
+
+    // A screen reader reads out the input's own message.
+    if input.validity.custom_error { input.set_custom_validity(allowed) }
+    if input.form?.query_selector("input:invalid")?.as<HTMLElement>() is some(first) {
+      first.focus()
+    }
+  }
+
+  <div
+    on.mount={element.on_invalid(event => refuse(event), capture: true)}
+    on.input={if is_valid { @was_refused = false }}
+  >
+    <label>{label} children()</label>
+    if @was_refused and not is_valid { <small class="field-error" role="alert">{allowed}</small> }
+  </div>
+}
+
+const sizes = "Enter whole millimetres, from 1 to 10,000."
+
 pub view SizeFields(edit length: Mm?, edit width: Mm?, autofocus: Bool = false) {
   <div class="pair">
-    <label>
-      "Length in mm"
+    <NumberField label="Length in mm" allowed={sizes} is_valid={@length is not none}>
       <input
         id="length"
         required
@@ -37,11 +65,10 @@ pub view SizeFields(edit length: Mm?, edit width: Mm?, autofocus: Bool = false) 
         autofocus={autofocus}
         value={edit @length}
       />
-    </label>
-    <label>
-      "Width in mm"
+    </NumberField>
+    <NumberField label="Width in mm" allowed={sizes} is_valid={@width is not none}>
       <input required inputmode="numeric" autocomplete="off" value={edit @width}/>
-    </label>
+    </NumberField>
     <small class="muted">"The length is the side that runs along the grain."</small>
   </div>
 }

@@ -68,3 +68,14 @@ test "in every form, each number that's refused says what's allowed, and its lim
     }
   }
 }
+
+test "so does a number in a pasted list" {
+  tab = open_workshop(workshop_with(1, []))
+  tab.click("Kitchens")
+  tab.click("Paste a list")
+  tab.type("Lines", "Side, 2.5, 720, 560\nSide, 2, 720.5, 560")
+  expect tab.texts(css(".problems p")) == [
+    "Line 1 needs a quantity from 1 to 200, as a whole number.",
+    "Line 2 needs sizes in whole millimetres, from 1 to 10,000.",
+  ]
+}

@@ -4,7 +4,7 @@ import ../rules/geometry { Mm }
 import ../rules/records { Form, Material, Price, Thickness, Tone }
 import ../rules/workshop { Refusal, ensure_unchanged }
 import ../state
-import ./form_parts { FormDialog, NameField, SizeFields, extent_of }
+import ./form_parts { FormDialog, NameField, NumberField, SizeFields, extent_of }
 
 // What he means by a new thickness, when the rack has offcuts of the old one.
 type Meaning = mistake | different_stock
@@ -73,7 +73,13 @@ pub view MaterialForm(id: Int?, on.close) {
   >
     <div class="pair">
       <NameField name={edit @name} example="birch ply"/>
-      <label>"Thickness in mm" <input required inputmode="decimal" value={edit @thickness}/></label>
+      <NumberField
+        label="Thickness in mm"
+        allowed="Enter millimetres from 0.1 to 300, with at most one decimal place."
+        is_valid={@thickness is not none}
+      >
+        <input required inputmode="decimal" value={edit @thickness}/>
+      </NumberField>
     </div>
     <div class="pair">
       <label>
@@ -82,7 +88,13 @@ pub view MaterialForm(id: Int?, on.close) {
           for choice in Form.all { <option value={choice.name}>{choice.many}</option> }
         </select>
       </label>
-      <label>"Price of one" <input required inputmode="decimal" value={edit @price}/></label>
+      <NumberField
+        label="Price of one"
+        allowed="Enter a price from 0 to 100,000, with at most two decimal places."
+        is_valid={@price is not none}
+      >
+        <input required inputmode="decimal" value={edit @price}/>
+      </NumberField>
     </div>
     <SizeFields length={edit @length} width={edit @width}/>
     <label>

@@ -4,7 +4,7 @@ import ../rules/geometry { Mm }
 import ../rules/records { Part, Quantity }
 import ../rules/workshop { ensure_unchanged }
 import ../state
-import ./form_parts { FormDialog, MaterialField, NameField, SizeFields, extent_of }
+import ./form_parts { FormDialog, MaterialField, NameField, NumberField, SizeFields, extent_of }
 
 // `id` is none for a new part.
 pub view PartForm(kitchen: Int, id: Int?, on.close) {
@@ -55,7 +55,13 @@ pub view PartForm(kitchen: Int, id: Int?, on.close) {
   >
     <div class="pair">
       <NameField name={edit @name} example="Wall shelf"/>
-      <label>"Quantity" <input required inputmode="numeric" value={edit @quantity}/></label>
+      <NumberField
+        label="Quantity"
+        allowed="Enter a whole number, from 1 to 200."
+        is_valid={@quantity is not none}
+      >
+        <input required inputmode="numeric" value={edit @quantity}/>
+      </NumberField>
     </div>
     <MaterialField material={edit @material}/>
     <SizeFields length={edit @length} width={edit @width}/>
