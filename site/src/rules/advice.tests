@@ -203,3 +203,18 @@ test "if all the rest of its team were passengers, an offcut saves by itself" {
   expect all_advice.values().map(it => it.verdict) == [:saves, :only_fits]
   expect all_advice[1].suggestions.map(it => (it.layouts.keys(), it.sheets_saved)) == [([1], 1)]
 }
+
+test "an offcut isn't credited with a sheet that better packing saves anyway" {
+  var shop = workshop_with(1, [offcut(1600, 500)])
+  shop.remove_part(helpers.sides)
+  shop.change_material(helpers.thick, records.Material {
+    ..shop.materials[helpers.thick],
+    price: 96,
+  })
+
+  _ = shop.add_part(part("Top", 1, 1600, 500))
+  _ = shop.add_part(part("Shelf", 1, 1000, 400))
+  _ = shop.add_part(part("Side", 4, 700, 400))
+  expect cost(shop) == 96
+  expect advice_for(shop)[1].verdict == :only_fits and advice_for(shop)[1].saving() == 0
+}

@@ -54,3 +54,9 @@ test "a piece that doesn't fit is no reason to skip a different one" {
   purchase = Purchase(sheet, 3, pieces(1, 100, 1250) + pieces(1, 100, 50))
   expect purchase.sheets.size == 1 and purchase.oversize.size == 1
 }
+
+test "28 stiles and rails come from three boards, if each strip has the right mix" {
+  lengths = [(14, 716), (2, 376), (4, 326), (6, 276), (2, 176)]
+  wanted = lengths.flat_map(((count, length)) => pieces(count, length, 70))
+  expect Purchase(Extent { length: 2400, width: 150 }, 4, wanted).sheets.size == 3
+}
