@@ -194,14 +194,25 @@ test "a team doesn't use up an offcut that the saving can do without" {
 }
 
 test "if all the rest of its team were passengers, an offcut saves by itself" {
+  var shop = workshop_with(1, [offcut(1106, 634), offcut(1231, 580)])
+  shop.remove_part(helpers.sides)
+  _ = shop.add_part(part("Back", 4, 844, 560, grain: :either_way))
+  _ = shop.add_part(part("Floor", 4, 364, 560))
+  _ = shop.add_part(part("Plinth", 3, 1437, 100))
+  all_advice = advice_for(shop)
+  expect all_advice.values().map(it => it.verdict) == [:saves, :only_fits]
+  expect all_advice[1].suggestions.map(it => (it.layouts.keys(), it.sheets_saved)) == [([1], 1)]
+}
+
+test "an offcut saves a sheet if a search can close the gaps that its parts leave" {
   var shop = workshop_with(1, [offcut(1168, 562), offcut(1302, 752)])
   shop.remove_part(helpers.sides)
   _ = shop.add_part(part("Back", 6, 845, 560, grain: :either_way))
   _ = shop.add_part(part("Floor", 6, 564, 560))
   _ = shop.add_part(part("Plinth", 3, 1587, 100))
   all_advice = advice_for(shop)
-  expect all_advice.values().map(it => it.verdict) == [:saves, :only_fits]
-  expect all_advice[1].suggestions.map(it => (it.layouts.keys(), it.sheets_saved)) == [([1], 1)]
+  expect all_advice.values().map(it => (it.verdict, it.saving())) == [(:saves, 60), (:saves, 60)]
+  for id, advice in all_advice { check_promises(shop, id, advice) }
 }
 
 test "an offcut isn't credited with a sheet that better packing saves anyway" {

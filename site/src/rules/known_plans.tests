@@ -5,6 +5,7 @@ import ./geometry { Extent }
 import ./helpers { extent }
 import ./layout { Grain, Piece }
 import ./purchase { Purchase }
+import ./squeeze
 
 const kerf = 3
 
@@ -53,4 +54,26 @@ test "hardly any estimate is longer than a plan that's known" {
   too_long = List.filled_by(300, known_plan)
     .count(known => Purchase(known.board, kerf, known.pieces).sheets.size > known.sheets)
   expect too_long <= 3
+}
+
+test "the search is never called off above a plan that's known" (seed: u32) {
+  known = known_plan(seed)
+  expect squeeze.fewest_possible(known.board, kerf, known.pieces) <= known.sheets
+}
+
+test "the same parts get the same plan, however they're listed" (seed: u32) {
+  known = known_plan(seed)
+  expect Purchase(known.board, kerf, known.pieces)
+    == Purchase(known.board, kerf, known.pieces.reversed())
+}
+
+test "few estimates are too long once a part has been taken out of them" {
+  set_time_limit(120s)
+  too_long = List.filled_by(300, known_plan).count(known => {
+    extra = Piece { part: 99, extent: extent(1500, min(600, known.board.width)), grain: :along }
+    rest = Purchase(known.board, kerf, known.pieces + [extra]).without([extra])
+    rest.sheets.size > known.sheets
+  })
+
+  expect too_long <= 7
 }

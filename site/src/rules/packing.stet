@@ -1,6 +1,6 @@
 // Choosing which pieces to take from a board, and where. These are rules of thumb, which look for a
 // good layout and not the best one. Whatever they choose, Layout keeps it fit to saw.
-import ./geometry { Direction, Extent, Kerf }
+import ./geometry { Direction, Extent, Kerf, max_mm }
 import ./layout { Layout, Piece, Spot }
 
 // A board that has been filled, and the pieces that it had no room for.
@@ -153,13 +153,13 @@ pub fn relaid(layout: Layout, kerf: Kerf) -> Layout? {
 }
 
 // The spare that the piece comes closest to filling, along either of its sides.
-fn snuggest_spot(layout: Layout, piece: Piece, habit: Habit) -> Spot? {
+pub fn snuggest_spot(layout: Layout, piece: Piece, habit: Habit) -> Spot? {
   claim (result is none) == layout.spares.all(spare => not piece.fits_on(spare.extent()))
   claim if result is some(spot) { layout.has_room_for(piece, spot) }
 
-  var best: Spot? = none, least_slack = Int.max_value()
+  var best: Spot? = none, least_slack = max_mm
   for index, spare in layout.spares {
-    invariant if best is none { least_slack == Int.max_value() }
+    invariant if best is none { least_slack == max_mm }
 
     room = spare.extent()
     if not piece.fits_on(room) { continue }
@@ -188,7 +188,7 @@ fn lay(piece: Piece, room: Extent, kerf: Kerf, turning: Turning) -> Extent {
   if is_better_turned { turned } else { straight }
 }
 
-fn slack(room: Extent, extent: Extent) -> Int {
+pub fn slack(room: Extent, extent: Extent) -> Int {
   min(room.length - extent.length, room.width - extent.width)
 }
 

@@ -3,10 +3,22 @@
 import ./geometry { Extent, Kerf }
 import ./layout { Layout, Piece }
 import ./packing { area_of, copies_in }
+import ./squeeze
 
 // Each offcut is tried in many ways, and packing a large kitchen afresh for each would take
 // seconds.
 const most_sheets_repacked = 8
+
+// How many parts the search for a shorter plan may move. That's counted and not timed, so an
+// estimate is the same on any device. It's 40,000, or less for a short list, which has few ways to
+// be laid out.
+fn effort_for_quote(piece_count: Size) -> Size {
+  counted = min(piece_count, 20)
+  100 * counted * counted
+}
+
+// This search is made hundreds of times for each decision.
+const effort_for_gaps = 400
 
 pub type Purchase {
   pub readonly board: Extent,
@@ -39,13 +51,24 @@ pub proof fn prices_just_what_fits(purchase: Purchase, piece: Piece) {
     == if piece.fits_on(purchase.board) { purchase.copies(piece) } else { 0 }
 }
 
-// Fills one sheet after another, each as full as it will go.
 pub fn Purchase.new(board: Extent, kerf: Kerf, pieces: [Piece]) -> Purchase {
   claim result.board == board and result.kerf == kerf
   claim every piece: Piece { result.copies(piece) == copies_in(pieces, piece) }
   claim result.area_on_sheets() + area_of(result.oversize) == area_of(pieces)
+  claim result.sheets.size <= Purchase.sheet_by_sheet(board, kerf, pieces).sheets.size
   claim terminates
   claim never panics except [prelude.Slice.sum]
+
+  var purchase = Purchase.sheet_by_sheet(board, kerf, pieces)
+  purchase.shorten(effort_for_quote(pieces.size))
+  purchase
+}
+
+// Fills one sheet after another, each as full as it will go.
+fn Purchase.sheet_by_sheet(board: Extent, kerf: Kerf, pieces: [Piece]) -> Purchase {
+  claim result.board == board and result.kerf == kerf
+  claim every piece: Piece { result.copies(piece) == copies_in(pieces, piece) }
+  claim result.area_on_sheets() + area_of(result.oversize) == area_of(pieces)
 
   var sheets = List<Layout>(), waiting: List<Piece> = pieces
   while not waiting.is_empty() {
@@ -58,6 +81,15 @@ pub fn Purchase.new(board: Extent, kerf: Kerf, pieces: [Piece]) -> Purchase {
   }
 
   Purchase { board, kerf, sheets, oversize: waiting }
+}
+
+fn Purchase.shorten(edit self, effort: Size) {
+  claim identical(self, Purchase { ..old self, sheets: @sheets })
+    and @sheets.size <= old @sheets.size
+  claim @area_on_sheets() == (old self).area_on_sheets()
+  claim every piece: Piece { @copies(piece) == (old self).copies(piece) }
+
+  if squeeze.fewer_sheets(@board, @kerf, @sheets, effort) is some(fewer) { @sheets = fewer }
 }
 
 pub fn Purchase.pieces(self) -> List<Piece> {
@@ -106,7 +138,7 @@ pub proof fn after_both(purchase: Purchase, first: [Layout], second: [Layout]) {
 }
 
 // Packs the emptiest sheets afresh. By bad luck that can take more sheets than before, and then the
-// old layouts are kept, gaps and all.
+// search for a shorter plan starts from the old layouts, gaps and all.
 fn Purchase.close_gaps(edit self) {
   claim @board == old @board and @kerf == old @kerf
   claim @sheets.size <= old @sheets.size
@@ -116,17 +148,17 @@ fn Purchase.close_gaps(edit self) {
   @sheets.sort_by(sheet => -sheet.used_area())
   settled = max(0, @sheets.size - most_sheets_repacked)
   loose = Purchase { ..self, sheets: @sheets[settled..], oversize: [] }
-  repacked = Purchase(@board, @kerf, loose.pieces())
+  repacked = Purchase.sheet_by_sheet(@board, @kerf, loose.pieces())
   prove every piece in repacked.oversize { false } by {
     prices_just_what_fits(loose, piece)
     prove copies_in(repacked.oversize, piece) > 0
   }
 
-  if settled + repacked.sheets.size > @sheets.size { return }
-
+  var best = if repacked.sheets.size <= loose.sheets.size { repacked } else { loose }
+  best.shorten(effort_for_gaps)
   @sheets.truncate(settled)
-  @sheets.extend(repacked.sheets)
-  @oversize.extend(repacked.oversize)
+  @sheets.extend(best.sheets)
+  @oversize.extend(best.oversize)
 }
 
 // Takes one copy off the last sheet that has one, since later sheets are nearer to being empty.
