@@ -14,9 +14,6 @@ import ./views/set_aside { SetAsideWarnings }
 import ./views/shopping_screen { ShoppingScreen }
 import ./views/workshop_screen { WorkshopScreen }
 
-// Nothing is saved where a browser that's killed could lose it.
-claim before Storage.set(area, _, text) { area == :unsent or text is none }
-
 // Nothing that was set aside is thrown away unless he has confirmed it.
 claim before saved_texts.discard(_) { dialog.confirm returned true }
 

@@ -233,7 +233,11 @@ test "every screen fits a phone" {
 
 test "nothing that's pressed or typed at random breaks the page" {
   set_time_limit(180s)
-  open_tab("/").run_random_steps(80)
+  tab = open_tab("/")
+  tab.run_random_steps(80)
+
+  // Nor does it save anything where a browser that's killed could lose it.
+  expect tab.stored_keys(:local) == [] and tab.stored_keys(:device) == []
 }
 
 test "a later rip is measured from its own panel, and its blade is drawn where it cuts" {
