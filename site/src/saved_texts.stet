@@ -15,7 +15,7 @@ pub fn inherited() -> Text? {
   if has_saved() { none } else { unsettled(:local, key) }
 }
 
-fn has_saved() -> Bool { Storage.get(:unsent, key) is not none }
+pub fn has_saved() -> Bool { Storage.get(:unsent, key) is not none }
 
 // This follows a save that built on the inherited text.
 pub fn take_over(text: Str) {

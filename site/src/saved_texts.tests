@@ -189,3 +189,14 @@ test "the workshop that was taken over doesn't come back when a later one is dam
   discard_first(tab)
   expect on_offer(tab) == [] and tab.is_visible("Start my own")
 }
+
+test "discarding leaves the open workshop as it is, even if the damaged text was its only copy" {
+  tab = open_earlier(saved_with(3))
+  tab.click("Keep")
+  tab.store(:unsent, "workshop", "damaged")
+  expect rack(tab) == ["1", "3", "2"]
+  discard_first(tab)
+  expect rack(tab) == ["1", "3", "2"]
+  tab.reload()
+  expect on_offer(tab) == [] and rack(tab) == ["1", "3", "2"]
+}

@@ -37,7 +37,11 @@ fn save<R: Owned, E>(make_change: pure fn(edit Workshop) -> R fails E) -> R fail
 }
 
 pub fn discard(text: Str) {
+  (shown, had_saved) = (copy @shop, saved_texts.has_saved())
   saved_texts.discard(text)
+
+  // If the text was in the open workshop's place, that would otherwise turn back into the sample.
+  if had_saved and not saved_texts.has_saved() { @store.set(shown) }
   look_again()
 }
 
