@@ -1,0 +1,69 @@
+#!/usr/bin/env node
+// Five kitchens, 1,000 different parts and 60 offcuts. A decision should take up to about a second.
+// This prints the times, and only fails at ten, since the machine may be slow or busy.
+import assert from "node:assert/strict"
+import { launch, newProfile, serve } from "./support/chromium.mjs"
+
+let seed = 1
+const below = limit => (seed = seed * 48271 % 2147483647) % limit
+const numbered = (first, count, make) => Array.from({ length: count }, (_, i) => [first + i, make(i)])
+
+const material = (name, form, length, width) =>
+  ({ name, thickness: 18, form, extent: { length, width }, price: 50, tone: "birch" })
+
+// The third material is oak.
+const size = (material, longest) => ({
+  length: 250 + below(longest),
+  width: material === 3 ? [45, 70, 70, 95, 140][below(5)] : 100 + below(550),
+})
+
+const workshop = {
+  kerf: 3,
+  currency: "pound",
+  materials: [
+    [1, material("birch ply", "sheet", 2440, 1220)],
+    [2, material("spruce ply", "sheet", 2440, 1220)],
+    [3, material("oak", "board", 2400, 150)],
+  ],
+  kitchens: numbered(4, 5, i => ({ name: `Kitchen ${i + 1}` })),
+  parts: numbered(9, 1000, i => ({
+    kitchen: 4 + i % 5,
+    name: "Part",
+    material: 1 + i % 3,
+    extent: size(1 + i % 3, 1000),
+    grain: below(4) === 0 ? "either_way" : "along",
+    quantity: 1,
+  })),
+  offcuts: numbered(1, 60, i =>
+    ({ material: 1 + i % 3, extent: size(1 + i % 3, 1400), note: "", pile: "queue" })),
+  reservations: [],
+  next_id: 1009,
+  next_offcut: 61,
+  is_sample: false,
+}
+
+const address = await serve(process.env.SITE), browser = await launch(newProfile())
+await browser.visit(`${address}icon.svg`)
+await browser.run(saved => localStorage.setItem("workshop", saved), JSON.stringify(workshop))
+await browser.visit(address)
+await browser.until(() => document.querySelector(".verdict") !== null)
+
+const pounds = async selector =>
+  (await browser.texts(selector)).reduce((sum, text) => sum + Number(text.replace(/[^\d.]/g, "")), 0)
+
+for (let decision = 0; decision < 5; decision++) {
+  const [cost, promised] = [await pounds(".quote .cost"), await pounds(".verdict h3")]
+  const milliseconds = await browser.run(async () => {
+    const start = performance.now()
+    document.querySelector(".verdict .main").click()
+    await new Promise(drawn => requestAnimationFrame(() => setTimeout(drawn)))
+    return Math.round(performance.now() - start)
+  })
+
+  console.log(`Saving £${promised} took ${milliseconds} ms.`)
+  assert.ok(promised > 0)
+  assert.equal(await pounds(".quote .cost"), cost - promised)
+  assert.ok(milliseconds < 10_000)
+}
+
+await browser.kill()
