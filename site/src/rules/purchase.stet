@@ -17,8 +17,9 @@ fn effort_for_quote(piece_count: Size) -> Size {
   100 * counted * counted
 }
 
-// This search is made hundreds of times for each decision.
+// This search is made hundreds of times for each decision, and a long list has no time for it.
 const effort_for_gaps = 400
+const most_parts_searched = 100
 
 pub type Purchase {
   pub readonly board: Extent,
@@ -155,7 +156,10 @@ fn Purchase.close_gaps(edit self) {
   }
 
   var best = if repacked.sheets.size <= loose.sheets.size { repacked } else { loose }
-  best.shorten(effort_for_gaps)
+  if @sheets.sum(sheet => sheet.placements.size) <= most_parts_searched {
+    best.shorten(effort_for_gaps)
+  }
+
   @sheets.truncate(settled)
   @sheets.extend(best.sheets)
   @oversize.extend(best.oversize)
