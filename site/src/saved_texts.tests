@@ -200,3 +200,8 @@ test "discarding leaves the open workshop as it is, even if the damaged text was
   tab.reload()
   expect on_offer(tab) == [] and rack(tab) == ["1", "3", "2"]
 }
+
+test "a saved workshop still opens if its numbering would be refused in a backup" {
+  tab = open_earlier(saved_with(3).replace(`"next_offcut":4`, `"next_offcut":9223372036854775807`))
+  expect rack(tab) == ["1", "2 3", ""] and on_offer(tab) == []
+}
