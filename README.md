@@ -8,24 +8,9 @@ It's a page with no server, written in Stet. Stet's pages are experimental, and 
 been tried in Chromium.
 
     stet run --watch    # serves it at http://127.0.0.1:8080, and needs Node 22.15 or later
-    stet test           # runs the tests, some of them in Chromium
+    stet test           # runs the tests, some of them in Chromium, and with --scripts those in test/
     stet prove          # proves the claims
     stet release        # writes the site to site/dist
-
-## Questions for the owner
-
-1. **Should an offcut be credited with a sheet that better packing would have saved anyway?** Today
-   it is. Parts of 1600 × 500, 1000 × 400 and four of 700 × 400 are quoted at two sheets, and an
-   offcut of 1600 × 500 "saves" one, though all six can be cut from one sheet. In generated kitchens
-   about 6% of savings were like this, and 17% in long lists of boards. The quote does fall by what
-   was shown. The alternative is a slower search, and to lower the quote without crediting anyone.
-2. **Should a material's thickness be fixed once the rack has offcuts of it?** Today, changing 18 mm
-   ply to 15 mm relabels those offcuts too, and keeps their reservations. That's right for a typing
-   mistake, and wrong for a change of stock. The alternative is to refuse, or to ask which it is.
-3. **Is the browser's storage safe enough?** A browser that's killed can lose the last minute of
-   changes. Saved data that can't be read is set aside at the next change, under the key
-   `workshop.unread`, and the page has no way to get it back. The alternative is to move the data to
-   storage that outlasts a crash, and to offer what was set aside as a download.
 
 ## Using it
 
@@ -43,18 +28,32 @@ offcut, a part or a kitchen. After that there's **Start afresh**, under Workshop
   grain. It's refused if it has more, or a heading that isn't recognized as saying just that.
 - **Shopping list** has what's left to buy, and a cutting plan to print.
 - **Workshop** has the materials and their prices, the width of the saw's cut, and backups.
+  A new thickness for a material that has offcuts, in any pile, asks which he means. If the old one
+  was a mistake, its offcuts and parts are relabelled and reservations stay. If it's different stock,
+  the form is added as a new material. A backup is refused if it breaks the rules below, or has
+  fewer than a billion numbers left for offcuts or for anything else.
 
-Everything is saved in the browser. Undo (Ctrl+Z) goes back up to 100 changes, until the page is
-reloaded or another tab changes something. A form for an offcut, a part or a material isn't saved if
-another tab has changed that record since it was opened.
+A number that a form refuses says what's allowed.
+
+Everything is saved in the browser, and a change that has shown for two seconds outlasts a browser
+that's killed. The next visit may show the older workshop for a moment, and then catches up.
+Saved data that can't be read gets a warning, and is offered as a download, exactly as it was saved,
+until he discards it and confirms. Undo doesn't bring that back. A workshop that an earlier version
+of the page saved opens as it was. If a tab with that version saves again after this one has, its
+workshop is offered as a download too.
+
+Undo (Ctrl+Z) goes back up to 100 changes, until the page is reloaded or another tab changes
+something. A form for an offcut, a part or a material isn't saved if another tab has changed that
+record since it was opened.
 
 ## The rules, and how they're checked
 
 ### Proved
 
-These are claims in site/src/rules. Most say nothing about a call that panics or never ends. The
-packing is proved to end, and not to panic unless the sum of one board's parts overflows, but the
-quotes and advice that use it aren't. They stop at the values that the screens are given.
+These are claims in site/src/rules, but for the last. Most say nothing about a call that panics or
+never ends. The packing and its search are proved to end, and not to panic unless a sum over the
+parts overflows, but the quotes and advice that use them aren't. They stop at the values that the
+screens are given.
 
 - **Straight cuts, grain and the saw's width** (layout.stet, saw_laws.stet). In every layout, each
   cut runs edge to edge through the board, or through a panel that an earlier cut set free and
@@ -65,6 +64,9 @@ quotes and advice that use it aren't. They stop at the values that the screens a
 - **Thickness** (workshop.stet, advice.stet). A part is only suggested or reserved from an offcut of
   its own material, which is one wood at one thickness. A reservation matches that offcut's size,
   the cutting list and the saw as they are now, whatever has been edited since.
+- **The rack's labels** (workshop_edits.stet). Changing a material leaves every offcut its thickness,
+  and is refused just when it wouldn't. A separate correction relabels them. That the form only makes
+  that correction when he has said it was a mistake is only tested.
 - **No part is reserved from two offcuts** (workshop.stet). The whole rack never holds more copies
   of a part than its cutting list asks for. A reservation that keeps these rules, on a free offcut,
   is never refused.
@@ -72,6 +74,9 @@ quotes and advice that use it aren't. They stop at the values that the screens a
   with one line for each material that it needs. A line has exactly that kitchen's unreserved parts
   of that material, packed for today's sheet and saw. A part is left unpriced just when it's too big
   for a new sheet, and no empty sheet is bought.
+- **The search never makes an estimate longer** (purchase.stet, squeeze.stet). With nothing reserved,
+  it has no more sheets than filling one sheet after another by the rules of thumb takes. How often
+  it has fewer is only measured.
 - **The costs add up** (quote.stet, shopping.stet). A quote costs each line's sheets times their
   price. The shopping list has each material once, with the sheets and cost of all its lines, and
   comes to what the quotes do.
@@ -94,6 +99,9 @@ quotes and advice that use it aren't. They stop at the values that the screens a
 - **A kitchen that's built** (workshop_edits.stet) takes just its own offcuts from the rack. Each
   spare in their drawings that's worth keeping joins the queue once, at its size and in its
   material. Which sizes are worth keeping is only tested.
+- **A backup that's accepted** (workshop.stet) has a billion numbers left, for every kind of record.
+- **Data that was set aside** (app.stet) is only discarded after a yes in a dialog. That it's kept and
+  offered until then is only tested.
 
 ### Checked as the page runs
 
@@ -112,13 +120,34 @@ each, a plain model saws up every drawing, adds up every quote and tries every s
 - That the screens are given the current workshop's quotes and advice, and the sums that they do
   themselves: the price tags, the total saved, the order's total and the count of unpriced parts.
 - Everything that's drawn or worded, and pasting, backups, Undo and two tabs at once.
+- That work outlasts a crash, for which test/killed_browser.mjs kills a real Chromium, and that what
+  an earlier version saved still opens.
 
 ### Not promised
 
-The packing uses rules of thumb. Each estimate is a real cutting plan, but a cleverer one might
-need fewer sheets, or find a saving that this misses. A team may not be the smallest that there is.
-With five kitchens, 1,000 parts and 60 offcuts, a decision took about half a second on the machine
-that this was built on. A team of twenty small offcuts adds about a second.
+Each estimate is a real cutting plan, but a cleverer one might need fewer sheets, or find a saving
+that this misses. Where an estimate is too long, an offcut can still be credited with that sheet.
+A team may not be the smallest that there is.
+
+The packing starts from rules of thumb, and then searches for a plan with fewer sheets. **The search's
+limit** is 40,000 moves of a part, for each material of each kitchen. A list of under 20 parts gets 100
+times the square of their number. Once an offcut has taken its parts, the eight emptiest sheets get 400
+moves, or none if over 100 parts remain. Moves are counted and not timed, and its random choices are
+the same each time, so the same workshop always gets the same estimate.
+
+| Estimates that were too long | Rules of thumb alone | With the search |
+|-|-|-|
+| Of 1,196 in 400 generated kitchens, by a search that was 100 times as long | 144 | 29 |
+| Of 300 lists that were made by sawing up sheets (known_plans.tests) | 16 | 0 |
+| Of those 300, with a large part added and then taken out again | 15 | 5 |
+
+The first row was measured once, on kitchens of 3 to 12 cabinets and some random lists. Most of the 29
+need their sheets to be about 90% full.
+
+With five kitchens, 1,000 different parts in three materials and 60 offcuts, a decision took 0.6 to
+0.9 seconds in Chromium on the machine that this was built on (test/largest_workshop.mjs), and 0.4 to
+0.7 without the search. With all of them in one material it took 1 to 2 seconds, with or without it.
+A team of twenty small offcuts adds about a second.
 
 ## What the brief left open
 
@@ -136,10 +165,10 @@ that this was built on. A team of twenty small offcuts adds about a second.
 
 ## The code
 
-site/src/rules has no vars or views. Read it in this order: geometry, layout, packing, purchase,
-records, workshop, quote, trial and advice. saw_laws, promise and the two _proofs files are only
-there to be proved. state.stet saves the workshop and derives the rest, decisions.stet follows the
-bench, and site/src/views draws it all.
+site/src/rules has no vars or views. Read it in this order: geometry, layout, packing, squeeze,
+purchase, records, workshop, quote, trial and advice. saw_laws, promise and the two _proofs files are
+only there to be proved. state.stet saves the workshop and derives the rest, saved_texts.stet finds
+what else the browser holds, decisions.stet follows the bench, and site/src/views draws it all.
 
 It uses Stet's look, data_table, dialog, menus, tabs, toasts, tooltips, shortcuts, uploads, icons and
 undo. It leaves these parts, which might seem to fit:
