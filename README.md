@@ -139,7 +139,7 @@ the same each time, so the same workshop always gets the same estimate.
 |-|-|-|
 | Of 1,196 in 400 generated kitchens, by a search that was 100 times as long | 144 | 29 |
 | Of 300 lists that were made by sawing up sheets (known_plans.tests) | 16 | 0 |
-| Of those 300, with a large part added and then taken out again | 15 | 5 |
+| Of those 300, with a large part added and then taken out again | 16 | 5 |
 
 The first row was measured once, on kitchens of 3 to 12 cabinets and some random lists. Most of the 29
 need their sheets to be about 90% full.
