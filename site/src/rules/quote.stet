@@ -219,11 +219,13 @@ pub fn quotes(shop: Workshop) -> List<Quote> {
 
   shop.kitchens.map((id, kitchen) => {
     materials = shop.materials.keys().filter(material => needs(shop, id, material))
-    Quote {
-      kitchen: id,
-      name: kitchen.name,
-      lines: materials.map(material => line_for(shop, id, material)),
+    lines = materials.map(material => line_for(shop, id, material))
+    prove every i in 0..lines.size { lines[i].material_id == materials[i] }
+    prove every i in 0..materials.size {
+      every j in 0..i { materials[i] != materials[j] }
     }
+
+    Quote { kitchen: id, name: kitchen.name, lines }
   })
 }
 
