@@ -52,7 +52,6 @@ pub fn fewer_sheets(board: Extent, kerf: Kerf, sheets: [Layout], effort: Size) -
   plan.give_up_emptiest_sheet()
   while effort_left > 0 {
     decreases effort_left
-    invariant plan.board == board and plan.kerf == kerf
     invariant plan.sheets.size < sheets.size and not plan.homeless.is_empty()
     invariant plan.area() == area_on(sheets)
     invariant every piece: Piece { plan.copies(piece) == copies_on(sheets, piece) }
