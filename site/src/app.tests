@@ -1,7 +1,7 @@
 import json
 import test_tabs { BrowserTab, css, open_tab }
 import ./pages { advice_shown, bay, open_workshop, pick }
-import ./rules/helpers { forge, offcut, part, reservation_of, thin, workshop_with }
+import ./rules/helpers { forge, offcut, part, reservation_of, sides, thin, workshop_with }
 
 with test_tabs
 
@@ -398,4 +398,14 @@ test "the scrap pile is asked about just when the queue would show a price for s
 
   tab.click("Empty the scrap pile")
   expect tab.count(css("dialog")) == Int(is_worth_money)
+}
+
+test "a quote has the shorter plan from the start, and no offcut gets a tag for it" {
+  var shop = workshop_with(1, [offcut(1600, 500)])
+  shop.change_part(sides, part("Side", 4, 700, 400))
+  _ = shop.add_part(part("Top", 1, 1600, 500))
+  _ = shop.add_part(part("Shelf", 1, 1000, 400))
+  tab = open_workshop(shop)
+  expect tab.texts(css(".quote .what")) == ["1 × 18 mm ply"]
+  expect advice_shown(tab)[0] == "Saves nothing yet" and tab.count(css(".tag")) == 0
 }
