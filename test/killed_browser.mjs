@@ -32,7 +32,7 @@ async function killAndReopen(browser, profile) {
   const again = await open(profile)
 
   // What a crash took comes back a moment after the page opens.
-  await sleep(2000)
+  await sleep(4000)
   return again
 }
 

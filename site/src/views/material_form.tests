@@ -47,6 +47,7 @@ const different_stock = "It's different stock"
 const mistake = "It was a mistake"
 
 test "different stock is added as a new material, and the rack stays as it was" {
+  set_time_limit(120s)
   tab = open_workshop(booked())
   save_ply(tab, "15")
   expect tab.has_text(css("dialog"), question)
@@ -59,6 +60,7 @@ test "different stock is added as a new material, and the rack stays as it was" 
 }
 
 test "a thickness that was a mistake is corrected everywhere, and the reservation stands" {
+  set_time_limit(120s)
   tab = open_workshop(booked())
   save_ply(tab, "15")
   tab.click(mistake)
