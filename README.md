@@ -22,16 +22,17 @@ offcut, a part or a kitchen. After that there's **Start afresh**, under Workshop
   together. Stock and scrap go on being tried, and get a price tag if a new quote could use them.
   Scrap joins no team, but emptying the pile asks first if it could save money in one. In the list
   of cuts, the pointer or the arrow keys light up each cut.
-- **Kitchens** has the cutting lists. Type them in, or paste them from a spreadsheet. When a kitchen
-  is marked as built, its offcuts are used up, and their useful leftovers join the queue.
+- **Kitchens** has the cutting lists. Type them in, or paste them from a spreadsheet. Each line says
+  how many of it are cut, and the kitchen how many of its boards are sawn.
   A pasted list's columns are name, quantity, length and width in mm, and then perhaps material and
   grain. It's refused if it has more, or a heading that isn't recognized as saying just that.
-- **Shopping list** has what's left to buy, and a cutting plan to print.
+- **Shopping list** has what's left to buy, and a cutting plan to print, with every board's cuts in
+  order. That's where he ticks off each board as he saws it.
 - **Workshop** has the materials and their prices, the width of the saw's cut, and backups.
-  A new thickness for a material that has offcuts, in any pile, asks which he means. If the old one
-  was a mistake, its offcuts and parts are relabelled and reservations stay. If it's different stock,
-  the form is added as a new material. A backup is refused if it breaks the rules below, or has
-  fewer than a billion numbers left for offcuts or for anything else.
+  A new thickness for a material that has sawn boards, or offcuts in any pile, asks which he means.
+  If the old one was a mistake, all of it is relabelled and reservations stay. If it's different
+  stock, the form is added as a new material. A backup is refused if it breaks the rules below, or
+  has fewer than a billion numbers left for offcuts or for anything else.
 
 A number that a form refuses says what's allowed.
 
@@ -45,6 +46,34 @@ workshop is offered as a download too.
 Undo (Ctrl+Z) goes back up to 100 changes, until the page is reloaded or another tab changes
 something. A form for an offcut, a part or a material isn't saved if another tab has changed that
 record since it was opened.
+
+## At the saw
+
+A board here is a new sheet, a new board or a reserved offcut.
+
+- **Sawn** lists the board's leftovers that are worth keeping, all ticked. Those that he leaves ticked
+  join the queue, with a note of where they're from, and he's shown which number to chalk on which
+  until he closes that. A sawn offcut leaves the rack. It's all one step of Undo, and nothing else
+  takes it back. It's refused if another tab has meanwhile sawn or redrawn that board.
+- **Cut is cut.** Its parts are never suggested, reserved or bought again. The board stays in the plan,
+  marked as sawn and drawn as it was, whatever happens to the saw, the material or the list.
+- **The printout stays good.** Marking a board changes no other board's drawing or number. A later
+  edit or reservation may redraw those that aren't sawn, which take the lowest numbers that are free.
+- **Money.** A sawn new sheet leaves "To buy", and stays in the quote at the price that it had when he
+  marked it. No offcut can save it any more. A sawn offcut counts towards the saving as a reservation
+  does, at today's price, but can't be released.
+- **A line with cut copies** can be renamed. Its quantity can rise, which is how he remakes a spoiled
+  part, or fall as far as the number cut. Changing its size, grain or material, or removing it, is
+  refused. Removing the whole quote leaves its leftovers in the rack.
+- **Mark as built** takes every remaining board as sawn, and offers all their leftovers in one list.
+
+What's sawn is saved and backed up with everything else. An older workshop opens with nothing sawn.
+
+These always hold:
+
+- Every copy of a part is in just one place: still to buy, reserved from one offcut, or cut.
+- A board's leftover joins the rack once at most, in its material and at the size that the cuts leave.
+- Marking a board sawn changes no quote's cost or saving.
 
 ## The rules, and how they're checked
 
