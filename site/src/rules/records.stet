@@ -85,6 +85,14 @@ pub fn Reservation.supplies(self, part: Int) -> Bool {
   @layout.placements.any(placed => placed.piece.part == part)
 }
 
+// New sheets are numbered within their kitchen and material. An offcut goes by its chalked number.
+pub type Source = new(number: Int) | offcut(id: Int)
+
+// A new sheet, a new board or a reserved offcut, as it's drawn in a kitchen's cutting plan.
+pub data Board { kitchen: Int, material_id: Int, material: Material, source: Source, layout: Layout }
+
+pub fn Board.is_new(self) -> Bool { @source is :new(_) }
+
 pub table Currency | code: Str | label: Str {
   pound            | "GBP"     | "Pounds (£)"
   euro             | "EUR"     | "Euros (€)"

@@ -2,11 +2,11 @@
 import icons { Icon }
 import ../decisions
 import ../rules/advice { Suggestion }
-import ../rules/geometry { Cut }
 import ../rules/layout { Layout }
 import ../rules/records { Tone }
 import ../state
 import ../wording
+import ./cuts { Cuts }
 import ./drawing { Drawing }
 import ./verdict { Verdict }
 
@@ -89,14 +89,9 @@ view Partners(id: Int, team: Suggestion, tone: Tone) {
   </ul>
 }
 
-// The drawing with its measurements, and the cuts in order. Pointing at a cut lights it up, and so
-// do the arrow keys. The list is one stop for Tab, since it may have hundreds of cuts.
+// The drawing with its measurements, and the cuts in order.
 view Plan(layout: Layout, tone: Tone) {
   var lit_cut: Int? = none
-
-  fn step(change: Int) {
-    @lit_cut = ((@lit_cut else 0) + change).clamp(0, layout.cuts.size - 1)
-  }
 
   <figure style.--ratio={F64(layout.board.length) / F64(layout.board.width)}>
     <div class="measured">
@@ -108,30 +103,5 @@ view Plan(layout: Layout, tone: Tone) {
       <figcaption class="parts">{wording.part_counts(layout.pieces())}</figcaption>
     }
   </figure>
-  if not layout.cuts.is_empty() {
-    <ol
-      class="cuts"
-      aria-label="Cuts, in order"
-      tabindex="0"
-      on.focus={step(0)}
-      on.blur={@lit_cut = none}
-      on.keydown.down.prevent={step(1)}
-      on.keydown.up.prevent={step(-1)}
-    >
-      for i, cut in layout.cuts key i {
-        <li
-          class.lit={i == @lit_cut}
-          on.pointerenter={@lit_cut = i}
-          on.pointerleave={@lit_cut = none}
-        >
-          <b>{instruction(cut)}</b>
-          <small>" from {cut.panel.extent().label()}"</small>
-        </li>
-      }
-    </ol>
-  }
-}
-
-fn instruction(cut: Cut) -> Text {
-  if cut.direction == :rip { "Rip {cut.measure()}" } else { "Crosscut {cut.measure()}" }
+  <Cuts layout={layout} lit_cut={edit @lit_cut}/>
 }

@@ -15,16 +15,17 @@ h3 { font-size: 1.1rem; }
   --tallest: 24rem;
   display: grid;
   grid-template-columns: repeat(auto-fill, minmax(min(100%, 22rem), 1fr));
-  gap: 1rem 1.25rem;
+  gap: 1.5rem 1.25rem;
   align-items: start;
   margin-top: 0.5rem;
 }
 
 .form-board .boards { grid-template-columns: repeat(auto-fill, minmax(min(100%, 34rem), 1fr)); }
 
-figure { margin: 0; break-inside: avoid; }
-figcaption { margin-top: 0.5rem; color: var(--muted-foreground); font-size: 0.8rem; }
-figcaption b { color: var(--primary-text); }
+figure { display: grid; gap: 0.75rem; margin: 0; break-inside: avoid; }
+figcaption { margin: 0; color: var(--muted-foreground); font-size: 0.8rem; }
+figcaption b { color: var(--foreground); font-size: 0.95rem; }
+.reserved figcaption b { color: var(--primary-text); }
 
 /* An offcut is drawn at the scale of the new wood beside it. */
 .to-scale { width: clamp(4rem, 100% * var(--share), 100%); }
@@ -32,6 +33,6 @@ figcaption b { color: var(--primary-text); }
 
 @media print {
   .cutting-plan { margin-top: 1.5rem; }
-  .material { break-inside: avoid; }
+  h3, .from-new { break-after: avoid; }
   .boards { grid-template-columns: 1fr 1fr; }
 }

@@ -1,7 +1,10 @@
 // Where every part of one kitchen comes from: first the new wood, then the reserved offcuts.
+import ../rules/boards
 import ../rules/quote { Line, Quote }
+import ../rules/records { Board }
 import ../state
 import ../wording
+import ./cuts { Cuts }
 import ./drawing { Drawing }
 
 pub view CuttingPlan(quote: Quote) {
@@ -27,31 +30,29 @@ view MaterialPlan(line: Line) {
       </p>
     }
     <div class="boards">
-      for i, sheet in purchase.sheets key i {
-        <figure class="new">
-          <Drawing layout={sheet} tone={material.tone}/>
-          <figcaption>
-            "New {material.form.one} {i + 1}, {sheet.percent_used()}% used: "
-            {wording.part_counts(sheet.pieces())}
-          </figcaption>
-        </figure>
-      }
-      for credit in line.credits key credit.offcut { <Reserved id={credit.offcut} line={line}/> }
+      for board in boards.unsawn(state.shop, line) key board.source { <BoardPlan board={board}/> }
     </div>
   </div>
 }
 
-view Reserved(id: Int, line: Line) {
-  reservation = state.shop.reservations.get(id) else return
-  layout = reservation.layout
+view BoardPlan(board: Board) {
+  var lit_cut: Int? = none
 
-  <figure class="reserved">
-    <div
-      class="to-scale"
-      style.--share={F64(layout.board.length) / F64(line.material.extent.length)}
-    >
-      <Drawing layout={layout} tone={line.material.tone}/>
+  (layout, material) = (board.layout, board.material)
+
+  <figure class={if board.is_new() { "new" } else { "reserved" }}>
+    <figcaption>
+      match board.source {
+        :new(number) => {
+          <b>"New {material.form.one} {number}"</b>", {layout.percent_used()}% used"
+        }
+        :offcut(id) => <b>"Offcut No. {id}"</b>
+      }
+      ": {wording.part_counts(layout.pieces())}"
+    </figcaption>
+    <div class="to-scale" style.--share={F64(layout.board.length) / F64(material.extent.length)}>
+      <Drawing layout={layout} tone={material.tone} numbers_cuts={true} lit_cut={@lit_cut}/>
     </div>
-    <figcaption><b>"Offcut No. {id}"</b>": {wording.part_counts(layout.pieces())}"</figcaption>
+    <Cuts layout={layout} lit_cut={edit @lit_cut}/>
   </figure>
 }

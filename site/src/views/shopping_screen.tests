@@ -1,6 +1,6 @@
 import test_tabs { BrowserTab, css }
 import ../pages { open_workshop }
-import ../rules/helpers { forge, offcut, part, thin, workshop_with }
+import ../rules/helpers { forge, offcut, part, reservation_of, thin, workshop_with }
 
 with test_tabs
 
@@ -54,4 +54,19 @@ test "a part that's too big to price is named" {
     "Too big for a new sheet, and not priced: 2 × Worktop (3000 × 600)",
   ]
   expect tab.texts(css(".from-new")) == ["From 1 sheet: 1 × Side (720 × 560)"]
+}
+
+test "the plan gives each board's cuts in order, and lights them up on that board alone" {
+  var shop = workshop_with(2, [offcut(800, 600)])
+  _ = shop.add_part(part("Panel", 1, 1500, 1220))
+  shop.reserve(1, reservation_of(shop, 1, 1))
+  tab = open_workshop(shop)
+  tab.click("Shopping list")
+  expect tab.texts(css(".new .cuts li"))
+    == ["Crosscut 1500 from 2440 × 1220", "Rip 560 from 937 × 1220", "Crosscut 720 from 937 × 560"]
+  expect tab.texts(css(".reserved .cuts li"))
+    == ["Crosscut 720 from 800 × 600", "Rip 560 from 720 × 600"]
+
+  tab.hover(css(".reserved .cuts li:nth-child(2)"))
+  expect tab.texts(css(".cut.lit")) == ["2"] and tab.count(css(".reserved .cut.lit")) == 1
 }
