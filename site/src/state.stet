@@ -86,7 +86,8 @@ table explain(refusal: Refusal) -> Str {
   :would_relabel    => "Another tab has just added an offcut of this, so it wasn't saved. Try again."
   :already_reserved => "That offcut is already reserved."
   :unsuitable       => "That layout no longer suits the offcut, so nothing was reserved."
-  :parts_taken      => "Some of those parts are already reserved from another offcut."
+  :parts_taken      => "Some of those parts are already reserved from another offcut, or cut."
+  :redrawn          => "Another tab has sawn or redrawn that, so nothing was changed. Look at the plan again."
 }
 
 pub live can_undo = @history.can_undo()

@@ -1,16 +1,28 @@
-// The boards of a cutting plan.
+// The boards of a cutting plan, and what will be left of them.
 import ./layout { Layout }
 import ./quote { Line }
-import ./records { Board, Source }
+import ./records { Board, Offcut, Source }
 import ./workshop { Workshop }
 
 // First the new sheets, and then the reserved offcuts.
 pub fn unsawn(shop: Workshop, line: Line) -> List<Board> {
   sheets = line.purchase.sheets
-  List.filled_by(sheets.size, i => drawn(line, :new(i + 1), sheets[i]))
+  numbers = free_numbers(line.sawn, sheets.size)
+  List.filled_by(sheets.size, i => drawn(line, :new(numbers[i]), sheets[i]))
     + line.credits.filter_map(
       it => drawn(line, :offcut(it.offcut), (try shop.reservations.get(it.offcut)).layout)
     )
+}
+
+// The lowest that no sawn sheet has. So when one more is sawn, the others keep theirs.
+fn free_numbers(sawn: [Board], count: Size) -> List<Int> {
+  var numbers = List<Int>(), next = 1
+  while numbers.size < count {
+    if sawn.all(board => board.source != :new(next)) { numbers.push(next) }
+    next += 1
+  }
+
+  numbers
 }
 
 fn drawn(line: Line, source: Source, layout: Layout) -> Board {
@@ -21,4 +33,31 @@ fn drawn(line: Line, source: Source, layout: Layout) -> Board {
     source,
     layout,
   }
+}
+
+// The pieces that will be worth keeping, once these boards have been cut as drawn.
+pub fn leftovers(shop: Workshop, boards: [Board]) -> List<Offcut> {
+  boards.flat_map(board => {
+    note = "Left from {origin(shop, board)}"
+    board.layout.spares
+      .map(spare => spare.extent())
+      .filter(extent => board.material.form.is_worth_keeping(extent))
+      .map(extent => Offcut { material: board.material_id, extent, note })
+  })
+}
+
+fn origin(shop: Workshop, board: Board) -> Text {
+  match board.source {
+    :new(number) => "{board.material.form.one} {number} of {shop.kitchens[board.kitchen].name}"
+    :offcut(id) => "No. {id}"
+  }
+}
+
+pub fn ticked(offered: [Offcut], unticked: [Int]) -> List<Offcut> {
+  var kept = List<Offcut>()
+  for i, leftover in offered {
+    if not unticked.has(i) { kept.push(leftover) }
+  }
+
+  kept
 }

@@ -1,8 +1,10 @@
 // A small workshop whose answers can be worked out by hand. Six sides come from a sheet.
+import ./boards
 import ./geometry { Extent, Mm }
 import ./layout { Grain }
 import ./packing
-import ./records { Material, Offcut, Part, Quantity, Reservation }
+import ./quote
+import ./records { Board, Material, Offcut, Part, Quantity, Reservation, Source }
 import ./workshop { Workshop }
 
 pub const thick = 1
@@ -62,3 +64,21 @@ pub fn reservation_of(
   layout = packing.fill_best(shop.offcuts[offcut_id].extent, shop.kerf, pieces).layout
   Reservation { kitchen: wanted.kitchen, layout }
 }
+
+// The Mill needs two panels of 1500 × 1220, and each takes a sheet of birch ply at £96.
+pub const panels = sides
+
+pub fn two_panels() -> Workshop {
+  var shop = workshop_with(1, [])
+  shop.change_material(thick, Material { ..shop.materials[thick], name: "birch ply", price: 96 })
+  shop.change_part(panels, part("Panel", 2, 1500, 1220))
+  shop
+}
+
+// One of the boards of the Mill's thick ply that aren't sawn.
+pub fn board_of(shop: Workshop, source: Source) -> Board {
+  plan = boards.unsawn(shop, quote.line_for(shop, mill, thick))
+  plan.first_where(it => it.source == source) else panic("the plan has no such board")
+}
+
+pub fn saw(edit shop: Workshop, source: Source) { shop.saw(board_of(shop, source), []) }

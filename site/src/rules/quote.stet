@@ -1,9 +1,13 @@
 // What each kitchen's material costs, and what the reserved offcuts have taken off that.
+import ./geometry { Kerf }
 import ./layout { Layout, Piece }
 import ./packing { copies_in }
 import ./purchase as purchasing { Purchase }
-import ./records { Material, Money, Part }
+import ./records { Board, Material, Money, Part }
+import ./shopping
 import ./workshop { Workshop }
+
+part quote_basis
 
 // The whole sheets that left the estimate when one offcut was reserved. It's often none.
 pub data Credit { offcut: Int, sheets: Size }
@@ -13,6 +17,8 @@ pub type Line {
   pub readonly kitchen: Int,
   pub readonly material_id: Int,
   pub readonly material: Material,
+  pub readonly sawn: List<Board>,
+  // These two leave out the sheets that are sawn.
   pub readonly sheets_without_offcuts: Size,
   pub readonly purchase: Purchase,
   pub readonly credits: List<Credit>,
@@ -24,11 +30,26 @@ pub type Line {
 pub fn Line.sheets(self) -> Size { @purchase.sheets.size }
 pub fn Line.sheets_saved(self) -> Int { @sheets_without_offcuts - @sheets() }
 
-pub fn Line.cost(self) -> Money {
+pub fn Line.sheets_sawn(self) -> Int { @sawn.count(board => board.is_new()) }
+
+pub fn Line.cost_to_buy(self) -> Money {
   claim result.units == @material.price.units * @purchase.sheets.size
 
   @material.price * @sheets()
 }
+
+// Each new sheet that's sawn counts at the price that it had then.
+pub spec fn Line.pennies_sawn(self) -> Int {
+  @sawn.sum(board => if board.source is :new(_) { board.material.price.units } else { 0 })
+}
+
+pub fn Line.cost_sawn(self) -> Money {
+  claim result.units == @pennies_sawn()
+
+  @sawn.sum(board => board.cost())
+}
+
+pub fn Line.cost(self) -> Money { @cost_to_buy() + @cost_sawn() }
 
 pub fn Line.saving(self) -> Money {
   claim result.units == @material.price.units * (@sheets_without_offcuts - @purchase.sheets.size)
@@ -79,7 +100,7 @@ pub spec fn estimate(shop: Workshop, kitchen: Int, material: Int) -> Purchase? {
 }
 
 // Whether the line is for today's sheet, price and saw, and has the parts of its own kitchen and
-// material that aren't reserved, and nothing else.
+// material that aren't reserved or cut, and nothing else.
 pub spec fn Line.is_true_to(self, shop: Workshop) -> Bool {
   shop.materials.get(@material_id) == @material
     and @purchase.kerf == shop.kerf
@@ -88,35 +109,24 @@ pub spec fn Line.is_true_to(self, shop: Workshop) -> Bool {
     and @credits.map(it => it.offcut) == shop.booked(@kitchen, @material_id).map(it => it.0)
     and every piece: Piece {
       listed = copies_listed(shop.parts, @kitchen, @material_id, piece)
-      reserved = workshop.copies_reserved(shop.reservations, piece.part)
-      @purchase.copies(piece) == if listed == 0 { 0 } else { listed - reserved }
+      @purchase.copies(piece)
+        == if listed == 0 { 0 } else { listed - shop.copies_taken(piece.part) }
     }
 }
 
 // The reservations are replayed in order, so a new one never raises the estimate.
 pub fn line_for(shop: Workshop, kitchen: Int, material_id: Int) -> Line {
-  // Nobody runs short or buys twice: each copy of a part is either on the list or reserved.
+  // Nobody runs short or buys twice: each copy of a part is on the list, reserved or cut.
   claim every id, part in shop.parts {
     if part.kitchen == kitchen and part.material == material_id {
-      result.purchase.copies(part.piece(id)) + workshop.copies_reserved(shop.reservations, id)
-        == part.quantity
+      result.purchase.copies(part.piece(id)) + shop.copies_taken(id) == part.quantity
     }
   }
 
   claim result.kitchen == kitchen and result.material_id == material_id
   claim result.is_true_to(shop)
 
-  material = shop.materials[material_id]
-  purchase = Purchase(material.extent, shop.kerf, pieces_needed(shop.parts, kitchen, material_id))
-  var line = Line {
-    kitchen,
-    material_id,
-    material,
-    sheets_without_offcuts: purchase.sheets.size,
-    purchase,
-    credits: [],
-  }
-
+  var line = basis_of(shop, kitchen, material_id).line()
   offcuts = shop.reservations.keys()
   spec full = line.purchase
   spec entries = shop.reservations.entry_list()
@@ -183,7 +193,9 @@ fn pieces_needed(parts: Map<Int, Part>, kitchen: Int, material: Int) -> List<Pie
 pub data Quote { key kitchen: Int, name: Text, lines: List<Line> }
 
 pub fn Quote.cost(self) -> Money {
-  claim result.units == @lines.sum(line => line.material.price.units * line.purchase.sheets.size)
+  claim result.units == @lines.sum(
+    line => line.material.price.units * line.purchase.sheets.size + line.pennies_sawn()
+  )
 
   @lines.sum(line => line.cost())
 }

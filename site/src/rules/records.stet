@@ -88,10 +88,37 @@ pub fn Reservation.supplies(self, part: Int) -> Bool {
 // New sheets are numbered within their kitchen and material. An offcut goes by its chalked number.
 pub type Source = new(number: Int) | offcut(id: Int)
 
-// A new sheet, a new board or a reserved offcut, as it's drawn in a kitchen's cutting plan.
-pub data Board { kitchen: Int, material_id: Int, material: Material, source: Source, layout: Layout }
+// A new sheet, a new board or a reserved offcut, as it's drawn in a kitchen's cutting plan. Once
+// it's sawn, it keeps the drawing, the look and the price that it had then.
+pub data Board {
+  kitchen: Int,
+  material_id: Int,
+  material: Material,
+  source: Source,
+  layout: Layout,
+}
 
 pub fn Board.is_new(self) -> Bool { @source is :new(_) }
+
+pub fn Board.cost(self) -> Money {
+  if @is_new() { @material.price } else { 0 }
+}
+
+pub fn Board.copies_of(self, part: Int) -> Int {
+  @layout.placements.count(placed => placed.piece.part == part)
+}
+
+pub fn Board.has_place_of(self, other: Board) -> Bool {
+  @kitchen == other.kitchen and @material_id == other.material_id and @source == other.source
+}
+
+// Whether it's the same wood, cut in the same way. Its price may have changed.
+pub fn Board.is_drawn_as(self, other: Board) -> Bool {
+  @has_place_of(other)
+    and @layout == other.layout
+    and @material.thickness == other.material.thickness
+    and @material.form == other.material.form
+}
 
 pub table Currency | code: Str | label: Str {
   pound            | "GBP"     | "Pounds (£)"

@@ -39,7 +39,7 @@ pub fn items(quotes: [Quote]) -> List<Item> {
     line.purchase.sheets.is_empty() or any item in result { item.material_id == line.material_id }
   }
 
-  // The order costs what the quotes do.
+  // The order costs what the quotes do, apart from what's already sawn.
   claim result.sum(item => item.cost.units) == quotes.sum(quote => quote.lines.sum(pennies))
 
   proof lines_cost_what_quotes_do(quotes)
@@ -68,7 +68,7 @@ pub fn items(quotes: [Quote]) -> List<Item> {
     none_yet = Item { material_id: line.material_id, material: line.material, sheets: 0, cost: 0 }
     edit item = by_material.get_or_insert(line.material_id, none_yet)
     item.sheets += line.sheets()
-    item.cost += line.cost()
+    item.cost += line.cost_to_buy()
   }
 
   by_material.values().sorted_by(item => item.material_id)

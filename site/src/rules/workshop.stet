@@ -2,12 +2,15 @@
 // them has to keep the claims, so no screen can book a part twice or keep a stale reservation.
 import json { Json }
 import ./geometry { Extent, Kerf }
+import ./boards
 import ./layout { Layout, Piece }
 import ./packing
-import ./records { Currency, Kitchen, Material, Offcut, Part, Pile, Reservation, Thickness }
+import ./quote
+import ./records { Board, Currency, Kitchen, Material, Offcut, Part, Pile, Reservation, Thickness }
 
 part workshop_edits
 part workshop_proofs
+part workshop_sawing
 
 pub type Refusal =
   | gone
@@ -17,6 +20,7 @@ pub type Refusal =
   | already_reserved
   | unsuitable
   | parts_taken
+  | redrawn
 
 // A form saves its whole record, which would undo any change that was made since it was opened.
 pub fn ensure_unchanged<T: Equal>(now: T?, opened: T?) {
@@ -34,18 +38,36 @@ pub type Workshop {
   pub readonly offcuts: Map<Int, Offcut>,
   // These go by the offcut's id, and are in the order that they were made.
   pub readonly reservations: Map<Int, Reservation>,
+  // These are in the order that they were sawn.
+  pub readonly sawn: List<Board> = [],
   next_id: Int,
   pub readonly next_offcut: Int,
   // Whether it began as the sample.
   pub is_sample: Bool,
 }
-  // No part is reserved twice: the whole rack never holds more copies than its kitchen needs.
-  // allow(slow-guard): a rack has tens of reservations.
-  claim every id, part in @parts { copies_reserved(@reservations, id) <= part.quantity }
+  // No copy of a part is in two places: those that are reserved or cut are never more than it
+  // needs.
+  // allow(slow-guard): a rack has tens of reservations, and a kitchen tens of boards.
+  claim every id, part in @parts {
+    copies_reserved(@reservations, id) + copies_cut(@sawn, id) <= part.quantity
+  }
   // A reservation is drawn for its offcut as it is now, and for today's saw. It's never on scrap.
   // allow(slow-guard): this looks once at each reserved part.
   claim every id, reservation in @reservations {
     @offcuts.get(id) is some(offcut) and suits(reservation, offcut, @parts, @kerf)
+  }
+  // What has been cut is still on its cutting list, as it was cut.
+  // allow(slow-guard): this looks once at each part that's cut.
+  claim every board in @sawn {
+    has_listed_parts(board.layout, board.kitchen, board.material_id, @parts)
+  }
+  // No board is sawn twice, and an offcut that's sawn is never on the rack again.
+  // allow(slow-guard): a kitchen has tens of boards.
+  claim every i in 0..@sawn.size {
+    every j in 0..i { not @sawn[i].has_place_of(@sawn[j]) }
+  }
+  claim every board in @sawn {
+    if board.source is :offcut(id) { id < @next_offcut and not @offcuts.has(id) }
   }
   claim every _, part in @parts {
     @kitchens.has(part.kitchen) and @materials.has(part.material)
@@ -62,15 +84,19 @@ pub spec fn copies_reserved(reservations: Map<Int, Reservation>, part: Int) -> I
   reservations.values().sum(reservation => reservation.copies_of(part))
 }
 
+pub spec fn copies_cut(sawn: [Board], part: Int) -> Int { sawn.sum(board => board.copies_of(part)) }
+
 fn suits(reservation: Reservation, offcut: Offcut, parts: Map<Int, Part>, kerf: Kerf) -> Bool {
   layout = reservation.layout
   offcut.pile != :scrap
     and layout.board == offcut.extent
     and layout.kerf == kerf
-    and not layout.placements.is_empty()
-    and layout.placements.all(
-      placed => is_listed(placed.piece, reservation.kitchen, offcut.material, parts)
-    )
+    and has_listed_parts(layout, reservation.kitchen, offcut.material, parts)
+}
+
+fn has_listed_parts(layout: Layout, kitchen: Int, material: Int, parts: Map<Int, Part>) -> Bool {
+  not layout.placements.is_empty()
+    and layout.placements.all(placed => is_listed(placed.piece, kitchen, material, parts))
 }
 
 // Whether the kitchen's cutting list has just this piece, in this wood and thickness.
@@ -98,7 +124,8 @@ pub proof fn no_reservation_misleads(shop: Workshop) {
   // No part is cut more often than it's wanted.
   claim every id, part in shop.parts {
     shop.reservations.values()
-        .sum(it => it.layout.placements.count(placed => placed.piece.part == id))
+          .sum(it => it.layout.placements.count(placed => placed.piece.part == id))
+        + shop.sawn.sum(it => it.layout.placements.count(placed => placed.piece.part == id))
       <= part.quantity
   }
 }
@@ -136,6 +163,12 @@ pub fn Workshop.reserved_copies(self, part: Int) -> Int {
   claim result == copies_reserved(@reservations, part)
 
   @reservations.values().sum(reservation => reservation.copies_of(part))
+}
+
+pub fn Workshop.cut_copies(self, part: Int) -> Int {
+  claim result == copies_cut(@sawn, part)
+
+  @sawn.sum(board => board.copies_of(part))
 }
 
 // Whether `now` has this value under this id, and is otherwise as it was.
@@ -228,8 +261,13 @@ pub spec fn Workshop.would_accept(self, id: Int, reservation: Reservation) -> Bo
     and not @reservations.has(id)
     and suits(reservation, offcut, @parts, @kerf)
     and every part_id, part in @parts {
-      copies_reserved(@reservations, part_id) + reservation.copies_of(part_id) <= part.quantity
+      @copies_taken(part_id) + reservation.copies_of(part_id) <= part.quantity
     }
+}
+
+// The copies of a part that don't have to be bought.
+pub spec fn Workshop.copies_taken(self, part: Int) -> Int {
+  copies_reserved(@reservations, part) + copies_cut(@sawn, part)
 }
 
 pub fn Workshop.reserve(edit self, id: Int, reservation: Reservation) {
@@ -254,7 +292,9 @@ pub fn Workshop.reserve(edit self, id: Int, reservation: Reservation) {
   if @reservations.has(id) { fail Refusal.already_reserved }
   if not suits(reservation, offcut, @parts, @kerf) { fail Refusal.unsuitable }
   if @parts.any(
-    (part_id, part) => @reserved_copies(part_id) + reservation.copies_of(part_id) > part.quantity
+    (part_id, part) => reservation.supplies(part_id)
+      and @reserved_copies(part_id) + @cut_copies(part_id) + reservation.copies_of(part_id)
+        > part.quantity
   ) {
     fail Refusal.parts_taken
   }

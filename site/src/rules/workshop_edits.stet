@@ -61,14 +61,15 @@ pub fn Workshop.rename_kitchen(edit self, id: Int, name: Str) {
   @kitchens[id].name = name
 }
 
-// Whether this kitchen has gone with its parts and reservations, and the others still have theirs.
+// Whether this kitchen has gone with its parts, reservations and sawn boards, and the others
+// still have theirs.
 spec fn Workshop.has_lost_just_kitchen(self, before: Workshop, id: Int) -> Bool {
   every key: Int {
     (part, reservation) = (before.parts.get(key), before.reservations.get(key))
     @kitchens.get(key) == (if key == id { none } else { before.kitchens.get(key) })
       and @parts.get(key) == (if part?.kitchen == id { none } else { part })
       and @reservations.get(key) == (if reservation?.kitchen == id { none } else { reservation })
-  }
+  } and @sawn == before.sawn.filter(board => board.kitchen != id)
 }
 
 pub fn Workshop.remove_kitchen(edit self, id: Int) {
@@ -78,8 +79,10 @@ pub fn Workshop.remove_kitchen(edit self, id: Int) {
     kitchens: @kitchens,
     parts: @parts,
     reservations: @reservations,
+    sawn: @sawn,
   })
 
+  @sawn.retain(board => board.kitchen != id)
   @reservations.retain((_, reservation) => reservation.kitchen != id)
   @parts.retain((_, part) => part.kitchen != id)
   @kitchens.retain((other, _) => other != id)

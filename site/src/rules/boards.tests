@@ -1,0 +1,80 @@
+// Sawing, in small workshops whose answers can be worked out by hand.
+import json
+import ./advice
+import ./helpers {
+  board_of, extent, mill, offcut, panels, part, reservation_of, saw, sides, thick, two_panels,
+  workshop_with,
+}
+import ./quote
+import ./records { Material, Part, Quantity }
+import ./workshop { Refusal }
+
+fn figures(shop: Workshop) -> Text {
+  line = quote.line_for(shop, mill, thick)
+  "costs {line.cost()}, saves {line.saving()}, buys {line.sheets()}"
+}
+
+fn rack(shop: Workshop) -> List<Text> {
+  shop.offcuts.map((id, it) => "{id}: {it.extent.label()}, {it.note}")
+}
+
+fn still_to_saw(shop: Workshop) -> List<Source> {
+  unsawn(shop, quote.line_for(shop, mill, thick)).map(it => it.source)
+}
+
+fn set_quantity(edit shop: Workshop, quantity: Quantity) {
+  shop.change_part(sides, Part { ..shop.parts[sides], quantity })
+}
+
+test "a sawn sheet stays in the cost, its leftover joins the queue, and the other keeps its number" {
+  var shop = two_panels()
+  (sawn, other) = each((1, 2), (2, 1))
+  saw(edit shop, :new(sawn))
+  expect figures(shop) == "costs 192.00, saves 0.00, buys 1"
+  expect rack(shop) == ["1: 937 × 1220, Left from sheet {sawn} of Mill"]
+  expect shop.cut_copies(panels) == 1 and still_to_saw(shop) == [:new(other)]
+}
+
+test "a board is refused once it's sawn or redrawn, but a new price is just taken" {
+  var shop = two_panels()
+  shown = board_of(shop, :new(1))
+  shop.set_kerf(4)
+  expect shop.saw(shown, []) fails Refusal.redrawn
+  shop.set_kerf(3)
+  shop.change_material(thick, Material { ..shop.materials[thick], price: 100 })
+  shop.saw(shown, [0])
+  expect shop.saw(shown, []) fails Refusal.redrawn
+  expect figures(shop) == "costs 200.00, saves 0.00, buys 1" and rack(shop) == []
+}
+
+test "a sawn offcut leaves the rack and goes on saving, and its parts can't be reserved again" {
+  var shop = workshop_with(1, [offcut(1300, 560), offcut(800, 600)])
+  shop.reserve(1, reservation_of(shop, 1, 1))
+  saw(edit shop, :offcut(1))
+  expect figures(shop) == "costs 0.00, saves 60.00, buys 0"
+  expect rack(shop) == ["2: 800 × 600, ", "3: 577 × 560, Left from No. 1"]
+  expect advice.advise(shop, quote.quotes(shop))[2].suggestions == []
+  expect shop.reserve(2, reservation_of(shop, 2, 1)) fails Refusal.parts_taken
+}
+
+test "a quote that's removed takes its sawn boards with it, and leaves their leftovers" {
+  var shop = two_panels()
+  saw(edit shop, :new(1))
+  shop.remove_kitchen(mill)
+  expect shop.sawn == [] and rack(shop) == ["1: 937 × 1220, Left from sheet 1 of Mill"]
+}
+
+test "a backup keeps what's sawn, and is refused if a copy would be in two places" {
+  var shop = two_panels()
+  saw(edit shop, :new(1))
+  shop.reserve(shop.add_offcut(offcut(1600, 1220)), reservation_of(shop, 2, 1))
+  backup = json.encode(shop)
+  expect workshop.from_backup(backup) == shop
+  for (was, now) in [
+    (`"quantity":2`, `"quantity":1`),
+    (`{"new":1}`, `{"offcut":2}`),
+    (`"material_id":1`, `"material_id":2`),
+  ] {
+    expect backup.contains(was) and workshop.from_backup(backup.replace(was, now)) is none
+  }
+}
