@@ -78,3 +78,28 @@ test "a backup keeps what's sawn, and is refused if a copy would be in two place
     expect backup.contains(was) and workshop.from_backup(backup.replace(was, now)) is none
   }
 }
+
+test "a line with cut copies takes a new name or quantity, down to the number cut, and no more" {
+  var shop = workshop_with(9, [offcut(800, 600), offcut(800, 600)])
+  for id in 1..=2 { shop.reserve(id, reservation_of(shop, id, 1)) }
+  saw(edit shop, :offcut(2))
+  saw(edit shop, :new(1))
+  (before, side) = (copy shop, copy shop.parts[sides])
+  for changed in [
+    Part { ..side, extent: extent(720, 500) },
+    Part { ..side, grain: :either_way },
+    Part { ..side, material: helpers.thin },
+    Part { ..side, kitchen: helpers.forge },
+  ] {
+    expect shop.change_part(sides, changed) fails Refusal.cut_is_changed
+  }
+
+  expect set_quantity(edit shop, 6) fails Refusal.fewer_than_cut(7)
+  expect shop.remove_part(sides) fails Refusal.cut_is_removed
+  expect shop == before
+
+  shop.change_part(sides, Part { ..side, name: "End", quantity: 8 })
+  expect shop.reservations.keys() == [1]
+  set_quantity(edit shop, 7)
+  expect shop.reservations.is_empty() and shop.sawn == before.sawn
+}

@@ -81,4 +81,11 @@ pub fn board_of(shop: Workshop, source: Source) -> Board {
   plan.first_where(it => it.source == source) else panic("the plan has no such board")
 }
 
+// Sheet 1 of those two is sawn, and has left No. 1.
+pub fn one_panel_cut() -> Workshop {
+  var shop = two_panels()
+  saw(edit shop, :new(1))
+  shop
+}
+
 pub fn saw(edit shop: Workshop, source: Source) { shop.saw(board_of(shop, source), []) }

@@ -21,6 +21,9 @@ pub type Refusal =
   | unsuitable
   | parts_taken
   | redrawn
+  | cut_is_changed
+  | cut_is_removed
+  | fewer_than_cut(Int)
 
 // A form saves its whole record, which would undo any change that was made since it was opened.
 pub fn ensure_unchanged<T: Equal>(now: T?, opened: T?) {

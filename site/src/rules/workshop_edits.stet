@@ -6,22 +6,40 @@ spec fn Workshop.thickness_of(self, offcut: Int) -> Thickness? {
   @materials.get((try @offcuts.get(offcut)).material)?.thickness
 }
 
-// How many offcuts, in any pile, would get another thickness if this replaced the material.
-pub fn Workshop.relabelled_by(self, id: Int, material: Material) -> Int {
-  if @materials.get(id)?.thickness == material.thickness { return 0 }
-  @offcuts.values().count(offcut => offcut.material == id)
+// The wood that would get another thickness. Its offcuts may be in any pile.
+pub data Relabelled { offcuts: Int = 0, sawn_boards: Int = 0 }
+
+pub fn Relabelled.exceeds(self, other: Relabelled) -> Bool {
+  @offcuts > other.offcuts or @sawn_boards > other.sawn_boards
+}
+
+pub fn Relabelled.is_nothing(self) -> Bool { @offcuts == 0 and @sawn_boards == 0 }
+
+pub fn Workshop.relabelled_by(self, id: Int, material: Material) -> Relabelled {
+  if @materials.get(id)?.thickness == material.thickness { return Relabelled {} }
+  Relabelled {
+    offcuts: @offcuts.values().count(offcut => offcut.material == id),
+    sawn_boards: @sawn.count(board => board.material_id == id),
+  }
 }
 
 pub fn Workshop.change_material(edit self, id: Int, material: Material) {
-  // No wood on the rack is relabelled with another thickness.
+  // No wood on the rack is relabelled with another thickness, and nor is any that's sawn.
   claim every offcut: Int { @thickness_of(offcut) == (old self).thickness_of(offcut) }
+  claim every board in @sawn {
+    @materials.get(board.material_id)?.thickness
+      == (old @materials).get(board.material_id)?.thickness
+  }
+
+  spec has_wood =
+    (old @offcuts).any((_, it) => it.material == id) or (old @sawn).any(it => it.material_id == id)
   claim succeeds
     == ((old @materials).get(id) is some(was)
-      and (was.thickness == material.thickness or (old @offcuts).all((_, it) => it.material != id)))
+      and (was.thickness == material.thickness or not has_wood))
   claim if succeeds { is_replaced(@materials, old @materials, id, material) }
   claim identical(self, Workshop { ..old self, materials: @materials })
 
-  if @relabelled_by(id, material) > 0 { fail Refusal.would_relabel }
+  if not @relabelled_by(id, material).is_nothing() { fail Refusal.would_relabel }
   @correct_material(id, material)
 }
 
@@ -183,10 +201,14 @@ pub fn Workshop.leftovers_of(self, kitchen: Int) -> List<Offcut> {
 }
 
 pub fn Workshop.change_part(edit self, id: Int, part: Part) {
+  spec cut = copies_cut(old @sawn, id)
   claim succeeds
-    == ((old @parts).has(id)
+    == ((old @parts).get(id) is some(was)
       and (old @kitchens).has(part.kitchen)
-      and (old @materials).has(part.material))
+      and (old @materials).has(part.material)
+      and (cut == 0 or part == Part { ..was, name: part.name, quantity: part.quantity })
+      and part.quantity >= cut)
+  claim @sawn == old @sawn
   claim @has_same_wood(old self)
   claim if fails { identical(self, old self) } else { is_replaced(@parts, old @parts, id, part) }
   claim every other, kept in @reservations { (old @reservations).get(other) == kept }
@@ -199,22 +221,32 @@ pub fn Workshop.change_part(edit self, id: Int, part: Part) {
   if not @parts.has(id) { fail Refusal.gone }
   if not @kitchens.has(part.kitchen) or not @materials.has(part.material) { fail Refusal.gone }
 
+  done = @cut_copies(id)
+  if done > 0 and part != (Part { ..@parts[id], name: part.name, quantity: part.quantity }) {
+    fail Refusal.cut_is_changed
+  }
+
+  if part.quantity < done { fail Refusal.fewer_than_cut(done) }
+
   before = replace(edit @reservations, Map())
   @parts[id] = part
   @reserve_again(before)
 }
 
 pub fn Workshop.remove_part(edit self, id: Int) {
+  claim fails == (copies_cut(old @sawn, id) > 0)
   claim identical(self, Workshop { ..old self, parts: @parts, reservations: @reservations })
   claim every other: Int {
-    @parts.get(other) == if other == id { none } else { (old @parts).get(other) }
+    @parts.get(other) == if succeeds and other == id { none } else { (old @parts).get(other) }
   }
 
   claim every other: Int {
     before = (old @reservations).get(other)
-    @reservations.get(other) == if before is some(it) and it.supplies(id) { none } else { before }
+    is_released = succeeds and before is some(it) and it.supplies(id)
+    @reservations.get(other) == if is_released { none } else { before }
   }
 
+  if @cut_copies(id) > 0 { fail Refusal.cut_is_removed }
   @reservations.retain((_, reservation) => not reservation.supplies(id))
   @parts.retain((other, _) => other != id)
 }

@@ -15,6 +15,7 @@ data Row is fields.Fields {
   material: Text,
   grain: Text,
   reserved: Int,
+  cut: Int,
 }
 
 fn rows_for(kitchen: Int) -> List<Row> {
@@ -32,6 +33,7 @@ fn row_for(id: Int, part: Part) -> Row {
     material: state.shop.materials[part.material].label(),
     grain: if part.grain == :along { "Along" } else { "Either way" },
     reserved: state.shop.reserved_copies(id),
+    cut: state.shop.cut_copies(id),
   }
 }
 
@@ -45,6 +47,7 @@ pub view CuttingList(kitchen: Int, on.correct: Int) {
     data_table.column("material", "Material", width: 170, cell_class: "wide-only"),
     data_table.column("grain", "Grain", width: 110, cell_class: "wide-only"),
     data_table.column("reserved", "From offcuts", width: 170, cell_class: "wrap"),
+    data_table.column("cut", "Cut", width: 96),
     data_table.actions_column("Edit"),
   ]
   live table = data_table.table(@rows, row => "{row.id}", @columns, is_paged: false)
@@ -60,6 +63,7 @@ pub view CuttingList(kitchen: Int, on.correct: Int) {
           "{row.name} " <small class="narrow-only muted">{summary(row)}</small>
         }
         "reserved" => if row.reserved > 0 { <span class="success">{sources(row)}</span> }
+        "cut" => if row.cut > 0 { "{row.cut} of {row.quantity}" }
         "actions" => <button
           class="ghost icon small"
           aria-label="Edit {row.name}"

@@ -1,6 +1,6 @@
 import test_tabs { BrowserTab, css }
 import ../pages { advice_shown, bay, open_workshop }
-import ../rules/helpers { offcut, workshop_with }
+import ../rules/helpers { offcut, one_panel_cut, workshop_with }
 
 with test_tabs
 
@@ -119,4 +119,32 @@ test "a kitchen that's built uses up its offcuts, and only the useful leftover c
   expect (bay(tab, "queue"), bay(tab, "reserved")) == ("3 2", "")
   expect tab.texts(css(".bench header")) == ["No. 3 18 mm ply, 577 × 600 Left from No. 1"]
   expect tab.texts(css(".quote h3")) == ["Forge"]
+}
+
+test "a panel that's cut can't be resized or removed, but its quantity can rise and fall" {
+  tab = open_workshop(one_panel_cut())
+  tab.click("Kitchens")
+  tab.click("Edit Panel")
+  tab.type("Length in mm", "1400")
+  tab.click("Save")
+  expect tab.has_text(
+    css(".toasts"),
+    "Some of these are cut, so their size, grain and material can't change. Lower",
+  )
+  tab.click("Remove")
+  expect tab.has_text(css(".toasts"), "Some of these are cut, so the line has to stay. Lower")
+  tab.click("Close")
+  expect rows(tab) == ["Panel 2 1500 1220 18 mm birch ply Along 1 of 2"]
+
+  for (quantity, quoted, to_buy) in [
+    ("3", "£288.00", "Total £192.00"), ("1", "£96.00", "Total £0.00"),
+  ] {
+    tab.click("Kitchens")
+    tab.click("Edit Panel")
+    tab.type("Quantity", quantity)
+    tab.click("Save")
+    expect cost(tab) == [quoted]
+    tab.click("Shopping list")
+    expect tab.is_visible(to_buy)
+  }
 }

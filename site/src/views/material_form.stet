@@ -2,11 +2,11 @@
 import widgets/dialog
 import ../rules/geometry { Mm }
 import ../rules/records { Form, Material, Price, Thickness, Tone }
-import ../rules/workshop { Refusal, ensure_unchanged }
+import ../rules/workshop { Refusal, Relabelled, ensure_unchanged }
 import ../state
 import ./form_parts { FormDialog, NameField, NumberField, SizeFields, extent_of }
 
-// What he means by a new thickness, when the rack has offcuts of the old one.
+// What he means by a new thickness, when there are offcuts or sawn boards of the old one.
 type Meaning = mistake | different_stock
 
 // `id` is none for a new material.
@@ -34,7 +34,7 @@ pub view MaterialForm(id: Int?, on.close) {
   live relabelled = if id is some(known) and @entered is some(material) {
     state.shop.relabelled_by(known, material)
   } else {
-    0
+    Relabelled {}
   }
 
   fn submit(meaning: Meaning? = none) {
@@ -44,17 +44,17 @@ pub view MaterialForm(id: Int?, on.close) {
     // Two that look alike in a menu would never be tried against each other's parts.
     if state.shop.materials.any((other, it) => other != id and it.is_called(material.label())) {
       @clash = material.label()
-    } else if meaning is none and @relabelled > 0 and saved(id) == @opened {
+    } else if meaning is none and not @relabelled.is_nothing() and saved(id) == @opened {
       @is_asking = true
     } else if id is some(known) {
-      (was, told) = (copy @opened, @relabelled)
+      (was, told) = (copy @opened, copy @relabelled)
       is_saved = state.change(shop => {
         ensure_unchanged(shop.materials.get(known), was)
         match meaning {
           none => shop.change_material(known, material)
           some(:different_stock) => _ = shop.add_material(material)
           some(:mistake) => {
-            if shop.relabelled_by(known, material) > told { fail Refusal.would_relabel }
+            if shop.relabelled_by(known, material).exceeds(told) { fail Refusal.would_relabel }
             shop.correct_material(known, material)
           }
         }
@@ -124,19 +124,30 @@ pub view MaterialForm(id: Int?, on.close) {
     <ThicknessQuestion
       was={was}
       now={now}
-      count={@relabelled}
+      wood={@relabelled}
       on.answer={submit(value)}
       on.close={@is_asking = false}
     />
   }
 }
 
-view ThicknessQuestion(was: Material, now: Material, count: Int, on.answer: Meaning, on.close) {
+view ThicknessQuestion(
+  was: Material,
+  now: Material,
+  wood: Relabelled,
+  on.answer: Meaning,
+  on.close,
+) {
   <dialog.AlertDialog aria-label="Is it a mistake, or different stock?" on.close={on.close()}>
     <h2>"Is it a mistake, or different stock?"</h2>
-    <p>"The rack has {count.with_noun("offcut", "offcuts")} of {was.label()}."</p>
+    if wood.offcuts > 0 {
+      <p>"The rack has {wood.offcuts.with_noun("offcut", "offcuts")} of {was.label()}."</p>
+    }
+    if wood.sawn_boards > 0 {
+      <p>"You've sawn {wood.sawn_boards.with_noun("board", "boards")} of {was.label()}."</p>
+    }
     <p class="muted">
-      "If the old thickness was a mistake, its offcuts and parts all become {now.label()}, and reservations stay."
+      "If the old thickness was a mistake, its offcuts, parts and sawn boards all become {now.label()}, and reservations stay."
     </p>
     <p class="muted">
       "If it's different stock, {now.label()} is added as a new material, and {was.label()} stays as it is."

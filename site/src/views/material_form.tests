@@ -1,7 +1,9 @@
 import json
 import test_tabs { BrowserTab, css }
 import ../pages { bay, open_workshop, pick, saved_in }
-import ../rules/helpers { extent, offcut, reservation_of, thick, thin, workshop_with }
+import ../rules/helpers {
+  extent, offcut, one_panel_cut, reservation_of, thick, thin, workshop_with,
+}
 import ../rules/workshop { Workshop }
 
 with test_tabs
@@ -120,4 +122,18 @@ test "an offcut that another tab has only just added isn't relabelled before he'
 
   tab.click("Save")
   expect tab.has_text(css("dialog"), if is_asked { "3 offcuts of" } else { "1 offcut of" })
+}
+
+test "he's asked about a thickness that only sawn boards have, even if another tab has just sawn them" {
+  var shop = one_panel_cut()
+  shop.remove_offcut(1)
+  is_heard = each(true, false)
+  tab = open_workshop(helpers.two_panels())
+  tab.store(:unsent, "workshop", json.encode(shop), is_heard: is_heard)
+  save_ply(tab, "15")
+  expect saved_in(tab) == shop
+  if not is_heard { tab.click("Save") }
+  expect tab.is_visible("You've sawn 1 board of 18 mm birch ply.")
+  tab.click(mistake)
+  expect price_list(tab)[0] == "15 mm birch ply £80.00" and saved_in(tab).sawn == shop.sawn
 }

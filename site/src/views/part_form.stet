@@ -44,8 +44,7 @@ pub view PartForm(kitchen: Int, id: Int?, on.close) {
   }
 
   fn remove(known: Int) {
-    state.correct(shop => shop.remove_part(known))
-    on.close()
+    if state.correct(shop => shop.remove_part(known)) { on.close() }
   }
 
   <FormDialog
@@ -53,6 +52,11 @@ pub view PartForm(kitchen: Int, id: Int?, on.close) {
     on.submit={submit()}
     on.close={on.close()}
   >
+    if id is some(known) and state.shop.cut_copies(known) > 0 {
+      <p class="muted">
+        "{state.shop.cut_copies(known)} already cut, so only the name and quantity can change. To remake a spoiled one, raise the quantity."
+      </p>
+    }
     <div class="pair">
       <NameField name={edit @name} example="Wall shelf"/>
       <NumberField
