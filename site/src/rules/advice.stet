@@ -3,7 +3,7 @@ import ./geometry { Extent }
 import ./layout { Layout, Piece }
 import ./purchase as purchasing { Purchase }
 import ./quote { Line, Quote }
-import ./records { Money, Reservation }
+import ./records { Money }
 import ./trial
 import ./workshop { Workshop, copies_reserved }
 
@@ -57,11 +57,10 @@ pub spec fn Suggestion.is_honest(self, shop: Workshop, line: Line) -> Bool {
 // Whether the workshop would take each of its layouts, and needs all of their parts together.
 pub spec fn Suggestion.is_open(self, shop: Workshop) -> Bool {
   (every id, layout in @layouts {
-    shop.would_accept(id, Reservation { kitchen: @kitchen, layout })
+    shop.would_accept(id, shop.new_reservation(@kitchen, layout))
   })
     and every id, part in shop.parts {
-      copies_reserved(shop.reservations, id) + @layouts.values().sum(it => copies_of(it, id))
-        <= part.quantity
+      shop.copies_taken(id) + @layouts.values().sum(it => copies_of(it, id)) <= part.quantity
     }
 }
 
@@ -80,7 +79,7 @@ pub fn Suggestion.reserve_in(self, edit shop: Workshop) {
         old shop,
         @kitchen,
         material,
-        @layouts.entry_list().map(it => (it.key, it.value)),
+        @layouts.entry_list().map(it => (it.key, (old shop).new_reservation(@kitchen, it.value))),
       )
     }
   }
@@ -107,12 +106,13 @@ pub fn Suggestion.reserve_in(self, edit shop: Workshop) {
           old shop,
           @kitchen,
           material,
-          @layouts.entry_list()[..done].map(it => (it.key, it.value)),
+          @layouts.entry_list()[..done]
+            .map(it => (it.key, (old shop).new_reservation(@kitchen, it.value))),
         )
       }
     }
 
-    reservation = Reservation { kitchen: @kitchen, layout: @layouts[id] }
+    reservation = shop.new_reservation(@kitchen, @layouts[id])
     prove reservation.layout == @layouts.values()[done]
     prove every part: Int {
       @layouts.values()[..done].sum(it => copies_of(it, part)) + reservation.copies_of(part)

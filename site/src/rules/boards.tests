@@ -1,5 +1,6 @@
 // Sawing, in small workshops whose answers can be worked out by hand.
 import json
+import random
 import ./advice
 import ./helpers {
   board_of, extent, mill, offcut, panels, part, reservation_of, saw, sides, thick, two_panels,
@@ -7,6 +8,7 @@ import ./helpers {
 }
 import ./quote
 import ./records { Material, Part, Quantity }
+import ./sample
 import ./workshop { Refusal }
 
 fn figures(shop: Workshop) -> Text {
@@ -102,4 +104,123 @@ test "a line with cut copies takes a new name or quantity, down to the number cu
   expect shop.reservations.keys() == [1]
   set_quantity(edit shop, 7)
   expect shop.reservations.is_empty() and shop.sawn == before.sawn
+}
+
+test "a sawn offcut's saving goes if its partner is released" {
+  var shop = workshop_with(2, [offcut(730, 570), offcut(730, 570)])
+  for id in 1..=2 { shop.reserve(id, reservation_of(shop, id, 1)) }
+  (sawn, other) = each((1, 2), (2, 1))
+  saw(edit shop, :offcut(sawn))
+  expect figures(shop) == "costs 0.00, saves 60.00, buys 0"
+  shop.move_offcut(other, :queue)
+  expect figures(shop) == "costs 60.00, saves 0.00, buys 1"
+  expect board_of(shop, :new(1)).layout.placements.size == 1
+}
+
+test "an offcut that's released and reserved again saves what it then shows" {
+  var shop = workshop_with(6, [offcut(730, 570)])
+  shop.reserve(1, reservation_of(shop, 1, 1))
+  saw(edit shop, :new(1))
+  expect figures(shop) == "costs 60.00, saves 0.00, buys 0"
+  shop.move_offcut(1, :queue)
+  expect figures(shop) == "costs 120.00, saves 0.00, buys 1"
+  suggested = advice.advise(shop, quote.quotes(shop))[1].suggestions[0]
+  suggested.reserve_in(edit shop)
+  expect suggested.saving == 60 and figures(shop) == "costs 60.00, saves 60.00, buys 0"
+}
+
+fn remaining(shop: Workshop) -> List<Board> {
+  quote.quotes(shop).flat_map(it => it.lines).flat_map(line => unsawn(shop, line))
+}
+
+fn sums(shop: Workshop) -> List<Text> {
+  quote.quotes(shop).map(it => "{it.cost()} after {it.saving()}")
+}
+
+test "the sample's boards can be sawn in any order, and no other drawing, number or sum changes" {
+  set_time_limit(120s)
+  var shop = sample.workshop(), rng = random.new(each(0..8))
+  for _ in 0..3 {
+    given = advice.advise(shop, quote.quotes(shop))
+    given[advice.queue(shop, given)[0]].suggestions[0].reserve_in(edit shop)
+  }
+
+  var plan = remaining(shop)
+  quoted = sums(shop)
+  expect plan.size == 16
+  while not plan.is_empty() {
+    board = plan.remove(rng.below(plan.size))
+    shop.saw(board, [])
+    shop = workshop.from_backup(json.encode(shop)) else panic("its own backup is refused")
+    expect remaining(shop) == plan and sums(shop) == quoted and shop.sawn.last() == board
+  }
+}
+
+test "a new price or name leaves the drawings as they were printed" {
+  var shop = sample.workshop()
+  shop.saw(remaining(shop)[1], [])
+  printed = remaining(shop).map(it => (it.source, it.layout))
+  shop.change_material(thick, Material { ..shop.materials[thick], price: 100 })
+  for id in shop.parts.keys() {
+    shop.change_part(id, Part { ..shop.parts[id], name: "Renamed" })
+  }
+
+  expect remaining(shop).map(it => (it.source, it.layout)) == printed
+}
+
+test "an offcut whose part would have gone on a sawn sheet saves nothing after an edit either" {
+  var shop = workshop_with(6, [offcut(730, 570)])
+  shop.reserve(1, reservation_of(shop, 1, 1))
+  for source in each<List<Source>>([:new(1)], [:new(1), :offcut(1)], [:offcut(1), :new(1)]) {
+    saw(edit shop, source)
+  }
+
+  shop.set_kerf(4)
+  expect figures(shop) == "costs 60.00, saves 0.00, buys 0"
+
+  // Twelve sides would have taken two sheets without it, and thirteen three.
+  set_quantity(edit shop, 12)
+  expect figures(shop) == "costs 120.00, saves 0.00, buys 1"
+  set_quantity(edit shop, 13)
+  expect figures(shop) == "costs 180.00, saves 0.00, buys 2"
+}
+
+test "a sawn offcut saves a sheet just when the list is one side over, as a reserved one does" {
+  var shop = workshop_with(12, [offcut(730, 570)])
+  shop.reserve(1, reservation_of(shop, 1, 1))
+  saw(edit shop, :new(1))
+  if each(true, false) { saw(edit shop, :offcut(1)) }
+  set_quantity(edit shop, 13)
+  expect figures(shop) == "costs 120.00, saves 60.00, buys 1"
+  set_quantity(edit shop, 14)
+  expect figures(shop) == "costs 180.00, saves 0.00, buys 2"
+}
+
+test "a part that's remade from a leftover saves a sheet, and goes on saving it" {
+  var shop = workshop_with(1, [])
+  saw(edit shop, :new(1))
+  set_quantity(edit shop, 2)
+  expect figures(shop) == "costs 120.00, saves 0.00, buys 1"
+  shop.reserve(1, reservation_of(shop, 1, 1))
+  saw(edit shop, :offcut(1))
+  shop.set_kerf(4)
+  expect figures(shop) == "costs 60.00, saves 60.00, buys 0"
+}
+
+test "a sheet that was saved stays saved when larger ones come to be sold" {
+  var shop = two_panels()
+  shop.reserve(shop.add_offcut(offcut(1600, 1220)), reservation_of(shop, 1, 1))
+  saw(edit shop, :new(1))
+  shop.change_material(thick, Material { ..shop.materials[thick], extent: extent(3050, 1220) })
+  expect figures(shop) == "costs 96.00, saves 96.00, buys 0"
+}
+
+test "a backup that's edited to credit an offcut with endless sheets has its saving worked out again" {
+  var shop = workshop_with(7, [offcut(730, 570)])
+  shop.reserve(1, reservation_of(shop, 1, 1))
+  saw(edit shop, :new(1))
+  backup = json.encode(shop)
+  expect backup.contains(`"sheets":1`)
+  restored = workshop.from_backup(backup.replace(`"sheets":1`, `"sheets":72057594037927936`))
+  expect restored.map(figures) == "costs 60.00, saves 60.00, buys 0"
 }

@@ -28,7 +28,8 @@ pub fn is_kept(shop: Workshop, offcut: Int, option: Int, kitchen: Int, material:
   var after = copy shop
   suggestion.reserve_in(edit after) catch _ { return false }
   (was, now) = (quote.line_for(shop, kitchen, material), quote.line_for(after, kitchen, material))
-  spec added = suggestion.layouts.entry_list().map(it => (it.key, it.value))
+  spec added = suggestion.layouts.entry_list()
+    .map(it => (it.key, shop.new_reservation(suggestion.kitchen, it.value)))
   prove after.books_just(shop, suggestion.kitchen, shop.offcuts[offcut].material, added)
   spec key = (kitchen, material)
   prove after.booked(key.0, key.1)
@@ -40,8 +41,9 @@ pub fn is_kept(shop: Workshop, offcut: Int, option: Int, kitchen: Int, material:
     return now.purchase == was.purchase and now.cost() == was.cost()
   }
 
-  spec earlier = shop.booked(kitchen, material).map(it => it.1)
-  prove after.booked(kitchen, material).map(it => it.1) == earlier + suggestion.layouts.values()
+  spec earlier = shop.booked(kitchen, material).map(it => it.1.layout)
+  prove after.booked(kitchen, material).map(it => it.1.layout)
+    == earlier + suggestion.layouts.values()
   prove was.purchase.after(suggestion.layouts.values()) == now.purchase by {
     if quote.full_estimate(shop, kitchen, material) is some(full) {
       purchase.after_both(full, earlier, suggestion.layouts.values())
@@ -59,7 +61,8 @@ pub fn overlooks_no_part(shop: Workshop, offcut_id: Int, part_id: Int) -> Bool {
   offcut = shop.offcuts.get(offcut_id) else return true
   part = shop.parts.get(part_id) else return true
   piece = part.piece(part_id)
-  is_wanted = part.material == offcut.material and shop.reserved_copies(part_id) < part.quantity
+  is_wanted = part.material == offcut.material
+    and shop.reserved_copies(part_id) + shop.cut_copies(part_id) < part.quantity
   if shop.reservations.has(offcut_id) or not is_wanted or not piece.fits_on(offcut.extent) {
     return true
   }

@@ -1,5 +1,6 @@
 // The purchase estimate: the new sheets or boards that one kitchen needs of one material. It's a
 // list of real layouts, so it only ever changes by whole sheets.
+import json { Json }
 import ./geometry { Extent, Kerf }
 import ./layout { Layout, Piece }
 import ./packing { area_of, copies_in }
@@ -34,6 +35,8 @@ pub type Purchase {
   claim every sheet in @sheets { sheet.area_of_parts() <= @board.length * @board.width }
   // A part is left unpriced just when it can't come from a new sheet.
   claim every piece in @oversize { not piece.fits_on(@board) }
+
+pub Purchase is Json
 
 pub spec fn Purchase.copies(self, piece: Piece) -> Int {
   @sheets.sum(sheet => sheet.copies(piece)) + copies_in(@oversize, piece)
@@ -120,6 +123,20 @@ pub fn Purchase.without(self, taken: [Piece]) -> Purchase {
 
   struck.close_gaps()
   struck
+}
+
+// The estimate once this sheet has been sawn. The others stay just as they're drawn.
+pub fn Purchase.without_sheet(self, index: Size) -> Purchase {
+  require index < @sheets.size
+  claim result.board == @board and result.kerf == @kerf
+  claim result.sheets == @sheets[..index] + @sheets[index + 1..]
+  claim every piece: Piece {
+    result.copies(piece) == @copies(piece) - @sheets[index].copies(piece)
+  }
+
+  var rest = copy self
+  _ = rest.sheets.remove(index)
+  rest
 }
 
 // The estimate once these layouts' parts have been taken out, one layout after another. It's none

@@ -3,7 +3,7 @@ import ./geometry { Kerf }
 import ./layout { Layout, Piece }
 import ./packing { copies_in }
 import ./purchase as purchasing { Purchase }
-import ./records { Board, Material, Money, Part }
+import ./records { Board, Material, Money, Part, Reservation }
 import ./shopping
 import ./workshop { Workshop }
 
@@ -73,6 +73,10 @@ fn Line.credit(edit self, offcut: Int, layout: Layout) {
   @purchase = rest
 }
 
+fn Line.credit_all(edit self, offcuts: [(Int, Layout)]) {
+  for (id, layout) in offcuts { @credit(id, layout) }
+}
+
 // How many of this piece the kitchen's cutting list has, in this wood and thickness.
 pub spec fn copies_listed(parts: Map<Int, Part>, kitchen: Int, material: Int, piece: Piece) -> Int {
   part = parts.get(piece.part) else return 0
@@ -96,7 +100,9 @@ pub spec fn full_estimate(shop: Workshop, kitchen: Int, material: Int) -> Purcha
 
 // What it has to buy, once its reservations have been taken out in the order that they were made.
 pub spec fn estimate(shop: Workshop, kitchen: Int, material: Int) -> Purchase? {
-  (try full_estimate(shop, kitchen, material)).after(shop.booked(kitchen, material).map(it => it.1))
+  (try full_estimate(shop, kitchen, material)).after(
+    shop.booked(kitchen, material).map(it => it.1.layout)
+  )
 }
 
 // Whether the line is for today's sheet, price and saw, and has the parts of its own kitchen and
@@ -114,7 +120,7 @@ pub spec fn Line.is_true_to(self, shop: Workshop) -> Bool {
     }
 }
 
-// The reservations are replayed in order, so a new one never raises the estimate.
+// New reservations are replayed in order, so one never raises the estimate.
 pub fn line_for(shop: Workshop, kitchen: Int, material_id: Int) -> Line {
   // Nobody runs short or buys twice: each copy of a part is on the list, reserved or cut.
   claim every id, part in shop.parts {
@@ -126,47 +132,13 @@ pub fn line_for(shop: Workshop, kitchen: Int, material_id: Int) -> Line {
   claim result.kitchen == kitchen and result.material_id == material_id
   claim result.is_true_to(shop)
 
-  var line = basis_of(shop, kitchen, material_id).line()
-  offcuts = shop.reservations.keys()
-  spec full = line.purchase
-  spec entries = shop.reservations.entry_list()
-  spec var replayed: [(Int, Layout)] = []
-  for done, offcut in offcuts {
-    invariant replayed
-      == entries[..done]
-        .filter(
-          it => it.value.kitchen == kitchen and shop.offcuts.get(it.key)?.material == material_id
-        )
-        .map(it => (it.key, it.value.layout))
-    invariant full.after(replayed.map(it => it.1)) == line.purchase
-    invariant line.credits.map(it => it.offcut) == replayed.map(it => it.0)
-    invariant every id, part in shop.parts {
-      if part.kitchen == kitchen and part.material == material_id {
-        reserved = shop.reservations.values()[..done].sum(earlier => earlier.copies_of(id))
-        line.purchase.copies(part.piece(id)) == max(0, part.quantity - reserved)
-      }
-    }
-
-    invariant every piece: Piece {
-      line.purchase.copies(piece) <= copies_listed(shop.parts, kitchen, material_id, piece)
-    }
-
-    reservation = shop.reservations[offcut]
-    prove reservation == shop.reservations.values()[done]
-    prove every id, part in shop.parts {
-      is_for_part =
-        reservation.kitchen == part.kitchen and shop.offcuts[offcut].material == part.material
-      reservation.copies_of(id)
-        == if is_for_part { reservation.layout.copies(part.piece(id)) } else { 0 }
-    }
-
-    if reservation.kitchen == kitchen and shop.offcuts[offcut].material == material_id {
-      line.credit(offcut, reservation.layout)
-      proof purchasing.after_both(full, replayed.map(it => it.1), [reservation.layout])
-      spec replayed += [(offcut, reservation.layout)]
-    }
-  }
-
+  basis = basis_of(shop, kitchen, material_id)
+  var line = basis.line()
+  line.credit_all(
+    shop.reservations_for(kitchen, material_id)
+      .filter(it => not is_printed(it.1, basis.printout))
+      .map(it => (it.0, it.1.layout))
+  )
   line
 }
 

@@ -73,7 +73,8 @@ pub type Pile = queue | stock | scrap
 pub data Offcut { material: Int, extent: Extent, note: Text = "", pile: Pile = :queue }
 
 // The parts of one kitchen that are to come from one offcut.
-pub data Reservation { kitchen: Int, layout: Layout }
+// `made_at` is the workshop's next id at the time, which says whether a board was sawn before it.
+pub data Reservation { kitchen: Int, layout: Layout, made_at: Int = 0 }
 
 pub fn Reservation.copies_of(self, part: Int) -> Int {
   @layout.placements.count(placed => placed.piece.part == part)

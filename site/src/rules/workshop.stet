@@ -5,8 +5,10 @@ import ./geometry { Extent, Kerf }
 import ./boards
 import ./layout { Layout, Piece }
 import ./packing
-import ./quote
-import ./records { Board, Currency, Kitchen, Material, Offcut, Part, Pile, Reservation, Thickness }
+import ./quote { Printout }
+import ./records {
+  Board, Currency, Kitchen, Material, Offcut, Part, Pile, Reservation, Thickness, max_quantity,
+}
 
 part workshop_edits
 part workshop_proofs
@@ -43,6 +45,8 @@ pub type Workshop {
   pub readonly reservations: Map<Int, Reservation>,
   // These are in the order that they were sawn.
   pub readonly sawn: List<Board> = [],
+  // These go by kitchen and material.
+  pub readonly printouts: Map<(Int, Int), Printout> = Map(),
   next_id: Int,
   pub readonly next_offcut: Int,
   // Whether it began as the sample.
@@ -80,6 +84,8 @@ pub type Workshop {
   claim every id, _ in @kitchens { id < @next_id }
   claim every id, _ in @parts { id < @next_id }
   claim every id, _ in @offcuts { id < @next_offcut }
+  claim every _, reservation in @reservations { reservation.made_at <= @next_id }
+  claim every _, printout in @printouts { printout.made_at <= @next_id }
 
 pub Workshop is Json
 
@@ -158,7 +164,11 @@ pub fn from_backup(text: Str) -> Workshop? {
     max(shop.next_id, shop.next_offcut) + numbers_to_spare <= Int.max_value()
   }
 
-  shop = try json.try_decode<Workshop>(text)
+  var shop = try json.try_decode<Workshop>(text)
+
+  // No list has more sheets than parts, so only one that was edited by hand is lost here.
+  most_sheets = shop.parts.size * max_quantity
+  shop.printouts.retain((_, it) => it.credits.all(credit => credit.sheets <= most_sheets))
   if max(shop.next_id, shop.next_offcut) > Int.max_value() - numbers_to_spare { none } else { shop }
 }
 
@@ -237,11 +247,25 @@ pub fn Workshop.add_offcut(edit self, offcut: Offcut) -> Int {
   @next_offcut - 1
 }
 
-// The offcuts of one material that are reserved for a kitchen, with their layouts, oldest first.
-pub spec fn Workshop.booked(self, kitchen: Int, material: Int) -> [(Int, Layout)] {
+// The offcuts of one material that are reserved for a kitchen, oldest first.
+pub spec fn Workshop.booked(self, kitchen: Int, material: Int) -> [(Int, Reservation)] {
   @reservations.entry_list()
     .filter(it => it.value.kitchen == kitchen and @offcuts.get(it.key)?.material == material)
-    .map(it => (it.key, it.value.layout))
+    .map(it => (it.key, it.value))
+}
+
+pub fn Workshop.reservations_for(self, kitchen: Int, material: Int) -> List<(Int, Reservation)> {
+  claim result == @booked(kitchen, material)
+
+  var found = List<(Int, Reservation)>()
+  for id in @reservations.keys() {
+    reservation = @reservations[id]
+    if reservation.kitchen == kitchen and @offcuts[id].material == material {
+      found.push((id, reservation))
+    }
+  }
+
+  found
 }
 
 // Whether these have been booked for this kitchen and material, and nothing else has changed hands.
@@ -250,7 +274,7 @@ pub spec fn Workshop.books_just(
   before: Workshop,
   kitchen: Int,
   material: Int,
-  added: [(Int, Layout)],
+  added: [(Int, Reservation)],
 ) -> Bool {
   every key: (Int, Int) {
     @booked(key.0, key.1)
@@ -262,6 +286,7 @@ pub spec fn Workshop.books_just(
 pub spec fn Workshop.would_accept(self, id: Int, reservation: Reservation) -> Bool {
   @offcuts.get(id) is some(offcut)
     and not @reservations.has(id)
+    and reservation.made_at <= @next_id
     and suits(reservation, offcut, @parts, @kerf)
     and every part_id, part in @parts {
       @copies_taken(part_id) + reservation.copies_of(part_id) <= part.quantity
@@ -271,6 +296,10 @@ pub spec fn Workshop.would_accept(self, id: Int, reservation: Reservation) -> Bo
 // The copies of a part that don't have to be bought.
 pub spec fn Workshop.copies_taken(self, part: Int) -> Int {
   copies_reserved(@reservations, part) + copies_cut(@sawn, part)
+}
+
+pub fn Workshop.new_reservation(self, kitchen: Int, layout: Layout) -> Reservation {
+  Reservation { kitchen, layout, made_at: @next_id }
 }
 
 pub fn Workshop.reserve(edit self, id: Int, reservation: Reservation) {
@@ -288,12 +317,15 @@ pub fn Workshop.reserve(edit self, id: Int, reservation: Reservation) {
   }
 
   claim if succeeds {
-    @books_just(old self, reservation.kitchen, @offcuts[id].material, [(id, reservation.layout)])
+    @books_just(old self, reservation.kitchen, @offcuts[id].material, [(id, reservation)])
   }
 
   offcut = @offcuts.get(id) else fail Refusal.gone
   if @reservations.has(id) { fail Refusal.already_reserved }
-  if not suits(reservation, offcut, @parts, @kerf) { fail Refusal.unsuitable }
+  if reservation.made_at > @next_id or not suits(reservation, offcut, @parts, @kerf) {
+    fail Refusal.unsuitable
+  }
+
   if @parts.any(
     (part_id, part) => reservation.supplies(part_id)
       and @reserved_copies(part_id) + @cut_copies(part_id) + reservation.copies_of(part_id)

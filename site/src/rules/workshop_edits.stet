@@ -98,8 +98,10 @@ pub fn Workshop.remove_kitchen(edit self, id: Int) {
     parts: @parts,
     reservations: @reservations,
     sawn: @sawn,
+    printouts: @printouts,
   })
 
+  @printouts.retain((line, _) => line.0 != id)
   @sawn.retain(board => board.kitchen != id)
   @reservations.retain((_, reservation) => reservation.kitchen != id)
   @parts.retain((_, part) => part.kitchen != id)

@@ -20,11 +20,13 @@ spec fn Workshop.has_reason_to_release(
   all: Map<Int, Reservation>,
 ) -> Bool {
   offcut = @offcuts.get(id) else return true
-  not suits(reservation, offcut, @parts, @kerf) or any part_id, part in @parts {
-    reservation.copies_of(part_id) > 0
-      and copies_reserved(all, part_id) > part.quantity
-      and copies_reserved(@reservations, part_id) + reservation.copies_of(part_id) > part.quantity
-  }
+  reservation.made_at > @next_id
+    or not suits(reservation, offcut, @parts, @kerf)
+    or any part_id, part in @parts {
+      reservation.copies_of(part_id) > 0
+        and copies_reserved(all, part_id) + copies_cut(@sawn, part_id) > part.quantity
+        and @copies_taken(part_id) + reservation.copies_of(part_id) > part.quantity
+    }
 }
 
 proof fn redrawing_keeps_parts(
@@ -51,14 +53,12 @@ proof fn booking_comes_last(before: Workshop, now: Workshop, id: Int, reservatio
   require now.has_same_wood(before) and now.offcuts.has(id)
   require now.reservations.entry_list()
     == before.reservations.entry_list() + [MapEntry { key: id, value: reservation }]
-  claim now.books_just(before, reservation.kitchen, now.offcuts[id].material, [
-    (id, reservation.layout),
-  ])
+  claim now.books_just(before, reservation.kitchen, now.offcuts[id].material, [(id, reservation)])
 
   prove every key: (Int, Int) {
     is_here = key == (reservation.kitchen, now.offcuts[id].material)
     now.booked(key.0, key.1)
-      == before.booked(key.0, key.1) + if is_here { [(id, reservation.layout)] } else { [] }
+      == before.booked(key.0, key.1) + if is_here { [(id, reservation)] } else { [] }
   } by {
     filter_same(
       before.reservations.entry_list(),

@@ -11,9 +11,25 @@ pub fn Workshop.saw(edit self, shown: Board, unticked: [Int]) {
   if not @materials.has(shown.material_id) { fail Refusal.redrawn }
 
   line = quote.line_for(self, shown.kitchen, shown.material_id)
-  board =
-    boards.unsawn(self, line).first_where(it => it.is_drawn_as(shown)) else fail Refusal.redrawn
+  plan = boards.unsawn(self, line)
+  index = plan.find_where(it => it.is_drawn_as(shown)) else fail Refusal.redrawn
+  board = plan[index]
   kept = boards.ticked(boards.leftovers(self, [board]), unticked)
+
+  early = if board.is_new() {
+    line.credits.map(it => it.offcut)
+  } else {
+    quote.early_offcuts(self, board.kitchen, board.material_id)
+  }
+
+  @next_id += 1
+  @printouts[(board.kitchen, board.material_id)] = Printout {
+    made_at: @next_id,
+    purchase: if board.is_new() { line.purchase.without_sheet(index) } else { line.purchase },
+    credits: line.credits,
+    early,
+  }
+
   if board.source is :offcut(id) { @remove_offcut(id) }
   @sawn.push(board)
   @rack(kept)
