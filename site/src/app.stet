@@ -10,6 +10,7 @@ import ./saved_texts
 import ./state
 import ./views/kitchens_screen { KitchensScreen }
 import ./views/queue_screen { QueueScreen }
+import ./views/sawing { SawingDialogs }
 import ./views/set_aside { SetAsideWarnings }
 import ./views/shopping_screen { ShoppingScreen }
 import ./views/workshop_screen { WorkshopScreen }
@@ -73,6 +74,7 @@ view Page() {
         }
       </tabs.Panel>
     </main>
+    <SawingDialogs/>
     <dialog.ConfirmDialog/>
     <toasts.ToastList/>
     <tooltips.Tooltips/>

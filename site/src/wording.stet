@@ -1,8 +1,10 @@
 // The sentences in which the page gives its advice.
 import locale
 import ./rules/advice { Miss, Suggestion }
+import ./rules/boards
 import ./rules/layout { Piece }
-import ./rules/records { Material, Pile }
+import ./rules/quote { Quote }
+import ./rules/records { Board, Material, Pile }
 import ./rules/shopping
 import ./state
 
@@ -46,16 +48,26 @@ pub fn why_nothing_fits(miss: Miss, material: Material) -> Text {
   match miss {
     :not_needed => "No kitchen has a part in {material.label()}."
     :all_reserved => "Every part in {material.label()} is already reserved."
+    :all_cut_or_reserved => "Every part in {material.label()} is already cut or reserved."
     :wrong_grain => "A part would fit sideways, but its grain would run the wrong way."
     :too_small => "It's too small for any part that's still needed."
   }
 }
 
 pub fn tally() -> Text {
-  reserved_count = state.shop.reservations.size
-  if reserved_count == 0 { return "None is reserved, so the quotes are as they were." }
+  sawn_count = state.shop.sawn.count(board => not board.is_new())
+  count = state.shop.reservations.size + sawn_count
+  if count == 0 { return "None is reserved, so the quotes are as they were." }
 
-  offcuts = reserved_count.with_noun("reserved offcut takes", "reserved offcuts take")
+  kind = if sawn_count == 0 {
+    "reserved"
+  } else if sawn_count == count {
+    "sawn"
+  } else {
+    "reserved or sawn"
+  }
+
+  offcuts = count.with_noun("{kind} offcut takes", "{kind} offcuts take")
   "{offcuts} {state.money(state.total_saving)} off the quotes."
 }
 
@@ -69,6 +81,19 @@ fn counted(piece: Piece, count: Int) -> Text {
 
 pub fn left_out(count: Int) -> Text {
   "This leaves out {count.with_noun("part", "parts")} too big to come from a new sheet or board."
+}
+
+pub fn board_name(board: Board) -> Text {
+  match board.source {
+    :new(number) => "New {board.material.form.one} {number}"
+    :offcut(id) => "Offcut No. {id}"
+  }
+}
+
+pub fn progress(quote: Quote) -> Text {
+  sawn = quote.lines.sum(line => line.sawn.size)
+  total = sawn + boards.remaining(state.shop, quote.lines).size
+  "{sawn} of {total.with_noun("board", "boards")} sawn"
 }
 
 pub fn finishing(kitchen: Int) -> Text {

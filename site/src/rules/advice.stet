@@ -143,7 +143,7 @@ pub fn Suggestion.purchase_after(self, before: Purchase) -> Purchase {
 pub type Verdict = saves | saves_in_team | only_fits | keep | scrap
 
 // Why no part can come from an offcut.
-pub type Miss = not_needed | all_reserved | wrong_grain | too_small
+pub type Miss = not_needed | all_reserved | all_cut_or_reserved | wrong_grain | too_small
 
 // There's a suggestion for each kitchen that has a part to fit, and the best one is first.
 pub data Advice { verdict: Verdict, suggestions: List<Suggestion> = [], miss: Miss? = none }
@@ -347,7 +347,14 @@ fn priced(line: Line, take layouts: Map<Int, Layout>, sheets_saved: Int) -> Sugg
 fn miss(offcut: Extent, lines: [Line]) -> Miss {
   pieces = lines.flat_map(line => line.purchase.pieces())
   if lines.is_empty() { return :not_needed }
-  if pieces.is_empty() { return :all_reserved }
+  if pieces.is_empty() {
+    return if lines.all(line => line.sawn.is_empty()) {
+      :all_reserved
+    } else {
+      :all_cut_or_reserved
+    }
+  }
+
   if pieces.any(piece => offcut.holds(piece.extent.turned())) { :wrong_grain } else { :too_small }
 }
 

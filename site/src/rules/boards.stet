@@ -14,6 +14,19 @@ pub fn unsawn(shop: Workshop, line: Line) -> List<Board> {
     )
 }
 
+// A board keeps its place in the plan when it's sawn.
+pub fn all(shop: Workshop, line: Line) -> List<Board> {
+  (line.sawn + unsawn(shop, line)).sorted_by(board => match board.source {
+    :new(number) => (0, number)
+    :offcut(id) => (1, line.credits.find_where(it => it.offcut == id) else line.credits.size)
+  })
+}
+
+// The boards that a kitchen has still to saw.
+pub fn remaining(shop: Workshop, lines: [Line]) -> List<Board> {
+  lines.flat_map(line => unsawn(shop, line))
+}
+
 // The lowest that no sawn sheet has. So when one more is sawn, the others keep theirs.
 fn free_numbers(sawn: [Board], count: Size) -> List<Int> {
   var numbers = List<Int>(), next = 1

@@ -129,8 +129,8 @@ test "an offcut that's released and reserved again saves what it then shows" {
   expect suggested.saving == 60 and figures(shop) == "costs 60.00, saves 60.00, buys 0"
 }
 
-fn remaining(shop: Workshop) -> List<Board> {
-  quote.quotes(shop).flat_map(it => it.lines).flat_map(line => unsawn(shop, line))
+fn plan_of(shop: Workshop) -> List<Board> {
+  remaining(shop, quote.quotes(shop).flat_map(it => it.lines))
 }
 
 fn sums(shop: Workshop) -> List<Text> {
@@ -145,27 +145,27 @@ test "the sample's boards can be sawn in any order, and no other drawing, number
     given[advice.queue(shop, given)[0]].suggestions[0].reserve_in(edit shop)
   }
 
-  var plan = remaining(shop)
+  var plan = plan_of(shop)
   quoted = sums(shop)
   expect plan.size == 16
   while not plan.is_empty() {
     board = plan.remove(rng.below(plan.size))
     shop.saw(board, [])
     shop = workshop.from_backup(json.encode(shop)) else panic("its own backup is refused")
-    expect remaining(shop) == plan and sums(shop) == quoted and shop.sawn.last() == board
+    expect plan_of(shop) == plan and sums(shop) == quoted and shop.sawn.last() == board
   }
 }
 
 test "a new price or name leaves the drawings as they were printed" {
   var shop = sample.workshop()
-  shop.saw(remaining(shop)[1], [])
-  printed = remaining(shop).map(it => (it.source, it.layout))
+  shop.saw(plan_of(shop)[1], [])
+  printed = plan_of(shop).map(it => (it.source, it.layout))
   shop.change_material(thick, Material { ..shop.materials[thick], price: 100 })
   for id in shop.parts.keys() {
     shop.change_part(id, Part { ..shop.parts[id], name: "Renamed" })
   }
 
-  expect remaining(shop).map(it => (it.source, it.layout)) == printed
+  expect plan_of(shop).map(it => (it.source, it.layout)) == printed
 }
 
 test "an offcut whose part would have gone on a sawn sheet saves nothing after an edit either" {

@@ -1,4 +1,4 @@
-header strong { font-size: 1.1rem; }
+header strong { margin-inline-start: 0.5rem; font-size: 1.1rem; }
 
 .material {
   display: flex;
@@ -9,7 +9,7 @@ header strong { font-size: 1.1rem; }
 }
 
 h3 { font-size: 1.1rem; }
-.from-new { color: var(--muted-foreground); }
+.from-new, .from-sawn { color: var(--muted-foreground); }
 
 .boards {
   --tallest: 24rem;
@@ -22,7 +22,19 @@ h3 { font-size: 1.1rem; }
 
 .form-board .boards { grid-template-columns: repeat(auto-fill, minmax(min(100%, 34rem), 1fr)); }
 
-figure { display: grid; gap: 0.75rem; margin: 0; break-inside: avoid; }
+figure {
+  display: grid;
+  grid-template-columns: minmax(0, 1fr) auto;
+  gap: 0.75rem;
+  align-items: start;
+  margin: 0;
+  outline: none;
+  break-inside: avoid;
+}
+
+.to-scale, figure > :global(.cuts) { grid-column: 1 / -1; }
+figure > :global(.cuts) { column-width: 11.4rem; }
+.sawn .to-scale, .sawn > :global(.cuts) { opacity: 0.6; }
 figcaption { margin: 0; color: var(--muted-foreground); font-size: 0.8rem; }
 figcaption b { color: var(--foreground); font-size: 0.95rem; }
 .reserved figcaption b { color: var(--primary-text); }
@@ -33,6 +45,7 @@ figcaption b { color: var(--foreground); font-size: 0.95rem; }
 
 @media print {
   .cutting-plan { margin-top: 1.5rem; }
-  h3, .from-new { break-after: avoid; }
+  button { display: none; }
+  h3, .from-new, .from-sawn { break-after: avoid; }
   .boards { grid-template-columns: 1fr 1fr; }
 }

@@ -1,4 +1,5 @@
 // Where every part of one kitchen comes from: first the new wood, then the reserved offcuts.
+import icons { Icon }
 import ../rules/boards
 import ../rules/quote { Line, Quote }
 import ../rules/records { Board }
@@ -6,10 +7,15 @@ import ../state
 import ../wording
 import ./cuts { Cuts }
 import ./drawing { Drawing }
+import ./sawing
 
 pub view CuttingPlan(quote: Quote) {
   <section class="panel cutting-plan">
-    <header><h2>{quote.name}</h2><strong>{state.money(quote.cost())}</strong></header>
+    <header>
+      <h2>{quote.name}</h2>
+      <span class="progress muted">{wording.progress(quote)}</span>
+      <strong>{state.money(quote.cost())}</strong>
+    </header>
     for line in quote.lines key line.material_id { <MaterialPlan line={line}/> }
   </section>
 }
@@ -24,32 +30,49 @@ view MaterialPlan(line: Line) {
         "From {material.form.counted(line.sheets())}: {wording.part_counts(purchase.sheets.flat_map(sheet => sheet.pieces()))}"
       </p>
     }
+    if line.sheets_sawn() > 0 {
+      <p class="from-sawn">
+        "Already sawn: {material.form.counted(line.sheets_sawn())}, {state.money(line.cost_sawn())}"
+      </p>
+    }
     if not purchase.oversize.is_empty() {
       <p class="warning">
         "Too big for a new {material.form.one}, and not priced: {wording.part_counts(purchase.oversize)}"
       </p>
     }
     <div class="boards">
-      for board in boards.unsawn(state.shop, line) key board.source { <BoardPlan board={board}/> }
+      for board in boards.all(state.shop, line) key board.source {
+        <BoardPlan board={board} is_sawn={line.sawn.any(it => it.source == board.source)}/>
+      }
     </div>
   </div>
 }
 
-view BoardPlan(board: Board) {
+view BoardPlan(board: Board, is_sawn: Bool) {
   var lit_cut: Int? = none
 
   (layout, material) = (board.layout, board.material)
 
-  <figure class={if board.is_new() { "new" } else { "reserved" }}>
+  <figure
+    class={if board.is_new() { "new" } else { "reserved" }}
+    class.sawn={is_sawn}
+    tabindex="-1"
+  >
     <figcaption>
-      match board.source {
-        :new(number) => {
-          <b>"New {material.form.one} {number}"</b>", {layout.percent_used()}% used"
-        }
-        :offcut(id) => <b>"Offcut No. {id}"</b>
-      }
+      <b>{wording.board_name(board)}</b>
+      if board.is_new() { ", {layout.percent_used()}% used" }
       ": {wording.part_counts(layout.pieces())}"
     </figcaption>
+    if is_sawn {
+      <span class="badge success"><Icon name={icons.check}/>"Already sawn"</span>
+    } else {
+      <button
+        aria-label="Sawn: {wording.board_name(board)}, {material.label()}, {state.kitchen_name(board.kitchen)}"
+        on.click={sawing.ask_about(board)}
+      >
+        "Sawn"
+      </button>
+    }
     <div class="to-scale" style.--share={F64(layout.board.length) / F64(material.extent.length)}>
       <Drawing layout={layout} tone={material.tone} numbers_cuts={true} lit_cut={@lit_cut}/>
     </div>

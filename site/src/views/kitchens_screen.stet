@@ -67,6 +67,7 @@ view KitchenPanel(quote: Quote) {
         <menus.MenuItem on.click={remove(quote.kitchen)}>"Remove this quote"</menus.MenuItem>
       </menus.Menu>
     </header>
+    if not quote.lines.is_empty() { <p class="progress muted">{wording.progress(quote)}</p> }
     <CuttingList kitchen={quote.kitchen} on.correct={@editing = :part(value)}/>
     match @editing {
       :nothing => {}

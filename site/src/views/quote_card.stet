@@ -19,13 +19,17 @@ pub view QuoteCard(quote: Quote) {
     for line in quote.lines key line.material_id {
       <div class="line">
         <span class="what">"{line.sheets()} × {line.material.label()}"</span>
-        <span class="price">{state.money(line.cost())}</span>
+        <span class="price">{state.money(line.cost_to_buy())}</span>
         <SheetMeter
           purchase={line.purchase}
           material={line.material}
           saved={line.sheets_saved()}
           room={7}
         />
+        if line.sheets_sawn() > 0 {
+          <span class="what">"{line.material.form.counted(line.sheets_sawn())} already sawn"</span>
+          <span class="price">{state.money(line.cost_sawn())}</span>
+        }
       </div>
     }
     if quote.unpriced() > 0 {

@@ -1,0 +1,158 @@
+// A kitchen on its way through the saw, read back from the page.
+import json
+import test_tabs { BrowserTab, css, open_tab, wait }
+import ../pages { advice_shown, bay, open_workshop, pick, saved_in }
+import ../rules/helpers { offcut, one_panel_cut, thick, two_panels, workshop_with }
+import ../rules/records { Material }
+
+with test_tabs
+
+fn press_sawn(tab: BrowserTab, board: Str) {
+  tab.click("Shopping list")
+  tab.click(css("button[aria-label^='Sawn: {board},']"))
+}
+
+fn offered(tab: BrowserTab) -> List<Text> { tab.texts(css(".leftovers label")) }
+fn numbers_shown(tab: BrowserTab) -> List<Text> { tab.texts(css(".chalking li")) }
+
+// The first kitchen's quote, the total to buy, and all that's saved.
+fn money(tab: BrowserTab) -> List<Text> {
+  tab.click("Shopping list")
+  [".cutting-plan header strong", ".order .sum strong", ".total strong"].map(
+    it => tab.texts(css(it))[0]
+  )
+}
+
+fn boards_shown(tab: BrowserTab) -> List<Text> {
+  tab.texts(css("figcaption b, figure > button, figure > .badge"))
+}
+
+test "a sheet is sawn, its leftover is chalked, and one Undo puts everything back" {
+  set_time_limit(120s)
+  tab = open_workshop(two_panels())
+  expect money(tab) == ["£192.00", "Total £192.00", "£0.00"]
+  expect tab.texts(css(".cuts li")) == List.filled(2, Text("Crosscut 1500 from 2440 × 1220"))
+
+  press_sawn(tab, "New sheet 1")
+  expect offered(tab) == ["937 × 1220 18 mm birch ply Left from sheet 1 of Mill"]
+  expect tab.is_checked(css(".leftovers input"))
+  tab.double_click("It's sawn")
+  tab.press("enter")
+  expect numbers_shown(tab) == ["No. 1 937 × 1220 18 mm birch ply Left from sheet 1 of Mill"]
+  tab.click("Close")
+
+  expect boards_shown(tab) == ["New sheet 1", "Already sawn", "New sheet 2", "Sawn"]
+  expect money(tab) == ["£192.00", "Total £96.00", "£0.00"]
+  expect tab.texts(css(".order tbody tr:has(td + td), .progress, .from-sawn")) == [
+    "18 mm birch ply 2440 × 1220 1 sheet £96.00 £96.00",
+    "1 of 2 boards sawn",
+    "Already sawn: 1 sheet, £96.00",
+  ]
+  tab.click("Kitchens")
+  expect tab.texts(css(".progress, tbody tr:has(button)"))
+    == ["1 of 2 boards sawn", "Panel 2 1500 1220 18 mm birch ply Along 1 of 2"]
+  expect tab.texts(css(".quote .what, .quote .price"))
+    == ["1 × 18 mm birch ply", "£96.00", "1 sheet already sawn", "£96.00"]
+  tab.click("Offcuts")
+  expect bay(tab, "queue") == "1"
+
+  tab.click("Undo")
+  expect saved_in(tab) == two_panels() and tab.is_disabled("Undo")
+}
+
+test "he can cancel, or untick a leftover, and the chalk numbers wait for him" {
+  tab = open_workshop(workshop_with(1, [offcut(9, 9)]))
+  press_sawn(tab, "New sheet 1")
+  tab.click(css(".leftovers label:last-child input"))
+  tab.click("Cancel")
+  expect tab.is_disabled("Undo")
+
+  press_sawn(tab, "New sheet 1")
+  expect tab.texts(css(".leftovers b")) == ["1717 × 1220", "720 × 657"]
+  tab.click(css(".leftovers label:first-of-type input"))
+  tab.click("It's sawn")
+  wait(60s)
+  expect numbers_shown(tab) == ["No. 2 720 × 657 18 mm ply Left from sheet 1 of Mill"]
+  expect saved_in(tab).offcuts.map((_, it) => it.extent.label()) == ["9 × 9", "720 × 657"]
+}
+
+test "an offcut can save only the sheet that isn't sawn, and saves it still once it's sawn too" {
+  set_time_limit(120s)
+  var shop = one_panel_cut()
+  for _ in 0..2 { _ = shop.add_offcut(offcut(1600, 1220)) }
+  tab = open_workshop(shop)
+  expect tab.texts(css(".tag")) == ["£96", "£96"]
+  tab.click("Reserve")
+  pick(tab, 3)
+  expect tab.is_disabled("Reserve") and advice_shown(tab)[1].contains("is already cut or reserved.")
+  expect money(tab) == ["£96.00", "Total £0.00", "£96.00"]
+
+  press_sawn(tab, "Offcut No. 2")
+  expect tab.is_visible("Nothing that's left is big enough to keep.")
+  tab.click("It's sawn")
+  expect money(tab) == ["£96.00", "Total £0.00", "£96.00"]
+  expect boards_shown(tab) == ["New sheet 1", "Already sawn", "Offcut No. 2", "Already sawn"]
+  tab.click("Offcuts")
+  expect (bay(tab, "queue"), bay(tab, "reserved")) == ("1 3", "")
+  for _ in 0..2 { tab.click("Keep") }
+  expect tab.is_visible("1 sawn offcut takes £96.00 off the quotes.")
+
+  tab.click("Kitchens")
+  tab.click("Edit Panel")
+  tab.type("Quantity", "1")
+  tab.click("Save")
+  expect tab.is_visible("2 of these are cut, so the quantity can't be lower. Enter 2 or more.")
+  tab.click("Close")
+  expect tab.texts(css("tbody tr:has(button)"))
+    == ["Panel 2 1500 1220 18 mm birch ply Along 2 of 2"]
+}
+
+test "a sawn sheet keeps its drawing and its price, whatever happens to the saw and the material" {
+  var shop = one_panel_cut()
+  shop.change_material(thick, Material { ..shop.materials[thick], price: 100, tone: :walnut })
+  shop.set_kerf(4)
+  tab = open_workshop(shop)
+  expect money(tab) == ["£196.00", "Total £100.00", "£0.00"]
+  expect [".sawn .tone-birch .cut", "figure:not(.sawn) .tone-walnut .cut"].map(
+    it => tab.attribute(css(it), "style")
+  )
+    == [
+      "left: 61.48%; top: 0%; width: 0.12%; height: 100%;",
+      "left: 61.48%; top: 0%; width: 0.16%; height: 100%;",
+    ]
+}
+
+test "two tabs that are both asked about one sheet only saw it once" {
+  first = open_workshop(two_panels())
+  second = open_tab("/")
+  for tab in [first, second] { press_sawn(tab, "New sheet 1") }
+  for tab in [first, second] { tab.click("It's sawn") }
+  expect second.has_text(css(".toasts"), "Another tab has sawn or redrawn that")
+  expect saved_in(second) == one_panel_cut()
+    and numbers_shown(second) == []
+    and numbers_shown(first).size == 1
+}
+
+type Meanwhile = sawn | redrawn | removed | other_sawn
+
+test "work that this tab hasn't heard of holds a board up only if it has sawn or redrawn that one" {
+  set_time_limit(120s)
+  var shop = two_panels()
+  tab = open_workshop(shop)
+  press_sawn(tab, "New sheet 2")
+  meanwhile = Meanwhile.all[each(0..4)]
+  match meanwhile {
+    :sawn => helpers.saw(edit shop, :new(2))
+    :redrawn => shop.set_kerf(4)
+    :removed => shop.remove_kitchen(helpers.mill)
+    :other_sawn => helpers.saw(edit shop, :new(1))
+  }
+
+  tab.store(:unsent, "workshop", json.encode(shop), is_heard: false)
+  tab.click("It's sawn")
+  if meanwhile == :other_sawn {
+    expect numbers_shown(tab) == ["No. 2 937 × 1220 18 mm birch ply Left from sheet 2 of Mill"]
+  } else {
+    expect saved_in(tab) == shop and numbers_shown(tab) == []
+  }
+}
