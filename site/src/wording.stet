@@ -96,14 +96,19 @@ pub fn progress(quote: Quote) -> Text {
   "{sawn} of {total.with_noun("board", "boards")} sawn"
 }
 
-pub fn finishing(kitchen: Int) -> Text {
-  (used, leftovers) = (state.shop.reserved_for(kitchen), state.shop.leftovers_of(kitchen))
+pub fn sawing(board: Board) -> Text {
+  place = "in {board.material.label()} for {state.kitchen_name(board.kitchen)}"
+  leaves = if board.is_new() { "" } else { ", and it will leave the rack" }
+  "{board_name(board)}, {place}. Its parts will count as cut{leaves}."
+}
+
+pub fn finishing(kitchen: Int, remaining: Int) -> Text {
+  used = state.shop.reserved_for(kitchen)
   var text = "Its quote and cutting list will go."
-  if not used.is_empty() { text += " {numbers(used)} will leave the rack." }
-  if not leftovers.is_empty() {
-    sizes = locale.list(leftovers.map(offcut => offcut.extent.label()))
-    text += " What's left and worth keeping will join the queue: {sizes}."
+  if remaining > 0 {
+    text += " Its {remaining.with_noun("remaining board", "remaining boards")} will count as sawn."
   }
 
+  if not used.is_empty() { text += " {numbers(used)} will leave the rack." }
   text
 }

@@ -1,4 +1,5 @@
 // The boards of a cutting plan, and what will be left of them.
+import ./geometry { Extent }
 import ./layout { Layout }
 import ./quote { Line }
 import ./records { Board, Offcut, Source }
@@ -46,6 +47,29 @@ fn drawn(line: Line, source: Source, layout: Layout) -> Board {
     source,
     layout,
   }
+}
+
+pub fn are_drawn_alike(plan: [Board], shown: [Board]) -> Bool {
+  if plan.size != shown.size { return false }
+  for i, board in plan {
+    if not board.is_drawn_as(shown[i]) { return false }
+  }
+
+  true
+}
+
+// The material and size of each spare in a board's drawing that's worth keeping.
+spec fn useful_spares(board: Board) -> [(Int, Extent)] {
+  board.layout.spares
+    .map(spare => spare.extent())
+    .filter(extent => board.material.form.is_worth_keeping(extent))
+    .map(extent => (board.material_id, extent))
+}
+
+// Each of these boards' useful spares, once, unless he has unticked it.
+pub spec fn kept_from(boards: [Board], unticked: [Int]) -> [(Int, Extent)] {
+  offered = boards.flat_map(useful_spares)
+  range_list(0, offered.size).filter(i => not unticked.has(i)).map(i => offered[i])
 }
 
 // The pieces that will be worth keeping, once these boards have been cut as drawn.

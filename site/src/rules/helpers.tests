@@ -89,3 +89,11 @@ pub fn one_panel_cut() -> Workshop {
 }
 
 pub fn saw(edit shop: Workshop, source: Source) { shop.saw(board_of(shop, source), []) }
+
+pub fn remaining_of(shop: Workshop, kitchen: Int) -> List<Board> {
+  boards.remaining(shop, quote.lines_for(shop, kitchen))
+}
+
+pub fn finish(edit shop: Workshop, kitchen: Int) {
+  shop.finish_kitchen(kitchen, remaining_of(shop, kitchen), [])
+}

@@ -201,16 +201,24 @@ pub fn quotes(shop: Workshop) -> List<Quote> {
   claim result.map(quote => quote.kitchen) == shop.kitchens.keys()
   claim every quote in result { quote.is_true_to(shop) }
 
-  shop.kitchens.map((id, kitchen) => {
-    materials = shop.materials.keys().filter(material => needs(shop, id, material))
-    lines = materials.map(material => line_for(shop, id, material))
-    prove every i in 0..lines.size { lines[i].material_id == materials[i] }
-    prove every i in 0..materials.size {
-      every j in 0..i { materials[i] != materials[j] }
-    }
-
-    Quote { kitchen: id, name: kitchen.name, lines }
+  shop.kitchens.map((id, kitchen) => Quote {
+    kitchen: id,
+    name: kitchen.name,
+    lines: lines_for(shop, id),
   })
+}
+
+pub fn lines_for(shop: Workshop, kitchen: Int) -> List<Line> {
+  claim (Quote { kitchen, name: "", lines: result }).is_true_to(shop)
+
+  materials = shop.materials.keys().filter(material => needs(shop, kitchen, material))
+  lines = materials.map(material => line_for(shop, kitchen, material))
+  prove every i in 0..lines.size { lines[i].material_id == materials[i] }
+  prove every i in 0..materials.size {
+    every j in 0..i { materials[i] != materials[j] }
+  }
+
+  lines
 }
 
 fn needs(shop: Workshop, kitchen: Int, material: Int) -> Bool {

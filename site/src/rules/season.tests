@@ -8,7 +8,7 @@ import ./geometry { Extent, Kerf }
 import ./helpers { extent }
 import ./layout { Layout }
 import ./quote { Quote }
-import ./records { Material, Money, Offcut, Part, Pile, Reservation, Thickness }
+import ./records { Board, Material, Money, Offcut, Part, Pile, Reservation, Thickness }
 import ./shopping
 import ./workshop { Workshop }
 
@@ -148,12 +148,16 @@ fn happen(event: Event, edit rng: Rng, edit shop: Workshop) -> List<Int> {
     }
     :finish_kitchen | :remove_kitchen => {
       if event == :finish_kitchen {
-        shop.finish_kitchen(kitchen)
+        helpers.finish(edit shop, kitchen)
       } else {
         shop.remove_kitchen(kitchen)
       }
 
-      check_rack_after(before, shop, if event == :finish_kitchen { kitchen } else { none })
+      check_rack_after(
+        before,
+        shop,
+        if event == :finish_kitchen { helpers.remaining_of(before, kitchen) } else { [] },
+      )
       _ = shop.add_kitchen("Next")
       stock_up(edit rng, edit shop, 3)
       held.filter(id => before.reservations[id].kitchen != kitchen)
@@ -237,22 +241,28 @@ fn check_on_offcut(
   check_drawing(shop, layout, shop.offcuts[id].extent, kitchen, shop.offcuts[id].material)
 }
 
-fn check_rack_after(before: Workshop, shop: Workshop, built: Int?) {
+// `sawn` has the boards that have just gone through the saw, with all their leftovers ticked.
+fn check_rack_after(before: Workshop, shop: Workshop, sawn: [Board]) {
   var rack = List<(Int, Int, Int)>()
   for id, offcut in before.offcuts {
-    if before.reservations.get(id) is some(it) and it.kitchen == built {
-      is_sheet = before.materials[offcut.material].form == :sheet
-      for (_, _, length, width) in check_on_offcut(before, id, it.layout, it.kitchen) {
-        is_useful = if is_sheet {
-          min(length, width) >= 200 and max(length, width) >= 400
-        } else {
-          length >= 400 and width >= 40
-        }
-
-        if is_useful { rack.push((offcut.material, length, width)) }
-      }
-    } else {
+    if sawn.all(it => it.source != :offcut(id)) {
       rack.push((offcut.material, offcut.extent.length, offcut.extent.width))
+    }
+  }
+
+  for board in sawn {
+    material = before.materials[board.material_id]
+    size = if board.source is :offcut(id) { before.offcuts[id].extent } else { material.extent }
+    for (_, _, length, width) in check_drawing(
+      before, board.layout, size, board.kitchen, board.material_id,
+    ) {
+      is_useful = if material.form == :sheet {
+        min(length, width) >= 200 and max(length, width) >= 400
+      } else {
+        length >= 400 and width >= 40
+      }
+
+      if is_useful { rack.push((board.material_id, length, width)) }
     }
   }
 

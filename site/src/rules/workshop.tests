@@ -1,5 +1,5 @@
 import ./helpers {
-  extent, forge, mill, offcut, part, reservation_of, sides, thick, thin, workshop_with,
+  extent, finish, forge, mill, offcut, part, reservation_of, sides, thick, thin, workshop_with,
 }
 
 test "a part can't be reserved from a second offcut until the first lets it go" {
@@ -129,7 +129,7 @@ test "a workshop reads back as it was saved, unless its parts are overbooked" {
 
 test "finishing one kitchen leaves another's offcuts alone" {
   var shop = booked()
-  shop.finish_kitchen(forge)
+  finish(edit shop, forge)
   expect shop.reservations.keys() == [1, 2] and shop.offcuts.keys() == [1, 2]
 }
 
@@ -149,16 +149,16 @@ test "a kitchen that's built returns each useful leftover in its own wood, under
   shop.move_offcut(4, :stock)
 
   // The rail's end, of 297 × 70, is too short to keep.
-  shop.finish_kitchen(mill)
+  finish(edit shop, mill)
   expect shop.offcuts.map((id, it) => (id, it.material, it.extent.label(), it.pile, it.note)) == [
     (3, thick, "1000 × 1000", :queue, ""),
     (4, thick, "500 × 500", :stock, ""),
-    (5, thin, "1000 × 77", :queue, "Left from No. 2"),
-    (6, thick, "577 × 900", :queue, "Left from No. 1"),
-    (7, thick, "720 × 337", :queue, "Left from No. 1"),
+    (5, thick, "577 × 900", :queue, "Left from No. 1"),
+    (6, thick, "720 × 337", :queue, "Left from No. 1"),
+    (7, thin, "1000 × 77", :queue, "Left from No. 2"),
   ]
   expect shop.reservations.keys() == [3] and shop.parts.keys() == [shelf]
-  expect shop.finish_kitchen(mill) fails Refusal.gone
+  expect finish(edit shop, mill) fails Refusal.gone
 }
 
 // The text, with each run of digits in turn replaced by `number`.

@@ -108,100 +108,6 @@ pub fn Workshop.remove_kitchen(edit self, id: Int) {
   @kitchens.retain((other, _) => other != id)
 }
 
-// The kitchen has been built, so its offcuts are used up. What's left of them joins the queue.
-pub fn Workshop.finish_kitchen(edit self, id: Int) {
-  spec first_new = old @next_offcut
-  claim succeeds == (old @kitchens).has(id)
-  claim if fails { identical(self, old self) } else { @has_lost_just_kitchen(old self, id) }
-  claim identical(@materials, old @materials) and @kerf == old @kerf
-
-  // Its own offcuts leave the rack, and no others are touched.
-  claim if succeeds {
-    every key: Int {
-      is_used = (old @reservations).get(key)?.kitchen == id
-      key >= first_new or @offcuts.get(key) == if is_used { none } else { (old @offcuts).get(key) }
-    }
-  }
-
-  // What joins it is each of the leftovers, once, under a number of its own.
-  claim if succeeds {
-    promised = (old self).leftovers_of(id)
-    @next_offcut == first_new + promised.size
-      and every i, leftover in promised { @offcuts.get(first_new + i) == leftover }
-  }
-
-  if not @kitchens.has(id) { fail Refusal.gone }
-
-  leftovers = @leftovers_of(id)
-  used = @reserved_for(id)
-  for done, offcut in used {
-    invariant every key: Int {
-      is_gone = used[..done].has(key)
-      @offcuts.get(key) == (if is_gone { none } else { (old @offcuts).get(key) })
-        and @reservations.get(key) == (if is_gone { none } else { (old @reservations).get(key) })
-    }
-
-    @remove_offcut(offcut)
-  }
-
-  @remove_kitchen(id)
-  prove @has_lost_just_kitchen(old self, id)
-  for done, leftover in leftovers {
-    invariant @next_offcut == first_new + done
-    invariant every i in 0..done { @offcuts.get(first_new + i) == leftovers[i] }
-
-    _ = @add_offcut(leftover)
-  }
-}
-
-pub fn Workshop.reserved_for(self, kitchen: Int) -> List<Int> {
-  claim every id: Int {
-    result.has(id) == (@reservations.get(id)?.kitchen == kitchen)
-  }
-
-  claim every i in 0..result.size {
-    every j in 0..i { result[i] != result[j] }
-  }
-
-  @reservations.keys().filter(id => @reservations[id].kitchen == kitchen)
-}
-
-// The material and size of each spare in this offcut's drawing that's worth keeping.
-spec fn Workshop.useful_spares(self, id: Int) -> [(Int, Extent)] {
-  offcut = @offcuts.get(id) else return []
-  reservation = @reservations.get(id) else return []
-  material = @materials.get(offcut.material) else return []
-  reservation.layout.spares
-    .map(spare => spare.extent())
-    .filter(extent => material.form.is_worth_keeping(extent))
-    .map(extent => (offcut.material, extent))
-}
-
-// The pieces that will be worth keeping, once the kitchen's offcuts have been cut as drawn.
-pub fn Workshop.leftovers_of(self, kitchen: Int) -> List<Offcut> {
-  claim result.map(it => (it.material, it.extent))
-    == @reserved_for(kitchen).flat_map(id => @useful_spares(id))
-  claim every leftover in result {
-    leftover.pile == :queue and @materials.has(leftover.material)
-  }
-
-  used = @reserved_for(kitchen)
-  var leftovers = List<Offcut>()
-  for done, id in used {
-    invariant leftovers.map(it => (it.material, it.extent))
-      == used[..done].flat_map(it => @useful_spares(it))
-
-    material = @offcuts[id].material
-    form = @materials[material].form
-    useful = @reservations[id].layout.spares
-      .map(spare => spare.extent())
-      .filter(extent => form.is_worth_keeping(extent))
-    leftovers.extend(useful.map(extent => Offcut { material, extent, note: "Left from No. {id}" }))
-  }
-
-  leftovers
-}
-
 pub fn Workshop.change_part(edit self, id: Int, part: Part) {
   spec cut = copies_cut(old @sawn, id)
   claim succeeds

@@ -1,6 +1,5 @@
 // The kitchens that are being quoted, and the cutting list of one of them.
 import icons { Icon }
-import widgets/dialog
 import widgets/menus
 import widgets/toasts
 import ../rules/quote { Quote }
@@ -11,6 +10,7 @@ import ./form_parts { FormDialog, NameField }
 import ./part_form { PartForm }
 import ./paste_form { PasteForm }
 import ./quote_card { QuoteCard }
+import ./sawing
 
 // This outlasts the screen, so that he comes back to the same kitchen.
 var chosen: Int? = none
@@ -63,7 +63,7 @@ view KitchenPanel(quote: Quote) {
       <menus.Menu class="ghost icon" aria-label="More for this kitchen">
         view label() { <Icon name={icons.ellipsis}/> }
         <menus.MenuItem on.click={@editing = :name}>"Rename"</menus.MenuItem>
-        <menus.MenuItem on.click={finish(quote.kitchen)}>"Mark as built"</menus.MenuItem>
+        <menus.MenuItem on.click={sawing.ask_if_built(quote)}>"Mark as built"</menus.MenuItem>
         <menus.MenuItem on.click={remove(quote.kitchen)}>"Remove this quote"</menus.MenuItem>
       </menus.Menu>
     </header>
@@ -77,15 +77,6 @@ view KitchenPanel(quote: Quote) {
       :part(id) => <PartForm kitchen={quote.kitchen} id={id} on.close={@editing = :nothing}/>
     }
   </section>
-}
-
-action finish(kitchen: Int) {
-  skip if running
-
-  question = "Is {state.kitchen_name(kitchen)} built?"
-  if await dialog.confirm(question, detail: wording.finishing(kitchen), accept: "It's built") {
-    state.change(shop => shop.finish_kitchen(kitchen))
-  }
 }
 
 fn remove(kitchen: Int) {

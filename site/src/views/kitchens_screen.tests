@@ -112,9 +112,12 @@ test "a kitchen that's built uses up its offcuts, and only the useful leftover c
   tab.click("More for this kitchen")
   tab.click("Mark as built")
   expect tab.is_visible(
-    "Its quote and cutting list will go. No. 1 will leave the rack. What's left and worth keeping will join the queue: 577 × 600."
+    "Its quote and cutting list will go. Its 2 remaining boards will count as sawn. No. 1 will leave the rack."
   )
+  expect tab.texts(css(".leftovers b")) == ["271 × 560", "271 × 657", "577 × 600"]
+  for i in 1..=2 { tab.click(css(".leftovers label:nth-of-type({i}) input")) }
   tab.click("It's built")
+  tab.click("Close")
   tab.click("Offcuts")
   expect (bay(tab, "queue"), bay(tab, "reserved")) == ("3 2", "")
   expect tab.texts(css(".bench header")) == ["No. 3 18 mm ply, 577 × 600 Left from No. 1"]

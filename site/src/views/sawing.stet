@@ -1,33 +1,51 @@
-// Asking which leftovers to keep when a board is sawn, and then saying how to chalk them. These
-// belong to the whole page, since the board that they're about may go while they're open.
+// Asking which leftovers to keep when a board is sawn or a kitchen is built, and then saying how to
+// chalk them. These belong to the whole page, since what they're about may go while they're open.
 import widgets/dialog
 import widgets/toasts
 import ../rules/boards
+import ../rules/quote { Quote }
 import ../rules/records { Board, Offcut }
 import ../state
 import ../wording
 import ./form_parts { FormDialog }
 
-// The board is as he saw it, whatever another tab has done since.
-data Question { board: Board, title: Text, detail: Text, offered: List<Offcut> }
+type Subject = board(Board) | kitchen(Int, List<Board>)
+
+// Its boards are as he saw them, whatever another tab has done since.
+data Question { subject: Subject, title: Text, detail: Text, accept: Text, offered: List<Offcut> }
 
 var question: Question? = none
 var to_chalk: List<(Int, Offcut)> = []
 
 pub fn ask_about(board: Board) {
-  material = state.shop.materials[board.material_id].label()
-  leaves = if board.is_new() { "" } else { ", and it will leave the rack" }
   @question = Question {
-    board,
+    subject: :board(board),
     title: "Is it sawn?",
-    detail: "{wording.board_name(board)}, in {material} for {state.kitchen_name(board.kitchen)}. Its parts will count as cut{leaves}.",
+    detail: wording.sawing(board),
+    accept: "It's sawn",
     offered: boards.leftovers(state.shop, [board]),
+  }
+}
+
+pub fn ask_if_built(quote: Quote) {
+  remaining = boards.remaining(state.shop, quote.lines)
+  @question = Question {
+    subject: :kitchen(quote.kitchen, remaining),
+    title: "Is {quote.name} built?",
+    detail: wording.finishing(quote.kitchen, remaining.size),
+    accept: "It's built",
+    offered: boards.leftovers(state.shop, remaining),
   }
 }
 
 fn confirm(unticked: [Int]) {
   asked = @question.take() else return
-  if not state.change(shop => shop.saw(asked.board, unticked)) { return }
+  is_done = state.change(shop => match asked.subject {
+    :board(board) => shop.saw(board, unticked)
+    :kitchen(id, remaining) => shop.finish_kitchen(id, remaining, unticked)
+  })
+
+  if not is_done { return }
 
   // The numbers are read back, since another tab may have used some.
   first = state.shop.next_offcut - (asked.offered.size - unticked.size)
@@ -67,7 +85,7 @@ view Leftovers(asked: Question) {
     }
     <footer>
       <button type="button" on.click={@question = none}>"Cancel"</button>
-      <button class="primary">"It's sawn"</button>
+      <button class="primary">{asked.accept}</button>
     </footer>
   </FormDialog>
 }

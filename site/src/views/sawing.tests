@@ -2,7 +2,9 @@
 import json
 import test_tabs { BrowserTab, css, open_tab, wait }
 import ../pages { advice_shown, bay, open_workshop, pick, saved_in }
-import ../rules/helpers { offcut, one_panel_cut, thick, two_panels, workshop_with }
+import ../rules/helpers {
+  extent, forge, offcut, one_panel_cut, panels, part, thick, two_panels, workshop_with,
+}
 import ../rules/records { Material }
 
 with test_tabs
@@ -155,4 +157,61 @@ test "work that this tab hasn't heard of holds a board up only if it has sawn or
   } else {
     expect saved_in(tab) == shop and numbers_shown(tab) == []
   }
+}
+
+fn mark_as_built(tab: BrowserTab) {
+  for button in ["Kitchens", "More for this kitchen", "Mark as built"] { tab.click(button) }
+}
+
+test "a kitchen that's built offers only what its remaining boards leave, by today's saw" {
+  var shop = one_panel_cut()
+  shop.set_kerf(4)
+  tab = open_workshop(shop)
+  mark_as_built(tab)
+  expect offered(tab) == ["936 × 1220 18 mm birch ply Left from sheet 2 of Mill"]
+  tab.click("It's built")
+  expect numbers_shown(tab) == ["No. 2 936 × 1220 18 mm birch ply Left from sheet 2 of Mill"]
+  expect saved_in(tab).offcuts.map((_, it) => it.extent.label()) == ["937 × 1220", "936 × 1220"]
+  tab.click("Close")
+  tab.click("Undo")
+  expect saved_in(tab) == shop
+}
+
+test "the leftovers of every material are in one list, and one that's kept can save another kitchen" {
+  var shop = two_panels()
+  oak = shop.add_material(Material {
+    name: "oak",
+    thickness: 20,
+    form: :board,
+    extent: extent(2400, 150),
+    price: 38,
+    tone: :oak,
+  })
+
+  shop.change_part(panels, part("Panel", 1, 2000, 1220))
+  _ = shop.add_part(part("Plinth", 1, 1800, 150, material: oak))
+  _ = shop.add_part(part("Shelf", 1, 400, 1000, kitchen: forge))
+  tab = open_workshop(shop)
+  mark_as_built(tab)
+  expect offered(tab) == [
+    "437 × 1220 18 mm birch ply Left from sheet 1 of Mill",
+    "597 × 150 20 mm oak Left from board 1 of Mill",
+  ]
+  tab.click(css(".leftovers label:last-child input"))
+  tab.click("It's built")
+  expect numbers_shown(tab) == ["No. 1 437 × 1220 18 mm birch ply Left from sheet 1 of Mill"]
+  tab.click("Close")
+  tab.click("Offcuts")
+  expect bay(tab, "queue") == "1"
+  expect advice_shown(tab)
+    == ["Saves £96.00", "Cut these parts from it, and Forge needs 1 sheet less."]
+}
+
+test "a kitchen isn't built from a list that has a board which another tab has since sawn" {
+  tab = open_workshop(two_panels())
+  mark_as_built(tab)
+  tab.store(:unsent, "workshop", json.encode(one_panel_cut()), is_heard: each(true, false))
+  tab.click("It's built")
+  expect tab.has_text(css(".toasts"), "Another tab has sawn or redrawn that")
+  expect saved_in(tab) == one_panel_cut()
 }
