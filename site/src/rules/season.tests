@@ -4,13 +4,15 @@
 import json
 import random { Rng }
 import ./advice { Advice, Suggestion }
+import ./boards
 import ./geometry { Extent, Kerf }
 import ./helpers { extent }
 import ./layout { Layout }
-import ./quote { Quote }
+import ./purchase { Purchase }
+import ./quote { Line, Quote }
 import ./records { Board, Material, Money, Offcut, Part, Pile, Reservation, Thickness }
 import ./shopping
-import ./workshop { Workshop }
+import ./workshop { Refusal, Workshop }
 
 // ---- What happens
 
@@ -71,6 +73,7 @@ type Event =
   | finish_kitchen
   | remove_kitchen
   | empty_scrap_pile
+  | saw
 
 // Returns the offcuts that should be reserved afterwards, in order.
 fn happen(event: Event, edit rng: Rng, edit shop: Workshop) -> List<Int> {
@@ -79,6 +82,7 @@ fn happen(event: Event, edit rng: Rng, edit shop: Workshop) -> List<Int> {
   offcut_id = one_of(edit rng, shop.offcuts.keys()) else return held
   part_id = one_of(edit rng, shop.parts.keys()) else return held
   kitchen = shop.parts[part_id].kitchen
+  cut = shop.sawn.sum(it => drawn(it.layout, part_id))
   match event {
     :reserve => {
       options = advice.advise(shop, quote.quotes(shop)).get(offcut_id)?.suggestions else []
@@ -86,6 +90,14 @@ fn happen(event: Event, edit rng: Rng, edit shop: Workshop) -> List<Int> {
       chosen = options[rng.below(options.size)]
       chosen.reserve_in(edit shop)
       held + chosen.layouts.keys()
+    }
+    :saw => {
+      plan = helpers.remaining_of(shop, kitchen)
+      if plan.is_empty() { return held }
+      board = plan[rng.below(plan.size)]
+      shop.saw(board, [])
+      check_sawing(before, shop, board)
+      held.filter(id => board.source != :offcut(id))
     }
     :move_offcut => {
       shop.move_offcut(offcut_id, Pile.all[rng.below(3)])
@@ -97,10 +109,16 @@ fn happen(event: Event, edit rng: Rng, edit shop: Workshop) -> List<Int> {
     }
     :change_quantity => {
       quantity = 1 + rng.below(4)
-      shop.change_part(part_id, Part { ..before.parts[part_id], quantity })
+      shop.change_part(part_id, Part { ..before.parts[part_id], quantity }) catch _ {
+        expect quantity < cut and shop == before
+        return held
+      }
+
+      expect quantity >= cut
       var kept = List<Int>()
       for id in held {
-        if (kept + [id]).sum(it => drawn(before.reservations[it].layout, part_id)) <= quantity {
+        if (kept + [id]).sum(it => drawn(before.reservations[it].layout, part_id))
+            <= quantity - cut {
           kept.push(id)
         }
       }
@@ -109,12 +127,24 @@ fn happen(event: Event, edit rng: Rng, edit shop: Workshop) -> List<Int> {
     }
     :change_part => {
       changed = any_part(edit rng, shop) else return held
-      shop.change_part(part_id, Part { ..changed, quantity: before.parts[part_id].quantity })
+      shop.change_part(part_id, Part {
+        ..changed,
+        quantity: before.parts[part_id].quantity,
+      }) catch _ {
+        expect cut > 0 and shop == before
+      }
+
       is_same = shop.parts[part_id] == before.parts[part_id]
+      expect is_same or cut == 0
       held.filter(id => is_same or drawn(before.reservations[id].layout, part_id) == 0)
     }
     :remove_part => {
-      shop.remove_part(part_id)
+      shop.remove_part(part_id) catch _ {
+        expect cut > 0 and shop == before
+        return held
+      }
+
+      expect cut == 0
       held.filter(id => drawn(before.reservations[id].layout, part_id) == 0)
     }
     :change_offcut => {
@@ -174,7 +204,9 @@ fn happen(event: Event, edit rng: Rng, edit shop: Workshop) -> List<Int> {
 fn drawn(layout: Layout, part: Int) -> Int { layout.placements.count(it => it.piece.part == part) }
 
 fn unreserved(shop: Workshop, part: Int) -> Int {
-  shop.parts[part].quantity - shop.reservations.values().sum(it => drawn(it.layout, part))
+  shop.parts[part].quantity
+    - shop.reservations.values().sum(it => drawn(it.layout, part))
+    - shop.sawn.sum(it => drawn(it.layout, part))
 }
 
 fn thickness_of_each_offcut(shop: Workshop) -> Map<Int, Thickness> {
@@ -272,6 +304,42 @@ fn check_rack_after(before: Workshop, shop: Workshop, sawn: [Board]) {
     == rack.sorted()
 }
 
+fn plan_and_money(shop: Workshop) -> (List<Board>, List<(Money, Money)>) {
+  quotes = quote.quotes(shop)
+  plan = quotes.flat_map(it => it.lines).flat_map(line => boards.all(shop, line))
+  (plan, quotes.map(it => (it.cost(), it.saving())))
+}
+
+fn check_sawing(before: Workshop, shop: Workshop, board: Board) {
+  expect plan_and_money(shop) == plan_and_money(before)
+  expect shop.sawn == before.sawn + [board] and board.material == shop.materials[board.material_id]
+  check_rack_after(before, shop, [board])
+
+  var again = copy shop
+  expect again.saw(board, []) fails Refusal.redrawn
+}
+
+// A saving is whole sheets, and no more than he'd have to add if the offcuts' parts went back on the
+// list. With nothing sawn, it's just that many.
+fn check_saving(shop: Workshop, line: Line) {
+  var pieces = line.purchase.pieces(), on_offcuts = 0
+  for board in boards.all(shop, line) {
+    if not board.is_new() {
+      pieces.extend(board.layout.pieces())
+      on_offcuts += 1
+    }
+  }
+
+  most = Purchase(line.material.extent, shop.kerf, pieces).sheets.size - line.sheets()
+  expect line.saving() == line.material.price * line.sheets_saved()
+  expect line.credits.size == on_offcuts
+  if line.sawn.is_empty() {
+    expect line.sheets_saved() == most
+  } else {
+    expect line.sheets_saved() <= max(0, most)
+  }
+}
+
 fn check_quotes(shop: Workshop, quotes: [Quote]) {
   expect quotes.map(it => it.kitchen) == shop.kitchens.keys()
   lines = quotes.flat_map(it => it.lines)
@@ -285,12 +353,14 @@ fn check_quotes(shop: Workshop, quotes: [Quote]) {
       == if may_lie_in(part, sheet.length, sheet.width) { (left, 0) } else { (0, left) }
   }
 
-  var bare = copy shop
+  var bare = copy shop, to_buy: Money = 0
   for id in shop.reservations.keys() { bare.move_offcut(id, :queue) }
   full_prices = quote.quotes(bare)
   for i, given in quotes {
     var cost: Money = 0
+    sawn = shop.sawn.filter(it => it.kitchen == given.kitchen)
     for line in given.lines {
+      check_saving(shop, line)
       material = shop.materials[line.material_id]
       for sheet in line.purchase.sheets {
         _ = check_drawing(shop, sheet, material.extent, given.kitchen, line.material_id)
@@ -298,11 +368,16 @@ fn check_quotes(shop: Workshop, quotes: [Quote]) {
       }
     }
 
-    expect given.cost() == cost and given.saving() == full_prices[i].cost() - cost
+    to_buy += cost
+    for board in sawn {
+      if board.source is :new(_) { cost += board.material.price }
+    }
+
+    expect given.cost() == cost
+    if sawn.is_empty() { expect given.saving() == full_prices[i].cost() - cost }
   }
 
-  expect shopping.items(quotes).sum(it => it.material.price * it.sheets)
-    == quotes.sum(it => it.cost())
+  expect shopping.items(quotes).sum(it => it.material.price * it.sheets) == to_buy
 }
 
 fn check_suggestion(shop: Workshop, quotes: [Quote], suggestion: Suggestion) {
@@ -314,12 +389,13 @@ fn check_suggestion(shop: Workshop, quotes: [Quote], suggestion: Suggestion) {
   }
 
   suggestion.reserve_in(edit after)
-  expect quote.quotes(after).map(it => it.cost())
-    == quotes.map(it => if it.kitchen == suggestion.kitchen {
-      it.cost() - suggestion.saving
-    } else {
-      it.cost()
-    })
+  later = quote.quotes(after)
+  expect later.map(it => it.cost() + it.saving()) == quotes.map(it => it.cost() + it.saving())
+  expect later.map(it => it.cost()) == quotes.map(it => if it.kitchen == suggestion.kitchen {
+    it.cost() - suggestion.saving
+  } else {
+    it.cost()
+  })
 }
 
 fn check_advice(shop: Workshop, quotes: [Quote], all_advice: Map<Int, Advice>) {
@@ -342,7 +418,7 @@ fn check_advice(shop: Workshop, quotes: [Quote], all_advice: Map<Int, Advice>) {
 }
 
 // Returns the kinds of thing that came up.
-fn run_season(seed: u64, event_count: Int) -> Set<Text> {
+fn run_season(seed: u64, event_count: Int, does_saw: Bool) -> Set<Text> {
   var rng = random.new(seed), shop = Workshop(), seen = Set<Text>()
   shop.set_kerf(1 + rng.below(12))
   for _ in 0..3 { _ = shop.add_material(any_material(edit rng)) }
@@ -350,12 +426,24 @@ fn run_season(seed: u64, event_count: Int) -> Set<Text> {
   stock_up(edit rng, edit shop, 9)
 
   for _ in 0..event_count {
-    event: Event = if rng.below(2) == 0 { :reserve } else { Event.all[rng.below(Event.all.size)] }
+    var event: Event = if rng.below(2) == 0 {
+      :reserve
+    } else {
+      Event.all[rng.below(Event.all.size - 1)]
+    }
+
+    if does_saw and rng.below(4) == 0 { event = :saw }
+
+    sawn = copy shop.sawn
     held = shop.reservations.size
     thicknesses = thickness_of_each_offcut(shop)
     expected = happen(event, edit rng, edit shop)
     if event is not (:change_offcut | :correct_material) {
       for id, now in thickness_of_each_offcut(shop) { expect (thicknesses.get(id) else now) == now }
+    }
+
+    if event != :saw {
+      expect shop.sawn == sawn.filter(it => shop.kitchens.has(it.kitchen))
     }
 
     expect shop.reservations.keys() == expected
@@ -377,19 +465,26 @@ fn run_season(seed: u64, event_count: Int) -> Set<Text> {
 
 test "through any decisions and edits, the drawings, quotes and advice all add up" (seed: u64) {
   set_time_limit(120s)
-  _ = run_season(seed, 25)
+  _ = run_season(seed, 25, false)
+}
+
+test "they add up as boards are sawn too, and sawing one changes no other, nor any quote" (
+  seed: u64,
+) {
+  set_time_limit(120s)
+  _ = run_season(seed, 25, true)
 }
 
 test "those seasons reach every verdict, and every way to lose a reservation" {
   set_time_limit(120s)
   var seen = Set<Text>()
   for seed in 0..40 {
-    for kind in run_season(u64(seed), 40) { seen.add(kind) }
+    for kind in run_season(u64(seed), 40, seed % 2 == 0) { seen.add(kind) }
   }
 
   losses = [
     "move_offcut", "change_quantity", "change_part", "remove_part", "change_offcut",
-    "remove_offcut", "set_kerf", "finish_kitchen", "remove_kitchen",
+    "remove_offcut", "set_kerf", "finish_kitchen", "remove_kitchen", "saw",
   ]
   wanted = ["saves", "saves_in_team", "only_fits", "keep", "scrap", "unpriced"].map(it => Text(it))
     + losses.map(it => "released by {it}")
