@@ -73,6 +73,14 @@ const changes = {
     await sleep(500)
     await browser.click("Undo")
   },
+  async saw(browser) {
+    await browser.click("Shopping list")
+    await browser.click("Sawn: New sheet 1, 18 mm birch ply, Mill Cottage")
+    await browser.click("It's sawn")
+    await browser.click("Close")
+    await browser.click("Offcuts")
+    assert.ok((await browser.texts(".quote .what")).includes("1 sheet already sawn"))
+  },
   async startAfresh(browser) {
     await browser.click("Workshop")
     await browser.click("Start afresh")
@@ -113,5 +121,5 @@ async function damagedWorkshop() {
 await Promise.all([
   fiveOffcuts(),
   damagedWorkshop(),
-  everyKindOfChange(["keep", "reserve", "add", "undo", "startAfresh"]),
+  everyKindOfChange(["keep", "reserve", "saw", "add", "undo", "startAfresh"]),
 ])

@@ -51,19 +51,61 @@ await browser.until(() => document.querySelector(".verdict") !== null)
 const pounds = async selector =>
   (await browser.texts(selector)).reduce((sum, text) => sum + Number(text.replace(/[^\d.]/g, "")), 0)
 
-for (let decision = 0; decision < 5; decision++) {
-  const [cost, promised] = [await pounds(".quote .cost"), await pounds(".verdict h3")]
-  const milliseconds = await browser.run(async () => {
-    const start = performance.now()
-    document.querySelector(".verdict .main").click()
-    await new Promise(drawn => requestAnimationFrame(() => setTimeout(drawn)))
-    return Math.round(performance.now() - start)
-  })
+// How long it takes from a click until the page is drawn.
+const timeClick = selector => browser.run(async selector => {
+  const start = performance.now()
+  document.querySelector(selector).click()
+  await new Promise(drawn => requestAnimationFrame(() => setTimeout(drawn)))
+  return Math.round(performance.now() - start)
+}, selector)
 
-  console.log(`Saving £${promised} took ${milliseconds} ms.`)
-  assert.ok(promised > 0)
-  assert.equal(await pounds(".quote .cost"), cost - promised)
+function report(what, milliseconds) {
+  console.log(`${what} took ${milliseconds} ms.`)
   assert.ok(milliseconds < 10_000)
 }
+
+async function decide(count) {
+  await browser.click("Offcuts")
+  for (let decision = 0; decision < count; decision++) {
+    const [cost, promised] = [await pounds(".quote .cost"), await pounds(".verdict h3")]
+    report(`Saving £${promised}`, await timeClick(".verdict .main"))
+    assert.ok(promised > 0)
+    assert.equal(await pounds(".quote .cost"), cost - promised)
+  }
+}
+
+await decide(5)
+
+// A new sheet or board of each material is sawn, in every kitchen.
+await browser.click("Shopping list")
+const printout = () => browser.texts("figcaption, .cuts, .cutting-plan header strong, .total strong")
+const printed = await printout()
+for (let line = 0; line < 15; line++) {
+  await browser.run(line => document.querySelectorAll(".boards")[line].querySelector("button").click(), line)
+  await browser.until(() => document.querySelector("dialog .primary") !== null)
+  report("Sawing a board", await timeClick("dialog .primary"))
+  await browser.run(() => document.querySelector("dialog .primary")?.click())
+}
+
+assert.equal((await browser.texts(".sawn")).length, 15)
+assert.deepEqual(await printout(), printed)
+await decide(2)
+
+await browser.send("Emulation.setEmulatedMedia", { media: "print" })
+await browser.click("Shopping list")
+const areShown = selector =>
+  browser.run(selector => [...document.querySelectorAll(selector)].map(it => it.checkVisibility()), selector)
+assert.deepEqual(new Set(await areShown("figure button")), new Set([false]))
+assert.deepEqual(new Set(await areShown(".cuts li, figure .badge")), new Set([true]))
+await browser.send("Emulation.setEmulatedMedia", { media: "" })
+
+// A new blade makes every kitchen's printout out of date.
+await browser.click("Workshop")
+await browser.run(() => {
+  const saw = document.querySelector("select")
+  saw.value = "2"
+  saw.dispatchEvent(new Event("change", { bubbles: true }))
+})
+await decide(2)
 
 await browser.kill()

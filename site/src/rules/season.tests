@@ -319,8 +319,8 @@ fn check_sawing(before: Workshop, shop: Workshop, board: Board) {
   expect again.saw(board, []) fails Refusal.redrawn
 }
 
-// A saving is whole sheets, and no more than he'd have to add if the offcuts' parts went back on the
-// list. With nothing sawn, it's just that many.
+// A saving is whole sheets, and no more than he'd have to add if the offcuts' parts went back on
+// the list. With nothing sawn, it's just that many.
 fn check_saving(shop: Workshop, line: Line) {
   var pieces = line.purchase.pieces(), on_offcuts = 0
   for board in boards.all(shop, line) {

@@ -1,17 +1,19 @@
 // A kitchen on its way through the saw, read back from the page.
 import json
+import random
 import test_tabs { BrowserTab, css, open_tab, wait }
 import ../pages { advice_shown, bay, open_workshop, pick, saved_in }
 import ../rules/helpers {
   extent, forge, offcut, one_panel_cut, panels, part, thick, two_panels, workshop_with,
 }
+import ../rules/quote
 import ../rules/records { Material }
 
 with test_tabs
 
 fn press_sawn(tab: BrowserTab, board: Str) {
   tab.click("Shopping list")
-  tab.click(css("button[aria-label^='Sawn: {board},']"))
+  tab.click(css("button[aria-label^='Sawn: {board}']"))
 }
 
 fn offered(tab: BrowserTab) -> List<Text> { tab.texts(css(".leftovers label")) }
@@ -214,4 +216,62 @@ test "a kitchen isn't built from a list that has a board which another tab has s
   tab.click("It's built")
   expect tab.has_text(css(".toasts"), "Another tab has sawn or redrawn that")
   expect saved_in(tab) == one_panel_cut()
+}
+
+// Everything that's written on or beside each drawing, and the three sums.
+fn printout(tab: BrowserTab) -> List<Text> {
+  tab.texts(css("figcaption, .part, .cuts, .cutting-plan header strong, .total strong"))
+}
+
+test "the sample's printout stays good until all is sawn, through a backup halfway" {
+  set_time_limit(240s)
+  var rng = random.new(7)
+  tab = open_tab("/")
+  for _ in 0..3 { tab.press("r") }
+  tab.click("Shopping list")
+  expect tab.texts(css(".cutting-plan header strong, .total strong"))
+    == ["£230.00", "£389.00", "£347.50"]
+
+  printed = printout(tab)
+  var waiting = List<Text>()
+  for board in boards.remaining(
+    saved_in(tab),
+    quote.quotes(saved_in(tab)).flat_map(it => it.lines),
+  ) {
+    waiting.push(
+      "Sawn: {wording.board_name(board)}, {board.material.label()}, {saved_in(tab).kitchens[board.kitchen].name}"
+    )
+  }
+
+  expect waiting.size == 16
+  rng.shuffle(edit waiting)
+  for done, button in waiting {
+    if done == 8 {
+      halfway = boards_shown(tab)
+      for step in ["Workshop", "Back up", "Start afresh", "Remove them"] { tab.click(step) }
+      tab.add_file("offcuts.json", "application/json", tab.downloads()[0].text().bytes)
+      tab.type(css("input[type=file]"), "offcuts.json")
+      for step in ["Replace", "Shopping list"] { tab.click(step) }
+      expect boards_shown(tab) == halfway
+    }
+
+    tab.click(button)
+    tab.click("It's sawn")
+    if not numbers_shown(tab).is_empty() { tab.click("Close") }
+    expect printout(tab) == printed and tab.count(css(".sawn")) == done + 1
+  }
+
+  expect tab.is_visible("There's nothing to buy.")
+}
+
+test "the plan and its questions fit a phone" {
+  tab = open_tab("/")
+  tab.resize(360, 740)
+  press_sawn(tab, "New sheet 3, 18 mm birch ply, Mill Cottage")
+  for button in ["It's sawn", "Close"] {
+    expect not tab.overflows_horizontally(css("dialog"))
+    tab.click(button)
+  }
+
+  expect tab.count(css(".sawn")) == 1 and not tab.overflows_horizontally(css("html"))
 }
