@@ -41,13 +41,13 @@ pub view CuttingList(kitchen: Int, on.correct: Int) {
   live rows = rows_for(kitchen)
   live columns = [
     data_table.column("name", "Part", cell_class: "wrap"),
-    data_table.column("quantity", "Qty", width: 76, cell_class: "wide-only"),
-    data_table.column("length", "Length", width: 92, cell_class: "wide-only"),
-    data_table.column("width", "Width", width: 88, cell_class: "wide-only"),
-    data_table.column("material", "Material", width: 170, cell_class: "wide-only"),
-    data_table.column("grain", "Grain", width: 110, cell_class: "wide-only"),
-    data_table.column("reserved", "From offcuts", width: 170, cell_class: "wrap"),
-    data_table.column("cut", "Cut", width: 96),
+    data_table.column("quantity", "Qty", width: 70, cell_class: "wide-only"),
+    data_table.column("length", "Length", width: 90, cell_class: "wide-only"),
+    data_table.column("width", "Width", width: 84, cell_class: "wide-only"),
+    data_table.column("material", "Material", width: 168, cell_class: "wide-only"),
+    data_table.column("grain", "Grain", width: 100, cell_class: "wide-only"),
+    data_table.column("reserved", "From offcuts", width: 122, cell_class: "wrap"),
+    data_table.column("cut", "Cut", width: 72, cell_class: "wrap"),
     data_table.actions_column("Edit"),
   ]
   live table = data_table.table(@rows, row => "{row.id}", @columns, is_paged: false)

@@ -14,7 +14,7 @@ h3 { font-size: 1.1rem; }
 .boards {
   --tallest: 24rem;
   display: grid;
-  grid-template-columns: repeat(auto-fill, minmax(min(100%, 22rem), 1fr));
+  grid-template-columns: repeat(auto-fill, minmax(min(100%, 28rem), 1fr));
   gap: 1.5rem 1.25rem;
   align-items: start;
   margin-top: 0.5rem;
@@ -33,8 +33,8 @@ figure {
 }
 
 .to-scale, figure > :global(.cuts) { grid-column: 1 / -1; }
-figure > :global(.cuts) { column-width: 11.4rem; }
-.sawn .to-scale, .sawn > :global(.cuts) { opacity: 0.6; }
+figure > :global(.cuts) { column-width: 13.6rem; }
+.sawn .to-scale { opacity: 0.6; }
 figcaption { margin: 0; color: var(--muted-foreground); font-size: 0.8rem; }
 figcaption b { color: var(--foreground); font-size: 0.95rem; }
 .reserved figcaption b { color: var(--primary-text); }
@@ -43,9 +43,11 @@ figcaption b { color: var(--foreground); font-size: 0.95rem; }
 .to-scale { width: clamp(4rem, 100% * var(--share), 100%); }
 .reserved :global(.board) { outline: 2px solid var(--primary-text); outline-offset: 3px; }
 
+@media (width < 44rem) { .progress { order: 1; flex-basis: 100%; } }
+
 @media print {
   .cutting-plan { margin-top: 1.5rem; }
   button { display: none; }
   h3, .from-new, .from-sawn { break-after: avoid; }
-  .boards { grid-template-columns: 1fr 1fr; }
+  .boards { --tallest: 14rem; grid-template-columns: 1fr; padding-inline: 0.25rem; }
 }

@@ -26,4 +26,5 @@ h3 { min-width: 0; font: 600 1.1rem/1.2 var(--font-heading); overflow-wrap: anyw
 .line { display: grid; grid-template-columns: 1fr auto; gap: 0.2rem 0.5rem; }
 .line > :global(.meter) { grid-column: 1 / -1; }
 .what { overflow-wrap: anywhere; }
-.price { color: var(--muted-foreground); font-variant-numeric: tabular-nums; }
+.price { color: var(--muted-foreground); font-variant-numeric: tabular-nums; text-align: end; }
+.sawn { padding-inline-start: 0.75rem; color: var(--muted-foreground); }

@@ -27,7 +27,9 @@ pub view QuoteCard(quote: Quote) {
           room={7}
         />
         if line.sheets_sawn() > 0 {
-          <span class="what">"{line.material.form.counted(line.sheets_sawn())} already sawn"</span>
+          <span class="what sawn">
+            "{line.material.form.counted(line.sheets_sawn())} already sawn"
+          </span>
           <span class="price">{state.money(line.cost_sawn())}</span>
         }
       </div>
