@@ -70,9 +70,7 @@ spec fn copies_of(layout: Layout, part: Int) -> Int {
 
 pub fn Suggestion.reserve_in(self, edit shop: Workshop) {
   claim if @is_open(old shop) { succeeds }
-  claim identical(shop.parts, old shop.parts)
-    and identical(shop.materials, old shop.materials)
-    and shop.kerf == old shop.kerf
+  claim shop.differs_only_in_rack(old shop)
   claim every material: Int {
     if succeeds and @layouts.keys().all(id => (old shop).offcuts.get(id)?.material == material) {
       shop.books_just(
@@ -85,9 +83,7 @@ pub fn Suggestion.reserve_in(self, edit shop: Workshop) {
   }
 
   for done, id in @layouts.keys() {
-    invariant identical(shop.parts, old shop.parts)
-      and identical(shop.materials, old shop.materials)
-      and shop.kerf == old shop.kerf
+    invariant shop.differs_only_in_rack(old shop)
     invariant shop.has_same_wood(old shop)
     invariant every other: Int {
       shop.reservations.has(other)

@@ -63,7 +63,7 @@ pub proof fn sound_advice_is_open(suggestion: Suggestion, shop: Workshop, line: 
   }
 
   prove every id, part in shop.parts {
-    copies_reserved(shop.reservations, id) + layouts.sum(it => copies_of(it, id)) <= part.quantity
+    shop.copies_taken(id) + layouts.sum(it => copies_of(it, id)) <= part.quantity
   } by {
     sum_same(layouts, it => copies_of(it, id), it => it.copies(part.piece(id)))
   }

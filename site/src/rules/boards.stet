@@ -5,14 +5,53 @@ import ./quote { Line }
 import ./records { Board, Offcut, Source }
 import ./workshop { Workshop }
 
+pub spec fn is_from(board: Board, line: Line) -> Bool {
+  board.kitchen == line.kitchen
+    and board.material_id == line.material_id
+    and board.material == line.material
+}
+
+// Whether `rest` has the same drawings as `sheets`, in the same order, but for this board's.
+pub spec fn is_all_but(rest: [Layout], sheets: [Layout], board: Board) -> Bool {
+  if not board.is_new() { return rest == sheets }
+  any i, sheet in sheets { sheet == board.layout and rest == sheets.without(i) }
+}
+
+// Whether it's this sheet of the line's estimate, under a number that no sawn sheet has.
+pub spec fn is_sheet(board: Board, line: Line, index: Int) -> Bool {
+  board.is_new()
+    and line.purchase.sheets.get(index) == board.layout
+    and line.sawn.all(it => it.source != board.source)
+}
+
+pub spec fn is_reserved(board: Board, shop: Workshop) -> Bool {
+  board.source is :offcut(id)
+    and shop.reservations.get(id) is some(reservation)
+    and reservation.kitchen == board.kitchen
+    and reservation.layout == board.layout
+    and shop.offcuts.get(id)?.material == board.material_id
+}
+
 // First the new sheets, and then the reserved offcuts.
 pub fn unsawn(shop: Workshop, line: Line) -> List<Board> {
-  sheets = line.purchase.sheets
-  numbers = free_numbers(line.sawn, sheets.size)
-  List.filled_by(sheets.size, i => drawn(line, :new(numbers[i]), sheets[i]))
-    + line.credits.filter_map(
-      it => drawn(line, :offcut(it.offcut), (try shop.reservations.get(it.offcut)).layout)
-    )
+  claim result.size == line.purchase.sheets.size + shop.booked(line.kitchen, line.material_id).size
+  claim every i, board in result {
+    is_from(board, line)
+      and if i < line.purchase.sheets.size {
+        is_sheet(board, line, i)
+      } else {
+        is_reserved(board, shop)
+      }
+  }
+
+  numbers = free_numbers(line.sawn, line.sheets())
+  var plan = List<Board>()
+  for i, sheet in line.purchase.sheets { plan.push(drawn(line, :new(numbers[i]), sheet)) }
+  for (id, reservation) in shop.reservations_for(line.kitchen, line.material_id) {
+    plan.push(drawn(line, :offcut(id), reservation.layout))
+  }
+
+  plan
 }
 
 // A board keeps its place in the plan when it's sawn.
@@ -25,11 +64,16 @@ pub fn all(shop: Workshop, line: Line) -> List<Board> {
 
 // The boards that a kitchen has still to saw.
 pub fn remaining(shop: Workshop, lines: [Line]) -> List<Board> {
+  claim every board in result { lines.any(line => is_from(board, line)) }
+
   lines.flat_map(line => unsawn(shop, line))
 }
 
 // The lowest that no sawn sheet has. So when one more is sawn, the others keep theirs.
 fn free_numbers(sawn: [Board], count: Size) -> List<Int> {
+  claim result.size == count
+  claim every number in result { sawn.all(board => board.source != :new(number)) }
+
   var numbers = List<Int>(), next = 1
   while numbers.size < count {
     if sawn.all(board => board.source != :new(next)) { numbers.push(next) }
@@ -50,6 +94,9 @@ fn drawn(line: Line, source: Source, layout: Layout) -> Board {
 }
 
 pub fn are_drawn_alike(plan: [Board], shown: [Board]) -> Bool {
+  claim result
+    == (plan.size == shown.size and every i, board in plan { board.is_drawn_as(shown[i]) })
+
   if plan.size != shown.size { return false }
   for i, board in plan {
     if not board.is_drawn_as(shown[i]) { return false }
@@ -68,19 +115,43 @@ spec fn useful_spares(board: Board) -> [(Int, Extent)] {
 
 // Each of these boards' useful spares, once, unless he has unticked it.
 pub spec fn kept_from(boards: [Board], unticked: [Int]) -> [(Int, Extent)] {
-  offered = boards.flat_map(useful_spares)
-  range_list(0, offered.size).filter(i => not unticked.has(i)).map(i => offered[i])
+  without(boards.flat_map(useful_spares), unticked)
+}
+
+spec fn without(offered: [(Int, Extent)], unticked: [Int]) -> [(Int, Extent)] {
+  last = offered.last() else return []
+  without(offered[..offered.size - 1], unticked)
+    + if unticked.has(offered.size - 1) { [] } else { [last] }
+}
+
+pub proof fn alike_boards_leave_the_same(plan: [Board], shown: [Board]) {
+  require plan.size == shown.size and every i, board in plan { board.is_drawn_as(shown[i]) }
+  claim plan.flat_map(useful_spares) == shown.flat_map(useful_spares)
+
+  if plan.size > 0 {
+    alike_boards_leave_the_same(plan[..plan.size - 1], shown[..shown.size - 1])
+  }
 }
 
 // The pieces that will be worth keeping, once these boards have been cut as drawn.
 pub fn leftovers(shop: Workshop, boards: [Board]) -> List<Offcut> {
-  boards.flat_map(board => {
+  claim result.map(it => (it.material, it.extent)) == boards.flat_map(useful_spares)
+  claim every it in result {
+    it.pile == :queue and boards.any(board => board.material_id == it.material)
+  }
+
+  var found = List<Offcut>()
+  for done, board in boards {
+    invariant found.map(it => (it.material, it.extent)) == boards[..done].flat_map(useful_spares)
+
     note = "Left from {origin(shop, board)}"
-    board.layout.spares
+    useful = board.layout.spares
       .map(spare => spare.extent())
       .filter(extent => board.material.form.is_worth_keeping(extent))
-      .map(extent => Offcut { material: board.material_id, extent, note })
-  })
+    found.extend(useful.map(extent => Offcut { material: board.material_id, extent, note }))
+  }
+
+  found
 }
 
 fn origin(shop: Workshop, board: Board) -> Text {
@@ -91,8 +162,15 @@ fn origin(shop: Workshop, board: Board) -> Text {
 }
 
 pub fn ticked(offered: [Offcut], unticked: [Int]) -> List<Offcut> {
+  claim result.map(it => (it.material, it.extent))
+    == without(offered.map(it => (it.material, it.extent)), unticked)
+  claim every it in result { offered.has(it) }
+
   var kept = List<Offcut>()
   for i, leftover in offered {
+    invariant kept.map(it => (it.material, it.extent))
+      == without(offered[..i].map(it => (it.material, it.extent)), unticked)
+
     if not unticked.has(i) { kept.push(leftover) }
   }
 

@@ -1,8 +1,10 @@
 // The page's promises, from end to end. Nothing calls these functions. Each gets its advice as the
 // page does, and is proved to return true for every workshop.
 import ./advice
+import ./boards
 import ./purchase
 import ./quote
+import ./records { Board }
 import ./workshop { Workshop }
 
 // A suggestion is never refused, unless its offcut is scrap. The cost of its own kitchen and
@@ -35,23 +37,60 @@ pub fn is_kept(shop: Workshop, offcut: Int, option: Int, kitchen: Int, material:
   prove after.booked(key.0, key.1)
     == shop.booked(key.0, key.1)
       + if key == (suggestion.kitchen, shop.offcuts[offcut].material) { added } else { [] }
-  prove quote.full_estimate(after, kitchen, material)
-    == quote.full_estimate(shop, kitchen, material)
+  spec is_here = key == (suggestion.kitchen, shop.offcuts[offcut].material)
+  proof quote.new_ones_come_last(shop, after, kitchen, material, if is_here { added } else { [] })
+  proof quote.starts_the_same(shop, after, kitchen, material)
+  prove now.sawn == was.sawn and now.sheets_without_offcuts == was.sheets_without_offcuts
   if kitchen != suggestion.kitchen or material != shop.offcuts[offcut].material {
     return now.purchase == was.purchase and now.cost() == was.cost()
   }
 
-  spec earlier = shop.booked(kitchen, material).map(it => it.1.layout)
-  prove after.booked(kitchen, material).map(it => it.1.layout)
+  spec earlier = quote.unprinted(shop, kitchen, material).map(it => it.1)
+  prove quote.unprinted(after, kitchen, material).map(it => it.1)
     == earlier + suggestion.layouts.values()
   prove was.purchase.after(suggestion.layouts.values()) == now.purchase by {
-    if quote.full_estimate(shop, kitchen, material) is some(full) {
-      purchase.after_both(full, earlier, suggestion.layouts.values())
+    if quote.starting_line(shop, kitchen, material) is some(start) {
+      purchase.after_both(start.purchase, earlier, suggestion.layouts.values())
     }
   }
 
   prove was.sheets() - now.sheets() == suggestion.sheets_saved
-  was.cost() - now.cost() == suggestion.saving
+  was.cost() - now.cost() == suggestion.saving and now.saving() - was.saving() == suggestion.saving
+}
+
+// Marking a board sawn changes the cost and the saving of no line, and redraws no other sheet.
+pub fn printout_stays_good(
+  shop: Workshop,
+  board: Board,
+  unticked: [Int],
+  kitchen: Int,
+  material: Int,
+) -> Bool {
+  require shop.materials.has(material)
+  claim result
+
+  var after = copy shop
+  after.saw(board, unticked) catch _ { return true }
+  (was, now) = (quote.line_for(shop, kitchen, material), quote.line_for(after, kitchen, material))
+  if kitchen != board.kitchen or material != board.material_id {
+    spec key = (kitchen, material)
+    prove after.booked(key.0, key.1) == shop.booked(key.0, key.1)
+      and after.printouts.get(key) == shop.printouts.get(key)
+    prove now.sawn == was.sawn
+    proof quote.starts_the_same(shop, after, kitchen, material)
+    prove quote.unprinted(after, kitchen, material) == quote.unprinted(shop, kitchen, material)
+    return now.purchase == was.purchase
+      and now.cost() == was.cost()
+      and now.saving() == was.saving()
+  }
+
+  prove now.credits == was.credits and now.material == was.material
+  prove boards.is_all_but(now.purchase.sheets, was.purchase.sheets, board)
+  prove now.sawn == was.sawn + [Board { ..board, material: was.material }]
+  prove now.sheets() == was.sheets() - Int(board.is_new())
+  prove now.pennies_sawn()
+    == was.pennies_sawn() + if board.is_new() { was.material.price.units } else { 0 }
+  now.cost() == was.cost() and now.saving() == was.saving()
 }
 
 // Nobody is told to burn an offcut, or that nothing fits it, while a kitchen could use it.

@@ -129,7 +129,7 @@ pub fn Purchase.without(self, taken: [Piece]) -> Purchase {
 pub fn Purchase.without_sheet(self, index: Size) -> Purchase {
   require index < @sheets.size
   claim result.board == @board and result.kerf == @kerf
-  claim result.sheets == @sheets[..index] + @sheets[index + 1..]
+  claim result.sheets == @sheets.without(index)
   claim every piece: Piece {
     result.copies(piece) == @copies(piece) - @sheets[index].copies(piece)
   }

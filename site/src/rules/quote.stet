@@ -8,6 +8,7 @@ import ./shopping
 import ./workshop { Workshop }
 
 part quote_basis
+part quote_proofs
 
 // The whole sheets that left the estimate when one offcut was reserved. It's often none.
 pub data Credit { offcut: Int, sheets: Size }
@@ -74,7 +75,31 @@ fn Line.credit(edit self, offcut: Int, layout: Layout) {
 }
 
 fn Line.credit_all(edit self, offcuts: [(Int, Layout)]) {
-  for (id, layout) in offcuts { @credit(id, layout) }
+  claim identical(self, Line { ..old self, purchase: @purchase, credits: @credits })
+  claim @purchase.kerf == old @purchase.kerf
+  claim (old @purchase).after(offcuts.map(it => it.1)) == @purchase
+  claim @credits.map(it => it.offcut)
+    == (old @credits).map(it => it.offcut) + offcuts.map(it => it.0)
+  claim every piece: Piece {
+    @purchase.copies(piece) == max(0, (old @purchase).copies(piece) - copies_on(offcuts, piece))
+  }
+
+  claim if offcuts.is_empty() { self == old self }
+
+  for done, offcut in offcuts {
+    invariant (old @purchase).after(offcuts[..done].map(it => it.1)) == @purchase
+    invariant @credits.map(it => it.offcut)
+      == (old @credits).map(it => it.offcut) + offcuts[..done].map(it => it.0)
+    invariant every piece: Piece {
+      @purchase.copies(piece)
+        == max(0, (old @purchase).copies(piece) - copies_on(offcuts[..done], piece))
+    }
+
+    invariant done > 0 or self == old self
+
+    @credit(offcut.0, offcut.1)
+    proof purchasing.after_both(old @purchase, offcuts[..done].map(it => it.1), [offcut.1])
+  }
 }
 
 // How many of this piece the kitchen's cutting list has, in this wood and thickness.
@@ -88,7 +113,7 @@ pub spec fn copies_listed(parts: Map<Int, Part>, kitchen: Int, material: Int, pi
   }
 }
 
-// What the kitchen would buy of this material if nothing were reserved.
+// What the kitchen would buy of this material if nothing were reserved or sawn.
 pub spec fn full_estimate(shop: Workshop, kitchen: Int, material: Int) -> Purchase? {
   sheet = (try shop.materials.get(material)).extent
   if not (Purchase(sheet, shop.kerf, pieces_needed(shop.parts, kitchen, material)) returns _) {
@@ -98,25 +123,31 @@ pub spec fn full_estimate(shop: Workshop, kitchen: Int, material: Int) -> Purcha
   Purchase(sheet, shop.kerf, pieces_needed(shop.parts, kitchen, material))
 }
 
-// What it has to buy, once its reservations have been taken out in the order that they were made.
+pub spec fn copies_to_buy(shop: Workshop, kitchen: Int, material: Int, piece: Piece) -> Int {
+  listed = copies_listed(shop.parts, kitchen, material, piece)
+  if listed == 0 { 0 } else { listed - shop.copies_taken(piece.part) }
+}
+
+// What it has to buy, once its new reservations have been taken out in the order that they were
+// made.
 pub spec fn estimate(shop: Workshop, kitchen: Int, material: Int) -> Purchase? {
-  (try full_estimate(shop, kitchen, material)).after(
-    shop.booked(kitchen, material).map(it => it.1.layout)
+  (try starting_line(shop, kitchen, material)).purchase.after(
+    unprinted(shop, kitchen, material).map(it => it.1)
   )
 }
 
 // Whether the line is for today's sheet, price and saw, and has the parts of its own kitchen and
-// material that aren't reserved or cut, and nothing else.
+// material that aren't reserved or cut, and nothing else. Only its own offcuts get any credit.
 pub spec fn Line.is_true_to(self, shop: Workshop) -> Bool {
   shop.materials.get(@material_id) == @material
     and @purchase.kerf == shop.kerf
-    and full_estimate(shop, @kitchen, @material_id)?.sheets.size == @sheets_without_offcuts
+    and @sawn == shop.sawn.filter(it => it.kitchen == @kitchen and it.material_id == @material_id)
+    and starting_line(shop, @kitchen, @material_id)?.sheets_without_offcuts
+      == @sheets_without_offcuts
     and estimate(shop, @kitchen, @material_id) == @purchase
-    and @credits.map(it => it.offcut) == shop.booked(@kitchen, @material_id).map(it => it.0)
+    and (every credit in @credits { shop.uses_offcut(@kitchen, @material_id, credit.offcut) })
     and every piece: Piece {
-      listed = copies_listed(shop.parts, @kitchen, @material_id, piece)
-      @purchase.copies(piece)
-        == if listed == 0 { 0 } else { listed - shop.copies_taken(piece.part) }
+      @purchase.copies(piece) == copies_to_buy(shop, @kitchen, @material_id, piece)
     }
 }
 
@@ -132,13 +163,56 @@ pub fn line_for(shop: Workshop, kitchen: Int, material_id: Int) -> Line {
   claim result.kitchen == kitchen and result.material_id == material_id
   claim result.is_true_to(shop)
 
+  // Until a board is sawn, it's the whole list's estimate with each reservation taken out.
+  claim if result.sawn.is_empty() {
+    booked = shop.booked(kitchen, material_id)
+    full_estimate(shop, kitchen, material_id) is some(full)
+      and full.sheets.size == result.sheets_without_offcuts
+      and full.after(booked.map(it => it.1.layout)) == result.purchase
+      and result.credits.map(it => it.offcut) == booked.map(it => it.0)
+  }
+
+  // After that, a printout stands for as long as it's true.
+  claim if shop.printouts.get((kitchen, material_id)) is some(it)
+      and it.is_true_to(shop, kitchen, material_id) {
+    result.purchase == it.purchase and result.credits == it.credits
+  }
+
   basis = basis_of(shop, kitchen, material_id)
   var line = basis.line()
-  line.credit_all(
-    shop.reservations_for(kitchen, material_id)
-      .filter(it => not is_printed(it.1, basis.printout))
-      .map(it => (it.0, it.1.layout))
-  )
+  newer = shop.reservations_for(kitchen, material_id)
+    .filter(it => not is_printed(it.1, basis.printout))
+    .map(it => (it.0, it.1.layout))
+  prove newer == unprinted(shop, kitchen, material_id)
+  prove every piece: Piece {
+    if copies_listed(shop.parts, kitchen, material_id, piece) > 0 {
+      shop.copies_taken(piece.part) == copies_on_boards(shop, kitchen, material_id, piece)
+    }
+  } by {
+    every_copy_is_counted(shop, kitchen, material_id, piece)
+  }
+
+  proof every_offcut_is_found(shop, kitchen, material_id)
+  prove every piece: Piece {
+    max(0, basis.copies_left(piece) - copies_on(newer, piece))
+      == copies_to_buy(shop, kitchen, material_id, piece)
+  }
+
+  prove if basis.sawn.is_empty() { basis.printout is none }
+  prove if basis.printout is none {
+    basis.reserved == []
+      and newer == shop.booked(kitchen, material_id).map(it => (it.0, it.1.layout))
+  }
+
+  prove if basis.printout is some(it) and it.is_true_to(shop, kitchen, material_id) {
+    newer == [] and basis.is_drawn_on(it)
+  } by {
+    filter_none(shop.booked(kitchen, material_id), other => not is_printed(other.1, basis.printout))
+    prove newer.size == 0
+  }
+
+  prove starting_line(shop, kitchen, material_id) == line
+  line.credit_all(newer)
   line
 }
 

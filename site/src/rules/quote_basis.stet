@@ -11,6 +11,17 @@ pub data Printout {
   early: List<Int>,
 }
 
+// Whether it has just what the line has to buy today, and no offcut has been reserved or released.
+pub spec fn Printout.is_true_to(self, shop: Workshop, kitchen: Int, material: Int) -> Bool {
+  shop.materials.get(material)?.extent == @purchase.board
+    and shop.kerf == @purchase.kerf
+    and (every it in shop.booked(kitchen, material) { it.1.made_at < @made_at })
+    and (every credit in @credits { shop.uses_offcut(kitchen, material, credit.offcut) })
+    and every piece: Piece {
+      @purchase.copies(piece) == copies_to_buy(shop, kitchen, material, piece)
+    }
+}
+
 // An offcut that's released and then reserved again is a new reservation, and isn't on it.
 fn is_printed(reservation: Reservation, printout: Printout?) -> Bool {
   printout is some(it) and reservation.made_at < it.made_at
@@ -28,7 +39,60 @@ data Basis {
   printout: Printout?,
 }
 
+spec fn copies_on(offcuts: [(Int, Layout)], piece: Piece) -> Int {
+  offcuts.sum(it => it.1.copies(piece))
+}
+
+spec fn Basis.copies_left(self, piece: Piece) -> Int {
+  taken = @sawn.sum(board => board.layout.copies(piece)) + copies_on(@reserved, piece)
+  max(0, copies_in(@listed, piece) - taken)
+}
+
+spec fn Basis.has_offcut(self, id: Int) -> Bool {
+  @sawn.any(board => board.source == :offcut(id)) or @reserved.any(it => it.0 == id)
+}
+
+// Whether the printout is for today's sheet, saw and offcuts, and has just the parts that are left.
+spec fn Basis.is_drawn_on(self, printout: Printout) -> Bool {
+  printout.purchase.board == @material.extent
+    and printout.purchase.kerf == @kerf
+    and (every credit in printout.credits { @has_offcut(credit.offcut) })
+    and every piece: Piece { printout.purchase.copies(piece) == @copies_left(piece) }
+}
+
+pub spec fn printed(shop: Workshop, kitchen: Int, material: Int) -> [(Int, Layout)] {
+  shop.booked(kitchen, material)
+    .filter(it => is_printed(it.1, shop.printouts.get((kitchen, material))))
+    .map(it => (it.0, it.1.layout))
+}
+
+pub spec fn unprinted(shop: Workshop, kitchen: Int, material: Int) -> [(Int, Layout)] {
+  shop.booked(kitchen, material)
+    .filter(it => not is_printed(it.1, shop.printouts.get((kitchen, material))))
+    .map(it => (it.0, it.1.layout))
+}
+
+// The line before any reservation that's newer than its printout.
+pub spec fn starting_line(shop: Workshop, kitchen: Int, material: Int) -> Line? {
+  if not (basis_of(shop, kitchen, material) returns _) { return none }
+  basis = basis_of(shop, kitchen, material)
+  if not (basis.line() returns _) { return none }
+  basis.line()
+}
+
 fn basis_of(shop: Workshop, kitchen: Int, material_id: Int) -> Basis {
+  claim result.kitchen == kitchen and result.material_id == material_id and result.kerf == shop.kerf
+  claim shop.materials.get(material_id) == result.material
+  claim result.listed == pieces_needed(shop.parts, kitchen, material_id)
+  claim every piece: Piece {
+    copies_in(result.listed, piece) == copies_listed(shop.parts, kitchen, material_id, piece)
+  }
+
+  claim result.sawn
+    == shop.sawn.filter(it => it.kitchen == kitchen and it.material_id == material_id)
+  claim result.reserved == printed(shop, kitchen, material_id)
+  claim result.printout == shop.printouts.get((kitchen, material_id))
+
   printout = copy shop.printouts.get((kitchen, material_id))
   Basis {
     kitchen,
@@ -44,10 +108,41 @@ fn basis_of(shop: Workshop, kitchen: Int, material_id: Int) -> Basis {
   }
 }
 
+// The copies that were cut from new sheets, or else those from offcuts.
+spec fn copies_from(sawn: [Board], piece: Piece, is_new: Bool) -> Int {
+  sawn.sum(board => if board.is_new() == is_new { board.layout.copies(piece) } else { 0 })
+}
+
+proof fn sheets_and_offcuts_are_all(sawn: [Board]) {
+  claim every piece: Piece {
+    copies_from(sawn, piece, true) + copies_from(sawn, piece, false)
+      == sawn.sum(board => board.layout.copies(piece))
+  }
+
+  if sawn.size > 0 { sheets_and_offcuts_are_all(sawn[..sawn.size - 1]) }
+}
+
 // A sawn offcut counts as a reserved one does.
 fn Basis.offcuts(self) -> List<(Int, Layout)> {
+  claim every id: Int { result.any(it => it.0 == id) == @has_offcut(id) }
+  claim every piece: Piece {
+    copies_on(result, piece) == copies_from(@sawn, piece, false) + copies_on(@reserved, piece)
+  }
+
+  claim if @sawn.is_empty() { result == @reserved }
+
   var found = List<(Int, Layout)>()
-  for board in @sawn {
+  for done, board in @sawn {
+    invariant every id: Int {
+      found.any(it => it.0 == id) == @sawn[..done].any(it => it.source == :offcut(id))
+    }
+
+    invariant every piece: Piece {
+      copies_on(found, piece) == copies_from(@sawn[..done], piece, false)
+    }
+
+    invariant found.size <= done
+
     if board.source is :offcut(id) { found.push((id, board.layout)) }
   }
 
@@ -56,7 +151,24 @@ fn Basis.offcuts(self) -> List<(Int, Layout)> {
 
 // The parts that haven't been cut from a new sheet.
 fn Basis.wanted(self) -> List<Piece> {
-  less(@listed, @sawn.filter(board => board.is_new()).flat_map(board => board.layout.pieces()))
+  claim every piece: Piece {
+    copies_in(result, piece) == max(0, copies_in(@listed, piece) - copies_from(@sawn, piece, true))
+  }
+
+  claim if @sawn.is_empty() { result == @listed }
+
+  var cut = List<Piece>()
+  for done, board in @sawn {
+    invariant every piece: Piece {
+      copies_in(cut, piece) == copies_from(@sawn[..done], piece, true)
+    }
+
+    invariant done > 0 or cut.is_empty()
+
+    if board.is_new() { cut.extend(board.layout.pieces()) }
+  }
+
+  less(@listed, cut)
 }
 
 fn Basis.is_early(self, offcut: Int) -> Bool { @printout is some(it) and it.early.has(offcut) }
@@ -68,6 +180,20 @@ pub fn early_offcuts(shop: Workshop, kitchen: Int, material_id: Int) -> List<Int
 }
 
 fn Basis.line(self) -> Line {
+  claim result.kitchen == @kitchen
+    and result.material_id == @material_id
+    and result.material == @material
+  claim result.sawn == @sawn and result.purchase.kerf == @kerf
+  claim every piece: Piece { result.purchase.copies(piece) == @copies_left(piece) }
+  claim every credit in result.credits { @has_offcut(credit.offcut) }
+  claim if @printout is some(it) and @is_drawn_on(it) {
+    result.purchase == it.purchase and result.credits == it.credits
+  }
+
+  claim if @sawn.is_empty() and @reserved.is_empty() and @printout is none {
+    result.purchase == Purchase(@material.extent, @kerf, @listed) and result.credits == []
+  }
+
   if @printout is some(it) and @agrees_with(it) { return @line_with(it.purchase, it.credits) }
 
   var line = @line_with(Purchase(@material.extent, @kerf, @wanted()), [])
@@ -75,6 +201,11 @@ fn Basis.line(self) -> Line {
   line.credit_all(offcuts.filter(it => @is_early(it.0)))
   line.limit_saving(@real_saving(line))
   line.credit_all(offcuts.filter(it => not @is_early(it.0)))
+  proof sheets_and_offcuts_are_all(@sawn)
+  prove every piece: Piece { line.purchase.copies(piece) == @copies_left(piece) } by {
+    filter_sum(offcuts, it => @is_early(it.0), it => it.1.copies(piece))
+  }
+
   line
 }
 
@@ -82,39 +213,74 @@ fn Basis.line(self) -> Line {
 // none of their own. So they only save more than they did on the printout if the whole list, from
 // new wood alone, would have taken that many more sheets than are sawn or still to buy.
 fn Basis.real_saving(self, line: Line) -> Size {
-  printed = (@printout?.credits else [])
+  earlier = (@printout?.credits else [])
     .filter(it => line.credits.any(credit => credit.offcut == it.offcut))
     .sum(it => it.sheets)
-  if line.sheets_saved() <= printed { return printed }
+  if line.sheets_saved() <= earlier { return earlier }
 
   otherwise = Purchase(@material.extent, @kerf, @listed).sheets.size
-  max(printed, otherwise - line.sheets_sawn() - line.sheets())
+  max(earlier, otherwise - line.sheets_sawn() - line.sheets())
 }
 
 // The latest offcuts lose their credit first.
 fn Line.limit_saving(edit self, most: Size) {
-  var left = most
-  for edit credit in @credits {
-    credit.sheets = min(credit.sheets, left)
-    left -= credit.sheets
+  claim identical(self, Line {
+    ..old self,
+    credits: @credits,
+    sheets_without_offcuts: @sheets_without_offcuts,
+  })
+
+  claim @credits.map(it => it.offcut) == (old @credits).map(it => it.offcut)
+  claim @sheets_saved() == min(most, (old self).sheets_saved())
+
+  var limited = List<Credit>(), left = most
+  for done, credit in @credits {
+    invariant limited.map(it => it.offcut) == @credits[..done].map(it => it.offcut)
+    invariant limited.sum(it => it.sheets)
+      == most - left
+      == min(most, @credits[..done].sum(it => it.sheets))
+
+    sheets = min(credit.sheets, left)
+    limited.push(Credit { ..credit, sheets })
+    left -= sheets
   }
 
+  @credits = limited
   @sheets_without_offcuts = @purchase.sheets.size + most - left
 }
 
-// Whether it's for today's sheet, saw and offcuts, and has just the parts that those leave to buy.
 fn Basis.agrees_with(self, printout: Printout) -> Bool {
+  claim result == @is_drawn_on(printout)
+
   offcuts = @offcuts()
-  to_buy = less(@wanted(), offcuts.flat_map(it => it.1.pieces()))
+  to_buy = less(@wanted(), pieces_on(offcuts))
   drawn = printout.purchase.pieces()
+  proof sheets_and_offcuts_are_all(@sawn)
+  prove every piece: Piece { copies_in(to_buy, piece) == @copies_left(piece) }
   printout.purchase.board == @material.extent
     and printout.purchase.kerf == @kerf
     and printout.credits.all(credit => offcuts.any(it => it.0 == credit.offcut))
-    and less(to_buy, drawn).is_empty()
-    and less(drawn, to_buy).is_empty()
+    and is_among(to_buy, drawn)
+    and is_among(drawn, to_buy)
+}
+
+fn pieces_on(offcuts: [(Int, Layout)]) -> List<Piece> {
+  claim every piece: Piece { copies_in(result, piece) == copies_on(offcuts, piece) }
+
+  offcuts.flat_map(it => it.1.pieces())
+}
+
+fn is_among(pieces: [Piece], others: [Piece]) -> Bool {
+  claim result == every piece: Piece { copies_in(pieces, piece) <= copies_in(others, piece) }
+
+  extra = less(pieces, others)
+  prove extra.is_empty() or copies_in(extra, extra[0]) > 0
+  extra.is_empty()
 }
 
 fn Basis.line_with(self, purchase: Purchase, credits: [Credit]) -> Line {
+  proved require purchase.board == @material.extent
+
   Line {
     kitchen: @kitchen,
     material_id: @material_id,
@@ -127,8 +293,21 @@ fn Basis.line_with(self, purchase: Purchase, credits: [Credit]) -> Line {
 }
 
 fn less(pieces: [Piece], taken: [Piece]) -> List<Piece> {
+  claim every it: Piece {
+    copies_in(result, it) == max(0, copies_in(pieces, it) - copies_in(taken, it))
+  }
+
+  claim if taken.is_empty() { result == pieces }
+
   var to_skip = shopping.count_copies(taken), rest = List<Piece>()
-  for piece in pieces {
+  for done, piece in pieces {
+    invariant every it: Piece {
+      surplus = copies_in(pieces[..done], it) - copies_in(taken, it)
+      copies_in(rest, it) == max(0, surplus) and (to_skip.get(it) else 0) == max(0, -surplus)
+    }
+
+    invariant if taken.is_empty() { rest == pieces[..done] }
+
     if (to_skip.get(piece) else 0) > 0 { to_skip[piece] -= 1 } else { rest.push(piece) }
   }
 

@@ -5,7 +5,7 @@ import ./geometry { Extent, Kerf }
 import ./boards
 import ./layout { Layout, Piece }
 import ./packing
-import ./quote { Printout }
+import ./quote { Line, Printout }
 import ./records {
   Board, Currency, Kitchen, Material, Offcut, Part, Pile, Reservation, Thickness, max_quantity,
 }
@@ -85,7 +85,10 @@ pub type Workshop {
   claim every id, _ in @parts { id < @next_id }
   claim every id, _ in @offcuts { id < @next_offcut }
   claim every _, reservation in @reservations { reservation.made_at <= @next_id }
-  claim every _, printout in @printouts { printout.made_at <= @next_id }
+  // allow(slow-guard): a workshop has tens of printouts.
+  claim every line, printout in @printouts {
+    printout.made_at <= @next_id and @sawn.any(board => (board.kitchen, board.material_id) == line)
+  }
 
 pub Workshop is Json
 
@@ -258,7 +261,12 @@ pub fn Workshop.reservations_for(self, kitchen: Int, material: Int) -> List<(Int
   claim result == @booked(kitchen, material)
 
   var found = List<(Int, Reservation)>()
-  for id in @reservations.keys() {
+  for done, id in @reservations.keys() {
+    invariant found
+      == @reservations.entry_list()[..done]
+        .filter(it => it.value.kitchen == kitchen and @offcuts.get(it.key)?.material == material)
+        .map(it => (it.key, it.value))
+
     reservation = @reservations[id]
     if reservation.kitchen == kitchen and @offcuts[id].material == material {
       found.push((id, reservation))
@@ -266,6 +274,14 @@ pub fn Workshop.reservations_for(self, kitchen: Int, material: Int) -> List<(Int
   }
 
   found
+}
+
+// Whether the offcut is reserved or sawn for this kitchen and material.
+pub spec fn Workshop.uses_offcut(self, kitchen: Int, material: Int, id: Int) -> Bool {
+  @booked(kitchen, material).any(it => it.0 == id)
+    or @sawn.any(
+      it => it.kitchen == kitchen and it.material_id == material and it.source == :offcut(id)
+    )
 }
 
 // Whether these have been booked for this kitchen and material, and nothing else has changed hands.

@@ -101,11 +101,34 @@ pub fn Workshop.remove_kitchen(edit self, id: Int) {
     printouts: @printouts,
   })
 
-  @printouts.retain((line, _) => line.0 != id)
-  @sawn.retain(board => board.kitchen != id)
+  @forget_sawing(id)
   @reservations.retain((_, reservation) => reservation.kitchen != id)
+  spec listed = @parts
   @parts.retain((_, part) => part.kitchen != id)
+  prove every _, it in @reservations {
+    every placed in it.layout.placements {
+      @parts.get(placed.piece.part) == listed.get(placed.piece.part)
+    }
+  }
+
+  prove every it in @sawn {
+    every placed in it.layout.placements {
+      @parts.get(placed.piece.part) == listed.get(placed.piece.part)
+    }
+  }
+
   @kitchens.retain((other, _) => other != id)
+}
+
+fn Workshop.forget_sawing(edit self, kitchen: Int) {
+  claim identical(self, Workshop { ..old self, sawn: @sawn, printouts: @printouts })
+  claim @sawn == (old @sawn).filter(board => board.kitchen != kitchen)
+
+  @printouts.retain((line, _) => line.0 != kitchen)
+  @sawn.retain(board => board.kitchen != kitchen)
+  prove every part: Int { copies_cut(@sawn, part) <= copies_cut(old @sawn, part) } by {
+    filter_sum(old @sawn, board => board.kitchen != kitchen, board => board.copies_of(part))
+  }
 }
 
 pub fn Workshop.change_part(edit self, id: Int, part: Part) {
@@ -194,6 +217,7 @@ pub fn Workshop.change_offcut(edit self, id: Int, material: Int, extent: Extent,
 pub fn Workshop.remove_offcut(edit self, id: Int) {
   claim identical(self, Workshop { ..old self, offcuts: @offcuts, reservations: @reservations })
   claim @releases_only(old self, id)
+  claim @reservations.entry_list() == (old @reservations).entry_list().filter(it => it.key != id)
   claim every other: Int {
     @offcuts.get(other) == if other == id { none } else { (old @offcuts).get(other) }
   }
@@ -241,6 +265,7 @@ pub fn Workshop.set_kerf(edit self, kerf: Kerf) {
       @reservations.keys()[..done].has(other)
         and @reservations.get(other) is some(before)
         and now.kitchen == before.kitchen
+        and now.made_at == before.made_at
         and packing.has_same_pieces(now.layout, before.layout)
         and suits(now, @offcuts[other], @parts, kerf)
     }

@@ -1,6 +1,10 @@
 // What the proofs about edits need, and nothing else does.
 part of workshop
 
+pub spec fn Workshop.differs_only_in_rack(self, before: Workshop) -> Bool {
+  identical(self, Workshop { ..before, offcuts: @offcuts, reservations: @reservations })
+}
+
 // Whether the rack has the same offcuts, and the same ones are scrap.
 pub spec fn Workshop.has_same_wood(self, before: Workshop) -> Bool {
   every id: Int {
@@ -64,6 +68,143 @@ proof fn booking_comes_last(before: Workshop, now: Workshop, id: Int, reservatio
       before.reservations.entry_list(),
       it => it.value.kitchen == key.0 and before.offcuts.get(it.key)?.material == key.1,
       it => it.value.kitchen == key.0 and now.offcuts.get(it.key)?.material == key.1,
+    )
+  }
+}
+
+pub proof fn cut_from_its_own_boards(shop: Workshop, kitchen: Int, material: Int, piece: Piece) {
+  require is_listed(piece, kitchen, material, shop.parts)
+  claim copies_cut(shop.sawn, piece.part)
+    == shop.sawn
+      .filter(it => it.kitchen == kitchen and it.material_id == material)
+      .sum(it => it.layout.copies(piece))
+
+  filter_sum(
+    shop.sawn,
+    it => it.kitchen == kitchen and it.material_id == material,
+    it => it.layout.copies(piece),
+  )
+  sum_same(
+    shop.sawn,
+    it => it.copies_of(piece.part),
+    it => if it.kitchen == kitchen and it.material_id == material {
+      it.layout.copies(piece)
+    } else {
+      0
+    },
+  )
+}
+
+pub proof fn reserved_from_its_own_boards(
+  shop: Workshop,
+  kitchen: Int,
+  material: Int,
+  piece: Piece,
+) {
+  require is_listed(piece, kitchen, material, shop.parts)
+  claim copies_reserved(shop.reservations, piece.part)
+    == shop.booked(kitchen, material).sum(it => it.1.layout.copies(piece))
+
+  spec entries = shop.reservations.entry_list()
+  filter_sum(
+    entries,
+    it => it.value.kitchen == kitchen and shop.offcuts.get(it.key)?.material == material,
+    it => it.value.layout.copies(piece),
+  )
+  sum_same(
+    entries,
+    it => it.value.copies_of(piece.part),
+    it => if it.value.kitchen == kitchen and shop.offcuts.get(it.key)?.material == material {
+      it.value.layout.copies(piece)
+    } else {
+      0
+    },
+  )
+}
+
+proof fn sheet_is_still_needed(shop: Workshop, line: Line, index: Size) {
+  require line.is_true_to(shop) and index < line.purchase.sheets.size
+
+  spec sheet = line.purchase.sheets[index]
+  claim has_listed_parts(sheet, line.kitchen, line.material_id, shop.parts)
+  claim every id, part in shop.parts {
+    copies = sheet.placements.count(placed => placed.piece.part == id)
+    copies == sheet.copies(part.piece(id)) and shop.copies_taken(id) + copies <= part.quantity
+  }
+
+  prove every piece: Piece { sheet.copies(piece) <= line.purchase.copies(piece) }
+  prove every placed in sheet.placements { line.purchase.copies(placed.piece) > 0 }
+  prove every placed in sheet.placements {
+    is_listed(placed.piece, line.kitchen, line.material_id, shop.parts)
+  }
+}
+
+proof fn removal_frees_one(before: Workshop, now: Workshop, id: Int) {
+  require before.reservations.has(id)
+  require now.reservations.entry_list()
+    == before.reservations.entry_list().filter(it => it.key != id)
+  require every other: Int {
+    other == id or now.offcuts.get(other) == before.offcuts.get(other)
+  }
+
+  claim every part: Int {
+    copies_reserved(now.reservations, part)
+      == copies_reserved(before.reservations, part) - before.reservations[id].copies_of(part)
+  }
+
+  claim every line: (Int, Int) {
+    now.booked(line.0, line.1) == before.booked(line.0, line.1).filter(it => it.0 != id)
+  }
+
+  prove every line: (Int, Int) {
+    now.booked(line.0, line.1) == before.booked(line.0, line.1).filter(it => it.0 != id)
+  } by {
+    removal_keeps_order(before.reservations.entry_list(), before, now, id, line)
+  }
+}
+
+proof fn removal_keeps_order(
+  entries: [MapEntry<Int, Reservation>],
+  before: Workshop,
+  now: Workshop,
+  id: Int,
+  line: (Int, Int),
+) {
+  require every other: Int {
+    other == id or now.offcuts.get(other) == before.offcuts.get(other)
+  }
+
+  claim entries
+      .filter(it => it.key != id)
+      .filter(it => it.value.kitchen == line.0 and now.offcuts.get(it.key)?.material == line.1)
+      .map(it => (it.key, it.value))
+    == entries
+      .filter(it => it.value.kitchen == line.0 and before.offcuts.get(it.key)?.material == line.1)
+      .map(it => (it.key, it.value))
+      .filter(it => it.0 != id)
+
+  if entries.size > 0 {
+    removal_keeps_order(entries[..entries.size - 1], before, now, id, line)
+  }
+}
+
+proof fn racking_keeps_printouts(before: Workshop, now: Workshop, kitchen: Int, material: Int) {
+  require identical(now, Workshop { ..before, offcuts: now.offcuts, next_offcut: now.next_offcut })
+  require every id: Int {
+    id >= before.next_offcut or now.offcuts.get(id) == before.offcuts.get(id)
+  }
+
+  claim every line: (Int, Int) { now.booked(line.0, line.1) == before.booked(line.0, line.1) }
+  claim if before.printouts.get((kitchen, material)) is some(it)
+      and it.is_true_to(before, kitchen, material) {
+    it.is_true_to(now, kitchen, material)
+  }
+
+  prove every line: (Int, Int) { now.booked(line.0, line.1) == before.booked(line.0, line.1) } by {
+    filter_same(
+      before.reservations.entry_list(),
+      it => it.value.kitchen == line.0 and before.offcuts.get(it.key)?.material == line.1,
+      it => it.value.kitchen == line.0 and now.offcuts.get(it.key)?.material == line.1,
     )
   }
 }

@@ -5,9 +5,61 @@ pub fn Workshop.sawn_for(self, kitchen: Int, material: Int) -> List<Board> {
   @sawn.filter(board => board.kitchen == kitchen and board.material_id == material)
 }
 
+// Whether this board has joined those that are sawn, at today's price. No other reservation has
+// changed, nor any other line's printout.
+pub spec fn Workshop.has_sawn_just(self, before: Workshop, board: Board) -> Bool {
+  identical(@parts, before.parts)
+    and identical(@materials, before.materials)
+    and identical(@kitchens, before.kitchens)
+    and @kerf == before.kerf
+    and @materials.get(board.material_id) is some(material)
+    and @sawn == before.sawn + [Board { ..board, material }]
+    and every line: (Int, Int) {
+      if line != (board.kitchen, board.material_id) {
+        @printouts.get(line) == before.printouts.get(line)
+          and @booked(line.0, line.1) == before.booked(line.0, line.1)
+      }
+    }
+}
+
+// Whether the board's line now has a true printout, which is `line` without that board.
+pub spec fn Workshop.keeps_rest_of(self, line: Line, board: Board) -> Bool {
+  @printouts.get((board.kitchen, board.material_id)) is some(printout)
+    and printout.is_true_to(self, board.kitchen, board.material_id)
+    and printout.credits == line.credits
+    and boards.is_all_but(printout.purchase.sheets, line.purchase.sheets, board)
+}
+
 // `shown` is the board as he saw it in the plan, and `unticked` has the positions of those of its
 // leftovers that he doesn't want.
 pub fn Workshop.saw(edit self, shown: Board, unticked: [Int]) {
+  spec kitchen = shown.kitchen
+  spec material = shown.material_id
+
+  // It's refused just if it isn't in the plan as he saw it, and always if it's already sawn.
+  claim succeeds
+    == ((old @materials).has(material)
+      and boards.unsawn(old self, quote.line_for(old self, kitchen, material))
+        .any(it => it.is_drawn_as(shown)))
+  claim if (old @sawn).any(it => it.has_place_of(shown)) { fails }
+  claim if fails { identical(self, old self) } else { @has_sawn_just(old self, shown) }
+  claim if succeeds {
+    @keeps_rest_of(quote.line_for(old self, kitchen, material), shown)
+  }
+
+  // If it's an offcut it leaves the rack, and nothing else does.
+  claim if succeeds {
+    every id: Int {
+      id >= old @next_offcut
+        or @offcuts.get(id)
+          == if shown.source == :offcut(id) { none } else { (old @offcuts).get(id) }
+    }
+  }
+
+  claim if succeeds {
+    @has_racked(old @next_offcut, boards.kept_from([shown], unticked))
+  }
+
   if not @materials.has(shown.material_id) { fail Refusal.redrawn }
 
   line = quote.line_for(self, shown.kitchen, shown.material_id)
@@ -15,29 +67,81 @@ pub fn Workshop.saw(edit self, shown: Board, unticked: [Int]) {
   index = plan.find_where(it => it.is_drawn_as(shown)) else fail Refusal.redrawn
   board = plan[index]
   kept = boards.ticked(boards.leftovers(self, [board]), unticked)
+  proof boards.alike_boards_leave_the_same([board], [shown])
 
-  early = if board.is_new() {
-    line.credits.map(it => it.offcut)
-  } else {
-    quote.early_offcuts(self, board.kitchen, board.material_id)
+  match board.source {
+    :new(_) => @saw_sheet(board, line, index)
+    :offcut(id) => @saw_offcut(board, line, id)
+  }
+
+  spec sawn = self
+  @rack(kept)
+  proof racking_keeps_printouts(sawn, self, kitchen, material)
+}
+
+fn Workshop.saw_sheet(edit self, board: Board, line: Line, index: Size) {
+  proved require line.is_true_to(self)
+    and boards.is_from(board, line)
+    and boards.is_sheet(board, line, index)
+  claim @has_sawn_just(old self, board) and @keeps_rest_of(line, board)
+  claim identical(@offcuts, old @offcuts) and @next_offcut == old @next_offcut
+
+  purchase = line.purchase.without_sheet(index)
+  proof sheet_is_still_needed(self, line, index)
+  @next_id += 1
+  @printouts[(board.kitchen, board.material_id)] = Printout {
+    made_at: @next_id,
+    purchase,
+    credits: line.credits,
+    early: line.credits.map(it => it.offcut),
+  }
+
+  @sawn.push(board)
+  prove every part: Int {
+    @copies_taken(part) == (old self).copies_taken(part) + board.copies_of(part)
+  }
+}
+
+fn Workshop.saw_offcut(edit self, board: Board, line: Line, id: Int) {
+  proved require line.is_true_to(self) and boards.is_from(board, line)
+  proved require board.source == :offcut(id) and boards.is_reserved(board, self)
+  claim @has_sawn_just(old self, board) and @keeps_rest_of(line, board)
+  claim @next_offcut == old @next_offcut
+  claim every other: Int {
+    @offcuts.get(other) == if other == id { none } else { (old @offcuts).get(other) }
+  }
+
+  early = quote.early_offcuts(self, board.kitchen, board.material_id)
+  @remove_offcut(id)
+  proof removal_frees_one(old self, self, id)
+  prove every key: (Int, Int) {
+    if key != (board.kitchen, board.material_id) {
+      @booked(key.0, key.1) == (old self).booked(key.0, key.1)
+    }
+  } by {
+    if key != (board.kitchen, board.material_id) {
+      filter_all((old self).booked(key.0, key.1), it => it.0 != id)
+    }
   }
 
   @next_id += 1
   @printouts[(board.kitchen, board.material_id)] = Printout {
     made_at: @next_id,
-    purchase: if board.is_new() { line.purchase.without_sheet(index) } else { line.purchase },
+    purchase: line.purchase,
     credits: line.credits,
     early,
   }
 
-  if board.source is :offcut(id) { @remove_offcut(id) }
   @sawn.push(board)
-  @rack(kept)
+  prove every part: Int { @copies_taken(part) == (old self).copies_taken(part) }
 }
 
 // The kitchen has been built, so all its remaining boards are taken as sawn. `shown` has those as
 // he saw them, and `unticked` the positions of the leftovers that he doesn't want.
 pub fn Workshop.finish_kitchen(edit self, id: Int, shown: [Board], unticked: [Int]) {
+  claim succeeds
+    == ((old @kitchens).has(id)
+      and boards.are_drawn_alike(boards.remaining(old self, quote.lines_for(old self, id)), shown))
   claim if fails { identical(self, old self) } else { @has_lost_just_kitchen(old self, id) }
   claim identical(@materials, old @materials) and @kerf == old @kerf
 
@@ -60,6 +164,7 @@ pub fn Workshop.finish_kitchen(edit self, id: Int, shown: [Board], unticked: [In
   if not boards.are_drawn_alike(plan, shown) { fail Refusal.redrawn }
 
   kept = boards.ticked(boards.leftovers(self, plan), unticked)
+  proof boards.alike_boards_leave_the_same(plan, shown)
   used = @reserved_for(id)
   for done, offcut in used {
     invariant every key: Int {
@@ -96,6 +201,15 @@ spec fn Workshop.has_racked(self, first: Int, pieces: [(Int, Extent)]) -> Bool {
 }
 
 fn Workshop.rack(edit self, leftovers: [Offcut]) {
+  proved require every it in leftovers { it.pile == :queue and @materials.has(it.material) }
+  claim succeeds
+  claim identical(self, Workshop { ..old self, offcuts: @offcuts, next_offcut: @next_offcut })
+  claim every id: Int {
+    id >= old @next_offcut or @offcuts.get(id) == (old @offcuts).get(id)
+  }
+
+  claim @has_racked(old @next_offcut, leftovers.map(it => (it.material, it.extent)))
+
   for done, leftover in leftovers {
     invariant @next_offcut == old @next_offcut + done
     invariant every i in 0..done { @offcuts.get(old @next_offcut + i) == leftovers[i] }
