@@ -2,6 +2,7 @@
 // page does, and is proved to return true for every workshop.
 import ./advice
 import ./boards
+import ./layout { Layout }
 import ./purchase
 import ./quote
 import ./records { Board }
@@ -90,7 +91,22 @@ pub fn printout_stays_good(
   prove now.sheets() == was.sheets() - Int(board.is_new())
   prove now.pennies_sawn()
     == was.pennies_sawn() + if board.is_new() { was.material.price.units } else { 0 }
-  now.cost() == was.cost() and now.saving() == was.saving()
+  now.cost() == was.cost()
+    and now.saving() == was.saving()
+    and lacks_just(now.purchase.sheets, was.purchase.sheets, board)
+}
+
+fn lacks_just(rest: [Layout], sheets: [Layout], board: Board) -> Bool {
+  claim result == boards.is_all_but(rest, sheets, board)
+
+  if not board.is_new() { return rest == sheets }
+  for i, sheet in sheets {
+    var others: List<Layout> = sheets
+    _ = others.remove(i)
+    if sheet == board.layout and rest == others { return true }
+  }
+
+  false
 }
 
 // Nobody is told to burn an offcut, or that nothing fits it, while a kitchen could use it.

@@ -136,6 +136,15 @@ pub spec fn estimate(shop: Workshop, kitchen: Int, material: Int) -> Purchase? {
   )
 }
 
+// Whether it's the whole list's estimate, with each reservation taken out in turn.
+spec fn Line.is_replayed_from(self, shop: Workshop) -> Bool {
+  booked = shop.booked(@kitchen, @material_id)
+  full_estimate(shop, @kitchen, @material_id) is some(full)
+    and full.sheets.size == @sheets_without_offcuts
+    and full.after(booked.map(it => it.1.layout)) == @purchase
+    and @credits.map(it => it.offcut) == booked.map(it => it.0)
+}
+
 // Whether the line is for today's sheet, price and saw, and has the parts of its own kitchen and
 // material that aren't reserved or cut, and nothing else. Only its own offcuts get any credit.
 pub spec fn Line.is_true_to(self, shop: Workshop) -> Bool {
@@ -145,6 +154,7 @@ pub spec fn Line.is_true_to(self, shop: Workshop) -> Bool {
     and starting_line(shop, @kitchen, @material_id)?.sheets_without_offcuts
       == @sheets_without_offcuts
     and estimate(shop, @kitchen, @material_id) == @purchase
+    and (not @sawn.is_empty() or @is_replayed_from(shop))
     and (every credit in @credits { shop.uses_offcut(@kitchen, @material_id, credit.offcut) })
     and every piece: Piece {
       @purchase.copies(piece) == copies_to_buy(shop, @kitchen, @material_id, piece)
@@ -163,16 +173,7 @@ pub fn line_for(shop: Workshop, kitchen: Int, material_id: Int) -> Line {
   claim result.kitchen == kitchen and result.material_id == material_id
   claim result.is_true_to(shop)
 
-  // Until a board is sawn, it's the whole list's estimate with each reservation taken out.
-  claim if result.sawn.is_empty() {
-    booked = shop.booked(kitchen, material_id)
-    full_estimate(shop, kitchen, material_id) is some(full)
-      and full.sheets.size == result.sheets_without_offcuts
-      and full.after(booked.map(it => it.1.layout)) == result.purchase
-      and result.credits.map(it => it.offcut) == booked.map(it => it.0)
-  }
-
-  // After that, a printout stands for as long as it's true.
+  // A printout stands for as long as it's true.
   claim if shop.printouts.get((kitchen, material_id)) is some(it)
       and it.is_true_to(shop, kitchen, material_id) {
     result.purchase == it.purchase and result.credits == it.credits

@@ -1,6 +1,7 @@
 import ./helpers {
   extent, finish, forge, mill, offcut, part, reservation_of, sides, thick, thin, workshop_with,
 }
+import ./records { Source }
 
 test "a part can't be reserved from a second offcut until the first lets it go" {
   var shop = workshop_with(3, [offcut(1500, 600), offcut(1500, 600)])
@@ -191,4 +192,22 @@ test "whichever number in a backup is edited, he can go on adding to one that's 
 test "a backup with high numbers is restored, if there's room after them" {
   high = Workshop { ..booked(), next_id: 1 << 62, next_offcut: 1 << 62 }
   expect from_backup(json.encode(high)) == high
+}
+
+test "whichever number is edited in a backup with sawn boards, one that's restored can be built" {
+  set_time_limit(120s)
+  var sawn = booked()
+  for source in [Source.offcut(2), :new(1)] { helpers.saw(edit sawn, source) }
+  sawn.change_part(sides, Part { ..sawn.parts[sides], quantity: each(4, 5) })
+  for text in with_each_number_edited(json.encode(sawn), each(Int.max_value(), 1 << 56, 2, 0)) {
+    var shop = from_backup(text) else continue
+    expect quote.quotes(shop).flat_map(it => it.lines).all(line => line.sheets_saved() <= 2)
+    for board in helpers.remaining_of(shop, mill) { shop.saw(board, []) }
+
+    // An edit may have made the sheets too small for a side.
+    expect shop.cut_copies(sides) + quote.quotes(shop).sum(it => it.unpriced())
+      == shop.parts[sides].quantity
+    finish(edit shop, mill)
+    expect json.decode<Workshop>(json.encode(shop)) == shop
+  }
 }

@@ -71,7 +71,7 @@ view Leftovers(asked: Question) {
   <FormDialog title={asked.title} on.submit={confirm(@unticked)} on.close={@question = none}>
     <p class="muted">{asked.detail}</p>
     if asked.offered.is_empty() {
-      <p>"Nothing that's left is big enough to keep."</p>
+      <p>"There are no new leftovers worth keeping."</p>
     } else {
       <fieldset class="leftovers">
         <legend>"Leftovers to join the queue"</legend>

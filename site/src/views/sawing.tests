@@ -92,7 +92,7 @@ test "an offcut can save only the sheet that isn't sawn, and saves it still once
   expect money(tab) == ["£96.00", "Total £0.00", "£96.00"]
 
   press_sawn(tab, "Offcut No. 2")
-  expect tab.is_visible("Nothing that's left is big enough to keep.")
+  expect tab.is_visible("There are no new leftovers worth keeping.")
   tab.click("It's sawn")
   expect money(tab) == ["£96.00", "Total £0.00", "£96.00"]
   expect boards_shown(tab) == ["New sheet 1", "Already sawn", "Offcut No. 2", "Already sawn"]
