@@ -168,9 +168,6 @@ pub fn ticked(offered: [Offcut], unticked: [Int]) -> List<Offcut> {
 
   var kept = List<Offcut>()
   for i, leftover in offered {
-    invariant kept.map(it => (it.material, it.extent))
-      == without(offered[..i].map(it => (it.material, it.extent)), unticked)
-
     if not unticked.has(i) { kept.push(leftover) }
   }
 

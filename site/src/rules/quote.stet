@@ -88,17 +88,8 @@ fn Line.credit_all(edit self, offcuts: [(Int, Layout)]) {
 
   for done, offcut in offcuts {
     invariant (old @purchase).after(offcuts[..done].map(it => it.1)) == @purchase
-    invariant @credits.map(it => it.offcut)
-      == (old @credits).map(it => it.offcut) + offcuts[..done].map(it => it.0)
-    invariant every piece: Piece {
-      @purchase.copies(piece)
-        == max(0, (old @purchase).copies(piece) - copies_on(offcuts[..done], piece))
-    }
-
-    invariant done > 0 or self == old self
 
     @credit(offcut.0, offcut.1)
-    proof purchasing.after_both(old @purchase, offcuts[..done].map(it => it.1), [offcut.1])
   }
 }
 
@@ -287,12 +278,12 @@ pub fn lines_for(shop: Workshop, kitchen: Int) -> List<Line> {
   claim (Quote { kitchen, name: "", lines: result }).is_true_to(shop)
 
   materials = shop.materials.keys().filter(material => needs(shop, kitchen, material))
-  lines = materials.map(material => line_for(shop, kitchen, material))
-  prove every i in 0..lines.size { lines[i].material_id == materials[i] }
   prove every i in 0..materials.size {
     every j in 0..i { materials[i] != materials[j] }
   }
 
+  lines = materials.map(material => line_for(shop, kitchen, material))
+  prove every i in 0..lines.size { lines[i].material_id == materials[i] }
   lines
 }
 

@@ -133,15 +133,9 @@ fn Basis.offcuts(self) -> List<(Int, Layout)> {
 
   var found = List<(Int, Layout)>()
   for done, board in @sawn {
-    invariant every id: Int {
-      found.any(it => it.0 == id) == @sawn[..done].any(it => it.source == :offcut(id))
-    }
-
     invariant every piece: Piece {
       copies_on(found, piece) == copies_from(@sawn[..done], piece, false)
     }
-
-    invariant found.size <= done
 
     if board.source is :offcut(id) { found.push((id, board.layout)) }
   }
@@ -162,8 +156,6 @@ fn Basis.wanted(self) -> List<Piece> {
     invariant every piece: Piece {
       copies_in(cut, piece) == copies_from(@sawn[..done], piece, true)
     }
-
-    invariant done > 0 or cut.is_empty()
 
     if board.is_new() { cut.extend(board.layout.pieces()) }
   }
@@ -235,7 +227,6 @@ fn Line.limit_saving(edit self, most: Size) {
 
   var limited = List<Credit>(), left = most
   for done, credit in @credits {
-    invariant limited.map(it => it.offcut) == @credits[..done].map(it => it.offcut)
     invariant limited.sum(it => it.sheets)
       == most - left
       == min(most, @credits[..done].sum(it => it.sheets))
@@ -256,7 +247,6 @@ fn Basis.agrees_with(self, printout: Printout) -> Bool {
   to_buy = less(@wanted(), pieces_on(offcuts))
   drawn = printout.purchase.pieces()
   proof sheets_and_offcuts_are_all(@sawn)
-  prove every piece: Piece { copies_in(to_buy, piece) == @copies_left(piece) }
   printout.purchase.board == @material.extent
     and printout.purchase.kerf == @kerf
     and printout.credits.all(credit => offcuts.any(it => it.0 == credit.offcut))

@@ -63,8 +63,6 @@ pub proof fn starts_the_same(before: Workshop, now: Workshop, kitchen: Int, mate
   require starting_line(now, kitchen, material) is not none
     and starting_line(before, kitchen, material) is not none
   claim starting_line(now, kitchen, material) == starting_line(before, kitchen, material)
-
-  prove basis_of(now, kitchen, material) == basis_of(before, kitchen, material)
 }
 
 // A reservation that's made now isn't on any printout.

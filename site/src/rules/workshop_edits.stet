@@ -126,9 +126,6 @@ fn Workshop.forget_sawing(edit self, kitchen: Int) {
 
   @printouts.retain((line, _) => line.0 != kitchen)
   @sawn.retain(board => board.kitchen != kitchen)
-  prove every part: Int { copies_cut(@sawn, part) <= copies_cut(old @sawn, part) } by {
-    filter_sum(old @sawn, board => board.kitchen != kitchen, board => board.copies_of(part))
-  }
 }
 
 pub fn Workshop.change_part(edit self, id: Int, part: Part) {
@@ -227,7 +224,7 @@ pub fn Workshop.remove_offcut(edit self, id: Int) {
 }
 
 pub fn Workshop.empty_scrap_pile(edit self) {
-  claim identical(@reservations, old @reservations)
+  claim identical(@reservations, old @reservations) and @sawn == old @sawn
   claim every id, offcut in old @offcuts { @offcuts.has(id) == (offcut.pile != :scrap) }
 
   @offcuts.retain((_, offcut) => offcut.pile != :scrap)
@@ -247,6 +244,7 @@ pub fn Workshop.start_afresh(edit self) {
 // Each reservation is drawn again for the new blade, or released if its parts no longer fit.
 pub fn Workshop.set_kerf(edit self, kerf: Kerf) {
   claim @kerf == kerf and identical(@parts, old @parts) and @has_same_wood(old self)
+  claim @sawn == old @sawn
   claim every id, now in @reservations {
     (old @reservations).get(id) is some(before)
       and now.kitchen == before.kitchen

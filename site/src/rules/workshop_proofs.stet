@@ -50,7 +50,6 @@ proof fn redrawing_keeps_parts(
   }
 
   prove every id, part in parts { now.copies_of(id) == now.layout.copies(part.piece(id)) }
-  prove every id, part in parts { before.copies_of(id) == before.layout.copies(part.piece(id)) }
 }
 
 proof fn booking_comes_last(before: Workshop, now: Workshop, id: Int, reservation: Reservation) {
@@ -79,11 +78,6 @@ pub proof fn cut_from_its_own_boards(shop: Workshop, kitchen: Int, material: Int
       .filter(it => it.kitchen == kitchen and it.material_id == material)
       .sum(it => it.layout.copies(piece))
 
-  filter_sum(
-    shop.sawn,
-    it => it.kitchen == kitchen and it.material_id == material,
-    it => it.layout.copies(piece),
-  )
   sum_same(
     shop.sawn,
     it => it.copies_of(piece.part),
@@ -106,11 +100,6 @@ pub proof fn reserved_from_its_own_boards(
     == shop.booked(kitchen, material).sum(it => it.1.layout.copies(piece))
 
   spec entries = shop.reservations.entry_list()
-  filter_sum(
-    entries,
-    it => it.value.kitchen == kitchen and shop.offcuts.get(it.key)?.material == material,
-    it => it.value.layout.copies(piece),
-  )
   sum_same(
     entries,
     it => it.value.copies_of(piece.part),

@@ -67,7 +67,6 @@ pub fn Workshop.saw(edit self, shown: Board, unticked: [Int]) {
   index = plan.find_where(it => it.is_drawn_as(shown)) else fail Refusal.redrawn
   board = plan[index]
   kept = boards.ticked(boards.leftovers(self, [board]), unticked)
-  proof boards.alike_boards_leave_the_same([board], [shown])
 
   match board.source {
     :new(_) => @saw_sheet(board, line, index)
