@@ -35,6 +35,10 @@ pub spec fn is_reserved(board: Board, shop: Workshop) -> Bool {
 // First the new sheets, and then the reserved offcuts.
 pub fn unsawn(shop: Workshop, line: Line) -> List<Board> {
   claim result.size == line.purchase.sheets.size + shop.booked(line.kitchen, line.material_id).size
+  claim every i, it in shop.booked(line.kitchen, line.material_id) {
+    result[line.purchase.sheets.size + i].source == :offcut(it.0)
+  }
+
   claim every i, board in result {
     is_from(board, line)
       and if i < line.purchase.sheets.size {

@@ -50,7 +50,11 @@ pub fn Line.cost_sawn(self) -> Money {
   @sawn.sum(board => board.cost())
 }
 
-pub fn Line.cost(self) -> Money { @cost_to_buy() + @cost_sawn() }
+pub fn Line.cost(self) -> Money {
+  claim result.units == @material.price.units * @purchase.sheets.size + @pennies_sawn()
+
+  @cost_to_buy() + @cost_sawn()
+}
 
 pub fn Line.saving(self) -> Money {
   claim result.units == @material.price.units * (@sheets_without_offcuts - @purchase.sheets.size)
