@@ -56,18 +56,26 @@ A board here is a new sheet, a new board or a reserved offcut.
   until he closes that. A sawn offcut leaves the rack. It's all one step of Undo, and nothing else
   takes it back. It's refused if another tab has meanwhile sawn or redrawn that board.
 - **Cut is cut.** Its parts are never suggested, reserved or bought again. The board stays in the plan,
-  marked as sawn and drawn as it was, whatever happens to the saw, the material or the list.
+  marked as sawn and drawn as it was, whatever happens to the saw, the material or the list. Its parts
+  go by their current names.
 - **The printout stays good.** Marking a board changes no other board's drawing or number. A later
   edit or reservation may redraw those that aren't sawn, which take the lowest numbers that are free.
 - **Money.** A sawn new sheet leaves "To buy", and stays in the quote at the price that it had when he
   marked it. No offcut can save it any more. A sawn offcut counts towards the saving as a reservation
   does, at today's price, but can't be released.
+- **A saving is only what he'd otherwise have bought.** If an offcut was reserved before a new sheet was
+  sawn, its parts might have gone on that sheet. So after an edit, such offcuts are credited with more
+  than they were only if the whole list, from new wood alone, would take that many more sheets than
+  are sawn or to buy. One that's reserved later is credited with the sheets that it takes off "To buy".
 - **A line with cut copies** can be renamed. Its quantity can rise, which is how he remakes a spoiled
   part, or fall as far as the number cut. Changing its size, grain or material, or removing it, is
   refused. Removing the whole quote leaves its leftovers in the rack.
-- **Mark as built** takes every remaining board as sawn, and offers all their leftovers in one list.
+- **Mark as built** takes every remaining board as sawn, and offers all their leftovers in one list, with
+  the same ticks and chalk numbers. It's refused if another tab has meanwhile changed those boards.
 
-What's sawn is saved and backed up with everything else. An older workshop opens with nothing sawn.
+What's sawn is saved and backed up with everything else. An older workshop opens with nothing sawn,
+and the same quotes. Close or reload any tab that still has the older page, since that knows nothing
+of sawn boards, and would forget them when it saved.
 
 These always hold:
 
@@ -93,29 +101,32 @@ screens are given.
 - **Thickness** (workshop.stet, advice.stet). A part is only suggested or reserved from an offcut of
   its own material, which is one wood at one thickness. A reservation matches that offcut's size,
   the cutting list and the saw as they are now, whatever has been edited since.
-- **The rack's labels** (workshop_edits.stet). Changing a material leaves every offcut its thickness,
-  and is refused just when it wouldn't. A separate correction relabels them. That the form only makes
-  that correction when he has said it was a mistake is only tested.
-- **No part is reserved from two offcuts** (workshop.stet). The whole rack never holds more copies
-  of a part than its cutting list asks for. A reservation that keeps these rules, on a free offcut,
-  is never refused.
-- **Reserved parts leave the shopping list** (quote.stet, purchase.stet). Every kitchen has a quote,
-  with one line for each material that it needs. A line has exactly that kitchen's unreserved parts
+- **The rack's labels** (workshop_edits.stet). Changing a material leaves every offcut and sawn board
+  its thickness, and is refused just when it wouldn't. A separate correction relabels them. That the
+  form only makes that correction when he has said it was a mistake is only tested.
+- **Every copy of a part is in just one place** (workshop.stet, quote.stet). Those that are to buy,
+  reserved and cut add up to its quantity. A reservation that keeps these rules, on a free offcut, is
+  never refused.
+- **Reserved and cut parts leave the shopping list** (quote.stet, purchase.stet). Every kitchen has a
+  quote, with one line for each material that it needs. A line has exactly that kitchen's other parts
   of that material, packed for today's sheet and saw. A part is left unpriced just when it's too big
   for a new sheet, and no empty sheet is bought.
-- **The search never makes an estimate longer** (purchase.stet, squeeze.stet). With nothing reserved,
-  it has no more sheets than filling one sheet after another by the rules of thumb takes. How often
-  it has fewer is only measured.
-- **The costs add up** (quote.stet, shopping.stet). A quote costs each line's sheets times their
-  price. The shopping list has each material once, with the sheets and cost of all its lines, and
-  comes to what the quotes do.
+- **The search never makes an estimate longer** (purchase.stet, squeeze.stet). With nothing reserved
+  or sawn, it has no more sheets than filling one sheet after another by the rules of thumb takes.
+  How often it has fewer is only measured.
+- **The costs add up** (quote.stet, shopping.stet). A quote costs each line's sheets to buy times their
+  price, and its sawn sheets at the prices that they had. The shopping list has each material once,
+  with the sheets and cost that all its lines have still to buy.
 - **Savings are whole sheets or boards** (quote.stet, purchase.stet). The saving on a material is
-  its price times the sheets that have left the estimate, counted from the estimate with nothing
-  reserved. Taking parts out never adds a sheet, and no sheet is credited to two offcuts.
+  its price times the sheets that are credited to its reserved or sawn offcuts. Until one of its boards
+  is sawn, those are the sheets that have left the estimate with nothing reserved, and none is credited
+  twice. How they're counted again after a sawing and an edit is only tested. Taking parts out never
+  adds a sheet.
 - **A suggestion saves just what it shows** (promise.stet, advice.stet, trial.stet). That goes for
   one offcut or a team, and for a saving of nothing. It can be reserved, unless it has an offcut
-  that's on the scrap pile. Its line's cost then falls by that amount, and no other line's changes.
-  A team has no passenger: without any one of its offcuts, the rest as drawn would save less.
+  that's on the scrap pile. Its line's cost then falls by that amount, its saving rises by as much,
+  and no other line's cost changes. A team has no passenger: without any one of its offcuts, the rest
+  as drawn would save less.
 - **No usable offcut is written off** (promise.stet, advice.stet). If a part that's still needed
   fits a free offcut, there's a suggestion for that part's kitchen, and the advice isn't to scrap it
   or only keep it. The suggestion that saves the most sheets is first. The queue has each offcut
@@ -125,21 +136,34 @@ screens are given.
   offcut again. Changing a part only releases one that has that part and couldn't be made again.
   Adding anything, or changing a material, releases none. A new blade keeps each one, with the same
   parts, if a new drawing is found for it. Finding that drawing is only tested.
-- **A kitchen that's built** (workshop_edits.stet) takes just its own offcuts from the rack. Each
-  spare in their drawings that's worth keeping joins the queue once, at its size and in its
-  material. Which sizes are worth keeping is only tested.
+- **Sawing a board changes no cost or saving** (promise.stet, workshop_sawing.stet), on any line of any
+  quote, and redraws no other new sheet. That the others keep their numbers, and the reserved offcuts
+  of its own line their drawings, is only tested.
+- **A board is sawn once** (workshop_sawing.stet, boards.stet). It's refused just when it isn't in the
+  plan as he saw it, and always if it's already sawn. It's kept as it was drawn, at that day's price.
+  Each spare in its drawing that's worth keeping and still ticked joins the queue once, at its size and
+  in its material. If it's an offcut it leaves the rack for good, and nothing else does. Which sizes are
+  worth keeping, and the notes, are only tested.
+- **A kitchen that's built** (workshop_sawing.stet) racks the spares of its remaining boards in the same
+  way, and takes just its own offcuts from the rack. That he's offered every remaining board, and none
+  that's sawn, is only tested.
+- **Cut is cut** (workshop.stet, workshop_edits.stet). No edit of a part, an offcut, a material or the
+  saw changes a sawn board. A line with cut copies can't be removed, and a change to it is refused just
+  if it's to more than the name and quantity, or goes below the number cut.
 - **A backup that's accepted** (workshop.stet) has a billion numbers left, for every kind of record.
 - **Data that was set aside** (app.stet) is only discarded after a yes in a dialog. That it's kept and
   offered until then is only tested.
 
 ### Checked as the page runs
 
-Saved data and backups are checked against the first three rules as they're read, and refused if
-they fail. A suggestion is checked again as it's reserved, in case another tab has changed things.
+Saved data and backups are checked as they're read, and refused if a drawing couldn't be sawn, a part
+is in the wrong wood or in two places, or a board is sawn twice. A suggestion is checked again as it's
+reserved, in case another tab has changed things. The drawings that were kept at the last sawing are
+checked against the list each time that they're used, and drawn afresh if they no longer match it.
 
 ### Only tested
 
-season.tests makes random decisions and edits in workshops with three materials and any saw. After
+season.tests makes random decisions, sawings and edits in workshops with three materials and any saw. After
 each, a plain model saws up every drawing, adds up every quote and tries every suggestion.
 
 - That a thinner blade releases nothing, and that edits and reloads keep the reservations in order.
@@ -147,7 +171,8 @@ each, a plain model saws up every drawing, adds up every quote and tries every s
 - That a team is found, that it has no scrap in it, which kitchen is first when two would save as
   much, whether an offcut that nothing fits is to be kept or scrapped, and the reason that's given.
 - That the screens are given the current workshop's quotes and advice, and the sums that they do
-  themselves: the price tags, the total saved, the order's total and the count of unpriced parts.
+  themselves: the price tags, the total saved, the order's total, and the counts of unpriced parts
+  and sawn boards.
 - Everything that's drawn or worded, and pasting, backups, Undo and two tabs at once.
 - That work outlasts a crash, for which test/killed_browser.mjs kills a real Chromium, and that what
   an earlier version saved still opens.
@@ -176,7 +201,8 @@ need their sheets to be about 90% full.
 With five kitchens, 1,000 different parts in three materials and 60 offcuts, a decision took 0.6 to
 0.9 seconds in Chromium on the machine that this was built on (test/largest_workshop.mjs), and 0.4 to
 0.7 without the search. With all of them in one material it took 1 to 2 seconds, with or without it.
-A team of twenty small offcuts adds about a second.
+A team of twenty small offcuts adds about a second. Marking a board sawn took 0.2 to 0.6 seconds, and
+decisions got quicker as boards were sawn.
 
 ## What the brief left open
 
@@ -195,9 +221,11 @@ A team of twenty small offcuts adds about a second.
 ## The code
 
 site/src/rules has no vars or views. Read it in this order: geometry, layout, packing, squeeze,
-purchase, records, workshop, quote, trial and advice. saw_laws, promise and the two _proofs files are
-only there to be proved. state.stet saves the workshop and derives the rest, saved_texts.stet finds
-what else the browser holds, decisions.stet follows the bench, and site/src/views draws it all.
+purchase, records, workshop, quote, boards, trial and advice. workshop_sawing marks a board and keeps the
+rest of its plan as a printout, and quote_basis decides whether that still stands. saw_laws, promise and
+the _proofs files are only there to be proved. state.stet saves the workshop and derives the rest,
+saved_texts.stet finds what else the browser holds, decisions.stet follows the bench, and site/src/views
+draws it all.
 
 It uses Stet's look, data_table, dialog, menus, tabs, toasts, tooltips, shortcuts, uploads, icons and
 undo. It leaves these parts, which might seem to fit:
@@ -206,4 +234,5 @@ undo. It leaves these parts, which might seem to fit:
   whole part at once, and a paste is checked as a whole.
 - sortable, since the queue is ordered by what each offcut saves, and not by hand.
 - zoomable, since a drawing always fits its box, and its sizes are also listed beside it.
-- combobox, since a workshop has few enough materials for a plain select.
+- combobox, since a workshop has few enough materials for a plain select, and he has to see every
+  leftover at once, with its tick.
