@@ -27,7 +27,8 @@ offcut, a part or a kitchen. After that there's **Start afresh**, under Workshop
   A pasted list's columns are name, quantity, length and width in mm, and then perhaps material and
   grain. It's refused if it has more, or a heading that isn't recognized as saying just that.
 - **Shopping list** has what's left to buy, and a cutting plan to print, with every board's cuts in
-  order. That's where he ticks off each board as he saws it.
+  order. Up to 40 cuts are numbered on a board's drawing there, and up to 16 on the bench. That's
+  where he ticks off each board as he saws it.
 - **Workshop** has the materials and their prices, the width of the saw's cut, and backups.
   A new thickness for a material that has sawn boards, or offcuts in any pile, asks which he means.
   If the old one was a mistake, all of it is relabelled and reservations stay. If it's different
@@ -46,6 +47,31 @@ workshop is offered as a download too.
 Undo (Ctrl+Z) goes back up to 100 changes, until the page is reloaded or another tab changes
 something. A form for an offcut, a part or a material isn't saved if another tab has changed that
 record since it was opened.
+
+## Switching material
+
+To see what a kitchen would cost in MDF or walnut, choose **Switch material** from its menu. He picks
+one of the materials that it uses, and any other in the workshop, of any thickness, sheet or board.
+It isn't offered for a kitchen with no parts, or a workshop with one material.
+
+- **The form** shows the quote's cost now and after the switch, and how many parts would be too big
+  for the new material, and so left out of that cost. That counts every copy, and any that the kitchen
+  already has in the new material. It keeps up with other tabs. Cancel changes nothing.
+- **Switch** turns all that kitchen's parts in the first material into parts in the second, as one step
+  of Undo. They keep their names, sizes, grain and quantities, and lines are never merged. So switching
+  back also moves any that were in the second material all along.
+- **Offcuts** that were reserved for those parts are the wrong wood now, so they go back to the queue.
+  The form names them first, and its cost allows for it. Every other reservation stays.
+- **Cut is cut.** If any of those parts is cut, none is switched, and the form says why. Boards that are
+  sawn in the new material stay as they are, and its unsawn sheets may be redrawn.
+- **If another tab** removes the kitchen, the new material or the last of those parts, the form says so,
+  and doesn't choose anything else for him. If he confirms before it has heard of a change to what it
+  shows, that's refused, and it shows the new figures.
+
+These always hold:
+
+- The cost shown before he confirms is the cost that the quote then has.
+- A switch changes no other kitchen's cutting list or quote.
 
 ## At the saw
 
