@@ -91,6 +91,8 @@ table explain(refusal: Refusal) -> Text {
   :cut_is_changed      => "Some of these are cut, so their size, grain and material can't change. Lower the quantity to the number cut, and add the new part as another line."
   :cut_is_removed      => "Some of these are cut, so the line has to stay. Lower its quantity to the number cut instead."
   :fewer_than_cut(cut) => "{cut} of these are cut, so the quantity can't be lower. Enter {cut} or more."
+  :nothing_to_switch   => "This kitchen no longer has any parts in that material, so there's nothing to switch."
+  :cut_is_switched     => "Some of these parts are cut, so they can't all be switched. Edit each line that has none cut instead."
 }
 
 pub live can_undo = @history.can_undo()

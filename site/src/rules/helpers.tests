@@ -75,6 +75,52 @@ pub fn two_panels() -> Workshop {
   shop
 }
 
+// A price list for switching between, with `thick` as its birch ply and `thin` as its MDF.
+pub const birch = thick
+pub const mdf = thin
+pub const oak = 5
+pub const walnut = 6
+
+// The Mill and the Forge need just these parts.
+pub fn four_woods(parts: [Part]) -> Workshop {
+  var shop = Workshop()
+  sheet = Material {
+    name: "birch ply",
+    thickness: 18,
+    form: :sheet,
+    extent: extent(2440, 1220),
+    price: 96,
+    tone: :birch,
+  }
+
+  board = Material {
+    name: "oak",
+    thickness: 20,
+    form: :board,
+    extent: extent(2400, 150),
+    price: 38,
+    tone: :oak,
+  }
+
+  _ = shop.add_material(sheet)
+  _ = shop.add_material(Material { ..sheet, name: "MDF", price: 40 })
+  _ = shop.add_kitchen("Mill")
+  _ = shop.add_kitchen("Forge")
+  _ = shop.add_material(board)
+  _ = shop.add_material(Material { ..board, name: "walnut", extent: extent(2000, 150), price: 60 })
+  for each_part in parts { _ = shop.add_part(each_part) }
+  shop
+}
+
+// These are parts 7, 8 and 9. They take two sheets of ply and a board of oak, at £230.
+pub fn panels_and_stile() -> Workshop {
+  four_woods([
+    part("Panel", 2, 1500, 1220),
+    part("Shelf", 1, 900, 300),
+    part("Stile", 1, 1800, 70, material: oak),
+  ])
+}
+
 // One of the boards of the Mill's thick ply that aren't sawn.
 pub fn board_of(shop: Workshop, source: Source) -> Board {
   plan = boards.unsawn(shop, quote.line_for(shop, mill, thick))

@@ -68,6 +68,13 @@ pub data Part {
 
 pub fn Part.piece(self, id: Int) -> Piece { Piece { part: id, extent: @extent, grain: @grain } }
 
+// All of one kitchen's parts in one material are to become parts in another.
+pub data Switch { kitchen: Int, from: Int, to: Int }
+
+pub fn Switch.moves(self, part: Part) -> Bool {
+  part.kitchen == @kitchen and part.material == @from
+}
+
 pub type Pile = queue | stock | scrap
 
 pub data Offcut { material: Int, extent: Extent, note: Text = "", pile: Pile = :queue }

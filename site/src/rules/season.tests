@@ -10,7 +10,7 @@ import ./helpers { extent }
 import ./layout { Layout }
 import ./purchase { Purchase }
 import ./quote { Line, Quote }
-import ./records { Board, Material, Money, Offcut, Part, Pile, Reservation, Thickness }
+import ./records { Board, Material, Money, Offcut, Part, Pile, Reservation, Switch, Thickness }
 import ./shopping
 import ./workshop { Refusal, Workshop }
 
@@ -73,6 +73,7 @@ type Event =
   | finish_kitchen
   | remove_kitchen
   | empty_scrap_pile
+  | switch_material
   | saw
 
 // Returns the offcuts that should be reserved afterwards, in order.
@@ -196,6 +197,21 @@ fn happen(event: Event, edit rng: Rng, edit shop: Workshop) -> List<Int> {
       shop.empty_scrap_pile()
       held
     }
+    :switch_material => {
+      from = before.parts[part_id].material
+      to = one_of(edit rng, shop.materials.keys().filter(id => id != from)) else return held
+      moved = before.parts.keys()
+        .filter(id => before.parts[id].kitchen == kitchen and before.parts[id].material == from)
+      is_any_cut = moved.any(id => before.sawn.any(it => drawn(it.layout, id) > 0))
+      shop.switch_material(Switch { kitchen, from, to }) catch _ {
+        expect is_any_cut and shop == before
+        return held
+      }
+
+      expect not is_any_cut
+      check_switch(before, shop, kitchen, moved, to)
+      held.filter(id => moved.all(it => drawn(before.reservations[id].layout, it) == 0))
+    }
   }
 }
 
@@ -317,6 +333,16 @@ fn check_sawing(before: Workshop, shop: Workshop, board: Board) {
 
   var again = copy shop
   expect again.saw(board, []) fails Refusal.redrawn
+}
+
+fn check_switch(before: Workshop, shop: Workshop, kitchen: Int, moved: [Int], to: Int) {
+  expect shop.parts.keys() == before.parts.keys() and shop.offcuts == before.offcuts
+  for id, part in before.parts {
+    expect shop.parts[id] == if moved.has(id) { Part { ..part, material: to } } else { part }
+  }
+
+  expect quote.quotes(shop).filter(it => it.kitchen != kitchen)
+    == quote.quotes(before).filter(it => it.kitchen != kitchen)
 }
 
 // A saving is whole sheets, and no more than he'd have to add if the offcuts' parts went back on
@@ -484,7 +510,7 @@ test "those seasons reach every verdict, and every way to lose a reservation" {
 
   losses = [
     "move_offcut", "change_quantity", "change_part", "remove_part", "change_offcut",
-    "remove_offcut", "set_kerf", "finish_kitchen", "remove_kitchen", "saw",
+    "remove_offcut", "set_kerf", "finish_kitchen", "remove_kitchen", "switch_material", "saw",
   ]
   wanted = ["saves", "saves_in_team", "only_fits", "keep", "scrap", "unpriced"].map(it => Text(it))
     + losses.map(it => "released by {it}")

@@ -7,7 +7,8 @@ import ./layout { Layout, Piece }
 import ./packing
 import ./quote { Line, Printout }
 import ./records {
-  Board, Currency, Kitchen, Material, Offcut, Part, Pile, Reservation, Thickness, max_quantity,
+  Board, Currency, Kitchen, Material, Offcut, Part, Pile, Reservation, Switch, Thickness,
+  max_quantity,
 }
 
 part workshop_edits
@@ -26,6 +27,8 @@ pub type Refusal =
   | cut_is_changed
   | cut_is_removed
   | fewer_than_cut(Int)
+  | nothing_to_switch
+  | cut_is_switched
 
 // A form saves its whole record, which would undo any change that was made since it was opened.
 pub fn ensure_unchanged<T: Equal>(now: T?, opened: T?) {

@@ -179,6 +179,23 @@ pub fn Workshop.remove_part(edit self, id: Int) {
   @parts.retain((other, _) => other != id)
 }
 
+// A kitchen that's part in one wood and part in the other is no use, so it's all or nothing.
+pub fn Workshop.switch_material(edit self, switch: Switch) {
+  if not @kitchens.has(switch.kitchen) or not @materials.has(switch.to) { fail Refusal.gone }
+  if switch.from == switch.to or not @parts.any((_, part) => switch.moves(part)) {
+    fail Refusal.nothing_to_switch
+  }
+
+  if not @sawn_for(switch.kitchen, switch.from).is_empty() { fail Refusal.cut_is_switched }
+
+  @reservations.retain(
+    (id, it) => it.kitchen != switch.kitchen or @offcuts[id].material != switch.from
+  )
+  for id in @parts.keys() {
+    if switch.moves(@parts[id]) { @parts[id].material = switch.to }
+  }
+}
+
 pub fn Workshop.change_offcut(edit self, id: Int, material: Int, extent: Extent, note: Str) {
   spec is_remeasured =
     (old @offcuts).get(id) is some(it) and (it.material != material or it.extent != extent)

@@ -1,0 +1,75 @@
+// Switching a material, in small workshops whose answers can be worked out by hand.
+import ./helpers {
+  forge, four_woods, mdf, mill, oak, offcut, panels_and_stile, part, birch, reservation_of, saw,
+  walnut,
+}
+import ./quote
+import ./records { Part, Switch }
+import ./workshop { Refusal, Workshop }
+
+const ply_to_mdf = Switch { kitchen: mill, from: birch, to: mdf }
+
+fn costs(shop: Workshop) -> List<Text> { quote.quotes(shop).map(it => "{it.cost()}") }
+
+test "just that kitchen's parts in that material move, and twin lines aren't merged" {
+  shelf = part("Shelf", 2, 900, 300, grain: :either_way)
+  others: List<Part> = [
+    Part { ..shelf, material: mdf },
+    Part { ..shelf, kitchen: forge },
+    part("Stile", 1, 1800, 70, material: oak),
+  ]
+  var shop = four_woods([shelf, shelf] + others)
+  shop.switch_material(ply_to_mdf)
+  expect shop.parts.values() == [others[0], others[0]] + others
+  expect costs(shop) == ["78.00", "96.00"]
+}
+
+test "only the offcuts that were reserved for those parts are released" {
+  var shop = panels_and_stile()
+  back = shop.add_part(part("Back", 1, 700, 500, material: mdf))
+  door = shop.add_part(part("Door", 1, 700, 500, kitchen: forge))
+  for (part_id, material) in [(9, oak), (7, birch), (back, mdf), (door, birch)] {
+    id = shop.add_offcut(offcut(1800, 1220, material: material))
+    shop.reserve(id, reservation_of(shop, id, 1, part_id: part_id))
+  }
+
+  expect costs(shop) == ["96.00", "0.00"]
+  shop.switch_material(ply_to_mdf)
+  expect shop.reservations.keys() == [1, 3, 4] and costs(shop) == ["80.00", "0.00"]
+}
+
+test "nothing is switched if one of the parts is cut, from a sheet or from an offcut" {
+  var shop = panels_and_stile()
+  shop.reserve(shop.add_offcut(offcut(900, 300)), reservation_of(shop, 1, 1, part_id: 8))
+  saw(edit shop, if each(true, false) { :new(1) } else { :offcut(1) })
+  before = copy shop
+  expect shop.switch_material(ply_to_mdf) fails Refusal.cut_is_switched
+  expect shop == before
+}
+
+test "parts can join a material that has a sawn sheet, which stays as it was" {
+  var shop = panels_and_stile()
+  saw(edit shop, :new(1))
+  sawn = copy shop.sawn
+  shop.switch_material(Switch { kitchen: mill, from: oak, to: birch })
+
+  // The stile is too long to lie beside the other panel.
+  expect shop.sawn == sawn and costs(shop) == ["288.00", "0.00"]
+}
+
+test "a switch needs a kitchen, some parts and another material" {
+  var shop = panels_and_stile()
+  for switch in [Switch { ..ply_to_mdf, kitchen: 99 }, Switch { ..ply_to_mdf, to: 99 }] {
+    expect shop.switch_material(switch) fails Refusal.gone
+  }
+
+  for switch in [
+    Switch { ..ply_to_mdf, kitchen: forge },
+    Switch { ..ply_to_mdf, from: walnut },
+    Switch { ..ply_to_mdf, to: birch },
+  ] {
+    expect shop.switch_material(switch) fails Refusal.nothing_to_switch
+  }
+
+  expect shop == panels_and_stile()
+}
