@@ -79,7 +79,7 @@ pub fn correct(make_change: pure fn(edit Workshop) fails Refusal) -> ignorable B
   true
 }
 
-table explain(refusal: Refusal) -> Text {
+pub table explain(refusal: Refusal) -> Text {
   :gone                => "That has been removed in the meantime, so nothing was changed."
   :changed             => "Another tab has changed that, so this wasn't saved. Close it and open it again."
   :in_use              => "Some parts or offcuts are made of this, so it has to stay."
@@ -93,6 +93,7 @@ table explain(refusal: Refusal) -> Text {
   :fewer_than_cut(cut) => "{cut} of these are cut, so the quantity can't be lower. Enter {cut} or more."
   :nothing_to_switch   => "This kitchen no longer has any parts in that material, so there's nothing to switch."
   :cut_is_switched     => "Some of these parts are cut, so they can't all be switched. Edit each line that has none cut instead."
+  :not_as_previewed    => "Another tab has just changed what that would do, so nothing was switched. Look at the form again."
 }
 
 pub live can_undo = @history.can_undo()

@@ -12,6 +12,7 @@ import ./purchase { Purchase }
 import ./quote { Line, Quote }
 import ./records { Board, Material, Money, Offcut, Part, Pile, Reservation, Switch, Thickness }
 import ./shopping
+import ./switching { Preview }
 import ./workshop { Refusal, Workshop }
 
 // ---- What happens
@@ -203,13 +204,16 @@ fn happen(event: Event, edit rng: Rng, edit shop: Workshop) -> List<Int> {
       moved = before.parts.keys()
         .filter(id => before.parts[id].kitchen == kitchen and before.parts[id].material == from)
       is_any_cut = moved.any(id => before.sawn.any(it => drawn(it.layout, id) > 0))
-      shop.switch_material(Switch { kitchen, from, to }) catch _ {
-        expect is_any_cut and shop == before
+      shown = switching.preview(shop, Switch { kitchen, from, to }) catch _ {
+        expect is_any_cut
         return held
       }
 
       expect not is_any_cut
+      switching.confirm(edit shop, Switch { kitchen, from, to }, shown)
       check_switch(before, shop, kitchen, moved, to)
+      check_preview(shop, kitchen, to, shown)
+      expect shown.released == held.filter(id => not shop.reservations.has(id))
       held.filter(id => moved.all(it => drawn(before.reservations[id].layout, it) == 0))
     }
   }
@@ -343,6 +347,20 @@ fn check_switch(before: Workshop, shop: Workshop, kitchen: Int, moved: [Int], to
 
   expect quote.quotes(shop).filter(it => it.kitchen != kitchen)
     == quote.quotes(before).filter(it => it.kitchen != kitchen)
+}
+
+// `shop` is the workshop once he has confirmed.
+fn check_preview(shop: Workshop, kitchen: Int, to: Int, shown: Preview) {
+  var too_big = 0, unpriced = 0
+  for id, part in shop.parts {
+    sheet = shop.materials[part.material].extent
+    if part.kitchen != kitchen or may_lie_in(part, sheet.length, sheet.width) { continue }
+    unpriced += unreserved(shop, id)
+    if part.material == to { too_big += unreserved(shop, id) }
+  }
+
+  expect (shown.too_big, shown.unpriced) == (too_big, unpriced)
+  expect quote.quotes(shop).filter(it => it.kitchen == kitchen).map(it => it.cost()) == [shown.cost]
 }
 
 // A saving is whole sheets, and no more than he'd have to add if the offcuts' parts went back on

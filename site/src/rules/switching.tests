@@ -3,9 +3,7 @@ import ./helpers {
   forge, four_woods, mdf, mill, oak, offcut, panels_and_stile, part, birch, reservation_of, saw,
   walnut,
 }
-import ./quote
-import ./records { Part, Switch }
-import ./workshop { Refusal, Workshop }
+import ./records { Part }
 
 const ply_to_mdf = Switch { kitchen: mill, from: birch, to: mdf }
 
@@ -72,4 +70,29 @@ test "a switch needs a kitchen, some parts and another material" {
   }
 
   expect shop == panels_and_stile()
+}
+
+test "each copy that's too big for the new material is counted, unless it can be turned to fit" {
+  shop = four_woods([
+    part("Plinth", 3, 2200, 140, material: oak),
+    part("Cleat", 1, 100, 900, material: oak, grain: :either_way),
+    part("Cornice", 1, 2100, 70, material: walnut),
+    part("Worktop", 2, 3000, 600),
+  ])
+  shown = preview(shop, Switch { kitchen: mill, from: oak, to: walnut })
+  expect shown.cost == 60 and (shown.too_big, shown.unpriced) == (4, 6)
+}
+
+test "a switch is refused once its preview is out of date, but not for another kitchen's edit" {
+  var shop = panels_and_stile()
+  shown = preview(shop, ply_to_mdf)
+  shop.change_part(7, Part { ..shop.parts[7], quantity: 3 })
+  before = copy shop
+  expect confirm(edit shop, ply_to_mdf, shown) fails Refusal.not_as_previewed
+  expect shop == before
+
+  shop.change_part(7, Part { ..shop.parts[7], quantity: 2 })
+  _ = shop.add_part(part("Door", 1, 2000, 1220, kitchen: forge))
+  confirm(edit shop, ply_to_mdf, shown)
+  expect costs(shop) == ["118.00", "96.00"]
 }

@@ -29,6 +29,7 @@ pub type Refusal =
   | fewer_than_cut(Int)
   | nothing_to_switch
   | cut_is_switched
+  | not_as_previewed
 
 // A form saves its whole record, which would undo any change that was made since it was opened.
 pub fn ensure_unchanged<T: Equal>(now: T?, opened: T?) {
