@@ -4,7 +4,7 @@ import storage
 import extra/undo
 import widgets/toasts
 import ./rules/advice as advising
-import ./rules/quote { Line }
+import ./rules/quote { Line, Quote }
 import ./rules/records { Money }
 import ./rules/sample
 import ./rules/workshop { Refusal, Workshop }
@@ -123,6 +123,8 @@ pub fn part_name(id: Int) -> Text { @shop.parts.get(id)?.name else "" }
 pub fn short_money(amount: Money) -> Text {
   locale.money(amount, @shop.currency.code, decimals: if amount.units % 100 == 0 { 0 } else { 2 })
 }
+
+pub fn quote_of(kitchen: Int) -> Quote? { @quotes.first_where(it => it.kitchen == kitchen) }
 
 pub fn line(kitchen: Int, material: Int) -> Line? {
   found = try @quotes.first_where(it => it.kitchen == kitchen)

@@ -6,6 +6,7 @@ import ./rules/layout { Piece }
 import ./rules/quote { Quote }
 import ./rules/records { Board, Material, Pile }
 import ./rules/shopping
+import ./rules/switching { Preview }
 import ./state
 
 pub fn numbers(offcuts: [Int]) -> Text { locale.list(offcuts.map(id => "No. {id}")) }
@@ -81,6 +82,16 @@ fn counted(piece: Piece, count: Int) -> Text {
 
 pub fn left_out(count: Int) -> Text {
   "This leaves out {count.with_noun("part", "parts")} too big to come from a new sheet or board."
+}
+
+pub fn too_big(shown: Preview) -> Text {
+  wood = "a new {shown.material.form.one} of {shown.material.label()}"
+  verb = if shown.too_big == 1 { "is" } else { "are" }
+  "{shown.too_big.with_noun("part", "parts")} would be too big for {wood}, and {verb} left out of that cost."
+}
+
+pub fn switched(kitchen: Int, shown: Preview) -> Text {
+  "Switched to {shown.material.label()}. {state.kitchen_name(kitchen)} is now {state.money(shown.cost)}."
 }
 
 pub fn board_name(board: Board) -> Text {

@@ -11,6 +11,7 @@ import ./part_form { PartForm }
 import ./paste_form { PasteForm }
 import ./quote_card { QuoteCard }
 import ./sawing
+import ./switch_form { SwitchForm }
 
 // This outlasts the screen, so that he comes back to the same kitchen.
 var chosen: Int? = none
@@ -20,6 +21,9 @@ live current: Quote? =
 
 pub view KitchensScreen() {
   var is_adding = false
+
+  // Its form outlasts the kitchen's panel, so it can say that another tab has removed the kitchen.
+  var to_switch: Int? = none
 
   <div class="screen">
     <nav aria-label="Kitchens">
@@ -37,18 +41,21 @@ pub view KitchensScreen() {
       </button>
     </nav>
     if @current is some(quote) {
-      <KitchenPanel quote={quote} key={quote.kitchen}/>
+      <KitchenPanel quote={quote} key={quote.kitchen} on.switch={@to_switch = quote.kitchen}/>
       <QuoteCard quote={quote}/>
     } else {
       <p class="empty">"Add a kitchen that you're quoting, and then its cutting list."</p>
     }
     if @is_adding { <KitchenForm id={none} on.close={@is_adding = false}/> }
+    if @to_switch is some(kitchen) {
+      <SwitchForm kitchen={kitchen} on.close={@to_switch = none}/>
+    }
   </div>
 }
 
 type Editing = nothing | name | pasted_list | new_part | part(Int)
 
-view KitchenPanel(quote: Quote) {
+view KitchenPanel(quote: Quote, on.switch) {
   var editing = Editing.nothing
 
   <section class="panel">
@@ -63,6 +70,9 @@ view KitchenPanel(quote: Quote) {
       <menus.Menu class="ghost icon" aria-label="More for this kitchen">
         view label() { <Icon name={icons.ellipsis}/> }
         <menus.MenuItem on.click={@editing = :name}>"Rename"</menus.MenuItem>
+        if not quote.lines.is_empty() and state.shop.materials.size > 1 {
+          <menus.MenuItem on.click={on.switch()}>"Switch material"</menus.MenuItem>
+        }
         <menus.MenuItem on.click={sawing.ask_if_built(quote)}>"Mark as built"</menus.MenuItem>
         <menus.MenuItem on.click={remove(quote.kitchen)}>"Remove this quote"</menus.MenuItem>
       </menus.Menu>
