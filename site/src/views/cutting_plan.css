@@ -43,11 +43,24 @@ figcaption b { color: var(--foreground); font-size: 0.95rem; }
 .to-scale { width: clamp(4rem, 100% * var(--share), 100%); }
 .reserved :global(.board) { outline: 2px solid var(--primary-text); outline-offset: 3px; }
 
+/* A crowded drawing has one size, and a row to itself. A narrow screen scrolls it sideways. */
+.crowded { grid-column: 1 / -1; }
+.crowded .to-scale { width: auto; margin-block: -0.5rem; overflow-x: auto; }
+.crowded .to-scale > :global(.board) { margin: 1.1rem; }
+
+@media (width >= 72rem) {
+  .crowded { grid-template-columns: auto minmax(0, 1fr) auto; }
+  .crowded figcaption { grid-column: span 2; }
+  .crowded .to-scale { grid-column: 1; }
+  figure.crowded > :global(.cuts) { grid-column: span 2; }
+}
+
 @media (width < 44rem) { .progress { order: 1; flex-basis: 100%; } }
 
 @media print {
   .cutting-plan { margin-top: 1.5rem; }
   button { display: none; }
+  .crowded .to-scale { overflow: visible; }
   h3, .from-new, .from-sawn { break-after: avoid; }
   .boards { --tallest: 14rem; grid-template-columns: 1fr; padding-inline: 0.25rem; }
 }

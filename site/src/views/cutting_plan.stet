@@ -5,6 +5,7 @@ import ../rules/quote { Line, Quote }
 import ../rules/records { Board }
 import ../state
 import ../wording
+import ./crowding
 import ./cuts { Cuts }
 import ./drawing { Drawing }
 import ./sawing
@@ -51,11 +52,14 @@ view MaterialPlan(line: Line) {
 view BoardPlan(board: Board, is_sawn: Bool) {
   var lit_cut: Int? = none
 
+  live arrangement = crowding.arrange(board.layout)
+
   (layout, material) = (board.layout, board.material)
 
   <figure
     class={if board.is_new() { "new" } else { "reserved" }}
     class.sawn={is_sawn}
+    class.crowded={@arrangement is not none}
     tabindex="-1"
   >
     <figcaption>
@@ -74,7 +78,7 @@ view BoardPlan(board: Board, is_sawn: Bool) {
       </button>
     }
     <div class="to-scale" style.--share={F64(layout.board.length) / F64(material.extent.length)}>
-      <Drawing layout={layout} tone={material.tone} numbers_cuts={true} lit_cut={@lit_cut}/>
+      <Drawing layout={layout} tone={material.tone} numbers_cuts={true} lit_cut={@lit_cut} arrangement={@arrangement}/>
     </div>
     <Cuts layout={layout} lit_cut={edit @lit_cut}/>
   </figure>

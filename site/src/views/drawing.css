@@ -86,3 +86,54 @@
 .rip i { top: 50%; }
 .crosscut i { left: 50%; }
 .lit i { background: var(--ember); }
+
+/* crowding.stet has found room for everything here, at just these sizes. */
+.board.crowded { --px: 0.0625rem; width: calc(var(--length) * var(--px)); }
+
+.crowded .part span {
+  flex-direction: column;
+  gap: 0;
+  align-items: stretch;
+  justify-content: center;
+  width: calc(var(--length) * var(--px));
+  max-width: none;
+  max-height: none;
+  font-size: calc(11 * var(--px));
+  writing-mode: horizontal-tb;
+}
+
+.crowded .part small { flex: none; overflow: visible; font-size: calc(10 * var(--px)); }
+.crowded .part .in_a_row { flex-direction: row; gap: 0.4em; align-items: baseline; }
+.crowded .part .upright { width: auto; writing-mode: vertical-rl; }
+.crowded .part :is(.size_only, .upright) :is(b, em), .crowded .part .blank { display: none; }
+@container (width < 120px) { .crowded .part em { font-size: 0; } }
+
+.crowded .cut i {
+  left: calc(50% + var(--x) * var(--px));
+  top: calc(50% + var(--y) * var(--px));
+  width: calc(15 * var(--px));
+  height: calc(15 * var(--px));
+  font-size: calc(10 * var(--px));
+}
+
+/* It runs from a dot on the cut to its number. */
+.leader {
+  position: absolute;
+  z-index: 2;
+  left: 50%;
+  top: calc(50% - 2.5px);
+  width: calc(var(--length) * var(--px));
+  height: 5px;
+  transform-origin: left;
+  background: linear-gradient(var(--ember) 0 0) center / 100% 1px no-repeat;
+}
+
+.leader::before {
+  content: "";
+  position: absolute;
+  left: -2.5px;
+  width: 5px;
+  height: 5px;
+  border-radius: 50%;
+  background: var(--ember);
+}

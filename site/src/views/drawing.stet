@@ -4,28 +4,29 @@ import ../rules/geometry { Cut, Extent, Rect }
 import ../rules/layout { Layout }
 import ../rules/records { Tone }
 import ../state
+import ./crowding { Arrangement, Number, most_plain_cuts }
 
-// With more cuts than this, their numbers would hide the parts.
-const most_numbered_cuts = 16
-
-pub view Drawing(layout: Layout, tone: Tone, numbers_cuts: Bool = false, lit_cut: Int? = none) {
+pub view Drawing(layout: Layout, tone: Tone, numbers_cuts: Bool = false, lit_cut: Int? = none, arrangement: Arrangement? = none) {
   board = layout.board
 
   <div
     class="board wood tone-{tone.name}"
     class.has-parts={not layout.placements.is_empty()}
+    class.crowded={arrangement is not none}
     role="img"
     aria-label={describe(layout)}
     style.--ratio={F64(board.length) / F64(board.width)}
+    style.--length={arrangement?.length}
   >
     for i, placed in layout.placements key i {
+      label = arrangement?.labels.get(i)
       <Area
         class="part wood"
         data-tip="{state.part_name(placed.piece.part)}, {placed.piece.extent.label()}"
         rect={placed.rect}
         board={board}
       >
-        <span>
+        <span class={label?.lettering.name} style.--length={label?.length}>
           <b>{state.part_name(placed.piece.part)}</b>" "
           <small>
             {placed.piece.extent.label()}if placed.is_turned() { <em>", turned"</em> }
@@ -41,12 +42,21 @@ pub view Drawing(layout: Layout, tone: Tone, numbers_cuts: Bool = false, lit_cut
         rect={blade(cut, layout)}
         board={board}
       >
-        if numbers_cuts and (layout.cuts.size <= most_numbered_cuts or i == lit_cut) {
+        if arrangement is some(it) {
+          <PlacedNumber cut={i} place={it.numbers[i]}/>
+        } else if numbers_cuts and (layout.cuts.size <= most_plain_cuts or i == lit_cut) {
           <i>"{i + 1}"</i>
         }
       </Area>
     }
   </div>
+}
+
+view PlacedNumber(cut: Int, place: Number) {
+  if place.is_off_cut {
+    <span class="leader" style.--length={place.x.hypot(place.y)} style.rotate="{place.y.atan2(place.x)}rad"></span>
+  }
+  <i style.--x={place.x} style.--y={place.y}>"{cut + 1}"</i>
 }
 
 view Area(rect: Rect, board: Extent, children: view(), ...div) {

@@ -1,0 +1,145 @@
+// Finding room for the numbers and labels on a drawing that has many cuts. That's drawn at one size
+// on any screen and on paper, so it can be worked out here, in pixels at 16 to the rem.
+import math
+import ../rules/geometry { Cut, Rect }
+import ../rules/layout { Layout, Placement }
+
+// With more cuts than this, numbers that simply sat where each cut starts would hide the parts.
+pub const most_plain_cuts = 16
+const most_numbered_cuts = 40
+
+// It fits across A4, with a margin for numbers.
+const widest = 640.0
+const tallest = 480.0
+const margin = 17.0
+
+// drawing.css has the sizes of the numbers and letters that these make room for.
+const radius = 7.5
+const line_height = 10.0
+const room_for_name = 90.0
+
+pub type Lettering = stacked | in_a_row | size_only | upright | blank
+
+// The words in the middle of a part stay inside this length and width.
+pub data Label { lettering: Lettering, length: F64 = 0.0, width: F64 = 0.0 }
+
+// How far a number is from the middle of its cut. If it's off the cut, a line joins the two.
+pub data Number { x: F64, y: F64, is_off_cut: Bool }
+
+// The labels and numbers are in the order of the layout's parts and cuts.
+pub data Arrangement { length: F64, labels: List<Label>, numbers: List<Number> }
+
+// It's none unless the drawing is crowded, and yet has few enough cuts to number.
+pub fn arrange(layout: Layout) -> Arrangement? {
+  if not most_plain_cuts < layout.cuts.size <= most_numbered_cuts { return none }
+
+  scale = min(widest / F64(layout.board.length), tallest / F64(layout.board.width))
+  labels = layout.placements.map(placed => label_for(placed, scale))
+  var space = Space {
+    board: patch_of(layout.board.rect(), scale),
+    lines: layout.cuts.map(cut => line_of(cut, layout.kerf, scale)),
+  }
+
+  for i, label in labels {
+    part = patch_of(layout.placements[i].rect, scale)
+    if label.lettering != :blank {
+      space.labels.push(Patch { ..part, length: label.length, width: label.width })
+    }
+  }
+
+  // The shortest cuts have the least choice, so they go first.
+  var numbers = List.filled(layout.cuts.size, Number { x: 0.0, y: 0.0, is_off_cut: false })
+  for i in List.filled_by(layout.cuts.size, i => i).sorted_by(i => span(layout.cuts[i])) {
+    numbers[i] = space.find_room(i)
+    space.taken.push(space.lines[i].spot(numbers[i].x, numbers[i].y))
+  }
+
+  Arrangement { length: space.board.length, labels, numbers }
+}
+
+// Where there's no room for both, the size is kept and the name goes.
+fn label_for(placed: Placement, scale: F64) -> Label {
+  Patch { length, width, .. } = patch_of(placed.rect, scale)
+  size = 6.0 * F64(placed.piece.extent.label().char_count()) - 5.0
+  roomy = min(length - 6.0 * radius, size + room_for_name)
+  if length >= size and width >= 3.0 * line_height + 4.0 {
+    stacked = max(size, min(length - 2.0 * radius, size + room_for_name))
+    Label { lettering: :stacked, length: stacked, width: 2.6 * line_height }
+  } else if width >= line_height and roomy >= size + 40.0 {
+    Label { lettering: :in_a_row, length: roomy, width: line_height }
+  } else if width >= line_height and length >= size {
+    Label { lettering: :size_only, length: size, width: line_height }
+  } else if length >= line_height and width >= size {
+    Label { lettering: :upright, length: line_height, width: size }
+  } else {
+    Label { lettering: :blank }
+  }
+}
+
+// A rectangle about its middle. A cut's is a line, and a number's is a point.
+data Patch { x: F64, y: F64, length: F64 = 0.0, width: F64 = 0.0 }
+
+fn Patch.spot(self, x: F64, y: F64) -> Patch { Patch { x: @x + x, y: @y + y } }
+
+fn Patch.is_within(self, distance: F64, spot: Patch) -> Bool {
+  x = max(0.0, (spot.x - @x).abs() - @length / 2.0)
+  y = max(0.0, (spot.y - @y).abs() - @width / 2.0)
+  x * x + y * y < distance * distance
+}
+
+fn patch_of(rect: Rect, scale: F64) -> Patch {
+  Patch {
+    x: F64(rect.left + rect.right) * scale / 2.0,
+    y: F64(rect.top + rect.bottom) * scale / 2.0,
+    length: F64(rect.extent().length) * scale,
+    width: F64(rect.extent().width) * scale,
+  }
+}
+
+fn line_of(cut: Cut, kerf: Int, scale: F64) -> Patch {
+  (panel, at) = (patch_of(cut.panel, scale), (F64(cut.at) + F64(kerf) / 2.0) * scale)
+  if cut.direction == :rip {
+    Patch { ..panel, y: at, width: 0.0 }
+  } else {
+    Patch { ..panel, x: at, length: 0.0 }
+  }
+}
+
+fn span(cut: Cut) -> Int {
+  if cut.direction == :rip { cut.panel.extent().length } else { cut.panel.extent().width }
+}
+
+data Space { board: Patch, lines: List<Patch>, labels: List<Patch> = [], taken: List<Patch> = [] }
+
+fn Space.is_free(self, spot: Patch) -> Bool {
+  @board.is_within(margin - radius, spot)
+    and not @taken.any(it => it.is_within(2.0 * radius + 0.5, spot))
+    and not @labels.any(it => it.is_within(radius, spot))
+}
+
+// A number is best on its own cut and no other, and near where that starts.
+fn Space.find_room(self, cut: Size) -> Number {
+  line = @lines[cut]
+  steps = ((line.length + line.width) / 2.0).to_int_clamped(1, 400)
+  for most_lines in [1, @lines.size] {
+    for step in 0..steps {
+      along = F64(step) / F64(steps) - 0.5
+      (x, y) = (along * line.length, along * line.width)
+      spot = line.spot(x, y)
+      if @is_free(spot) and @lines.count(it => it.is_within(radius, spot)) <= most_lines {
+        return Number { x, y, is_off_cut: false }
+      }
+    }
+  }
+
+  for ring in 3..160 {
+    for turn in 0..32 {
+      (distance, angle) = (4.0 * F64(ring), F64(turn) * math.tau / 32.0)
+      (x, y) = (distance * angle.cos(), distance * angle.sin())
+      if @is_free(line.spot(x, y)) { return Number { x, y, is_off_cut: true } }
+    }
+  }
+
+  // A number that overlaps something is still better than none.
+  Number { x: 0.0, y: 0.0, is_off_cut: false }
+}

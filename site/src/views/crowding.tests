@@ -1,0 +1,132 @@
+// The numbers on a drawing that has many cuts.
+import random
+import test_tabs { BrowserTab, css, open_tab }
+import ../pages { open_workshop }
+import ../rules/helpers { extent, four_woods, oak, offcut, part, reservation_of }
+import ../rules/layout { Piece }
+import ../rules/packing
+import ../rules/workshop { Workshop }
+
+type Medium = desktop | phone | paper
+
+fn open_plan(tab: BrowserTab, medium: Medium) {
+  tab.click("Shopping list")
+  match medium {
+    :desktop => {}
+    :phone => tab.resize(360, 740)
+    :paper => {
+      tab.resize(718, 1000)
+      tab.set_printing(true)
+    }
+  }
+}
+
+// The page's one crowded drawing shows each number, clear of the others and of the parts' sizes.
+fn check_numbers(tab: BrowserTab, cuts: Int, sizes: Int) {
+  expect tab.texts(css(".crowded .cut i")) == List.filled_by(cuts, i => "{i + 1}")
+
+  numbers = tab.bounding_boxes(css(".crowded .cut i"))
+  labels = tab.bounding_boxes(css(".crowded .part :not(.blank) > small"))
+  expect (numbers.size, labels.size) == (cuts, sizes)
+  for i, number in numbers {
+    (x, y, reach) =
+      (number.x + number.width / 2.0, number.y + number.height / 2.0, number.width / 2.0)
+    expect reach >= 7.0
+    for other in numbers[..i] {
+      expect (other.x - number.x).hypot(other.y - number.y) >= 2.0 * reach - 0.5
+    }
+
+    for label in labels {
+      nearest = (x.clamp(label.x, label.x + label.width), y.clamp(label.y, label.y + label.height))
+      expect (nearest.0 - x).hypot(nearest.1 - y) >= reach - 0.5
+    }
+  }
+
+  expect not tab.overflows_horizontally(css("figure.crowded"))
+}
+
+test "the sample's sheet of 22 cuts has all its numbers and sizes, on any screen and on paper"
+    with test_tabs {
+  set_time_limit(120s)
+  tab = open_tab("/")
+  for _ in 0..3 { tab.press("r") }
+  for button in ["Shopping list", "Mill Cottage"] { tab.click(button) }
+  medium = Medium.all[each(0..3)]
+  open_plan(tab, medium)
+  expect tab.texts(css("figure.crowded figcaption b")) == ["New sheet 2"]
+
+  check_numbers(tab, 22, 17)
+  if medium != :paper { expect not tab.overflows_horizontally(css("html")) }
+}
+
+test "a drawing has its numbers up to 40 cuts, and beyond that just the one that's lit"
+    with test_tabs {
+  set_time_limit(120s)
+
+  cuts = each(16, 17, 40, 41)
+  tab = open_workshop(four_woods([part("Lipping", cuts, 2440, 20)]))
+  open_plan(tab, :desktop)
+  expect tab.count(css(".cuts li")) == cuts
+  expect tab.count(css(".cut i")) == if cuts <= 40 { cuts } else { 0 }
+  tab.hover(css(".cuts li:nth-child(9)"))
+  expect tab.texts(css(".cut.lit")) == ["9"]
+}
+
+// Each has one board, and with it how many sizes there's room for.
+fn awkward_lists() -> List<(Workshop, Int)> {
+  var cleats = four_woods([part("Cleat", 18, 120, 45)])
+  cleats.reserve(cleats.add_offcut(offcut(500, 300)), reservation_of(cleats, 1, 18, part_id: 7))
+  mixed = four_woods([
+    part("Drawer side with a long name", 10, 450, 140),
+    part("Upright", 7, 70, 600),
+    part("Tile", 5, 200, 200),
+    part("Spacer", 2, 60, 500, grain: :either_way),
+  ])
+  [
+    (four_woods([part("Rail", 32, 564, 100)]), 32),
+    (four_woods([part("Door rail", 16, 276, 70, material: oak)]), 16),
+    (four_woods([part("Block", 24, 40, 40), part("Side", 2, 720, 560)]), 2),
+    (mixed, 24),
+    (cleats, 18),
+  ]
+}
+
+test "thin, tiny and upright parts leave room for every number too" with test_tabs {
+  set_time_limit(120s)
+  (shop, sizes) = awkward_lists()[each(0..5)]
+  tab = open_workshop(shop)
+  open_plan(tab, :paper)
+  check_numbers(tab, tab.count(css(".cuts li")), sizes)
+}
+
+test "on any board, a number is on its own cut unless a line leads there, and hides no other" (
+  seed: u64,
+) {
+  var rng = random.new(seed), pieces = List<Piece>()
+  board = [extent(2440, 1220), extent(2400, 150), extent(600, 900)][rng.below(3)]
+  for id in 0..6 {
+    size = extent(20 + rng.below(board.length / 3), 20 + rng.below(board.width / 3))
+    pieces.grow_by(1 + rng.below(6), Piece { part: id, extent: size, grain: :either_way })
+  }
+
+  drawn = packing.fill_best(board, 3, pieces).layout
+  expect (arrange(drawn) is not none) == (17 <= drawn.cuts.size <= 40)
+
+  found = arrange(drawn) else return
+  scale = found.length / F64(board.length)
+  var centres = List<(F64, F64)>()
+  for i, cut in drawn.cuts {
+    (number, panel) = (found.numbers[i], cut.panel)
+    (along, across, reach, x, y) = if cut.direction == :rip {
+      (number.x, number.y, panel.right - panel.left, panel.left + panel.right, 2 * cut.at + 3)
+    } else {
+      (number.y, number.x, panel.bottom - panel.top, 2 * cut.at + 3, panel.top + panel.bottom)
+    }
+
+    expect number.is_off_cut or (across == 0.0 and along.abs() <= F64(reach) * scale / 2.0)
+
+    centre = (F64(x) * scale / 2.0 + number.x, F64(y) * scale / 2.0 + number.y)
+    expect centres.all(it => (it.0 - centre.0).hypot(it.1 - centre.1) >= 15.0)
+    centres.push(centre)
+  }
+}
