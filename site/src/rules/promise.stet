@@ -5,7 +5,8 @@ import ./boards
 import ./layout { Layout }
 import ./purchase
 import ./quote
-import ./records { Board }
+import ./records { Board, Switch }
+import ./switching { Preview }
 import ./workshop { Workshop }
 
 // A suggestion is never refused, unless its offcut is scrap. The cost of its own kitchen and
@@ -107,6 +108,52 @@ fn lacks_just(rest: [Layout], sheets: [Layout], board: Board) -> Bool {
   }
 
   false
+}
+
+// `seen` is the workshop that the form was drawn from, and `shop` is what's saved when he confirms.
+// If the switch is made, the quote costs what he was shown. It's never refused if they're the same.
+pub fn costs_what_was_shown(seen: Workshop, shop: Workshop, switch: Switch) -> Bool {
+  claim result
+
+  shown = switching.preview(seen, switch) catch _ { return true }
+  var unchanged = copy seen
+  switching.confirm(edit unchanged, switch, shown) catch _ { return false }
+
+  var after = copy shop
+  switching.confirm(edit after, switch, shown) catch _ { return true }
+  quotes = quote.quotes(after)
+  prove after.kitchens.has(switch.kitchen)
+  prove any it in quotes { it.kitchen == switch.kitchen }
+  now = quotes.first_where(it => it.kitchen == switch.kitchen) else return false
+  prove now.lines == quote.lines_for(after, switch.kitchen)
+  now.cost() == shown.cost and now.unpriced() == shown.unpriced
+}
+
+// Any other kitchen has the same cutting list after a switch, and its quote has the same lines,
+// with the same sheets to buy, cost and saving.
+pub fn switch_leaves_others(shop: Workshop, switch: Switch, shown: Preview, index: Int) -> Bool {
+  claim result
+
+  var after = copy shop
+  switching.confirm(edit after, switch, shown) catch _ { return true }
+  (earlier, later) = (quote.quotes(shop), quote.quotes(after))
+  was = earlier.get(index) else return true
+  now = later.get(index) else return false
+  prove now.kitchen == was.kitchen
+  if was.kitchen == switch.kitchen { return true }
+  if shop.parts.any((id, it) => it.kitchen == was.kitchen and after.parts.get(id) != it) {
+    return false
+  }
+
+  if after.parts.any((id, it) => it.kitchen == was.kitchen and shop.parts.get(id) != it) {
+    return false
+  }
+
+  proof quote.quote_stays_through_switch(shop, after, switch, was, now)
+  now.lines.map(it => (it.material, it.purchase, it.sawn))
+      == was.lines.map(it => (it.material, it.purchase, it.sawn))
+    and now.cost() == was.cost()
+    and now.saving() == was.saving()
 }
 
 // Nobody is told to burn an offcut, or that nothing fits it, while a kitchen could use it.

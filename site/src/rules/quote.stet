@@ -3,7 +3,7 @@ import ./geometry { Kerf }
 import ./layout { Layout, Piece }
 import ./packing { copies_in }
 import ./purchase as purchasing { Purchase }
-import ./records { Board, Material, Money, Part, Reservation }
+import ./records { Board, Material, Money, Part, Reservation, Switch }
 import ./shopping
 import ./workshop { Workshop }
 
@@ -212,13 +212,21 @@ pub fn line_for(shop: Workshop, kitchen: Int, material_id: Int) -> Line {
   line
 }
 
+spec fn pieces_of(id: Int, part: Part, kitchen: Int, material: Int) -> [Piece] {
+  if part.kitchen != kitchen or part.material != material { return [] }
+  List.filled(part.quantity, part.piece(id))
+}
+
 fn pieces_needed(parts: Map<Int, Part>, kitchen: Int, material: Int) -> List<Piece> {
+  claim result == parts.entry_list().flat_map(it => pieces_of(it.key, it.value, kitchen, material))
   claim every piece: Piece {
     copies_in(result, piece) == copies_listed(parts, kitchen, material, piece)
   }
 
   var pieces = List<Piece>()
   for id, part in parts {
+    invariant pieces == parts.entry_list()[..parts.size - _rest.size()]
+      .flat_map(it => pieces_of(it.key, it.value, kitchen, material))
     invariant every piece: Piece {
       copies_in(pieces, piece)
         == if _rest.has(piece.part) { 0 } else { copies_listed(parts, kitchen, material, piece) }
@@ -270,6 +278,10 @@ pub spec fn Quote.is_true_to(self, shop: Workshop) -> Bool {
 pub fn quotes(shop: Workshop) -> List<Quote> {
   claim result.map(quote => quote.kitchen) == shop.kitchens.keys()
   claim every quote in result { quote.is_true_to(shop) }
+  claim every quote in result { quote.lines == lines_for(shop, quote.kitchen) }
+  claim every quote in result {
+    quote.lines.map(it => it.material_id) == materials_needed(shop, quote.kitchen)
+  }
 
   shop.kitchens.map((id, kitchen) => Quote {
     kitchen: id,
@@ -278,8 +290,13 @@ pub fn quotes(shop: Workshop) -> List<Quote> {
   })
 }
 
+pub spec fn materials_needed(shop: Workshop, kitchen: Int) -> [Int] {
+  shop.materials.keys().filter(material => needs(shop, kitchen, material))
+}
+
 pub fn lines_for(shop: Workshop, kitchen: Int) -> List<Line> {
   claim (Quote { kitchen, name: "", lines: result }).is_true_to(shop)
+  claim result.map(it => it.material_id) == materials_needed(shop, kitchen)
 
   materials = shop.materials.keys().filter(material => needs(shop, kitchen, material))
   prove every i in 0..materials.size {

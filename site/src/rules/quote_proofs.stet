@@ -84,3 +84,61 @@ pub proof fn new_ones_come_last(
   filter_none(added, it => is_printed(it.1, printout))
   filter_all(added, it => not is_printed(it.1, printout))
 }
+
+// A switch leaves every line of another kitchen as it was.
+proof fn stays_through_switch(
+  before: Workshop,
+  now: Workshop,
+  switch: Switch,
+  was: Line,
+  line: Line,
+) {
+  require now.has_switched_just(before, switch) and line.kitchen != switch.kitchen
+  require was.kitchen == line.kitchen and was.material_id == line.material_id
+  require was.is_true_to(before) and line.is_true_to(now)
+  claim line == Line { ..was, credits: line.credits }
+
+  spec kitchen = line.kitchen
+  spec material = line.material_id
+  workshop.switch_keeps_bookings(
+    before.reservations.entry_list(),
+    before,
+    switch,
+    (kitchen, material),
+  )
+  prove now.booked(kitchen, material) == before.booked(kitchen, material)
+  flat_map_same(
+    now.parts.entry_list(),
+    it => pieces_of(it.key, it.value, kitchen, material),
+    before.parts.entry_list(),
+    it => pieces_of(it.key, it.value, kitchen, material),
+  )
+  prove starting_line(now, kitchen, material) == starting_line(before, kitchen, material)
+}
+
+pub proof fn quote_stays_through_switch(
+  before: Workshop,
+  now: Workshop,
+  switch: Switch,
+  was: Quote,
+  quote: Quote,
+) {
+  require now.has_switched_just(before, switch)
+    and was.kitchen == quote.kitchen
+    and quote.kitchen != switch.kitchen
+  require was.is_true_to(before) and quote.is_true_to(now)
+  require was.lines.map(it => it.material_id) == materials_needed(before, was.kitchen)
+  require quote.lines.map(it => it.material_id) == materials_needed(now, quote.kitchen)
+  claim quote.lines.size == was.lines.size
+  claim every i, line in quote.lines { line == Line { ..was.lines[i], credits: line.credits } }
+
+  filter_same(
+    before.materials.keys(),
+    it => needs(before, was.kitchen, it),
+    it => needs(now, was.kitchen, it),
+  )
+  prove quote.lines.map(it => it.material_id) == was.lines.map(it => it.material_id)
+  prove every i, line in quote.lines { line == Line { ..was.lines[i], credits: line.credits } } by {
+    stays_through_switch(before, now, switch, was.lines[i], line)
+  }
+}

@@ -29,6 +29,9 @@ pub fn preview(shop: Workshop, switch: Switch) -> Preview {
 
 // Another tab may have saved a moment ago, before the form has heard.
 pub fn confirm(edit shop: Workshop, switch: Switch, shown: Preview) {
+  claim succeeds == (preview(old shop, switch) returns shown)
+  claim if fails { identical(shop, old shop) } else { shop.has_switched_just(old shop, switch) }
+
   if preview(shop, switch) != shown { fail Refusal.not_as_previewed }
   shop.switch_material(switch)
 }

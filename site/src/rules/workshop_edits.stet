@@ -179,19 +179,56 @@ pub fn Workshop.remove_part(edit self, id: Int) {
   @parts.retain((other, _) => other != id)
 }
 
-// A kitchen that's part in one wood and part in the other is no use, so it's all or nothing.
+pub spec fn is_switched(part: Part, switch: Switch) -> Bool {
+  part.kitchen == switch.kitchen and part.material == switch.from
+}
+
+// Whether the switch's parts have the new material and are otherwise as they were, and only the
+// offcuts that were reserved for them are released.
+pub spec fn Workshop.has_switched_just(self, before: Workshop, switch: Switch) -> Bool {
+  identical(self, Workshop { ..before, parts: @parts, reservations: @reservations })
+    and @parts.keys() == before.parts.keys()
+    and (every id, part in before.parts {
+      @parts.get(id)
+        == if is_switched(part, switch) { Part { ..part, material: switch.to } } else { part }
+    })
+    and @reservations.entry_list() == before.reservations.entry_list().filter(
+      it => it.value.kitchen != switch.kitchen
+        or before.offcuts.get(it.key)?.material != switch.from
+    )
+}
+
+// Half a switch would leave a kitchen in two woods, so it's all or nothing.
 pub fn Workshop.switch_material(edit self, switch: Switch) {
+  claim succeeds
+    == ((old @materials).has(switch.to)
+      and switch.to != switch.from
+      and (any _, part in old @parts { is_switched(part, switch) })
+      and every id, part in old @parts {
+        not is_switched(part, switch) or copies_cut(old @sawn, id) == 0
+      })
+
+  claim if fails { identical(self, old self) } else { @has_switched_just(old self, switch) }
+
   if not @kitchens.has(switch.kitchen) or not @materials.has(switch.to) { fail Refusal.gone }
   if switch.from == switch.to or not @parts.any((_, part) => switch.moves(part)) {
     fail Refusal.nothing_to_switch
   }
 
-  if not @sawn_for(switch.kitchen, switch.from).is_empty() { fail Refusal.cut_is_switched }
+  if @parts.any((id, part) => switch.moves(part) and @cut_copies(id) > 0) {
+    fail Refusal.cut_is_switched
+  }
 
   @reservations.retain(
     (id, it) => it.kitchen != switch.kitchen or @offcuts[id].material != switch.from
   )
-  for id in @parts.keys() {
+  for done, id in @parts.keys() {
+    invariant @parts.keys() == (old @parts).keys()
+    invariant every other, part in old @parts {
+      is_done = (old @parts).keys()[..done].has(other) and is_switched(part, switch)
+      @parts.get(other) == if is_done { Part { ..part, material: switch.to } } else { part }
+    }
+
     if switch.moves(@parts[id]) { @parts[id].material = switch.to }
   }
 }

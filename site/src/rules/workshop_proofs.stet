@@ -197,3 +197,25 @@ proof fn racking_keeps_printouts(before: Workshop, now: Workshop, kitchen: Int, 
     )
   }
 }
+
+pub proof fn switch_keeps_bookings(
+  entries: [MapEntry<Int, Reservation>],
+  shop: Workshop,
+  switch: Switch,
+  line: (Int, Int),
+) {
+  require line.0 != switch.kitchen
+  claim entries
+      .filter(
+        it => it.value.kitchen != switch.kitchen
+          or shop.offcuts.get(it.key)?.material != switch.from
+      )
+      .filter(it => it.value.kitchen == line.0 and shop.offcuts.get(it.key)?.material == line.1)
+    == entries.filter(
+      it => it.value.kitchen == line.0 and shop.offcuts.get(it.key)?.material == line.1
+    )
+
+  if entries.size > 0 {
+    switch_keeps_bookings(entries[..entries.size - 1], shop, switch, line)
+  }
+}

@@ -78,7 +78,13 @@ view BoardPlan(board: Board, is_sawn: Bool) {
       </button>
     }
     <div class="to-scale" style.--share={F64(layout.board.length) / F64(material.extent.length)}>
-      <Drawing layout={layout} tone={material.tone} numbers_cuts={true} lit_cut={@lit_cut} arrangement={@arrangement}/>
+      <Drawing
+        layout={layout}
+        tone={material.tone}
+        numbers_cuts={true}
+        lit_cut={@lit_cut}
+        arrangement={@arrangement}
+      />
     </div>
     <Cuts layout={layout} lit_cut={edit @lit_cut}/>
   </figure>

@@ -6,7 +6,13 @@ import ../rules/records { Tone }
 import ../state
 import ./crowding { Arrangement, Number, most_plain_cuts }
 
-pub view Drawing(layout: Layout, tone: Tone, numbers_cuts: Bool = false, lit_cut: Int? = none, arrangement: Arrangement? = none) {
+pub view Drawing(
+  layout: Layout,
+  tone: Tone,
+  numbers_cuts: Bool = false,
+  lit_cut: Int? = none,
+  arrangement: Arrangement? = none,
+) {
   board = layout.board
 
   <div
@@ -54,7 +60,11 @@ pub view Drawing(layout: Layout, tone: Tone, numbers_cuts: Bool = false, lit_cut
 
 view PlacedNumber(cut: Int, place: Number) {
   if place.is_off_cut {
-    <span class="leader" style.--length={place.x.hypot(place.y)} style.rotate="{place.y.atan2(place.x)}rad"></span>
+    <span
+      class="leader"
+      style.--length={place.x.hypot(place.y)}
+      style.rotate="{place.y.atan2(place.x)}rad"
+    ></span>
   }
   <i style.--x={place.x} style.--y={place.y}>"{cut + 1}"</i>
 }
