@@ -1,7 +1,7 @@
 // The boards of a cutting plan, and what will be left of them.
 import ./geometry { Extent }
 import ./layout { Layout }
-import ./quote { Line }
+import ./quote { Line, Quote }
 import ./records { Board, Offcut, Source }
 import ./workshop { Workshop }
 
@@ -32,8 +32,27 @@ pub spec fn is_reserved(board: Board, shop: Workshop) -> Bool {
     and shop.offcuts.get(id)?.material == board.material_id
 }
 
+// The material and drawing of each new sheet.
+pub spec fn sheets_in(plan: [Board]) -> [(Int, Layout)] {
+  plan.filter(it => it.is_new()).map(it => (it.material_id, it.layout))
+}
+
+pub spec fn sheets_to_buy(line: Line) -> [(Int, Layout)] {
+  line.purchase.sheets.map(sheet => (line.material_id, sheet))
+}
+
+spec fn is_booked_for(id: Int, shop: Workshop, line: Line) -> Bool {
+  shop.reservations.get(id)?.kitchen == line.kitchen
+    and shop.offcuts.get(id)?.material == line.material_id
+}
+
 // First the new sheets, and then the reserved offcuts.
 pub fn unsawn(shop: Workshop, line: Line) -> List<Board> {
+  claim sheets_in(result) == sheets_to_buy(line)
+  claim every id: Int {
+    result.count(it => it.source == :offcut(id)) == Int(is_booked_for(id, shop, line))
+  }
+
   claim result.size == line.purchase.sheets.size + shop.booked(line.kitchen, line.material_id).size
   claim every i, it in shop.booked(line.kitchen, line.material_id) {
     result[line.purchase.sheets.size + i].source == :offcut(it.0)
@@ -51,8 +70,17 @@ pub fn unsawn(shop: Workshop, line: Line) -> List<Board> {
   numbers = free_numbers(line.sawn, line.sheets())
   var plan = List<Board>()
   for i, sheet in line.purchase.sheets { plan.push(drawn(line, :new(numbers[i]), sheet)) }
-  for (id, reservation) in shop.reservations_for(line.kitchen, line.material_id) {
+  reserved = shop.reservations_for(line.kitchen, line.material_id)
+  for done, (id, reservation) in reserved {
+    invariant every other: Int {
+      plan.count(it => it.source == :offcut(other)) == reserved[..done].count(it => it.0 == other)
+    }
+
     plan.push(drawn(line, :offcut(id), reservation.layout))
+  }
+
+  prove every id: Int {
+    reserved.count(it => it.0 == id) == Int(is_booked_for(id, shop, line))
   }
 
   plan
@@ -69,8 +97,28 @@ pub fn all(shop: Workshop, line: Line) -> List<Board> {
 // The boards that a kitchen has still to saw.
 pub fn remaining(shop: Workshop, lines: [Line]) -> List<Board> {
   claim every board in result { lines.any(line => is_from(board, line)) }
+  claim sheets_in(result) == lines.flat_map(sheets_to_buy)
+  claim every id: Int {
+    result.count(it => it.source == :offcut(id))
+      == lines.count(line => is_booked_for(id, shop, line))
+  }
+
+  claim every board in result {
+    if board.is_new() {
+      lines.any(line => is_from(board, line) and line.sawn.all(it => it.source != board.source))
+    } else {
+      is_reserved(board, shop)
+    }
+  }
 
   lines.flat_map(line => unsawn(shop, line))
+}
+
+// A quote has one line for the material of each of its kitchen's reservations.
+pub proof fn each_reservation_has_one_line(shop: Workshop, quote: Quote, id: Int) {
+  require quote.is_true_to(shop)
+  claim quote.lines.count(line => is_booked_for(id, shop, line))
+    == Int(shop.reservations.get(id)?.kitchen == quote.kitchen)
 }
 
 // The lowest that no sawn sheet has. So when one more is sawn, the others keep theirs.
@@ -110,7 +158,7 @@ pub fn are_drawn_alike(plan: [Board], shown: [Board]) -> Bool {
 }
 
 // The material and size of each spare in a board's drawing that's worth keeping.
-spec fn useful_spares(board: Board) -> [(Int, Extent)] {
+pub spec fn useful_spares(board: Board) -> [(Int, Extent)] {
   board.layout.spares
     .map(spare => spare.extent())
     .filter(extent => board.material.form.is_worth_keeping(extent))

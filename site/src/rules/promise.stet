@@ -1,11 +1,11 @@
 // The page's promises, from end to end. Nothing calls these functions. Each gets its advice as the
-// page does, and is proved to return true for every workshop.
+// page does, and is proved to return true, or else what it claims, for every workshop.
 import ./advice
 import ./boards
 import ./layout { Layout }
 import ./purchase
-import ./quote
-import ./records { Board, Switch }
+import ./quote { Quote }
+import ./records { Board, Offcut, Switch }
 import ./switching { Preview }
 import ./workshop { Workshop }
 
@@ -108,6 +108,40 @@ fn lacks_just(rest: [Layout], sheets: [Layout], board: Board) -> Bool {
   }
 
   false
+}
+
+// Whether `plan` has each sheet that the quote has to buy and each offcut that's reserved for it,
+// just once and as it's drawn. It has nothing else, and nothing that's sawn.
+spec fn is_all_that_remains(plan: [Board], shop: Workshop, given: Quote) -> Bool {
+  boards.sheets_in(plan) == given.lines.flat_map(boards.sheets_to_buy)
+    and (every id: Int {
+      plan.count(it => it.source == :offcut(id))
+        == Int(shop.reservations.get(id)?.kitchen == given.kitchen)
+    })
+    and every board in plan {
+      board.kitchen == given.kitchen
+        and shop.materials.get(board.material_id) == board.material
+        and (board.is_new() or boards.is_reserved(board, shop))
+        and not shop.sawn.any(it => it.has_place_of(board))
+    }
+}
+
+// What Mark as built shows: every remaining board, and all their spares that are worth keeping.
+pub fn offer_when_built(shop: Workshop, index: Size) -> (List<Board>, List<Offcut>) {
+  require index < shop.kitchens.size
+  claim is_all_that_remains(result.0, shop, quote.quotes(shop)[index])
+  claim result.1.map(it => (it.material, it.extent)) == result.0.flat_map(boards.useful_spares)
+
+  given = quote.quotes(shop)[index]
+  plan = boards.remaining(shop, given.lines)
+  prove every id: Int {
+    plan.count(it => it.source == :offcut(id))
+      == Int(shop.reservations.get(id)?.kitchen == given.kitchen)
+  } by {
+    boards.each_reservation_has_one_line(shop, given, id)
+  }
+
+  (plan, boards.leftovers(shop, plan))
 }
 
 // `seen` is the workshop that the form was drawn from, and `shop` is what's saved when he confirms.
