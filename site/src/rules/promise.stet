@@ -36,9 +36,6 @@ pub fn is_kept(shop: Workshop, offcut: Int, option: Int, kitchen: Int, material:
     .map(it => (it.key, shop.new_reservation(suggestion.kitchen, it.value)))
   prove after.books_just(shop, suggestion.kitchen, shop.offcuts[offcut].material, added)
   spec key = (kitchen, material)
-  prove after.booked(key.0, key.1)
-    == shop.booked(key.0, key.1)
-      + if key == (suggestion.kitchen, shop.offcuts[offcut].material) { added } else { [] }
   spec is_here = key == (suggestion.kitchen, shop.offcuts[offcut].material)
   proof quote.new_ones_come_last(shop, after, kitchen, material, if is_here { added } else { [] })
   proof quote.starts_the_same(shop, after, kitchen, material)
@@ -156,9 +153,12 @@ pub fn costs_what_was_shown(seen: Workshop, shop: Workshop, switch: Switch) -> B
   var after = copy shop
   switching.confirm(edit after, switch, shown) catch _ { return true }
   quotes = quote.quotes(after)
-  prove after.kitchens.has(switch.kitchen)
+
+  // The kitchen still has a quote.
   prove any it in quotes { it.kitchen == switch.kitchen }
   now = quotes.first_where(it => it.kitchen == switch.kitchen) else return false
+
+  // Its lines are the ones that the preview worked out.
   prove now.lines == quote.lines_for(after, switch.kitchen)
   now.cost() == shown.cost and now.unpriced() == shown.unpriced
 }

@@ -304,7 +304,6 @@ pub fn lines_for(shop: Workshop, kitchen: Int) -> List<Line> {
   }
 
   lines = materials.map(material => line_for(shop, kitchen, material))
-  prove every i in 0..lines.size { lines[i].material_id == materials[i] }
   lines
 }
 
