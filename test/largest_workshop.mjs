@@ -76,8 +76,24 @@ async function decide(count) {
 
 await decide(5)
 
+// The first kitchen's birch ply becomes spruce, and Undo takes that back.
+const costs = () => browser.texts(".quote .cost")
+const quoted = await costs()
+await browser.click("Kitchens")
+await browser.click("More for this kitchen")
+await browser.until(() => document.querySelector("[role=menuitem]") !== null)
+report("Previewing a switch", await timeClick("[role=menuitem]:nth-child(2)"))
+const [now, after] = await browser.texts(".outlook dd")
+report("Switching", await timeClick("dialog .primary"))
+await browser.click("Offcuts")
+assert.equal(now, quoted[0])
+assert.deepEqual(await costs(), [after, ...quoted.slice(1)])
+assert.notEqual(after, now)
+await browser.click("Undo")
+assert.deepEqual(await costs(), quoted)
+
 // A new sheet or board of each material is sawn, in every kitchen.
-await browser.click("Shopping list")
+report("Opening the plan", await timeClick("[role=tab]:nth-child(3)"))
 const printout = () => browser.texts("figcaption, .cuts, .cutting-plan header strong, .total strong")
 const printed = await printout()
 for (let line = 0; line < 15; line++) {
@@ -97,6 +113,10 @@ const areShown = selector =>
   browser.run(selector => [...document.querySelectorAll(selector)].map(it => it.checkVisibility()), selector)
 assert.deepEqual(new Set(await areShown("figure button")), new Set([false]))
 assert.deepEqual(new Set(await areShown(".cuts li, figure .badge")), new Set([true]))
+const boards = await browser.run(() => [...document.querySelectorAll("figure")]
+  .map(it => [".cuts li", ".cut i"].map(selector => it.querySelectorAll(selector).length)))
+for (const [cuts, numbers] of boards) assert.equal(numbers, cuts <= 40 ? cuts : 0)
+assert.ok(boards.some(([cuts]) => cuts > 16))
 await browser.send("Emulation.setEmulatedMedia", { media: "" })
 
 // A new blade makes every kitchen's printout out of date.
