@@ -27,8 +27,12 @@ offcut, a part or a kitchen. After that there's **Start afresh**, under Workshop
   A pasted list's columns are name, quantity, length and width in mm, and then perhaps material and
   grain. It's refused if it has more, or a heading that isn't recognized as saying just that.
 - **Shopping list** has what's left to buy, and a cutting plan to print, with every board's cuts in
-  order. Up to 40 cuts are numbered on a board's drawing there, and up to 16 on the bench. That's
-  where he ticks off each board as he saws it.
+  order. That's where he ticks off each board as he saws it.
+  Up to 40 cuts are numbered on a drawing there, and up to 16 on the bench. A drawing with 17 to 40 is
+  always as wide as the paper allows, so a phone scrolls it sideways. Its numbers slide along their
+  cuts to keep clear of each other and of the parts' sizes, and one that has no room there gets a red
+  line to its cut. A small part shows its size and not its name. One that's too small for either is
+  only in the caption, and among a cluster of those the lines are hard to follow.
 - **Workshop** has the materials and their prices, the width of the saw's cut, and backups.
   A new thickness for a material that has sawn boards, or offcuts in any pile, asks which he means.
   If the old one was a mistake, all of it is relabelled and reservations stay. If it's different
@@ -65,8 +69,8 @@ It isn't offered for a kitchen with no parts, or a workshop with one material.
 - **Cut is cut.** If any of those parts is cut, none is switched, and the form says why. Boards that are
   sawn in the new material stay as they are, and its unsawn sheets may be redrawn.
 - **If another tab** removes the kitchen, the new material or the last of those parts, the form says so,
-  and doesn't choose anything else for him. If he confirms before it has heard of a change to what it
-  shows, that's refused, and it shows the new figures.
+  and doesn't choose anything else for him. If he confirms before it has heard of a change to what the
+  switch would do, that's refused, and it shows the new figures.
 
 These always hold:
 
@@ -171,8 +175,20 @@ screens are given.
   in its material. If it's an offcut it leaves the rack for good, and nothing else does. Which sizes are
   worth keeping, and the notes, are only tested.
 - **A kitchen that's built** (workshop_sawing.stet) racks the spares of its remaining boards in the same
-  way, and takes just its own offcuts from the rack. That he's offered every remaining board, and none
-  that's sawn, is only tested.
+  way, and takes just its own offcuts from the rack.
+- **Mark as built offers every remaining board's leftovers** (promise.stet, boards.stet). Its boards are
+  each sheet that the quote has still to buy and each offcut that's reserved for the kitchen, once and
+  as drawn, and none that's sawn. The offer is exactly their spares that are worth keeping.
+- **A switch moves just those parts** (workshop_edits.stet). They get the new material and are otherwise
+  as they were, line for line. Just that kitchen's reservations in the old material are released. It's
+  refused just if there are no such parts, one is cut, or the new material is missing or the same, and
+  then nothing changes.
+- **A switch costs what was shown** (promise.stet, switching.stet), and leaves out as many parts. If the
+  workshop is as it was previewed, the switch is never refused. If it has changed, the rule is checked
+  as he confirms, by previewing again. How many of those parts are in the new material, and which
+  offcuts the form names, are only tested.
+- **A switch leaves other kitchens alone** (promise.stet). Each has the same parts, and its quote has
+  the same lines, with the same sheets to buy, cost and saving.
 - **Cut is cut** (workshop.stet, workshop_edits.stet). No edit of a part, an offcut, a material or the
   saw changes a sawn board. A line with cut copies can't be removed, and a change to it is refused just
   if it's to more than the name and quantity, or goes below the number cut.
@@ -189,7 +205,7 @@ checked against the list each time that they're used, and drawn afresh if they n
 
 ### Only tested
 
-season.tests makes random decisions, sawings and edits in workshops with three materials and any saw. After
+season.tests makes random decisions, sawings, switches and edits, with three materials and any saw. After
 each, a plain model saws up every drawing, adds up every quote and tries every suggestion.
 
 - That a thinner blade releases nothing, and that edits and reloads keep the reservations in order.
@@ -200,6 +216,8 @@ each, a plain model saws up every drawing, adds up every quote and tries every s
   themselves: the price tags, the total saved, the order's total, and the counts of unpriced parts
   and sawn boards.
 - Everything that's drawn or worded, and pasting, backups, Undo and two tabs at once.
+- That the numbers on a drawing with 17 to 40 cuts cover no size and no other number. That's measured in
+  Chromium, on screen and with the print styles. A much wider font could still touch them.
 - That work outlasts a crash, for which test/killed_browser.mjs kills a real Chromium, and that what
   an earlier version saved still opens.
 
@@ -228,7 +246,8 @@ With five kitchens, 1,000 different parts in three materials and 60 offcuts, a d
 0.9 seconds in Chromium on the machine that this was built on (test/largest_workshop.mjs), and 0.4 to
 0.7 without the search. With all of them in one material it took 1 to 2 seconds, with or without it.
 A team of twenty small offcuts adds about a second. Marking a board sawn took 0.2 to 0.6 seconds, and
-decisions got quicker as boards were sawn.
+decisions got quicker as boards were sawn. Previewing a switch took 0.1 to 0.2 seconds and making it
+0.3 to 0.5, even with all the parts in one kitchen.
 
 ## What the brief left open
 
@@ -247,11 +266,12 @@ decisions got quicker as boards were sawn.
 ## The code
 
 site/src/rules has no vars or views. Read it in this order: geometry, layout, packing, squeeze,
-purchase, records, workshop, quote, boards, trial and advice. workshop_sawing marks a board and keeps the
-rest of its plan as a printout, and quote_basis decides whether that still stands. saw_laws, promise and
-the _proofs files are only there to be proved. state.stet saves the workshop and derives the rest,
-saved_texts.stet finds what else the browser holds, decisions.stet follows the bench, and site/src/views
-draws it all.
+purchase, records, workshop, quote, boards, switching, trial and advice. workshop_sawing marks a board
+and keeps the rest of its plan as a printout, and quote_basis decides whether that still stands.
+saw_laws, promise and the _proofs files are only there to be proved. state.stet saves the workshop and
+derives the rest, saved_texts.stet finds what else the browser holds, decisions.stet follows the bench,
+and site/src/views draws it all. There, crowding.stet finds room for the numbers on a drawing with many
+cuts.
 
 It uses Stet's look, data_table, dialog, menus, tabs, toasts, tooltips, shortcuts, uploads, icons and
 undo. It leaves these parts, which might seem to fit:
@@ -259,6 +279,7 @@ undo. It leaves these parts, which might seem to fit:
 - data_table's grid, since a half-made edit in a cell could release a reservation. A form saves the
   whole part at once, and a paste is checked as a whole.
 - sortable, since the queue is ordered by what each offcut saves, and not by hand.
-- zoomable, since a drawing always fits its box, and its sizes are also listed beside it.
+- zoomable, since a drawing's sizes are also listed beside it. One with many cuts scrolls on a phone,
+  since zoomable would start by shrinking its numbers to fit.
 - combobox, since a workshop has few enough materials for a plain select, and he has to see every
   leftover at once, with its tick.

@@ -127,6 +127,6 @@ pub fn short_money(amount: Money) -> Text {
 pub fn quote_of(kitchen: Int) -> Quote? { @quotes.first_where(it => it.kitchen == kitchen) }
 
 pub fn line(kitchen: Int, material: Int) -> Line? {
-  found = try @quotes.first_where(it => it.kitchen == kitchen)
+  found = try quote_of(kitchen)
   found.lines.first_where(it => it.material_id == material)
 }
