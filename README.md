@@ -117,26 +117,30 @@ These always hold:
 
 ### Proved
 
-These are claims in site/src/rules, but for the last. Most say nothing about a call that panics or
-never ends. The packing and its search are proved to end, and not to panic unless a sum over the
-parts overflows, but the quotes and advice that use them aren't. They stop at the values that the
-screens are given.
+These claims are about what the page works out, and not about how the screens show it. The packing and
+its search are proved to end, and not to panic unless a sum over the parts overflows. The other claims
+say nothing about a call that panics or never ends. All but the last are in site/src/rules.
+
+A quote has a *line* for each material, and a line's *estimate* is the new sheets or boards to buy.
+A *spare* is a piece of a board's drawing that has no part on it. Every spare is proved to be wood
+that's really left, but that the spares are all that's left is only tested.
 
 - **Straight cuts, grain and the saw's width** (layout.stet, saw_laws.stet). In every layout, each
   cut runs edge to edge through the board, or through a panel that an earlier cut set free and
   that's still whole. Each part falls free at its exact size, and is only turned if its grain may
   run either way. No part hangs off the board, is touched by the blade, or lies within the saw's
   width of another. What a cut leaves, misses and turns to dust is proved a second time for each
-  square millimetre, in terms that the sawing doesn't use.
+  square millimetre, in terms that the sawing doesn't use. Nothing says that every cut is needed.
 - **Thickness** (workshop.stet, advice.stet). A part is only suggested or reserved from an offcut of
   its own material, which is one wood at one thickness. A reservation matches that offcut's size,
   the cutting list and the saw as they are now, whatever has been edited since.
-- **The rack's labels** (workshop_edits.stet). Changing a material leaves every offcut and sawn board
-  its thickness, and is refused just when it wouldn't. A separate correction relabels them. That the
-  form only makes that correction when he has said it was a mistake is only tested.
+- **Wood keeps its thickness** (workshop_edits.stet). A change to a material is refused just when it
+  would give an offcut or a sawn board another thickness. That takes a separate correction, and that
+  the form only makes one when he has said it was a mistake is only tested. A new name isn't held
+  back: the material's offcuts take it too.
 - **Every copy of a part is in just one place** (workshop.stet, quote.stet). Those that are to buy,
-  reserved and cut add up to its quantity. A reservation that keeps these rules, on a free offcut, is
-  never refused.
+  reserved and cut add up to its quantity. A reservation that keeps these rules is never refused, if
+  its offcut is free and isn't scrap.
 - **Reserved and cut parts leave the shopping list** (quote.stet, purchase.stet). Every kitchen has a
   quote, with one line for each material that it needs. A line has exactly that kitchen's other parts
   of that material, packed for today's sheet and saw. A part is left unpriced just when it's too big
@@ -149,9 +153,9 @@ screens are given.
   with the sheets and cost that all its lines have still to buy.
 - **Savings are whole sheets or boards** (quote.stet, purchase.stet). The saving on a material is
   its price times the sheets that are credited to its reserved or sawn offcuts. Until one of its boards
-  is sawn, those are the sheets that have left the estimate with nothing reserved, and none is credited
-  twice. How they're counted again after a sawing and an edit is only tested. Taking parts out never
-  adds a sheet.
+  is sawn, that's how many fewer sheets it takes than it would with nothing reserved, and none is
+  credited twice. How they're counted again after a sawing and an edit is only tested. Reserving an
+  offcut never adds a sheet. An edited list is packed afresh, so lowering a quantity sometimes does.
 - **A suggestion saves just what it shows** (promise.stet, advice.stet, trial.stet). That goes for
   one offcut or a team, and for a saving of nothing. It can be reserved, unless it has an offcut
   that's on the scrap pile. Its line's cost then falls by that amount, its saving rises by as much,
@@ -159,16 +163,17 @@ screens are given.
   as drawn would save less.
 - **No usable offcut is written off** (promise.stet, advice.stet). If a part that's still needed
   fits a free offcut, there's a suggestion for that part's kitchen, and the advice isn't to scrap it
-  or only keep it. The suggestion that saves the most sheets is first. The queue has each offcut
-  that awaits a decision, by verdict and then by saving.
+  or only keep it. Of those that are found, the suggestion that saves the most sheets is first. The
+  queue has each offcut that awaits a decision, by verdict and then by saving. The question before the
+  scrap pile is emptied is only tested, and can miss scrap that would save money in a team.
 - **An edit releases no more than it has to** (workshop.stet, workshop_edits.stet). Removing an
   offcut, a part or a kitchen releases just its own reservations, as does moving or measuring an
   offcut again. Changing a part only releases one that has that part and couldn't be made again.
   Adding anything, or changing a material, releases none. A new blade keeps each one, with the same
   parts, if a new drawing is found for it. Finding that drawing is only tested.
 - **Sawing a board changes no cost or saving** (promise.stet, workshop_sawing.stet), on any line of any
-  quote, and redraws no other new sheet. That the others keep their numbers, and the reserved offcuts
-  of its own line their drawings, is only tested.
+  quote, and redraws no other new sheet. That the other sheets keep their numbers, and that its line's
+  reserved offcuts keep their drawings, is only tested.
 - **A board is sawn once** (workshop_sawing.stet, boards.stet). It's refused just when it isn't in the
   plan as he saw it, and always if it's already sawn. It's kept as it was drawn, at that day's price.
   Each spare in its drawing that's worth keeping and still ticked joins the queue once, at its size and
@@ -181,20 +186,21 @@ screens are given.
   as drawn, and none that's sawn. The offer is exactly their spares that are worth keeping.
 - **A switch moves just those parts** (workshop_edits.stet). They get the new material and are otherwise
   as they were, line for line. Just that kitchen's reservations in the old material are released. It's
-  refused just if there are no such parts, one is cut, or the new material is missing or the same, and
-  then nothing changes.
-- **A switch costs what was shown** (promise.stet, switching.stet), and leaves out as many parts. If the
-  workshop is as it was previewed, the switch is never refused. If it has changed, the rule is checked
-  as he confirms, by previewing again. How many of those parts are in the new material, and which
+  refused if there are no such parts, one is cut, or the new material is missing or the same, and then
+  nothing changes. That the form previews every other switch, and so lets him make it, is only tested.
+- **A switch costs what was shown** (promise.stet, switching.stet), and leaves as many parts unpriced.
+  That's checked each time he confirms, by previewing again, and the check never refuses a switch if
+  the workshop hasn't changed. The count of parts that are too big for the new material, and which
   offcuts the form names, are only tested.
 - **A switch leaves other kitchens alone** (promise.stet). Each has the same parts, and its quote has
   the same lines, with the same sheets to buy, cost and saving.
 - **Cut is cut** (workshop.stet, workshop_edits.stet). No edit of a part, an offcut, a material or the
-  saw changes a sawn board. A line with cut copies can't be removed, and a change to it is refused just
-  if it's to more than the name and quantity, or goes below the number cut.
-- **A backup that's accepted** (workshop.stet) has a billion numbers left, for every kind of record.
-- **Data that was set aside** (app.stet) is only discarded after a yes in a dialog. That it's kept and
-  offered until then is only tested.
+  saw changes a sawn board. A part with cut copies can't be removed. Only its name and quantity can
+  change, and the quantity can fall as far as the number cut.
+- **He can go on adding to a restored backup** (workshop.stet). It has numbers left for a billion more
+  offcuts, and a billion other records.
+- **Saved data that's offered as a download** (app.stet) is only discarded after a yes in a dialog.
+  That it's kept and offered until then is only tested.
 
 ### Checked as the page runs
 
