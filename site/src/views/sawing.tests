@@ -4,7 +4,7 @@ import random
 import test_tabs { BrowserTab, css, open_tab, wait }
 import ../pages { advice_shown, bay, open_workshop, pick, saved_in }
 import ../rules/helpers {
-  extent, forge, offcut, one_panel_cut, panels, part, thick, two_panels, workshop_with,
+  extent, forge, four_woods, offcut, one_panel_cut, panels, part, thick, two_panels, workshop_with,
 }
 import ../rules/quote
 import ../rules/records { Material }
@@ -274,4 +274,20 @@ test "the plan and its questions fit a phone" {
   }
 
   expect tab.count(css(".sawn")) == 1 and not tab.overflows_horizontally(css("html"))
+}
+
+test "a sheet that has lost a shelf to an offcut isn't cut for it, and keeps its leftover whole" {
+  set_time_limit(120s)
+  var shop = four_woods([part("Door", 8, 950, 650), part("Shelf", 4, 1450, 400)])
+  _ = shop.add_offcut(offcut(1600, 600))
+  tab = open_workshop(shop)
+  expect tab.texts(css(".bench .parts")) == ["1 × Shelf (1450 × 400)"]
+  tab.click("Reserve")
+  expect money(tab)[0] == "£384.00"
+
+  last = "figure.new:nth-child(4)"
+  expect tab.texts(css("{last} figcaption")) == ["New sheet 4, 42% used: 2 × Door (950 × 650)"]
+  expect tab.count(css("{last} .cuts li")) <= 4
+  press_sawn(tab, "New sheet 4")
+  expect tab.texts(css(".leftovers b")).sorted() == ["1487 × 567", "534 × 650", "950 × 567"]
 }
