@@ -5,7 +5,7 @@ import json
 import random { Rng }
 import ./advice { Advice, Suggestion }
 import ./boards
-import ./geometry { Extent, Kerf }
+import ./geometry { Cut, Extent, Kerf }
 import ./helpers { extent }
 import ./layout { Layout }
 import ./purchase { Purchase }
@@ -262,6 +262,17 @@ fn saw_up(layout: Layout, board: Extent, kerf: Int) -> List<(Int, Int, Int, Int)
   floor.filter(it => it.2 > 0 and it.3 > 0)
 }
 
+// Whether the cut gives some part one of its edges. Any other cut only chops up spare wood, or cuts
+// around a part that isn't there.
+fn makes_an_edge(cut: Cut, layout: Layout) -> Bool {
+  panel = cut.panel
+  layout.placements.map(it => it.rect).any(rect => if cut.direction == :rip {
+    rect.bottom == cut.at and panel.left <= rect.left < panel.right
+  } else {
+    rect.right == cut.at and panel.top <= rect.top < panel.bottom
+  })
+}
+
 // Returns what's left on the floor once the parts have been picked up.
 fn check_drawing(
   shop: Workshop,
@@ -272,6 +283,7 @@ fn check_drawing(
 ) -> List<(Int, Int, Int, Int)> {
   var floor = saw_up(layout, board, shop.kerf)
   expect not layout.placements.is_empty()
+  expect layout.cuts.filter(cut => not makes_an_edge(cut, layout)) == []
   for placed in layout.placements {
     part = shop.parts[placed.piece.part]
     index = floor.find_where(it => it.0 == placed.rect.left and it.1 == placed.rect.top)
