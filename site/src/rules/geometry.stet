@@ -42,6 +42,20 @@ pub fn Rect.is_clear_of(self, other: Rect, kerf: Kerf) -> Bool {
 // A rip runs along the grain, and a crosscut across it.
 pub type Direction = rip | crosscut
 
+// The least wood from which one cut could make both. It's none if that's more than any board has.
+pub fn Extent.joined(self, other: Extent, direction: Direction, kerf: Kerf) -> Extent? {
+  match direction {
+    :rip => Extent {
+      length: max(@length, other.length),
+      width: try Mm.of(@width + kerf + other.width),
+    }
+    :crosscut => Extent {
+      length: try Mm.of(@length + kerf + other.length),
+      width: max(@width, other.width),
+    }
+  }
+}
+
 // One straight pass of the saw through the whole of `panel`, from one edge to the opposite one.
 // The blade starts `at` this offset, and takes its kerf from the far side of it.
 pub data Cut { panel: Rect, direction: Direction, at: Offset }
@@ -76,6 +90,11 @@ pub fn Cut.misses(self, rect: Rect, kerf: Kerf) -> Bool {
     :rip => rect.bottom <= @at or @at + kerf <= rect.top or rect.is_clear_of(@panel, kerf)
     :crosscut => rect.right <= @at or @at + kerf <= rect.left or rect.is_clear_of(@panel, kerf)
   }
+}
+
+// Whether `rect` lies against the measured side of the blade.
+pub fn Cut.runs_along(self, rect: Rect) -> Bool {
+  @at == (if @direction == :rip { rect.bottom } else { rect.right }) and @panel.contains(rect)
 }
 
 // What to set the fence to.

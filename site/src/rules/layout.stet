@@ -142,20 +142,32 @@ fn Layout.trim(edit self, index: Size, direction: Direction, measure: Mm) {
   if cut.far(@kerf) is some(rest) { @spares.push(rest) }
 }
 
-// The same cuts at the same settings of the fence, on another board or with another blade. It's
-// none if a part no longer fits in its panel, which takes a smaller board or a wider blade.
+// Whether some cut gives no part an edge. Only striking a part out leaves one.
+pub fn Layout.has_idle_cut(self) -> Bool {
+  @cuts.any(cut => not @placements.any(placed => cut.runs_along(placed.rect)))
+}
+
+// The parts in the same order on another board or with another blade, with any gaps closed up and
+// no idle cut. It's none if they no longer fit, which takes a smaller board or a wider blade.
 pub fn Layout.sawn_again(self, board: Extent, kerf: Kerf) -> Layout? {
   claim if result is some(it) {
     it.board == board and it.kerf == kerf and it.pieces() == @pieces()
   }
 
+  needs = try @room_needed(kerf)
+
   // For each of the new spares, this has the panel that it stands for in the old layout.
   var again = Layout(board, kerf), origins: List<Rect?> = [@board.rect()]
   for cut in @cuts {
     index = origins.find(cut.panel) else continue
-    again.trim(index, cut.direction, cut.measure())
-    origins[index] = cut.near()
-    if again.spares.size > origins.size { origins.push(cut.far(@kerf)) }
+    if needs.get(cut.near()) is some(near) {
+      again.trim(index, cut.direction, if cut.direction == :rip { near.width } else { near.length })
+      origins[index] = cut.near()
+      if again.spares.size > origins.size { origins.push(cut.far(@kerf)) }
+    } else {
+      // There's nothing to cut off, so whatever lay beyond the blade moves up.
+      origins[index] = cut.far(@kerf)
+    }
   }
 
   for placed in @placements {
@@ -173,7 +185,23 @@ pub fn Layout.sawn_again(self, board: Extent, kerf: Kerf) -> Layout? {
   again
 }
 
-// Turns one copy of the piece back into spare wood. Returns false if there's none here.
+// For each panel that has parts on it, the least wood that they'd take with this blade.
+fn Layout.room_needed(self, kerf: Kerf) -> Map<Rect, Extent>? {
+  var needs = Map.of(@placements, placed => (placed.rect, placed.rect.extent()))
+  for cut in reverse @cuts {
+    sides = [some(cut.near()), cut.far(@kerf)].filter_map(side => needs.get(try side))
+    match sides {
+      [near, far] => needs[cut.panel] = try near.joined(far, cut.direction, kerf)
+      [only] => needs[cut.panel] = only
+      else => {}
+    }
+  }
+
+  needs
+}
+
+// Turns one copy of the piece back into spare wood, and leaves its cuts for `sawn_again` to drop.
+// Returns false if there's none here.
 pub fn Layout.strike(edit self, piece: Piece) -> Bool {
   index = @placements.find_where(placed => placed.piece == piece) else return false
   @spares.push(@placements.remove(index).rect)

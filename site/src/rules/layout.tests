@@ -75,17 +75,48 @@ test "a saved layout isn't believed if it cuts through a panel that's already in
 
 type Small = Int where 1 <= it <= 40
 
-test "any layout can be sawn again with a blade that's no wider" (
-  kerfs: (Kerf, Kerf),
-  tries: List<(Small, Small, Small, Direction)>,
-) {
-  var layout = Layout(Extent { length: 90, width: 60 }, max(kerfs.0, kerfs.1))
+fn scattered(kerf: Kerf, tries: [(Small, Small, Small, Direction)]) -> Layout {
+  var layout = Layout(Extent { length: 90, width: 60 }, kerf)
   for (part, length, width, first_cut) in tries {
     extent = Extent { length, width }
     spare = layout.spares.find_where(it => it.extent().holds(extent)) else continue
     layout.place(Piece { part, extent, grain: :along }, Spot { spare, extent, first_cut })
   }
 
+  layout
+}
+
+test "any layout can be sawn again with a blade that's no wider" (
+  kerfs: (Kerf, Kerf),
+  tries: List<(Small, Small, Small, Direction)>,
+) {
+  layout = scattered(max(kerfs.0, kerfs.1), tries)
   expect layout.sawn_again(layout.board, layout.kerf) == layout
   expect layout.sawn_again(layout.board, min(kerfs.0, kerfs.1))?.pieces() == layout.pieces()
+}
+
+test "whichever parts are struck out, the rest can be sawn again with no idle cut" (
+  kerfs: (Kerf, Kerf),
+  tries: List<(Small, Small, Small, Direction)>,
+  struck: u16,
+) {
+  var layout = scattered(max(kerfs.0, kerfs.1), tries)
+  for i, piece in layout.pieces() {
+    if (struck >> (i % 16)) & 1 == 1 { _ = layout.strike(piece) }
+  }
+
+  again = layout.sawn_again(layout.board, min(kerfs.0, kerfs.1)) else panic("they no longer fit")
+  expect again.pieces() == layout.pieces() and not again.has_idle_cut()
+  expect again.cuts.size <= 2 * again.placements.size
+}
+
+test "a strip that was ripped for a wide part is ripped for the narrow one that's left on it" {
+  rail = Piece { ..shelf, part: 2, extent: Extent { length: 350, width: 100 } }
+  var layout = sawn(Extent { length: 1000, width: 500 }, :rip)
+  layout.place(rail, Spot { spare: 1, extent: rail.extent, first_cut: :crosscut })
+  _ = layout.strike(shelf)
+
+  again = layout.sawn_again(layout.board, 3) else panic("it no longer fits")
+  expect again.cuts.map(cut => (cut.direction, cut.measure())) == [(:rip, 100), (:crosscut, 350)]
+  expect again.spares.map(spare => spare.extent().label()) == ["1000 × 397", "647 × 100"]
 }

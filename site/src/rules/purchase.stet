@@ -122,6 +122,7 @@ pub fn Purchase.without(self, taken: [Piece]) -> Purchase {
   }
 
   struck.close_gaps()
+  struck.drop_idle_cuts()
   struck
 }
 
@@ -180,6 +181,20 @@ fn Purchase.close_gaps(edit self) {
   @sheets.truncate(settled)
   @sheets.extend(best.sheets)
   @oversize.extend(best.oversize)
+}
+
+// A sheet that wasn't packed afresh still has the cuts for the parts that it has lost.
+fn Purchase.drop_idle_cuts(edit self) {
+  claim identical(self, Purchase { ..old self, sheets: @sheets })
+    and @sheets.size == old @sheets.size
+  claim @area_on_sheets() == (old self).area_on_sheets()
+  claim every piece: Piece { @copies(piece) == (old self).copies(piece) }
+
+  for i in 0..@sheets.size {
+    if @sheets[i].has_idle_cut() and @sheets[i].sawn_again(@board, @kerf) is some(redrawn) {
+      @sheets[i] = redrawn
+    }
+  }
 }
 
 // Takes one copy off the last sheet that has one, since later sheets are nearer to being empty.

@@ -211,3 +211,16 @@ test "whichever number is edited in a backup with sawn boards, one that's restor
     expect json.decode<Workshop>(json.encode(shop)) == shop
   }
 }
+
+// The page saved this while its drawings could still have idle cuts. No. 2 and the sawn sheet do.
+const saved_with_idle_cuts: [u8] = embed "idle_cuts.json"
+
+test "an older backup keeps its reservations and sawn boards, idle cuts and all" {
+  shop = from_backup(saved_with_idle_cuts.utf8_lossy()) else panic("it was refused")
+  plan = quote.lines_for(shop, mill).flat_map(line => boards.all(shop, line))
+  expect plan.map(it => (it.source, it.layout.cuts.size, it.layout.has_idle_cut())) == [
+    (:new(1), 6, false), (:new(2), 6, false), (:new(3), 5, false), (:new(4), 6, true),
+    (:offcut(1), 2, false), (:new(1), 2, false), (:offcut(2), 4, true),
+  ]
+  expect quote.quotes(shop)[0].cost() == 422
+}
