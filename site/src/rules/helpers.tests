@@ -112,6 +112,13 @@ pub fn four_woods(parts: [Part]) -> Workshop {
   shop
 }
 
+// The same, with these offcuts as No. 1 and on.
+pub fn with_offcuts(parts: [Part], offcuts: [Offcut]) -> Workshop {
+  var shop = four_woods(parts)
+  for each_offcut in offcuts { _ = shop.add_offcut(each_offcut) }
+  shop
+}
+
 // These are parts 7, 8 and 9. They take two sheets of ply and a board of oak, at £230.
 pub fn panels_and_stile() -> Workshop {
   four_woods([
