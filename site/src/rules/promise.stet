@@ -219,3 +219,25 @@ pub fn overlooks_no_part(shop: Workshop, offcut_id: Int, part_id: Int) -> Bool {
   given = advice.advise(shop, quotes).get(offcut_id) else return false
   given.verdict is not (:keep | :scrap) and given.suggestions.any(it => it.kitchen == part.kitchen)
 }
+
+// If an offcut holds a part that new wood can't make, it's offered for such a part before anything
+// else, and no team takes it.
+pub fn keeps_wood_for_oversize(shop: Workshop, offcut_id: Int, part_id: Int) -> Bool {
+  claim result
+
+  offcut = shop.offcuts.get(offcut_id) else return true
+  part = shop.parts.get(part_id) else return true
+  (piece, sheet) = (part.piece(part_id), shop.materials[part.material].extent)
+  is_wanted = part.material == offcut.material
+    and shop.reserved_copies(part_id) + shop.cut_copies(part_id) < part.quantity
+  if shop.reservations.has(offcut_id) or not is_wanted { return true }
+  if piece.fits_on(sheet) or not piece.fits_on(offcut.extent) { return true }
+
+  all_advice = advice.advise(shop, quote.quotes(shop))
+  first = all_advice.get(offcut_id)?.suggestions.first() else return false
+  drawn = first.layouts.get(offcut_id) else return false
+  drawn.placements.any(placed => not placed.piece.fits_on(sheet))
+    and all_advice.all(
+      (_, given) => given.suggestions.all(it => not (it.is_team() and it.layouts.has(offcut_id)))
+    )
+}
