@@ -35,14 +35,22 @@ pub fn moved(id: Int, pile: Pile) -> Text {
 pub fn effect(suggestion: Suggestion, id: Int, material: Material) -> Text {
   kitchen = state.kitchen_name(suggestion.kitchen)
   fewer = "{kitchen} needs {material.form.counted(suggestion.sheets_saved)} less"
+  oversize = suggestion.layouts.values().flat_map(it => it.too_big_for(material.extent))
+  need = if oversize.is_empty() { "" } else { "{part_counts(oversize)} can't come from new wood. " }
   if suggestion.is_team() {
     others = numbers(suggestion.layouts.keys().filter(other => other != id))
     "It saves nothing alone. Reserve it with {others}, and {fewer}."
   } else if suggestion.sheets_saved > 0 {
-    "Cut these parts from it, and {fewer}."
+    "{need}Cut these parts from it, and {fewer}."
+  } else if suggestion.is_for_oversize {
+    "{need}{kitchen} needs wood like this, though reserving it saves no money."
   } else {
     "These parts fit, but {kitchen} would still need just as many {material.form.many}."
   }
+}
+
+pub fn holding_oversize(offcuts: [Int]) -> Text {
+  "{numbers(offcuts)} could make a part that can't come from new wood."
 }
 
 pub fn why_nothing_fits(miss: Miss, material: Material) -> Text {

@@ -3,15 +3,22 @@ import ./geometry { Extent }
 import ./layout { Layout, Piece }
 import ./purchase as purchasing { Purchase }
 import ./quote { Line, Quote }
-import ./records { Money }
-import ./trial
+import ./records { Money, Offcut }
+import ./trial { Trial }
 import ./workshop { Workshop, copies_reserved }
 
 part advice_proofs
 
 // Offcuts to reserve for one kitchen, by their ids and in this order, and what that would save.
 // There's usually one. There are several if none saves a sheet alone, but together they do.
-pub data Suggestion { kitchen: Int, layouts: Map<Int, Layout>, sheets_saved: Int, saving: Money }
+pub data Suggestion {
+  kitchen: Int,
+  layouts: Map<Int, Layout>,
+  sheets_saved: Int,
+  saving: Money,
+  // Whether it's drawn to make a part that's too big for a new sheet, whatever that saves.
+  is_for_oversize: Bool = false,
+}
 
 pub fn Suggestion.is_team(self) -> Bool { @layouts.size > 1 }
 
@@ -29,7 +36,10 @@ pub spec fn are_drawn_for(layouts: Map<Int, Layout>, shop: Workshop, line: Line)
 
 // Whether it saves what it shows, and a team uses up no offcut for nothing.
 pub spec fn Suggestion.is_sound(self, shop: Workshop, line: Line) -> Bool {
-  @is_honest(shop, line) and (not @is_team() or @layouts.keys().all(id => @needs(id, line)))
+  @is_honest(shop, line)
+    and (not @is_team() or @layouts.keys().all(id => @needs(id, line)))
+    and (not @is_for_oversize
+      or every _, it in @layouts { trial.has_oversize(it, line.purchase.board) })
 }
 
 // Whether the other offcuts, cut as they're drawn, would save less without this one.
@@ -136,33 +146,54 @@ pub fn Suggestion.purchase_after(self, before: Purchase) -> Purchase {
 }
 
 // These are in the order of the queue.
-pub type Verdict = saves | saves_in_team | only_fits | keep | scrap
+pub type Verdict = makes_oversize | saves | saves_in_team | only_fits | keep | scrap
 
 // Why no part can come from an offcut.
 pub type Miss = not_needed | all_reserved | all_cut_or_reserved | wrong_grain | too_small
 
-// There's a suggestion for each kitchen that has a part to fit, and the best one is first.
+// There's a suggestion for each kitchen that has a part to fit, and the best one is first. One
+// that's for an oversize part comes before any saving, and its kitchen has another if that saves
+// more.
 pub data Advice { verdict: Verdict, suggestions: List<Suggestion> = [], miss: Miss? = none }
 
 pub fn Advice.saving(self) -> Money {
   if @suggestions.is_empty() { 0 } else { @suggestions[0].saving }
 }
 
-// Whether the verdict says what the suggestions come to, and the one that saves most is first.
+// Whether the verdict says what the suggestions come to.
 pub spec fn Advice.is_consistent(self) -> Bool {
   (@verdict is :keep | :scrap) == @suggestions.is_empty()
-    and (@verdict is :saves | :saves_in_team) == @suggestions.any(it => it.sheets_saved > 0)
+    and (@verdict == :makes_oversize) == @suggestions.any(it => it.is_for_oversize)
+    and (@verdict is :makes_oversize | :saves | :saves_in_team)
+      == @suggestions.any(it => it.is_for_oversize or it.sheets_saved > 0)
 }
 
 pub spec fn Advice.has_best_first(self) -> Bool {
-  every it in @suggestions { it.sheets_saved <= @suggestions[0].sheets_saved }
+  every it in @suggestions {
+    first = @suggestions[0]
+    if it.is_for_oversize == first.is_for_oversize {
+      it.sheets_saved <= first.sheets_saved
+    } else {
+      first.is_for_oversize
+    }
+  }
+}
+
+// Whether an oversize part of any kitchen fits the offcut.
+pub spec fn holds_oversize(offcut: Offcut, lines: [Line]) -> Bool {
+  lines.any(
+    line => line.material_id == offcut.material
+      and trial.has_oversize_for(offcut.extent, line.purchase)
+  )
 }
 
 // Whether every suggestion is a sound one for this offcut, and there's one for each line that has a
-// part to fit.
+// part to fit. No offcut that holds an oversize part is in a team.
 pub spec fn Advice.is_sound(self, id: Int, shop: Workshop, lines: [Line]) -> Bool {
   offcut = shop.offcuts.get(id) else return false
   @is_consistent()
+    and (@verdict == :makes_oversize) == holds_oversize(offcut, lines)
+    and (every it in @suggestions { not it.is_team() or it.spares_oversize(shop, lines) })
     and (every it in @suggestions {
       it.layouts.has(id) and any line in lines { it.is_sound(shop, line) }
     })
@@ -171,6 +202,12 @@ pub spec fn Advice.is_sound(self, id: Int, shop: Workshop, lines: [Line]) -> Boo
         any it in @suggestions { it.kitchen == line.kitchen }
       }
     }
+}
+
+pub spec fn Suggestion.spares_oversize(self, shop: Workshop, lines: [Line]) -> Bool {
+  every id, _ in @layouts {
+    shop.offcuts.get(id) is some(offcut) and not holds_oversize(offcut, lines)
+  }
 }
 
 pub fn advise(shop: Workshop, quotes: [Quote]) -> Map<Int, Advice> {
@@ -231,7 +268,7 @@ pub fn advise(shop: Workshop, quotes: [Quote]) -> Map<Int, Advice> {
   advice
 }
 
-// The offcuts that await a decision, from the one that saves the most down to the kindling.
+// The offcuts that await a decision, from those that new wood can't replace down to the kindling.
 pub fn queue(shop: Workshop, advice: Map<Int, Advice>) -> List<Int> {
   claim is_permutation(result, advice.keys().filter(id => shop.offcuts.get(id)?.pile == :queue))
   claim every i in 1..result.size {
@@ -269,18 +306,24 @@ fn advise_alone(id: Int, shop: Workshop, all_lines: [Line]) -> Advice {
       it.layouts.has(id) and any other in all_lines { it.is_sound(shop, other) }
     }
 
+    invariant every it in suggestions { not it.is_team() }
+    invariant suggestions.any(it => it.is_for_oversize) == holds_oversize(offcut, lines[..done])
     invariant every other in lines[..done] {
       if trial.has_part_for(offcut.extent, other.purchase) {
         any it in suggestions { it.kitchen == other.kitchen }
       }
     }
 
-    if suggest(id, shop, line) is some(it) { suggestions.push(it) }
+    suggestions.append(suggest(id, shop, line))
   }
 
   if suggestions.is_empty() {
     verdict: Verdict = if form.is_worth_keeping(offcut.extent) { :keep } else { :scrap }
     return Advice { verdict, miss: miss(offcut.extent, lines) }
+  }
+
+  if suggestions.any(it => it.is_for_oversize) {
+    return Advice { verdict: :makes_oversize, suggestions }
   }
 
   saves_any = suggestions.any(it => it.sheets_saved > 0)
@@ -299,7 +342,9 @@ fn put_best_first(edit advice: Map<Int, Advice>, shop: Workshop) {
   for id, given in advice {
     offcut = shop.offcuts[id]
     for it in given.suggestions {
-      if it.sheets_saved > 0 and offcut.pile != :scrap {
+      is_on_offer =
+        offcut.pile != :scrap and it.is_for_oversize == (given.verdict == :makes_oversize)
+      if it.sheets_saved > 0 and is_on_offer {
         savers.get_or_insert((it.kitchen, offcut.material), 0) += 1
       }
     }
@@ -314,18 +359,41 @@ fn put_best_first(edit advice: Map<Int, Advice>, shop: Workshop) {
     material = shop.offcuts[id].material
     advice[id].suggestions.sort_by(it => {
       rivals = if it.sheets_saved > 0 { savers.get((it.kitchen, material)) else 0 } else { 0 }
-      (-it.sheets_saved, rivals, -it.layouts[id].used_area())
+      (not it.is_for_oversize, -it.sheets_saved, rivals, -it.layouts[id].used_area())
     })
   }
 }
 
-fn suggest(id: Int, shop: Workshop, line: Line) -> Suggestion? {
+fn suggest(id: Int, shop: Workshop, line: Line) -> List<Suggestion> {
   proved require shop.offcuts.get(id)?.material == line.material_id
     and not shop.reservations.has(id)
-  claim if result is some(it) { it.layouts.has(id) and it.is_sound(shop, line) }
-  claim (result is none) == not trial.has_part_for(shop.offcuts[id].extent, line.purchase)
+  claim every it in result {
+    it.layouts.has(id) and not it.is_team() and it.is_sound(shop, line)
+  }
 
-  tried = try trial.best(shop.offcuts[id].extent, line.purchase)
+  claim result.is_empty() == not trial.has_part_for(shop.offcuts[id].extent, line.purchase)
+  claim result.any(it => it.is_for_oversize)
+    == trial.has_oversize_for(shop.offcuts[id].extent, line.purchase)
+
+  extent = shop.offcuts[id].extent
+  thriftiest = alone_on(id, trial.best(extent, line.purchase) else return [], line)
+  if line.purchase.oversize.is_empty() { return [thriftiest] }
+
+  tried = trial.best_for_oversize(extent, line.purchase, free_wood(shop, line.material_id))
+    else return [thriftiest]
+  needed = Suggestion { ..alone_on(id, tried, line), is_for_oversize: true }
+  if thriftiest.sheets_saved > needed.sheets_saved { [needed, thriftiest] } else { [needed] }
+}
+
+fn free_wood(shop: Workshop, material: Int) -> List<Extent> {
+  shop.offcuts
+    .filter(
+      (id, it) => it.material == material and it.pile != :scrap and not shop.reservations.has(id)
+    )
+    .map((_, it) => it.extent)
+}
+
+fn alone_on(id: Int, tried: Trial, line: Line) -> Suggestion {
   var layouts = Map<Int, Layout>()
   layouts[id] = tried.layout
   priced(line, layouts, tried.sheets_saved)

@@ -1,5 +1,7 @@
 import random
-import ./helpers { forge, mill, offcut, part, reservation_of, thin, workshop_with }
+import ./helpers {
+  forge, mill, oak, offcut, part, reservation_of, thin, with_offcuts, workshop_with,
+}
 import ./layout { Grain }
 import ./quote
 
@@ -228,4 +230,38 @@ test "an offcut isn't credited with a sheet that better packing saves anyway" {
   _ = shop.add_part(part("Side", 4, 700, 400))
   expect cost(shop) == 96
   expect advice_for(shop)[1].verdict == :only_fits and advice_for(shop)[1].saving() == 0
+}
+
+fn drawn_first(advice: Advice, id: Int) -> List<Text> {
+  advice.suggestions[0].layouts[id].pieces().map(piece => piece.extent.label())
+}
+
+test "wood that holds an oversize part leads the queue, and isn't taken for a team" {
+  var shop = with_offcuts(
+    [part("Stile", 2, 2000, 70, material: oak), part("Panel", 1, 1500, 1220)],
+    [offcut(1500, 1220), offcut(2000, 70, material: oak), offcut(2800, 100, material: oak)],
+  )
+  expect advice_for(shop).values().map(it => it.verdict) == [:saves, :saves_in_team, :saves_in_team]
+
+  _ = shop.add_part(part("Cornice", 1, 2700, 100, kitchen: forge, material: oak))
+  expect advice_for(shop).values().map(it => it.verdict) == [:saves, :only_fits, :makes_oversize]
+  expect queue(shop, advice_for(shop)) == [3, 1, 2]
+}
+
+test "an offcut goes to the oversize part that no other offcut can make" {
+  shop = with_offcuts(
+    [part("Plinth", 1, 2700, 140, material: oak), part("Cornice", 1, 3400, 70, material: oak)],
+    [offcut(3500, 150, material: oak), offcut(2800, 150, material: oak)],
+  )
+  expect [1, 2].map(id => drawn_first(advice_for(shop)[id], id)) == [["3400 × 70"], ["2700 × 140"]]
+}
+
+test "two oversize parts come before one of them with a saving, which he can still choose" {
+  shop = with_offcuts(
+    [part("Cornice", 2, 2700, 70, material: oak), part("Stile", 1, 2000, 70, material: oak)],
+    [offcut(2800, 150, material: oak)],
+  )
+  expect advice_for(shop)[1].suggestions
+      .map(it => (it.layouts[1].pieces().map(p => p.part), it.saving))
+    == [([7, 7], 0), ([8, 7], 38)]
 }

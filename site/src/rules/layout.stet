@@ -75,6 +75,13 @@ pub fn Layout.copies(self, piece: Piece) -> Int {
   @placements.count(placed => placed.piece == piece)
 }
 
+// The parts on it that couldn't come from this new sheet or board.
+pub fn Layout.too_big_for(self, sheet: Extent) -> List<Piece> {
+  claim result.is_empty() == @placements.all(placed => placed.piece.fits_on(sheet))
+
+  @pieces().filter(piece => not piece.fits_on(sheet))
+}
+
 pub fn Layout.used_area(self) -> Int {
   claim result == @area_of_parts()
 

@@ -458,17 +458,34 @@ fn check_advice(shop: Workshop, quotes: [Quote], all_advice: Map<Int, Advice>) {
   expect all_advice.keys() == shop.offcuts.keys().filter(id => not shop.reservations.has(id))
   for id, given in all_advice {
     offcut = shop.offcuts[id]
-    takers = shop.kitchens.keys().filter(
-      kitchen => shop.parts.any(
-        (part_id, part) => part.kitchen == kitchen
-          and part.material == offcut.material
+    sheet = shop.materials[offcut.material].extent
+    fitting = shop.parts
+      .filter(
+        (part_id, part) => part.material == offcut.material
           and unreserved(shop, part_id) > 0
           and may_lie_in(part, offcut.extent.length, offcut.extent.width)
       )
-    )
-    expect given.suggestions.filter(it => not it.is_team()).map(it => it.kitchen).sorted() == takers
+      .map((_, part) => (part.kitchen, not may_lie_in(part, sheet.length, sheet.width)))
+
+    // A kitchen has one suggestion, and a second only if that saves more than its oversize parts
+    // do.
+    for kitchen in shop.kitchens.keys() {
+      own = given.suggestions.filter(it => it.kitchen == kitchen and not it.is_team())
+      if fitting.has((kitchen, true)) {
+        expect own[0].layouts[id].placements.any(
+          it => not may_lie_in(shop.parts[it.piece.part], sheet.length, sheet.width)
+        )
+        expect own.size == 1 or (own.size == 2 and own[1].sheets_saved > own[0].sheets_saved)
+      } else {
+        expect own.size == Int(fitting.has((kitchen, false)))
+      }
+    }
+
+    holds_oversize = fitting.any(it => it.1)
+    expect (given.verdict == :makes_oversize) == holds_oversize
     expect (given.verdict == :saves_in_team) == (given.suggestions.first()?.is_team() else false)
-    expect given.saving() == (given.suggestions.map(it => it.saving).max() else 0)
+    rivals = given.suggestions.filter(it => it.is_for_oversize == holds_oversize)
+    expect given.saving() == (rivals.map(it => it.saving).max() else 0)
     for suggestion in given.suggestions { check_suggestion(shop, quotes, suggestion) }
   }
 }
@@ -542,7 +559,8 @@ test "those seasons reach every verdict, and every way to lose a reservation" {
     "move_offcut", "change_quantity", "change_part", "remove_part", "change_offcut",
     "remove_offcut", "set_kerf", "finish_kitchen", "remove_kitchen", "switch_material", "saw",
   ]
-  wanted = ["saves", "saves_in_team", "only_fits", "keep", "scrap", "unpriced"].map(it => Text(it))
-    + losses.map(it => "released by {it}")
+  wanted = [
+    "makes_oversize", "saves", "saves_in_team", "only_fits", "keep", "scrap", "unpriced",
+  ].map(it => Text(it)) + losses.map(it => "released by {it}")
   expect wanted.filter(it => not seen.has(it)) == []
 }

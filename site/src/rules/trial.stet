@@ -27,6 +27,14 @@ pub spec fn has_part_for(offcut: Extent, purchase: Purchase) -> Bool {
   any piece: Piece { purchase.copies(piece) > 0 and piece.fits_on(offcut) }
 }
 
+pub spec fn has_oversize_for(offcut: Extent, purchase: Purchase) -> Bool {
+  purchase.oversize.any(piece => piece.fits_on(offcut))
+}
+
+pub spec fn has_oversize(layout: Layout, sheet: Extent) -> Bool {
+  layout.placements.any(placed => not placed.piece.fits_on(sheet))
+}
+
 // The layout that saves the most sheets, and of those the one that uses the most of the offcut.
 // It's none if no part fits.
 pub fn best(offcut: Extent, purchase: Purchase) -> Trial? {
@@ -35,8 +43,37 @@ pub fn best(offcut: Extent, purchase: Purchase) -> Trial? {
   claim if result is some(trial) { is_still_needed(trial.layout, purchase) }
   claim (result is none) == not has_part_for(offcut, purchase)
 
+  orders = orders_to_try(offcut, purchase).map(pieces => pieces + purchase.oversize)
+  most_saving(candidates(offcut, purchase, orders), purchase)
+}
+
+// The same, once the parts that are too big for a new sheet have had their pick of the offcut. Those
+// that the fewest offcuts on the rack could make go first. It's none if no such part fits.
+pub fn best_for_oversize(offcut: Extent, purchase: Purchase, rack: [Extent]) -> Trial? {
+  claim if result is some(trial) { is_drawn_for(trial.layout, offcut, purchase) }
+  claim if result is some(trial) { trial.sheets_saved >= 0 and is_honest(trial, purchase) }
+  claim if result is some(trial) { is_still_needed(trial.layout, purchase) }
+  claim if result is some(trial) { has_oversize(trial.layout, purchase.board) }
+  claim (result is none) == not has_oversize_for(offcut, purchase)
+
+  oversize = those_that_fit(offcut, purchase.oversize)
+    .sorted_by(piece => (rack.count(it => piece.fits_on(it)), -piece.extent.area()))
+  if oversize.is_empty() { return none }
+
+  bare = packing.fill(offcut, purchase.kerf, oversize, :thrifty).layout
+  orders = orders_to_try(offcut, purchase).map(pieces => oversize + pieces)
+  topped_up = candidates(offcut, purchase, orders)
+    .filter(it => it.too_big_for(purchase.board).size >= bare.placements.size)
+  most_saving(topped_up + [bare], purchase)
+}
+
+fn most_saving(layouts: [Layout], purchase: Purchase) -> Trial? {
+  claim if result is some(trial) { layouts.has(trial.layout) }
+  claim if result is some(trial) { trial.sheets_saved >= 0 and is_honest(trial, purchase) }
+  claim (result is none) == layouts.is_empty()
+
   var found: Trial? = none
-  for layout in candidates(offcut, purchase).sorted_by(it => (-it.used_area(), it.cuts.size)) {
+  for layout in layouts.sorted_by(it => (-it.used_area(), it.cuts.size)) {
     // Packing is slow, so it's only done for a layout that stands a chance of winning.
     most = most_sheets_saved(purchase, layout)
     if found is some(leader) and most <= leader.sheets_saved { break }
@@ -73,14 +110,22 @@ fn most_sheets_saved(purchase: Purchase, layout: Layout) -> Int {
 }
 
 // Layouts that each take a different set of parts.
-fn candidates(offcut: Extent, purchase: Purchase) -> List<Layout> {
+fn candidates(offcut: Extent, purchase: Purchase, orders: [List<Piece>]) -> List<Layout> {
+  proved require every pieces in orders {
+    every piece: Piece { copies_in(pieces, piece) <= purchase.copies(piece) }
+  }
+
+  proved require if has_part_for(offcut, purchase) {
+    orders.size > 0 and orders[0].any(piece => piece.fits_on(offcut))
+  }
+
   claim every layout in result { is_drawn_for(layout, offcut, purchase) }
   claim every layout in result { is_still_needed(layout, purchase) }
   claim result.is_empty() == not has_part_for(offcut, purchase)
 
   var by_parts = Map<List<Int>, Layout>()
   spec can_start = has_part_for(offcut, purchase)
-  for orders_tried, pieces in orders_to_try(offcut, purchase) {
+  for orders_tried, pieces in orders {
     invariant every _, it in by_parts {
       is_drawn_for(it, offcut, purchase) and is_still_needed(it, purchase)
     }
@@ -120,21 +165,19 @@ fn last_sheet_on(offcut: Extent, purchase: Purchase) -> Layout? {
   (try purchase.sheets.last()).sawn_again(offcut, purchase.kerf)
 }
 
-// The biggest parts use an offcut best, but it's those on the emptiest sheet that keep it on the
-// shopping list. So both get a turn at going first.
+// The parts that are on new sheets. The biggest use an offcut best, but it's those on the emptiest
+// sheet that keep it on the shopping list. So both get a turn at going first.
 fn orders_to_try(offcut: Extent, purchase: Purchase) -> List<List<Piece>> {
+  claim result.size > 0
   claim every pieces in result {
-    every piece: Piece { copies_in(pieces, piece) <= purchase.copies(piece) }
+    every piece: Piece {
+      copies_in(pieces, piece)
+        == if piece.fits_on(offcut) { purchase.sheets.sum(it => it.copies(piece)) } else { 0 }
+    }
   }
 
-  claim if has_part_for(offcut, purchase) {
-    result.size > 0 and result[0].any(piece => piece.fits_on(offcut))
-  }
-
-  fitting = those_that_fit(offcut, purchase.pieces())
-  orders = Order.all.map(order => packing.in_order(fitting, order))
-  prove if has_part_for(offcut, purchase) { orders[0].size > 0 and orders[0][0].fits_on(offcut) }
-  orders + [those_that_fit(offcut, emptiest_first(purchase))]
+  fitting = those_that_fit(offcut, emptiest_first(purchase))
+  Order.all.map(order => packing.in_order(fitting, order)) + [fitting]
 }
 
 fn those_that_fit(offcut: Extent, pieces: [Piece]) -> List<Piece> {
@@ -147,7 +190,7 @@ fn those_that_fit(offcut: Extent, pieces: [Piece]) -> List<Piece> {
 }
 
 fn emptiest_first(purchase: Purchase) -> List<Piece> {
-  claim every piece: Piece { copies_in(result, piece) <= purchase.copies(piece) }
+  claim every piece: Piece { copies_in(result, piece) == purchase.sheets.sum(it => it.copies(piece)) }
 
   sheets = purchase.sheets.sorted_by(sheet => sheet.used_area())
   var pieces = List<Piece>()

@@ -73,6 +73,7 @@ view Options(id: Int) {
 
 fn option_name(option: Suggestion, id: Int) -> Text {
   name = state.kitchen_name(option.kitchen)
+  if option.is_for_oversize { return "{name}, for what's too big to buy" }
   others = option.layouts.keys().filter(other => other != id)
   if others.is_empty() { name } else { "{name}, with {wording.numbers(others)}" }
 }

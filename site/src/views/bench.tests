@@ -57,3 +57,10 @@ test "an offcut with room for the plinth and a rail is drawn with both, and save
   tab.click("Reserve")
   expect quoted(tab) == ("£0.00", [])
 }
+
+test "stock that could make an oversize part is tagged, and pointed out once the queue is clear" {
+  tab = open_workshop(plinth_and_stiles(mill))
+  tab.click("Keep")
+  expect tab.texts(css(".bay-stock .tag")) == ["Needed"]
+  expect tab.texts(css(".overlooked")) == ["No. 1 could make a part that can't come from new wood."]
+}

@@ -84,6 +84,7 @@ fn worth_money() -> List<Int> {
 
 view EmptyBench(on.shop) {
   overlooked = worth_money()
+  needed = state.advice.keys().filter(id => state.advice[id].verdict == :makes_oversize)
 
   <section class="clear">
     <Icon name={icons.ruler}/>
@@ -98,6 +99,7 @@ view EmptyBench(on.shop) {
           "Take another look at {wording.numbers(overlooked)}, which could still save money."
         </p>
       }
+      if not needed.is_empty() { <p class="overlooked">{wording.holding_oversize(needed)}</p> }
       <button class="primary" on.click={on.shop()}>"See what's left to buy"</button>
     }
   </section>

@@ -44,6 +44,8 @@ view Plank(id: Int) {
       <span class="tag" class.shared={advice.verdict == :saves_in_team}>
         {state.short_money(advice.saving())}
       </span>
+    } else if state.advice.get(id)?.verdict == :makes_oversize {
+      <span class="tag">"Needed"</span>
     }
     <span
       class="timber wood tone-{material.tone.name}"

@@ -47,6 +47,9 @@ view Suggested(id: Int, suggestion: Suggestion, material_id: Int) {
       if suggestion.is_team() { "Better together" } else { "Save this offcut" }
     </p>
     <h3 class="good">"Saves {state.money(suggestion.saving)}"</h3>
+  } else if suggestion.is_for_oversize {
+    <p class="eyebrow good">"Save this offcut"</p>
+    <h3 class="good">"New wood won't do"</h3>
   } else {
     <p class="eyebrow">"Usable"</p>
     <h3>"Saves nothing yet"</h3>
@@ -101,7 +104,7 @@ view Buttons(id: Int) {
     } else {
       <Decide
         class="main"
-        class.primary={(decisions.suggestion?.sheets_saved else 0) > 0}
+        class.primary={decisions.suggestion is some(it) and (it.sheets_saved > 0 or it.is_for_oversize)}
         disabled={not decisions.can_reserve}
         aria-keyshortcuts="r"
         on.decide={decisions.reserve()}
