@@ -31,6 +31,10 @@ pub fn offcut(length: Mm, width: Mm, material: Int = thick) -> Offcut {
   Offcut { material, extent: extent(length, width) }
 }
 
+pub fn scrap(length: Mm, width: Mm, material: Int = thick) -> Offcut {
+  Offcut { ..offcut(length, width, material: material), pile: :scrap }
+}
+
 // The Mill needs this many sides of 720 × 560, and the Forge has no parts yet.
 pub fn workshop_with(side_count: Quantity, offcuts: [Offcut]) -> Workshop {
   ply = Material {

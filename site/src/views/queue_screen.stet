@@ -99,7 +99,9 @@ view EmptyBench(on.shop) {
           "Take another look at {wording.numbers(overlooked)}, which could still save money."
         </p>
       }
-      if not needed.is_empty() { <p class="overlooked">{wording.holding_oversize(needed)}</p> }
+      if not needed.is_empty() {
+        <p class="overlooked">{wording.holding_oversize(needed)}</p>
+      }
       <button class="primary" on.click={on.shop()}>"See what's left to buy"</button>
     }
   </section>
