@@ -124,6 +124,8 @@ pub fn short_money(amount: Money) -> Text {
   locale.money(amount, @shop.currency.code, decimals: if amount.units % 100 == 0 { 0 } else { 2 })
 }
 
+pub fn makes_oversize(offcut: Int) -> Bool { @advice.get(offcut)?.verdict == :makes_oversize }
+
 pub fn quote_of(kitchen: Int) -> Quote? { @quotes.first_where(it => it.kitchen == kitchen) }
 
 pub fn line(kitchen: Int, material: Int) -> Line? {

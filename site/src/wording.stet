@@ -53,6 +53,15 @@ pub fn holding_oversize(offcuts: [Int]) -> Text {
   "{numbers(offcuts)} could make a part that can't come from new wood."
 }
 
+pub fn worth_rescuing(scrap: [Int]) -> Text {
+  needed = scrap.filter(id => state.makes_oversize(id))
+  savers = scrap.filter(id => not state.makes_oversize(id))
+  var sentences = List<Text>()
+  if not needed.is_empty() { sentences.push(holding_oversize(needed)) }
+  if not savers.is_empty() { sentences.push("{numbers(savers)} could still save money.") }
+  sentences.join(" ")
+}
+
 pub fn why_nothing_fits(miss: Miss, material: Material) -> Text {
   match miss {
     :not_needed => "No kitchen has a part in {material.label()}."

@@ -281,18 +281,6 @@ pub fn queue(shop: Workshop, advice: Map<Int, Advice>) -> List<Int> {
   waiting.sorted_by(id => (Int(advice[id].verdict), -advice[id].saving().units))
 }
 
-// The scrap that would save money, alone or in a team, if the pile went back to the queue.
-pub fn worth_rescuing(shop: Workshop, quotes: [Quote]) -> List<Int> {
-  scrap = shop.offcuts.keys().filter(id => shop.offcuts[id].pile == :scrap)
-  var rescued = copy shop
-  for id in scrap {
-    rescued.move_offcut(id, :queue) catch _ { panic("it's on the rack") }
-  }
-
-  advice = advise(rescued, quotes)
-  scrap.filter(id => advice[id].saving() > 0)
-}
-
 fn advise_alone(id: Int, shop: Workshop, all_lines: [Line]) -> Advice {
   proved require shop.offcuts.has(id) and not shop.reservations.has(id)
   claim result.is_sound(id, shop, all_lines)

@@ -46,5 +46,5 @@ test "he's asked about just the scrap that he'd come to need" (seed: u64) {
   set_time_limit(120s)
   var rng = random.new(seed)
   shop = any_workshop(edit rng)
-  expect advice.worth_rescuing(shop, quote.quotes(shop)) == scrap_missed(shop)
+  expect worth_rescuing(shop, quote.quotes(shop)) == scrap_missed(shop)
 }

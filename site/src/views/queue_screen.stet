@@ -3,8 +3,8 @@ import icons { Icon }
 import widgets/dialog
 import widgets/toasts
 import ../decisions
-import ../rules/advice
 import ../rules/sample
+import ../rules/scrap
 import ../state
 import ../wording
 import ./backup { SampleNote }
@@ -62,12 +62,11 @@ pub view QueueScreen(on.shop) {
 action empty_scrap_pile() {
   skip if running
 
-  valuable = advice.worth_rescuing(state.shop, state.quotes)
+  valuable = scrap.worth_rescuing(state.shop, state.quotes)
   if not valuable.is_empty() {
-    detail = "{wording.numbers(valuable)} could still save money."
     if not await dialog.confirm(
       "Empty the scrap pile?",
-      detail: detail,
+      detail: wording.worth_rescuing(valuable),
       accept: "Empty it",
       is_destructive: true,
     ) {
@@ -84,7 +83,7 @@ fn worth_money() -> List<Int> {
 
 view EmptyBench(on.shop) {
   overlooked = worth_money()
-  needed = state.advice.keys().filter(id => state.advice[id].verdict == :makes_oversize)
+  needed = state.advice.keys().filter(id => state.makes_oversize(id))
 
   <section class="clear">
     <Icon name={icons.ruler}/>

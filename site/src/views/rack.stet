@@ -44,7 +44,7 @@ view Plank(id: Int) {
       <span class="tag" class.shared={advice.verdict == :saves_in_team}>
         {state.short_money(advice.saving())}
       </span>
-    } else if state.advice.get(id)?.verdict == :makes_oversize {
+    } else if state.makes_oversize(id) {
       <span class="tag">"Needed"</span>
     }
     <span
