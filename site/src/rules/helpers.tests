@@ -123,6 +123,14 @@ pub fn with_offcuts(parts: [Part], offcuts: [Offcut]) -> Workshop {
   shop
 }
 
+// These take three sheets, and the third has just the shelves.
+pub fn doors_and_shelves(offcuts: [Offcut]) -> Workshop {
+  with_offcuts(
+    [part("Panel", 2, 1500, 1220), part("Door", 4, 900, 600), part("Shelf", 2, 1000, 400)],
+    offcuts,
+  )
+}
+
 // These are parts 7, 8 and 9. They take two sheets of ply and a board of oak, at £230.
 pub fn panels_and_stile() -> Workshop {
   four_woods([

@@ -1,7 +1,8 @@
 // What the bench offers for wood that he'd be sorry to lose.
 import test_tabs { BrowserTab, css }
 import ../pages { advice_shown, bay, open_workshop, pick }
-import ../rules/helpers { forge, mill, oak, offcut, part, with_offcuts }
+import ../rules/helpers { doors_and_shelves, forge, mill, oak, offcut, part, with_offcuts }
+import ../rules/records { Offcut, Pile }
 import ../rules/workshop { Workshop }
 
 with test_tabs
@@ -63,4 +64,24 @@ test "stock that could make an oversize part is tagged, and pointed out once the
   tab.click("Keep")
   expect tab.texts(css(".bay-stock .tag")) == ["Needed"]
   expect tab.texts(css(".overlooked")) == ["No. 1 could make a part that can't come from new wood."]
+}
+
+test "two offcuts that could each hold a door are offered the shelves, which empties a sheet" {
+  (length, pile) = each((1050, Pile.queue), (1850, Pile.stock))
+  tab = open_workshop(doors_and_shelves([
+    offcut(1050, 650),
+    Offcut { ..offcut(length, 650), pile },
+  ]))
+  expect quoted(tab) == ("£288.00", [])
+  expect tab.texts(css(".verdict .eyebrow, .verdict h3")) == ["Better together", "Saves £96.00"]
+  expect tab.texts(css(".bench .parts, .partners p"))
+    == ["1 × Shelf (1000 × 400)", "With No. 2: 1 × Shelf (1000 × 400)"]
+  tab.click("Reserve both")
+  tab.reload()
+  expect quoted(tab) == ("£192.00", []) and bay(tab, "queue") == ""
+}
+
+test "one of those offcuts saves nothing alone" {
+  tab = open_workshop(doors_and_shelves([offcut(1050, 650)]))
+  expect advice_shown(tab)[0] == "Saves nothing yet"
 }

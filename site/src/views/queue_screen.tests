@@ -1,7 +1,7 @@
 // When emptying the scrap pile asks first.
 import test_tabs { BrowserTab, css }
 import ../pages { bay, open_workshop }
-import ../rules/helpers { oak, offcut, part, scrap, with_offcuts }
+import ../rules/helpers { doors_and_shelves, oak, offcut, part, scrap, with_offcuts }
 import ../rules/workshop { Workshop }
 
 with test_tabs
@@ -41,4 +41,9 @@ test "it asks about scrap that holds a part that's too big for new wood" {
 test "it doesn't ask about scrap that holds a part but can save nothing" {
   shop = with_offcuts([part("Panel", 1, 1500, 1220), part("Shelf", 1, 900, 300)], [scrap(950, 350)])
   expect question_for(shop) is none
+}
+
+test "it asks about two offcuts that could share the parts of a sheet" {
+  shop = doors_and_shelves([scrap(1050, 650), scrap(1050, 650)])
+  expect question_for(shop) == "No. 1 and No. 2 could still save money."
 }
