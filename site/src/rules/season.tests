@@ -11,6 +11,7 @@ import ./layout { Layout }
 import ./purchase { Purchase }
 import ./quote { Line, Quote }
 import ./records { Board, Material, Money, Offcut, Part, Pile, Reservation, Switch, Thickness }
+import ./sharing
 import ./shopping
 import ./switching { Preview }
 import ./workshop { Refusal, Workshop }
@@ -526,6 +527,7 @@ fn run_season(seed: u64, event_count: Int, does_saw: Bool) -> Set<Text> {
     all_advice = advice.advise(shop, quotes)
     check_quotes(shop, quotes)
     check_advice(shop, quotes, all_advice)
+    sharing.check_no_team_is_missed(shop, quotes, all_advice)
 
     if expected.size < held { seen.add("released by {event.name}") }
     if quotes.any(it => it.unpriced() > 0) { seen.add("unpriced") }
