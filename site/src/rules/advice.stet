@@ -1,7 +1,7 @@
 // What to do with each offcut that isn't reserved, given the shopping list as it stands.
 import ./geometry { Extent }
 import ./layout { Layout, Piece }
-import ./purchase as purchasing { Purchase }
+import ./purchase as purchasing { Purchase, Supply }
 import ./quote { Line, Quote }
 import ./records { Money, Offcut }
 import ./trial { Trial }
@@ -18,9 +18,15 @@ pub data Suggestion {
   saving: Money,
   // Whether it's drawn to make a part that's too big for a new sheet, whatever that saves.
   is_for_oversize: Bool = false,
+  // The position of the new sheet whose parts these are, if it's drawn to empty just that one.
+  from_sheet: Size? = none,
 }
 
 pub fn Suggestion.is_team(self) -> Bool { @layouts.size > 1 }
+
+pub fn Suggestion.supplies(self) -> List<Supply> {
+  @layouts.values().map(layout => Supply { layout, from_sheet: @from_sheet })
+}
 
 // Whether each layout is drawn for a free offcut of the line's material, and for its saw.
 pub spec fn are_drawn_for(layouts: Map<Int, Layout>, shop: Workshop, line: Line) -> Bool {
@@ -44,7 +50,9 @@ pub spec fn Suggestion.is_sound(self, shop: Workshop, line: Line) -> Bool {
 
 // Whether the other offcuts, cut as they're drawn, would save less without this one.
 pub spec fn Suggestion.needs(self, id: Int, line: Line) -> Bool {
-  others = @layouts.entry_list().filter(it => it.key != id).map(it => it.value)
+  others = @layouts.entry_list()
+    .filter(it => it.key != id)
+    .map(it => Supply { layout: it.value, from_sheet: @from_sheet })
   rest = line.purchase.after(others) else return true
   line.purchase.sheets.size - rest.sheets.size < @sheets_saved
 }
@@ -57,7 +65,7 @@ pub spec fn Suggestion.is_honest(self, shop: Workshop, line: Line) -> Bool {
     and (every piece: Piece {
       @layouts.values().sum(it => it.copies(piece)) <= line.purchase.copies(piece)
     })
-    and (if line.purchase.after(@layouts.values()) is some(rest) {
+    and (if line.purchase.after(@supplies()) is some(rest) {
       @sheets_saved == line.purchase.sheets.size - rest.sheets.size
     })
     and @sheets_saved >= 0
@@ -67,7 +75,7 @@ pub spec fn Suggestion.is_honest(self, shop: Workshop, line: Line) -> Bool {
 // Whether the workshop would take each of its layouts, and needs all of their parts together.
 pub spec fn Suggestion.is_open(self, shop: Workshop) -> Bool {
   (every id, layout in @layouts {
-    shop.would_accept(id, shop.new_reservation(@kitchen, layout))
+    shop.would_accept(id, shop.new_reservation(@kitchen, layout, @from_sheet))
   })
     and every id, part in shop.parts {
       shop.copies_taken(id) + @layouts.values().sum(it => copies_of(it, id)) <= part.quantity
@@ -87,7 +95,8 @@ pub fn Suggestion.reserve_in(self, edit shop: Workshop) {
         old shop,
         @kitchen,
         material,
-        @layouts.entry_list().map(it => (it.key, (old shop).new_reservation(@kitchen, it.value))),
+        @layouts.entry_list()
+          .map(it => (it.key, (old shop).new_reservation(@kitchen, it.value, @from_sheet))),
       )
     }
   }
@@ -113,12 +122,12 @@ pub fn Suggestion.reserve_in(self, edit shop: Workshop) {
           @kitchen,
           material,
           @layouts.entry_list()[..done]
-            .map(it => (it.key, (old shop).new_reservation(@kitchen, it.value))),
+            .map(it => (it.key, (old shop).new_reservation(@kitchen, it.value, @from_sheet))),
         )
       }
     }
 
-    reservation = shop.new_reservation(@kitchen, @layouts[id])
+    reservation = shop.new_reservation(@kitchen, @layouts[id], @from_sheet)
     prove reservation.layout == @layouts.values()[done]
     prove every part: Int {
       @layouts.values()[..done].sum(it => copies_of(it, part)) + reservation.copies_of(part)
@@ -131,15 +140,15 @@ pub fn Suggestion.reserve_in(self, edit shop: Workshop) {
 }
 
 pub fn Suggestion.purchase_after(self, before: Purchase) -> Purchase {
-  claim before.after(@layouts.values()) == result
+  claim before.after(@supplies()) == result
   claim result.sheets.size <= before.sheets.size
 
   var after = copy before
-  layouts = @layouts.values()
-  for done, layout in layouts {
-    invariant before.after(layouts[..done]) == after
+  supplies = @supplies()
+  for done, supply in supplies {
+    invariant before.after(supplies[..done]) == after
 
-    after = after.without(layout.pieces())
+    after = after.without(supply.layout.pieces(), from_sheet: supply.from_sheet)
   }
 
   after
@@ -448,7 +457,7 @@ fn find_team(shop: Workshop, line: Line, offcuts: [Int]) -> Suggestion? {
   for done, id in offcuts {
     invariant every other, _ in layouts { offcuts[..done].has(other) }
     invariant are_drawn_for(layouts, shop, line)
-    invariant line.purchase.after(layouts.values()) == purchase
+    invariant line.purchase.after(layouts.values().map(layout => Supply { layout })) == purchase
     invariant purchase.kerf == line.purchase.kerf
       and purchase.sheets.size == line.purchase.sheets.size
     invariant every piece: Piece {
@@ -457,10 +466,11 @@ fn find_team(shop: Workshop, line: Line, offcuts: [Int]) -> Suggestion? {
     }
 
     tried = trial.best(shop.offcuts[id].extent, purchase) else continue
-    spec earlier = layouts.values()
+    spec earlier = layouts.values().map(layout => Supply { layout })
     layouts[id] = tried.layout
-    prove layouts.values() == earlier + [tried.layout]
-    proof purchasing.after_both(line.purchase, earlier, [tried.layout])
+    prove layouts.values().map(layout => Supply { layout })
+      == earlier + [Supply { layout: tried.layout }]
+    proof purchasing.after_both(line.purchase, earlier, [Supply { layout: tried.layout }])
     if tried.sheets_saved > 0 { return priced(line, layouts, tried.sheets_saved) }
     purchase = purchase.without(tried.layout.pieces())
   }
@@ -492,6 +502,10 @@ fn Suggestion.less(self, id: Int, shop: Workshop, line: Line) -> Suggestion {
 
   var others = copy self
   others.layouts.retain((other, _) => other != id)
-  rest = others.purchase_after(line.purchase)
-  priced(line, others.layouts, line.sheets() - rest.sheets.size)
+  others.repriced(line)
+}
+
+fn Suggestion.repriced(self, line: Line) -> Suggestion {
+  sheets_saved = line.sheets() - @purchase_after(line.purchase).sheets.size
+  Suggestion { ..self, sheets_saved, saving: line.material.price * sheets_saved }
 }

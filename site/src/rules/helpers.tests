@@ -66,7 +66,7 @@ pub fn reservation_of(
   wanted = shop.parts[part_id]
   pieces = List.filled(count, wanted.piece(part_id))
   layout = packing.fill_best(shop.offcuts[offcut_id].extent, shop.kerf, pieces).layout
-  shop.new_reservation(wanted.kitchen, layout)
+  shop.new_reservation(wanted.kitchen, layout, none)
 }
 
 // The Mill needs two panels of 1500 × 1220, and each takes a sheet of birch ply at £96.

@@ -77,3 +77,16 @@ test "few estimates are too long once a part has been taken out of them" {
 
   expect too_long <= 7
 }
+
+test "any sheet is saved if its parts leave in two lots, and each lot says which sheet it's from" (
+  seed: u32,
+) {
+  known = known_plan(seed)
+  purchase = Purchase(known.board, kerf, known.pieces)
+  index = Int(seed) % purchase.sheets.size
+  pieces = purchase.sheets[index].pieces()
+  rest = purchase
+    .without(pieces[..pieces.size / 2], from_sheet: index)
+    .without(pieces[pieces.size / 2..], from_sheet: index)
+  expect rest.sheets.size < purchase.sheets.size
+}

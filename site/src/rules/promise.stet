@@ -33,7 +33,7 @@ pub fn is_kept(shop: Workshop, offcut: Int, option: Int, kitchen: Int, material:
   suggestion.reserve_in(edit after) catch _ { return false }
   (was, now) = (quote.line_for(shop, kitchen, material), quote.line_for(after, kitchen, material))
   spec added = suggestion.layouts.entry_list()
-    .map(it => (it.key, shop.new_reservation(suggestion.kitchen, it.value)))
+    .map(it => (it.key, shop.new_reservation(suggestion.kitchen, it.value, suggestion.from_sheet)))
   prove after.books_just(shop, suggestion.kitchen, shop.offcuts[offcut].material, added)
   spec key = (kitchen, material)
   spec is_here = key == (suggestion.kitchen, shop.offcuts[offcut].material)
@@ -45,11 +45,10 @@ pub fn is_kept(shop: Workshop, offcut: Int, option: Int, kitchen: Int, material:
   }
 
   spec earlier = quote.unprinted(shop, kitchen, material).map(it => it.1)
-  prove quote.unprinted(after, kitchen, material).map(it => it.1)
-    == earlier + suggestion.layouts.values()
-  prove was.purchase.after(suggestion.layouts.values()) == now.purchase by {
+  prove quote.unprinted(after, kitchen, material).map(it => it.1) == earlier + suggestion.supplies()
+  prove was.purchase.after(suggestion.supplies()) == now.purchase by {
     if quote.starting_line(shop, kitchen, material) is some(start) {
-      purchase.after_both(start.purchase, earlier, suggestion.layouts.values())
+      purchase.after_both(start.purchase, earlier, suggestion.supplies())
     }
   }
 

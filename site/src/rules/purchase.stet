@@ -22,6 +22,10 @@ fn effort_for_quote(piece_count: Size) -> Size {
 const effort_for_gaps = 400
 const most_parts_searched = 100
 
+// An offcut's drawing, whose parts leave the estimate. If it's helping to empty one new sheet, this
+// has that sheet's position.
+pub data Supply { layout: Layout, from_sheet: Size? = none }
+
 pub type Purchase {
   pub readonly board: Extent,
   pub readonly kerf: Kerf,
@@ -103,8 +107,10 @@ pub fn Purchase.pieces(self) -> List<Piece> {
   @sheets.flat_map(sheet => sheet.pieces()) + @oversize
 }
 
-// The estimate once these pieces have come from somewhere else.
-pub fn Purchase.without(self, taken: [Piece]) -> Purchase {
+// The estimate once these pieces have come from somewhere else. Packing the rest afresh would
+// scatter a sheet that a team has begun to empty. So if they're all on `from_sheet`, they just come
+// off that one, unless packing afresh takes fewer sheets.
+pub fn Purchase.without(self, taken: [Piece], from_sheet: Size? = none) -> Purchase {
   claim result.board == @board and result.kerf == @kerf
   claim terminates
   claim never panics except [prelude.Slice.sum]
@@ -122,8 +128,45 @@ pub fn Purchase.without(self, taken: [Piece]) -> Purchase {
   }
 
   struck.close_gaps()
+  if from_sheet is some(index)
+      and @lifted_from(index, taken) is some(lifted)
+      and lifted.sheets.size <= struck.sheets.size {
+    struck = lifted
+  }
+
   struck.drop_idle_cuts()
   struck
+}
+
+// The other sheets stay just as they are. It's none unless this one has all of the pieces.
+fn Purchase.lifted_from(self, index: Size, taken: [Piece]) -> Purchase? {
+  claim if result is some(rest) {
+    rest.board == @board
+      and rest.kerf == @kerf
+      and rest.area_on_sheets() == @area_on_sheets() - area_of(taken)
+      and every piece: Piece {
+        rest.copies(piece) == @copies(piece) - copies_in(taken, piece)
+      }
+  }
+
+  var sheet = try @sheets.get(index)
+  for done, piece in taken {
+    invariant sheet.area_of_parts() == @sheets[index].area_of_parts() - area_of(taken[..done])
+    invariant every it: Piece {
+      sheet.copies(it) == @sheets[index].copies(it) - copies_in(taken[..done], it)
+    }
+
+    if not sheet.strike(piece) { return none }
+  }
+
+  var rest = copy self
+  if sheet.placements.is_empty() {
+    _ = rest.sheets.remove(index)
+  } else {
+    rest.sheets[index] = sheet
+  }
+
+  rest
 }
 
 // The estimate once this sheet has been sawn. The others stay just as they're drawn.
@@ -140,16 +183,19 @@ pub fn Purchase.without_sheet(self, index: Size) -> Purchase {
   rest
 }
 
-// The estimate once these layouts' parts have been taken out, one layout after another. It's none
+// The estimate once these offcuts' parts have been taken out, one offcut after another. It's none
 // only if `without` panics or never ends.
-pub spec fn Purchase.after(self, layouts: [Layout]) -> Purchase? {
-  last = layouts.last() else return self
-  before = try @after(layouts[..layouts.size - 1])
-  if not (before.without(last.pieces()) returns _) { return none }
-  before.without(last.pieces())
+pub spec fn Purchase.after(self, supplies: [Supply]) -> Purchase? {
+  last = supplies.last() else return self
+  before = try @after(supplies[..supplies.size - 1])
+  if not (before.without(last.layout.pieces(), from_sheet: last.from_sheet) returns _) {
+    return none
+  }
+
+  before.without(last.layout.pieces(), from_sheet: last.from_sheet)
 }
 
-pub proof fn after_both(purchase: Purchase, first: [Layout], second: [Layout]) {
+pub proof fn after_both(purchase: Purchase, first: [Supply], second: [Supply]) {
   claim purchase.after(first + second)
     == if purchase.after(first) is some(it) { it.after(second) } else { none }
 

@@ -60,3 +60,9 @@ test "28 stiles and rails come from three boards, if each strip has the right mi
   wanted = lengths.flat_map(((count, length)) => pieces(count, length, 70))
   expect Purchase(Extent { length: 2400, width: 150 }, 4, wanted).sheets.size == 3
 }
+
+test "a sheet that isn't there, or that lacks the parts, makes no difference" {
+  purchase = Purchase(sheet, 3, pieces(8, 720, 560))
+  taken = pieces(3, 720, 560)
+  expect purchase.without(taken, from_sheet: each(1, 2)) == purchase.without(taken)
+}

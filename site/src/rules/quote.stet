@@ -2,7 +2,7 @@
 import ./geometry { Kerf }
 import ./layout { Layout, Piece }
 import ./packing { copies_in }
-import ./purchase as purchasing { Purchase }
+import ./purchase as purchasing { Purchase, Supply }
 import ./records { Board, Material, Money, Part, Reservation, Switch }
 import ./shopping
 import ./workshop { Workshop }
@@ -64,21 +64,21 @@ pub fn Line.saving(self) -> Money {
 }
 
 // Takes a reserved offcut's parts off the shopping list.
-fn Line.credit(edit self, offcut: Int, layout: Layout) {
+fn Line.credit(edit self, offcut: Int, supply: Supply) {
   claim identical(self, Line { ..old self, purchase: @purchase, credits: @credits })
   claim @purchase.kerf == old @purchase.kerf
-  claim (old @purchase).after([layout]) == @purchase
+  claim (old @purchase).after([supply]) == @purchase
   claim @credits.map(it => it.offcut) == (old @credits).map(it => it.offcut) + [offcut]
   claim every piece: Piece {
-    @purchase.copies(piece) == max(0, (old @purchase).copies(piece) - layout.copies(piece))
+    @purchase.copies(piece) == max(0, (old @purchase).copies(piece) - supply.layout.copies(piece))
   }
 
-  rest = @purchase.without(layout.pieces())
+  rest = @purchase.without(supply.layout.pieces(), from_sheet: supply.from_sheet)
   @credits.push(Credit { offcut, sheets: @purchase.sheets.size - rest.sheets.size })
   @purchase = rest
 }
 
-fn Line.credit_all(edit self, offcuts: [(Int, Layout)]) {
+fn Line.credit_all(edit self, offcuts: [(Int, Supply)]) {
   claim identical(self, Line { ..old self, purchase: @purchase, credits: @credits })
   claim @purchase.kerf == old @purchase.kerf
   claim (old @purchase).after(offcuts.map(it => it.1)) == @purchase
@@ -136,7 +136,7 @@ spec fn Line.is_replayed_from(self, shop: Workshop) -> Bool {
   booked = shop.booked(@kitchen, @material_id)
   full_estimate(shop, @kitchen, @material_id) is some(full)
     and full.sheets.size == @sheets_without_offcuts
-    and full.after(booked.map(it => it.1.layout)) == @purchase
+    and full.after(booked.map(it => it.1.supply())) == @purchase
     and @credits.map(it => it.offcut) == booked.map(it => it.0)
 }
 
@@ -178,7 +178,7 @@ pub fn line_for(shop: Workshop, kitchen: Int, material_id: Int) -> Line {
   var line = basis.line()
   newer = shop.reservations_for(kitchen, material_id)
     .filter(it => not is_printed(it.1, basis.printout))
-    .map(it => (it.0, it.1.layout))
+    .map(it => (it.0, it.1.supply()))
   prove newer == unprinted(shop, kitchen, material_id)
   prove every piece: Piece {
     if copies_listed(shop.parts, kitchen, material_id, piece) > 0 {
@@ -197,7 +197,7 @@ pub fn line_for(shop: Workshop, kitchen: Int, material_id: Int) -> Line {
   prove if basis.sawn.is_empty() { basis.printout is none }
   prove if basis.printout is none {
     basis.reserved == []
-      and newer == shop.booked(kitchen, material_id).map(it => (it.0, it.1.layout))
+      and newer == shop.booked(kitchen, material_id).map(it => (it.0, it.1.supply()))
   }
 
   prove if basis.printout is some(it) and it.is_true_to(shop, kitchen, material_id) {

@@ -35,12 +35,12 @@ data Basis {
   kerf: Kerf,
   listed: List<Piece>,
   sawn: List<Board>,
-  reserved: List<(Int, Layout)>,
+  reserved: List<(Int, Supply)>,
   printout: Printout?,
 }
 
-spec fn copies_on(offcuts: [(Int, Layout)], piece: Piece) -> Int {
-  offcuts.sum(it => it.1.copies(piece))
+spec fn copies_on(offcuts: [(Int, Supply)], piece: Piece) -> Int {
+  offcuts.sum(it => it.1.layout.copies(piece))
 }
 
 spec fn Basis.copies_left(self, piece: Piece) -> Int {
@@ -60,16 +60,16 @@ spec fn Basis.is_drawn_on(self, printout: Printout) -> Bool {
     and every piece: Piece { printout.purchase.copies(piece) == @copies_left(piece) }
 }
 
-pub spec fn printed(shop: Workshop, kitchen: Int, material: Int) -> [(Int, Layout)] {
+pub spec fn printed(shop: Workshop, kitchen: Int, material: Int) -> [(Int, Supply)] {
   shop.booked(kitchen, material)
     .filter(it => is_printed(it.1, shop.printouts.get((kitchen, material))))
-    .map(it => (it.0, it.1.layout))
+    .map(it => (it.0, it.1.supply()))
 }
 
-pub spec fn unprinted(shop: Workshop, kitchen: Int, material: Int) -> [(Int, Layout)] {
+pub spec fn unprinted(shop: Workshop, kitchen: Int, material: Int) -> [(Int, Supply)] {
   shop.booked(kitchen, material)
     .filter(it => not is_printed(it.1, shop.printouts.get((kitchen, material))))
-    .map(it => (it.0, it.1.layout))
+    .map(it => (it.0, it.1.supply()))
 }
 
 // The line before any reservation that's newer than its printout.
@@ -103,7 +103,7 @@ fn basis_of(shop: Workshop, kitchen: Int, material_id: Int) -> Basis {
     sawn: shop.sawn_for(kitchen, material_id),
     reserved: shop.reservations_for(kitchen, material_id)
       .filter(it => is_printed(it.1, printout))
-      .map(it => (it.0, it.1.layout)),
+      .map(it => (it.0, it.1.supply())),
     printout,
   }
 }
@@ -123,7 +123,7 @@ proof fn sheets_and_offcuts_are_all(sawn: [Board]) {
 }
 
 // A sawn offcut counts as a reserved one does.
-fn Basis.offcuts(self) -> List<(Int, Layout)> {
+fn Basis.offcuts(self) -> List<(Int, Supply)> {
   claim every id: Int { result.any(it => it.0 == id) == @has_offcut(id) }
   claim every piece: Piece {
     copies_on(result, piece) == copies_from(@sawn, piece, false) + copies_on(@reserved, piece)
@@ -131,13 +131,13 @@ fn Basis.offcuts(self) -> List<(Int, Layout)> {
 
   claim if @sawn.is_empty() { result == @reserved }
 
-  var found = List<(Int, Layout)>()
+  var found = List<(Int, Supply)>()
   for done, board in @sawn {
     invariant every piece: Piece {
       copies_on(found, piece) == copies_from(@sawn[..done], piece, false)
     }
 
-    if board.source is :offcut(id) { found.push((id, board.layout)) }
+    if board.source is :offcut(id) { found.push((id, Supply { layout: board.layout })) }
   }
 
   found + @reserved
@@ -195,7 +195,7 @@ fn Basis.line(self) -> Line {
   line.credit_all(offcuts.filter(it => not @is_early(it.0)))
   proof sheets_and_offcuts_are_all(@sawn)
   prove every piece: Piece { line.purchase.copies(piece) == @copies_left(piece) } by {
-    filter_sum(offcuts, it => @is_early(it.0), it => it.1.copies(piece))
+    filter_sum(offcuts, it => @is_early(it.0), it => it.1.layout.copies(piece))
   }
 
   line
@@ -254,10 +254,10 @@ fn Basis.agrees_with(self, printout: Printout) -> Bool {
     and is_among(drawn, to_buy)
 }
 
-fn pieces_on(offcuts: [(Int, Layout)]) -> List<Piece> {
+fn pieces_on(offcuts: [(Int, Supply)]) -> List<Piece> {
   claim every piece: Piece { copies_in(result, piece) == copies_on(offcuts, piece) }
 
-  offcuts.flat_map(it => it.1.pieces())
+  offcuts.flat_map(it => it.1.layout.pieces())
 }
 
 fn is_among(pieces: [Piece], others: [Piece]) -> Bool {

@@ -30,11 +30,11 @@ proof fn every_copy_is_counted(shop: Workshop, kitchen: Int, material: Int, piec
 proof fn printed_or_not(booked: [(Int, Reservation)], printout: Printout?, piece: Piece) {
   claim booked.sum(it => it.1.layout.copies(piece))
     == copies_on(
-      booked.filter(it => is_printed(it.1, printout)).map(it => (it.0, it.1.layout)),
+      booked.filter(it => is_printed(it.1, printout)).map(it => (it.0, it.1.supply())),
       piece,
     )
       + copies_on(
-        booked.filter(it => not is_printed(it.1, printout)).map(it => (it.0, it.1.layout)),
+        booked.filter(it => not is_printed(it.1, printout)).map(it => (it.0, it.1.supply())),
         piece,
       )
 
@@ -75,10 +75,13 @@ pub proof fn new_ones_come_last(
 ) {
   require identical(now.printouts, before.printouts)
   require now.booked(kitchen, material) == before.booked(kitchen, material) + added
-  require every it in added { it.1 == before.new_reservation(it.1.kitchen, it.1.layout) }
+  require every it in added {
+    it.1 == before.new_reservation(it.1.kitchen, it.1.layout, it.1.from_sheet)
+  }
+
   claim printed(now, kitchen, material) == printed(before, kitchen, material)
   claim unprinted(now, kitchen, material)
-    == unprinted(before, kitchen, material) + added.map(it => (it.0, it.1.layout))
+    == unprinted(before, kitchen, material) + added.map(it => (it.0, it.1.supply()))
 
   spec printout = before.printouts.get((kitchen, material))
   filter_none(added, it => is_printed(it.1, printout))

@@ -2,6 +2,7 @@
 import unicode
 import ./geometry { Extent }
 import ./layout { Grain, Layout, Piece }
+import ./purchase { Supply }
 
 pub type Money = Decimal(2)
 pub type Price = Money where 0 <= it <= 100_000, "Enter a price from 0 to 100,000."
@@ -81,7 +82,10 @@ pub data Offcut { material: Int, extent: Extent, note: Text = "", pile: Pile = :
 
 // The parts of one kitchen that are to come from one offcut.
 // `made_at` is the workshop's next id at the time, which says whether a board was sawn before it.
-pub data Reservation { kitchen: Int, layout: Layout, made_at: Int = 0 }
+// `from_sheet` is the position of the new sheet that it was reserved to empty, if any.
+pub data Reservation { kitchen: Int, layout: Layout, made_at: Int = 0, from_sheet: Size? = none }
+
+pub fn Reservation.supply(self) -> Supply { Supply { layout: @layout, from_sheet: @from_sheet } }
 
 pub fn Reservation.copies_of(self, part: Int) -> Int {
   @layout.placements.count(placed => placed.piece.part == part)

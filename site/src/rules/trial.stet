@@ -2,7 +2,7 @@
 import ./geometry { Extent }
 import ./layout { Layout, Piece }
 import ./packing { Habit, Order, copies_in }
-import ./purchase as purchasing { Purchase }
+import ./purchase as purchasing { Purchase, Supply }
 
 pub data Trial { layout: Layout, sheets_saved: Int }
 
@@ -19,7 +19,7 @@ pub spec fn is_still_needed(layout: Layout, purchase: Purchase) -> Bool {
 
 // Whether taking the trial's parts out of the estimate removes just the sheets that it promises.
 spec fn is_honest(trial: Trial, purchase: Purchase) -> Bool {
-  rest = purchase.after([trial.layout]) else return true
+  rest = purchase.after([Supply { layout: trial.layout }]) else return true
   rest.sheets.size == purchase.sheets.size - trial.sheets_saved
 }
 
@@ -47,8 +47,8 @@ pub fn best(offcut: Extent, purchase: Purchase) -> Trial? {
   most_saving(candidates(offcut, purchase, orders), purchase)
 }
 
-// The same, once the parts that are too big for a new sheet have had their pick of the offcut. Those
-// that the fewest offcuts on the rack could make go first. It's none if no such part fits.
+// The same, once the parts that are too big for a new sheet have had their pick of the offcut.
+// Those that the fewest offcuts on the rack could make go first. It's none if no such part fits.
 pub fn best_for_oversize(offcut: Extent, purchase: Purchase, rack: [Extent]) -> Trial? {
   claim if result is some(trial) { is_drawn_for(trial.layout, offcut, purchase) }
   claim if result is some(trial) { trial.sheets_saved >= 0 and is_honest(trial, purchase) }
@@ -93,17 +93,17 @@ fn most_saving(layouts: [Layout], purchase: Purchase) -> Trial? {
 // What would be saved if the other parts could be packed with no waste at all.
 fn most_sheets_saved(purchase: Purchase, layout: Layout) -> Int {
   claim result >= 0
-  claim if purchase.after([layout]) is some(rest) {
+  claim if purchase.after([Supply { layout }]) is some(rest) {
     0 <= purchase.sheets.size - rest.sheets.size <= result
   }
 
   area_left = purchase.sheets.sum(sheet => sheet.used_area()) - layout.used_area()
   proof purchasing.sheets_hold_their_parts(purchase)
-  prove if purchase.after([layout]) is some(rest) {
+  prove if purchase.after([Supply { layout }]) is some(rest) {
     rest.sheets.size <= purchase.sheets.size
       and area_left <= rest.sheets.size * purchase.board.area()
   } by {
-    if purchase.after([layout]) is some(it) { purchasing.sheets_hold_their_parts(it) }
+    if purchase.after([Supply { layout }]) is some(it) { purchasing.sheets_hold_their_parts(it) }
   }
 
   purchase.sheets.size - max(0, area_left).ceil_div(purchase.board.area())
@@ -190,7 +190,9 @@ fn those_that_fit(offcut: Extent, pieces: [Piece]) -> List<Piece> {
 }
 
 fn emptiest_first(purchase: Purchase) -> List<Piece> {
-  claim every piece: Piece { copies_in(result, piece) == purchase.sheets.sum(it => it.copies(piece)) }
+  claim every piece: Piece {
+    copies_in(result, piece) == purchase.sheets.sum(it => it.copies(piece))
+  }
 
   sheets = purchase.sheets.sorted_by(sheet => sheet.used_area())
   var pieces = List<Piece>()

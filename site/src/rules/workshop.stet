@@ -318,8 +318,13 @@ pub spec fn Workshop.copies_taken(self, part: Int) -> Int {
   copies_reserved(@reservations, part) + copies_cut(@sawn, part)
 }
 
-pub fn Workshop.new_reservation(self, kitchen: Int, layout: Layout) -> Reservation {
-  Reservation { kitchen, layout, made_at: @next_id }
+pub fn Workshop.new_reservation(
+  self,
+  kitchen: Int,
+  layout: Layout,
+  from_sheet: Size?,
+) -> Reservation {
+  Reservation { kitchen, layout, made_at: @next_id, from_sheet }
 }
 
 pub fn Workshop.reserve(edit self, id: Int, reservation: Reservation) {

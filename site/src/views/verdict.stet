@@ -104,7 +104,9 @@ view Buttons(id: Int) {
     } else {
       <Decide
         class="main"
-        class.primary={decisions.suggestion is some(it) and (it.sheets_saved > 0 or it.is_for_oversize)}
+        class.primary={
+          decisions.suggestion is some(it) and (it.sheets_saved > 0 or it.is_for_oversize)
+        }
         disabled={not decisions.can_reserve}
         aria-keyshortcuts="r"
         on.decide={decisions.reserve()}
