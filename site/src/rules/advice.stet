@@ -4,6 +4,7 @@ import ./layout { Layout, Piece }
 import ./purchase as purchasing { Purchase, Supply }
 import ./quote { Line, Quote }
 import ./records { Money, Offcut }
+import ./sharing
 import ./trial { Trial }
 import ./workshop { Workshop, copies_reserved }
 
@@ -247,34 +248,61 @@ pub fn advise(shop: Workshop, quotes: [Quote]) -> Map<Int, Advice> {
     order_keeps_advice_sound(alone[id], given, id, shop, lines)
   }
 
+  // Every line gets the chance of one team before any gets a second.
   for line in lines {
-    gathered = find_team(shop, line, free_agents(shop, advice, line)) else continue
-    team = without_passengers(gathered, shop, line)
-    prove team.is_sound(shop, line)
-    for id, _ in team.layouts {
-      invariant every other, given in advice {
-        given.is_sound(other, shop, lines) and given.has_best_first()
-      }
+    if first_team(shop, line, free_agents(shop, advice, line)) is some(team) {
+      offer(edit advice, team, shop, line, lines)
+    }
+  }
 
-      invariant every other, _ in team.layouts {
-        if _rest.has(other) { advice.get(other)?.verdict == :only_fits }
-      }
-
-      spec before = advice[id]
-      if team.is_team() {
-        advice[id].verdict = :saves_in_team
-      } else {
-        // All the others were passengers, so this is a better drawing than its own trial found.
-        advice[id].verdict = :saves
-        advice[id].suggestions.retain(it => it.kitchen != team.kitchen)
-      }
-
-      advice[id].suggestions.insert(0, team)
-      proof a_team_keeps_advice_sound(before, advice[id], team, id, shop, line, lines)
+  for line in lines {
+    while team_for_one_sheet(shop, line, free_agents(shop, advice, line)) is some(team) {
+      offer(edit advice, team, shop, line, lines)
     }
   }
 
   advice
+}
+
+spec fn is_all_sound(advice: Map<Int, Advice>, shop: Workshop, lines: [Line]) -> Bool {
+  every id, given in advice { given.is_sound(id, shop, lines) and given.has_best_first() }
+}
+
+fn offer(
+  edit advice: Map<Int, Advice>,
+  team: Suggestion,
+  shop: Workshop,
+  line: Line,
+  lines: [Line],
+) {
+  proved require is_all_sound(advice, shop, lines) and any it in lines { identical(it, line) }
+  proved require team.is_team_from(
+    advice.keys().filter(id => advice[id].verdict == :only_fits),
+    shop,
+    line,
+  )
+  claim is_all_sound(advice, shop, lines)
+  claim every id: Int { advice.has(id) == (old advice).has(id) }
+
+  for id, _ in team.layouts {
+    invariant is_all_sound(advice, shop, lines)
+    invariant every other: Int { advice.has(other) == (old advice).has(other) }
+    invariant every other, _ in team.layouts {
+      if _rest.has(other) { advice.get(other)?.verdict == :only_fits }
+    }
+
+    spec before = advice[id]
+    if team.is_team() {
+      advice[id].verdict = :saves_in_team
+    } else {
+      // It needs no others after all, so this is a better drawing than its own trial found.
+      advice[id].verdict = :saves
+      advice[id].suggestions.retain(it => it.kitchen != team.kitchen)
+    }
+
+    advice[id].suggestions.insert(0, team)
+    proof a_team_keeps_advice_sound(before, advice[id], team, id, shop, line, lines)
+  }
 }
 
 // The offcuts that await a decision, from those that new wood can't replace down to the kindling.
@@ -438,16 +466,53 @@ fn free_agents(shop: Workshop, advice: Map<Int, Advice>, line: Line) -> List<Int
   found.sorted_by(id => -shop.offcuts[id].extent.area())
 }
 
+// Whether it's a sound way to save a sheet with some of these offcuts.
+spec fn Suggestion.is_team_from(self, offcuts: [Int], shop: Workshop, line: Line) -> Bool {
+  @is_sound(shop, line)
+    and @sheets_saved > 0
+    and not @is_for_oversize
+    and every id, _ in @layouts { offcuts.has(id) }
+}
+
+spec fn are_free_for(offcuts: [Int], shop: Workshop, line: Line) -> Bool {
+  (every id in offcuts {
+    shop.offcuts.get(id)?.material == line.material_id and not shop.reservations.has(id)
+  })
+    and every i in 0..offcuts.size {
+      every j in 0..i { offcuts[i] != offcuts[j] }
+    }
+}
+
+// Offcuts that are filled as full as they'll go take more off the list, but a pair uses up less
+// wood.
+fn first_team(shop: Workshop, line: Line, offcuts: [Int]) -> Suggestion? {
+  proved require are_free_for(offcuts, shop, line)
+  claim if result is some(team) { team.is_team_from(offcuts, shop, line) }
+
+  team = without_passengers(try find_team(shop, line, offcuts), shop, line)
+  if team.layouts.size > 2
+      and team_for_one_sheet(shop, line, offcuts) is some(pair)
+      and pair.sheets_saved >= team.sheets_saved {
+    return pair
+  }
+
+  team
+}
+
+// One or two of the offcuts, drawn with just the parts of one sheet.
+fn team_for_one_sheet(shop: Workshop, line: Line, offcuts: [Int]) -> Suggestion? {
+  proved require are_free_for(offcuts, shop, line)
+  claim if result is some(team) { team.is_team_from(offcuts, shop, line) }
+
+  shared = try sharing.find(line.purchase, Map.of(offcuts, id => (id, shop.offcuts[id].extent)))
+  team = Suggestion { ..priced(line, shared.layouts, 0), from_sheet: shared.sheet }.repriced(line)
+  if team.sheets_saved == 0 { panic("a sheet with no parts left is still to buy") }
+  without_passengers(team, shop, line)
+}
+
 // Reserves the offcuts one after another, on paper, until a sheet leaves the list.
 fn find_team(shop: Workshop, line: Line, offcuts: [Int]) -> Suggestion? {
-  proved require every id in offcuts {
-    shop.offcuts.get(id)?.material == line.material_id and not shop.reservations.has(id)
-  }
-
-  proved require every i in 0..offcuts.size {
-    every j in 0..i { offcuts[i] != offcuts[j] }
-  }
-
+  proved require are_free_for(offcuts, shop, line)
   claim if result is some(team) { team.is_honest(shop, line) and team.sheets_saved > 0 }
   claim if result is some(team) {
     every id, _ in team.layouts { offcuts.has(id) }

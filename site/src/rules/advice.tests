@@ -265,3 +265,44 @@ test "two oversize parts come before one of them with a saving, which he can sti
       .map(it => (it.layouts[1].pieces().map(p => p.part), it.saving))
     == [([7, 7], 0), ([8, 7], 38)]
 }
+
+test "each pair that can empty a sheet is offered, even if another pair is after the same one" {
+  shop = with_offcuts([part("Panel", 4, 1200, 1220)], List.filled(5, offcut(1210, 1220)))
+  expect advice_for(shop).values().map(it => it.suggestions[0].layouts.keys())
+    == [[1, 2], [1, 2], [3, 4], [3, 4], [5]]
+}
+
+test "a pair gets its saving even where packing afresh would scatter its sheet" {
+  var shop = with_offcuts(
+    [
+      part("Door", 3, 1050, 750),
+      part("Side", 4, 1100, 550),
+      part("Back", 4, 1550, 750, grain: :either_way),
+      part("Shelf", 3, 1200, 350),
+      part("Floor", 4, 900, 650),
+      part("Top", 2, 1500, 350),
+    ],
+    [offcut(1218, 831), offcut(1011, 801)],
+  )
+  expect cost(shop) == 768
+  advice_for(shop)[1].suggestions[0].reserve_in(edit shop)
+  expect cost(shop) == 672 and shop.reservations.size == 2
+}
+
+test "a pair can share a sheet of more than four parts" {
+  var shop = with_offcuts(
+    [part("Panel", 2, 1500, 1220), part("Door", 4, 900, 600), part("Shelf", 8, 1000, 100)],
+    [offcut(1050, 650), offcut(1050, 650)],
+  )
+  team = advice_for(shop)[1].suggestions[0]
+  expect team.saving == 96 and team.layouts.values().map(it => it.placements.size) == [6, 2]
+}
+
+test "three offcuts aren't used up where two can empty the sheet" {
+  shop = with_offcuts(
+    [part("Side", 2, 500, 600), part("Shelf", 2, 600, 400)],
+    List.filled(3, offcut(1200, 700)),
+  )
+  expect advice_for(shop).values().map(it => (it.suggestions[0].layouts.keys(), it.saving()))
+    == [([1, 2], 96), ([1, 2], 96), ([3], 0)]
+}
