@@ -1,6 +1,6 @@
 #!/usr/bin/env node
-// Five kitchens, 1,000 different parts and 60 offcuts. A decision should take up to about a second.
-// This prints the times, and only fails at ten, since the machine may be slow or busy.
+// Five kitchens, 1,000 different parts, 60 offcuts and some scrap. A decision should take up to about
+// a second. This prints the times, and only fails at ten, since the machine may be slow or busy.
 import assert from "node:assert/strict"
 import { launch, newProfile, serve } from "./support/chromium.mjs"
 
@@ -42,6 +42,11 @@ const workshop = {
   is_sample: false,
 }
 
+// Parts fit these, so the question before they're burned has to follow the advice a long way.
+for (const [material, length, width] of [[1, 520, 300], [2, 520, 300], [3, 480, 70]]) {
+  workshop.offcuts.push([workshop.next_offcut++, { material, extent: { length, width }, note: "", pile: "scrap" }])
+}
+
 const address = await serve(process.env.SITE), browser = await launch(newProfile())
 await browser.visit(`${address}icon.svg`)
 await browser.run(saved => localStorage.setItem("workshop", saved), JSON.stringify(workshop))
@@ -73,6 +78,11 @@ async function decide(count) {
     assert.equal(await pounds(".quote .cost"), cost - promised)
   }
 }
+
+report("Asking about the scrap", await timeClick(".toolbar > button:last-child"))
+assert.match((await browser.texts("dialog p")).join(), /could still save money/)
+await browser.click("Cancel")
+await browser.until(() => document.querySelector("dialog") === null)
 
 await decide(5)
 

@@ -5,7 +5,7 @@ import ./purchase as purchasing { Purchase, Supply }
 import ./quote { Line, Quote }
 import ./records { Money, Offcut }
 import ./sharing
-import ./trial { Trial }
+import ./trial { Trial, Trials }
 import ./workshop { Workshop, copies_reserved }
 
 part advice_proofs
@@ -221,6 +221,11 @@ pub spec fn Suggestion.spares_oversize(self, shop: Workshop, lines: [Line]) -> B
 }
 
 pub fn advise(shop: Workshop, quotes: [Quote]) -> Map<Int, Advice> {
+  var trials = Trials()
+  advise_again(shop, quotes, edit trials)
+}
+
+pub fn advise_again(shop: Workshop, quotes: [Quote], edit trials: Trials) -> Map<Int, Advice> {
   claim every id: Int {
     result.has(id) == (shop.offcuts.has(id) and not shop.reservations.has(id))
   }
@@ -239,7 +244,7 @@ pub fn advise(shop: Workshop, quotes: [Quote]) -> Map<Int, Advice> {
 
     invariant every other, given in advice { given.is_sound(other, shop, lines) }
 
-    if not shop.reservations.has(id) { advice[id] = advise_alone(id, shop, lines) }
+    if not shop.reservations.has(id) { advice[id] = advise_alone(id, shop, lines, edit trials) }
   }
 
   spec alone = advice
@@ -250,7 +255,7 @@ pub fn advise(shop: Workshop, quotes: [Quote]) -> Map<Int, Advice> {
 
   // Every line gets the chance of one team before any gets a second.
   for line in lines {
-    if first_team(shop, line, free_agents(shop, advice, line)) is some(team) {
+    if first_team(shop, line, free_agents(shop, advice, line), edit trials) is some(team) {
       offer(edit advice, team, shop, line, lines)
     }
   }
@@ -318,7 +323,7 @@ pub fn queue(shop: Workshop, advice: Map<Int, Advice>) -> List<Int> {
   waiting.sorted_by(id => (Int(advice[id].verdict), -advice[id].saving().units))
 }
 
-fn advise_alone(id: Int, shop: Workshop, all_lines: [Line]) -> Advice {
+fn advise_alone(id: Int, shop: Workshop, all_lines: [Line], edit trials: Trials) -> Advice {
   proved require shop.offcuts.has(id) and not shop.reservations.has(id)
   claim result.is_sound(id, shop, all_lines)
 
@@ -339,7 +344,7 @@ fn advise_alone(id: Int, shop: Workshop, all_lines: [Line]) -> Advice {
       }
     }
 
-    suggestions.append(suggest(id, shop, line))
+    suggestions.append(suggest(id, shop, line, edit trials))
   }
 
   if suggestions.is_empty() {
@@ -389,7 +394,7 @@ fn put_best_first(edit advice: Map<Int, Advice>, shop: Workshop) {
   }
 }
 
-fn suggest(id: Int, shop: Workshop, line: Line) -> List<Suggestion> {
+fn suggest(id: Int, shop: Workshop, line: Line, edit trials: Trials) -> List<Suggestion> {
   proved require shop.offcuts.get(id)?.material == line.material_id
     and not shop.reservations.has(id)
   claim every it in result {
@@ -401,7 +406,7 @@ fn suggest(id: Int, shop: Workshop, line: Line) -> List<Suggestion> {
     == trial.has_oversize_for(shop.offcuts[id].extent, line.purchase)
 
   extent = shop.offcuts[id].extent
-  thriftiest = alone_on(id, trial.best(extent, line.purchase) else return [], line)
+  thriftiest = alone_on(id, trials.best(extent, line.purchase) else return [], line)
   if line.purchase.oversize.is_empty() { return [thriftiest] }
 
   tried = trial.best_for_oversize(extent, line.purchase, free_wood(shop, line.material_id))
@@ -485,11 +490,11 @@ spec fn are_free_for(offcuts: [Int], shop: Workshop, line: Line) -> Bool {
 
 // Offcuts that are filled as full as they'll go take more off the list, but a pair uses up less
 // wood.
-fn first_team(shop: Workshop, line: Line, offcuts: [Int]) -> Suggestion? {
+fn first_team(shop: Workshop, line: Line, offcuts: [Int], edit trials: Trials) -> Suggestion? {
   proved require are_free_for(offcuts, shop, line)
   claim if result is some(team) { team.is_team_from(offcuts, shop, line) }
 
-  team = without_passengers(try find_team(shop, line, offcuts), shop, line)
+  team = without_passengers(try find_team(shop, line, offcuts, edit trials), shop, line)
   if team.layouts.size > 2
       and team_for_one_sheet(shop, line, offcuts) is some(pair)
       and pair.sheets_saved >= team.sheets_saved {
@@ -511,7 +516,7 @@ fn team_for_one_sheet(shop: Workshop, line: Line, offcuts: [Int]) -> Suggestion?
 }
 
 // Reserves the offcuts one after another, on paper, until a sheet leaves the list.
-fn find_team(shop: Workshop, line: Line, offcuts: [Int]) -> Suggestion? {
+fn find_team(shop: Workshop, line: Line, offcuts: [Int], edit trials: Trials) -> Suggestion? {
   proved require are_free_for(offcuts, shop, line)
   claim if result is some(team) { team.is_honest(shop, line) and team.sheets_saved > 0 }
   claim if result is some(team) {
@@ -530,7 +535,7 @@ fn find_team(shop: Workshop, line: Line, offcuts: [Int]) -> Suggestion? {
         == line.purchase.copies(piece)
     }
 
-    tried = trial.best(shop.offcuts[id].extent, purchase) else continue
+    tried = trials.best(shop.offcuts[id].extent, purchase) else continue
     spec earlier = layouts.values().map(layout => Supply { layout })
     layouts[id] = tried.layout
     prove layouts.values().map(layout => Supply { layout })

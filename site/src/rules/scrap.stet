@@ -1,6 +1,7 @@
 // Which scrap he'd be sorry to have burned.
 import ./advice { Advice, Suggestion }
 import ./quote { Quote }
+import ./trial { Trials }
 import ./workshop { Workshop }
 
 // The scrap that would be offered a saving or an oversize part, if the pile went back to the queue
@@ -12,14 +13,14 @@ pub fn worth_rescuing(shop: Workshop, quotes: [Quote]) -> List<Int> {
     rescued.move_offcut(id, :queue) catch _ { panic("it's on the rack") }
   }
 
-  var needed = Set<Int>(), in_doubt = copy pile, open: List<Quote> = quotes
+  var needed = Set<Int>(), in_doubt = copy pile, open: List<Quote> = quotes, trials = Trials()
   while not in_doubt.is_empty() {
     // Advice is slow, and nothing that's done in one material matters to another.
     for edit it in open {
       it.lines.retain(line => in_doubt.any(id => shop.offcuts[id].material == line.material_id))
     }
 
-    given = advice.advise(rescued, open)
+    given = advice.advise_again(rescued, open, edit trials)
     for id in in_doubt {
       if given[id].saving() > 0 or given[id].verdict == :makes_oversize { needed.add(id) }
     }

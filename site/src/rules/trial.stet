@@ -47,7 +47,26 @@ pub fn best(offcut: Extent, purchase: Purchase) -> Trial? {
   most_saving(candidates(offcut, purchase, orders), purchase)
 }
 
-// The same, once the parts that are too big for a new sheet have had their pick of the offcut.
+// What `best` has found so far. A reservation changes one line, so the others needn't be tried
+// again.
+pub type Trials { made: Map<Purchase, Map<Extent, Trial?>> }
+  claim every purchase, by_offcut in @made {
+    every offcut, found in by_offcut { found == best(offcut, purchase) }
+  }
+
+pub fn Trials.new() -> Trials { Trials { made: Map() } }
+
+pub fn Trials.best(edit self, offcut: Extent, purchase: Purchase) -> Trial? {
+  claim result == best(offcut, purchase)
+
+  edit by_offcut = @made.get_or_insert(purchase, Map())
+  if by_offcut.get(offcut) is some(found) { return found }
+  tried = best(offcut, purchase)
+  by_offcut[offcut] = tried
+  tried
+}
+
+// Like `best`, once the parts that are too big for a new sheet have had their pick of the offcut.
 // Those that the fewest offcuts on the rack could make go first. It's none if no such part fits.
 pub fn best_for_oversize(offcut: Extent, purchase: Purchase, rack: [Extent]) -> Trial? {
   claim if result is some(trial) { is_drawn_for(trial.layout, offcut, purchase) }
