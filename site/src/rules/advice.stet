@@ -4,7 +4,7 @@ import ./layout { Layout, Piece }
 import ./purchase as purchasing { Purchase, Supply }
 import ./quote { Line, Quote }
 import ./records { Money, Offcut }
-import ./sharing
+import ./sharing { Sharing }
 import ./trial { Trial, Trials }
 import ./workshop { Workshop, copies_reserved }
 
@@ -289,6 +289,7 @@ fn offer(
   claim is_all_sound(advice, shop, lines)
   claim every id: Int { advice.has(id) == (old advice).has(id) }
 
+  prove team.spares_oversize(shop, lines)
   for id, _ in team.layouts {
     invariant is_all_sound(advice, shop, lines)
     invariant every other: Int { advice.has(other) == (old advice).has(other) }
@@ -509,16 +510,20 @@ fn team_for_one_sheet(shop: Workshop, line: Line, offcuts: [Int]) -> Suggestion?
   proved require are_free_for(offcuts, shop, line)
   claim if result is some(team) { team.is_team_from(offcuts, shop, line) }
 
-  shared = try sharing.find(line.purchase, Map.of(offcuts, id => (id, shop.offcuts[id].extent)))
-  team = Suggestion { ..priced(line, shared.layouts, 0), from_sheet: shared.sheet }.repriced(line)
-  if team.sheets_saved == 0 { panic("a sheet with no parts left is still to buy") }
+  Sharing { sheet: index, layouts } =
+    try sharing.find(line.purchase, Map.of(offcuts, id => (id, shop.offcuts[id].extent)))
+  team = Suggestion { ..priced(line, layouts, 0), from_sheet: index }.repriced(line)
+  proof purchasing.emptying_saves_a_sheet(line.purchase, index, team.supplies())
   without_passengers(team, shop, line)
 }
 
 // Reserves the offcuts one after another, on paper, until a sheet leaves the list.
 fn find_team(shop: Workshop, line: Line, offcuts: [Int], edit trials: Trials) -> Suggestion? {
   proved require are_free_for(offcuts, shop, line)
-  claim if result is some(team) { team.is_honest(shop, line) and team.sheets_saved > 0 }
+  claim if result is some(team) {
+    team.is_honest(shop, line) and team.sheets_saved > 0 and not team.is_for_oversize
+  }
+
   claim if result is some(team) {
     every id, _ in team.layouts { offcuts.has(id) }
   }
@@ -550,12 +555,17 @@ fn find_team(shop: Workshop, line: Line, offcuts: [Int], edit trials: Trials) ->
 
 // An offcut that joined a team early may not be needed once the later ones have.
 fn without_passengers(take team: Suggestion, shop: Workshop, line: Line) -> Suggestion {
-  proved require team.is_honest(shop, line) and team.sheets_saved > 0
+  proved require team.is_honest(shop, line) and team.sheets_saved > 0 and not team.is_for_oversize
   claim result.is_sound(shop, line) and result.sheets_saved >= team.sheets_saved
+  claim not result.is_for_oversize
   claim every id, _ in result.layouts { team.layouts.has(id) }
 
   var lean = copy team
   loop {
+    invariant lean.is_honest(shop, line)
+      and lean.sheets_saved >= team.sheets_saved
+      and not lean.is_for_oversize
+
     passenger = lean.layouts.keys()
         .first_where(id => lean.less(id, shop, line).sheets_saved >= lean.sheets_saved)
       else return lean
@@ -566,7 +576,7 @@ fn without_passengers(take team: Suggestion, shop: Workshop, line: Line) -> Sugg
 // The other offcuts of a team, and what they'd save by themselves.
 fn Suggestion.less(self, id: Int, shop: Workshop, line: Line) -> Suggestion {
   proved require @is_honest(shop, line)
-  claim result.is_honest(shop, line)
+  claim result.is_honest(shop, line) and result.is_for_oversize == @is_for_oversize
   claim every other, _ in result.layouts { @layouts.has(other) }
   claim @needs(id, line) == (result.sheets_saved < @sheets_saved)
 

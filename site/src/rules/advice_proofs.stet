@@ -30,6 +30,8 @@ proof fn a_team_keeps_advice_sound(
     and team.is_sound(shop, line)
     and team.sheets_saved > 0
     and team.layouts.has(id)
+    and not team.is_for_oversize
+    and team.spares_oversize(shop, lines)
   require now.verdict is :saves | :saves_in_team
   require identical(
     now.suggestions,

@@ -4,9 +4,10 @@ import ./advice
 import ./boards
 import ./layout { Layout }
 import ./purchase
-import ./quote { Quote }
+import ./quote { Line, Quote }
 import ./records { Board, Offcut, Switch }
 import ./switching { Preview }
+import ./trial
 import ./workshop { Workshop }
 
 // A suggestion is never refused, unless its offcut is scrap. The cost of its own kitchen and
@@ -220,7 +221,7 @@ pub fn overlooks_no_part(shop: Workshop, offcut_id: Int, part_id: Int) -> Bool {
 }
 
 // If an offcut holds a part that new wood can't make, it's offered for such a part before anything
-// else, and no team takes it.
+// else, has the verdict that leads the queue, and is taken by no team.
 pub fn keeps_wood_for_oversize(shop: Workshop, offcut_id: Int, part_id: Int) -> Bool {
   claim result
 
@@ -232,11 +233,70 @@ pub fn keeps_wood_for_oversize(shop: Workshop, offcut_id: Int, part_id: Int) -> 
   if shop.reservations.has(offcut_id) or not is_wanted { return true }
   if piece.fits_on(sheet) or not piece.fits_on(offcut.extent) { return true }
 
-  all_advice = advice.advise(shop, quote.quotes(shop))
-  first = all_advice.get(offcut_id)?.suggestions.first() else return false
+  quotes = quote.quotes(shop)
+  spec lines = quotes.flat_map(it => it.lines)
+  prove every line in lines { line.is_true_to(shop) }
+  prove any it in quotes { it.kitchen == part.kitchen }
+  prove any line in lines {
+    line.kitchen == part.kitchen and line.material_id == part.material
+  }
+
+  prove every line in lines {
+    if line.kitchen == part.kitchen and line.material_id == part.material {
+      line.purchase.oversize.has(piece)
+    }
+  } by {
+    if line.kitchen == part.kitchen and line.material_id == part.material {
+      is_left_unpriced(shop, line, part_id)
+    }
+  }
+
+  prove advice.holds_oversize(offcut, lines)
+
+  all_advice = advice.advise(shop, quotes)
+  own = all_advice.get(offcut_id) else return false
+  prove own.is_sound(offcut_id, shop, lines) and own.has_best_first()
+  if own.suggestions.is_empty() { return false }
+
+  first = own.suggestions[0]
+  prove first.layouts.has(offcut_id)
   drawn = first.layouts.get(offcut_id) else return false
-  drawn.placements.any(placed => not placed.piece.fits_on(sheet))
+  prove first.is_for_oversize
+  prove any line in lines { first.is_sound(shop, line) }
+  prove every line in lines {
+    if first.is_sound(shop, line) {
+      line.material_id == offcut.material
+        and line.purchase.board == sheet
+        and trial.has_oversize(drawn, sheet)
+    }
+  }
+
+  prove trial.has_oversize(drawn, sheet)
+  prove every _, given in all_advice {
+    every it in given.suggestions { not it.is_team() or it.spares_oversize(shop, lines) }
+  }
+
+  prove every _, given in all_advice {
+    every it in given.suggestions { not it.is_team() or not it.layouts.has(offcut_id) }
+  }
+
+  Int(own.verdict) == 0
+    and drawn.placements.any(placed => not placed.piece.fits_on(sheet))
     and all_advice.all(
       (_, given) => given.suggestions.all(it => not (it.is_team() and it.layouts.has(offcut_id)))
     )
+}
+
+proof fn is_left_unpriced(shop: Workshop, line: Line, id: Int) {
+  require line.is_true_to(shop)
+  require shop.parts.get(id) is some(part)
+    and part.kitchen == line.kitchen
+    and part.material == line.material_id
+    and shop.copies_taken(id) < part.quantity
+    and not part.piece(id).fits_on(line.material.extent)
+  claim line.purchase.oversize.has(shop.parts[id].piece(id))
+
+  spec piece = shop.parts[id].piece(id)
+  prove line.purchase.copies(piece) > 0
+  purchase.prices_just_what_fits(line.purchase, piece)
 }

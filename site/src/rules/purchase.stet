@@ -120,6 +120,10 @@ pub fn Purchase.without(self, taken: [Piece], from_sheet: Size? = none) -> Purch
     result.copies(piece) == max(0, @copies(piece) - copies_in(taken, piece))
   }
 
+  claim if from_sheet is some(index) and @has_on_sheet(index, taken) {
+    result.sheets.size < @sheets.size or result.has_lost_from(self, index, taken)
+  }
+
   var struck = copy self
   for done, piece in taken {
     invariant struck.area_on_sheets() >= @area_on_sheets() - area_of(taken[..done])
@@ -138,6 +142,17 @@ pub fn Purchase.without(self, taken: [Piece], from_sheet: Size? = none) -> Purch
   struck
 }
 
+pub spec fn Purchase.has_on_sheet(self, index: Size, pieces: [Piece]) -> Bool {
+  index < @sheets.size
+    and every piece: Piece { copies_in(pieces, piece) <= @sheets[index].copies(piece) }
+}
+
+pub spec fn Purchase.has_lost_from(self, before: Purchase, index: Size, taken: [Piece]) -> Bool {
+  index < @sheets.size == before.sheets.size and every piece: Piece {
+    @sheets[index].copies(piece) == before.sheets[index].copies(piece) - copies_in(taken, piece)
+  }
+}
+
 // The other sheets stay just as they are. It's none unless this one has all of the pieces.
 fn Purchase.lifted_from(self, index: Size, taken: [Piece]) -> Purchase? {
   claim if result is some(rest) {
@@ -147,6 +162,11 @@ fn Purchase.lifted_from(self, index: Size, taken: [Piece]) -> Purchase? {
       and every piece: Piece {
         rest.copies(piece) == @copies(piece) - copies_in(taken, piece)
       }
+  }
+
+  claim (result is none) == not @has_on_sheet(index, taken)
+  claim if result is some(rest) {
+    rest.sheets.size < @sheets.size or rest.has_lost_from(self, index, taken)
   }
 
   var sheet = try @sheets.get(index)
@@ -202,6 +222,40 @@ pub proof fn after_both(purchase: Purchase, first: [Supply], second: [Supply]) {
   if second.size > 0 { after_both(purchase, first, second[..second.size - 1]) }
 }
 
+// Offcuts that have all the parts of one sheet between them, and say which, always save a sheet.
+pub proof fn emptying_saves_a_sheet(purchase: Purchase, index: Size, supplies: [Supply]) {
+  require index < purchase.sheets.size and every it in supplies { it.from_sheet == index }
+  require every piece: Piece {
+    supplies.sum(it => it.layout.copies(piece)) == purchase.sheets[index].copies(piece)
+  }
+
+  claim if purchase.after(supplies) is some(rest) { rest.sheets.size < purchase.sheets.size }
+
+  takes_from_its_sheet(purchase, index, supplies)
+  prove if purchase.after(supplies) is some(rest) and index < rest.sheets.size {
+    rest.sheets[index].copies(rest.sheets[index].placements[0].piece) > 0
+  }
+}
+
+proof fn takes_from_its_sheet(purchase: Purchase, index: Size, supplies: [Supply]) {
+  require index < purchase.sheets.size and every it in supplies { it.from_sheet == index }
+  require every piece: Piece {
+    supplies.sum(it => it.layout.copies(piece)) <= purchase.sheets[index].copies(piece)
+  }
+
+  claim if purchase.after(supplies) is some(rest) {
+    rest.sheets.size < purchase.sheets.size
+      or (rest.sheets.size == purchase.sheets.size and every piece: Piece {
+        rest.sheets[index].copies(piece) + supplies.sum(it => it.layout.copies(piece))
+          == purchase.sheets[index].copies(piece)
+      })
+  }
+
+  if supplies.size > 0 {
+    takes_from_its_sheet(purchase, index, supplies[..supplies.size - 1])
+  }
+}
+
 // Packs the emptiest sheets afresh. By bad luck that can take more sheets than before, and then the
 // search for a shorter plan starts from the old layouts, gaps and all.
 fn Purchase.close_gaps(edit self) {
@@ -235,9 +289,16 @@ fn Purchase.drop_idle_cuts(edit self) {
     and @sheets.size == old @sheets.size
   claim @area_on_sheets() == (old self).area_on_sheets()
   claim every piece: Piece { @copies(piece) == (old self).copies(piece) }
+  claim every i, sheet in @sheets { packing.has_same_pieces(sheet, (old @sheets)[i]) }
 
   for i in 0..@sheets.size {
+    invariant every j, sheet in @sheets { packing.has_same_pieces(sheet, (old @sheets)[j]) }
+    invariant @area_on_sheets() == (old self).area_on_sheets()
+    invariant every piece: Piece { @copies(piece) == (old self).copies(piece) }
+
     if @sheets[i].has_idle_cut() and @sheets[i].sawn_again(@board, @kerf) is some(redrawn) {
+      prove every piece: Piece { redrawn.copies(piece) == copies_in(redrawn.pieces(), piece) }
+      prove every piece: Piece { redrawn.copies(piece) == @sheets[i].copies(piece) }
       @sheets[i] = redrawn
     }
   }

@@ -35,13 +35,25 @@ pub spec fn has_oversize(layout: Layout, sheet: Extent) -> Bool {
   layout.placements.any(placed => not placed.piece.fits_on(sheet))
 }
 
+spec fn Trial.is_sound(self, offcut: Extent, purchase: Purchase) -> Bool {
+  is_drawn_for(@layout, offcut, purchase)
+    and is_still_needed(@layout, purchase)
+    and @sheets_saved >= 0
+    and is_honest(self, purchase)
+}
+
+pub spec fn is_outcome(found: Trial?, offcut: Extent, purchase: Purchase) -> Bool {
+  if found is some(trial) {
+    trial.is_sound(offcut, purchase) and has_part_for(offcut, purchase)
+  } else {
+    not has_part_for(offcut, purchase)
+  }
+}
+
 // The layout that saves the most sheets, and of those the one that uses the most of the offcut.
 // It's none if no part fits.
-pub fn best(offcut: Extent, purchase: Purchase) -> Trial? {
-  claim if result is some(trial) { is_drawn_for(trial.layout, offcut, purchase) }
-  claim if result is some(trial) { trial.sheets_saved >= 0 and is_honest(trial, purchase) }
-  claim if result is some(trial) { is_still_needed(trial.layout, purchase) }
-  claim (result is none) == not has_part_for(offcut, purchase)
+fn best(offcut: Extent, purchase: Purchase) -> Trial? {
+  claim is_outcome(result, offcut, purchase)
 
   orders = orders_to_try(offcut, purchase).map(pieces => pieces + purchase.oversize)
   most_saving(candidates(offcut, purchase, orders), purchase)
@@ -51,13 +63,13 @@ pub fn best(offcut: Extent, purchase: Purchase) -> Trial? {
 // again.
 pub type Trials { made: Map<Purchase, Map<Extent, Trial?>> }
   claim every purchase, by_offcut in @made {
-    every offcut, found in by_offcut { found == best(offcut, purchase) }
+    every offcut, found in by_offcut { is_outcome(found, offcut, purchase) }
   }
 
 pub fn Trials.new() -> Trials { Trials { made: Map() } }
 
 pub fn Trials.best(edit self, offcut: Extent, purchase: Purchase) -> Trial? {
-  claim result == best(offcut, purchase)
+  claim is_outcome(result, offcut, purchase)
 
   edit by_offcut = @made.get_or_insert(purchase, Map())
   if by_offcut.get(offcut) is some(found) { return found }
@@ -69,9 +81,7 @@ pub fn Trials.best(edit self, offcut: Extent, purchase: Purchase) -> Trial? {
 // Like `best`, once the parts that are too big for a new sheet have had their pick of the offcut.
 // Those that the fewest offcuts on the rack could make go first. It's none if no such part fits.
 pub fn best_for_oversize(offcut: Extent, purchase: Purchase, rack: [Extent]) -> Trial? {
-  claim if result is some(trial) { is_drawn_for(trial.layout, offcut, purchase) }
-  claim if result is some(trial) { trial.sheets_saved >= 0 and is_honest(trial, purchase) }
-  claim if result is some(trial) { is_still_needed(trial.layout, purchase) }
+  claim if result is some(trial) { trial.is_sound(offcut, purchase) }
   claim if result is some(trial) { has_oversize(trial.layout, purchase.board) }
   claim (result is none) == not has_oversize_for(offcut, purchase)
 
@@ -83,6 +93,10 @@ pub fn best_for_oversize(offcut: Extent, purchase: Purchase, rack: [Extent]) -> 
   orders = orders_to_try(offcut, purchase).map(pieces => oversize + pieces)
   topped_up = candidates(offcut, purchase, orders)
     .filter(it => it.too_big_for(purchase.board).size >= bare.placements.size)
+  prove bare.copies(bare.placements[0].piece) > 0
+  prove purchase.oversize.has(bare.placements[0].piece)
+  prove has_oversize(bare, purchase.board)
+  prove every it in topped_up { has_oversize(it, purchase.board) }
   most_saving(topped_up + [bare], purchase)
 }
 
