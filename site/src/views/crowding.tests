@@ -1,16 +1,15 @@
-// The numbers on a drawing that has many cuts.
+// The numbers on a drawing's cuts.
 import random
 import test_tabs { BrowserTab, css, open_tab }
 import ../pages { open_workshop }
-import ../rules/helpers { extent, four_woods, oak, offcut, part, reservation_of }
+import ../rules/helpers { extent, four_woods, oak, offcut, part, reservation_of, with_offcuts }
 import ../rules/layout { Piece }
 import ../rules/packing
 import ../rules/workshop { Workshop }
 
 type Medium = desktop | phone | paper
 
-fn open_plan(tab: BrowserTab, medium: Medium) {
-  tab.click("Shopping list")
+fn show_on(tab: BrowserTab, medium: Medium) {
   match medium {
     :desktop => {}
     :phone => tab.resize(360, 740)
@@ -21,13 +20,27 @@ fn open_plan(tab: BrowserTab, medium: Medium) {
   }
 }
 
+fn open_plan(tab: BrowserTab, medium: Medium) {
+  tab.click("Shopping list")
+  show_on(tab, medium)
+}
+
 // The page's one crowded drawing shows each number, clear of the others and of the parts' sizes.
 fn check_numbers(tab: BrowserTab, cuts: Int, sizes: Int) {
-  expect tab.texts(css(".crowded .cut i")) == List.filled_by(cuts, i => "{i + 1}")
+  expect check_drawing(tab, "figure.crowded", cuts) == sizes
+  expect not tab.overflows_horizontally(css("figure.crowded"))
+}
 
-  numbers = tab.bounding_boxes(css(".crowded .cut i"))
-  labels = tab.bounding_boxes(css(".crowded .part :not(.blank) > small"))
-  expect (numbers.size, labels.size) == (cuts, sizes)
+// Returns how many sizes it shows.
+fn check_drawing(tab: BrowserTab, figure: Str, cuts: Int) -> Int {
+  expect tab.texts(css("{figure} .cut i")) == List.filled_by(cuts, i => "{i + 1}")
+  check_nothing_is_covered(tab, figure)
+}
+
+fn check_nothing_is_covered(tab: BrowserTab, holder: Str) -> Int {
+  numbers = tab.bounding_boxes(css("{holder} .cut i"))
+  labels = tab.bounding_boxes(css("{holder} .part small")).filter(it => it.width * it.height > 0.0)
+  expect numbers.size == tab.count(css("{holder} .cut i"))
   for i, number in numbers {
     (x, y, reach) =
       (number.x + number.width / 2.0, number.y + number.height / 2.0, number.width / 2.0)
@@ -42,7 +55,7 @@ fn check_numbers(tab: BrowserTab, cuts: Int, sizes: Int) {
     }
   }
 
-  expect not tab.overflows_horizontally(css("figure.crowded"))
+  labels.size
 }
 
 test "the sample's sheet of 22 cuts has all its numbers and sizes, on any screen and on paper"
@@ -129,4 +142,35 @@ test "on any board, a number is on its own cut unless a line leads there, and hi
     expect centres.all(it => (it.0 - centre.0).hypot(it.1 - centre.1) >= 15.0)
     centres.push(centre)
   }
+}
+
+test "The Old Forge's first sheet shows all ten numbers, on any screen and on paper"
+    with test_tabs {
+  set_time_limit(120s)
+  tab = open_tab("/")
+  for button in ["Shopping list", "The Old Forge"] { tab.click(button) }
+  show_on(tab, Medium.all[each(0..3)])
+  sheet = ".material:nth-of-type(1) figure:nth-child(1)"
+  expect check_drawing(tab, sheet, 10) > 0
+}
+
+test "the numbers on thin strips and lippings can all be read" with test_tabs {
+  set_time_limit(120s)
+  tab = open_workshop(four_woods([
+    part("Side", 2, 2100, 560),
+    part("Strip", 3, 2100, 25),
+    part("Lipping", 5, 2400, 22, material: oak),
+  ]))
+  open_plan(tab, Medium.all[each(0..3)])
+  expect check_drawing(tab, ".form-sheet", 10) == 2
+  _ = check_drawing(tab, ".form-board", 5)
+}
+
+test "so can those on the bench" with test_tabs {
+  set_time_limit(120s)
+  tab = open_workshop(
+    with_offcuts([part("Lipping", 5, 2400, 22, material: oak)], [offcut(2400, 140, material: oak)])
+  )
+  show_on(tab, Medium.all[each(0..3)])
+  _ = check_drawing(tab, ".bench", 5)
 }
