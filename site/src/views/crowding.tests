@@ -1,9 +1,9 @@
 // The numbers on a drawing's cuts.
 import random
 import test_tabs { BrowserTab, css, open_tab }
-import ../pages { open_workshop }
+import ../pages { open_workshop, pick }
 import ../rules/helpers { extent, four_woods, oak, offcut, part, reservation_of, with_offcuts }
-import ../rules/layout { Piece }
+import ../rules/layout { Grain, Piece }
 import ../rules/packing
 import ../rules/workshop { Workshop }
 
@@ -173,4 +173,53 @@ test "so can those on the bench" with test_tabs {
   )
   show_on(tab, Medium.all[each(0..3)])
   _ = check_drawing(tab, ".bench", 5)
+}
+
+// Large, thin and tiny parts in ply and oak, and offcuts of any shape. Half of those are reserved.
+fn any_workshop(seed: Int) -> Workshop {
+  var rng = random.new(seed), shop = four_woods([])
+  for i in 0..16 {
+    (material, broadest) = if i % 2 == 0 { (helpers.birch, 700) } else { (oak, 150) }
+    (length, width) =
+      (30 + rng.below([200, 2300][rng.below(2)]), 10 + rng.below([30, broadest - 10][rng.below(2)]))
+    grain: Grain = if rng.below(3) == 0 { :either_way } else { :along }
+    id = shop.add_part(
+      part(
+        "A part with a long name",
+        7,
+        length,
+        width,
+        kitchen: [helpers.mill, helpers.forge][rng.below(2)],
+        material: material,
+        grain: grain,
+      )
+    )
+    wood = shop.add_offcut(
+      offcut(length * (1 + rng.below(3)) + 20, width * (1 + rng.below(3)) + 20, material: material)
+    )
+    if i % 4 < 2 {
+      shop.reserve(wood, reservation_of(shop, wood, 4, part_id: id))
+    }
+  }
+
+  shop
+}
+
+test "on any drawing, wherever it's shown, no number covers another or a part's size"
+    with test_tabs {
+  set_time_limit(120s)
+  tab = open_workshop(any_workshop(each(1, 2, 3)))
+  for medium in Medium.all {
+    show_on(tab, medium)
+    if medium == :paper { tab.set_printing(false) }
+    tab.click("Offcuts")
+    for id in 1..=6 {
+      pick(tab, id)
+      _ = check_nothing_is_covered(tab, ".bench")
+    }
+
+    open_plan(tab, medium)
+    expect check_nothing_is_covered(tab, ".screen") > 0
+    expect not tab.overflows_horizontally(css("html"))
+  }
 }
