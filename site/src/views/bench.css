@@ -43,6 +43,7 @@ figure {
   justify-content: center;
 }
 
+.measured:has(:global(.leader)) { row-gap: 1.4rem; margin-top: 0.6rem; }
 .plan:has(.partners) figure { --tallest: 11rem; }
 .parts { margin: 0.6rem 0 0; font-size: 0.82rem; text-align: center; }
 

@@ -1,11 +1,13 @@
 // The offcut that's being decided on: its drawing, and beside that the advice and the buttons.
 import icons { Icon }
+import viewport
 import ../decisions
 import ../rules/advice { Suggestion }
 import ../rules/layout { Layout }
 import ../rules/records { Tone }
 import ../state
 import ../wording
+import ./crowding
 import ./cuts { Cuts }
 import ./drawing { Drawing }
 import ./verdict { Verdict }
@@ -35,6 +37,7 @@ pub view Bench(id: Int, on.correct) {
       <Plan
         layout={layout_of(id) else Layout(offcut.extent, state.shop.kerf)}
         tone={material.tone}
+        has_partners={decisions.suggestion?.is_team() else false}
         key={id}
       />
       if decisions.suggestion is some(suggestion) and suggestion.is_team() {
@@ -90,13 +93,24 @@ view Partners(id: Int, team: Suggestion, tone: Tone) {
   </ul>
 }
 
+// How much of the window the style sheets give to all that's beside the drawing.
+table beside_drawing(window_width: Int) -> Int {
+  1120.. => 714
+  800..  => 414
+  else   => 86
+}
+
+live room = F64((viewport.width - beside_drawing(viewport.width)).clamp(200, 500))
+
 // The drawing with its measurements, and the cuts in order.
-view Plan(layout: Layout, tone: Tone) {
+view Plan(layout: Layout, tone: Tone, has_partners: Bool) {
   var lit_cut: Int? = none
+
+  live arrangement = crowding.arrange(layout, @room, if has_partners { 160.0 } else { 230.0 })
 
   <figure style.--ratio={F64(layout.board.length) / F64(layout.board.width)}>
     <div class="measured">
-      <Drawing layout={layout} tone={tone} numbers_cuts={true} lit_cut={@lit_cut}/>
+      <Drawing layout={layout} tone={tone} lit_cut={@lit_cut} arrangement={@arrangement}/>
       <span class="measure across">"{layout.board.width}"</span>
       <span class="measure along">"{layout.board.length} along the grain"</span>
     </div>

@@ -1,14 +1,15 @@
-// Finding room for the numbers and labels on a drawing that has many cuts. That's drawn at one size
-// on any screen and on paper, so it can be worked out here, in pixels at 16 to the rem.
+// Finding room for the numbers and labels on a drawing. That's worked out for one length, in pixels
+// at 16 to the rem. At any other, drawing.css scales it so that they still keep clear of each
+// other.
 import math
 import ../rules/geometry { Cut, Rect }
 import ../rules/layout { Layout, Placement }
 
-// With more cuts than this, numbers that simply sat where each cut starts would hide the parts.
-pub const most_plain_cuts = 16
+// A drawing with more cuts than this is crowded, and needs all the room that the paper has.
+const most_plain_cuts = 16
 const most_numbered_cuts = 40
 
-// It fits across A4, with a margin for numbers.
+// A crowded drawing fits across A4, with a margin for numbers.
 const widest = 640.0
 const tallest = 480.0
 const margin = 17.0
@@ -17,26 +18,53 @@ const margin = 17.0
 const radius = 7.5
 const line_height = 10.0
 const room_for_name = 90.0
+const room_for_turned = 42.0
+
+// A cut is drawn at least a pixel wide, which can move its number by this much.
+const play = 0.5
 
 pub type Lettering = stacked | in_a_row | size_only | upright | blank
 
 // The words in the middle of a part stay inside this length and width.
-pub data Label { lettering: Lettering, length: F64 = 0.0, width: F64 = 0.0 }
+pub data Label {
+  lettering: Lettering,
+  length: F64 = 0.0,
+  width: F64 = 0.0,
+  says_turned: Bool = false,
+}
 
 // How far a number is from the middle of its cut. If it's off the cut, a line joins the two.
 pub data Number { x: F64, y: F64, is_off_cut: Bool }
 
 // The labels and numbers are in the order of the layout's parts and cuts.
-pub data Arrangement { length: F64, labels: List<Label>, numbers: List<Number> }
+pub data Arrangement { length: F64, is_crowded: Bool, labels: List<Label>, numbers: List<Number> }
+
+// For a drawing that will be at least this long or this tall. It's none if that's crowded.
+pub fn arrange(layout: Layout, length: F64, height: F64) -> Arrangement? {
+  if layout.cuts.size > most_plain_cuts { return none }
+  arrange_in(layout, length, height, false)
+}
 
 // It's none unless the drawing is crowded, and yet has few enough cuts to number.
-pub fn arrange(layout: Layout) -> Arrangement? {
+pub fn arrange_crowded(layout: Layout) -> Arrangement? {
   if not most_plain_cuts < layout.cuts.size <= most_numbered_cuts { return none }
+  arrange_in(layout, widest, tallest, true)
+}
 
-  scale = min(widest / F64(layout.board.length), tallest / F64(layout.board.width))
+// A drawing that's too small for its numbers is made larger.
+fn arrange_in(layout: Layout, length: F64, height: F64, is_crowded: Bool) -> Arrangement {
+  var scale = min(length / F64(layout.board.length), height / F64(layout.board.width))
+  loop {
+    if at_scale(layout, scale, is_crowded) is some(found) { return found }
+    scale *= 1.2
+  }
+}
+
+fn at_scale(layout: Layout, scale: F64, is_crowded: Bool) -> Arrangement? {
   labels = layout.placements.map(placed => label_for(placed, scale))
   var space = Space {
     board: patch_of(layout.board.rect(), scale),
+    has_side_margins: is_crowded,
     lines: layout.cuts.map(cut => line_of(cut, layout.kerf, scale)),
   }
 
@@ -50,11 +78,11 @@ pub fn arrange(layout: Layout) -> Arrangement? {
   // The shortest cuts have the least choice, so they go first.
   var numbers = List.filled(layout.cuts.size, Number { x: 0.0, y: 0.0, is_off_cut: false })
   for i in List.filled_by(layout.cuts.size, i => i).sorted_by(i => span(layout.cuts[i])) {
-    numbers[i] = space.find_room(i)
+    numbers[i] = try space.find_room(i)
     space.taken.push(space.lines[i].spot(numbers[i].x, numbers[i].y))
   }
 
-  Arrangement { length: space.board.length, labels, numbers }
+  Arrangement { length: space.board.length, is_crowded, labels, numbers }
 }
 
 // Where there's no room for both, the size is kept and the name goes.
@@ -64,9 +92,19 @@ fn label_for(placed: Placement, scale: F64) -> Label {
   roomy = min(length - 6.0 * radius, size + room_for_name)
   if length >= size and width >= 3.0 * line_height + 4.0 {
     stacked = max(size, min(length - 2.0 * radius, size + room_for_name))
-    Label { lettering: :stacked, length: stacked, width: 2.6 * line_height }
+    Label {
+      lettering: :stacked,
+      length: stacked,
+      width: 2.6 * line_height,
+      says_turned: stacked >= size + room_for_turned,
+    }
   } else if width >= line_height and roomy >= size + 40.0 {
-    Label { lettering: :in_a_row, length: roomy, width: line_height }
+    Label {
+      lettering: :in_a_row,
+      length: roomy,
+      width: line_height,
+      says_turned: roomy >= size + room_for_turned,
+    }
   } else if width >= line_height and length >= size {
     Label { lettering: :size_only, length: size, width: line_height }
   } else if length >= line_height and width >= size {
@@ -109,16 +147,23 @@ fn span(cut: Cut) -> Int {
   if cut.direction == :rip { cut.panel.extent().length } else { cut.panel.extent().width }
 }
 
-data Space { board: Patch, lines: List<Patch>, labels: List<Patch> = [], taken: List<Patch> = [] }
+data Space {
+  board: Patch,
+  has_side_margins: Bool,
+  lines: List<Patch>,
+  labels: List<Patch> = [],
+  taken: List<Patch> = [],
+}
 
 fn Space.is_free(self, spot: Patch) -> Bool {
   @board.is_within(margin - radius, spot)
-    and not @taken.any(it => it.is_within(2.0 * radius + 0.5, spot))
-    and not @labels.any(it => it.is_within(radius, spot))
+    and (@has_side_margins or (spot.x - @board.x).abs() <= @board.length / 2.0 + play)
+    and not @taken.any(it => it.is_within(2.0 * radius + play, spot))
+    and not @labels.any(it => it.is_within(radius + play, spot))
 }
 
 // A number is best on its own cut and no other, and near where that starts.
-fn Space.find_room(self, cut: Size) -> Number {
+fn Space.find_room(self, cut: Size) -> Number? {
   line = @lines[cut]
   steps = ((line.length + line.width) / 2.0).to_int_clamped(1, 400)
   for most_lines in [1, @lines.size] {
@@ -140,6 +185,5 @@ fn Space.find_room(self, cut: Size) -> Number {
     }
   }
 
-  // A number that overlaps something is still better than none.
-  Number { x: 0.0, y: 0.0, is_off_cut: false }
+  none
 }

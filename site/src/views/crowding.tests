@@ -1,6 +1,6 @@
 // The numbers on a drawing's cuts.
 import random
-import test_tabs { BrowserTab, css, open_tab }
+import test_tabs { BoundingBox, BrowserTab, css, open_tab }
 import ../pages { open_workshop, pick }
 import ../rules/helpers { extent, four_woods, oak, offcut, part, reservation_of, with_offcuts }
 import ../rules/layout { Grain, Piece }
@@ -37,10 +37,17 @@ fn check_drawing(tab: BrowserTab, figure: Str, cuts: Int) -> Int {
   check_nothing_is_covered(tab, figure)
 }
 
+// Each element that matches has to be showing.
+fn boxes(tab: BrowserTab, selector: Str) -> List<BoundingBox> {
+  count = tab.count(css(selector))
+  found = if count == 0 { [] } else { tab.bounding_boxes(css(selector)) }
+  expect found.size == count
+  found
+}
+
 fn check_nothing_is_covered(tab: BrowserTab, holder: Str) -> Int {
-  numbers = tab.bounding_boxes(css("{holder} .cut i"))
-  labels = tab.bounding_boxes(css("{holder} .part small")).filter(it => it.width * it.height > 0.0)
-  expect numbers.size == tab.count(css("{holder} .cut i"))
+  numbers = boxes(tab, "{holder} .cut i")
+  labels = boxes(tab, "{holder} .board:has(.cut i) .part :not(.blank) > small")
   for i, number in numbers {
     (x, y, reach) =
       (number.x + number.width / 2.0, number.y + number.height / 2.0, number.width / 2.0)
@@ -117,15 +124,17 @@ test "on any board, a number is on its own cut unless a line leads there, and hi
 ) {
   var rng = random.new(seed), pieces = List<Piece>()
   board = [extent(2440, 1220), extent(2400, 150), extent(600, 900)][rng.below(3)]
-  for id in 0..6 {
+  for id in 0..1 + rng.below(8) {
     size = extent(20 + rng.below(board.length / 3), 20 + rng.below(board.width / 3))
     pieces.grow_by(1 + rng.below(6), Piece { part: id, extent: size, grain: :either_way })
   }
 
   drawn = packing.fill_best(board, 3, pieces).layout
-  expect (arrange(drawn) is not none) == (17 <= drawn.cuts.size <= 40)
+  plain = arrange(drawn, F64(64 + rng.below(480)), 224.0)
+  expect (plain is not none) == (drawn.cuts.size <= 16)
+  expect (arrange_crowded(drawn) is not none) == (17 <= drawn.cuts.size <= 40)
 
-  found = arrange(drawn) else return
+  found = (plain else arrange_crowded(drawn)) else return
   scale = found.length / F64(board.length)
   var centres = List<(F64, F64)>()
   for i, cut in drawn.cuts {
@@ -208,7 +217,7 @@ fn any_workshop(seed: Int) -> Workshop {
 test "on any drawing, wherever it's shown, no number covers another or a part's size"
     with test_tabs {
   set_time_limit(120s)
-  tab = open_workshop(any_workshop(each(1, 2, 3)))
+  tab = open_workshop(any_workshop(each(1, 2, 3, 8)))
   for medium in Medium.all {
     show_on(tab, medium)
     if medium == :paper { tab.set_printing(false) }
@@ -220,6 +229,17 @@ test "on any drawing, wherever it's shown, no number covers another or a part's 
 
     open_plan(tab, medium)
     expect check_nothing_is_covered(tab, ".screen") > 0
-    expect not tab.overflows_horizontally(css("html"))
+    if medium == :paper {
+      expect boxes(tab, ".cut i").all(it => 0.0 <= it.x <= 718.0 - it.width)
+    } else {
+      expect not tab.overflows_horizontally(css("html"))
+    }
   }
+}
+
+test "a drawing that has no room for its numbers is made larger" {
+  pegs = List.filled(16, Piece { part: 1, extent: extent(20, 10), grain: :along })
+  drawn = packing.fill_best(extent(400, 10), 3, pegs).layout
+  found = arrange(drawn, 64.0, 224.0) else panic("it has 16 cuts")
+  expect found.numbers.size == 16 and 64.0 < found.length < 300.0
 }

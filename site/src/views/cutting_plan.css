@@ -39,8 +39,9 @@ figcaption { margin: 0; color: var(--muted-foreground); font-size: 0.8rem; }
 figcaption b { color: var(--foreground); font-size: 0.95rem; }
 .reserved figcaption b { color: var(--primary-text); }
 
-/* An offcut is drawn at the scale of the new wood beside it. */
-.to-scale { width: clamp(4rem, 100% * var(--share), 100%); }
+/* An offcut is drawn at the scale of the new wood beside it, unless its numbers need more room. */
+.to-scale { width: min(100%, max(4rem, 100% * var(--share), 1px * var(--least, 0))); }
+figure:not(.crowded) .to-scale:has(:global(.leader)) { margin-block: 1.1rem; }
 .reserved :global(.board) { outline: 2px solid var(--primary-text); outline-offset: 3px; }
 
 /* A crowded drawing has one size, and a row to itself. A narrow screen scrolls it sideways. */

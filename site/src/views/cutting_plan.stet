@@ -1,11 +1,12 @@
 // Where every part of one kitchen comes from: first the new wood, then the reserved offcuts.
 import icons { Icon }
+import viewport
 import ../rules/boards
 import ../rules/quote { Line, Quote }
 import ../rules/records { Board }
 import ../state
 import ../wording
-import ./crowding
+import ./crowding { Arrangement }
 import ./cuts { Cuts }
 import ./drawing { Drawing }
 import ./sawing
@@ -49,17 +50,38 @@ view MaterialPlan(line: Line) {
   </div>
 }
 
+// The least room that cutting_plan.css gives a drawing, on this screen or on paper.
+live room_on_screen = F64(viewport.width.clamp(300, 600) - 56)
+const room_for_sheet = 448.0
+const least_length = 64.0
+const least_height = 224.0
+
+fn share_of(board: Board) -> F64 {
+  F64(board.layout.board.length) / F64(board.material.extent.length)
+}
+
+fn arrange(board: Board) -> Arrangement? {
+  whole = if board.material.form == :sheet {
+    min(@room_on_screen, room_for_sheet)
+  } else {
+    @room_on_screen
+  }
+
+  length = max(least_length, whole * min(1.0, share_of(board)))
+  crowding.arrange(board.layout, length, least_height) else crowding.arrange_crowded(board.layout)
+}
+
 view BoardPlan(board: Board, is_sawn: Bool) {
   var lit_cut: Int? = none
 
-  live arrangement = crowding.arrange(board.layout)
+  live arrangement = arrange(board)
 
   (layout, material) = (board.layout, board.material)
 
   <figure
     class={if board.is_new() { "new" } else { "reserved" }}
     class.sawn={is_sawn}
-    class.crowded={@arrangement is not none}
+    class.crowded={@arrangement?.is_crowded else false}
     tabindex="-1"
   >
     <figcaption>
@@ -77,14 +99,8 @@ view BoardPlan(board: Board, is_sawn: Bool) {
         "Sawn"
       </button>
     }
-    <div class="to-scale" style.--share={F64(layout.board.length) / F64(material.extent.length)}>
-      <Drawing
-        layout={layout}
-        tone={material.tone}
-        numbers_cuts={true}
-        lit_cut={@lit_cut}
-        arrangement={@arrangement}
-      />
+    <div class="to-scale" style.--share={share_of(board)} style.--least={@arrangement?.length}>
+      <Drawing layout={layout} tone={material.tone} lit_cut={@lit_cut} arrangement={@arrangement}/>
     </div>
     <Cuts layout={layout} lit_cut={edit @lit_cut}/>
   </figure>

@@ -20,7 +20,7 @@
 .board > div { position: absolute; }
 
 .part {
-  container-type: size;
+  container: part / size;
   display: grid;
   place-items: center;
   overflow: hidden;
@@ -46,22 +46,22 @@
 
 .part small { color: inherit; font-size: 0.9em; font-variant-numeric: tabular-nums; }
 
-@container (height < 34px) {
+@container part (height < 34px) {
   .part span { flex-direction: row; gap: 0.5em; align-items: baseline; font-size: 0.68rem; }
   .part small { flex: none; }
 }
 
-@container (height < 34px) and (width < 120px) { .part small { font-size: 0; } }
-@container (width < 110px) { .part em { font-size: 0; } }
-@container (width < 90px) { .part span { font-size: 0.68rem; } }
+@container part (height < 34px) and (width < 120px) { .part small { font-size: 0; } }
+@container part (width < 110px) { .part em { font-size: 0; } }
+@container part (width < 90px) { .part span { font-size: 0.68rem; } }
 
-@container (width < 56px) and (height > 56px) {
+@container part (width < 56px) and (height > 56px) {
   .part span { writing-mode: vertical-rl; max-width: none; max-height: 94cqh; }
 }
 
-@container (width < 28px) { .part small { font-size: 0; } }
+@container part (width < 28px) { .part small { font-size: 0; } }
 
-@container (height < 12px) or (width < 14px) or ((width < 48px) and (height <= 56px)) {
+@container part (height < 12px) or (width < 14px) or ((width < 48px) and (height <= 56px)) {
   .part span { font-size: 0; }
 }
 
@@ -87,30 +87,31 @@
 .crosscut i { left: 50%; }
 .lit i { background: var(--ember); }
 
-/* crowding.stet has found room for everything here, at just these sizes. */
-.board.crowded { --px: 0.0625rem; width: calc(var(--length) * var(--px)); }
+/* crowding.stet has found room for everything here, on a board of --length pixels. One of those is
+   now --step long. Letters and numbers never grow by more than that, so they keep their distance. */
+.arranged { container-type: inline-size; }
+.arranged > div { --step: calc(100cqw / var(--length)); --px: min(var(--step), 0.075rem); }
+.board.crowded { width: calc(var(--length) * 0.0625rem); }
+.arranged .part { container: none; }
 
-.crowded .part span {
-  flex-direction: column;
-  gap: 0;
+.arranged .part span {
   align-items: stretch;
   justify-content: center;
-  width: calc(var(--length) * var(--px));
+  width: calc(var(--length) * var(--step));
   max-width: none;
-  max-height: none;
   font-size: calc(11 * var(--px));
-  writing-mode: horizontal-tb;
 }
 
-.crowded .part small { flex: none; overflow: visible; font-size: calc(10 * var(--px)); }
-.crowded .part .in_a_row { flex-direction: row; gap: 0.4em; align-items: baseline; }
-.crowded .part .upright { width: auto; writing-mode: vertical-rl; }
-.crowded .part :is(.size_only, .upright) :is(b, em), .crowded .part .blank { display: none; }
-@container (width < 120px) { .crowded .part em { font-size: 0; } }
+.arranged .part small { flex: none; overflow: visible; font-size: calc(10 * var(--px)); }
+.arranged .part span:not(.stacked) { line-height: 1; }
+.arranged .part .in_a_row { flex-direction: row; gap: 0.4em; align-items: baseline; }
+.arranged .part .terse em { font-size: 0; }
+.arranged .part .upright { width: auto; writing-mode: vertical-rl; }
+.arranged .part :is(.size_only, .upright) b, .arranged .part .blank { display: none; }
 
-.crowded .cut i {
-  left: calc(50% + var(--x) * var(--px));
-  top: calc(50% + var(--y) * var(--px));
+.arranged .cut i {
+  left: calc(50% + var(--x) * var(--step));
+  top: calc(50% + var(--y) * var(--step));
   width: calc(15 * var(--px));
   height: calc(15 * var(--px));
   font-size: calc(10 * var(--px));
@@ -122,7 +123,7 @@
   z-index: 2;
   left: 50%;
   top: calc(50% - 2.5px);
-  width: calc(var(--length) * var(--px));
+  width: calc(var(--length) * var(--step));
   height: 5px;
   transform-origin: left;
   background: linear-gradient(var(--ember) 0 0) center / 100% 1px no-repeat;

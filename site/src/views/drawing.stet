@@ -1,15 +1,15 @@
 // A board drawn to scale, with its parts and its cuts. It's made of boxes and not of SVG, so that
-// the labels stay the same size at any scale, and the style sheet can drop those that don't fit.
+// the labels stay legible at any scale, and the style sheet can drop those that don't fit.
+// One that has an arrangement numbers all its cuts, and any other just the one that's lit.
 import ../rules/geometry { Cut, Extent, Rect }
 import ../rules/layout { Layout }
 import ../rules/records { Tone }
 import ../state
-import ./crowding { Arrangement, Number, most_plain_cuts }
+import ./crowding { Arrangement, Number }
 
 pub view Drawing(
   layout: Layout,
   tone: Tone,
-  numbers_cuts: Bool = false,
   lit_cut: Int? = none,
   arrangement: Arrangement? = none,
 ) {
@@ -18,7 +18,8 @@ pub view Drawing(
   <div
     class="board wood tone-{tone.name}"
     class.has-parts={not layout.placements.is_empty()}
-    class.crowded={arrangement is not none}
+    class.arranged={arrangement is not none}
+    class.crowded={arrangement?.is_crowded else false}
     role="img"
     aria-label={describe(layout)}
     style.--ratio={F64(board.length) / F64(board.width)}
@@ -32,7 +33,7 @@ pub view Drawing(
         rect={placed.rect}
         board={board}
       >
-        <span class={label?.lettering.name} style.--length={label?.length}>
+        <span class={label?.lettering.name} class.terse={label?.says_turned == false} style.--length={label?.length}>
           <b>{state.part_name(placed.piece.part)}</b>" "
           <small>
             {placed.piece.extent.label()}if placed.is_turned() { <em>", turned"</em> }
@@ -50,7 +51,7 @@ pub view Drawing(
       >
         if arrangement is some(it) {
           <PlacedNumber cut={i} place={it.numbers[i]}/>
-        } else if numbers_cuts and (layout.cuts.size <= most_plain_cuts or i == lit_cut) {
+        } else if i == lit_cut {
           <i>"{i + 1}"</i>
         }
       </Area>
