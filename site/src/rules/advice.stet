@@ -489,17 +489,18 @@ spec fn are_free_for(offcuts: [Int], shop: Workshop, line: Line) -> Bool {
     }
 }
 
-// Offcuts that are filled as full as they'll go take more off the list, but a pair uses up less
-// wood.
+// Offcuts that are filled right up take more off the list, so they're preferred unless fewer will
+// do.
 fn first_team(shop: Workshop, line: Line, offcuts: [Int], edit trials: Trials) -> Suggestion? {
   proved require are_free_for(offcuts, shop, line)
   claim if result is some(team) { team.is_team_from(offcuts, shop, line) }
 
   team = without_passengers(try find_team(shop, line, offcuts, edit trials), shop, line)
-  if team.layouts.size > 2
-      and team_for_one_sheet(shop, line, offcuts) is some(pair)
-      and pair.sheets_saved >= team.sheets_saved {
-    return pair
+  if team.is_team()
+      and team_for_one_sheet(shop, line, offcuts) is some(smaller)
+      and smaller.layouts.size < team.layouts.size
+      and smaller.sheets_saved >= team.sheets_saved {
+    return smaller
   }
 
   team

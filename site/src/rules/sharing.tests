@@ -108,3 +108,15 @@ test "two offcuts that can hold the parts of a sheet are offered a saving, and g
   best.reserve_in(edit shop)
   expect best.saving >= 96 and quote.quotes(shop)[0].cost() == quotes[0].cost() - best.saving
 }
+
+test "an offcut that can hold a sheet by itself is offered that, and takes no partner" (seed: u64) {
+  set_time_limit(120s)
+  var rng = random.new(seed)
+  var shop = kitchen_with_pair(edit rng) else return
+  sheets = quote.quotes(shop)[0].lines[0].purchase.sheets
+  sheet = rng.choice(sheets.filter(it => it.placements.size <= 4)) else return
+  (length, width) = rng.choice(outlines(sheet.pieces(), shop.kerf)) else return
+  id = shop.add_offcut(offcut(length, width))
+  given = advice.advise(shop, quote.quotes(shop))[id]
+  expect given.verdict == :saves
+}
