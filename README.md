@@ -20,19 +20,18 @@ offcut, a part or a kitchen. After that there's **Start afresh**, under Workshop
 - **Offcuts** has the rack, with the most valuable offcut on the bench. **Reserve** it (R), **Keep**
   it as stock (K) or **Scrap** it (S). Offcuts that only empty a sheet together are offered
   together. Stock and scrap go on being tried, and get a price tag if a new quote could use them.
-  Scrap joins no team, but emptying the pile asks first if it could save money in one. In the list
-  of cuts, the pointer or the arrow keys light up each cut.
+  Scrap joins no team. In the list of cuts, the pointer or the arrow keys light up each cut.
 - **Kitchens** has the cutting lists. Type them in, or paste them from a spreadsheet. Each line says
   how many of it are cut, and the kitchen how many of its boards are sawn.
   A pasted list's columns are name, quantity, length and width in mm, and then perhaps material and
   grain. It's refused if it has more, or a heading that isn't recognized as saying just that.
 - **Shopping list** has what's left to buy, and a cutting plan to print, with every board's cuts in
   order. That's where he ticks off each board as he saws it.
-  Up to 40 cuts are numbered on a drawing there, and up to 16 on the bench. A drawing with 17 to 40 is
-  always as wide as the paper allows, so a phone scrolls it sideways. Its numbers slide along their
-  cuts to keep clear of each other and of the parts' sizes, and one that has no room there gets a red
-  line to its cut. A small part shows its size and not its name. One that's too small for either is
-  only in the caption, and among a cluster of those the lines are hard to follow.
+  Up to 40 cuts are numbered on a drawing there, and up to 16 on the bench. The numbers slide along
+  their cuts to keep clear of each other and of the parts' sizes, and one that has no room there gets a
+  red line to its cut. A small part shows its size and not its name. A drawing with 17 to 40 cuts is
+  always as wide as the paper allows, so a phone scrolls it sideways. One with too many to number shows
+  just the number of the cut that's lit, where that starts, whatever is under it.
 - **Workshop** has the materials and their prices, the width of the saw's cut, and backups.
   A new thickness for a material that has sawn boards, or offcuts in any pile, asks which he means.
   If the old one was a mistake, all of it is relabelled and reservations stay. If it's different
@@ -51,6 +50,25 @@ workshop is offered as a download too.
 Undo (Ctrl+Z) goes back up to 100 changes, until the page is reloaded or another tab changes
 something. A form for an offcut, a part or a material isn't saved if another tab has changed that
 record since it was opened.
+
+## Wood that he needs
+
+- **Teams.** Whenever two offcuts in the queue or stock have no better use, and can hold all the parts
+  of one sheet that's to buy, they're offered as a team. **The limit is four parts:** up to that, every
+  way to share and lay them is tried, and for a sheet with more it's only a good try. If one offcut can
+  hold them all, it's offered alone. Several pairs may be offered for the same sheet, as single offcuts
+  are for the same parts.
+- **An oversize part** is one that's too big for a new sheet or board. An offcut that holds one, for any
+  kitchen, suggests that first and says why, with whatever else fits beside it. It leads the queue and
+  joins no team, and its tag says "Needed" if there's no saving to show. If other parts would save more,
+  he can choose those. Where a kitchen has several oversize parts, an offcut takes first those that the
+  fewest others could make. Making one saves no money, since it never had a price.
+- **No idle cuts.** Every cut in a new drawing gives a part on it one of its edges. When parts leave a
+  sheet, the rest close up. Reservations and sawn boards that an earlier version saved stay as they were
+  drawn, and so does a printout, until it's next redrawn.
+- **Emptying the scrap pile asks first** about any scrap that holds an oversize part, or that would be
+  offered a saving if the pile went back to the queue and he reserved each saving in turn. That takes
+  the queue's savings in order, then those in stock, and then the oversize parts that save nothing.
 
 ## Switching material
 
@@ -130,7 +148,7 @@ that's really left, but that the spares are all that's left is only tested.
   that's still whole. Each part falls free at its exact size, and is only turned if its grain may
   run either way. No part hangs off the board, is touched by the blade, or lies within the saw's
   width of another. What a cut leaves, misses and turns to dust is proved a second time for each
-  square millimetre, in terms that the sawing doesn't use. Nothing says that every cut is needed.
+  square millimetre, in terms that the sawing doesn't use. That every cut is needed is only tested.
 - **Thickness** (workshop.stet, advice.stet). A part is only suggested or reserved from an offcut of
   its own material, which is one wood at one thickness. A reservation matches that offcut's size,
   the cutting list and the saw as they are now, whatever has been edited since.
@@ -163,9 +181,14 @@ that's really left, but that the spares are all that's left is only tested.
   as drawn would save less.
 - **No usable offcut is written off** (promise.stet, advice.stet). If a part that's still needed
   fits a free offcut, there's a suggestion for that part's kitchen, and the advice isn't to scrap it
-  or only keep it. Of those that are found, the suggestion that saves the most sheets is first. The
-  queue has each offcut that awaits a decision, by verdict and then by saving. The question before the
-  scrap pile is emptied is only tested, and can miss scrap that would save money in a team.
+  or only keep it. Of those that are found, any that are for an oversize part come first, and among
+  equals in that, the one that saves the most sheets. The queue has each offcut that awaits a decision,
+  by verdict and then by saving.
+- **Wood is kept for an oversize part** (promise.stet). If one that's still needed fits a free offcut,
+  that offcut's first suggestion has an oversize part on it, it has the verdict that leads the queue,
+  and it's in no team. Which oversize part that is, and the second choice, are only tested.
+- **Offcuts that are found to hold a sheet's parts save that sheet** (sharing.stet, purchase.stet,
+  advice.stet), or another, however badly the rest would pack afresh. Finding them is only tested.
 - **An edit releases no more than it has to** (workshop.stet, workshop_edits.stet). Removing an
   offcut, a part or a kitchen releases just its own reservations, as does moving or measuring an
   offcut again. Changing a part only releases one that has that part and couldn't be made again.
@@ -216,22 +239,40 @@ each, a plain model saws up every drawing, adds up every quote and tries every s
 
 - That a thinner blade releases nothing, and that edits and reloads keep the reservations in order.
 - That an offcut saves a sheet if the drawing of the last new sheet fits on it.
-- That a team is found, that it has no scrap in it, which kitchen is first when two would save as
-  much, whether an offcut that nothing fits is to be kept or scrapped, and the reason that's given.
+- That no new drawing has an idle cut.
+- That no pair is left idle while it could empty a sheet of up to four parts, against a model that tries
+  every arrangement (sharing.tests).
+- The question before the scrap pile is emptied, against a carpenter who works through the rack
+  (scrap.tests).
+- That a larger team is found, that a team has no scrap in it, which kitchen is first when two would
+  save as much, whether an offcut that nothing fits is to be kept or scrapped, and the reason that's given.
 - That the screens are given the current workshop's quotes and advice, and the sums that they do
   themselves: the price tags, the total saved, the order's total, and the counts of unpriced parts
   and sawn boards.
 - Everything that's drawn or worded, and pasting, backups, Undo and two tabs at once.
-- That the numbers on a drawing with 17 to 40 cuts cover no size and no other number. That's measured in
-  Chromium, on screen and with the print styles. A much wider font could still touch them.
+- That the numbers on a drawing cover no size and no other number. That's measured in Chromium, on a
+  desktop, on a phone and with the print styles. A much wider font could still touch them.
 - That work outlasts a crash, for which test/killed_browser.mjs kills a real Chromium, and that what
   an earlier version saved still opens.
 
 ### Not promised
 
-Each estimate is a real cutting plan, but a cleverer one might need fewer sheets, or find a saving
-that this misses. Where an estimate is too long, an offcut can still be credited with that sheet.
-A team may not be the smallest that there is.
+The owner has accepted these limits.
+
+- **A better plan would change some estimates and savings.** Each estimate is a real cutting plan, but
+  a cleverer one might need fewer sheets. So a shorter list can cost more, an offcut can be credited
+  with a sheet that was never needed, and one can be told that it saves nothing when it could. A team
+  may not be the smallest that there is.
+- **Releasing an offcut and reserving it again can make a saving appear.** If the sheet that its parts
+  would have shared is sawn meanwhile, it's credited with a sheet that he never had to buy.
+- **Renaming a material relabels its offcuts** without asking. Only a new thickness asks which he means.
+- **Thin parts have no label.** One that's too small for its size is only in the caption, and among a
+  cluster of those the numbers' lines are hard to follow.
+- **Narrow leftovers aren't offered** when a board is sawn, even if another quote could use them. That's
+  anything under the size that's worth keeping, below. He can add one by hand.
+- **Freeing a part's grain releases its offcut,** with a notice, though the drawing would still do.
+- **A printed page may not name its kitchen or material,** and each material of each kitchen numbers its
+  sheets from 1, so loose pages can be mixed up.
 
 The packing starts from rules of thumb, and then searches for a plan with fewer sheets. **The search's
 limit** is 40,000 moves of a part, for each material of each kitchen. A list of under 20 parts gets 100
@@ -253,7 +294,9 @@ With five kitchens, 1,000 different parts in three materials and 60 offcuts, a d
 0.7 without the search. With all of them in one material it took 1 to 2 seconds, with or without it.
 A team of twenty small offcuts adds about a second. Marking a board sawn took 0.2 to 0.6 seconds, and
 decisions got quicker as boards were sawn. Previewing a switch took 0.1 to 0.2 seconds and making it
-0.3 to 0.5, even with all the parts in one kitchen.
+0.3 to 0.5, even with all the parts in one kitchen. The question before the scrap pile is emptied works
+out the advice again for each saving, and took 1.4 to 1.8 seconds. That was nearly 4 with all the parts
+in one material, and 7 with 150 offcuts. The page doesn't answer meanwhile.
 
 ## What the brief left open
 
@@ -272,12 +315,12 @@ decisions got quicker as boards were sawn. Previewing a switch took 0.1 to 0.2 s
 ## The code
 
 site/src/rules has no vars or views. Read it in this order: geometry, layout, packing, squeeze,
-purchase, records, workshop, quote, boards, switching, trial and advice. workshop_sawing marks a board
-and keeps the rest of its plan as a printout, and quote_basis decides whether that still stands.
-saw_laws, promise and the _proofs files are only there to be proved. state.stet saves the workshop and
-derives the rest, saved_texts.stet finds what else the browser holds, decisions.stet follows the bench,
-and site/src/views draws it all. There, crowding.stet finds room for the numbers on a drawing with many
-cuts.
+purchase, records, workshop, quote, boards, switching, trial, sharing, advice and scrap.
+workshop_sawing marks a board and keeps the rest of its plan as a printout, and quote_basis decides
+whether that still stands. saw_laws, promise and the _proofs files are only there to be proved.
+state.stet saves the workshop and derives the rest, saved_texts.stet finds what else the browser holds,
+decisions.stet follows the bench, and site/src/views draws it all. There, crowding.stet finds room for
+the numbers on a drawing.
 
 It uses Stet's look, data_table, dialog, menus, tabs, toasts, tooltips, shortcuts, uploads, icons and
 undo. It leaves these parts, which might seem to fit:

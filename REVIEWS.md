@@ -1,5 +1,8 @@
 # Reviews
 
+Bugs 1 to 4 below have since been fixed, and so has "The only wood that can make a part isn't kept for
+it". The owner has accepted the other points, which README.md gives as limits.
+
 ## 2027-01-09, at c2172ae
 
 I read the views and the rules, but for the search's insides and the proof steps, and drove the built
