@@ -166,6 +166,8 @@ pub fn Layout.sawn_again(self, board: Extent, kerf: Kerf) -> Layout? {
   // For each of the new spares, this has the panel that it stands for in the old layout.
   var again = Layout(board, kerf), origins: List<Rect?> = [@board.rect()]
   for cut in @cuts {
+    invariant origins.size == again.spares.size
+
     index = origins.find(cut.panel) else continue
     if needs.get(cut.near()) is some(near) {
       again.trim(index, cut.direction, if cut.direction == :rip { near.width } else { near.length })
@@ -178,6 +180,8 @@ pub fn Layout.sawn_again(self, board: Extent, kerf: Kerf) -> Layout? {
   }
 
   for placed in @placements {
+    invariant origins.size <= again.spares.size
+
     spot = Spot {
       spare: try origins.find(placed.rect),
       extent: placed.rect.extent(),
