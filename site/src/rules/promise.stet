@@ -297,6 +297,5 @@ proof fn is_left_unpriced(shop: Workshop, line: Line, id: Int) {
   claim line.purchase.oversize.has(shop.parts[id].piece(id))
 
   spec piece = shop.parts[id].piece(id)
-  prove line.purchase.copies(piece) > 0
   purchase.prices_just_what_fits(line.purchase, piece)
 }

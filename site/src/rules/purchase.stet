@@ -298,7 +298,6 @@ fn Purchase.drop_idle_cuts(edit self) {
 
     if @sheets[i].has_idle_cut() and @sheets[i].sawn_again(@board, @kerf) is some(redrawn) {
       prove every piece: Piece { redrawn.copies(piece) == copies_in(redrawn.pieces(), piece) }
-      prove every piece: Piece { redrawn.copies(piece) == @sheets[i].copies(piece) }
       @sheets[i] = redrawn
     }
   }

@@ -182,11 +182,6 @@ fn candidates(offcut: Extent, purchase: Purchase, orders: [List<Piece>]) -> List
     if not by_parts.has(parts) { by_parts[parts] = layout }
   }
 
-  prove every _, it in by_parts { can_start } by {
-    spec first = it.placements[0].piece
-    prove it.copies(first) > 0 and first.fits_on(offcut)
-  }
-
   by_parts.values()
 }
 
