@@ -214,6 +214,7 @@ pub spec fn Advice.is_sound(self, id: Int, shop: Workshop, lines: [Line]) -> Boo
     }
 }
 
+// Whether it takes no offcut that holds an oversize part.
 pub spec fn Suggestion.spares_oversize(self, shop: Workshop, lines: [Line]) -> Bool {
   every id, _ in @layouts {
     shop.offcuts.get(id) is some(offcut) and not holds_oversize(offcut, lines)
@@ -221,10 +222,19 @@ pub spec fn Suggestion.spares_oversize(self, shop: Workshop, lines: [Line]) -> B
 }
 
 pub fn advise(shop: Workshop, quotes: [Quote]) -> Map<Int, Advice> {
+  claim every id: Int {
+    result.has(id) == (shop.offcuts.has(id) and not shop.reservations.has(id))
+  }
+
+  claim every id, given in result {
+    given.is_sound(id, shop, quotes.flat_map(quote => quote.lines)) and given.has_best_first()
+  }
+
   var trials = Trials()
   advise_again(shop, quotes, edit trials)
 }
 
+// The same advice, without repeating any trial that has been made.
 pub fn advise_again(shop: Workshop, quotes: [Quote], edit trials: Trials) -> Map<Int, Advice> {
   claim every id: Int {
     result.has(id) == (shop.offcuts.has(id) and not shop.reservations.has(id))

@@ -1,5 +1,5 @@
 // Which scrap he'd be sorry to have burned.
-import ./advice { Advice, Suggestion }
+import ./advice { Advice }
 import ./quote { Quote }
 import ./trial { Trials }
 import ./workshop { Workshop }

@@ -1,6 +1,6 @@
 // What the bench offers for wood that he'd be sorry to lose.
 import test_tabs { BrowserTab, css }
-import ../pages { advice_shown, bay, open_workshop, pick }
+import ../pages { advice_shown, bay, open_workshop }
 import ../rules/helpers { doors_and_shelves, forge, mill, oak, offcut, part, with_offcuts }
 import ../rules/records { Offcut, Pile }
 import ../rules/workshop { Workshop }

@@ -33,7 +33,11 @@ pub view Drawing(
         rect={placed.rect}
         board={board}
       >
-        <span class={label?.lettering.name} class.terse={label?.says_turned == false} style.--length={label?.length}>
+        <span
+          class={label?.lettering.name}
+          class.terse={label?.says_turned == false}
+          style.--length={label?.length}
+        >
           <b>{state.part_name(placed.piece.part)}</b>" "
           <small>
             {placed.piece.extent.label()}if placed.is_turned() { <em>", turned"</em> }
