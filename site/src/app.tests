@@ -1,6 +1,5 @@
-import json
 import test_tabs { BrowserTab, css, open_tab }
-import ./pages { advice_shown, bay, open_workshop, pick }
+import ./pages { advice_shown, bay, open_workshop, pick, save_elsewhere }
 import ./rules/helpers { forge, offcut, part, reservation_of, sides, thin, workshop_with }
 
 with test_tabs
@@ -123,7 +122,7 @@ test "a team is refused whole if another tab has just taken one of its offcuts" 
 
   // The page has yet to hear of this, so the bench still offers both.
   shop.move_offcut(2, :scrap)
-  tab.store(:unsent, "workshop", json.encode(shop), is_heard: false)
+  save_elsewhere(tab, shop, is_heard: false)
   tab.click("Reserve both")
   expect tab.is_visible("That layout no longer suits the offcut, so nothing was reserved.")
   expect bay(tab, "reserved") == ""
@@ -286,7 +285,7 @@ test "Undo doesn't erase an offcut that another tab has only just added" {
 
   shop.move_offcut(1, :stock)
   _ = shop.add_offcut(offcut(900, 600))
-  tab.store(:unsent, "workshop", json.encode(shop), is_heard: false)
+  save_elsewhere(tab, shop, is_heard: false)
   tab.click("Undo")
   tab.reload()
   expect (bay(tab, "queue"), bay(tab, "stock")) == ("2", "1")

@@ -1,7 +1,6 @@
 // Two tabs at once. Whatever this tab was in the middle of, what the other has saved stays saved.
-import json
 import test_tabs { BrowserTab, css }
-import ./pages { open_workshop, saved_in }
+import ./pages { open_workshop, save_elsewhere, saved_in }
 import ./rules/helpers { extent, offcut, sides, thick, workshop_with }
 import ./rules/records { Material, Part }
 
@@ -55,7 +54,7 @@ fn start_rewording(record: Record, tab: BrowserTab) {
 fn remeasure_elsewhere(record: Record, tab: BrowserTab, is_heard: Bool) -> Workshop {
   var saved = saved_in(tab)
   remeasure(record, edit saved)
-  tab.store(:unsent, "workshop", json.encode(saved), is_heard: is_heard)
+  save_elsewhere(tab, saved, is_heard: is_heard)
   saved
 }
 

@@ -1,10 +1,9 @@
 import test_tabs { BrowserTab, css }
-import ../pages { advice_shown, bay, open_workshop }
+import ../pages { advice_shown, bay, open_workshop, rows }
 import ../rules/helpers { offcut, one_panel_cut, workshop_with }
 
 with test_tabs
 
-fn rows(tab: BrowserTab) -> List<Text> { tab.texts(css("tbody tr:has(button)")) }
 fn cost(tab: BrowserTab) -> List<Text> { tab.texts(css(".quote .cost")) }
 
 // Mill needs seven sides, and one of them is reserved from offcut 1.

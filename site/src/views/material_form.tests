@@ -1,6 +1,5 @@
-import json
 import test_tabs { BrowserTab, css }
-import ../pages { bay, open_workshop, pick, saved_in }
+import ../pages { bay, open_workshop, pick, rows, save_elsewhere, saved_in }
 import ../rules/helpers {
   extent, offcut, one_panel_cut, reservation_of, thick, thin, workshop_with,
 }
@@ -27,7 +26,7 @@ fn save_ply(tab: BrowserTab, thickness: Str) {
 
 fn price_list(tab: BrowserTab) -> List<Text> {
   tab.click("Workshop")
-  tab.texts(css("tbody tr:has(button)")).map(row => row.replace(" 2440 × 1220 sheet", ""))
+  rows(tab).map(row => row.replace(" 2440 × 1220 sheet", ""))
 }
 
 // Both offcuts and the side are of this material, the reservation stands, and it saves this much.
@@ -99,7 +98,7 @@ test "a name and thickness that another material has are refused, even if it has
   tab = open_workshop(shop)
   save_ply(tab, "15")
   _ = shop.add_material(Material { ..shop.materials[thick], thickness: 15 })
-  tab.store(:unsent, "workshop", json.encode(shop))
+  save_elsewhere(tab, shop)
   tab.click(each(mistake, different_stock))
   expect tab.is_visible("There's already a 15 mm birch ply.")
   tab.click("Save")
@@ -115,7 +114,7 @@ test "an offcut that another tab has only just added isn't relabelled before he'
 
   tab = open_workshop(shop)
   _ = shop.add_offcut(offcut(900, 600))
-  tab.store(:unsent, "workshop", json.encode(shop), is_heard: false)
+  save_elsewhere(tab, shop, is_heard: false)
   save_ply(tab, "15")
   if is_asked { tab.click(mistake) }
   expect saved_in(tab) == shop
@@ -129,7 +128,7 @@ test "he's asked about a thickness that only sawn boards have, even if another t
   shop.remove_offcut(1)
   is_heard = each(true, false)
   tab = open_workshop(helpers.two_panels())
-  tab.store(:unsent, "workshop", json.encode(shop), is_heard: is_heard)
+  save_elsewhere(tab, shop, is_heard: is_heard)
   save_ply(tab, "15")
   expect saved_in(tab) == shop
   if not is_heard { tab.click("Save") }

@@ -1,8 +1,7 @@
 // A kitchen on its way through the saw, read back from the page.
-import json
 import random
 import test_tabs { BrowserTab, css, open_tab, wait }
-import ../pages { advice_shown, bay, open_workshop, pick, saved_in }
+import ../pages { advice_shown, bay, open_workshop, pick, rows, save_elsewhere, saved_in }
 import ../rules/helpers {
   extent, forge, four_woods, offcut, one_panel_cut, panels, part, thick, two_panels, workshop_with,
 }
@@ -107,8 +106,7 @@ test "an offcut can save only the sheet that isn't sawn, and saves it still once
   tab.click("Save")
   expect tab.is_visible("2 of these are cut, so the quantity can't be lower. Enter 2 or more.")
   tab.click("Close")
-  expect tab.texts(css("tbody tr:has(button)"))
-    == ["Panel 2 1500 1220 18 mm birch ply Along 2 of 2"]
+  expect rows(tab) == ["Panel 2 1500 1220 18 mm birch ply Along 2 of 2"]
 }
 
 test "a sawn sheet keeps its drawing and its price, whatever happens to the saw and the material" {
@@ -152,7 +150,7 @@ test "work that this tab hasn't heard of holds a board up only if it has sawn or
     :other_sawn => helpers.saw(edit shop, :new(1))
   }
 
-  tab.store(:unsent, "workshop", json.encode(shop), is_heard: false)
+  save_elsewhere(tab, shop, is_heard: false)
   tab.click("It's sawn")
   if meanwhile == :other_sawn {
     expect numbers_shown(tab) == ["No. 2 937 × 1220 18 mm birch ply Left from sheet 2 of Mill"]
@@ -212,7 +210,7 @@ test "the leftovers of every material are in one list, and one that's kept can s
 test "a kitchen isn't built from a list that has a board which another tab has since sawn" {
   tab = open_workshop(two_panels())
   mark_as_built(tab)
-  tab.store(:unsent, "workshop", json.encode(one_panel_cut()), is_heard: each(true, false))
+  save_elsewhere(tab, one_panel_cut(), is_heard: each(true, false))
   tab.click("It's built")
   expect tab.has_text(css(".toasts"), "Another tab has sawn or redrawn that")
   expect saved_in(tab) == one_panel_cut()

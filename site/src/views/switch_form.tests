@@ -1,7 +1,6 @@
 // Switching a kitchen's material, read back from the page.
-import json
 import test_tabs { BrowserTab, css, open_tab }
-import ../pages { advice_shown, bay, open_workshop, pick, saved_in }
+import ../pages { advice_shown, bay, open_workshop, pick, rows, save_elsewhere, saved_in }
 import ../rules/helpers {
   birch, forge, four_woods, mdf, mill, oak, offcut, panels_and_stile, part, reservation_of, thin,
   workshop_with,
@@ -19,7 +18,6 @@ fn choices(tab: BrowserTab) -> List<List<Text>> {
 }
 
 fn outlook(tab: BrowserTab) -> List<Text> { tab.texts(css(".outlook dd, .outlook p")) }
-fn rows(tab: BrowserTab) -> List<Text> { tab.texts(css("tbody tr:has(button)")) }
 fn cost(tab: BrowserTab) -> List<Text> { tab.texts(css(".quote .cost, .quote .warning")) }
 
 test "he sees the cost in MDF and cancels, then switches, and one Undo puts it back" {
@@ -190,7 +188,7 @@ test "a cost that's out of date isn't confirmed, and he's shown the new one" {
   tab = open_workshop(shop)
   open_form(tab)
   shop.change_part(7, Part { ..shop.parts[7], quantity: 3 })
-  tab.store(:unsent, "workshop", json.encode(shop), is_heard: false)
+  save_elsewhere(tab, shop, is_heard: false)
   expect outlook(tab) == ["£230.00", "£118.00"]
   tab.click("Switch")
   expect saved_in(tab) == shop and tab.is_visible(state.explain(:not_as_previewed))
@@ -226,7 +224,7 @@ test "if another tab makes the switch impossible, nothing changes and he's told 
   }
 
   is_heard = each(true, false)
-  tab.store(:unsent, "workshop", json.encode(shop), is_heard: is_heard)
+  save_elsewhere(tab, shop, is_heard: is_heard)
   if not is_heard { tab.click("Switch") }
   expect outlook(tab) == [reason] and tab.is_disabled("Switch") and saved_in(tab) == shop
 }

@@ -1,10 +1,8 @@
 import test_tabs { BrowserTab, css }
-import ../pages { bay, open_workshop }
+import ../pages { bay, open_workshop, rows }
 import ../rules/helpers { offcut, workshop_with }
 
 with test_tabs
-
-fn rows(tab: BrowserTab) -> List<Text> { tab.texts(css("tbody tr:has(button)")) }
 
 // Two of Mill's eight sides are reserved from an offcut with just 3 mm to spare.
 fn open_with_tight_fit() -> BrowserTab {
