@@ -1,6 +1,6 @@
 import test_tabs { BrowserTab, css, open_tab }
 import ./pages { advice_shown, bay, open_workshop, pick, save_elsewhere }
-import ./rules/helpers { forge, offcut, part, reservation_of, sides, thin, workshop_with }
+import ./rules/helpers { forge, offcut, part, reserve, sides, thin_ply, workshop_with }
 
 with test_tabs
 
@@ -12,7 +12,7 @@ test "a first visit opens on the sample, with its most valuable offcut drawn" {
 }
 
 test "the drawing and the cuts show where each part lies, with the blade between them" {
-  tab = open_workshop(workshop_with(2, [offcut(2000, 800)]))
+  tab = open_workshop(workshop_with([sides(2)], [offcut(2000, 800)]))
   expect tab.texts(css(".bench .part")) == ["Side 720 × 560", "Side 720 × 560"]
   expect tab.attribute(css(".bench .part:nth-child(2)"), "style")
     == "left: 36.15%; top: 0%; width: 36%; height: 70%;"
@@ -25,28 +25,28 @@ test "the drawing and the cuts show where each part lies, with the blade between
 }
 
 test "reserving one offcut changes the advice on the next, and releasing it changes that back" {
-  tab = open_workshop(workshop_with(7, [offcut(800, 600), offcut(800, 600)]))
-  expect tab.texts(css(".tag")) == ["£60", "£60"]
+  tab = open_workshop(workshop_with([sides(7)], [offcut(800, 600), offcut(800, 600)]))
+  expect tab.texts(css(".tag")) == ["£96", "£96"]
   expect advice_shown(tab)
-    == ["Saves £60.00", "Cut these parts from it, and Mill needs 1 sheet less."]
+    == ["Saves £96.00", "Cut these parts from it, and Mill needs 1 sheet less."]
 
   tab.click("Reserve")
-  expect tab.is_visible("Reserved No. 1 for Mill, saving £60.00.")
+  expect tab.is_visible("Reserved No. 1 for Mill, saving £96.00.")
   expect (bay(tab, "queue"), bay(tab, "reserved")) == ("2", "1") and tab.count(css(".tag")) == 0
   expect advice_shown(tab)
     == ["Saves nothing yet", "These parts fit, but Mill would still need just as many sheets."]
 
   pick(tab, 1)
   expect advice_shown(tab)
-    == ["Mill", "Its parts are off the shopping list. Reserving it saved 1 sheet, worth £60.00."]
+    == ["Mill", "Its parts are off the shopping list. Reserving it saved 1 sheet, worth £96.00."]
   tab.click("Release")
-  expect tab.texts(css(".tag")) == ["£60", "£60"]
+  expect tab.texts(css(".tag")) == ["£96", "£96"]
 }
 
 test "offcuts that only save together are reserved together, and undone together" {
-  tab = open_workshop(workshop_with(8, [offcut(800, 600), offcut(800, 600)]))
+  tab = open_workshop(workshop_with([sides(8)], [offcut(800, 600), offcut(800, 600)]))
   expect advice_shown(tab) == [
-    "Saves £60.00",
+    "Saves £96.00",
     "It saves nothing alone. Reserve it with No. 2, and Mill needs 1 sheet less.",
   ]
   expect tab.texts(css(".partners p")) == ["With No. 2: 1 × Side (720 × 560)"]
@@ -59,10 +59,10 @@ test "offcuts that only save together are reserved together, and undone together
 }
 
 test "he can give an offcut to another kitchen than the one that's suggested" {
-  var shop = workshop_with(6, [offcut(800, 600)])
-  _ = shop.add_part(part("Shelf", 1, 300, 200, kitchen: forge))
-  tab = open_workshop(shop)
-  expect tab.texts(css(".options button")) == ["Forge saves £60", "Mill no saving"]
+  tab = open_workshop(
+    workshop_with([sides(6), part("Shelf", 1, 300, 200, kitchen: forge)], [offcut(800, 600)])
+  )
+  expect tab.texts(css(".options button")) == ["Forge saves £96", "Mill no saving"]
   expect tab.texts(css(".bench .part")) == ["Shelf 300 × 200"]
 
   tab.click("Mill no saving")
@@ -72,11 +72,12 @@ test "he can give an offcut to another kitchen than the one that's suggested" {
 }
 
 test "offcuts that nothing fits are kept or scrapped, and stay put after a reload" {
-  tab = open_workshop(workshop_with(1, [
-    offcut(100, 100),
-    offcut(800, 600, material: thin),
-    offcut(600, 800),
-  ]))
+  tab = open_workshop(
+    workshop_with(
+      [sides(1)],
+      [offcut(100, 100), offcut(800, 600, material: thin_ply), offcut(600, 800)],
+    )
+  )
   expect advice_shown(tab)
     == ["Worth keeping", "No kitchen has a part in 6 mm ply. It's big enough to suit a later job."]
   expect tab.is_disabled("Reserve")
@@ -90,9 +91,9 @@ test "offcuts that nothing fits are kept or scrapped, and stay put after a reloa
 }
 
 test "a useful offcut on the scrap pile still shows its worth, and can be rescued" {
-  tab = open_workshop(workshop_with(7, [offcut(800, 600)]))
+  tab = open_workshop(workshop_with([sides(7)], [offcut(800, 600)]))
   tab.click("Scrap")
-  expect tab.texts(css(".bay-scrap .tag")) == ["£60"]
+  expect tab.texts(css(".bay-scrap .tag")) == ["£96"]
   pick(tab, 1)
   tab.click("Back to the queue")
   tab.click("Reserve")
@@ -100,13 +101,14 @@ test "a useful offcut on the scrap pile still shows its worth, and can be rescue
 }
 
 test "a double click decides on one offcut, and not on the next as well" {
-  tab = open_workshop(workshop_with(1, [offcut(100, 100), offcut(100, 100)]))
+  tab = open_workshop(workshop_with([sides(1)], [offcut(100, 100), offcut(100, 100)]))
   tab.double_click("Scrap")
   expect (bay(tab, "queue"), bay(tab, "scrap")) == ("2", "1")
 }
 
 test "two tabs see each other's reservations, and Undo doesn't erase the other's" {
-  first = open_workshop(workshop_with(1, [offcut(800, 600), offcut(800, 600), offcut(9, 9)]))
+  first =
+    open_workshop(workshop_with([sides(1)], [offcut(800, 600), offcut(800, 600), offcut(9, 9)]))
   second = open_tab("/")
   pick(second, 3)
   second.click("Scrap")
@@ -117,7 +119,7 @@ test "two tabs see each other's reservations, and Undo doesn't erase the other's
 }
 
 test "a team is refused whole if another tab has just taken one of its offcuts" {
-  var shop = workshop_with(8, [offcut(800, 600), offcut(800, 600)])
+  var shop = workshop_with([sides(8)], [offcut(800, 600), offcut(800, 600)])
   tab = open_workshop(shop)
 
   // The page has yet to hear of this, so the bench still offers both.
@@ -131,57 +133,61 @@ test "a team is refused whole if another tab has just taken one of its offcuts" 
 }
 
 test "reservations keep their order through a reload, so the same offcut keeps the credit" {
-  var shop = workshop_with(8, [offcut(800, 600), offcut(800, 600)])
-  for id in [2, 1] { shop.reserve(id, reservation_of(shop, id, 1)) }
+  var shop = workshop_with([sides(8)], [offcut(800, 600), offcut(800, 600)])
+  for id in [2, 1] { reserve(edit shop, id, 1, "Side") }
   tab = open_workshop(shop)
   tab.click("Workshop")
   tab.type("Currency", "Euros (€)")
   tab.reload()
   expect bay(tab, "reserved") == "2 1"
   pick(tab, 1)
-  expect tab.has_text(css(".reason"), "Reserving it saved 1 sheet, worth €60.00.")
+  expect tab.has_text(css(".reason"), "Reserving it saved 1 sheet, worth €96.00.")
 }
 
 test "a quote's cost falls by whole sheets, and only that kitchen's does" {
-  var shop = workshop_with(7, [offcut(800, 600), offcut(800, 600)])
-  _ = shop.add_part(part("Back", 1, 700, 500, material: thin))
-  _ = shop.add_part(part("Worktop", 1, 2400, 650, kitchen: forge))
-  tab = open_workshop(shop)
-  expect tab.texts(css(".quote .cost")) == ["£145.00", "£60.00"]
+  tab = open_workshop(
+    workshop_with(
+      [
+        sides(7),
+        part("Back", 1, 700, 500, material: thin_ply),
+        part("Worktop", 1, 2400, 650, kitchen: forge),
+      ],
+      [offcut(800, 600), offcut(800, 600)],
+    )
+  )
+  expect tab.texts(css(".quote .cost")) == ["£217.00", "£96.00"]
   expect tab.texts(css(".change b")) == ["2 sheets", "1 sheet"]
   expect tab.attribute(css(".change dd:first-of-type .meter"), "aria-label") == "Used: 82%, 14%"
   expect tab.attribute(css(".change dd:last-of-type .meter"), "aria-label") == "Used: 82%"
 
   tab.click("Reserve")
   tab.click("Reserve")
-  expect tab.texts(css(".quote .cost")) == ["£85.00", "£60.00"]
+  expect tab.texts(css(".quote .cost")) == ["£121.00", "£96.00"]
   expect tab.texts(css(".quote .what")) == ["1 × 18 mm ply", "1 × 6 mm ply", "1 × 18 mm ply"]
-  expect tab.texts(css(".quote .price")) == ["£60.00", "£25.00", "£60.00"]
-  expect tab.texts(css(".quote .saving")) == ["Was £145.00. Offcuts save £60.00."]
+  expect tab.texts(css(".quote .price")) == ["£96.00", "£25.00", "£96.00"]
+  expect tab.texts(css(".quote .saving")) == ["Was £217.00. Offcuts save £96.00."]
   expect tab.count(css(".quote .saved")) == 1
-  expect tab.texts(css(".total")) == ["£60.00 saved on open quotes"]
-  expect tab.is_visible("2 reserved offcuts take £60.00 off the quotes.")
+  expect tab.texts(css(".total")) == ["£96.00 saved on open quotes"]
+  expect tab.is_visible("2 reserved offcuts take £96.00 off the quotes.")
   tab.click("See what's left to buy")
-  expect tab.is_visible("Total £145.00")
+  expect tab.is_visible("Total £217.00")
 }
 
 test "a quote says when it leaves out a part that's too big to price" {
-  var shop = workshop_with(1, [])
-  _ = shop.add_part(part("Worktop", 2, 3000, 600))
-  tab = open_workshop(shop)
+  tab = open_workshop(workshop_with([sides(1), part("Worktop", 2, 3000, 600)]))
   expect tab.is_visible("The rack is empty")
   expect tab.texts(css(".quote .warning"))
     == ["This leaves out 2 parts too big to come from a new sheet or board."]
 }
 
 test "when the queue is clear, it points out stock that would save money" {
-  tab = open_workshop(workshop_with(7, [offcut(800, 600)]))
+  tab = open_workshop(workshop_with([sides(7)], [offcut(800, 600)]))
   tab.click("Keep")
   expect tab.is_visible("Take another look at No. 1, which could still save money.")
 }
 
 test "the queue can be worked through with the keys" {
-  tab = open_workshop(workshop_with(1, [offcut(800, 600), offcut(500, 500), offcut(9, 9)]))
+  tab = open_workshop(workshop_with([sides(1)], [offcut(800, 600), offcut(500, 500), offcut(9, 9)]))
   for key in ["r", "r", "k", "s"] { tab.press(key) }
   expect (bay(tab, "reserved"), bay(tab, "stock"), bay(tab, "scrap")) == ("1", "2", "3")
   tab.press("ctrl+z")
@@ -189,7 +195,7 @@ test "the queue can be worked through with the keys" {
 }
 
 test "emptying the scrap pile asks first only if there's money on it" {
-  tab = open_workshop(workshop_with(7, [offcut(800, 600), offcut(9, 9)]))
+  tab = open_workshop(workshop_with([sides(7)], [offcut(800, 600), offcut(9, 9)]))
   pick(tab, 2)
   tab.click("Scrap")
   tab.click("Empty the scrap pile")
@@ -206,16 +212,16 @@ test "emptying the scrap pile asks first only if there's money on it" {
 }
 
 test "a part that's turned says so, and is drawn that way round" {
-  var shop = workshop_with(1, [offcut(400, 1000)])
-  _ = shop.add_part(part("Back", 1, 500, 300, grain: :either_way))
-  tab = open_workshop(shop)
+  tab = open_workshop(
+    workshop_with([sides(1), part("Back", 1, 500, 300, grain: :either_way)], [offcut(400, 1000)])
+  )
   expect tab.texts(css(".bench .part")) == ["Back 500 × 300, turned"]
   expect tab.attribute(css(".bench .part"), "style")
     == "left: 0%; top: 0%; width: 75%; height: 50%;"
 }
 
 test "a long row of sheets is cut short, and still adds up" {
-  tab = open_workshop(workshop_with(61, [offcut(800, 600)]))
+  tab = open_workshop(workshop_with([sides(61)], [offcut(800, 600)]))
   expect tab.texts(css(".change b")) == ["11 sheets", "10 sheets"]
   expect tab.texts(css(".change .skipped")) == ["7 +", "7 +"]
   expect (tab.count(css(".change .sheet")), tab.count(css(".change .saved"))) == (8, 1)
@@ -240,28 +246,29 @@ test "nothing that's pressed or typed at random breaks the page" {
 }
 
 test "a later rip is measured from its own panel, and its blade is drawn where it cuts" {
-  var shop = workshop_with(1, [offcut(400, 1000)])
-  _ = shop.add_part(part("Shelf", 2, 400, 300))
-  tab = open_workshop(shop)
+  tab = open_workshop(workshop_with([sides(1), part("Shelf", 2, 400, 300)], [offcut(400, 1000)]))
   expect tab.texts(css(".cuts li")) == ["Rip 300 from 400 × 1000", "Rip 300 from 400 × 697"]
   expect tab.attribute(css(".bench .cut:last-child"), "style")
     == "left: 0%; top: 60.3%; width: 100%; height: 0.3%;"
 }
 
 test "one offcut can save two sheets, and the total adds up every kitchen" {
-  var shop = workshop_with(7, [offcut(3000, 1220), offcut(400, 400)])
-  _ = shop.add_part(part("Back", 1, 400, 400, kitchen: forge))
-  tab = open_workshop(shop)
+  tab = open_workshop(
+    workshop_with(
+      [sides(7), part("Back", 1, 400, 400, kitchen: forge)],
+      [offcut(3000, 1220), offcut(400, 400)],
+    )
+  )
   expect advice_shown(tab)
-    == ["Saves £120.00", "Cut these parts from it, and Mill needs 2 sheets less."]
+    == ["Saves £192.00", "Cut these parts from it, and Mill needs 2 sheets less."]
   tab.click("Reserve")
   tab.click("Reserve")
-  expect tab.texts(css(".total strong")) == ["£180.00"]
+  expect tab.texts(css(".total strong")) == ["£288.00"]
   expect tab.texts(css(".quote .cost")) == ["£0.00", "£0.00"]
 }
 
 test "saving a form doesn't put back what another tab has corrected since it was opened" {
-  first = open_workshop(workshop_with(7, []))
+  first = open_workshop(workshop_with([sides(7)]))
   second = open_tab("/")
   for tab in [first, second] {
     tab.click("Kitchens")
@@ -275,11 +282,11 @@ test "saving a form doesn't put back what another tab has corrected since it was
   expect first.is_visible(
     "Another tab has changed that, so this wasn't saved. Close it and open it again."
   )
-  expect second.texts(css(".quote .cost")) == ["£180.00"]
+  expect second.texts(css(".quote .cost")) == ["£288.00"]
 }
 
 test "Undo doesn't erase an offcut that another tab has only just added" {
-  var shop = workshop_with(7, [offcut(800, 600)])
+  var shop = workshop_with([sides(7)], [offcut(800, 600)])
   tab = open_workshop(shop)
   tab.click("Keep")
 
@@ -292,7 +299,7 @@ test "Undo doesn't erase an offcut that another tab has only just added" {
 }
 
 test "Undo still works when the browser has no room to save" {
-  tab = open_workshop(workshop_with(7, [offcut(800, 600)]))
+  tab = open_workshop(workshop_with([sides(7)], [offcut(800, 600)]))
   tab.set_storage_full(true)
   tab.click("Scrap")
   tab.click("Undo")
@@ -300,16 +307,16 @@ test "Undo still works when the browser has no room to save" {
 }
 
 test "keeping an offcut that's reserved says that it's no longer reserved" {
-  tab = open_workshop(workshop_with(7, [offcut(800, 600)]))
+  tab = open_workshop(workshop_with([sides(7)], [offcut(800, 600)]))
   tab.click("Reserve")
   pick(tab, 1)
   tab.click("Keep")
-  expect tab.texts(css(".quote .cost"))[0] == "£120.00"
+  expect tab.texts(css(".quote .cost"))[0] == "£192.00"
   expect tab.is_visible("That released No. 1, so its parts are back on the shopping list.")
 }
 
 test "whichever way a reserved offcut leaves the bench, he's told that its parts have to be bought" {
-  tab = open_workshop(workshop_with(7, [offcut(800, 600), offcut(9, 9)]))
+  tab = open_workshop(workshop_with([sides(7)], [offcut(800, 600), offcut(9, 9)]))
   tab.click("Reserve")
   pick(tab, each(1, 2))
   is_reserved = tab.count(css(".verdict .main", text: "Release")) == 1
@@ -321,16 +328,12 @@ test "whichever way a reserved offcut leaves the bench, he's told that its parts
 }
 
 test "parts that are too small to label are still named beside their drawing" {
-  var shop = workshop_with(1, [offcut(2400, 500)])
-  _ = shop.add_part(part("Cleat", 18, 120, 45))
-  tab = open_workshop(shop)
+  tab = open_workshop(workshop_with([sides(1), part("Cleat", 18, 120, 45)], [offcut(2400, 500)]))
   expect tab.texts(css(".bench .parts")) == ["18 × Cleat (120 × 45)"]
 }
 
 test "the arrow keys light up each cut, even where there are too many to number" {
-  var shop = workshop_with(1, [offcut(2400, 500)])
-  _ = shop.add_part(part("Cleat", 18, 120, 45))
-  tab = open_workshop(shop)
+  tab = open_workshop(workshop_with([sides(1), part("Cleat", 18, 120, 45)], [offcut(2400, 500)]))
   expect tab.count(css(".cut i")) == 0
   tab.press_in(css(".cuts"), "down")
   expect tab.texts(css(".cut.lit")) == ["2"]
@@ -378,7 +381,7 @@ test "whatever a drawing's tooltips say of its parts is also written beside it" 
 }
 
 test "emptying the scrap pile asks first if two offcuts on it would save a sheet together" {
-  tab = open_workshop(workshop_with(8, [offcut(800, 600), offcut(800, 600)]))
+  tab = open_workshop(workshop_with([sides(8)], [offcut(800, 600), offcut(800, 600)]))
   for _ in 0..2 { tab.press("s") }
   tab.click("Empty the scrap pile")
   expect tab.is_visible("No. 1 and No. 2 could still save money.")
@@ -386,7 +389,7 @@ test "emptying the scrap pile asks first if two offcuts on it would save a sheet
 
 test "the scrap pile is asked about just when the queue would show a price for something on it" {
   set_time_limit(120s)
-  shop = workshop_with(each(6, 7, 8, 9), List.filled(3, offcut(800, 600)))
+  shop = workshop_with([sides(each(6, 7, 8, 9))], List.filled(3, offcut(800, 600)))
   scrapped = each(1, 2, 3)
   tab = open_workshop(shop)
   is_worth_money = tab.count(css(".plank[aria-label^='Offcut 1,'] .tag")) > 0
@@ -400,11 +403,12 @@ test "the scrap pile is asked about just when the queue would show a price for s
 }
 
 test "a quote has the shorter plan from the start, and no offcut gets a tag for it" {
-  var shop = workshop_with(1, [offcut(1600, 500)])
-  shop.change_part(sides, part("Side", 4, 700, 400))
-  _ = shop.add_part(part("Top", 1, 1600, 500))
-  _ = shop.add_part(part("Shelf", 1, 1000, 400))
-  tab = open_workshop(shop)
+  tab = open_workshop(
+    workshop_with(
+      [part("Side", 4, 700, 400), part("Top", 1, 1600, 500), part("Shelf", 1, 1000, 400)],
+      [offcut(1600, 500)],
+    )
+  )
   expect tab.texts(css(".quote .what")) == ["1 × 18 mm ply"]
   expect advice_shown(tab)[0] == "Saves nothing yet" and tab.count(css(".tag")) == 0
 }

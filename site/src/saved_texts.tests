@@ -1,14 +1,14 @@
 import random
 import test_tabs { BrowserTab, css, open_blank_tab, open_tab, wait }
 import ./pages { bay }
-import ./rules/helpers { offcut, reservation_of, workshop_with }
+import ./rules/helpers { offcut, reserve, sides, workshop_with }
 
 with test_tabs
 
 // No. 1 is reserved, and the other offcuts are in the queue.
 fn saved_with(offcut_count: Size) -> Text {
-  var shop = workshop_with(7, List.filled(offcut_count, offcut(800, 600)))
-  shop.reserve(1, reservation_of(shop, 1, 1))
+  var shop = workshop_with([sides(7)], List.filled(offcut_count, offcut(800, 600)))
+  reserve(edit shop, 1, 1, "Side")
   json.encode(shop)
 }
 

@@ -1,40 +1,40 @@
 // Two tabs at once. Whatever this tab was in the middle of, what the other has saved stays saved.
 import test_tabs { BrowserTab, css }
 import ./pages { open_workshop, save_elsewhere, saved_in }
-import ./rules/helpers { extent, offcut, sides, thick, workshop_with }
+import ./rules/helpers { extent, offcut, part, ply, sides, workshop_with }
 import ./rules/records { Material, Part }
 
 with test_tabs
 
 type Record = part | offcut | material
 
+// The tests rename it, so it can't be found by its name.
+fn first_part(saved: Workshop) -> Int { saved.parts.keys()[0] }
+
 // The other tab's work, on each kind of record.
 fn remeasure(record: Record, edit saved: Workshop) {
   match record {
-    :part => saved.change_part(sides, Part { ..saved.parts[sides], extent: extent(700, 500) })
-    :offcut => saved.change_offcut(1, thick, extent(790, 590), "")
+    :part => saved.change_part(first_part(saved), Part { ..sides(7), extent: extent(700, 500) })
+    :offcut => saved.change_offcut(1, ply, extent(790, 590), "")
     :material => {
-      saved.change_material(thick, Material {
-        ..saved.materials[thick],
-        extent: extent(2500, 1250),
-      })
+      saved.change_material(ply, Material { ..saved.materials[ply], extent: extent(2500, 1250) })
     }
   }
 }
 
 fn size_of(record: Record, saved: Workshop) -> Text {
   match record {
-    :part => saved.parts[sides].extent.label()
+    :part => saved.parts[first_part(saved)].extent.label()
     :offcut => saved.offcuts[1].extent.label()
-    :material => saved.materials[thick].extent.label()
+    :material => saved.materials[ply].extent.label()
   }
 }
 
 fn words_on(record: Record, saved: Workshop) -> Text {
   match record {
-    :part => saved.parts[sides].name
+    :part => saved.parts[first_part(saved)].name
     :offcut => saved.offcuts[1].note
-    :material => saved.materials[thick].name
+    :material => saved.materials[ply].name
   }
 }
 
@@ -61,7 +61,7 @@ fn remeasure_elsewhere(record: Record, tab: BrowserTab, is_heard: Bool) -> Works
 test "no form erases another tab's work, and only a change to its own record holds it up" {
   set_time_limit(120s)
   (here, there) = (Record.all[each(0..3)], Record.all[each(0..3)])
-  tab = open_workshop(workshop_with(7, [offcut(800, 600)]))
+  tab = open_workshop(workshop_with([sides(7)], [offcut(800, 600)]))
   start_rewording(here, tab)
   theirs = remeasure_elsewhere(there, tab, each(true, false))
   tab.click("Save")
@@ -72,7 +72,9 @@ test "no form erases another tab's work, and only a change to its own record hol
 }
 
 test "nor does any button, before this tab has heard of that work" {
-  tab = open_workshop(workshop_with(7, [offcut(800, 600), offcut(800, 600), offcut(800, 600)]))
+  tab = open_workshop(
+    workshop_with([sides(7)], [offcut(800, 600), offcut(800, 600), offcut(800, 600)])
+  )
   for button in ["Keep", "Keep", "Undo"] { tab.click(button) }
   theirs = remeasure_elsewhere(:offcut, tab, false)
   tab.click(each("Undo", "Redo", "Reserve", "Keep", "Scrap"))

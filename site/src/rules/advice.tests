@@ -1,7 +1,5 @@
 import random
-import ./helpers {
-  forge, mill, oak, offcut, part, reservation_of, thin, with_offcuts, workshop_with,
-}
+import ./helpers { forge, mill, oak, offcut, part, reserve, sides, thin_ply, workshop_with }
 import ./layout { Grain }
 import ./quote
 
@@ -9,43 +7,43 @@ fn advice_for(shop: Workshop) -> Map<Int, Advice> { advise(shop, quote.quotes(sh
 fn cost(shop: Workshop) -> Money { quote.quotes(shop).sum(it => it.cost()) }
 
 test "an offcut that takes the seventh side saves a sheet, and then the next one saves nothing" {
-  var shop = workshop_with(7, [offcut(800, 600), offcut(800, 600)])
+  var shop = workshop_with([sides(7)], [offcut(800, 600), offcut(800, 600)])
   best = advice_for(shop)[2].suggestions[0]
-  expect best.sheets_saved == 1 and best.saving == 60
+  expect best.sheets_saved == 1 and best.saving == 96
 
   best.reserve_in(edit shop)
   expect advice_for(shop).keys() == [1] and advice_for(shop)[1].verdict == :only_fits
 }
 
 test "the kitchen that saves a sheet is put before the one that fills the offcut" {
-  var shop = workshop_with(6, [offcut(800, 600)])
-  _ = shop.add_part(part("Shelf", 1, 300, 200, kitchen: forge))
+  shop = workshop_with([sides(6), part("Shelf", 1, 300, 200, kitchen: forge)], [offcut(800, 600)])
   suggestions = advice_for(shop)[1].suggestions
   expect suggestions.map(it => (it.kitchen, it.sheets_saved)) == [(forge, 1), (mill, 0)]
 }
 
 test "an offcut goes to the kitchen that no other offcut can help" {
-  var shop = workshop_with(7, [offcut(1000, 600), offcut(730, 570)])
-  _ = shop.add_part(part("Plinth", 1, 1000, 150, kitchen: forge))
+  shop = workshop_with(
+    [sides(7), part("Plinth", 1, 1000, 150, kitchen: forge)],
+    [offcut(1000, 600), offcut(730, 570)],
+  )
   expect advice_for(shop)[1].suggestions.map(it => (it.kitchen, it.sheets_saved))
     == [(forge, 1), (mill, 1)]
 }
 
 test "a small part that keeps a sheet on the list is preferred to a large one that doesn't" {
-  var shop = workshop_with(1, [offcut(2440, 400)])
-  shop.remove_part(helpers.sides)
-  _ = shop.add_part(part("Panel", 1, 2440, 950))
-  _ = shop.add_part(part("Plinth", 1, 2440, 260))
-  _ = shop.add_part(part("Shelf", 1, 300, 300))
+  shop = workshop_with(
+    [part("Panel", 1, 2440, 950), part("Plinth", 1, 2440, 260), part("Shelf", 1, 300, 300)],
+    [offcut(2440, 400)],
+  )
   best = advice_for(shop)[1].suggestions[0]
   expect best.sheets_saved == 1
   expect best.layouts[1].pieces().map(piece => piece.extent.label()) == ["300 × 300"]
 }
 
 test "two offcuts that only empty a sheet together are offered together, unless one is scrap" {
-  var shop = workshop_with(8, [offcut(730, 570), offcut(800, 600), offcut(720, 560)])
+  var shop = workshop_with([sides(8)], [offcut(730, 570), offcut(800, 600), offcut(720, 560)])
   team = advice_for(shop)[1].suggestions[0]
-  expect team.layouts.keys() == [2, 1] and team.saving == 60
+  expect team.layouts.keys() == [2, 1] and team.saving == 96
   expect advice_for(shop)[3].verdict == :only_fits
 
   shop.move_offcut(1, :scrap)
@@ -54,30 +52,31 @@ test "two offcuts that only empty a sheet together are offered together, unless 
 }
 
 test "when nothing fits, it says why, and keeps only what's big enough to be useful" {
-  var shop = workshop_with(1, [
-    offcut(800, 600, material: thin),
-    offcut(600, 800),
-    offcut(719, 560),
-    offcut(399, 200),
-    offcut(720, 560),
-  ])
+  var shop = workshop_with(
+    [sides(1)],
+    [
+      offcut(800, 600, material: thin_ply),
+      offcut(600, 800),
+      offcut(719, 560),
+      offcut(399, 200),
+      offcut(720, 560),
+    ],
+  )
   expect advice_for(shop).values()[..4].map(it => (it.verdict, it.miss)) == [
     (:keep, some(:not_needed)), (:keep, some(:wrong_grain)), (:keep, some(:too_small)),
     (:scrap, some(:too_small)),
   ]
 
-  shop.reserve(5, reservation_of(shop, 5, 1))
+  reserve(edit shop, 5, 1, "Side")
   expect advice_for(shop)[2].miss == some(:all_reserved)
 }
 
 test "the queue has the largest saving first and the kindling last, and no stock" {
-  var shop = workshop_with(7, [
-    offcut(50, 50),
-    offcut(800, 600, material: thin),
-    offcut(800, 600),
-    offcut(800, 600),
-  ])
-  _ = shop.add_part(part("Back", 1, 700, 500, material: thin))
+  var shop = workshop_with(
+    [sides(7)],
+    [offcut(50, 50), offcut(800, 600, material: thin_ply), offcut(800, 600), offcut(800, 600)],
+  )
+  _ = shop.add_part(part("Back", 1, 700, 500, material: thin_ply))
   shop.move_offcut(3, :stock)
   expect queue(shop, advice_for(shop)) == [4, 2, 1]
 }
@@ -87,7 +86,8 @@ data Wanted { length: Step, width: Step, quantity: Step, grain: Grain, is_for_fo
 type Few<T> = List<T> where it.size <= 6
 
 fn generated(parts: [Wanted], offcuts: [(Step, Step)]) -> Workshop {
-  var shop = workshop_with(1, offcuts.map(((length, width)) => offcut(length * 130, width * 90)))
+  var shop =
+    workshop_with([sides(1)], offcuts.map(((length, width)) => offcut(length * 130, width * 90)))
   for wanted in parts {
     kitchen = if wanted.is_for_forge { forge } else { mill }
     _ = shop.add_part(
@@ -156,12 +156,11 @@ test "a busy workshop of a thousand parts keeps its promises too" {
 }
 
 test "an offcut with room for all that's on the only sheet saves that sheet" {
-  var shop = workshop_with(1, [offcut(2300, 405)])
-  shop.remove_part(helpers.sides)
-  _ = shop.add_part(part("Shelf", 1, 600, 300))
-  _ = shop.add_part(part("Plinth", 2, 1500, 100))
-  _ = shop.add_part(part("Rail", 2, 1100, 100))
-  expect advice_for(shop)[1].saving() == 60
+  shop = workshop_with(
+    [part("Shelf", 1, 600, 300), part("Plinth", 2, 1500, 100), part("Rail", 2, 1100, 100)],
+    [offcut(2300, 405)],
+  )
+  expect advice_for(shop)[1].saving() == 96
 }
 
 test "any offcut that the last sheet's drawing fits on saves a sheet" (
@@ -185,49 +184,48 @@ test "any offcut that the last sheet's drawing fits on saves a sheet" (
 }
 
 test "a team doesn't use up an offcut that the saving can do without" {
-  var shop = workshop_with(1, [offcut(1500, 400), offcut(1100, 600), offcut(1300, 700)])
-  shop.remove_part(helpers.sides)
-  _ = shop.add_part(part("Shelf", 4, 300, 500))
-  _ = shop.add_part(part("Plinth", 4, 1200, 200))
-  _ = shop.add_part(part("Larder side", 4, 1800, 600))
+  shop = workshop_with(
+    [part("Shelf", 4, 300, 500), part("Plinth", 4, 1200, 200), part("Larder side", 4, 1800, 600)],
+    [offcut(1500, 400), offcut(1100, 600), offcut(1300, 700)],
+  )
   team = advice_for(shop)[1].suggestions[0]
-  expect team.layouts.keys() == [3, 1] and team.saving == 60
+  expect team.layouts.keys() == [3, 1] and team.saving == 96
   expect advice_for(shop)[2].verdict == :only_fits
 }
 
 test "if all the rest of its team were passengers, an offcut saves by itself" {
-  var shop = workshop_with(1, [offcut(1106, 634), offcut(1231, 580)])
-  shop.remove_part(helpers.sides)
-  _ = shop.add_part(part("Back", 4, 844, 560, grain: :either_way))
-  _ = shop.add_part(part("Floor", 4, 364, 560))
-  _ = shop.add_part(part("Plinth", 3, 1437, 100))
+  shop = workshop_with(
+    [
+      part("Back", 4, 844, 560, grain: :either_way),
+      part("Floor", 4, 364, 560),
+      part("Plinth", 3, 1437, 100),
+    ],
+    [offcut(1106, 634), offcut(1231, 580)],
+  )
   all_advice = advice_for(shop)
   expect all_advice.values().map(it => it.verdict) == [:saves, :only_fits]
   expect all_advice[1].suggestions.map(it => (it.layouts.keys(), it.sheets_saved)) == [([1], 1)]
 }
 
 test "an offcut saves a sheet if a search can close the gaps that its parts leave" {
-  var shop = workshop_with(1, [offcut(1168, 562), offcut(1302, 752)])
-  shop.remove_part(helpers.sides)
-  _ = shop.add_part(part("Back", 6, 845, 560, grain: :either_way))
-  _ = shop.add_part(part("Floor", 6, 564, 560))
-  _ = shop.add_part(part("Plinth", 3, 1587, 100))
+  shop = workshop_with(
+    [
+      part("Back", 6, 845, 560, grain: :either_way),
+      part("Floor", 6, 564, 560),
+      part("Plinth", 3, 1587, 100),
+    ],
+    [offcut(1168, 562), offcut(1302, 752)],
+  )
   all_advice = advice_for(shop)
-  expect all_advice.values().map(it => (it.verdict, it.saving())) == [(:saves, 60), (:saves, 60)]
+  expect all_advice.values().map(it => (it.verdict, it.saving())) == [(:saves, 96), (:saves, 96)]
   for id, advice in all_advice { check_promises(shop, id, advice) }
 }
 
 test "an offcut isn't credited with a sheet that better packing saves anyway" {
-  var shop = workshop_with(1, [offcut(1600, 500)])
-  shop.remove_part(helpers.sides)
-  shop.change_material(helpers.thick, records.Material {
-    ..shop.materials[helpers.thick],
-    price: 96,
-  })
-
-  _ = shop.add_part(part("Top", 1, 1600, 500))
-  _ = shop.add_part(part("Shelf", 1, 1000, 400))
-  _ = shop.add_part(part("Side", 4, 700, 400))
+  shop = workshop_with(
+    [part("Top", 1, 1600, 500), part("Shelf", 1, 1000, 400), part("Side", 4, 700, 400)],
+    [offcut(1600, 500)],
+  )
   expect cost(shop) == 96
   expect advice_for(shop)[1].verdict == :only_fits and advice_for(shop)[1].saving() == 0
 }
@@ -237,7 +235,7 @@ fn drawn_first(advice: Advice, id: Int) -> List<Text> {
 }
 
 test "wood that holds an oversize part leads the queue, and isn't taken for a team" {
-  var shop = with_offcuts(
+  var shop = workshop_with(
     [part("Stile", 2, 2000, 70, material: oak), part("Panel", 1, 1500, 1220)],
     [offcut(1500, 1220), offcut(2000, 70, material: oak), offcut(2800, 100, material: oak)],
   )
@@ -249,7 +247,7 @@ test "wood that holds an oversize part leads the queue, and isn't taken for a te
 }
 
 test "an offcut goes to the oversize part that no other offcut can make" {
-  shop = with_offcuts(
+  shop = workshop_with(
     [part("Plinth", 1, 2700, 140, material: oak), part("Cornice", 1, 3400, 70, material: oak)],
     [offcut(3500, 150, material: oak), offcut(2800, 150, material: oak)],
   )
@@ -257,23 +255,23 @@ test "an offcut goes to the oversize part that no other offcut can make" {
 }
 
 test "two oversize parts come before one of them with a saving, which he can still choose" {
-  shop = with_offcuts(
+  shop = workshop_with(
     [part("Cornice", 2, 2700, 70, material: oak), part("Stile", 1, 2000, 70, material: oak)],
     [offcut(2800, 150, material: oak)],
   )
   expect advice_for(shop)[1].suggestions
-      .map(it => (it.layouts[1].pieces().map(p => p.part), it.saving))
-    == [([7, 7], 0), ([8, 7], 38)]
+      .map(it => (it.layouts[1].pieces().map(piece => shop.parts[piece.part].name), it.saving))
+    == [(["Cornice", "Cornice"], 0), (["Stile", "Cornice"], 38)]
 }
 
 test "each pair that can empty a sheet is offered, even if another pair is after the same one" {
-  shop = with_offcuts([part("Panel", 4, 1200, 1220)], List.filled(5, offcut(1210, 1220)))
+  shop = workshop_with([part("Panel", 4, 1200, 1220)], List.filled(5, offcut(1210, 1220)))
   expect advice_for(shop).values().map(it => it.suggestions[0].layouts.keys())
     == [[1, 2], [1, 2], [3, 4], [3, 4], [5]]
 }
 
 test "a pair gets its saving even where packing afresh would scatter its sheet" {
-  var shop = with_offcuts(
+  var shop = workshop_with(
     [
       part("Door", 3, 1050, 750),
       part("Side", 4, 1100, 550),
@@ -290,7 +288,7 @@ test "a pair gets its saving even where packing afresh would scatter its sheet" 
 }
 
 test "a pair can share a sheet of more than four parts" {
-  var shop = with_offcuts(
+  shop = workshop_with(
     [part("Panel", 2, 1500, 1220), part("Door", 4, 900, 600), part("Shelf", 8, 1000, 100)],
     [offcut(1050, 650), offcut(1050, 650)],
   )
@@ -299,7 +297,7 @@ test "a pair can share a sheet of more than four parts" {
 }
 
 test "three offcuts aren't used up where two can empty the sheet" {
-  shop = with_offcuts(
+  shop = workshop_with(
     [part("Side", 2, 500, 600), part("Shelf", 2, 600, 400)],
     List.filled(3, offcut(1200, 700)),
   )

@@ -1,13 +1,13 @@
-import ./helpers { mill, part, thick, thin, workshop_with }
+import ./helpers { mill, part, ply, sides, thin_ply, workshop_with }
 
-fn pasted(text: Str) -> Pasted { read(text, mill, workshop_with(1, []).materials, thick) }
+fn pasted(text: Str) -> Pasted { read(text, mill, workshop_with([sides(1)]).materials, ply) }
 
 test "a spreadsheet's rows are read, without its heading or blank lines" {
   text = "Part\tQty\tLength\tWidth\r\n24\" door, left\t2\t720\t560\r\n\r\nBack\t1\t700\t500\t6MM Ply\tany\r\n"
   expect pasted(text) == Pasted {
     parts: [
       part("24\" door, left", 2, 720, 560),
-      part("Back", 1, 700, 500, material: thin, grain: :either_way),
+      part("Back", 1, 700, 500, material: thin_ply, grain: :either_way),
     ],
   }
 }
@@ -85,7 +85,7 @@ test "whatever its columns, a list is either read as its heading says or refused
   result =
     pasted("{columns.map(it => it.0).join(separator)}\n{columns.map(it => it.1).join(separator)}")
   if count <= 6 and columns == spreadsheet[..count] {
-    material = if count >= 5 { thin } else { thick }
+    material = if count >= 5 { thin_ply } else { ply }
     grain: Grain = if count == 6 { :either_way } else { :along }
     expect result
       == Pasted { parts: [part("24\" door", 2, 180, 70, material: material, grain: grain)] }

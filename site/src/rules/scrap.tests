@@ -2,7 +2,7 @@
 // rack. He takes none of the rules' short cuts, and mustn't be merged with them.
 import random { Rng }
 import ./advice
-import ./helpers { forge, mill, oak, offcut, part, thick, with_offcuts }
+import ./helpers { forge, mill, oak, offcut, part, workshop_with }
 import ./quote
 import ./records { Offcut, Pile }
 import ./workshop { Workshop }
@@ -18,7 +18,7 @@ fn any_workshop(edit rng: Rng) -> Workshop {
     }
   })
 
-  with_offcuts(parts, List.filled_by(2 + rng.below(7), _ => {
+  workshop_with(parts, List.filled_by(2 + rng.below(7), _ => {
     like = parts[rng.below(parts.size)]
     size = (like.extent.length + rng.below(300), like.extent.width + rng.below(60))
     Offcut { ..offcut(size.0, size.1, material: like.material), pile: Pile.all[rng.below(3)] }

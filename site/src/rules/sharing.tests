@@ -3,7 +3,7 @@
 import random { Rng }
 import ./advice { Advice }
 import ./geometry { Extent }
-import ./helpers { offcut, part, with_offcuts }
+import ./helpers { offcut, part, workshop_with }
 import ./layout { Grain, Piece }
 import ./quote { Quote }
 import ./workshop { Workshop }
@@ -71,19 +71,11 @@ pub fn check_no_team_is_missed(shop: Workshop, quotes: [Quote], given: Map<Int, 
 // A kitchen, and two offcuts that are made to hold the parts of one of its sheets, with or without
 // room for something else.
 fn kitchen_with_pair(edit rng: Rng) -> Workshop? {
-  var shop = with_offcuts(
-    List.filled_by(2 + rng.below(5), _ => {
-      grain: Grain = if rng.below(4) == 0 { :either_way } else { :along }
-      part(
-        "Part",
-        1 + rng.below(5),
-        500 + 50 * rng.below(24),
-        250 + 50 * rng.below(12),
-        grain: grain,
-      )
-    }),
-    [],
-  )
+  var shop = workshop_with(List.filled_by(2 + rng.below(5), _ => {
+    grain: Grain = if rng.below(4) == 0 { :either_way } else { :along }
+    part("Part", 1 + rng.below(5), 500 + 50 * rng.below(24), 250 + 50 * rng.below(12), grain: grain)
+  }))
+
   sheets = quote.quotes(shop)[0].lines[0].purchase.sheets
   sheet = try rng.choice(sheets.filter(it => 2 <= it.placements.size <= 4))
   hands = dealt(sheet.pieces(), 1 + rng.below((1 << sheet.placements.size) - 2))

@@ -1,7 +1,7 @@
 import json
 import test_tabs { BrowserTab, css, open_tab }
 import ../pages { bay, open_workshop, saved_in }
-import ../rules/helpers { offcut, workshop_with }
+import ../rules/helpers { offcut, part, sides, workshop_with }
 
 with test_tabs
 
@@ -26,7 +26,7 @@ test "the sample makes way for an empty rack, which keeps the materials" {
 }
 
 test "a backup brings back the reservations" {
-  tab = open_workshop(workshop_with(7, [offcut(800, 600)]))
+  tab = open_workshop(workshop_with([sides(7)], [offcut(800, 600)]))
   tab.click("Reserve")
   tab.click("Workshop")
   tab.click("Back up")
@@ -38,7 +38,7 @@ test "a backup brings back the reservations" {
   expect tab.is_visible("It has 2 kitchens and 1 offcut, and replaces everything that's here.")
   tab.click("Replace")
   tab.click("Offcuts")
-  expect bay(tab, "reserved") == "1" and tab.texts(css(".total strong")) == ["£60.00"]
+  expect bay(tab, "reserved") == "1" and tab.texts(css(".total strong")) == ["£96.00"]
 }
 
 test "some other file isn't taken for a backup" {
@@ -49,9 +49,9 @@ test "some other file isn't taken for a backup" {
 }
 
 test "a backup whose numbering leaves no room to go on is refused, and nothing changes" {
-  shop = workshop_with(7, [offcut(800, 600)])
-  backup = json.encode(workshop_with(7, []))
-  (name, number) = each(("next_offcut", 1), ("next_id", 6))
+  shop = workshop_with([sides(7)], [offcut(800, 600)])
+  backup = json.encode(workshop_with([sides(7)]))
+  (name, number) = each(("next_offcut", 1), ("next_id", 9))
   tab = open_workshop(shop)
   tab.click("Workshop")
   choose_backup(tab, backup.replace("\"{name}\":{number}", "\"{name}\":9223372036854775807"))
@@ -60,7 +60,7 @@ test "a backup whose numbering leaves no room to go on is refused, and nothing c
 
   choose_backup(tab, backup)
   tab.click("Replace")
-  expect saved_in(tab) == workshop_with(7, [])
+  expect saved_in(tab) == workshop_with([sides(7)])
 }
 
 test "it says so when what's saved can't be read" {

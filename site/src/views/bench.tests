@@ -1,7 +1,7 @@
 // What the bench offers for wood that he'd be sorry to lose.
 import test_tabs { BrowserTab, css }
 import ../pages { advice_shown, bay, open_workshop }
-import ../rules/helpers { doors_and_shelves, forge, mill, oak, offcut, part, with_offcuts }
+import ../rules/helpers { doors_and_shelves, forge, mill, oak, offcut, part, workshop_with }
 import ../rules/records { Offcut, Pile }
 import ../rules/workshop { Workshop }
 
@@ -15,7 +15,7 @@ fn quoted(tab: BrowserTab) -> (Text, List<Text>) {
 const left_out: Text = "This leaves out 1 part too big to come from a new sheet or board."
 
 fn plinth_and_stiles(plinth_for: Int) -> Workshop {
-  with_offcuts(
+  workshop_with(
     [
       part("Plinth", 1, 2700, 140, kitchen: plinth_for, material: oak),
       part("Stile", 2, 2000, 70, material: oak),
@@ -44,7 +44,7 @@ test "the only wood that can make a plinth is offered for that first, and then f
 
 test "an offcut with room for the plinth and a rail is drawn with both, and saves the rail's board" {
   tab = open_workshop(
-    with_offcuts(
+    workshop_with(
       [part("Plinth", 1, 2700, 140, material: oak), part("Rail", 1, 716, 70, material: oak)],
       [offcut(3500, 150, material: oak)],
     )

@@ -2,7 +2,7 @@
 import random
 import test_tabs { BoundingBox, BrowserTab, css, open_tab }
 import ../pages { open_workshop, pick }
-import ../rules/helpers { extent, four_woods, oak, offcut, part, reservation_of, with_offcuts }
+import ../rules/helpers { extent, forge, mill, oak, offcut, part, ply, reserve, workshop_with }
 import ../rules/layout { Grain, Piece }
 import ../rules/packing
 import ../rules/workshop { Workshop }
@@ -84,7 +84,7 @@ test "a drawing has its numbers up to 40 cuts, and beyond that just the one that
   set_time_limit(120s)
 
   cuts = each(16, 17, 40, 41)
-  tab = open_workshop(four_woods([part("Lipping", cuts, 2440, 20)]))
+  tab = open_workshop(workshop_with([part("Lipping", cuts, 2440, 20)]))
   open_plan(tab, :desktop)
   expect tab.count(css(".cuts li")) == cuts
   expect tab.count(css(".cut i")) == if cuts <= 40 { cuts } else { 0 }
@@ -94,18 +94,18 @@ test "a drawing has its numbers up to 40 cuts, and beyond that just the one that
 
 // Each has one board, and with it how many sizes there's room for.
 fn awkward_lists() -> List<(Workshop, Int)> {
-  var cleats = four_woods([part("Cleat", 18, 120, 45)])
-  cleats.reserve(cleats.add_offcut(offcut(500, 300)), reservation_of(cleats, 1, 18, part_id: 7))
-  mixed = four_woods([
+  var cleats = workshop_with([part("Cleat", 18, 120, 45)], [offcut(500, 300)])
+  reserve(edit cleats, 1, 18, "Cleat")
+  mixed = workshop_with([
     part("Drawer side with a long name", 10, 450, 140),
     part("Upright", 7, 70, 600),
     part("Tile", 5, 200, 200),
     part("Spacer", 2, 60, 500, grain: :either_way),
   ])
   [
-    (four_woods([part("Rail", 32, 564, 100)]), 32),
-    (four_woods([part("Door rail", 16, 276, 70, material: oak)]), 16),
-    (four_woods([part("Block", 24, 40, 40), part("Side", 2, 720, 560)]), 2),
+    (workshop_with([part("Rail", 32, 564, 100)]), 32),
+    (workshop_with([part("Door rail", 16, 276, 70, material: oak)]), 16),
+    (workshop_with([part("Block", 24, 40, 40), part("Side", 2, 720, 560)]), 2),
     (mixed, 24),
     (cleats, 18),
   ]
@@ -165,7 +165,7 @@ test "The Old Forge's first sheet shows all ten numbers, on any screen and on pa
 
 test "the numbers on thin strips and lippings can all be read" with test_tabs {
   set_time_limit(120s)
-  tab = open_workshop(four_woods([
+  tab = open_workshop(workshop_with([
     part("Side", 2, 2100, 560),
     part("Strip", 3, 2100, 25),
     part("Lipping", 5, 2400, 22, material: oak),
@@ -178,7 +178,7 @@ test "the numbers on thin strips and lippings can all be read" with test_tabs {
 test "so can those on the bench" with test_tabs {
   set_time_limit(120s)
   tab = open_workshop(
-    with_offcuts([part("Lipping", 5, 2400, 22, material: oak)], [offcut(2400, 140, material: oak)])
+    workshop_with([part("Lipping", 5, 2400, 22, material: oak)], [offcut(2400, 140, material: oak)])
   )
   show_on(tab, Medium.all[each(0..3)])
   _ = check_drawing(tab, ".bench", 5)
@@ -186,19 +186,20 @@ test "so can those on the bench" with test_tabs {
 
 // Large, thin and tiny parts in ply and oak, and offcuts of any shape. Half of those are reserved.
 fn any_workshop(seed: Int) -> Workshop {
-  var rng = random.new(seed), shop = four_woods([])
+  var rng = random.new(seed), shop = workshop_with([])
   for i in 0..16 {
-    (material, broadest) = if i % 2 == 0 { (helpers.birch, 700) } else { (oak, 150) }
+    (material, broadest) = if i % 2 == 0 { (ply, 700) } else { (oak, 150) }
     (length, width) =
       (30 + rng.below([200, 2300][rng.below(2)]), 10 + rng.below([30, broadest - 10][rng.below(2)]))
     grain: Grain = if rng.below(3) == 0 { :either_way } else { :along }
-    id = shop.add_part(
+    name = "A part with a long name, {i}"
+    _ = shop.add_part(
       part(
-        "A part with a long name",
+        name,
         7,
         length,
         width,
-        kitchen: [helpers.mill, helpers.forge][rng.below(2)],
+        kitchen: [mill, forge][rng.below(2)],
         material: material,
         grain: grain,
       )
@@ -206,9 +207,7 @@ fn any_workshop(seed: Int) -> Workshop {
     wood = shop.add_offcut(
       offcut(length * (1 + rng.below(3)) + 20, width * (1 + rng.below(3)) + 20, material: material)
     )
-    if i % 4 < 2 {
-      shop.reserve(wood, reservation_of(shop, wood, 4, part_id: id))
-    }
+    if i % 4 < 2 { reserve(edit shop, wood, 4, name) }
   }
 
   shop

@@ -1,6 +1,6 @@
 import test_tabs { BrowserTab, css }
 import ../pages { bay, open_workshop }
-import ../rules/helpers { offcut, workshop_with }
+import ../rules/helpers { offcut, sides, workshop_with }
 
 with test_tabs
 
@@ -9,7 +9,7 @@ fn refusals(tab: BrowserTab) -> List<Text> { tab.texts(css("dialog .field-error"
 const size_rule = "Enter whole millimetres, from 1 to 10,000."
 
 test "a length that's refused says what's allowed, until it's put right" {
-  tab = open_workshop(workshop_with(7, []))
+  tab = open_workshop(workshop_with([sides(7)]))
   tab.click("Add offcut")
   tab.type("Width in mm", "600")
   for length in ["720.5", "0", "10001"] {
@@ -47,7 +47,7 @@ test "in every form, each number that's refused says what's allowed, and its lim
   set_time_limit(120s)
   (screen, button) =
     each(("Offcuts", "Edit this offcut"), ("Kitchens", "Edit Side"), ("Workshop", "Edit 6 mm ply"))
-  tab = open_workshop(workshop_with(1, [offcut(800, 600)]))
+  tab = open_workshop(workshop_with([sides(1)], [offcut(800, 600)]))
   tab.click(screen)
   tab.click(button)
   labels = tab.texts(css("dialog label:has([inputmode])"))
@@ -70,7 +70,7 @@ test "in every form, each number that's refused says what's allowed, and its lim
 }
 
 test "so does a number in a pasted list" {
-  tab = open_workshop(workshop_with(1, []))
+  tab = open_workshop(workshop_with([sides(1)]))
   tab.click("Kitchens")
   tab.click("Paste a list")
   tab.type("Lines", "Side, 2.5, 720, 560\nSide, 2, 720.5, 560")

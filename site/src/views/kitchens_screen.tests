@@ -1,6 +1,6 @@
 import test_tabs { BrowserTab, css }
 import ../pages { advice_shown, bay, open_workshop, rows }
-import ../rules/helpers { offcut, one_panel_cut, workshop_with }
+import ../rules/helpers { offcut, one_panel_cut, sides, workshop_with }
 
 with test_tabs
 
@@ -8,14 +8,14 @@ fn cost(tab: BrowserTab) -> List<Text> { tab.texts(css(".quote .cost")) }
 
 // Mill needs seven sides, and one of them is reserved from offcut 1.
 fn open_with_reservation() -> BrowserTab {
-  tab = open_workshop(workshop_with(7, [offcut(800, 600)]))
+  tab = open_workshop(workshop_with([sides(7)], [offcut(800, 600)]))
   tab.click("Reserve")
   tab.click("Kitchens")
   tab
 }
 
 test "a new kitchen's part is priced, and an offcut is then tried against it" {
-  tab = open_workshop(workshop_with(1, [offcut(300, 700)]))
+  tab = open_workshop(workshop_with([sides(1)], [offcut(300, 700)]))
   tab.click("Kitchens")
   tab.click("New kitchen")
   tab.type("Name", "Vicarage")
@@ -28,7 +28,7 @@ test "a new kitchen's part is priced, and an offcut is then tried against it" {
   tab.type("Width in mm", "250")
   tab.click("The grain may run either way")
   tab.click("Add to the list")
-  expect rows(tab) == ["Shelf 1 600 250 18 mm ply Either way"] and cost(tab) == ["£60.00"]
+  expect rows(tab) == ["Shelf 1 600 250 18 mm ply Either way"] and cost(tab) == ["£96.00"]
 
   tab.click("Offcuts")
   expect advice_shown(tab)[1] == "Cut these parts from it, and Vicarage needs 1 sheet less."
@@ -53,7 +53,7 @@ test "a new quantity keeps the reservation, and a new size releases it" {
   tab.click("Edit Side")
   tab.type("Quantity", "14")
   tab.click("Save")
-  expect rows(tab) == ["Side 14 720 560 18 mm ply Along 1 from No. 1"] and cost(tab) == ["£180.00"]
+  expect rows(tab) == ["Side 14 720 560 18 mm ply Along 1 from No. 1"] and cost(tab) == ["£288.00"]
 
   tab.click("Edit Side")
   tab.type("Length in mm", "730")
@@ -99,13 +99,13 @@ test "a pasted list is added whole, once every line can be read, and is one step
   tab.type("Lines", "Shelf, 4, 564, 280\nBack, 2, 700, 500, 6 mm ply")
   tab.click("Add 6 parts")
   expect rows(tab) == ["Shelf 4 564 280 18 mm ply Along", "Back 2 700 500 6 mm ply Along"]
-  expect cost(tab) == ["£85.00"]
+  expect cost(tab) == ["£121.00"]
   tab.click("Undo")
   expect rows(tab).is_empty()
 }
 
 test "a kitchen that's built uses up its offcuts, and only the useful leftover comes back" {
-  tab = open_workshop(workshop_with(7, [offcut(1300, 600), offcut(9, 9)]))
+  tab = open_workshop(workshop_with([sides(7)], [offcut(1300, 600), offcut(9, 9)]))
   tab.click("Reserve")
   tab.click("Kitchens")
   tab.click("More for this kitchen")
@@ -136,7 +136,7 @@ test "a panel that's cut can't be resized or removed, but its quantity can rise 
   tab.click("Remove")
   expect tab.has_text(css(".toasts"), "Some of these are cut, so the line has to stay. Lower")
   tab.click("Close")
-  expect rows(tab) == ["Panel 2 1500 1220 18 mm birch ply Along 1 of 2"]
+  expect rows(tab) == ["Panel 2 1500 1220 18 mm ply Along 1 of 2"]
 
   for (quantity, quoted, to_buy) in [
     ("3", "£288.00", "Total £192.00"), ("1", "£96.00", "Total £0.00"),

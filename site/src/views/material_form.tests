@@ -1,7 +1,7 @@
 import test_tabs { BrowserTab, css }
 import ../pages { bay, open_workshop, pick, rows, save_elsewhere, saved_in }
 import ../rules/helpers {
-  extent, offcut, one_panel_cut, reservation_of, thick, thin, workshop_with,
+  extent, offcut, one_panel_cut, ply, reserve, sides, thin_ply, two_panels, workshop_with,
 }
 import ../rules/workshop { Workshop }
 
@@ -9,24 +9,23 @@ with test_tabs
 
 // One side is reserved from No. 1, and No. 2 is on the scrap pile.
 fn booked() -> Workshop {
-  var shop = workshop_with(1, [offcut(730, 570), offcut(300, 300)])
-  shop.change_material(thick, Material { ..shop.materials[thick], name: "birch ply", price: 96 })
-  shop.reserve(1, reservation_of(shop, 1, 1))
+  var shop = workshop_with([sides(1)], [offcut(730, 570), offcut(300, 300)])
+  reserve(edit shop, 1, 1, "Side")
   shop.move_offcut(2, :scrap)
   shop
 }
 
 fn save_ply(tab: BrowserTab, thickness: Str) {
   tab.click("Workshop")
-  tab.click("Edit 18 mm birch ply")
+  tab.click("Edit 18 mm ply")
   tab.type("Thickness in mm", thickness)
   tab.type("Price of one", "80")
   tab.click("Save")
 }
 
-fn price_list(tab: BrowserTab) -> List<Text> {
+fn ply_prices(tab: BrowserTab) -> List<Text> {
   tab.click("Workshop")
-  rows(tab).map(row => row.replace(" 2440 × 1220 sheet", ""))
+  rows(tab).filter(row => row.contains(" ply ")).map(row => row.replace(" 2440 × 1220 sheet", ""))
 }
 
 // Both offcuts and the side are of this material, the reservation stands, and it saves this much.
@@ -43,7 +42,7 @@ fn check_rack(tab: BrowserTab, label: Str, saved: Str) {
   expect tab.has_text(css("tbody tr:has(button)"), label)
 }
 
-const question = "The rack has 2 offcuts of 18 mm birch ply."
+const question = "The rack has 2 offcuts of 18 mm ply."
 const different_stock = "It's different stock"
 const mistake = "It was a mistake"
 
@@ -53,10 +52,10 @@ test "different stock is added as a new material, and the rack stays as it was" 
   save_ply(tab, "15")
   expect tab.has_text(css("dialog"), question)
   tab.click(different_stock)
-  expect price_list(tab) == ["18 mm birch ply £96.00", "6 mm ply £25.00", "15 mm birch ply £80.00"]
-  check_rack(tab, "18 mm birch ply", "£96.00")
+  expect ply_prices(tab) == ["18 mm ply £96.00", "6 mm ply £25.00", "15 mm ply £80.00"]
+  check_rack(tab, "18 mm ply", "£96.00")
   tab.click("Undo")
-  expect price_list(tab) == ["18 mm birch ply £96.00", "6 mm ply £25.00"]
+  expect ply_prices(tab) == ["18 mm ply £96.00", "6 mm ply £25.00"]
   expect tab.is_disabled("Undo")
 }
 
@@ -65,10 +64,10 @@ test "a thickness that was a mistake is corrected everywhere, and the reservatio
   tab = open_workshop(booked())
   save_ply(tab, "15")
   tab.click(mistake)
-  expect price_list(tab) == ["15 mm birch ply £80.00", "6 mm ply £25.00"]
-  check_rack(tab, "15 mm birch ply", "£80.00")
+  expect ply_prices(tab) == ["15 mm ply £80.00", "6 mm ply £25.00"]
+  check_rack(tab, "15 mm ply", "£80.00")
   tab.click("Undo")
-  check_rack(tab, "18 mm birch ply", "£96.00")
+  check_rack(tab, "18 mm ply", "£96.00")
   expect tab.is_disabled("Undo")
 }
 
@@ -84,23 +83,23 @@ test "nothing is asked about a price, or about a thickness that no offcut has" {
   var shop = booked()
   thickness = each("18", "15")
   if thickness == "15" {
-    for id in 1..=2 { shop.change_offcut(id, thin, extent(730, 570), "") }
+    for id in 1..=2 { shop.change_offcut(id, thin_ply, extent(730, 570), "") }
   }
 
   tab = open_workshop(shop)
   save_ply(tab, thickness)
   expect tab.count(css("dialog")) == 0
-  expect price_list(tab) == ["{thickness} mm birch ply £80.00", "6 mm ply £25.00"]
+  expect ply_prices(tab) == ["{thickness} mm ply £80.00", "6 mm ply £25.00"]
 }
 
 test "a name and thickness that another material has are refused, even if it has only just come" {
   var shop = booked()
   tab = open_workshop(shop)
   save_ply(tab, "15")
-  _ = shop.add_material(Material { ..shop.materials[thick], thickness: 15 })
+  _ = shop.add_material(Material { ..shop.materials[ply], thickness: 15 })
   save_elsewhere(tab, shop)
   tab.click(each(mistake, different_stock))
-  expect tab.is_visible("There's already a 15 mm birch ply.")
+  expect tab.is_visible("There's already a 15 mm ply.")
   tab.click("Save")
   expect tab.count(css("dialog")) == 1 and saved_in(tab) == shop
 }
@@ -127,12 +126,12 @@ test "he's asked about a thickness that only sawn boards have, even if another t
   var shop = one_panel_cut()
   shop.remove_offcut(1)
   is_heard = each(true, false)
-  tab = open_workshop(helpers.two_panels())
+  tab = open_workshop(two_panels())
   save_elsewhere(tab, shop, is_heard: is_heard)
   save_ply(tab, "15")
   expect saved_in(tab) == shop
   if not is_heard { tab.click("Save") }
-  expect tab.is_visible("You've sawn 1 board of 18 mm birch ply.")
+  expect tab.is_visible("You've sawn 1 board of 18 mm ply.")
   tab.click(mistake)
-  expect price_list(tab)[0] == "15 mm birch ply £80.00" and saved_in(tab).sawn == shop.sawn
+  expect ply_prices(tab)[0] == "15 mm ply £80.00" and saved_in(tab).sawn == shop.sawn
 }

@@ -1,6 +1,6 @@
 import test_tabs { BrowserTab, css }
 import ../pages { advice_shown, bay, open_workshop, pick }
-import ../rules/helpers { offcut, workshop_with }
+import ../rules/helpers { offcut, sides, workshop_with }
 
 with test_tabs
 
@@ -10,7 +10,7 @@ fn measure(tab: BrowserTab, length: Str, width: Str) {
 }
 
 test "a new offcut gets the next number, and goes on the bench" {
-  tab = open_workshop(workshop_with(7, [offcut(800, 600)]))
+  tab = open_workshop(workshop_with([sides(7)], [offcut(800, 600)]))
   tab.click("Add offcut")
   tab.type("Material", "6 mm ply")
   measure(tab, "900", "650")
@@ -21,7 +21,7 @@ test "a new offcut gets the next number, and goes on the bench" {
 }
 
 test "several can be added in a row, and a second Enter adds nothing" {
-  tab = open_workshop(workshop_with(7, []))
+  tab = open_workshop(workshop_with([sides(7)]))
   tab.click("Add offcut")
   tab.click("I have more to add")
   for length in ["800", "900"] {
@@ -34,7 +34,7 @@ test "several can be added in a row, and a second Enter adds nothing" {
 }
 
 test "a size that's missing or impossible isn't taken, and typing sets off no shortcut" {
-  tab = open_workshop(workshop_with(7, [offcut(800, 600)]))
+  tab = open_workshop(workshop_with([sides(7)], [offcut(800, 600)]))
   tab.click("Add offcut")
   for length in ["", "0", "-5", "10001", "72.5", "long"] {
     measure(tab, length, "600")
@@ -48,7 +48,7 @@ test "a size that's missing or impossible isn't taken, and typing sets off no sh
 }
 
 test "measuring a reserved offcut again releases it, and says so" {
-  tab = open_workshop(workshop_with(7, [offcut(800, 600)]))
+  tab = open_workshop(workshop_with([sides(7)], [offcut(800, 600)]))
   tab.click("Reserve")
   pick(tab, 1)
   tab.click("Edit this offcut")
@@ -56,11 +56,11 @@ test "measuring a reserved offcut again releases it, and says so" {
   tab.type("Length in mm", "719")
   tab.click("Save")
   expect tab.is_visible("That released No. 1, now back in the queue.")
-  expect tab.texts(css(".quote .cost"))[0] == "£120.00" and advice_shown(tab)[0] == "Worth keeping"
+  expect tab.texts(css(".quote .cost"))[0] == "£192.00" and advice_shown(tab)[0] == "Worth keeping"
 }
 
 test "an offcut that's removed can be had back" {
-  tab = open_workshop(workshop_with(7, [offcut(800, 600)]))
+  tab = open_workshop(workshop_with([sides(7)], [offcut(800, 600)]))
   tab.click("Edit this offcut")
   tab.click("Remove")
   expect tab.is_visible("The rack is empty")

@@ -1,7 +1,7 @@
 // When emptying the scrap pile asks first.
 import test_tabs { BrowserTab, css }
 import ../pages { bay, open_workshop }
-import ../rules/helpers { doors_and_shelves, oak, offcut, part, scrap, with_offcuts }
+import ../rules/helpers { doors_and_shelves, oak, offcut, part, scrap, workshop_with }
 import ../rules/workshop { Workshop }
 
 with test_tabs
@@ -25,7 +25,7 @@ fn question_for(shop: Workshop) -> Text? {
 test "it asks about a pair that would save a sheet once the pair in the queue has saved another" {
   (length, expected) =
     each((1210, some(Text("No. 3 and No. 4 could still save money."))), (1190, none))
-  shop = with_offcuts(
+  shop = workshop_with(
     [part("Panel", 4, 1200, 1220)],
     List.filled(2, offcut(1250, 1220)) + List.filled(2, scrap(length, 1220)),
   )
@@ -34,12 +34,13 @@ test "it asks about a pair that would save a sheet once the pair in the queue ha
 
 test "it asks about scrap that holds a part that's too big for new wood" {
   shop =
-    with_offcuts([part("Plinth", 1, 2700, 140, material: oak)], [scrap(2800, 150, material: oak)])
+    workshop_with([part("Plinth", 1, 2700, 140, material: oak)], [scrap(2800, 150, material: oak)])
   expect question_for(shop) == "No. 1 could make a part that can't come from new wood."
 }
 
 test "it doesn't ask about scrap that holds a part but can save nothing" {
-  shop = with_offcuts([part("Panel", 1, 1500, 1220), part("Shelf", 1, 900, 300)], [scrap(950, 350)])
+  shop =
+    workshop_with([part("Panel", 1, 1500, 1220), part("Shelf", 1, 900, 300)], [scrap(950, 350)])
   expect question_for(shop) is none
 }
 

@@ -3,7 +3,7 @@ import random
 import test_tabs { BrowserTab, css, open_tab, wait }
 import ../pages { advice_shown, bay, open_workshop, pick, rows, save_elsewhere, saved_in }
 import ../rules/helpers {
-  extent, forge, four_woods, offcut, one_panel_cut, panels, part, thick, two_panels, workshop_with,
+  forge, mill, oak, offcut, one_panel_cut, part, ply, saw, sides, two_panels, workshop_with,
 }
 import ../rules/quote
 import ../rules/records { Material }
@@ -37,25 +37,25 @@ test "a sheet is sawn, its leftover is chalked, and one Undo puts everything bac
   expect tab.texts(css(".cuts li")) == List.filled(2, Text("Crosscut 1500 from 2440 × 1220"))
 
   press_sawn(tab, "New sheet 1")
-  expect offered(tab) == ["937 × 1220 18 mm birch ply Left from sheet 1 of Mill"]
+  expect offered(tab) == ["937 × 1220 18 mm ply Left from sheet 1 of Mill"]
   expect tab.is_checked(css(".leftovers input"))
   tab.double_click("It's sawn")
   tab.press("enter")
-  expect numbers_shown(tab) == ["No. 1 937 × 1220 18 mm birch ply Left from sheet 1 of Mill"]
+  expect numbers_shown(tab) == ["No. 1 937 × 1220 18 mm ply Left from sheet 1 of Mill"]
   tab.click("Close")
 
   expect boards_shown(tab) == ["New sheet 1", "Already sawn", "New sheet 2", "Sawn"]
   expect money(tab) == ["£192.00", "Total £96.00", "£0.00"]
   expect tab.texts(css(".order tbody tr:has(td + td), .progress, .from-sawn")) == [
-    "18 mm birch ply 2440 × 1220 1 sheet £96.00 £96.00",
+    "18 mm ply 2440 × 1220 1 sheet £96.00 £96.00",
     "1 of 2 boards sawn",
     "Already sawn: 1 sheet, £96.00",
   ]
   tab.click("Kitchens")
   expect tab.texts(css(".progress, tbody tr:has(button)"))
-    == ["1 of 2 boards sawn", "Panel 2 1500 1220 18 mm birch ply Along 1 of 2"]
+    == ["1 of 2 boards sawn", "Panel 2 1500 1220 18 mm ply Along 1 of 2"]
   expect tab.texts(css(".quote .what, .quote .price"))
-    == ["1 × 18 mm birch ply", "£96.00", "1 sheet already sawn", "£96.00"]
+    == ["1 × 18 mm ply", "£96.00", "1 sheet already sawn", "£96.00"]
   tab.click("Offcuts")
   expect bay(tab, "queue") == "1"
 
@@ -64,7 +64,7 @@ test "a sheet is sawn, its leftover is chalked, and one Undo puts everything bac
 }
 
 test "he can cancel, or untick a leftover, and the chalk numbers wait for him" {
-  tab = open_workshop(workshop_with(1, [offcut(9, 9)]))
+  tab = open_workshop(workshop_with([sides(1)], [offcut(9, 9)]))
   press_sawn(tab, "New sheet 1")
   tab.click(css(".leftovers label:last-child input"))
   tab.click("Cancel")
@@ -106,12 +106,12 @@ test "an offcut can save only the sheet that isn't sawn, and saves it still once
   tab.click("Save")
   expect tab.is_visible("2 of these are cut, so the quantity can't be lower. Enter 2 or more.")
   tab.click("Close")
-  expect rows(tab) == ["Panel 2 1500 1220 18 mm birch ply Along 2 of 2"]
+  expect rows(tab) == ["Panel 2 1500 1220 18 mm ply Along 2 of 2"]
 }
 
 test "a sawn sheet keeps its drawing and its price, whatever happens to the saw and the material" {
   var shop = one_panel_cut()
-  shop.change_material(thick, Material { ..shop.materials[thick], price: 100, tone: :walnut })
+  shop.change_material(ply, Material { ..shop.materials[ply], price: 100, tone: :walnut })
   shop.set_kerf(4)
   tab = open_workshop(shop)
   expect money(tab) == ["£196.00", "Total £100.00", "£0.00"]
@@ -144,16 +144,16 @@ test "work that this tab hasn't heard of holds a board up only if it has sawn or
   press_sawn(tab, "New sheet 2")
   meanwhile = Meanwhile.all[each(0..4)]
   match meanwhile {
-    :sawn => helpers.saw(edit shop, :new(2))
+    :sawn => saw(edit shop, :new(2))
     :redrawn => shop.set_kerf(4)
-    :removed => shop.remove_kitchen(helpers.mill)
-    :other_sawn => helpers.saw(edit shop, :new(1))
+    :removed => shop.remove_kitchen(mill)
+    :other_sawn => saw(edit shop, :new(1))
   }
 
   save_elsewhere(tab, shop, is_heard: false)
   tab.click("It's sawn")
   if meanwhile == :other_sawn {
-    expect numbers_shown(tab) == ["No. 2 937 × 1220 18 mm birch ply Left from sheet 2 of Mill"]
+    expect numbers_shown(tab) == ["No. 2 937 × 1220 18 mm ply Left from sheet 2 of Mill"]
   } else {
     expect saved_in(tab) == shop and numbers_shown(tab) == []
   }
@@ -168,9 +168,9 @@ test "a kitchen that's built offers only what its remaining boards leave, by tod
   shop.set_kerf(4)
   tab = open_workshop(shop)
   mark_as_built(tab)
-  expect offered(tab) == ["936 × 1220 18 mm birch ply Left from sheet 2 of Mill"]
+  expect offered(tab) == ["936 × 1220 18 mm ply Left from sheet 2 of Mill"]
   tab.click("It's built")
-  expect numbers_shown(tab) == ["No. 2 936 × 1220 18 mm birch ply Left from sheet 2 of Mill"]
+  expect numbers_shown(tab) == ["No. 2 936 × 1220 18 mm ply Left from sheet 2 of Mill"]
   expect saved_in(tab).offcuts.map((_, it) => it.extent.label()) == ["937 × 1220", "936 × 1220"]
   tab.click("Close")
   tab.click("Undo")
@@ -178,28 +178,19 @@ test "a kitchen that's built offers only what its remaining boards leave, by tod
 }
 
 test "the leftovers of every material are in one list, and one that's kept can save another kitchen" {
-  var shop = two_panels()
-  oak = shop.add_material(Material {
-    name: "oak",
-    thickness: 20,
-    form: :board,
-    extent: extent(2400, 150),
-    price: 38,
-    tone: :oak,
-  })
-
-  shop.change_part(panels, part("Panel", 1, 2000, 1220))
-  _ = shop.add_part(part("Plinth", 1, 1800, 150, material: oak))
-  _ = shop.add_part(part("Shelf", 1, 400, 1000, kitchen: forge))
-  tab = open_workshop(shop)
+  tab = open_workshop(workshop_with([
+    part("Panel", 1, 2000, 1220),
+    part("Plinth", 1, 1800, 150, material: oak),
+    part("Shelf", 1, 400, 1000, kitchen: forge),
+  ]))
   mark_as_built(tab)
   expect offered(tab) == [
-    "437 × 1220 18 mm birch ply Left from sheet 1 of Mill",
+    "437 × 1220 18 mm ply Left from sheet 1 of Mill",
     "597 × 150 20 mm oak Left from board 1 of Mill",
   ]
   tab.click(css(".leftovers label:last-child input"))
   tab.click("It's built")
-  expect numbers_shown(tab) == ["No. 1 437 × 1220 18 mm birch ply Left from sheet 1 of Mill"]
+  expect numbers_shown(tab) == ["No. 1 437 × 1220 18 mm ply Left from sheet 1 of Mill"]
   tab.click("Close")
   tab.click("Offcuts")
   expect bay(tab, "queue") == "1"
@@ -276,8 +267,8 @@ test "the plan and its questions fit a phone" {
 
 test "a sheet that has lost a shelf to an offcut isn't cut for it, and keeps its leftover whole" {
   set_time_limit(120s)
-  var shop = four_woods([part("Door", 8, 950, 650), part("Shelf", 4, 1450, 400)])
-  _ = shop.add_offcut(offcut(1600, 600))
+  shop =
+    workshop_with([part("Door", 8, 950, 650), part("Shelf", 4, 1450, 400)], [offcut(1600, 600)])
   tab = open_workshop(shop)
   expect tab.texts(css(".bench .parts")) == ["1 × Shelf (1450 × 400)"]
   tab.click("Reserve")

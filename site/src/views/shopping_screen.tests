@@ -1,6 +1,6 @@
 import test_tabs { BrowserTab, css }
 import ../pages { open_workshop }
-import ../rules/helpers { forge, offcut, part, reservation_of, thin, workshop_with }
+import ../rules/helpers { forge, offcut, part, reserve, sides, thin_ply, workshop_with }
 
 with test_tabs
 
@@ -9,26 +9,32 @@ fn order(tab: BrowserTab) -> List<Text> {
 }
 
 test "a reserved part leaves the shopping list, and the sheet goes with it" {
-  var shop = workshop_with(7, [offcut(800, 600)])
-  _ = shop.add_part(part("Back", 1, 700, 500, kitchen: forge, material: thin))
-  _ = shop.add_part(part("Worktop", 1, 2400, 650, kitchen: forge))
-  tab = open_workshop(shop)
+  tab = open_workshop(
+    workshop_with(
+      [
+        sides(7),
+        part("Back", 1, 700, 500, kitchen: forge, material: thin_ply),
+        part("Worktop", 1, 2400, 650, kitchen: forge),
+      ],
+      [offcut(800, 600)],
+    )
+  )
   tab.click("Shopping list")
   expect order(tab) == [
-    "18 mm ply 2440 × 1220 3 sheets £60.00 £180.00",
+    "18 mm ply 2440 × 1220 3 sheets £96.00 £288.00",
     "6 mm ply 2440 × 1220 1 sheet £25.00 £25.00",
-    "Total £205.00",
+    "Total £313.00",
   ]
   expect tab.texts(css(".from-new"))[0] == "From 2 sheets: 7 × Side (720 × 560)"
 
   tab.click("Offcuts")
   tab.click("Reserve")
   tab.click("Shopping list")
-  expect order(tab)[2] == "Offcuts save £60.00. Total £145.00"
+  expect order(tab)[2] == "Offcuts save £96.00. Total £217.00"
 
   tab.click("Mill")
   expect order(tab)
-    == ["18 mm ply 2440 × 1220 1 sheet £60.00 £60.00", "Offcuts save £60.00. Total £60.00"]
+    == ["18 mm ply 2440 × 1220 1 sheet £96.00 £96.00", "Offcuts save £96.00. Total £96.00"]
   expect tab.texts(css(".from-new, figcaption")) == [
     "From 1 sheet: 6 × Side (720 × 560)",
     "New sheet 1, 82% used: 6 × Side (720 × 560)",
@@ -38,16 +44,14 @@ test "a reserved part leaves the shopping list, and the sheet goes with it" {
 }
 
 test "there's nothing to buy when offcuts supply it all" {
-  tab = open_workshop(workshop_with(1, [offcut(800, 600)]))
+  tab = open_workshop(workshop_with([sides(1)], [offcut(800, 600)]))
   tab.click("Reserve")
   tab.click("Shopping list")
   expect tab.is_visible("There's nothing to buy.")
 }
 
 test "a part that's too big to price is named" {
-  var shop = workshop_with(1, [])
-  _ = shop.add_part(part("Worktop", 2, 3000, 600))
-  tab = open_workshop(shop)
+  tab = open_workshop(workshop_with([sides(1), part("Worktop", 2, 3000, 600)]))
   tab.click("Shopping list")
   expect tab.texts(css(".warning")) == [
     "This leaves out 2 parts too big to come from a new sheet or board.",
@@ -57,9 +61,8 @@ test "a part that's too big to price is named" {
 }
 
 test "the plan gives each board's cuts in order, and lights them up on that board alone" {
-  var shop = workshop_with(2, [offcut(800, 600)])
-  _ = shop.add_part(part("Panel", 1, 1500, 1220))
-  shop.reserve(1, reservation_of(shop, 1, 1))
+  var shop = workshop_with([sides(2), part("Panel", 1, 1500, 1220)], [offcut(800, 600)])
+  reserve(edit shop, 1, 1, "Side")
   tab = open_workshop(shop)
   tab.click("Shopping list")
   expect tab.texts(css(".new .cuts li"))

@@ -2,8 +2,8 @@
 import test_tabs { BrowserTab, css, open_tab }
 import ../pages { advice_shown, bay, open_workshop, pick, rows, save_elsewhere, saved_in }
 import ../rules/helpers {
-  birch, forge, four_woods, mdf, mill, oak, offcut, panels_and_stile, part, reservation_of, thin,
-  workshop_with,
+  forge, mdf, mill, oak, offcut, panels_and_stile, part, ply, reserve, saw, set_quantity, sides,
+  thin_ply, walnut, workshop_with,
 }
 import ../rules/records { Part }
 
@@ -25,7 +25,7 @@ test "he sees the cost in MDF and cancels, then switches, and one Undo puts it b
   tab = open_workshop(panels_and_stile())
   open_form(tab)
   expect choices(tab)
-    == [["18 mm birch ply", "20 mm oak"], ["18 mm MDF", "20 mm oak", "20 mm walnut"]]
+    == [["18 mm ply", "20 mm oak"], ["18 mm MDF", "20 mm oak", "20 mm walnut", "6 mm ply"]]
   expect tab.texts(css(".outlook dl > div")) == ["Now £230.00", "After the switch £118.00"]
   tab.click("Cancel")
   expect cost(tab) == ["£230.00"] and tab.is_disabled("Undo")
@@ -53,18 +53,18 @@ test "another kitchen stays in ply, and the shopping list has both after a reloa
   tab.click("Switch")
   tab.reload()
   for button in ["Kitchens", "Forge"] { tab.click(button) }
-  expect rows(tab) == ["Door 1 2000 1220 18 mm birch ply Along"] and cost(tab) == ["£96.00"]
+  expect rows(tab) == ["Door 1 2000 1220 18 mm ply Along"] and cost(tab) == ["£96.00"]
   tab.click("Shopping list")
   expect tab.texts(css(".order tbody tr:has(td + td), .order .sum")).sorted() == [
     "18 mm MDF 2440 × 1220 2 sheets £40.00 £80.00",
-    "18 mm birch ply 2440 × 1220 1 sheet £96.00 £96.00",
+    "18 mm ply 2440 × 1220 1 sheet £96.00 £96.00",
     "20 mm oak 2400 × 150 1 board £38.00 £38.00",
     "Total £214.00",
   ]
 }
 
 test "parts share a sheet with those already in the new material, and move back with them" {
-  tab = open_workshop(four_woods([
+  tab = open_workshop(workshop_with([
     part("Panel", 1, 1500, 1220),
     part("End", 1, 900, 1220, material: mdf),
   ]))
@@ -74,13 +74,13 @@ test "parts share a sheet with those already in the new material, and move back 
   expect rows(tab) == ["Panel 1 1500 1220 18 mm MDF Along", "End 1 900 1220 18 mm MDF Along"]
 
   open_form(tab)
-  expect choices(tab) == [["18 mm MDF"], ["18 mm birch ply", "20 mm oak", "20 mm walnut"]]
+  expect choices(tab) == [["18 mm MDF"], ["18 mm ply", "20 mm oak", "20 mm walnut", "6 mm ply"]]
   tab.click("Switch")
-  expect saved_in(tab).parts.all((_, it) => it.material == birch) and cost(tab) == ["£96.00"]
+  expect saved_in(tab).parts.all((_, it) => it.material == ply) and cost(tab) == ["£96.00"]
 }
 
 test "he's told that a plinth is too big for walnut, and can still switch" {
-  tab = open_workshop(four_woods([
+  tab = open_workshop(workshop_with([
     part("Plinth", 1, 2200, 140, material: oak),
     part("Rail", 1, 900, 70, material: oak),
   ]))
@@ -104,7 +104,7 @@ test "he's told that a plinth is too big for walnut, and can still switch" {
 
 test "the suggestions follow the switch" {
   var shop = panels_and_stile()
-  for material in [birch, mdf] { _ = shop.add_offcut(offcut(1600, 1220, material: material)) }
+  for material in [ply, mdf] { _ = shop.add_offcut(offcut(1600, 1220, material: material)) }
   tab = open_workshop(shop)
   expect tab.texts(css(".tag")) == ["£96"] and advice_shown(tab)[0] == "Saves £96.00"
   pick(tab, 2)
@@ -116,13 +116,14 @@ test "the suggestions follow the switch" {
   expect tab.texts(css(".tag")) == ["£40"] and advice_shown(tab)[0] == "Saves £40.00"
   pick(tab, 1)
   expect advice_shown(tab)[1]
-    == "No kitchen has a part in 18 mm birch ply. It's big enough to suit a later job."
+    == "No kitchen has a part in 18 mm ply. It's big enough to suit a later job."
 }
 
 test "it isn't offered for a kitchen with no parts, or in a workshop with one material" {
-  var shop = workshop_with(1, [])
+  var shop = workshop_with([sides(1)])
   (kitchen, has_two_materials) = each(("Mill", true), ("Forge", true), ("Mill", false))
-  if not has_two_materials { shop.remove_material(thin) }
+  for id in [mdf, oak, walnut] { shop.remove_material(id) }
+  if not has_two_materials { shop.remove_material(thin_ply) }
   tab = open_workshop(shop)
   for button in ["Kitchens", kitchen, "More for this kitchen"] { tab.click(button) }
   expect tab.is_visible("Rename")
@@ -136,12 +137,13 @@ test "a material is never switched to itself" {
   expect outlook(tab).last()
     == "3 parts would be too big for a new board of 20 mm oak, and are left out of that cost."
   tab.type("From", "20 mm oak")
-  expect tab.value("To") == "{birch}" and outlook(tab) == ["£230.00", "£288.00"]
+  expect tab.value("To") == "{ply}" and outlook(tab) == ["£230.00", "£288.00"]
 }
 
 test "he's told which offcuts will be released, the cost allows for it, and Undo reserves them again" {
   var shop = panels_and_stile()
-  shop.reserve(shop.add_offcut(offcut(1600, 1220)), reservation_of(shop, 1, 1, part_id: 7))
+  _ = shop.add_offcut(offcut(1600, 1220))
+  reserve(edit shop, 1, 1, "Panel")
   tab = open_workshop(shop)
   open_form(tab)
   expect outlook(tab) == ["£134.00", "£118.00", "This will release No. 1, back to the queue."]
@@ -155,7 +157,7 @@ test "he's told which offcuts will be released, the cost allows for it, and Undo
 
 test "he's told that cut parts can't be switched, and can switch another material" {
   var shop = panels_and_stile()
-  helpers.saw(edit shop, :new(1))
+  saw(edit shop, :new(1))
   tab = open_workshop(shop)
   open_form(tab)
   expect outlook(tab) == [state.explain(:cut_is_switched)] and tab.is_disabled("Switch")
@@ -187,7 +189,7 @@ test "a cost that's out of date isn't confirmed, and he's shown the new one" {
   var shop = panels_and_stile()
   tab = open_workshop(shop)
   open_form(tab)
-  shop.change_part(7, Part { ..shop.parts[7], quantity: 3 })
+  set_quantity(edit shop, "Panel", 3)
   save_elsewhere(tab, shop, is_heard: false)
   expect outlook(tab) == ["£230.00", "£118.00"]
   tab.click("Switch")
@@ -214,11 +216,11 @@ test "if another tab makes the switch impossible, nothing changes and he's told 
       "Another tab has removed the material that you chose."
     }
     :switched => {
-      shop.switch_material(Switch { kitchen: mill, from: birch, to: oak })
+      shop.switch_material(Switch { kitchen: mill, from: ply, to: oak })
       "This kitchen no longer has any parts in that material, so there's nothing to switch."
     }
     :sawn => {
-      helpers.saw(edit shop, :new(1))
+      saw(edit shop, :new(1))
       "Some of these parts are cut, so they can't all be switched. Edit each line that has none cut instead."
     }
   }

@@ -1,12 +1,12 @@
 import test_tabs { BrowserTab, css }
 import ../pages { bay, open_workshop, rows }
-import ../rules/helpers { offcut, workshop_with }
+import ../rules/helpers { offcut, sides, workshop_with }
 
 with test_tabs
 
 // Two of Mill's eight sides are reserved from an offcut with just 3 mm to spare.
 fn open_with_tight_fit() -> BrowserTab {
-  tab = open_workshop(workshop_with(8, [offcut(1443, 560)]))
+  tab = open_workshop(workshop_with([sides(8)], [offcut(1443, 560)]))
   tab.click("Reserve")
   tab.click("Workshop")
   tab
@@ -18,7 +18,13 @@ test "a new price and currency reach the quote and the saving" {
   tab.type("Price of one", "72.35")
   tab.click("Save")
   tab.type("Currency", "Euros (€)")
-  expect rows(tab) == ["18 mm ply 2440 × 1220 sheet €72.35", "6 mm ply 2440 × 1220 sheet €25.00"]
+  expect rows(tab) == [
+    "18 mm ply 2440 × 1220 sheet €72.35",
+    "18 mm MDF 2440 × 1220 sheet €40.00",
+    "20 mm oak 2400 × 150 board €38.00",
+    "20 mm walnut 2000 × 150 board €60.00",
+    "6 mm ply 2440 × 1220 sheet €25.00",
+  ]
   tab.click("Kitchens")
   expect tab.texts(css(".quote .saving")) == ["Was €144.70. Offcuts save €72.35."]
 }
@@ -47,7 +53,7 @@ test "a material can be added, but not twice" {
   tab.type("Sold in", "boards")
   tab.type("Width in mm", "200")
   tab.click("Save")
-  expect rows(tab)[2] == "6.5 mm Ply 2440 × 200 board £30.00"
+  expect rows(tab).last() == "6.5 mm Ply 2440 × 200 board £30.00"
 }
 
 test "only a material that nothing is made of can be removed" {
@@ -58,5 +64,10 @@ test "only a material that nothing is made of can be removed" {
   tab.click("Close")
   tab.click("Edit 6 mm ply")
   tab.click("Remove")
-  expect rows(tab) == ["18 mm ply 2440 × 1220 sheet £60.00"]
+  expect rows(tab) == [
+    "18 mm ply 2440 × 1220 sheet £96.00",
+    "18 mm MDF 2440 × 1220 sheet £40.00",
+    "20 mm oak 2400 × 150 board £38.00",
+    "20 mm walnut 2000 × 150 board £60.00",
+  ]
 }
