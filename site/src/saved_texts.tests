@@ -60,6 +60,13 @@ fn discard_first(tab: BrowserTab, answer: Str = "Discard it") {
   tab.click(answer)
 }
 
+test "it says so when what's saved can't be read" {
+  tab = open_tab("/")
+  tab.store(:local, "workshop", "\{\"kerf\": 0}")
+  tab.reload()
+  expect tab.has_text(css(".alert"), "can't be read")
+}
+
 test "a damaged workshop can be downloaded through changes and reloads, until he discards it" {
   damaged = cut_short(saved_with(3))
   tab = open_earlier(damaged)

@@ -1,10 +1,90 @@
-// Two tabs at once. Whatever this tab was in the middle of, what the other has saved stays saved.
-import test_tabs { BrowserTab, css }
-import ./pages { open_workshop, save_elsewhere, saved_in }
-import ./rules/helpers { extent, offcut, part, ply, sides, workshop_with }
+// Saving and Undo.
+import test_tabs { BrowserTab, css, open_tab }
+import ./pages { bay, open_workshop, pick, save_elsewhere, saved_in }
+import ./rules/helpers { extent, offcut, part, ply, reserve, sides, workshop_with }
 import ./rules/records { Material, Part }
 
 with test_tabs
+
+test "reservations keep their order through a reload, so the same offcut keeps the credit" {
+  var saved = workshop_with([sides(8)], [offcut(800, 600), offcut(800, 600)])
+  for id in [2, 1] { reserve(edit saved, id, 1, "Side") }
+  tab = open_workshop(saved)
+  tab.click("Workshop")
+  tab.type("Currency", "Euros (€)")
+  tab.reload()
+  expect bay(tab, "reserved") == "2 1"
+  pick(tab, 1)
+  expect tab.has_text(css(".reason"), "Reserving it saved 1 sheet, worth €96.00.")
+}
+
+test "Undo still works when the browser has no room to save" {
+  tab = open_workshop(workshop_with([sides(7)], [offcut(800, 600)]))
+  tab.set_storage_full(true)
+  tab.click("Scrap")
+  tab.click("Undo")
+  expect bay(tab, "queue") == "1"
+}
+
+// ---- Two tabs at once
+// Whatever this tab was in the middle of, what the other has saved stays saved.
+
+test "two tabs see each other's reservations, and Undo doesn't erase the other's" {
+  first =
+    open_workshop(workshop_with([sides(1)], [offcut(800, 600), offcut(800, 600), offcut(9, 9)]))
+  second = open_tab("/")
+  pick(second, 3)
+  second.click("Scrap")
+  pick(second, 2)
+  first.click("Reserve")
+  expect second.is_disabled("Reserve") and second.is_disabled("Undo")
+  expect second.has_text(css(".reason"), "Every part in 18 mm ply is already reserved.")
+}
+
+test "a team is refused whole if another tab has just taken one of its offcuts" {
+  var saved = workshop_with([sides(8)], [offcut(800, 600), offcut(800, 600)])
+  tab = open_workshop(saved)
+
+  // The page has yet to hear of this, so the bench still offers both.
+  saved.move_offcut(2, :scrap)
+  save_elsewhere(tab, saved, is_heard: false)
+  tab.click("Reserve both")
+  expect tab.is_visible("That layout no longer suits the offcut, so nothing was reserved.")
+  expect bay(tab, "reserved") == ""
+  tab.reload()
+  expect (bay(tab, "queue"), bay(tab, "reserved"), bay(tab, "scrap")) == ("1", "", "2")
+}
+
+test "saving a form doesn't put back what another tab has corrected since it was opened" {
+  first = open_workshop(workshop_with([sides(7)]))
+  second = open_tab("/")
+  for tab in [first, second] {
+    tab.click("Kitchens")
+    tab.click("Edit Side")
+  }
+
+  second.type("Quantity", "14")
+  second.click("Save")
+  first.type("Name", "End")
+  first.click("Save")
+  expect first.is_visible(
+    "Another tab has changed that, so this wasn't saved. Close it and open it again."
+  )
+  expect second.texts(css(".quote .cost")) == ["£288.00"]
+}
+
+test "Undo doesn't erase an offcut that another tab has only just added" {
+  var saved = workshop_with([sides(7)], [offcut(800, 600)])
+  tab = open_workshop(saved)
+  tab.click("Keep")
+
+  saved.move_offcut(1, :stock)
+  _ = saved.add_offcut(offcut(900, 600))
+  save_elsewhere(tab, saved, is_heard: false)
+  tab.click("Undo")
+  tab.reload()
+  expect (bay(tab, "queue"), bay(tab, "stock")) == ("2", "1")
+}
 
 type Record = part | offcut | material
 

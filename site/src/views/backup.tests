@@ -63,13 +63,6 @@ test "a backup whose numbering leaves no room to go on is refused, and nothing c
   expect saved_in(tab) == workshop_with([sides(7)])
 }
 
-test "it says so when what's saved can't be read" {
-  tab = open_tab("/")
-  tab.store(:local, "workshop", "\{\"kerf\": 0}")
-  tab.reload()
-  expect tab.has_text(css(".alert"), "can't be read")
-}
-
 test "once he adds a kitchen, the page stops calling his work a sample" {
   tab = open_tab("/")
   expect tab.is_visible("Start my own")

@@ -1,10 +1,79 @@
-// When emptying the scrap pile asks first.
-import test_tabs { BrowserTab, css }
-import ../pages { bay, open_workshop }
-import ../rules/helpers { doors_and_shelves, oak, offcut, part, scrap, workshop_with }
+// The wood that's off the bench: what's pointed out about it, and the question before it's burned.
+import test_tabs { css }
+import ../pages { bay, open_workshop, pick }
+import ../rules/helpers { doors_and_shelves, oak, offcut, part, scrap, sides, workshop_with }
 import ../rules/workshop { Workshop }
 
 with test_tabs
+
+test "a useful offcut on the scrap pile still shows its worth, and can be rescued" {
+  tab = open_workshop(workshop_with([sides(7)], [offcut(800, 600)]))
+  tab.click("Scrap")
+  expect tab.texts(css(".bay-scrap .tag")) == ["£96"]
+  pick(tab, 1)
+  tab.click("Back to the queue")
+  tab.click("Reserve")
+  expect bay(tab, "reserved") == "1"
+}
+
+test "when the queue is clear, it points out stock that would save money" {
+  tab = open_workshop(workshop_with([sides(7)], [offcut(800, 600)]))
+  tab.click("Keep")
+  expect tab.is_visible("Take another look at No. 1, which could still save money.")
+}
+
+test "stock that could make an oversize part is tagged, and pointed out once the queue is clear" {
+  tab = open_workshop(
+    workshop_with(
+      [part("Plinth", 1, 2700, 140, material: oak), part("Stile", 2, 2000, 70, material: oak)],
+      [offcut(2800, 150, material: oak)],
+    )
+  )
+  tab.click("Keep")
+  expect tab.texts(css(".bay-stock .tag")) == ["Needed"]
+  expect tab.texts(css(".overlooked")) == ["No. 1 could make a part that can't come from new wood."]
+}
+
+// ---- Emptying the scrap pile
+
+test "kindling is burned at once, and scrap that would save a sheet only once he has confirmed" {
+  tab = open_workshop(workshop_with([sides(7)], [offcut(800, 600), offcut(9, 9)]))
+  pick(tab, 2)
+  tab.click("Scrap")
+  tab.click("Empty the scrap pile")
+  expect (bay(tab, "queue"), bay(tab, "scrap")) == ("1", "")
+
+  tab.click("Scrap")
+  tab.click("Empty the scrap pile")
+  expect tab.is_visible("No. 1 could still save money.")
+  tab.click("Cancel")
+  expect bay(tab, "scrap") == "1"
+  tab.click("Empty the scrap pile")
+  tab.click("Empty it")
+  expect tab.is_visible("The rack is empty")
+}
+
+test "it asks about two offcuts that would save a sheet together" {
+  tab = open_workshop(workshop_with([sides(8)], [offcut(800, 600), offcut(800, 600)]))
+  for _ in 0..2 { tab.press("s") }
+  tab.click("Empty the scrap pile")
+  expect tab.is_visible("No. 1 and No. 2 could still save money.")
+}
+
+test "it asks about scrap that holds sides just when the queue had a price on it" {
+  set_time_limit(120s)
+  shop = workshop_with([sides(each(6, 7, 8, 9))], List.filled(3, offcut(800, 600)))
+  scrapped = each(1, 2, 3)
+  tab = open_workshop(shop)
+  is_worth_money = tab.count(css(".plank[aria-label^='Offcut 1,'] .tag")) > 0
+  for id in 1..=scrapped {
+    pick(tab, id)
+    tab.press("s")
+  }
+
+  tab.click("Empty the scrap pile")
+  expect tab.count(css("dialog")) == Int(is_worth_money)
+}
 
 // Presses the button, and cancels if there's a question. Returns what that said.
 fn question_for(shop: Workshop) -> Text? {

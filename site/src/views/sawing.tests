@@ -163,6 +163,25 @@ fn mark_as_built(tab: BrowserTab) {
   for button in ["Kitchens", "More for this kitchen", "Mark as built"] { tab.click(button) }
 }
 
+test "a kitchen that's built uses up its offcuts, and only the useful leftover comes back" {
+  tab = open_workshop(workshop_with([sides(7)], [offcut(1300, 600), offcut(9, 9)]))
+  tab.click("Reserve")
+  tab.click("Kitchens")
+  tab.click("More for this kitchen")
+  tab.click("Mark as built")
+  expect tab.is_visible(
+    "Its quote and cutting list will go. Its 2 remaining boards will count as sawn. No. 1 will leave the rack."
+  )
+  expect tab.texts(css(".leftovers b")) == ["271 × 560", "271 × 657", "577 × 600"]
+  for i in 1..=2 { tab.click(css(".leftovers label:nth-of-type({i}) input")) }
+  tab.click("It's built")
+  tab.click("Close")
+  tab.click("Offcuts")
+  expect (bay(tab, "queue"), bay(tab, "reserved")) == ("3 2", "")
+  expect tab.texts(css(".bench header")) == ["No. 3 18 mm ply, 577 × 600 Left from No. 1"]
+  expect tab.texts(css(".quote h3")) == ["Forge"]
+}
+
 test "a kitchen that's built offers only what its remaining boards leave, by today's saw" {
   var shop = one_panel_cut()
   shop.set_kerf(4)
