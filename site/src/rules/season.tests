@@ -78,6 +78,13 @@ type Event =
   | switch_material
   | saw
 
+// About half are reservations, so that the other events have some to upset.
+fn any_event(edit rng: Rng, does_saw: Bool) -> Event {
+  others = Event.all.filter(it => it != :saw)
+  event: Event = if rng.below(2) == 0 { :reserve } else { others[rng.below(others.size)] }
+  if does_saw and rng.below(4) == 0 { :saw } else { event }
+}
+
 // Returns the offcuts that should be reserved afterwards, in order.
 fn happen(event: Event, edit rng: Rng, edit shop: Workshop) -> List<Int> {
   before = copy shop
@@ -224,7 +231,8 @@ fn happen(event: Event, edit rng: Rng, edit shop: Workshop) -> List<Int> {
 
 fn drawn(layout: Layout, part: Int) -> Int { layout.placements.count(it => it.piece.part == part) }
 
-fn unreserved(shop: Workshop, part: Int) -> Int {
+// The copies that are neither reserved nor cut.
+fn still_to_buy(shop: Workshop, part: Int) -> Int {
   shop.parts[part].quantity
     - shop.reservations.values().sum(it => drawn(it.layout, part))
     - shop.sawn.sum(it => drawn(it.layout, part))
@@ -368,8 +376,8 @@ fn check_preview(shop: Workshop, kitchen: Int, to: Int, shown: Preview) {
   for id, part in shop.parts {
     sheet = shop.materials[part.material].extent
     if part.kitchen != kitchen or may_lie_in(part, sheet.length, sheet.width) { continue }
-    unpriced += unreserved(shop, id)
-    if part.material == to { too_big += unreserved(shop, id) }
+    unpriced += still_to_buy(shop, id)
+    if part.material == to { too_big += still_to_buy(shop, id) }
   }
 
   expect (shown.too_big, shown.unpriced) == (too_big, unpriced)
@@ -404,7 +412,7 @@ fn check_quotes(shop: Workshop, quotes: [Quote]) {
     sheet = shop.materials[part.material].extent
     priced = lines.sum(line => line.purchase.sheets.sum(it => drawn(it, id)))
     unpriced = lines.sum(line => line.purchase.oversize.count(it => it.part == id))
-    left = unreserved(shop, id)
+    left = still_to_buy(shop, id)
     expect left >= 0
     expect (priced, unpriced)
       == if may_lie_in(part, sheet.length, sheet.width) { (left, 0) } else { (0, left) }
@@ -463,7 +471,7 @@ fn check_advice(shop: Workshop, quotes: [Quote], all_advice: Map<Int, Advice>) {
     fitting = shop.parts
       .filter(
         (part_id, part) => part.material == offcut.material
-          and unreserved(shop, part_id) > 0
+          and still_to_buy(shop, part_id) > 0
           and may_lie_in(part, offcut.extent.length, offcut.extent.width)
       )
       .map((_, part) => (part.kitchen, not may_lie_in(part, sheet.length, sheet.width)))
@@ -500,14 +508,7 @@ fn run_season(seed: u64, event_count: Int, does_saw: Bool) -> Set<Text> {
   stock_up(edit rng, edit shop, 9)
 
   for _ in 0..event_count {
-    var event: Event = if rng.below(2) == 0 {
-      :reserve
-    } else {
-      Event.all[rng.below(Event.all.size - 1)]
-    }
-
-    if does_saw and rng.below(4) == 0 { event = :saw }
-
+    event = any_event(edit rng, does_saw)
     sawn = copy shop.sawn
     held = shop.reservations.size
     thicknesses = thickness_of_each_offcut(shop)
