@@ -1,7 +1,8 @@
 // The page as a whole. Each screen and form has its own tests, in views/.
 import test_tabs { css, open_tab }
 import ./pages { bay, open_workshop }
-import ./rules/helpers { offcut, sides, workshop_with }
+import ./rules/helpers { offcut, part, ply, sides, workshop_with }
+import ./rules/records { Material }
 
 with test_tabs
 
@@ -18,6 +19,19 @@ test "the queue can be worked through with the keys" {
   expect (bay(tab, "reserved"), bay(tab, "stock"), bay(tab, "scrap")) == ("1", "2", "3")
   tab.press("ctrl+z")
   expect bay(tab, "queue") == "3"
+}
+
+test "a tag shows any pence, and the keys reserve, undo and redo" {
+  var shop = workshop_with([])
+  backing = shop.add_material(Material { ..shop.materials[ply], thickness: 9, price: 41.50 })
+  _ = shop.add_part(part("Back", 1, 700, 500, material: backing))
+  _ = shop.add_offcut(offcut(750, 550, material: backing))
+  tab = open_workshop(shop)
+  expect tab.texts(css(".tag")) == ["£41.50"]
+  for (keys, cost) in [("r", "£0.00"), ("ctrl+z", "£41.50"), ("ctrl+shift+z", "£0.00")] {
+    tab.press(keys)
+    expect tab.texts(css(".quote .cost"))[0] == cost
+  }
 }
 
 test "every screen fits a phone" {

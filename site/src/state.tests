@@ -18,6 +18,24 @@ test "reservations keep their order through a reload, so the same offcut keeps t
   expect tab.has_text(css(".reason"), "Reserving it saved 1 sheet, worth €96.00.")
 }
 
+test "Undo goes back 100 changes, and no further" {
+  set_time_limit(120s)
+  saw_width = "Width of the saw's cut"
+  tab = open_workshop(workshop_with([]))
+  tab.click("Workshop")
+  tab.type(saw_width, "5 mm")
+  for change in 0..100 {
+    tab.type(saw_width, if change % 2 == 0 { "2 mm" } else { "4 mm" })
+  }
+
+  for _ in 0..100 {
+    expect not tab.is_disabled("Undo")
+    tab.click("Undo")
+  }
+
+  expect tab.is_disabled("Undo") and tab.value(saw_width) == "5"
+}
+
 test "Undo still works when the browser has no room to save" {
   tab = open_workshop(workshop_with([sides(7)], [offcut(800, 600)]))
   tab.set_storage_full(true)

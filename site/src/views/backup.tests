@@ -1,6 +1,6 @@
 import json
 import test_tabs { BrowserTab, css, open_tab }
-import ../pages { bay, open_workshop, saved_in }
+import ../pages { bay, open_workshop, rows, saved_in }
 import ../rules/helpers { offcut, part, sides, workshop_with }
 
 with test_tabs
@@ -23,6 +23,21 @@ test "the sample makes way for an empty rack, which keeps the materials" {
   tab.type("Width in mm", "90")
   tab.press("enter")
   expect tab.is_visible("Added. Chalk a 1 on it.")
+}
+
+test "starting afresh keeps the saw, the currency and the prices, through a reload" {
+  tab = open_workshop(workshop_with([sides(7)], [offcut(800, 600)]))
+  tab.click("Workshop")
+  tab.type("Width of the saw's cut", "4 mm")
+  tab.type("Currency", "Dollars ($)")
+  for button in ["Start afresh", "Remove them"] { tab.click(button) }
+  tab.reload()
+  expect tab.is_visible("The rack is empty")
+  expect tab.has_text(css("aside"), "There are no kitchens to try the offcuts against yet.")
+
+  tab.click("Workshop")
+  expect tab.value("Width of the saw's cut") == "4"
+  expect rows(tab)[0] == "18 mm ply 2440 × 1220 sheet $96.00"
 }
 
 test "a backup brings back the reservations" {

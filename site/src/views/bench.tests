@@ -111,6 +111,23 @@ test "offcuts that only save together are reserved together, and undone together
   expect bay(tab, "reserved") == "1 2"
 }
 
+test "a team of three is reserved at once, and the one that empties the sheet gets the credit" {
+  tab = open_workshop(workshop_with([sides(9)], List.filled(3, offcut(730, 570))))
+  expect quoted(tab) == ("£192.00", [])
+  expect tab.texts(css(".verdict .eyebrow")) == ["Better together"]
+  tab.click("Reserve them all")
+  expect quoted(tab) == ("£96.00", [])
+
+  for (id, credit) in [
+    (1, "It didn't empty a sheet by itself."),
+    (2, "It didn't empty a sheet by itself."),
+    (3, "Reserving it saved 1 sheet, worth £96.00."),
+  ] {
+    pick(tab, id)
+    expect advice_shown(tab) == ["Mill", "Its parts are off the shopping list. {credit}"]
+  }
+}
+
 test "two offcuts that could each hold a door are offered the shelves, which empties a sheet" {
   (length, pile) = each((1050, Pile.queue), (1850, Pile.stock))
   tab = open_workshop(doors_and_shelves([

@@ -1,6 +1,6 @@
 import test_tabs { BrowserTab, css }
 import ../pages { advice_shown, bay, open_workshop, rows }
-import ../rules/helpers { offcut, one_panel_cut, sides, workshop_with }
+import ../rules/helpers { oak, offcut, one_panel_cut, sides, workshop_with }
 
 with test_tabs
 
@@ -32,6 +32,26 @@ test "a new kitchen's part is priced, and an offcut is then tried against it" {
 
   tab.click("Offcuts")
   expect advice_shown(tab)[1] == "Cut these parts from it, and Vicarage needs 1 sheet less."
+}
+
+test "with more to add, the form is cleared for the next part, but keeps its material and ticks" {
+  ticks = ["The grain may run either way", "I have more to add"]
+  tab = open_workshop(workshop_with([]))
+  for button in ["Kitchens", "Add part"] { tab.click(button) }
+  tab.type("Name", "Rail")
+  tab.type("Quantity", "2")
+  tab.type("Material", "20 mm oak")
+  tab.type("Length in mm", "716")
+  tab.type("Width in mm", "70")
+  for tick in ticks { tab.click(tick) }
+  tab.click("Add to the list")
+
+  expect tab.is_visible("Added 2 × Rail.") and tab.is_focused("Name")
+  expect ["Name", "Length in mm", "Width in mm", "Quantity", "Material"].map(it => tab.value(it))
+    == ["", "", "", "1", "{oak}"]
+  expect ticks.all(it => tab.is_checked(it))
+  tab.click("Close")
+  expect rows(tab) == ["Rail 2 716 70 20 mm oak Either way"]
 }
 
 test "a blank name or an impossible quantity isn't taken" {

@@ -75,6 +75,24 @@ test "it asks about scrap that holds sides just when the queue had a price on it
   expect tab.count(css("dialog")) == Int(is_worth_money)
 }
 
+test "it gives both reasons at once, and one Undo puts the whole pile back" {
+  tab = open_workshop(
+    workshop_with(
+      [part("Plinth", 1, 2700, 140, material: oak), sides(1)],
+      [scrap(2800, 150, material: oak), scrap(730, 570)],
+    )
+  )
+  tab.click("Empty the scrap pile")
+  expect tab.texts(css("dialog p"))
+    == ["No. 1 could make a part that can't come from new wood. No. 2 could still save money."]
+  tab.click("Empty it")
+  expect tab.is_visible("The rack is empty")
+
+  tab.click("Undo")
+  expect bay(tab, "scrap") == "1 2" and tab.texts(css(".bay-scrap .tag")) == ["Needed", "£96"]
+  expect tab.is_visible("None is reserved, so the quotes are as they were.")
+}
+
 // Presses the button, and cancels if there's a question. Returns what that said.
 fn question_for(shop: Workshop) -> Text? {
   tab = open_workshop(shop)

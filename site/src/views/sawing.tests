@@ -3,7 +3,8 @@ import random
 import test_tabs { BrowserTab, css, open_tab, wait }
 import ../pages { advice_shown, bay, open_workshop, pick, rows, save_elsewhere, saved_in }
 import ../rules/helpers {
-  forge, mill, oak, offcut, one_panel_cut, part, ply, saw, sides, two_panels, workshop_with,
+  doors_and_shelves, forge, mill, oak, offcut, one_panel_cut, part, ply, saw, sides, two_panels,
+  workshop_with,
 }
 import ../rules/quote
 import ../rules/records { Material }
@@ -107,6 +108,43 @@ test "an offcut can save only the sheet that isn't sawn, and saves it still once
   expect tab.is_visible("2 of these are cut, so the quantity can't be lower. Enter 2 or more.")
   tab.click("Close")
   expect rows(tab) == ["Panel 2 1500 1220 18 mm ply Along 2 of 2"]
+}
+
+test "once one of a pair is sawn, the other saves their sheet by itself" {
+  set_time_limit(120s)
+  tab = open_workshop(doors_and_shelves([offcut(1050, 650), offcut(1050, 650)]))
+  tab.click("Reserve both")
+  press_sawn(tab, "Offcut No. 1")
+  expect offered(tab) == ["1050 × 247 18 mm ply Left from No. 1"]
+  for button in ["It's sawn", "Close", "Offcuts", "Keep"] { tab.click(button) }
+  expect bay(tab, "stock") == "3"
+  expect tab.is_visible("2 reserved or sawn offcuts take £96.00 off the quotes.")
+
+  pick(tab, 2)
+  tab.click("Release")
+  expect tab.texts(css(".quote .cost"))[0] == "£288.00"
+  expect advice_shown(tab)
+    == ["Saves £96.00", "Cut these parts from it, and Mill needs 1 sheet less."]
+  tab.click("Reserve")
+  expect tab.texts(css(".quote .cost"))[0] == "£192.00"
+}
+
+test "an oversize part that's cut is no longer left out of the quote, but a second copy is" {
+  set_time_limit(120s)
+  plinth = part("Plinth", 1, 2700, 140, material: oak)
+  tab = open_workshop(workshop_with([plinth], [offcut(3500, 150, material: oak)]))
+  tab.click("Reserve")
+  press_sawn(tab, "Offcut No. 1")
+  expect offered(tab) == ["797 × 150 20 mm oak Left from No. 1"]
+  for button in ["It's sawn", "Close", "Kitchens"] { tab.click(button) }
+  expect tab.texts(css(".quote .cost, .quote .warning")) == ["£0.00"]
+
+  tab.click("Edit Plinth")
+  expect tab.has_text(css("dialog"), "1 already cut, so only the name and quantity can change.")
+  tab.type("Quantity", "2")
+  tab.click("Save")
+  expect tab.texts(css(".quote .cost, .quote .warning"))
+    == ["£0.00", "This leaves out 1 part too big to come from a new sheet or board."]
 }
 
 test "a sawn sheet keeps its drawing and its price, whatever happens to the saw and the material" {
