@@ -1,7 +1,7 @@
 // Which offcut is on the bench, and the three things that can be done with it.
 import widgets/toasts
-import ./rules/advice { Suggestion }
 import ./rules/records { Pile }
+import ./rules/suggestions { Suggestion }
 import ./state
 import ./wording
 

@@ -4,6 +4,7 @@ import storage
 import extra/undo
 import widgets/toasts
 import ./rules/advice as advising
+import ./rules/queueing
 import ./rules/quote { Line, Quote }
 import ./rules/records { Money }
 import ./rules/sample
@@ -49,7 +50,7 @@ pub live shop = @store.value
 pub live quotes = quote.quotes(@shop)
 pub live total_saving: Money = @quotes.sum(it => it.saving())
 pub live advice = advising.advise(@shop, @quotes)
-pub live queue = advising.queue(@shop, @advice)
+pub live queue = queueing.queue(@shop, @advice)
 
 // Makes a change as one step that can be undone. If it's refused, this says so and returns false.
 pub fn change(make_change: pure fn(edit Workshop) fails Refusal) -> ignorable Bool {

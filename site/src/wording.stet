@@ -1,11 +1,12 @@
 // The sentences in which the page gives its advice.
 import locale
-import ./rules/advice { Miss, Suggestion }
+import ./rules/advice { Miss }
 import ./rules/boards
 import ./rules/layout { Piece }
 import ./rules/quote { Quote }
 import ./rules/records { Board, Material, Pile }
 import ./rules/shopping
+import ./rules/suggestions { Suggestion }
 import ./rules/switching { Preview }
 import ./state
 

@@ -1,159 +1,14 @@
 // What to do with each offcut that isn't reserved, given the shopping list as it stands.
 import ./geometry { Extent }
-import ./layout { Layout, Piece }
-import ./purchase as purchasing { Purchase, Supply }
+import ./layout { Layout }
+import ./pooling
 import ./quote { Line, Quote }
 import ./records { Money, Offcut }
-import ./sharing { Sharing }
+import ./suggestions { Suggestion, priced }
 import ./trial { Trial, Trials }
-import ./workshop { Workshop, copies_reserved }
+import ./workshop { Workshop }
 
 part advice_proofs
-
-// Offcuts to reserve for one kitchen, by their ids and in this order, and what that would save.
-// There's usually one. There are several if none saves a sheet alone, but together they do.
-pub data Suggestion {
-  kitchen: Int,
-  layouts: Map<Int, Layout>,
-  sheets_saved: Int,
-  saving: Money,
-  // Whether it's drawn to make a part that's too big for a new sheet, whatever that saves.
-  is_for_oversize: Bool = false,
-  // The position of the new sheet whose parts these are, if it's drawn to empty just that one.
-  from_sheet: Size? = none,
-}
-
-pub fn Suggestion.is_team(self) -> Bool { @layouts.size > 1 }
-
-pub fn Suggestion.supplies(self) -> List<Supply> {
-  @layouts.values().map(layout => Supply { layout, from_sheet: @from_sheet })
-}
-
-// Whether each layout is drawn for a free offcut of the line's material, and for its saw.
-pub spec fn are_drawn_for(layouts: Map<Int, Layout>, shop: Workshop, line: Line) -> Bool {
-  every id, layout in layouts {
-    shop.offcuts.get(id) is some(offcut)
-      and not shop.reservations.has(id)
-      and offcut.material == line.material_id
-      and layout.board == offcut.extent
-      and layout.kerf == line.purchase.kerf
-      and not layout.placements.is_empty()
-  }
-}
-
-// Whether it saves what it shows, and a team uses up no offcut for nothing.
-pub spec fn Suggestion.is_sound(self, shop: Workshop, line: Line) -> Bool {
-  @is_honest(shop, line)
-    and (not @is_team() or @layouts.keys().all(id => @needs(id, line)))
-    and (not @is_for_oversize
-      or every _, it in @layouts { trial.has_oversize(it, line.purchase.board) })
-}
-
-// Whether the other offcuts, cut as they're drawn, would save less without this one.
-pub spec fn Suggestion.needs(self, id: Int, line: Line) -> Bool {
-  others = @layouts.entry_list()
-    .filter(it => it.key != id)
-    .map(it => Supply { layout: it.value, from_sheet: @from_sheet })
-  rest = line.purchase.after(others) else return true
-  line.purchase.sheets.size - rest.sheets.size < @sheets_saved
-}
-
-// Whether it takes only parts that this line has still to buy, and its saving is the price of the
-// sheets that would then leave the line.
-pub spec fn Suggestion.is_honest(self, shop: Workshop, line: Line) -> Bool {
-  @kitchen == line.kitchen
-    and are_drawn_for(@layouts, shop, line)
-    and (every piece: Piece {
-      @layouts.values().sum(it => it.copies(piece)) <= line.purchase.copies(piece)
-    })
-    and (if line.purchase.after(@supplies()) is some(rest) {
-      @sheets_saved == line.purchase.sheets.size - rest.sheets.size
-    })
-    and @sheets_saved >= 0
-    and @saving.units == line.material.price.units * @sheets_saved
-}
-
-// Whether the workshop would take each of its layouts, and needs all of their parts together.
-pub spec fn Suggestion.is_open(self, shop: Workshop) -> Bool {
-  (every id, layout in @layouts {
-    shop.would_accept(id, shop.new_reservation(@kitchen, layout, @from_sheet))
-  })
-    and every id, part in shop.parts {
-      shop.copies_taken(id) + @layouts.values().sum(it => copies_of(it, id)) <= part.quantity
-    }
-}
-
-spec fn copies_of(layout: Layout, part: Int) -> Int {
-  layout.placements.count(placed => placed.piece.part == part)
-}
-
-pub fn Suggestion.reserve_in(self, edit shop: Workshop) {
-  claim if @is_open(old shop) { succeeds }
-  claim shop.differs_only_in_rack(old shop)
-  claim every material: Int {
-    if succeeds and @layouts.keys().all(id => (old shop).offcuts.get(id)?.material == material) {
-      shop.books_just(
-        old shop,
-        @kitchen,
-        material,
-        @layouts.entry_list()
-          .map(it => (it.key, (old shop).new_reservation(@kitchen, it.value, @from_sheet))),
-      )
-    }
-  }
-
-  for done, id in @layouts.keys() {
-    invariant shop.differs_only_in_rack(old shop)
-    invariant shop.has_same_wood(old shop)
-    invariant every other: Int {
-      shop.reservations.has(other)
-        == ((old shop).reservations.has(other) or @layouts.keys()[..done].has(other))
-    }
-
-    invariant every part: Int {
-      copies_reserved(shop.reservations, part)
-        == copies_reserved((old shop).reservations, part)
-          + @layouts.values()[..done].sum(it => copies_of(it, part))
-    }
-
-    invariant every material: Int {
-      if @layouts.keys().all(it => (old shop).offcuts.get(it)?.material == material) {
-        shop.books_just(
-          old shop,
-          @kitchen,
-          material,
-          @layouts.entry_list()[..done]
-            .map(it => (it.key, (old shop).new_reservation(@kitchen, it.value, @from_sheet))),
-        )
-      }
-    }
-
-    reservation = shop.new_reservation(@kitchen, @layouts[id], @from_sheet)
-    prove reservation.layout == @layouts.values()[done]
-    prove every part: Int {
-      @layouts.values()[..done].sum(it => copies_of(it, part)) + reservation.copies_of(part)
-        <= @layouts.values().sum(it => copies_of(it, part))
-    }
-
-    prove if @is_open(old shop) { shop.would_accept(id, reservation) }
-    shop.reserve(id, reservation)
-  }
-}
-
-pub fn Suggestion.purchase_after(self, before: Purchase) -> Purchase {
-  claim before.after(@supplies()) == result
-  claim result.sheets.size <= before.sheets.size
-
-  var after = copy before
-  supplies = @supplies()
-  for done, supply in supplies {
-    invariant before.after(supplies[..done]) == after
-
-    after = after.without(supply.layout.pieces(), from_sheet: supply.from_sheet)
-  }
-
-  after
-}
 
 // These are in the order of the queue.
 pub type Verdict = makes_oversize | saves | saves_in_team | only_fits | keep | scrap
@@ -203,7 +58,7 @@ pub spec fn Advice.is_sound(self, id: Int, shop: Workshop, lines: [Line]) -> Boo
   offcut = shop.offcuts.get(id) else return false
   @is_consistent()
     and (@verdict == :makes_oversize) == holds_oversize(offcut, lines)
-    and (every it in @suggestions { not it.is_team() or it.spares_oversize(shop, lines) })
+    and (every it in @suggestions { not it.is_team() or spares_oversize(it, shop, lines) })
     and (every it in @suggestions {
       it.layouts.has(id) and any line in lines { it.is_sound(shop, line) }
     })
@@ -215,8 +70,8 @@ pub spec fn Advice.is_sound(self, id: Int, shop: Workshop, lines: [Line]) -> Boo
 }
 
 // Whether it takes no offcut that holds an oversize part.
-pub spec fn Suggestion.spares_oversize(self, shop: Workshop, lines: [Line]) -> Bool {
-  every id, _ in @layouts {
+pub spec fn spares_oversize(suggestion: Suggestion, shop: Workshop, lines: [Line]) -> Bool {
+  every id, _ in suggestion.layouts {
     shop.offcuts.get(id) is some(offcut) and not holds_oversize(offcut, lines)
   }
 }
@@ -265,13 +120,13 @@ pub fn advise_again(shop: Workshop, quotes: [Quote], edit trials: Trials) -> Map
 
   // Every line gets the chance of one team before any gets a second.
   for line in lines {
-    if first_team(shop, line, free_agents(shop, advice, line), edit trials) is some(team) {
+    if pooling.first_team(shop, line, free_agents(shop, advice, line), edit trials) is some(team) {
       offer(edit advice, team, shop, line, lines)
     }
   }
 
   for line in lines {
-    while team_for_one_sheet(shop, line, free_agents(shop, advice, line)) is some(team) {
+    while pooling.team_for_one_sheet(shop, line, free_agents(shop, advice, line)) is some(team) {
       offer(edit advice, team, shop, line, lines)
     }
   }
@@ -291,7 +146,8 @@ fn offer(
   lines: [Line],
 ) {
   proved require is_all_sound(advice, shop, lines) and any it in lines { identical(it, line) }
-  proved require team.is_team_from(
+  proved require pooling.is_team_from(
+    team,
     advice.keys().filter(id => advice[id].verdict == :only_fits),
     shop,
     line,
@@ -299,7 +155,7 @@ fn offer(
   claim is_all_sound(advice, shop, lines)
   claim every id: Int { advice.has(id) == (old advice).has(id) }
 
-  prove team.spares_oversize(shop, lines)
+  prove spares_oversize(team, shop, lines)
   for id, _ in team.layouts {
     invariant is_all_sound(advice, shop, lines)
     invariant every other: Int { advice.has(other) == (old advice).has(other) }
@@ -319,19 +175,6 @@ fn offer(
     advice[id].suggestions.insert(0, team)
     proof a_team_keeps_advice_sound(before, advice[id], team, id, shop, line, lines)
   }
-}
-
-// The offcuts that await a decision, from those that new wood can't replace down to the kindling.
-pub fn queue(shop: Workshop, advice: Map<Int, Advice>) -> List<Int> {
-  claim is_permutation(result, advice.keys().filter(id => shop.offcuts.get(id)?.pile == :queue))
-  claim every i in 1..result.size {
-    (first, next) = (advice[result[i - 1]], advice[result[i]])
-    Int(first.verdict) < Int(next.verdict)
-      or (first.verdict == next.verdict and first.saving() >= next.saving())
-  }
-
-  waiting = advice.keys().filter(id => shop.offcuts[id].pile == :queue)
-  waiting.sorted_by(id => (Int(advice[id].verdict), -advice[id].saving().units))
 }
 
 fn advise_alone(id: Int, shop: Workshop, all_lines: [Line], edit trials: Trials) -> Advice {
@@ -440,15 +283,6 @@ fn alone_on(id: Int, tried: Trial, line: Line) -> Suggestion {
   priced(line, layouts, tried.sheets_saved)
 }
 
-fn priced(line: Line, take layouts: Map<Int, Layout>, sheets_saved: Int) -> Suggestion {
-  Suggestion {
-    kitchen: line.kitchen,
-    layouts,
-    sheets_saved,
-    saving: line.material.price * sheets_saved,
-  }
-}
-
 fn miss(offcut: Extent, lines: [Line]) -> Miss {
   pieces = lines.flat_map(line => line.purchase.pieces())
   if lines.is_empty() { return :not_needed }
@@ -480,123 +314,4 @@ fn free_agents(shop: Workshop, advice: Map<Int, Advice>, line: Line) -> List<Int
   })
 
   found.sorted_by(id => -shop.offcuts[id].extent.area())
-}
-
-// Whether it's a sound way to save a sheet with some of these offcuts.
-spec fn Suggestion.is_team_from(self, offcuts: [Int], shop: Workshop, line: Line) -> Bool {
-  @is_sound(shop, line)
-    and @sheets_saved > 0
-    and not @is_for_oversize
-    and every id, _ in @layouts { offcuts.has(id) }
-}
-
-spec fn are_free_for(offcuts: [Int], shop: Workshop, line: Line) -> Bool {
-  (every id in offcuts {
-    shop.offcuts.get(id)?.material == line.material_id and not shop.reservations.has(id)
-  })
-    and every i in 0..offcuts.size {
-      every j in 0..i { offcuts[i] != offcuts[j] }
-    }
-}
-
-// Offcuts that are filled right up take more off the list, so they're preferred unless fewer will
-// do.
-fn first_team(shop: Workshop, line: Line, offcuts: [Int], edit trials: Trials) -> Suggestion? {
-  proved require are_free_for(offcuts, shop, line)
-  claim if result is some(team) { team.is_team_from(offcuts, shop, line) }
-
-  team = without_passengers(try find_team(shop, line, offcuts, edit trials), shop, line)
-  if team.is_team()
-      and team_for_one_sheet(shop, line, offcuts) is some(smaller)
-      and smaller.layouts.size < team.layouts.size
-      and smaller.sheets_saved >= team.sheets_saved {
-    return smaller
-  }
-
-  team
-}
-
-// One or two of the offcuts, drawn with just the parts of one sheet.
-fn team_for_one_sheet(shop: Workshop, line: Line, offcuts: [Int]) -> Suggestion? {
-  proved require are_free_for(offcuts, shop, line)
-  claim if result is some(team) { team.is_team_from(offcuts, shop, line) }
-
-  Sharing { sheet: index, layouts } =
-    try sharing.find(line.purchase, Map.of(offcuts, id => (id, shop.offcuts[id].extent)))
-  team = Suggestion { ..priced(line, layouts, 0), from_sheet: index }.repriced(line)
-  proof purchasing.emptying_saves_a_sheet(line.purchase, index, team.supplies())
-  without_passengers(team, shop, line)
-}
-
-// Reserves the offcuts one after another, on paper, until a sheet leaves the list.
-fn find_team(shop: Workshop, line: Line, offcuts: [Int], edit trials: Trials) -> Suggestion? {
-  proved require are_free_for(offcuts, shop, line)
-  claim if result is some(team) {
-    team.is_honest(shop, line) and team.sheets_saved > 0 and not team.is_for_oversize
-  }
-
-  claim if result is some(team) {
-    every id, _ in team.layouts { offcuts.has(id) }
-  }
-
-  var purchase = copy line.purchase, layouts = Map<Int, Layout>()
-  for done, id in offcuts {
-    invariant every other, _ in layouts { offcuts[..done].has(other) }
-    invariant are_drawn_for(layouts, shop, line)
-    invariant line.purchase.after(layouts.values().map(layout => Supply { layout })) == purchase
-    invariant purchase.kerf == line.purchase.kerf
-      and purchase.sheets.size == line.purchase.sheets.size
-    invariant every piece: Piece {
-      layouts.values().sum(it => it.copies(piece)) + purchase.copies(piece)
-        == line.purchase.copies(piece)
-    }
-
-    tried = trials.best(shop.offcuts[id].extent, purchase) else continue
-    spec earlier = layouts.values().map(layout => Supply { layout })
-    layouts[id] = tried.layout
-    prove layouts.values().map(layout => Supply { layout })
-      == earlier + [Supply { layout: tried.layout }]
-    proof purchasing.after_both(line.purchase, earlier, [Supply { layout: tried.layout }])
-    if tried.sheets_saved > 0 { return priced(line, layouts, tried.sheets_saved) }
-    purchase = purchase.without(tried.layout.pieces())
-  }
-
-  none
-}
-
-// An offcut that joined a team early may not be needed once the later ones have.
-fn without_passengers(take team: Suggestion, shop: Workshop, line: Line) -> Suggestion {
-  proved require team.is_honest(shop, line) and team.sheets_saved > 0 and not team.is_for_oversize
-  claim result.is_sound(shop, line) and result.sheets_saved >= team.sheets_saved
-  claim not result.is_for_oversize
-  claim every id, _ in result.layouts { team.layouts.has(id) }
-
-  var lean = copy team
-  loop {
-    invariant lean.is_honest(shop, line)
-      and lean.sheets_saved >= team.sheets_saved
-      and not lean.is_for_oversize
-
-    passenger = lean.layouts.keys()
-        .first_where(id => lean.less(id, shop, line).sheets_saved >= lean.sheets_saved)
-      else return lean
-    lean = lean.less(passenger, shop, line)
-  }
-}
-
-// The other offcuts of a team, and what they'd save by themselves.
-fn Suggestion.less(self, id: Int, shop: Workshop, line: Line) -> Suggestion {
-  proved require @is_honest(shop, line)
-  claim result.is_honest(shop, line) and result.is_for_oversize == @is_for_oversize
-  claim every other, _ in result.layouts { @layouts.has(other) }
-  claim @needs(id, line) == (result.sheets_saved < @sheets_saved)
-
-  var others = copy self
-  others.layouts.retain((other, _) => other != id)
-  others.repriced(line)
-}
-
-fn Suggestion.repriced(self, line: Line) -> Suggestion {
-  sheets_saved = line.sheets() - @purchase_after(line.purchase).sheets.size
-  Suggestion { ..self, sheets_saved, saving: line.material.price * sheets_saved }
 }

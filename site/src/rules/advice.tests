@@ -1,10 +1,10 @@
 import random
-import ./helpers { forge, mill, oak, offcut, part, reserve, sides, thin_ply, workshop_with }
+import ./helpers {
+  advice_for, forge, mill, oak, offcut, part, reserve, sides, thin_ply, total_cost, workshop_with,
+}
 import ./layout { Grain }
+import ./queueing
 import ./quote
-
-fn advice_for(shop: Workshop) -> Map<Int, Advice> { advise(shop, quote.quotes(shop)) }
-fn cost(shop: Workshop) -> Money { quote.quotes(shop).sum(it => it.cost()) }
 
 test "an offcut that takes the seventh side saves a sheet, and then the next one saves nothing" {
   var shop = workshop_with([sides(7)], [offcut(800, 600), offcut(800, 600)])
@@ -40,17 +40,6 @@ test "a small part that keeps a sheet on the list is preferred to a large one th
   expect best.layouts[1].pieces().map(piece => piece.extent.label()) == ["300 × 300"]
 }
 
-test "two offcuts that only empty a sheet together are offered together, unless one is scrap" {
-  var shop = workshop_with([sides(8)], [offcut(730, 570), offcut(800, 600), offcut(720, 560)])
-  team = advice_for(shop)[1].suggestions[0]
-  expect team.layouts.keys() == [2, 1] and team.saving == 96
-  expect advice_for(shop)[3].verdict == :only_fits
-
-  shop.move_offcut(1, :scrap)
-  shop.move_offcut(2, :scrap)
-  expect advice_for(shop).all((_, advice) => advice.verdict == :only_fits)
-}
-
 test "when nothing fits, it says why, and keeps only what's big enough to be useful" {
   var shop = workshop_with(
     [sides(1)],
@@ -69,16 +58,6 @@ test "when nothing fits, it says why, and keeps only what's big enough to be use
 
   reserve(edit shop, 5, 1, "Side")
   expect advice_for(shop)[2].miss == some(:all_reserved)
-}
-
-test "the queue has the largest saving first and the kindling last, and no stock" {
-  var shop = workshop_with(
-    [sides(7)],
-    [offcut(50, 50), offcut(800, 600, material: thin_ply), offcut(800, 600), offcut(800, 600)],
-  )
-  _ = shop.add_part(part("Back", 1, 700, 500, material: thin_ply))
-  shop.move_offcut(3, :stock)
-  expect queue(shop, advice_for(shop)) == [4, 2, 1]
 }
 
 type Step = Int where 1 <= it <= 12
@@ -109,7 +88,7 @@ fn check_promises(shop: Workshop, id: Int, advice: Advice) {
   for suggested in advice.suggestions {
     var after = copy shop
     suggested.reserve_in(edit after)
-    expect cost(shop) - cost(after) == suggested.saving
+    expect total_cost(shop) - total_cost(after) == suggested.saving
   }
 
   if advice.verdict == :saves_in_team {
@@ -183,30 +162,6 @@ test "any offcut that the last sheet's drawing fits on saves a sheet" (
   }
 }
 
-test "a team doesn't use up an offcut that the saving can do without" {
-  shop = workshop_with(
-    [part("Shelf", 4, 300, 500), part("Plinth", 4, 1200, 200), part("Larder side", 4, 1800, 600)],
-    [offcut(1500, 400), offcut(1100, 600), offcut(1300, 700)],
-  )
-  team = advice_for(shop)[1].suggestions[0]
-  expect team.layouts.keys() == [3, 1] and team.saving == 96
-  expect advice_for(shop)[2].verdict == :only_fits
-}
-
-test "if all the rest of its team were passengers, an offcut saves by itself" {
-  shop = workshop_with(
-    [
-      part("Back", 4, 844, 560, grain: :either_way),
-      part("Floor", 4, 364, 560),
-      part("Plinth", 3, 1437, 100),
-    ],
-    [offcut(1106, 634), offcut(1231, 580)],
-  )
-  all_advice = advice_for(shop)
-  expect all_advice.values().map(it => it.verdict) == [:saves, :only_fits]
-  expect all_advice[1].suggestions.map(it => (it.layouts.keys(), it.sheets_saved)) == [([1], 1)]
-}
-
 test "an offcut saves a sheet if a search can close the gaps that its parts leave" {
   shop = workshop_with(
     [
@@ -226,7 +181,7 @@ test "an offcut isn't credited with a sheet that better packing saves anyway" {
     [part("Top", 1, 1600, 500), part("Shelf", 1, 1000, 400), part("Side", 4, 700, 400)],
     [offcut(1600, 500)],
   )
-  expect cost(shop) == 96
+  expect total_cost(shop) == 96
   expect advice_for(shop)[1].verdict == :only_fits and advice_for(shop)[1].saving() == 0
 }
 
@@ -243,7 +198,7 @@ test "wood that holds an oversize part leads the queue, and isn't taken for a te
 
   _ = shop.add_part(part("Cornice", 1, 2700, 100, kitchen: forge, material: oak))
   expect advice_for(shop).values().map(it => it.verdict) == [:saves, :only_fits, :makes_oversize]
-  expect queue(shop, advice_for(shop)) == [3, 1, 2]
+  expect queueing.queue(shop, advice_for(shop)) == [3, 1, 2]
 }
 
 test "an offcut goes to the oversize part that no other offcut can make" {
@@ -262,45 +217,4 @@ test "two oversize parts come before one of them with a saving, which he can sti
   expect advice_for(shop)[1].suggestions
       .map(it => (it.layouts[1].pieces().map(piece => shop.parts[piece.part].name), it.saving))
     == [(["Cornice", "Cornice"], 0), (["Stile", "Cornice"], 38)]
-}
-
-test "each pair that can empty a sheet is offered, even if another pair is after the same one" {
-  shop = workshop_with([part("Panel", 4, 1200, 1220)], List.filled(5, offcut(1210, 1220)))
-  expect advice_for(shop).values().map(it => it.suggestions[0].layouts.keys())
-    == [[1, 2], [1, 2], [3, 4], [3, 4], [5]]
-}
-
-test "a pair gets its saving even where packing afresh would scatter its sheet" {
-  var shop = workshop_with(
-    [
-      part("Door", 3, 1050, 750),
-      part("Side", 4, 1100, 550),
-      part("Back", 4, 1550, 750, grain: :either_way),
-      part("Shelf", 3, 1200, 350),
-      part("Floor", 4, 900, 650),
-      part("Top", 2, 1500, 350),
-    ],
-    [offcut(1218, 831), offcut(1011, 801)],
-  )
-  expect cost(shop) == 768
-  advice_for(shop)[1].suggestions[0].reserve_in(edit shop)
-  expect cost(shop) == 672 and shop.reservations.size == 2
-}
-
-test "a pair can share a sheet of more than four parts" {
-  shop = workshop_with(
-    [part("Panel", 2, 1500, 1220), part("Door", 4, 900, 600), part("Shelf", 8, 1000, 100)],
-    [offcut(1050, 650), offcut(1050, 650)],
-  )
-  team = advice_for(shop)[1].suggestions[0]
-  expect team.saving == 96 and team.layouts.values().map(it => it.placements.size) == [6, 2]
-}
-
-test "three offcuts aren't used up where two can empty the sheet" {
-  shop = workshop_with(
-    [part("Side", 2, 500, 600), part("Shelf", 2, 600, 400)],
-    List.filled(3, offcut(1200, 700)),
-  )
-  expect advice_for(shop).values().map(it => (it.suggestions[0].layouts.keys(), it.saving()))
-    == [([1, 2], 96), ([1, 2], 96), ([3], 0)]
 }

@@ -6,6 +6,7 @@ import ./helpers {
   board_of, extent, forge, id_of, mill, offcut, part, ply, reservation_of, reserve, saw,
   set_quantity, sides, thin_ply, two_panels, workshop_with,
 }
+import ./queueing
 import ./quote
 import ./records { Material, Part, Quantity }
 import ./sample
@@ -139,7 +140,7 @@ test "the sample's boards can be sawn in any order, and no other drawing, number
   var shop = sample.workshop(), rng = random.new(each(0..8))
   for _ in 0..3 {
     given = advice.advise(shop, quote.quotes(shop))
-    given[advice.queue(shop, given)[0]].suggestions[0].reserve_in(edit shop)
+    given[queueing.queue(shop, given)[0]].suggestions[0].reserve_in(edit shop)
   }
 
   var plan = plan_of(shop)

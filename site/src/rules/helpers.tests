@@ -1,10 +1,11 @@
 // A small workshop whose answers can be worked out by hand.
+import ./advice { Advice }
 import ./boards
 import ./geometry { Extent, Mm }
 import ./layout { Grain }
 import ./packing
 import ./quote
-import ./records { Board, Material, Offcut, Part, Quantity, Reservation, Source }
+import ./records { Board, Material, Money, Offcut, Part, Quantity, Reservation, Source }
 import ./workshop { Workshop }
 
 // The ids of its materials and its two kitchens. A part's is found by `id_of`.
@@ -142,6 +143,9 @@ pub fn reservation_of(shop: Workshop, offcut_id: Int, count: Size, name: Str) ->
 pub fn reserve(edit shop: Workshop, offcut_id: Int, count: Size, name: Str) {
   shop.reserve(offcut_id, reservation_of(shop, offcut_id, count, name))
 }
+
+pub fn advice_for(shop: Workshop) -> Map<Int, Advice> { advice.advise(shop, quote.quotes(shop)) }
+pub fn total_cost(shop: Workshop) -> Money { quote.quotes(shop).sum(it => it.cost()) }
 
 // One of the boards of the Mill's 18 mm ply that aren't sawn.
 pub fn board_of(shop: Workshop, source: Source) -> Board {

@@ -6,6 +6,7 @@ import ./layout { Layout }
 import ./purchase
 import ./quote { Line, Quote }
 import ./records { Board, Offcut, Switch }
+import ./suggestions
 import ./switching { Preview }
 import ./trial
 import ./workshop { Workshop }
@@ -27,7 +28,7 @@ pub fn is_kept(shop: Workshop, offcut: Int, option: Int, kitchen: Int, material:
   prove every line in lines {
     if suggestion.is_sound(shop, line) { suggestion.is_open(shop) }
   } by {
-    advice.sound_advice_is_open(suggestion, shop, line)
+    suggestions.sound_advice_is_open(suggestion, shop, line)
   }
 
   var after = copy shop
@@ -273,7 +274,7 @@ pub fn keeps_wood_for_oversize(shop: Workshop, offcut_id: Int, part_id: Int) -> 
 
   prove trial.has_oversize(drawn, sheet)
   prove every _, given in all_advice {
-    every it in given.suggestions { not it.is_team() or it.spares_oversize(shop, lines) }
+    every it in given.suggestions { not it.is_team() or advice.spares_oversize(it, shop, lines) }
   }
 
   prove every _, given in all_advice {

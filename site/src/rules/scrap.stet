@@ -1,5 +1,6 @@
 // Which scrap he'd be sorry to have burned.
 import ./advice { Advice }
+import ./queueing
 import ./quote { Quote }
 import ./trial { Trials }
 import ./workshop { Workshop }
@@ -44,7 +45,7 @@ pub fn worth_rescuing(shop: Workshop, quotes: [Quote]) -> List<Int> {
 
 // The savings in the queue come first, and then those in stock.
 fn next_to_reserve(shop: Workshop, given: Map<Int, Advice>) -> Int? {
-  rack = advice.queue(shop, given) + given.keys().filter(id => shop.offcuts[id].pile == :stock)
+  rack = queueing.queue(shop, given) + given.keys().filter(id => shop.offcuts[id].pile == :stock)
   rack.first_where(id => given[id].saving() > 0)
     else rack.first_where(id => given[id].verdict == :makes_oversize)
 }

@@ -3,6 +3,7 @@
 import random { Rng }
 import ./advice
 import ./helpers { forge, mill, oak, offcut, part, workshop_with }
+import ./queueing
 import ./quote
 import ./records { Offcut, Pile }
 import ./workshop { Workshop }
@@ -33,7 +34,7 @@ fn scrap_missed(start: Workshop) -> List<Int> {
   loop {
     given = advice.advise(shop, quote.quotes(shop))
     stock = given.keys().filter(id => shop.offcuts[id].pile == :stock)
-    rack = advice.queue(shop, given) + stock
+    rack = queueing.queue(shop, given) + stock
     offers = rack.filter(id => given[id].saving() > 0)
       + rack.filter(id => given[id].verdict == :makes_oversize)
     for id in offers { needed.add(id) }

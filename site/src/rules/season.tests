@@ -3,7 +3,7 @@
 // no geometry or counting with the rules, and mustn't be merged with them.
 import json
 import random { Rng }
-import ./advice { Advice, Suggestion }
+import ./advice { Advice }
 import ./boards
 import ./geometry { Cut, Extent, Kerf }
 import ./helpers { extent }
@@ -13,6 +13,7 @@ import ./quote { Line, Quote }
 import ./records { Board, Material, Money, Offcut, Part, Pile, Reservation, Switch, Thickness }
 import ./sharing
 import ./shopping
+import ./suggestions { Suggestion }
 import ./switching { Preview }
 import ./workshop { Refusal, Workshop }
 

@@ -2,9 +2,9 @@
 import icons { Icon }
 import viewport
 import ../decisions
-import ../rules/advice { Suggestion }
 import ../rules/layout { Layout }
 import ../rules/records { Tone }
+import ../rules/suggestions { Suggestion }
 import ../state
 import ../wording
 import ./crowding

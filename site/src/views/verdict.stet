@@ -1,8 +1,9 @@
 // What the page advises for the offcut on the bench, and the buttons that decide.
 import icons { Icon }
 import ../decisions
-import ../rules/advice { Advice, Suggestion }
+import ../rules/advice { Advice }
 import ../rules/records { Material, Offcut, Reservation }
+import ../rules/suggestions { Suggestion }
 import ../state
 import ../wording
 import ./sheet_meter { SheetMeter }

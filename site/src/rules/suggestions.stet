@@ -1,0 +1,113 @@
+// One way to use an offcut, or a team of them, and what that would save.
+import ./layout { Layout, Piece }
+import ./purchase { Purchase, Supply }
+import ./quote { Line }
+import ./records { Money }
+import ./trial
+import ./workshop { Workshop, copies_reserved }
+
+part suggestions_reserving
+
+// Offcuts to reserve for one kitchen, by their ids and in this order, and what that would save.
+// There's usually one. There are several if none saves a sheet alone, but together they do.
+pub data Suggestion {
+  kitchen: Int,
+  layouts: Map<Int, Layout>,
+  sheets_saved: Int,
+  saving: Money,
+  // Whether it's drawn to make a part that's too big for a new sheet, whatever that saves.
+  is_for_oversize: Bool = false,
+  // The position of the new sheet whose parts these are, if it's drawn to empty just that one.
+  from_sheet: Size? = none,
+}
+
+pub fn Suggestion.is_team(self) -> Bool { @layouts.size > 1 }
+
+pub fn Suggestion.supplies(self) -> List<Supply> {
+  @layouts.values().map(layout => Supply { layout, from_sheet: @from_sheet })
+}
+
+// Whether each layout is drawn for a free offcut of the line's material, and for its saw.
+pub spec fn are_drawn_for(layouts: Map<Int, Layout>, shop: Workshop, line: Line) -> Bool {
+  every id, layout in layouts {
+    shop.offcuts.get(id) is some(offcut)
+      and not shop.reservations.has(id)
+      and offcut.material == line.material_id
+      and layout.board == offcut.extent
+      and layout.kerf == line.purchase.kerf
+      and not layout.placements.is_empty()
+  }
+}
+
+// Whether it saves what it shows, and a team uses up no offcut for nothing.
+pub spec fn Suggestion.is_sound(self, shop: Workshop, line: Line) -> Bool {
+  @is_honest(shop, line)
+    and (not @is_team() or @layouts.keys().all(id => @needs(id, line)))
+    and (not @is_for_oversize
+      or every _, it in @layouts { trial.has_oversize(it, line.purchase.board) })
+}
+
+// Whether the other offcuts, cut as they're drawn, would save less without this one.
+pub spec fn Suggestion.needs(self, id: Int, line: Line) -> Bool {
+  others = @layouts.entry_list()
+    .filter(it => it.key != id)
+    .map(it => Supply { layout: it.value, from_sheet: @from_sheet })
+  rest = line.purchase.after(others) else return true
+  line.purchase.sheets.size - rest.sheets.size < @sheets_saved
+}
+
+// Whether it takes only parts that this line has still to buy, and its saving is the price of the
+// sheets that would then leave the line.
+pub spec fn Suggestion.is_honest(self, shop: Workshop, line: Line) -> Bool {
+  @kitchen == line.kitchen
+    and are_drawn_for(@layouts, shop, line)
+    and (every piece: Piece {
+      @layouts.values().sum(it => it.copies(piece)) <= line.purchase.copies(piece)
+    })
+    and (if line.purchase.after(@supplies()) is some(rest) {
+      @sheets_saved == line.purchase.sheets.size - rest.sheets.size
+    })
+    and @sheets_saved >= 0
+    and @saving.units == line.material.price.units * @sheets_saved
+}
+
+pub fn Suggestion.purchase_after(self, before: Purchase) -> Purchase {
+  claim before.after(@supplies()) == result
+  claim result.sheets.size <= before.sheets.size
+
+  var after = copy before
+  supplies = @supplies()
+  for done, supply in supplies {
+    invariant before.after(supplies[..done]) == after
+
+    after = after.without(supply.layout.pieces(), from_sheet: supply.from_sheet)
+  }
+
+  after
+}
+
+pub fn priced(line: Line, take layouts: Map<Int, Layout>, sheets_saved: Int) -> Suggestion {
+  Suggestion {
+    kitchen: line.kitchen,
+    layouts,
+    sheets_saved,
+    saving: line.material.price * sheets_saved,
+  }
+}
+
+pub fn Suggestion.repriced(self, line: Line) -> Suggestion {
+  sheets_saved = line.sheets() - @purchase_after(line.purchase).sheets.size
+  Suggestion { ..self, sheets_saved, saving: line.material.price * sheets_saved }
+}
+
+// The other offcuts of a team, and what they'd save by themselves.
+pub fn Suggestion.less(self, id: Int, shop: Workshop, line: Line) -> Suggestion {
+  proved require @is_honest(shop, line)
+  claim result.is_honest(shop, line) and result.is_for_oversize == @is_for_oversize
+  claim every other, _ in result.layouts { @layouts.has(other) }
+  claim @needs(id, line) == (result.sheets_saved < @sheets_saved)
+
+  var others = copy self
+  others.layouts.retain((other, _) => other != id)
+  others.repriced(line)
+}
