@@ -4,7 +4,7 @@ import ./layout { Layout }
 import ./pooling
 import ./quote { Line, Quote }
 import ./records { Money, Offcut }
-import ./suggestions { Suggestion, priced }
+import ./suggestions { Suggestion }
 import ./trial { Trial, Trials }
 import ./workshop { Workshop }
 
@@ -23,6 +23,19 @@ pub data Advice { verdict: Verdict, suggestions: List<Suggestion> = [], miss: Mi
 
 pub fn Advice.saving(self) -> Money {
   if @suggestions.is_empty() { 0 } else { @suggestions[0].saving }
+}
+
+fn verdict_on(suggestions: [Suggestion]) -> Verdict {
+  if suggestions.any(it => it.is_for_oversize) { return :makes_oversize }
+  if suggestions.any(it => it.is_team()) { return :saves_in_team }
+  if suggestions.any(it => it.sheets_saved > 0) { :saves } else { :only_fits }
+}
+
+// It takes the place of any other drawing of the same offcuts for the same kitchen.
+fn Advice.lead_with(edit self, found: Suggestion) {
+  @suggestions.retain(it => not found.redraws(it))
+  @suggestions.insert(0, found)
+  @verdict = verdict_on(@suggestions)
 }
 
 // Whether the verdict says what the suggestions come to.
@@ -86,11 +99,16 @@ pub fn advise(shop: Workshop, quotes: [Quote]) -> Map<Int, Advice> {
   }
 
   var trials = Trials()
-  advise_again(shop, quotes, edit trials)
+  advise_remembering(shop, quotes, edit trials)
 }
 
-// The same advice, without repeating any trial that has been made.
-pub fn advise_again(shop: Workshop, quotes: [Quote], edit trials: Trials) -> Map<Int, Advice> {
+// This does all the work of `advise`. A caller that asks again and again can keep `trials`, so that
+// none is made twice.
+pub fn advise_remembering(
+  shop: Workshop,
+  quotes: [Quote],
+  edit trials: Trials,
+) -> Map<Int, Advice> {
   claim every id: Int {
     result.has(id) == (shop.offcuts.has(id) and not shop.reservations.has(id))
   }
@@ -118,65 +136,24 @@ pub fn advise_again(shop: Workshop, quotes: [Quote], edit trials: Trials) -> Map
     order_keeps_advice_sound(alone[id], given, id, shop, lines)
   }
 
-  // Every line gets the chance of one team before any gets a second.
+  // Every line gets the chance of one saving from its idle offcuts before any gets a second.
   for line in lines {
-    if pooling.first_team(shop, line, free_agents(shop, advice, line), edit trials) is some(team) {
-      offer(edit advice, team, shop, line, lines)
+    if pooling.by_either_search(shop, line, idle_offcuts(shop, advice, line), edit trials)
+        is some(found) {
+      offer(edit advice, found, shop, line, lines)
     }
   }
 
   for line in lines {
-    while pooling.team_for_one_sheet(shop, line, free_agents(shop, advice, line)) is some(team) {
-      offer(edit advice, team, shop, line, lines)
+    while pooling.by_sharing_a_sheet(shop, line, idle_offcuts(shop, advice, line)) is some(found) {
+      offer(edit advice, found, shop, line, lines)
     }
   }
 
   advice
 }
 
-spec fn is_all_sound(advice: Map<Int, Advice>, shop: Workshop, lines: [Line]) -> Bool {
-  every id, given in advice { given.is_sound(id, shop, lines) and given.has_best_first() }
-}
-
-fn offer(
-  edit advice: Map<Int, Advice>,
-  team: Suggestion,
-  shop: Workshop,
-  line: Line,
-  lines: [Line],
-) {
-  proved require is_all_sound(advice, shop, lines) and any it in lines { identical(it, line) }
-  proved require pooling.is_team_from(
-    team,
-    advice.keys().filter(id => advice[id].verdict == :only_fits),
-    shop,
-    line,
-  )
-  claim is_all_sound(advice, shop, lines)
-  claim every id: Int { advice.has(id) == (old advice).has(id) }
-
-  prove spares_oversize(team, shop, lines)
-  for id, _ in team.layouts {
-    invariant is_all_sound(advice, shop, lines)
-    invariant every other: Int { advice.has(other) == (old advice).has(other) }
-    invariant every other, _ in team.layouts {
-      if _rest.has(other) { advice.get(other)?.verdict == :only_fits }
-    }
-
-    spec before = advice[id]
-    if team.is_team() {
-      advice[id].verdict = :saves_in_team
-    } else {
-      // It needs no others after all, so this is a better drawing than its own trial found.
-      advice[id].verdict = :saves
-      advice[id].suggestions.retain(it => it.kitchen != team.kitchen)
-    }
-
-    advice[id].suggestions.insert(0, team)
-    proof a_team_keeps_advice_sound(before, advice[id], team, id, shop, line, lines)
-  }
-}
-
+// From this offcut's own trials, with no thought of any other.
 fn advise_alone(id: Int, shop: Workshop, all_lines: [Line], edit trials: Trials) -> Advice {
   proved require shop.offcuts.has(id) and not shop.reservations.has(id)
   claim result.is_sound(id, shop, all_lines)
@@ -201,17 +178,61 @@ fn advise_alone(id: Int, shop: Workshop, all_lines: [Line], edit trials: Trials)
     suggestions.append(suggest(id, shop, line, edit trials))
   }
 
-  if suggestions.is_empty() {
-    verdict: Verdict = if form.is_worth_keeping(offcut.extent) { :keep } else { :scrap }
-    return Advice { verdict, miss: miss(offcut.extent, lines) }
+  if not suggestions.is_empty() {
+    return Advice { verdict: verdict_on(suggestions), suggestions }
   }
 
-  if suggestions.any(it => it.is_for_oversize) {
-    return Advice { verdict: :makes_oversize, suggestions }
+  verdict: Verdict = if form.is_worth_keeping(offcut.extent) { :keep } else { :scrap }
+  Advice { verdict, miss: miss(offcut.extent, lines) }
+}
+
+fn suggest(id: Int, shop: Workshop, line: Line, edit trials: Trials) -> List<Suggestion> {
+  proved require shop.offcuts.get(id)?.material == line.material_id
+    and not shop.reservations.has(id)
+  claim every it in result {
+    it.layouts.has(id) and not it.is_team() and it.is_sound(shop, line)
   }
 
-  saves_any = suggestions.any(it => it.sheets_saved > 0)
-  Advice { verdict: if saves_any { :saves } else { :only_fits }, suggestions }
+  claim result.is_empty() == not trial.has_part_for(shop.offcuts[id].extent, line.purchase)
+  claim result.any(it => it.is_for_oversize)
+    == trial.has_oversize_for(shop.offcuts[id].extent, line.purchase)
+
+  extent = shop.offcuts[id].extent
+  thriftiest = alone_on(id, trials.best(extent, line.purchase) else return [], line)
+  if line.purchase.oversize.is_empty() { return [thriftiest] }
+
+  tried = trial.best_for_oversize(extent, line.purchase, free_wood(shop, line.material_id))
+    else return [thriftiest]
+  needed = Suggestion { ..alone_on(id, tried, line), is_for_oversize: true }
+  if thriftiest.sheets_saved > needed.sheets_saved { [needed, thriftiest] } else { [needed] }
+}
+
+fn free_wood(shop: Workshop, material: Int) -> List<Extent> {
+  shop.offcuts
+    .filter(
+      (id, it) => it.material == material and it.pile != :scrap and not shop.reservations.has(id)
+    )
+    .map((_, it) => it.extent)
+}
+
+fn alone_on(id: Int, tried: Trial, line: Line) -> Suggestion {
+  var layouts = Map<Int, Layout>()
+  layouts[id] = tried.layout
+  Suggestion(line, layouts, tried.sheets_saved)
+}
+
+fn miss(offcut: Extent, lines: [Line]) -> Miss {
+  pieces = lines.flat_map(line => line.purchase.pieces())
+  if lines.is_empty() { return :not_needed }
+  if pieces.is_empty() {
+    return if lines.all(line => line.sawn.is_empty()) {
+      :all_reserved
+    } else {
+      :all_cut_or_reserved
+    }
+  }
+
+  if pieces.any(piece => offcut.holds(piece.extent.turned())) { :wrong_grain } else { :too_small }
 }
 
 // Between two kitchens that would save as much, an offcut goes to the one that fewer offcuts can
@@ -248,57 +269,8 @@ fn put_best_first(edit advice: Map<Int, Advice>, shop: Workshop) {
   }
 }
 
-fn suggest(id: Int, shop: Workshop, line: Line, edit trials: Trials) -> List<Suggestion> {
-  proved require shop.offcuts.get(id)?.material == line.material_id
-    and not shop.reservations.has(id)
-  claim every it in result {
-    it.layouts.has(id) and not it.is_team() and it.is_sound(shop, line)
-  }
-
-  claim result.is_empty() == not trial.has_part_for(shop.offcuts[id].extent, line.purchase)
-  claim result.any(it => it.is_for_oversize)
-    == trial.has_oversize_for(shop.offcuts[id].extent, line.purchase)
-
-  extent = shop.offcuts[id].extent
-  thriftiest = alone_on(id, trials.best(extent, line.purchase) else return [], line)
-  if line.purchase.oversize.is_empty() { return [thriftiest] }
-
-  tried = trial.best_for_oversize(extent, line.purchase, free_wood(shop, line.material_id))
-    else return [thriftiest]
-  needed = Suggestion { ..alone_on(id, tried, line), is_for_oversize: true }
-  if thriftiest.sheets_saved > needed.sheets_saved { [needed, thriftiest] } else { [needed] }
-}
-
-fn free_wood(shop: Workshop, material: Int) -> List<Extent> {
-  shop.offcuts
-    .filter(
-      (id, it) => it.material == material and it.pile != :scrap and not shop.reservations.has(id)
-    )
-    .map((_, it) => it.extent)
-}
-
-fn alone_on(id: Int, tried: Trial, line: Line) -> Suggestion {
-  var layouts = Map<Int, Layout>()
-  layouts[id] = tried.layout
-  priced(line, layouts, tried.sheets_saved)
-}
-
-fn miss(offcut: Extent, lines: [Line]) -> Miss {
-  pieces = lines.flat_map(line => line.purchase.pieces())
-  if lines.is_empty() { return :not_needed }
-  if pieces.is_empty() {
-    return if lines.all(line => line.sawn.is_empty()) {
-      :all_reserved
-    } else {
-      :all_cut_or_reserved
-    }
-  }
-
-  if pieces.any(piece => offcut.holds(piece.extent.turned())) { :wrong_grain } else { :too_small }
-}
-
 // The offcuts of this material that have no better use, largest first.
-fn free_agents(shop: Workshop, advice: Map<Int, Advice>, line: Line) -> List<Int> {
+fn idle_offcuts(shop: Workshop, advice: Map<Int, Advice>, line: Line) -> List<Int> {
   claim every id in result {
     shop.offcuts.get(id)?.material == line.material_id and advice.get(id)?.verdict == :only_fits
   }
@@ -314,4 +286,36 @@ fn free_agents(shop: Workshop, advice: Map<Int, Advice>, line: Line) -> List<Int
   })
 
   found.sorted_by(id => -shop.offcuts[id].extent.area())
+}
+
+// Each of its offcuts is offered what a search has found, and so is no longer idle.
+fn offer(
+  edit advice: Map<Int, Advice>,
+  found: Suggestion,
+  shop: Workshop,
+  line: Line,
+  lines: [Line],
+) {
+  proved require is_all_sound(advice, shop, lines) and any it in lines { identical(it, line) }
+  proved require pooling.is_saving_from(
+    found,
+    advice.keys().filter(id => advice[id].verdict == :only_fits),
+    shop,
+    line,
+  )
+  claim is_all_sound(advice, shop, lines)
+  claim every id: Int { advice.has(id) == (old advice).has(id) }
+
+  prove spares_oversize(found, shop, lines)
+  for id, _ in found.layouts {
+    invariant is_all_sound(advice, shop, lines)
+    invariant every other: Int { advice.has(other) == (old advice).has(other) }
+    invariant every other, _ in found.layouts {
+      if _rest.has(other) { advice.get(other)?.verdict == :only_fits }
+    }
+
+    spec before = advice[id]
+    advice[id].lead_with(found)
+    proof a_saving_keeps_advice_sound(before, advice[id], found, id, shop, line, lines)
+  }
 }

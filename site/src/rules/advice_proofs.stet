@@ -16,10 +16,10 @@ proof fn order_keeps_advice_sound(
   claim now.is_sound(id, shop, lines)
 }
 
-proof fn a_team_keeps_advice_sound(
+proof fn a_saving_keeps_advice_sound(
   before: Advice,
   now: Advice,
-  team: Suggestion,
+  found: Suggestion,
   id: Int,
   shop: Workshop,
   line: Line,
@@ -27,15 +27,19 @@ proof fn a_team_keeps_advice_sound(
 ) {
   require before.is_sound(id, shop, lines) and before.verdict == :only_fits
   require (any it in lines { identical(it, line) })
-    and team.is_sound(shop, line)
-    and team.sheets_saved > 0
-    and team.layouts.has(id)
-    and not team.is_for_oversize
-    and spares_oversize(team, shop, lines)
+    and found.is_sound(shop, line)
+    and found.sheets_saved > 0
+    and found.layouts.has(id)
+    and not found.is_for_oversize
+    and spares_oversize(found, shop, lines)
   require now.verdict is :saves | :saves_in_team
   require identical(
     now.suggestions,
-    [team] + before.suggestions.filter(it => team.is_team() or it.kitchen != team.kitchen),
+    [found] + before.suggestions.filter(it => not found.redraws(it)),
   )
   claim now.is_sound(id, shop, lines) and now.has_best_first()
+}
+
+spec fn is_all_sound(advice: Map<Int, Advice>, shop: Workshop, lines: [Line]) -> Bool {
+  every id, given in advice { given.is_sound(id, shop, lines) and given.has_best_first() }
 }

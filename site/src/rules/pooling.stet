@@ -1,18 +1,19 @@
-// Looking for a saving among the offcuts that have none of their own.
+// Looking for a saving among the idle offcuts, whose own trials found none. There are two searches.
+// What they find is usually a team, but may be one offcut with a better drawing.
 import ./layout { Layout, Piece }
 import ./purchase as purchasing { Supply }
 import ./quote { Line }
 import ./sharing { Sharing }
-import ./suggestions { Suggestion, are_drawn_for, priced }
+import ./suggestions { Suggestion, are_drawn_for }
 import ./trial { Trials }
 import ./workshop { Workshop }
 
 // Whether it's a sound way to save a sheet with some of these offcuts.
-pub spec fn is_team_from(team: Suggestion, offcuts: [Int], shop: Workshop, line: Line) -> Bool {
-  team.is_sound(shop, line)
-    and team.sheets_saved > 0
-    and not team.is_for_oversize
-    and every id, _ in team.layouts { offcuts.has(id) }
+pub spec fn is_saving_from(found: Suggestion, offcuts: [Int], shop: Workshop, line: Line) -> Bool {
+  found.is_sound(shop, line)
+    and found.sheets_saved > 0
+    and not found.is_for_oversize
+    and every id, _ in found.layouts { offcuts.has(id) }
 }
 
 spec fn are_free_for(offcuts: [Int], shop: Workshop, line: Line) -> Bool {
@@ -24,44 +25,43 @@ spec fn are_free_for(offcuts: [Int], shop: Workshop, line: Line) -> Bool {
     }
 }
 
-// Offcuts that are filled right up take more off the list, so they're preferred unless fewer will
-// do.
-pub fn first_team(shop: Workshop, line: Line, offcuts: [Int], edit trials: Trials) -> Suggestion? {
+// Filling in turn takes more parts off the list, so it's preferred unless sharing a sheet saves as
+// much with fewer offcuts.
+pub fn by_either_search(
+  shop: Workshop,
+  line: Line,
+  offcuts: [Int],
+  edit trials: Trials,
+) -> Suggestion? {
   proved require are_free_for(offcuts, shop, line)
-  claim if result is some(team) { is_team_from(team, offcuts, shop, line) }
+  claim if result is some(found) { is_saving_from(found, offcuts, shop, line) }
 
-  team = without_passengers(try find_team(shop, line, offcuts, edit trials), shop, line)
-  if team.is_team()
-      and team_for_one_sheet(shop, line, offcuts) is some(smaller)
-      and smaller.layouts.size < team.layouts.size
-      and smaller.sheets_saved >= team.sheets_saved {
+  found = without_passengers(try by_filling_in_turn(shop, line, offcuts, edit trials), shop, line)
+  if found.is_team()
+      and by_sharing_a_sheet(shop, line, offcuts) is some(smaller)
+      and smaller.layouts.size < found.layouts.size
+      and smaller.sheets_saved >= found.sheets_saved {
     return smaller
   }
 
-  team
+  found
 }
 
-// One or two of the offcuts, drawn with just the parts of one sheet.
-pub fn team_for_one_sheet(shop: Workshop, line: Line, offcuts: [Int]) -> Suggestion? {
+// Any number of the offcuts. Each in turn is filled with what suits it best, until a sheet leaves
+// the list, and so some of them may be passengers.
+fn by_filling_in_turn(
+  shop: Workshop,
+  line: Line,
+  offcuts: [Int],
+  edit trials: Trials,
+) -> Suggestion? {
   proved require are_free_for(offcuts, shop, line)
-  claim if result is some(team) { is_team_from(team, offcuts, shop, line) }
-
-  Sharing { sheet: index, layouts } =
-    try sharing.find(line.purchase, Map.of(offcuts, id => (id, shop.offcuts[id].extent)))
-  team = Suggestion { ..priced(line, layouts, 0), from_sheet: index }.repriced(line)
-  proof purchasing.emptying_saves_a_sheet(line.purchase, index, team.supplies())
-  without_passengers(team, shop, line)
-}
-
-// Reserves the offcuts one after another, on paper, until a sheet leaves the list.
-fn find_team(shop: Workshop, line: Line, offcuts: [Int], edit trials: Trials) -> Suggestion? {
-  proved require are_free_for(offcuts, shop, line)
-  claim if result is some(team) {
-    team.is_honest(shop, line) and team.sheets_saved > 0 and not team.is_for_oversize
+  claim if result is some(found) {
+    found.is_honest(shop, line) and found.sheets_saved > 0 and not found.is_for_oversize
   }
 
-  claim if result is some(team) {
-    every id, _ in team.layouts { offcuts.has(id) }
+  claim if result is some(found) {
+    every id, _ in found.layouts { offcuts.has(id) }
   }
 
   var purchase = copy line.purchase, layouts = Map<Int, Layout>()
@@ -82,24 +82,40 @@ fn find_team(shop: Workshop, line: Line, offcuts: [Int], edit trials: Trials) ->
     prove layouts.values().map(layout => Supply { layout })
       == earlier + [Supply { layout: tried.layout }]
     proof purchasing.after_both(line.purchase, earlier, [Supply { layout: tried.layout }])
-    if tried.sheets_saved > 0 { return priced(line, layouts, tried.sheets_saved) }
+    if tried.sheets_saved > 0 { return Suggestion(line, layouts, tried.sheets_saved) }
     purchase = purchase.without(tried.layout.pieces())
   }
 
   none
 }
 
-// An offcut that joined a team early may not be needed once the later ones have.
-fn without_passengers(take team: Suggestion, shop: Workshop, line: Line) -> Suggestion {
-  proved require team.is_honest(shop, line) and team.sheets_saved > 0 and not team.is_for_oversize
-  claim result.is_sound(shop, line) and result.sheets_saved >= team.sheets_saved
-  claim not result.is_for_oversize
-  claim every id, _ in result.layouts { team.layouts.has(id) }
+// One or two of the offcuts, drawn with just the parts of the sheet that they save.
+pub fn by_sharing_a_sheet(shop: Workshop, line: Line, offcuts: [Int]) -> Suggestion? {
+  proved require are_free_for(offcuts, shop, line)
+  claim if result is some(found) { is_saving_from(found, offcuts, shop, line) }
 
-  var lean = copy team
+  Sharing { sheet: index, layouts } = try sharing.drawings_for_a_sheet(
+    line.purchase,
+    Map.of(offcuts, id => (id, shop.offcuts[id].extent)),
+  )
+  found = Suggestion.tried_on(line, layouts, from_sheet: index)
+  proof purchasing.emptying_saves_a_sheet(line.purchase, index, found.supplies())
+  without_passengers(found, shop, line)
+}
+
+// An offcut that joined a team early may not be needed once the later ones have.
+fn without_passengers(take found: Suggestion, shop: Workshop, line: Line) -> Suggestion {
+  proved require found.is_honest(shop, line)
+    and found.sheets_saved > 0
+    and not found.is_for_oversize
+  claim result.is_sound(shop, line) and result.sheets_saved >= found.sheets_saved
+  claim not result.is_for_oversize
+  claim every id, _ in result.layouts { found.layouts.has(id) }
+
+  var lean = copy found
   loop {
     invariant lean.is_honest(shop, line)
-      and lean.sheets_saved >= team.sheets_saved
+      and lean.sheets_saved >= found.sheets_saved
       and not lean.is_for_oversize
 
     passenger = lean.layouts.keys()

@@ -215,6 +215,20 @@ pub spec fn Purchase.after(self, supplies: [Supply]) -> Purchase? {
   before.without(last.layout.pieces(), from_sheet: last.from_sheet)
 }
 
+pub fn Purchase.without_each(self, supplies: [Supply]) -> Purchase {
+  claim @after(supplies) == result
+  claim result.sheets.size <= @sheets.size
+
+  var rest = copy self
+  for done, supply in supplies {
+    invariant @after(supplies[..done]) == rest
+
+    rest = rest.without(supply.layout.pieces(), from_sheet: supply.from_sheet)
+  }
+
+  rest
+}
+
 pub proof fn after_both(purchase: Purchase, first: [Supply], second: [Supply]) {
   claim purchase.after(first + second)
     == if purchase.after(first) is some(it) { it.after(second) } else { none }

@@ -21,7 +21,7 @@ pub fn worth_rescuing(shop: Workshop, quotes: [Quote]) -> List<Int> {
       it.lines.retain(line => in_doubt.any(id => shop.offcuts[id].material == line.material_id))
     }
 
-    given = advice.advise_again(rescued, open, edit trials)
+    given = advice.advise_remembering(rescued, open, edit trials)
     for id in in_doubt {
       if given[id].saving() > 0 or given[id].verdict == :makes_oversize { needed.add(id) }
     }

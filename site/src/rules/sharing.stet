@@ -24,7 +24,7 @@ spec fn have_just(layouts: Map<Int, Layout>, sheet: Layout) -> Bool {
   }
 }
 
-pub fn find(purchase: Purchase, offcuts: Map<Int, Extent>) -> Sharing? {
+pub fn drawings_for_a_sheet(purchase: Purchase, offcuts: Map<Int, Extent>) -> Sharing? {
   claim if result is some(it) {
     are_drawn_on(it.layouts, offcuts, purchase.kerf)
       and it.sheet < purchase.sheets.size

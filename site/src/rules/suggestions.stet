@@ -1,6 +1,6 @@
 // One way to use an offcut, or a team of them, and what that would save.
 import ./layout { Layout, Piece }
-import ./purchase { Purchase, Supply }
+import ./purchase { Supply }
 import ./quote { Line }
 import ./records { Money }
 import ./trial
@@ -21,7 +21,28 @@ pub data Suggestion {
   from_sheet: Size? = none,
 }
 
+pub fn Suggestion.new(
+  line: Line,
+  take layouts: Map<Int, Layout>,
+  sheets_saved: Int,
+  from_sheet: Size? = none,
+) -> Suggestion {
+  saving = line.material.price * sheets_saved
+  Suggestion { kitchen: line.kitchen, layouts, sheets_saved, saving, from_sheet }
+}
+
+// For drawings whose sheets saved have yet to be counted.
+pub fn Suggestion.tried_on(line: Line, take layouts: Map<Int, Layout>, from_sheet: Size?) -> Suggestion {
+  rest = line.purchase.without_each(layouts.values().map(layout => Supply { layout, from_sheet }))
+  Suggestion(line, layouts, line.sheets() - rest.sheets.size, from_sheet: from_sheet)
+}
+
+// A team is two or more offcuts.
 pub fn Suggestion.is_team(self) -> Bool { @layouts.size > 1 }
+
+pub fn Suggestion.redraws(self, other: Suggestion) -> Bool {
+  @kitchen == other.kitchen and @layouts.keys() == other.layouts.keys()
+}
 
 pub fn Suggestion.supplies(self) -> List<Supply> {
   @layouts.values().map(layout => Supply { layout, from_sheet: @from_sheet })
@@ -71,35 +92,6 @@ pub spec fn Suggestion.is_honest(self, shop: Workshop, line: Line) -> Bool {
     and @saving.units == line.material.price.units * @sheets_saved
 }
 
-pub fn Suggestion.purchase_after(self, before: Purchase) -> Purchase {
-  claim before.after(@supplies()) == result
-  claim result.sheets.size <= before.sheets.size
-
-  var after = copy before
-  supplies = @supplies()
-  for done, supply in supplies {
-    invariant before.after(supplies[..done]) == after
-
-    after = after.without(supply.layout.pieces(), from_sheet: supply.from_sheet)
-  }
-
-  after
-}
-
-pub fn priced(line: Line, take layouts: Map<Int, Layout>, sheets_saved: Int) -> Suggestion {
-  Suggestion {
-    kitchen: line.kitchen,
-    layouts,
-    sheets_saved,
-    saving: line.material.price * sheets_saved,
-  }
-}
-
-pub fn Suggestion.repriced(self, line: Line) -> Suggestion {
-  sheets_saved = line.sheets() - @purchase_after(line.purchase).sheets.size
-  Suggestion { ..self, sheets_saved, saving: line.material.price * sheets_saved }
-}
-
 // The other offcuts of a team, and what they'd save by themselves.
 pub fn Suggestion.less(self, id: Int, shop: Workshop, line: Line) -> Suggestion {
   proved require @is_honest(shop, line)
@@ -107,7 +99,7 @@ pub fn Suggestion.less(self, id: Int, shop: Workshop, line: Line) -> Suggestion 
   claim every other, _ in result.layouts { @layouts.has(other) }
   claim @needs(id, line) == (result.sheets_saved < @sheets_saved)
 
-  var others = copy self
-  others.layouts.retain((other, _) => other != id)
-  others.repriced(line)
+  var others = copy @layouts
+  others.retain((other, _) => other != id)
+  Suggestion { ..Suggestion.tried_on(line, others, @from_sheet), is_for_oversize: @is_for_oversize }
 }

@@ -57,7 +57,7 @@ view Suggested(id: Int, suggestion: Suggestion, material_id: Int) {
   }
   <p class="reason">{wording.effect(suggestion, id, material)}</p>
 
-  after = suggestion.purchase_after(line.purchase)
+  after = line.purchase.without_each(suggestion.supplies())
 
   <dl class="change">
     <dt>"To buy now"<b>{material.form.counted(line.sheets())}</b></dt>
