@@ -1,6 +1,6 @@
 import ./helpers {
-  extent, finish, forge, id_of, mdf, mill, oak, offcut, part, ply, remaining_of, reservation_of,
-  reserve, saw, set_quantity, sides, thin_ply, walnut, workshop_with,
+  advice_for, doors_and_shelves, extent, finish, forge, id_of, mdf, mill, oak, offcut, part, ply,
+  remaining_of, reservation_of, reserve, saw, set_quantity, sides, thin_ply, walnut, workshop_with,
 }
 import ./records { Source }
 
@@ -229,4 +229,15 @@ test "an older backup keeps its reservations and sawn boards, idle cuts and all"
     (:offcut(1), 2, false), (:new(1), 2, false), (:offcut(2), 4, true),
   ]
   expect quote.quotes(shop)[0].cost() == 422
+}
+
+// An earlier version of the page saved this. It has a printout, and a reservation's `from_sheet`.
+const saved_half_sawn: [u8] = embed "half_sawn.json"
+
+test "a workshop is saved and read in the form that it always was, byte for byte" {
+  var shop = doors_and_shelves([offcut(1050, 650), offcut(1050, 650)])
+  advice_for(shop)[1].suggestions[0].reserve_in(edit shop)
+  for source in [Source.new(1), :offcut(1)] { saw(edit shop, source) }
+  expect json.encode(shop) == saved_half_sawn.utf8_lossy()
+  expect from_backup(saved_half_sawn.utf8_lossy()) == shop
 }
