@@ -6,7 +6,7 @@ import widgets/toasts
 import ./rules/advice as advising
 import ./rules/queueing
 import ./rules/quote { Line, Quote }
-import ./rules/records { Money }
+import ./rules/records { LineId, Money }
 import ./rules/sample
 import ./rules/workshop { Refusal, Workshop }
 import ./saved_texts
@@ -129,7 +129,7 @@ pub fn makes_oversize(offcut: Int) -> Bool { @advice.get(offcut)?.verdict == :ma
 
 pub fn quote_of(kitchen: Int) -> Quote? { @quotes.first_where(it => it.kitchen == kitchen) }
 
-pub fn line(kitchen: Int, material: Int) -> Line? {
-  found = try quote_of(kitchen)
-  found.lines.first_where(it => it.material_id == material)
+pub fn line(id: LineId) -> Line? {
+  found = try quote_of(id.kitchen)
+  found.lines.first_where(it => it.id == id)
 }

@@ -3,7 +3,7 @@ import ./geometry { Extent }
 import ./layout { Layout }
 import ./pooling
 import ./quote { Line, Quote }
-import ./records { Money, Offcut }
+import ./records { LineId, Money, Offcut }
 import ./suggestions { Suggestion }
 import ./trial { Trial, Trials }
 import ./workshop { Workshop }
@@ -60,7 +60,7 @@ pub spec fn Advice.has_best_first(self) -> Bool {
 // Whether an oversize part of any kitchen fits the offcut.
 pub spec fn holds_oversize(offcut: Offcut, lines: [Line]) -> Bool {
   lines.any(
-    line => line.material_id == offcut.material
+    line => line.id.material == offcut.material
       and trial.has_oversize_for(offcut.extent, line.purchase)
   )
 }
@@ -76,8 +76,8 @@ pub spec fn Advice.is_sound(self, id: Int, shop: Workshop, lines: [Line]) -> Boo
       it.layouts.has(id) and any line in lines { it.is_sound(shop, line) }
     })
     and every line in lines {
-      if line.material_id == offcut.material and trial.has_part_for(offcut.extent, line.purchase) {
-        any it in @suggestions { it.kitchen == line.kitchen }
+      if line.id.material == offcut.material and trial.has_part_for(offcut.extent, line.purchase) {
+        any it in @suggestions { it.kitchen == line.id.kitchen }
       }
     }
 }
@@ -160,7 +160,7 @@ fn advise_alone(id: Int, shop: Workshop, all_lines: [Line], edit trials: Trials)
 
   offcut = shop.offcuts[id]
   form = shop.materials[offcut.material].form
-  lines = all_lines.filter(line => line.material_id == offcut.material)
+  lines = all_lines.filter(line => line.id.material == offcut.material)
   var suggestions = List<Suggestion>()
   for done, line in lines {
     invariant every it in suggestions {
@@ -171,7 +171,7 @@ fn advise_alone(id: Int, shop: Workshop, all_lines: [Line], edit trials: Trials)
     invariant suggestions.any(it => it.is_for_oversize) == holds_oversize(offcut, lines[..done])
     invariant every other in lines[..done] {
       if trial.has_part_for(offcut.extent, other.purchase) {
-        any it in suggestions { it.kitchen == other.kitchen }
+        any it in suggestions { it.kitchen == other.id.kitchen }
       }
     }
 
@@ -187,7 +187,7 @@ fn advise_alone(id: Int, shop: Workshop, all_lines: [Line], edit trials: Trials)
 }
 
 fn suggest(id: Int, shop: Workshop, line: Line, edit trials: Trials) -> List<Suggestion> {
-  proved require shop.offcuts.get(id)?.material == line.material_id
+  proved require shop.offcuts.get(id)?.material == line.id.material
     and not shop.reservations.has(id)
   claim every it in result {
     it.layouts.has(id) and not it.is_team() and it.is_sound(shop, line)
@@ -201,7 +201,7 @@ fn suggest(id: Int, shop: Workshop, line: Line, edit trials: Trials) -> List<Sug
   thriftiest = alone_on(id, trials.best(extent, line.purchase) else return [], line)
   if line.purchase.oversize.is_empty() { return [thriftiest] }
 
-  tried = trial.best_for_oversize(extent, line.purchase, free_wood(shop, line.material_id))
+  tried = trial.best_for_oversize(extent, line.purchase, free_wood(shop, line.id.material))
     else return [thriftiest]
   needed = Suggestion { ..alone_on(id, tried, line), is_for_oversize: true }
   if thriftiest.sheets_saved > needed.sheets_saved { [needed, thriftiest] } else { [needed] }
@@ -243,14 +243,14 @@ fn put_best_first(edit advice: Map<Int, Advice>, shop: Workshop) {
     given.is_reordering_of((old advice)[id]) and given.has_best_first()
   }
 
-  var savers = Map<(Int, Int), Int>()
+  var savers = Map<LineId, Int>()
   for id, given in advice {
     offcut = shop.offcuts[id]
     for it in given.suggestions {
       is_on_offer =
         offcut.pile != :scrap and it.is_for_oversize == (given.verdict == :makes_oversize)
       if it.sheets_saved > 0 and is_on_offer {
-        savers.get_or_insert((it.kitchen, offcut.material), 0) += 1
+        savers.get_or_insert(offcut.line_in(it.kitchen), 0) += 1
       }
     }
   }
@@ -261,9 +261,9 @@ fn put_best_first(edit advice: Map<Int, Advice>, shop: Workshop) {
     invariant every other, given in advice { given.is_reordering_of((old advice)[other]) }
     invariant every other in ids[..done] { advice[other].has_best_first() }
 
-    material = shop.offcuts[id].material
+    offcut = shop.offcuts[id]
     advice[id].suggestions.sort_by(it => {
-      rivals = if it.sheets_saved > 0 { savers.get((it.kitchen, material)) else 0 } else { 0 }
+      rivals = if it.sheets_saved > 0 { savers.get(offcut.line_in(it.kitchen)) else 0 } else { 0 }
       (not it.is_for_oversize, -it.sheets_saved, rivals, -it.layouts[id].used_area())
     })
   }
@@ -272,7 +272,7 @@ fn put_best_first(edit advice: Map<Int, Advice>, shop: Workshop) {
 // The offcuts of this material that have no better use, largest first.
 fn idle_offcuts(shop: Workshop, advice: Map<Int, Advice>, line: Line) -> List<Int> {
   claim every id in result {
-    shop.offcuts.get(id)?.material == line.material_id and advice.get(id)?.verdict == :only_fits
+    shop.offcuts.get(id)?.material == line.id.material and advice.get(id)?.verdict == :only_fits
   }
 
   claim every i in 0..result.size {
@@ -281,7 +281,7 @@ fn idle_offcuts(shop: Workshop, advice: Map<Int, Advice>, line: Line) -> List<In
 
   found = shop.offcuts.keys().filter(id => {
     offcut = shop.offcuts[id]
-    is_available = offcut.material == line.material_id and offcut.pile != :scrap
+    is_available = offcut.material == line.id.material and offcut.pile != :scrap
     is_available and advice.get(id)?.verdict is some(:only_fits)
   })
 

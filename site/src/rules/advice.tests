@@ -158,7 +158,7 @@ test "any offcut that the last sheet's drawing fits on saves a sheet" (
     width = (drawn.map(it => it.rect.bottom).max() else 0) + margin.1 - 1
     id = shop.add_offcut(offcut(length, width))
     expect advice_for(shop)[id].suggestions
-      .any(it => it.kitchen == line.kitchen and not it.is_team() and it.sheets_saved > 0)
+      .any(it => it.kitchen == line.id.kitchen and not it.is_team() and it.sheets_saved > 0)
   }
 }
 

@@ -6,8 +6,8 @@ import ./records { Board, Offcut, Source }
 import ./workshop { Workshop }
 
 pub spec fn is_from(board: Board, line: Line) -> Bool {
-  board.kitchen == line.kitchen
-    and board.material_id == line.material_id
+  board.kitchen == line.id.kitchen
+    and board.material_id == line.id.material
     and board.material == line.material
 }
 
@@ -38,12 +38,12 @@ pub spec fn sheets_in(plan: [Board]) -> [(Int, Layout)] {
 }
 
 pub spec fn sheets_to_buy(line: Line) -> [(Int, Layout)] {
-  line.purchase.sheets.map(sheet => (line.material_id, sheet))
+  line.purchase.sheets.map(sheet => (line.id.material, sheet))
 }
 
 spec fn is_booked_for(id: Int, shop: Workshop, line: Line) -> Bool {
-  shop.reservations.get(id)?.kitchen == line.kitchen
-    and shop.offcuts.get(id)?.material == line.material_id
+  shop.reservations.get(id)?.kitchen == line.id.kitchen
+    and shop.offcuts.get(id)?.material == line.id.material
 }
 
 // First the new sheets, and then the reserved offcuts.
@@ -53,8 +53,8 @@ pub fn unsawn(shop: Workshop, line: Line) -> List<Board> {
     result.count(it => it.source == :offcut(id)) == Int(is_booked_for(id, shop, line))
   }
 
-  claim result.size == line.purchase.sheets.size + shop.booked(line.kitchen, line.material_id).size
-  claim every i, it in shop.booked(line.kitchen, line.material_id) {
+  claim result.size == line.purchase.sheets.size + shop.booked(line.id).size
+  claim every i, it in shop.booked(line.id) {
     result[line.purchase.sheets.size + i].source == :offcut(it.0)
   }
 
@@ -70,7 +70,7 @@ pub fn unsawn(shop: Workshop, line: Line) -> List<Board> {
   numbers = free_numbers(line.sawn, line.sheets())
   var plan = List<Board>()
   for i, sheet in line.purchase.sheets { plan.push(drawn(line, :new(numbers[i]), sheet)) }
-  reserved = shop.reservations_for(line.kitchen, line.material_id)
+  reserved = shop.reservations_for(line.id)
   for done, (id, reservation) in reserved {
     invariant every other: Int {
       plan.count(it => it.source == :offcut(other)) == reserved[..done].count(it => it.0 == other)
@@ -137,8 +137,8 @@ fn free_numbers(sawn: [Board], count: Size) -> List<Int> {
 
 fn drawn(line: Line, source: Source, layout: Layout) -> Board {
   Board {
-    kitchen: line.kitchen,
-    material_id: line.material_id,
+    kitchen: line.id.kitchen,
+    material_id: line.id.material,
     material: line.material,
     source,
     layout,

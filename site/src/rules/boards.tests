@@ -3,7 +3,7 @@ import json
 import random
 import ./advice
 import ./helpers {
-  board_of, extent, forge, id_of, mill, offcut, part, ply, reservation_of, reserve, saw,
+  board_of, extent, forge, id_of, mill, mill_ply, offcut, part, ply, reservation_of, reserve, saw,
   set_quantity, sides, thin_ply, two_panels, workshop_with,
 }
 import ./queueing
@@ -13,7 +13,7 @@ import ./sample
 import ./workshop { Refusal }
 
 fn figures(shop: Workshop) -> Text {
-  line = quote.line_for(shop, mill, ply)
+  line = quote.line_for(shop, mill_ply)
   "costs {line.cost()}, saves {line.saving()}, buys {line.sheets()}"
 }
 
@@ -22,7 +22,7 @@ fn rack(shop: Workshop) -> List<Text> {
 }
 
 fn still_to_saw(shop: Workshop) -> List<Source> {
-  unsawn(shop, quote.line_for(shop, mill, ply)).map(it => it.source)
+  unsawn(shop, quote.line_for(shop, mill_ply)).map(it => it.source)
 }
 
 test "a sawn sheet stays in the cost, its leftover joins the queue, and the other keeps its number" {

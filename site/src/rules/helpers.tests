@@ -5,7 +5,7 @@ import ./geometry { Extent, Mm }
 import ./layout { Grain }
 import ./packing
 import ./quote
-import ./records { Board, Material, Money, Offcut, Part, Quantity, Reservation, Source }
+import ./records { Board, LineId, Material, Money, Offcut, Part, Quantity, Reservation, Source }
 import ./workshop { Workshop }
 
 // The ids of its materials and its two kitchens. A part's is found by `id_of`.
@@ -16,6 +16,8 @@ pub const walnut = 4
 pub const thin_ply = 5
 pub const mill = 6
 pub const forge = 7
+
+pub const mill_ply = LineId { kitchen: mill, material: ply }
 
 const full_sheet = Extent { length: 2440, width: 1220 }
 
@@ -149,7 +151,7 @@ pub fn total_cost(shop: Workshop) -> Money { quote.quotes(shop).sum(it => it.cos
 
 // One of the boards of the Mill's 18 mm ply that aren't sawn.
 pub fn board_of(shop: Workshop, source: Source) -> Board {
-  plan = boards.unsawn(shop, quote.line_for(shop, mill, ply))
+  plan = boards.unsawn(shop, quote.line_for(shop, mill_ply))
   plan.first_where(it => it.source == source) else panic("the plan has no such board")
 }
 

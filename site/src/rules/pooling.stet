@@ -18,7 +18,7 @@ pub spec fn is_saving_from(found: Suggestion, offcuts: [Int], shop: Workshop, li
 
 spec fn are_free_for(offcuts: [Int], shop: Workshop, line: Line) -> Bool {
   (every id in offcuts {
-    shop.offcuts.get(id)?.material == line.material_id and not shop.reservations.has(id)
+    shop.offcuts.get(id)?.material == line.id.material and not shop.reservations.has(id)
   })
     and every i in 0..offcuts.size {
       every j in 0..i { offcuts[i] != offcuts[j] }

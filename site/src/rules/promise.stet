@@ -5,7 +5,7 @@ import ./boards
 import ./layout { Layout }
 import ./purchase
 import ./quote { Line, Quote }
-import ./records { Board, Offcut, Switch }
+import ./records { Board, LineId, Offcut, Switch }
 import ./suggestions
 import ./switching { Preview }
 import ./trial
@@ -13,8 +13,8 @@ import ./workshop { Workshop }
 
 // A suggestion is never refused, unless its offcut is scrap. The cost of its own kitchen and
 // material then falls by just the saving that was shown, and no other line of any quote changes.
-pub fn is_kept(shop: Workshop, offcut: Int, option: Int, kitchen: Int, material: Int) -> Bool {
-  require shop.materials.has(material)
+pub fn is_kept(shop: Workshop, offcut: Int, option: Int, line_id: LineId) -> Bool {
+  require shop.materials.has(line_id.material)
   claim result
 
   quotes = quote.quotes(shop)
@@ -33,23 +33,23 @@ pub fn is_kept(shop: Workshop, offcut: Int, option: Int, kitchen: Int, material:
 
   var after = copy shop
   suggestion.reserve_in(edit after) catch _ { return false }
-  (was, now) = (quote.line_for(shop, kitchen, material), quote.line_for(after, kitchen, material))
+  (was, now) = (quote.line_for(shop, line_id), quote.line_for(after, line_id))
   spec added = suggestion.layouts.entry_list()
     .map(it => (it.key, shop.new_reservation(suggestion.kitchen, it.value, suggestion.from_sheet)))
-  prove after.books_just(shop, suggestion.kitchen, shop.offcuts[offcut].material, added)
-  spec key = (kitchen, material)
-  spec is_here = key == (suggestion.kitchen, shop.offcuts[offcut].material)
-  proof quote.new_ones_come_last(shop, after, kitchen, material, if is_here { added } else { [] })
-  proof quote.starts_the_same(shop, after, kitchen, material)
+  prove after.books_just(shop, shop.offcuts[offcut].line_in(suggestion.kitchen), added)
+  is_here =
+    line_id.kitchen == suggestion.kitchen and line_id.material == shop.offcuts[offcut].material
+  proof quote.new_ones_come_last(shop, after, line_id, if is_here { added } else { [] })
+  proof quote.starts_the_same(shop, after, line_id)
   prove now.sawn == was.sawn and now.sheets_without_offcuts == was.sheets_without_offcuts
-  if kitchen != suggestion.kitchen or material != shop.offcuts[offcut].material {
+  if not is_here {
     return now.purchase == was.purchase and now.cost() == was.cost()
   }
 
-  spec earlier = quote.unprinted(shop, kitchen, material).map(it => it.1)
-  prove quote.unprinted(after, kitchen, material).map(it => it.1) == earlier + suggestion.supplies()
+  spec earlier = quote.unprinted(shop, line_id).map(it => it.1)
+  prove quote.unprinted(after, line_id).map(it => it.1) == earlier + suggestion.supplies()
   prove was.purchase.after(suggestion.supplies()) == now.purchase by {
-    if quote.starting_line(shop, kitchen, material) is some(start) {
+    if quote.starting_line(shop, line_id) is some(start) {
       purchase.after_both(start.purchase, earlier, suggestion.supplies())
     }
   }
@@ -59,26 +59,19 @@ pub fn is_kept(shop: Workshop, offcut: Int, option: Int, kitchen: Int, material:
 }
 
 // Marking a board sawn changes the cost and the saving of no line, and redraws no other sheet.
-pub fn printout_stays_good(
-  shop: Workshop,
-  board: Board,
-  unticked: [Int],
-  kitchen: Int,
-  material: Int,
-) -> Bool {
-  require shop.materials.has(material)
+pub fn printout_stays_good(shop: Workshop, board: Board, unticked: [Int], line_id: LineId) -> Bool {
+  require shop.materials.has(line_id.material)
   claim result
 
   var after = copy shop
   after.saw(board, unticked) catch _ { return true }
-  (was, now) = (quote.line_for(shop, kitchen, material), quote.line_for(after, kitchen, material))
-  if kitchen != board.kitchen or material != board.material_id {
-    spec key = (kitchen, material)
-    prove after.booked(key.0, key.1) == shop.booked(key.0, key.1)
-      and after.printouts.get(key) == shop.printouts.get(key)
+  (was, now) = (quote.line_for(shop, line_id), quote.line_for(after, line_id))
+  if line_id.kitchen != board.kitchen or line_id.material != board.material_id {
+    prove after.booked(line_id) == shop.booked(line_id)
+      and after.printouts.get(line_id) == shop.printouts.get(line_id)
     prove now.sawn == was.sawn
-    proof quote.starts_the_same(shop, after, kitchen, material)
-    prove quote.unprinted(after, kitchen, material) == quote.unprinted(shop, kitchen, material)
+    proof quote.starts_the_same(shop, after, line_id)
+    prove quote.unprinted(after, line_id) == quote.unprinted(shop, line_id)
     return now.purchase == was.purchase
       and now.cost() == was.cost()
       and now.saving() == was.saving()
@@ -207,14 +200,10 @@ pub fn overlooks_no_part(shop: Workshop, offcut_id: Int, part_id: Int) -> Bool {
   quotes = quote.quotes(shop)
   spec lines = quotes.flat_map(it => it.lines)
   prove any it in quotes { it.kitchen == part.kitchen }
-  prove any line in lines {
-    line.kitchen == part.kitchen and line.material_id == part.material and line.is_true_to(shop)
-  }
+  prove any line in lines { line.id == part.line_id() and line.is_true_to(shop) }
 
   prove any line in lines {
-    line.kitchen == part.kitchen
-      and line.material_id == part.material
-      and line.purchase.copies(piece) > 0
+    line.id == part.line_id() and line.purchase.copies(piece) > 0
   }
 
   given = advice.advise(shop, quotes).get(offcut_id) else return false
@@ -238,18 +227,12 @@ pub fn keeps_wood_for_oversize(shop: Workshop, offcut_id: Int, part_id: Int) -> 
   spec lines = quotes.flat_map(it => it.lines)
   prove every line in lines { line.is_true_to(shop) }
   prove any it in quotes { it.kitchen == part.kitchen }
-  prove any line in lines {
-    line.kitchen == part.kitchen and line.material_id == part.material
-  }
+  prove any line in lines { line.id == part.line_id() }
 
   prove every line in lines {
-    if line.kitchen == part.kitchen and line.material_id == part.material {
-      line.purchase.oversize.has(piece)
-    }
+    if line.id == part.line_id() { line.purchase.oversize.has(piece) }
   } by {
-    if line.kitchen == part.kitchen and line.material_id == part.material {
-      is_left_unpriced(shop, line, part_id)
-    }
+    if line.id == part.line_id() { is_left_unpriced(shop, line, part_id) }
   }
 
   prove advice.holds_oversize(offcut, lines)
@@ -266,7 +249,7 @@ pub fn keeps_wood_for_oversize(shop: Workshop, offcut_id: Int, part_id: Int) -> 
   prove any line in lines { first.is_sound(shop, line) }
   prove every line in lines {
     if first.is_sound(shop, line) {
-      line.material_id == offcut.material
+      line.id.material == offcut.material
         and line.purchase.board == sheet
         and trial.has_oversize(drawn, sheet)
     }
@@ -291,8 +274,7 @@ pub fn keeps_wood_for_oversize(shop: Workshop, offcut_id: Int, part_id: Int) -> 
 proof fn is_left_unpriced(shop: Workshop, line: Line, id: Int) {
   require line.is_true_to(shop)
   require shop.parts.get(id) is some(part)
-    and part.kitchen == line.kitchen
-    and part.material == line.material_id
+    and part.line_id() == line.id
     and shop.copies_taken(id) < part.quantity
     and not part.piece(id).fits_on(line.material.extent)
   claim line.purchase.oversize.has(shop.parts[id].piece(id))

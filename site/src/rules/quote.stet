@@ -3,7 +3,7 @@ import ./geometry { Kerf }
 import ./layout { Layout, Piece }
 import ./packing { copies_in }
 import ./purchase as purchasing { Purchase, Supply }
-import ./records { Board, Material, Money, Part, Reservation, Switch }
+import ./records { Board, LineId, Material, Money, Part, Reservation, Switch }
 import ./shopping
 import ./workshop { Workshop }
 
@@ -15,8 +15,7 @@ pub data Credit { offcut: Int, sheets: Size }
 
 // One material of one kitchen's quote. Kitchens never share a sheet, since any quote may be lost.
 pub type Line {
-  pub readonly kitchen: Int,
-  pub readonly material_id: Int,
+  pub readonly id: LineId,
   pub readonly material: Material,
   pub readonly sawn: List<Board>,
   // These two leave out the sheets that are sawn.
@@ -98,9 +97,9 @@ fn Line.credit_all(edit self, offcuts: [(Int, Supply)]) {
 }
 
 // How many of this piece the kitchen's cutting list has, in this wood and thickness.
-pub spec fn copies_listed(parts: Map<Int, Part>, kitchen: Int, material: Int, piece: Piece) -> Int {
+pub spec fn copies_listed(parts: Map<Int, Part>, line_id: LineId, piece: Piece) -> Int {
   part = parts.get(piece.part) else return 0
-  is_here = part.kitchen == kitchen and part.material == material
+  is_here = part.kitchen == line_id.kitchen and part.material == line_id.material
   if is_here and part.extent == piece.extent and part.grain == piece.grain {
     part.quantity
   } else {
@@ -109,32 +108,28 @@ pub spec fn copies_listed(parts: Map<Int, Part>, kitchen: Int, material: Int, pi
 }
 
 // What the kitchen would buy of this material if nothing were reserved or sawn.
-pub spec fn full_estimate(shop: Workshop, kitchen: Int, material: Int) -> Purchase? {
-  sheet = (try shop.materials.get(material)).extent
-  if not (Purchase(sheet, shop.kerf, pieces_needed(shop.parts, kitchen, material)) returns _) {
-    return none
-  }
+pub spec fn full_estimate(shop: Workshop, line_id: LineId) -> Purchase? {
+  sheet = (try shop.materials.get(line_id.material)).extent
+  if not (Purchase(sheet, shop.kerf, pieces_needed(shop.parts, line_id)) returns _) { return none }
 
-  Purchase(sheet, shop.kerf, pieces_needed(shop.parts, kitchen, material))
+  Purchase(sheet, shop.kerf, pieces_needed(shop.parts, line_id))
 }
 
-pub spec fn copies_to_buy(shop: Workshop, kitchen: Int, material: Int, piece: Piece) -> Int {
-  listed = copies_listed(shop.parts, kitchen, material, piece)
+pub spec fn copies_to_buy(shop: Workshop, line_id: LineId, piece: Piece) -> Int {
+  listed = copies_listed(shop.parts, line_id, piece)
   if listed == 0 { 0 } else { listed - shop.copies_taken(piece.part) }
 }
 
 // What it has to buy, once its new reservations have been taken out in the order that they were
 // made.
-pub spec fn estimate(shop: Workshop, kitchen: Int, material: Int) -> Purchase? {
-  (try starting_line(shop, kitchen, material)).purchase.after(
-    unprinted(shop, kitchen, material).map(it => it.1)
-  )
+pub spec fn estimate(shop: Workshop, line_id: LineId) -> Purchase? {
+  (try starting_line(shop, line_id)).purchase.after(unprinted(shop, line_id).map(it => it.1))
 }
 
 // Whether it's the whole list's estimate, with each reservation taken out in turn.
 spec fn Line.is_replayed_from(self, shop: Workshop) -> Bool {
-  booked = shop.booked(@kitchen, @material_id)
-  full_estimate(shop, @kitchen, @material_id) is some(full)
+  booked = shop.booked(@id)
+  full_estimate(shop, @id) is some(full)
     and full.sheets.size == @sheets_without_offcuts
     and full.after(booked.map(it => it.1.supply())) == @purchase
     and @credits.map(it => it.offcut) == booked.map(it => it.0)
@@ -143,98 +138,91 @@ spec fn Line.is_replayed_from(self, shop: Workshop) -> Bool {
 // Whether the line is for today's sheet, price and saw, and has the parts of its own kitchen and
 // material that aren't reserved or cut, and nothing else. Only its own offcuts get any credit.
 pub spec fn Line.is_true_to(self, shop: Workshop) -> Bool {
-  shop.materials.get(@material_id) == @material
+  shop.materials.get(@id.material) == @material
     and @purchase.kerf == shop.kerf
-    and @sawn == shop.sawn.filter(it => it.kitchen == @kitchen and it.material_id == @material_id)
-    and starting_line(shop, @kitchen, @material_id)?.sheets_without_offcuts
-      == @sheets_without_offcuts
-    and estimate(shop, @kitchen, @material_id) == @purchase
+    and @sawn == shop.sawn_on(@id)
+    and starting_line(shop, @id)?.sheets_without_offcuts == @sheets_without_offcuts
+    and estimate(shop, @id) == @purchase
     and (not @sawn.is_empty() or @is_replayed_from(shop))
-    and (every credit in @credits { shop.uses_offcut(@kitchen, @material_id, credit.offcut) })
-    and every piece: Piece {
-      @purchase.copies(piece) == copies_to_buy(shop, @kitchen, @material_id, piece)
-    }
+    and (every credit in @credits { shop.uses_offcut(@id, credit.offcut) })
+    and every piece: Piece { @purchase.copies(piece) == copies_to_buy(shop, @id, piece) }
 }
 
 // New reservations are replayed in order, so one never raises the estimate.
-pub fn line_for(shop: Workshop, kitchen: Int, material_id: Int) -> Line {
+pub fn line_for(shop: Workshop, line_id: LineId) -> Line {
   // Nobody runs short or buys twice: each copy of a part is on the list, reserved or cut.
   claim every id, part in shop.parts {
-    if part.kitchen == kitchen and part.material == material_id {
+    if part.kitchen == line_id.kitchen and part.material == line_id.material {
       result.purchase.copies(part.piece(id)) + shop.copies_taken(id) == part.quantity
     }
   }
 
-  claim result.kitchen == kitchen and result.material_id == material_id
+  claim result.id == line_id
   claim result.is_true_to(shop)
 
   // A printout stands for as long as it's true.
-  claim if shop.printouts.get((kitchen, material_id)) is some(it)
-      and it.is_true_to(shop, kitchen, material_id) {
+  claim if shop.printouts.get(line_id) is some(it) and it.is_true_to(shop, line_id) {
     result.purchase == it.purchase and result.credits == it.credits
   }
 
-  basis = basis_of(shop, kitchen, material_id)
+  basis = basis_of(shop, line_id)
   var line = basis.line()
-  newer = shop.reservations_for(kitchen, material_id)
+  newer = shop.reservations_for(line_id)
     .filter(it => not is_printed(it.1, basis.printout))
     .map(it => (it.0, it.1.supply()))
-  prove newer == unprinted(shop, kitchen, material_id)
+  prove newer == unprinted(shop, line_id)
   prove every piece: Piece {
-    if copies_listed(shop.parts, kitchen, material_id, piece) > 0 {
-      shop.copies_taken(piece.part) == copies_on_boards(shop, kitchen, material_id, piece)
+    if copies_listed(shop.parts, line_id, piece) > 0 {
+      shop.copies_taken(piece.part) == copies_on_boards(shop, line_id, piece)
     }
   } by {
-    every_copy_is_counted(shop, kitchen, material_id, piece)
+    every_copy_is_counted(shop, line_id, piece)
   }
 
-  proof every_offcut_is_found(shop, kitchen, material_id)
+  proof every_offcut_is_found(shop, line_id)
   prove every piece: Piece {
     max(0, basis.copies_left(piece) - copies_on(newer, piece))
-      == copies_to_buy(shop, kitchen, material_id, piece)
+      == copies_to_buy(shop, line_id, piece)
   }
 
   prove if basis.sawn.is_empty() { basis.printout is none }
   prove if basis.printout is none {
-    basis.reserved == []
-      and newer == shop.booked(kitchen, material_id).map(it => (it.0, it.1.supply()))
+    basis.reserved == [] and newer == shop.booked(line_id).map(it => (it.0, it.1.supply()))
   }
 
-  prove if basis.printout is some(it) and it.is_true_to(shop, kitchen, material_id) {
+  prove if basis.printout is some(it) and it.is_true_to(shop, line_id) {
     newer == [] and basis.is_drawn_on(it)
   } by {
-    filter_none(shop.booked(kitchen, material_id), other => not is_printed(other.1, basis.printout))
+    filter_none(shop.booked(line_id), other => not is_printed(other.1, basis.printout))
     prove newer.size == 0
   }
 
-  prove starting_line(shop, kitchen, material_id) == line
+  prove starting_line(shop, line_id) == line
   line.credit_all(newer)
   line
 }
 
-spec fn pieces_of(id: Int, part: Part, kitchen: Int, material: Int) -> [Piece] {
-  if part.kitchen != kitchen or part.material != material { return [] }
+spec fn pieces_of(id: Int, part: Part, line_id: LineId) -> [Piece] {
+  if part.kitchen != line_id.kitchen or part.material != line_id.material { return [] }
   List.filled(part.quantity, part.piece(id))
 }
 
-fn pieces_needed(parts: Map<Int, Part>, kitchen: Int, material: Int) -> List<Piece> {
-  claim result == parts.entry_list().flat_map(it => pieces_of(it.key, it.value, kitchen, material))
+fn pieces_needed(parts: Map<Int, Part>, line_id: LineId) -> List<Piece> {
+  claim result == parts.entry_list().flat_map(it => pieces_of(it.key, it.value, line_id))
   claim every piece: Piece {
-    copies_in(result, piece) == copies_listed(parts, kitchen, material, piece)
+    copies_in(result, piece) == copies_listed(parts, line_id, piece)
   }
 
   var pieces = List<Piece>()
   for id, part in parts {
     invariant pieces == parts.entry_list()[..parts.size - _rest.size()]
-      .flat_map(it => pieces_of(it.key, it.value, kitchen, material))
+      .flat_map(it => pieces_of(it.key, it.value, line_id))
     invariant every piece: Piece {
       copies_in(pieces, piece)
-        == if _rest.has(piece.part) { 0 } else { copies_listed(parts, kitchen, material, piece) }
+        == if _rest.has(piece.part) { 0 } else { copies_listed(parts, line_id, piece) }
     }
 
-    if part.kitchen == kitchen and part.material == material {
-      pieces.grow_by(part.quantity, part.piece(id))
-    }
+    if part.line_id() == line_id { pieces.grow_by(part.quantity, part.piece(id)) }
   }
 
   pieces
@@ -261,16 +249,16 @@ pub fn Quote.unpriced(self) -> Int { @lines.sum(line => line.purchase.oversize.s
 
 // Whether the quote has one true line for each material that its kitchen needs, and no other.
 pub spec fn Quote.is_true_to(self, shop: Workshop) -> Bool {
-  (every line in @lines { line.kitchen == @kitchen and line.is_true_to(shop) })
+  (every line in @lines { line.id.kitchen == @kitchen and line.is_true_to(shop) })
     and (every i in 0..@lines.size {
-      every j in 0..i { @lines[i].material_id != @lines[j].material_id }
+      every j in 0..i { @lines[i].id.material != @lines[j].id.material }
     })
     and (every _, part in shop.parts {
-      part.kitchen != @kitchen or any line in @lines { line.material_id == part.material }
+      part.kitchen != @kitchen or any line in @lines { line.id.material == part.material }
     })
     and (every line in @lines {
       any _, part in shop.parts {
-        part.kitchen == @kitchen and part.material == line.material_id
+        part.kitchen == @kitchen and part.material == line.id.material
       }
     })
 }
@@ -280,7 +268,7 @@ pub fn quotes(shop: Workshop) -> List<Quote> {
   claim every quote in result { quote.is_true_to(shop) }
   claim every quote in result { quote.lines == lines_for(shop, quote.kitchen) }
   claim every quote in result {
-    quote.lines.map(it => it.material_id) == materials_needed(shop, quote.kitchen)
+    quote.lines.map(it => it.id.material) == materials_needed(shop, quote.kitchen)
   }
 
   shop.kitchens.map((id, kitchen) => Quote {
@@ -291,22 +279,22 @@ pub fn quotes(shop: Workshop) -> List<Quote> {
 }
 
 pub spec fn materials_needed(shop: Workshop, kitchen: Int) -> [Int] {
-  shop.materials.keys().filter(material => needs(shop, kitchen, material))
+  shop.materials.keys().filter(material => needs(shop, LineId { kitchen, material }))
 }
 
 pub fn lines_for(shop: Workshop, kitchen: Int) -> List<Line> {
   claim (Quote { kitchen, name: "", lines: result }).is_true_to(shop)
-  claim result.map(it => it.material_id) == materials_needed(shop, kitchen)
+  claim result.map(it => it.id.material) == materials_needed(shop, kitchen)
 
-  materials = shop.materials.keys().filter(material => needs(shop, kitchen, material))
+  materials = shop.materials.keys().filter(material => needs(shop, LineId { kitchen, material }))
   prove every i in 0..materials.size {
     every j in 0..i { materials[i] != materials[j] }
   }
 
-  lines = materials.map(material => line_for(shop, kitchen, material))
+  lines = materials.map(material => line_for(shop, LineId { kitchen, material }))
   lines
 }
 
-fn needs(shop: Workshop, kitchen: Int, material: Int) -> Bool {
-  shop.parts.any((_, part) => part.kitchen == kitchen and part.material == material)
+fn needs(shop: Workshop, line_id: LineId) -> Bool {
+  shop.parts.any((_, part) => part.line_id() == line_id)
 }

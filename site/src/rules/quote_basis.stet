@@ -12,13 +12,13 @@ pub data Printout {
 }
 
 // Whether it has just what the line has to buy today, and no offcut has been reserved or released.
-pub spec fn Printout.is_true_to(self, shop: Workshop, kitchen: Int, material: Int) -> Bool {
-  shop.materials.get(material)?.extent == @purchase.board
+pub spec fn Printout.is_true_to(self, shop: Workshop, line_id: LineId) -> Bool {
+  shop.materials.get(line_id.material)?.extent == @purchase.board
     and shop.kerf == @purchase.kerf
-    and (every it in shop.booked(kitchen, material) { it.1.made_at < @made_at })
-    and (every credit in @credits { shop.uses_offcut(kitchen, material, credit.offcut) })
+    and (every it in shop.booked(line_id) { it.1.made_at < @made_at })
+    and (every credit in @credits { shop.uses_offcut(line_id, credit.offcut) })
     and every piece: Piece {
-      @purchase.copies(piece) == copies_to_buy(shop, kitchen, material, piece)
+      @purchase.copies(piece) == copies_to_buy(shop, line_id, piece)
     }
 }
 
@@ -29,8 +29,7 @@ fn is_printed(reservation: Reservation, printout: Printout?) -> Bool {
 
 // All that a line depends on, but for the reservations that are newer than its printout.
 data Basis {
-  kitchen: Int,
-  material_id: Int,
+  id: LineId,
   material: Material,
   kerf: Kerf,
   listed: List<Piece>,
@@ -60,48 +59,46 @@ spec fn Basis.is_drawn_on(self, printout: Printout) -> Bool {
     and every piece: Piece { printout.purchase.copies(piece) == @copies_left(piece) }
 }
 
-pub spec fn printed(shop: Workshop, kitchen: Int, material: Int) -> [(Int, Supply)] {
-  shop.booked(kitchen, material)
-    .filter(it => is_printed(it.1, shop.printouts.get((kitchen, material))))
+pub spec fn printed(shop: Workshop, line_id: LineId) -> [(Int, Supply)] {
+  shop.booked(line_id)
+    .filter(it => is_printed(it.1, shop.printouts.get(line_id)))
     .map(it => (it.0, it.1.supply()))
 }
 
-pub spec fn unprinted(shop: Workshop, kitchen: Int, material: Int) -> [(Int, Supply)] {
-  shop.booked(kitchen, material)
-    .filter(it => not is_printed(it.1, shop.printouts.get((kitchen, material))))
+pub spec fn unprinted(shop: Workshop, line_id: LineId) -> [(Int, Supply)] {
+  shop.booked(line_id)
+    .filter(it => not is_printed(it.1, shop.printouts.get(line_id)))
     .map(it => (it.0, it.1.supply()))
 }
 
 // The line before any reservation that's newer than its printout.
-pub spec fn starting_line(shop: Workshop, kitchen: Int, material: Int) -> Line? {
-  if not (basis_of(shop, kitchen, material) returns _) { return none }
-  basis = basis_of(shop, kitchen, material)
+pub spec fn starting_line(shop: Workshop, line_id: LineId) -> Line? {
+  if not (basis_of(shop, line_id) returns _) { return none }
+  basis = basis_of(shop, line_id)
   if not (basis.line() returns _) { return none }
   basis.line()
 }
 
-fn basis_of(shop: Workshop, kitchen: Int, material_id: Int) -> Basis {
-  claim result.kitchen == kitchen and result.material_id == material_id and result.kerf == shop.kerf
-  claim shop.materials.get(material_id) == result.material
-  claim result.listed == pieces_needed(shop.parts, kitchen, material_id)
+fn basis_of(shop: Workshop, line_id: LineId) -> Basis {
+  claim result.id == line_id and result.kerf == shop.kerf
+  claim shop.materials.get(line_id.material) == result.material
+  claim result.listed == pieces_needed(shop.parts, line_id)
   claim every piece: Piece {
-    copies_in(result.listed, piece) == copies_listed(shop.parts, kitchen, material_id, piece)
+    copies_in(result.listed, piece) == copies_listed(shop.parts, line_id, piece)
   }
 
-  claim result.sawn
-    == shop.sawn.filter(it => it.kitchen == kitchen and it.material_id == material_id)
-  claim result.reserved == printed(shop, kitchen, material_id)
-  claim result.printout == shop.printouts.get((kitchen, material_id))
+  claim result.sawn == shop.sawn_on(line_id)
+  claim result.reserved == printed(shop, line_id)
+  claim result.printout == shop.printouts.get(line_id)
 
-  printout = copy shop.printouts.get((kitchen, material_id))
+  printout = copy shop.printouts.get(line_id)
   Basis {
-    kitchen,
-    material_id,
-    material: shop.materials[material_id],
+    id: line_id,
+    material: shop.materials[line_id.material],
     kerf: shop.kerf,
-    listed: pieces_needed(shop.parts, kitchen, material_id),
-    sawn: shop.sawn_for(kitchen, material_id),
-    reserved: shop.reservations_for(kitchen, material_id)
+    listed: pieces_needed(shop.parts, line_id),
+    sawn: shop.sawn_for(line_id),
+    reserved: shop.reservations_for(line_id)
       .filter(it => is_printed(it.1, printout))
       .map(it => (it.0, it.1.supply())),
     printout,
@@ -166,15 +163,13 @@ fn Basis.wanted(self) -> List<Piece> {
 fn Basis.is_early(self, offcut: Int) -> Bool { @printout is some(it) and it.early.has(offcut) }
 
 // Which of the offcuts that are reserved or sawn were spoken for before a new sheet was sawn.
-pub fn early_offcuts(shop: Workshop, kitchen: Int, material_id: Int) -> List<Int> {
-  basis = basis_of(shop, kitchen, material_id)
+pub fn early_offcuts(shop: Workshop, line_id: LineId) -> List<Int> {
+  basis = basis_of(shop, line_id)
   basis.offcuts().map(it => it.0).filter(id => basis.is_early(id))
 }
 
 fn Basis.line(self) -> Line {
-  claim result.kitchen == @kitchen
-    and result.material_id == @material_id
-    and result.material == @material
+  claim result.id == @id and result.material == @material
   claim result.sawn == @sawn and result.purchase.kerf == @kerf
   claim every piece: Piece { result.purchase.copies(piece) == @copies_left(piece) }
   claim every credit in result.credits { @has_offcut(credit.offcut) }
@@ -272,8 +267,7 @@ fn Basis.line_with(self, purchase: Purchase, credits: [Credit]) -> Line {
   proved require purchase.board == @material.extent
 
   Line {
-    kitchen: @kitchen,
-    material_id: @material_id,
+    id: @id,
     material: @material,
     sawn: @sawn,
     sheets_without_offcuts: purchase.sheets.size + credits.sum(credit => credit.sheets),

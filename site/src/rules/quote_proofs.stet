@@ -1,30 +1,26 @@
 // The lemmas that the proofs about quotes need.
 part of quote
 
-spec fn copies_on_boards(shop: Workshop, kitchen: Int, material: Int, piece: Piece) -> Int {
-  shop.sawn
-      .filter(it => it.kitchen == kitchen and it.material_id == material)
-      .sum(it => it.layout.copies(piece))
-    + copies_on(printed(shop, kitchen, material), piece)
-    + copies_on(unprinted(shop, kitchen, material), piece)
+spec fn copies_on_boards(shop: Workshop, line_id: LineId, piece: Piece) -> Int {
+  shop.sawn_on(line_id).sum(it => it.layout.copies(piece))
+    + copies_on(printed(shop, line_id), piece)
+    + copies_on(unprinted(shop, line_id), piece)
 }
 
 // A line's own boards have every copy of its parts that's reserved or cut.
-proof fn every_copy_is_counted(shop: Workshop, kitchen: Int, material: Int, piece: Piece) {
-  require copies_listed(shop.parts, kitchen, material, piece) > 0
-  claim shop.copies_taken(piece.part) == copies_on_boards(shop, kitchen, material, piece)
+proof fn every_copy_is_counted(shop: Workshop, line_id: LineId, piece: Piece) {
+  require copies_listed(shop.parts, line_id, piece) > 0
+  claim shop.copies_taken(piece.part) == copies_on_boards(shop, line_id, piece)
 
   prove piece == shop.parts[piece.part].piece(piece.part)
 
-  workshop.cut_from_its_own_boards(shop, kitchen, material, piece)
+  workshop.cut_from_its_own_boards(shop, line_id, piece)
   prove workshop.copies_cut(shop.sawn, piece.part)
-    == shop.sawn
-      .filter(it => it.kitchen == kitchen and it.material_id == material)
-      .sum(it => it.layout.copies(piece))
-  workshop.reserved_from_its_own_boards(shop, kitchen, material, piece)
+    == shop.sawn_on(line_id).sum(it => it.layout.copies(piece))
+  workshop.reserved_from_its_own_boards(shop, line_id, piece)
   prove workshop.copies_reserved(shop.reservations, piece.part)
-    == shop.booked(kitchen, material).sum(it => it.1.layout.copies(piece))
-  printed_or_not(shop.booked(kitchen, material), shop.printouts.get((kitchen, material)), piece)
+    == shop.booked(line_id).sum(it => it.1.layout.copies(piece))
+  printed_or_not(shop.booked(line_id), shop.printouts.get(line_id), piece)
 }
 
 proof fn printed_or_not(booked: [(Int, Reservation)], printout: Printout?, piece: Piece) {
@@ -41,49 +37,46 @@ proof fn printed_or_not(booked: [(Int, Reservation)], printout: Printout?, piece
   if booked.size > 0 { printed_or_not(booked[..booked.size - 1], printout, piece) }
 }
 
-proof fn every_offcut_is_found(shop: Workshop, kitchen: Int, material: Int) {
-  spec sawn = shop.sawn.filter(it => it.kitchen == kitchen and it.material_id == material)
+proof fn every_offcut_is_found(shop: Workshop, line_id: LineId) {
+  spec sawn = shop.sawn_on(line_id)
   claim every id: Int {
-    shop.uses_offcut(kitchen, material, id)
+    shop.uses_offcut(line_id, id)
       == (sawn.any(board => board.source == :offcut(id))
-        or printed(shop, kitchen, material).any(it => it.0 == id)
-        or unprinted(shop, kitchen, material).any(it => it.0 == id))
+        or printed(shop, line_id).any(it => it.0 == id)
+        or unprinted(shop, line_id).any(it => it.0 == id))
   }
 }
 
 // A line starts from the same place while its list, its sawn boards and its printout stay the same.
-pub proof fn starts_the_same(before: Workshop, now: Workshop, kitchen: Int, material: Int) {
+pub proof fn starts_the_same(before: Workshop, now: Workshop, line_id: LineId) {
   require identical(now.parts, before.parts)
     and identical(now.materials, before.materials)
     and now.kerf == before.kerf
-  require now.printouts.get((kitchen, material)) == before.printouts.get((kitchen, material))
-  require now.sawn.filter(it => it.kitchen == kitchen and it.material_id == material)
-    == before.sawn.filter(it => it.kitchen == kitchen and it.material_id == material)
-  require printed(now, kitchen, material) == printed(before, kitchen, material)
-  require starting_line(now, kitchen, material) is not none
-    and starting_line(before, kitchen, material) is not none
-  claim starting_line(now, kitchen, material) == starting_line(before, kitchen, material)
+  require now.printouts.get(line_id) == before.printouts.get(line_id)
+  require now.sawn_on(line_id) == before.sawn_on(line_id)
+  require printed(now, line_id) == printed(before, line_id)
+  require starting_line(now, line_id) is not none and starting_line(before, line_id) is not none
+  claim starting_line(now, line_id) == starting_line(before, line_id)
 }
 
 // A reservation that's made now isn't on any printout.
 pub proof fn new_ones_come_last(
   before: Workshop,
   now: Workshop,
-  kitchen: Int,
-  material: Int,
+  line_id: LineId,
   added: [(Int, Reservation)],
 ) {
   require identical(now.printouts, before.printouts)
-  require now.booked(kitchen, material) == before.booked(kitchen, material) + added
+  require now.booked(line_id) == before.booked(line_id) + added
   require every it in added {
     it.1 == before.new_reservation(it.1.kitchen, it.1.layout, it.1.from_sheet)
   }
 
-  claim printed(now, kitchen, material) == printed(before, kitchen, material)
-  claim unprinted(now, kitchen, material)
-    == unprinted(before, kitchen, material) + added.map(it => (it.0, it.1.supply()))
+  claim printed(now, line_id) == printed(before, line_id)
+  claim unprinted(now, line_id)
+    == unprinted(before, line_id) + added.map(it => (it.0, it.1.supply()))
 
-  spec printout = before.printouts.get((kitchen, material))
+  spec printout = before.printouts.get(line_id)
   filter_none(added, it => is_printed(it.1, printout))
   filter_all(added, it => not is_printed(it.1, printout))
 }
@@ -96,27 +89,21 @@ proof fn stays_through_switch(
   was: Line,
   line: Line,
 ) {
-  require now.has_switched_just(before, switch) and line.kitchen != switch.kitchen
-  require was.kitchen == line.kitchen and was.material_id == line.material_id
+  require now.has_switched_just(before, switch) and line.id.kitchen != switch.kitchen
+  require was.id == line.id
   require was.is_true_to(before) and line.is_true_to(now)
   claim line == Line { ..was, credits: line.credits }
 
-  spec kitchen = line.kitchen
-  spec material = line.material_id
-  workshop.switch_keeps_bookings(
-    before.reservations.entry_list(),
-    before,
-    switch,
-    (kitchen, material),
-  )
-  prove now.booked(kitchen, material) == before.booked(kitchen, material)
+  spec line_id = line.id
+  workshop.switch_keeps_bookings(before.reservations.entry_list(), before, switch, line_id)
+  prove now.booked(line_id) == before.booked(line_id)
   flat_map_same(
     now.parts.entry_list(),
-    it => pieces_of(it.key, it.value, kitchen, material),
+    it => pieces_of(it.key, it.value, line_id),
     before.parts.entry_list(),
-    it => pieces_of(it.key, it.value, kitchen, material),
+    it => pieces_of(it.key, it.value, line_id),
   )
-  prove starting_line(now, kitchen, material) == starting_line(before, kitchen, material)
+  prove starting_line(now, line_id) == starting_line(before, line_id)
 }
 
 pub proof fn quote_stays_through_switch(
@@ -130,17 +117,17 @@ pub proof fn quote_stays_through_switch(
     and was.kitchen == quote.kitchen
     and quote.kitchen != switch.kitchen
   require was.is_true_to(before) and quote.is_true_to(now)
-  require was.lines.map(it => it.material_id) == materials_needed(before, was.kitchen)
-  require quote.lines.map(it => it.material_id) == materials_needed(now, quote.kitchen)
+  require was.lines.map(it => it.id.material) == materials_needed(before, was.kitchen)
+  require quote.lines.map(it => it.id.material) == materials_needed(now, quote.kitchen)
   claim quote.lines.size == was.lines.size
   claim every i, line in quote.lines { line == Line { ..was.lines[i], credits: line.credits } }
 
   filter_same(
     before.materials.keys(),
-    it => needs(before, was.kitchen, it),
-    it => needs(now, was.kitchen, it),
+    it => needs(before, LineId { kitchen: was.kitchen, material: it }),
+    it => needs(now, LineId { kitchen: was.kitchen, material: it }),
   )
-  prove quote.lines.map(it => it.material_id) == was.lines.map(it => it.material_id)
+  prove quote.lines.map(it => it.id.material) == was.lines.map(it => it.id.material)
   prove every i, line in quote.lines { line == Line { ..was.lines[i], credits: line.credits } } by {
     stays_through_switch(before, now, switch, was.lines[i], line)
   }

@@ -57,6 +57,17 @@ pub fn Material.is_called(self, label: Str) -> Bool {
 
 pub data Kitchen { name: Text }
 
+// Names a line of a quote, which is one material of one kitchen.
+pub data LineId { kitchen: Int, material: Int }
+
+// It's saved as a pair of numbers.
+pub LineId is StandIn {
+  fn stand_in(self) -> (Int, Int) { (@kitchen, @material) }
+  fn from_stand_in(take pair: (Int, Int)) -> LineId? {
+    LineId { kitchen: pair.0, material: pair.1 }
+  }
+}
+
 // A line in a kitchen's cutting list.
 pub data Part {
   kitchen: Int,
@@ -67,6 +78,7 @@ pub data Part {
   quantity: Quantity,
 }
 
+pub fn Part.line_id(self) -> LineId { LineId { kitchen: @kitchen, material: @material } }
 pub fn Part.piece(self, id: Int) -> Piece { Piece { part: id, extent: @extent, grain: @grain } }
 
 // All of one kitchen's parts in one material are to become parts in another.
@@ -79,6 +91,9 @@ pub fn Switch.moves(self, part: Part) -> Bool {
 pub type Pile = queue | stock | scrap
 
 pub data Offcut { material: Int, extent: Extent, note: Text = "", pile: Pile = :queue }
+
+// The line that its parts would come off, if it went to this kitchen.
+pub fn Offcut.line_in(self, kitchen: Int) -> LineId { LineId { kitchen, material: @material } }
 
 // The parts of one kitchen that are to come from one offcut.
 // `made_at` is the workshop's next id at the time, which says whether a board was sawn before it.
@@ -110,6 +125,7 @@ pub data Board {
   layout: Layout,
 }
 
+pub fn Board.line_id(self) -> LineId { LineId { kitchen: @kitchen, material: @material_id } }
 pub fn Board.is_new(self) -> Bool { @source is :new(_) }
 
 pub fn Board.cost(self) -> Money {
@@ -121,7 +137,7 @@ pub fn Board.copies_of(self, part: Int) -> Int {
 }
 
 pub fn Board.has_place_of(self, other: Board) -> Bool {
-  @kitchen == other.kitchen and @material_id == other.material_id and @source == other.source
+  @line_id() == other.line_id() and @source == other.source
 }
 
 // Whether it's the same wood, cut in the same way. Its price may have changed.

@@ -18,7 +18,7 @@ pub fn worth_rescuing(shop: Workshop, quotes: [Quote]) -> List<Int> {
   while not in_doubt.is_empty() {
     // Advice is slow, and nothing that's done in one material matters to another.
     for edit it in open {
-      it.lines.retain(line => in_doubt.any(id => shop.offcuts[id].material == line.material_id))
+      it.lines.retain(line => in_doubt.any(id => shop.offcuts[id].material == line.id.material))
     }
 
     given = advice.advise_remembering(rescued, open, edit trials)
@@ -33,8 +33,8 @@ pub fn worth_rescuing(shop: Workshop, quotes: [Quote]) -> List<Int> {
     taken.reserve_in(edit rescued) catch _ { panic("a suggestion is never refused") }
     for edit it in open {
       for edit line in it.lines {
-        if line.kitchen == taken.kitchen and line.material_id == shop.offcuts[id].material {
-          line = quote.line_for(rescued, line.kitchen, line.material_id)
+        if line.id == shop.offcuts[id].line_in(taken.kitchen) {
+          line = quote.line_for(rescued, line.id)
         }
       }
     }

@@ -427,9 +427,9 @@ fn check_quotes(shop: Workshop, quotes: [Quote]) {
     sawn = shop.sawn.filter(it => it.kitchen == given.kitchen)
     for line in given.lines {
       check_saving(shop, line)
-      material = shop.materials[line.material_id]
+      material = shop.materials[line.id.material]
       for sheet in line.purchase.sheets {
-        _ = check_drawing(shop, sheet, material.extent, given.kitchen, line.material_id)
+        _ = check_drawing(shop, sheet, material.extent, given.kitchen, line.id.material)
         cost += material.price
       }
     }

@@ -50,7 +50,7 @@ pub fn check_no_team_is_missed(shop: Workshop, quotes: [Quote], given: Map<Int, 
     idle = given.keys()
       .filter(id => given[id].verdict == :only_fits)
       .map(id => shop.offcuts[id])
-      .filter(it => it.material == line.material_id and it.pile != :scrap)
+      .filter(it => it.material == line.id.material and it.pile != :scrap)
       .map(it => it.extent)
     for sheet in line.purchase.sheets {
       pieces = sheet.pieces()

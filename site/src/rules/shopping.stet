@@ -9,11 +9,11 @@ pub data Item { material_id: Int, material: Material, sheets: Int, cost: Money }
 spec fn pennies(line: Line) -> Int { line.material.price.units * line.purchase.sheets.size }
 
 spec fn sheets_of(lines: [Line], material_id: Int) -> Int {
-  lines.sum(line => if line.material_id == material_id { line.purchase.sheets.size } else { 0 })
+  lines.sum(line => if line.id.material == material_id { line.purchase.sheets.size } else { 0 })
 }
 
 spec fn pennies_of(lines: [Line], material_id: Int) -> Int {
-  lines.sum(line => if line.material_id == material_id { pennies(line) } else { 0 })
+  lines.sum(line => if line.id.material == material_id { pennies(line) } else { 0 })
 }
 
 // Whether the item is one of these lines' materials, and adds up all the lines that have it.
@@ -21,7 +21,7 @@ spec fn adds_up(item: Item, lines: [Line]) -> Bool {
   item.sheets == sheets_of(lines, item.material_id)
     and item.cost.units == pennies_of(lines, item.material_id)
     and any line in lines {
-      line.material_id == item.material_id and line.material == item.material
+      line.id.material == item.material_id and line.material == item.material
     }
 }
 
@@ -36,7 +36,7 @@ pub fn items(quotes: [Quote]) -> List<Item> {
   }
 
   claim every line in all_lines {
-    line.purchase.sheets.is_empty() or any item in result { item.material_id == line.material_id }
+    line.purchase.sheets.is_empty() or any item in result { item.material_id == line.id.material }
   }
 
   // The order costs what the quotes do, apart from what's already sawn.
@@ -54,19 +54,19 @@ pub fn items(quotes: [Quote]) -> List<Item> {
     invariant every id, item in by_material {
       item.material_id == id
         and item.sheets > 0
-        and any it in lines { it.material_id == id and it.material == item.material }
+        and any it in lines { it.id.material == id and it.material == item.material }
     }
 
     invariant every it in lines[..done] {
-      it.purchase.sheets.is_empty() or by_material.has(it.material_id)
+      it.purchase.sheets.is_empty() or by_material.has(it.id.material)
     }
 
     invariant by_material.values().sum(item => item.cost.units) == lines[..done].sum(pennies)
 
     if line.sheets() == 0 { continue }
 
-    none_yet = Item { material_id: line.material_id, material: line.material, sheets: 0, cost: 0 }
-    edit item = by_material.get_or_insert(line.material_id, none_yet)
+    none_yet = Item { material_id: line.id.material, material: line.material, sheets: 0, cost: 0 }
+    edit item = by_material.get_or_insert(line.id.material, none_yet)
     item.sheets += line.sheets()
     item.cost += line.cost_to_buy()
   }

@@ -2,7 +2,7 @@
 import ./layout { Layout, Piece }
 import ./purchase { Supply }
 import ./quote { Line }
-import ./records { Money }
+import ./records { LineId, Money }
 import ./trial
 import ./workshop { Workshop, copies_reserved }
 
@@ -28,11 +28,15 @@ pub fn Suggestion.new(
   from_sheet: Size? = none,
 ) -> Suggestion {
   saving = line.material.price * sheets_saved
-  Suggestion { kitchen: line.kitchen, layouts, sheets_saved, saving, from_sheet }
+  Suggestion { kitchen: line.id.kitchen, layouts, sheets_saved, saving, from_sheet }
 }
 
 // For drawings whose sheets saved have yet to be counted.
-pub fn Suggestion.tried_on(line: Line, take layouts: Map<Int, Layout>, from_sheet: Size?) -> Suggestion {
+pub fn Suggestion.tried_on(
+  line: Line,
+  take layouts: Map<Int, Layout>,
+  from_sheet: Size?,
+) -> Suggestion {
   rest = line.purchase.without_each(layouts.values().map(layout => Supply { layout, from_sheet }))
   Suggestion(line, layouts, line.sheets() - rest.sheets.size, from_sheet: from_sheet)
 }
@@ -53,7 +57,7 @@ pub spec fn are_drawn_for(layouts: Map<Int, Layout>, shop: Workshop, line: Line)
   every id, layout in layouts {
     shop.offcuts.get(id) is some(offcut)
       and not shop.reservations.has(id)
-      and offcut.material == line.material_id
+      and offcut.material == line.id.material
       and layout.board == offcut.extent
       and layout.kerf == line.purchase.kerf
       and not layout.placements.is_empty()
@@ -80,7 +84,7 @@ pub spec fn Suggestion.needs(self, id: Int, line: Line) -> Bool {
 // Whether it takes only parts that this line has still to buy, and its saving is the price of the
 // sheets that would then leave the line.
 pub spec fn Suggestion.is_honest(self, shop: Workshop, line: Line) -> Bool {
-  @kitchen == line.kitchen
+  @kitchen == line.id.kitchen
     and are_drawn_for(@layouts, shop, line)
     and (every piece: Piece {
       @layouts.values().sum(it => it.copies(piece)) <= line.purchase.copies(piece)

@@ -22,8 +22,7 @@ pub fn Suggestion.reserve_in(self, edit shop: Workshop) {
     if succeeds and @layouts.keys().all(id => (old shop).offcuts.get(id)?.material == material) {
       shop.books_just(
         old shop,
-        @kitchen,
-        material,
+        LineId { kitchen: @kitchen, material },
         @layouts.entry_list()
           .map(it => (it.key, (old shop).new_reservation(@kitchen, it.value, @from_sheet))),
       )
@@ -48,8 +47,7 @@ pub fn Suggestion.reserve_in(self, edit shop: Workshop) {
       if @layouts.keys().all(it => (old shop).offcuts.get(it)?.material == material) {
         shop.books_just(
           old shop,
-          @kitchen,
-          material,
+          LineId { kitchen: @kitchen, material },
           @layouts.entry_list()[..done]
             .map(it => (it.key, (old shop).new_reservation(@kitchen, it.value, @from_sheet))),
         )
@@ -83,9 +81,7 @@ pub proof fn sound_advice_is_open(suggestion: Suggestion, shop: Workshop, line: 
   }
 
   prove every layout in layouts {
-    every placed in layout.placements {
-      quote.copies_listed(shop.parts, line.kitchen, line.material_id, placed.piece) > 0
-    }
+    every placed in layout.placements { quote.copies_listed(shop.parts, line.id, placed.piece) > 0 }
   }
 
   prove every id, part in shop.parts {

@@ -22,7 +22,7 @@ pub fn preview(shop: Workshop, switch: Switch) -> Preview {
     material: shop.materials[switch.to],
     cost: quoted.cost(),
     unpriced: quoted.unpriced(),
-    too_big: lines.filter(it => it.material_id == switch.to).sum(it => it.purchase.oversize.size),
+    too_big: lines.filter(it => it.id.material == switch.to).sum(it => it.purchase.oversize.size),
     released: shop.reservations.keys().filter(id => not after.reservations.has(id)),
   }
 }

@@ -7,7 +7,7 @@ import ./layout { Layout, Piece }
 import ./packing
 import ./quote { Line, Printout }
 import ./records {
-  Board, Currency, Kitchen, Material, Offcut, Part, Pile, Reservation, Switch, Thickness,
+  Board, Currency, Kitchen, LineId, Material, Offcut, Part, Pile, Reservation, Switch, Thickness,
   max_quantity,
 }
 
@@ -49,8 +49,7 @@ pub type Workshop {
   pub readonly reservations: Map<Int, Reservation>,
   // These are in the order that they were sawn.
   pub readonly sawn: List<Board> = [],
-  // These go by kitchen and material.
-  pub readonly printouts: Map<(Int, Int), Printout> = Map(),
+  pub readonly printouts: Map<LineId, Printout> = Map(),
   next_id: Int,
   pub readonly next_offcut: Int,
   // Whether it began as the sample.
@@ -69,9 +68,7 @@ pub type Workshop {
   }
   // What has been cut is still on its cutting list, as it was cut.
   // allow(slow-guard): this looks once at each part that's cut.
-  claim every board in @sawn {
-    has_listed_parts(board.layout, board.kitchen, board.material_id, @parts)
-  }
+  claim every board in @sawn { has_listed_parts(board.layout, board.line_id(), @parts) }
   // No board is sawn twice, and an offcut that's sawn is never on the rack again.
   // allow(slow-guard): a kitchen has tens of boards.
   claim every i in 0..@sawn.size {
@@ -91,7 +88,7 @@ pub type Workshop {
   claim every _, reservation in @reservations { reservation.made_at <= @next_id }
   // allow(slow-guard): a workshop has tens of printouts.
   claim every line, printout in @printouts {
-    printout.made_at <= @next_id and @sawn.any(board => (board.kitchen, board.material_id) == line)
+    printout.made_at <= @next_id and @sawn.any(board => board.line_id() == line)
   }
 
 pub Workshop is Json
@@ -107,19 +104,18 @@ fn suits(reservation: Reservation, offcut: Offcut, parts: Map<Int, Part>, kerf: 
   offcut.pile != :scrap
     and layout.board == offcut.extent
     and layout.kerf == kerf
-    and has_listed_parts(layout, reservation.kitchen, offcut.material, parts)
+    and has_listed_parts(layout, offcut.line_in(reservation.kitchen), parts)
 }
 
-fn has_listed_parts(layout: Layout, kitchen: Int, material: Int, parts: Map<Int, Part>) -> Bool {
+fn has_listed_parts(layout: Layout, line_id: LineId, parts: Map<Int, Part>) -> Bool {
   not layout.placements.is_empty()
-    and layout.placements.all(placed => is_listed(placed.piece, kitchen, material, parts))
+    and layout.placements.all(placed => is_listed(placed.piece, line_id, parts))
 }
 
 // Whether the kitchen's cutting list has just this piece, in this wood and thickness.
-fn is_listed(piece: Piece, kitchen: Int, material: Int, parts: Map<Int, Part>) -> Bool {
+fn is_listed(piece: Piece, line_id: LineId, parts: Map<Int, Part>) -> Bool {
   parts.get(piece.part) is some(part)
-    and part.kitchen == kitchen
-    and part.material == material
+    and part.line_id() == line_id
     and part.extent == piece.extent
     and part.grain == piece.grain
 }
@@ -254,51 +250,50 @@ pub fn Workshop.add_offcut(edit self, offcut: Offcut) -> Int {
   @next_offcut - 1
 }
 
-// The offcuts of one material that are reserved for a kitchen, oldest first.
-pub spec fn Workshop.booked(self, kitchen: Int, material: Int) -> [(Int, Reservation)] {
+// The offcuts that are reserved for a line, oldest first.
+pub spec fn Workshop.booked(self, line_id: LineId) -> [(Int, Reservation)] {
   @reservations.entry_list()
-    .filter(it => it.value.kitchen == kitchen and @offcuts.get(it.key)?.material == material)
+    .filter(
+      it => it.value.kitchen == line_id.kitchen
+        and @offcuts.get(it.key)?.material == line_id.material
+    )
     .map(it => (it.key, it.value))
 }
 
-pub fn Workshop.reservations_for(self, kitchen: Int, material: Int) -> List<(Int, Reservation)> {
-  claim result == @booked(kitchen, material)
+pub fn Workshop.reservations_for(self, line_id: LineId) -> List<(Int, Reservation)> {
+  claim result == @booked(line_id)
 
   var found = List<(Int, Reservation)>()
   for done, id in @reservations.keys() {
     invariant found
       == @reservations.entry_list()[..done]
-        .filter(it => it.value.kitchen == kitchen and @offcuts.get(it.key)?.material == material)
+        .filter(
+          it => it.value.kitchen == line_id.kitchen
+            and @offcuts.get(it.key)?.material == line_id.material
+        )
         .map(it => (it.key, it.value))
 
     reservation = @reservations[id]
-    if reservation.kitchen == kitchen and @offcuts[id].material == material {
-      found.push((id, reservation))
-    }
+    if @offcuts[id].line_in(reservation.kitchen) == line_id { found.push((id, reservation)) }
   }
 
   found
 }
 
-// Whether the offcut is reserved or sawn for this kitchen and material.
-pub spec fn Workshop.uses_offcut(self, kitchen: Int, material: Int, id: Int) -> Bool {
-  @booked(kitchen, material).any(it => it.0 == id)
-    or @sawn.any(
-      it => it.kitchen == kitchen and it.material_id == material and it.source == :offcut(id)
-    )
+// Whether the offcut is reserved or sawn for this line.
+pub spec fn Workshop.uses_offcut(self, line_id: LineId, id: Int) -> Bool {
+  @booked(line_id).any(it => it.0 == id) or @sawn_on(line_id).any(it => it.source == :offcut(id))
 }
 
-// Whether these have been booked for this kitchen and material, and nothing else has changed hands.
+// Whether these have been booked for this line, and nothing else has changed hands.
 pub spec fn Workshop.books_just(
   self,
   before: Workshop,
-  kitchen: Int,
-  material: Int,
+  line_id: LineId,
   added: [(Int, Reservation)],
 ) -> Bool {
-  every key: (Int, Int) {
-    @booked(key.0, key.1)
-      == before.booked(key.0, key.1) + if key == (kitchen, material) { added } else { [] }
+  every key: LineId {
+    @booked(key) == before.booked(key) + if key == line_id { added } else { [] }
   }
 }
 
@@ -342,7 +337,7 @@ pub fn Workshop.reserve(edit self, id: Int, reservation: Reservation) {
   }
 
   claim if succeeds {
-    @books_just(old self, reservation.kitchen, @offcuts[id].material, [(id, reservation)])
+    @books_just(old self, @offcuts[id].line_in(reservation.kitchen), [(id, reservation)])
   }
 
   offcut = @offcuts.get(id) else fail Refusal.gone

@@ -124,7 +124,7 @@ fn Workshop.forget_sawing(edit self, kitchen: Int) {
   claim identical(self, Workshop { ..old self, sawn: @sawn, printouts: @printouts })
   claim @sawn == (old @sawn).filter(board => board.kitchen != kitchen)
 
-  @printouts.retain((line, _) => line.0 != kitchen)
+  @printouts.retain((line, _) => line.kitchen != kitchen)
   @sawn.retain(board => board.kitchen != kitchen)
 }
 
@@ -258,7 +258,11 @@ pub fn Workshop.change_offcut(edit self, id: Int, material: Int, extent: Extent,
   // If only the material is new, the reservation's first part is no longer listed in it.
   prove if is_remeasured and before.get(id) is some(it) {
     it.layout.placements.size > 0
-        and not is_listed(it.layout.placements[0].piece, it.kitchen, material, @parts)
+        and not is_listed(
+          it.layout.placements[0].piece,
+          LineId { kitchen: it.kitchen, material },
+          @parts,
+        )
       or it.layout.board != extent
   }
 

@@ -46,7 +46,7 @@ proof fn redrawing_keeps_parts(
   claim every id, _ in parts { now.copies_of(id) == before.copies_of(id) }
 
   prove every placed in now.layout.placements {
-    is_listed(placed.piece, now.kitchen, offcut.material, parts)
+    is_listed(placed.piece, offcut.line_in(now.kitchen), parts)
   }
 
   prove every id, part in parts { now.copies_of(id) == now.layout.copies(part.piece(id)) }
@@ -56,54 +56,44 @@ proof fn booking_comes_last(before: Workshop, now: Workshop, id: Int, reservatio
   require now.has_same_wood(before) and now.offcuts.has(id)
   require now.reservations.entry_list()
     == before.reservations.entry_list() + [MapEntry { key: id, value: reservation }]
-  claim now.books_just(before, reservation.kitchen, now.offcuts[id].material, [(id, reservation)])
+  claim now.books_just(before, now.offcuts[id].line_in(reservation.kitchen), [(id, reservation)])
 
-  prove every key: (Int, Int) {
-    is_here = key == (reservation.kitchen, now.offcuts[id].material)
-    now.booked(key.0, key.1)
-      == before.booked(key.0, key.1) + if is_here { [(id, reservation)] } else { [] }
+  prove every key: LineId {
+    is_here = key == now.offcuts[id].line_in(reservation.kitchen)
+    now.booked(key) == before.booked(key) + if is_here { [(id, reservation)] } else { [] }
   } by {
     filter_same(
       before.reservations.entry_list(),
-      it => it.value.kitchen == key.0 and before.offcuts.get(it.key)?.material == key.1,
-      it => it.value.kitchen == key.0 and now.offcuts.get(it.key)?.material == key.1,
+      it => it.value.kitchen == key.kitchen
+        and before.offcuts.get(it.key)?.material == key.material,
+      it => it.value.kitchen == key.kitchen and now.offcuts.get(it.key)?.material == key.material,
     )
   }
 }
 
-pub proof fn cut_from_its_own_boards(shop: Workshop, kitchen: Int, material: Int, piece: Piece) {
-  require is_listed(piece, kitchen, material, shop.parts)
+pub proof fn cut_from_its_own_boards(shop: Workshop, line_id: LineId, piece: Piece) {
+  require is_listed(piece, line_id, shop.parts)
   claim copies_cut(shop.sawn, piece.part)
-    == shop.sawn
-      .filter(it => it.kitchen == kitchen and it.material_id == material)
-      .sum(it => it.layout.copies(piece))
+    == shop.sawn_on(line_id).sum(it => it.layout.copies(piece))
 
   sum_same(
     shop.sawn,
     it => it.copies_of(piece.part),
-    it => if it.kitchen == kitchen and it.material_id == material {
-      it.layout.copies(piece)
-    } else {
-      0
-    },
+    it => if it.line_id() == line_id { it.layout.copies(piece) } else { 0 },
   )
 }
 
-pub proof fn reserved_from_its_own_boards(
-  shop: Workshop,
-  kitchen: Int,
-  material: Int,
-  piece: Piece,
-) {
-  require is_listed(piece, kitchen, material, shop.parts)
+pub proof fn reserved_from_its_own_boards(shop: Workshop, line_id: LineId, piece: Piece) {
+  require is_listed(piece, line_id, shop.parts)
   claim copies_reserved(shop.reservations, piece.part)
-    == shop.booked(kitchen, material).sum(it => it.1.layout.copies(piece))
+    == shop.booked(line_id).sum(it => it.1.layout.copies(piece))
 
   spec entries = shop.reservations.entry_list()
   sum_same(
     entries,
     it => it.value.copies_of(piece.part),
-    it => if it.value.kitchen == kitchen and shop.offcuts.get(it.key)?.material == material {
+    it => if it.value.kitchen == line_id.kitchen
+        and shop.offcuts.get(it.key)?.material == line_id.material {
       it.value.layout.copies(piece)
     } else {
       0
@@ -115,7 +105,7 @@ proof fn sheet_is_still_needed(shop: Workshop, line: Line, index: Size) {
   require line.is_true_to(shop) and index < line.purchase.sheets.size
 
   spec sheet = line.purchase.sheets[index]
-  claim has_listed_parts(sheet, line.kitchen, line.material_id, shop.parts)
+  claim has_listed_parts(sheet, line.id, shop.parts)
   claim every id, part in shop.parts {
     copies = sheet.placements.count(placed => placed.piece.part == id)
     copies == sheet.copies(part.piece(id)) and shop.copies_taken(id) + copies <= part.quantity
@@ -123,9 +113,7 @@ proof fn sheet_is_still_needed(shop: Workshop, line: Line, index: Size) {
 
   prove every piece: Piece { sheet.copies(piece) <= line.purchase.copies(piece) }
   prove every placed in sheet.placements { line.purchase.copies(placed.piece) > 0 }
-  prove every placed in sheet.placements {
-    is_listed(placed.piece, line.kitchen, line.material_id, shop.parts)
-  }
+  prove every placed in sheet.placements { is_listed(placed.piece, line.id, shop.parts) }
 }
 
 proof fn removal_frees_one(before: Workshop, now: Workshop, id: Int) {
@@ -141,12 +129,12 @@ proof fn removal_frees_one(before: Workshop, now: Workshop, id: Int) {
       == copies_reserved(before.reservations, part) - before.reservations[id].copies_of(part)
   }
 
-  claim every line: (Int, Int) {
-    now.booked(line.0, line.1) == before.booked(line.0, line.1).filter(it => it.0 != id)
+  claim every line: LineId {
+    now.booked(line) == before.booked(line).filter(it => it.0 != id)
   }
 
-  prove every line: (Int, Int) {
-    now.booked(line.0, line.1) == before.booked(line.0, line.1).filter(it => it.0 != id)
+  prove every line: LineId {
+    now.booked(line) == before.booked(line).filter(it => it.0 != id)
   } by {
     removal_keeps_order(before.reservations.entry_list(), before, now, id, line)
   }
@@ -157,7 +145,7 @@ proof fn removal_keeps_order(
   before: Workshop,
   now: Workshop,
   id: Int,
-  line: (Int, Int),
+  line: LineId,
 ) {
   require every other: Int {
     other == id or now.offcuts.get(other) == before.offcuts.get(other)
@@ -165,10 +153,16 @@ proof fn removal_keeps_order(
 
   claim entries
       .filter(it => it.key != id)
-      .filter(it => it.value.kitchen == line.0 and now.offcuts.get(it.key)?.material == line.1)
+      .filter(
+        it => it.value.kitchen == line.kitchen
+          and now.offcuts.get(it.key)?.material == line.material
+      )
       .map(it => (it.key, it.value))
     == entries
-      .filter(it => it.value.kitchen == line.0 and before.offcuts.get(it.key)?.material == line.1)
+      .filter(
+        it => it.value.kitchen == line.kitchen
+          and before.offcuts.get(it.key)?.material == line.material
+      )
       .map(it => (it.key, it.value))
       .filter(it => it.0 != id)
 
@@ -177,23 +171,23 @@ proof fn removal_keeps_order(
   }
 }
 
-proof fn racking_keeps_printouts(before: Workshop, now: Workshop, kitchen: Int, material: Int) {
+proof fn racking_keeps_printouts(before: Workshop, now: Workshop, line_id: LineId) {
   require identical(now, Workshop { ..before, offcuts: now.offcuts, next_offcut: now.next_offcut })
   require every id: Int {
     id >= before.next_offcut or now.offcuts.get(id) == before.offcuts.get(id)
   }
 
-  claim every line: (Int, Int) { now.booked(line.0, line.1) == before.booked(line.0, line.1) }
-  claim if before.printouts.get((kitchen, material)) is some(it)
-      and it.is_true_to(before, kitchen, material) {
-    it.is_true_to(now, kitchen, material)
+  claim every line: LineId { now.booked(line) == before.booked(line) }
+  claim if before.printouts.get(line_id) is some(it) and it.is_true_to(before, line_id) {
+    it.is_true_to(now, line_id)
   }
 
-  prove every line: (Int, Int) { now.booked(line.0, line.1) == before.booked(line.0, line.1) } by {
+  prove every line: LineId { now.booked(line) == before.booked(line) } by {
     filter_same(
       before.reservations.entry_list(),
-      it => it.value.kitchen == line.0 and before.offcuts.get(it.key)?.material == line.1,
-      it => it.value.kitchen == line.0 and now.offcuts.get(it.key)?.material == line.1,
+      it => it.value.kitchen == line.kitchen
+        and before.offcuts.get(it.key)?.material == line.material,
+      it => it.value.kitchen == line.kitchen and now.offcuts.get(it.key)?.material == line.material,
     )
   }
 }
@@ -202,17 +196,20 @@ pub proof fn switch_keeps_bookings(
   entries: [MapEntry<Int, Reservation>],
   shop: Workshop,
   switch: Switch,
-  line: (Int, Int),
+  line: LineId,
 ) {
-  require line.0 != switch.kitchen
+  require line.kitchen != switch.kitchen
   claim entries
       .filter(
         it => it.value.kitchen != switch.kitchen
           or shop.offcuts.get(it.key)?.material != switch.from
       )
-      .filter(it => it.value.kitchen == line.0 and shop.offcuts.get(it.key)?.material == line.1)
+      .filter(
+        it => it.value.kitchen == line.kitchen
+          and shop.offcuts.get(it.key)?.material == line.material
+      )
     == entries.filter(
-      it => it.value.kitchen == line.0 and shop.offcuts.get(it.key)?.material == line.1
+      it => it.value.kitchen == line.kitchen and shop.offcuts.get(it.key)?.material == line.material
     )
 
   if entries.size > 0 {

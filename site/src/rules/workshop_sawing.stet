@@ -1,8 +1,15 @@
 // Marking boards as sawn, and racking what's left of them.
 part of workshop
 
-pub fn Workshop.sawn_for(self, kitchen: Int, material: Int) -> List<Board> {
-  @sawn.filter(board => board.kitchen == kitchen and board.material_id == material)
+// The boards of a line that are sawn, in the order that they were.
+pub spec fn Workshop.sawn_on(self, line_id: LineId) -> [Board] {
+  @sawn.filter(it => it.kitchen == line_id.kitchen and it.material_id == line_id.material)
+}
+
+pub fn Workshop.sawn_for(self, line_id: LineId) -> List<Board> {
+  claim result == @sawn_on(line_id)
+
+  @sawn.filter(board => board.line_id() == line_id)
 }
 
 // Whether this board has joined those that are sawn, at today's price. No other reservation has
@@ -14,18 +21,17 @@ pub spec fn Workshop.has_sawn_just(self, before: Workshop, board: Board) -> Bool
     and @kerf == before.kerf
     and @materials.get(board.material_id) is some(material)
     and @sawn == before.sawn + [Board { ..board, material }]
-    and every line: (Int, Int) {
-      if line != (board.kitchen, board.material_id) {
-        @printouts.get(line) == before.printouts.get(line)
-          and @booked(line.0, line.1) == before.booked(line.0, line.1)
+    and every line: LineId {
+      if line != board.line_id() {
+        @printouts.get(line) == before.printouts.get(line) and @booked(line) == before.booked(line)
       }
     }
 }
 
 // Whether the board's line now has a true printout, which is `line` without that board.
 pub spec fn Workshop.keeps_rest_of(self, line: Line, board: Board) -> Bool {
-  @printouts.get((board.kitchen, board.material_id)) is some(printout)
-    and printout.is_true_to(self, board.kitchen, board.material_id)
+  @printouts.get(board.line_id()) is some(printout)
+    and printout.is_true_to(self, board.line_id())
     and printout.credits == line.credits
     and boards.is_all_but(printout.purchase.sheets, line.purchase.sheets, board)
 }
@@ -33,19 +39,16 @@ pub spec fn Workshop.keeps_rest_of(self, line: Line, board: Board) -> Bool {
 // `shown` is the board as he saw it in the plan, and `unticked` has the positions of those of its
 // leftovers that he doesn't want.
 pub fn Workshop.saw(edit self, shown: Board, unticked: [Int]) {
-  spec kitchen = shown.kitchen
-  spec material = shown.material_id
+  spec line_id = shown.line_id()
 
   // It's refused just if it isn't in the plan as he saw it, and always if it's already sawn.
   claim succeeds
-    == ((old @materials).has(material)
-      and boards.unsawn(old self, quote.line_for(old self, kitchen, material))
+    == ((old @materials).has(line_id.material)
+      and boards.unsawn(old self, quote.line_for(old self, line_id))
         .any(it => it.is_drawn_as(shown)))
   claim if (old @sawn).any(it => it.has_place_of(shown)) { fails }
   claim if fails { identical(self, old self) } else { @has_sawn_just(old self, shown) }
-  claim if succeeds {
-    @keeps_rest_of(quote.line_for(old self, kitchen, material), shown)
-  }
+  claim if succeeds { @keeps_rest_of(quote.line_for(old self, line_id), shown) }
 
   // If it's an offcut it leaves the rack, and nothing else does.
   claim if succeeds {
@@ -62,7 +65,7 @@ pub fn Workshop.saw(edit self, shown: Board, unticked: [Int]) {
 
   if not @materials.has(shown.material_id) { fail Refusal.redrawn }
 
-  line = quote.line_for(self, shown.kitchen, shown.material_id)
+  line = quote.line_for(self, shown.line_id())
   plan = boards.unsawn(self, line)
   index = plan.find_where(it => it.is_drawn_as(shown)) else fail Refusal.redrawn
   board = plan[index]
@@ -75,7 +78,7 @@ pub fn Workshop.saw(edit self, shown: Board, unticked: [Int]) {
 
   spec sawn = self
   @rack(kept)
-  proof racking_keeps_printouts(sawn, self, kitchen, material)
+  proof racking_keeps_printouts(sawn, self, line_id)
 }
 
 fn Workshop.saw_sheet(edit self, board: Board, line: Line, index: Size) {
@@ -88,7 +91,7 @@ fn Workshop.saw_sheet(edit self, board: Board, line: Line, index: Size) {
   purchase = line.purchase.without_sheet(index)
   proof sheet_is_still_needed(self, line, index)
   @next_id += 1
-  @printouts[(board.kitchen, board.material_id)] = Printout {
+  @printouts[board.line_id()] = Printout {
     made_at: @next_id,
     purchase,
     credits: line.credits,
@@ -110,21 +113,17 @@ fn Workshop.saw_offcut(edit self, board: Board, line: Line, id: Int) {
     @offcuts.get(other) == if other == id { none } else { (old @offcuts).get(other) }
   }
 
-  early = quote.early_offcuts(self, board.kitchen, board.material_id)
+  early = quote.early_offcuts(self, board.line_id())
   @remove_offcut(id)
   proof removal_frees_one(old self, self, id)
-  prove every key: (Int, Int) {
-    if key != (board.kitchen, board.material_id) {
-      @booked(key.0, key.1) == (old self).booked(key.0, key.1)
-    }
+  prove every key: LineId {
+    if key != board.line_id() { @booked(key) == (old self).booked(key) }
   } by {
-    if key != (board.kitchen, board.material_id) {
-      filter_all((old self).booked(key.0, key.1), it => it.0 != id)
-    }
+    if key != board.line_id() { filter_all((old self).booked(key), it => it.0 != id) }
   }
 
   @next_id += 1
-  @printouts[(board.kitchen, board.material_id)] = Printout {
+  @printouts[board.line_id()] = Printout {
     made_at: @next_id,
     purchase: line.purchase,
     credits: line.credits,

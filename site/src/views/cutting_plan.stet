@@ -18,7 +18,7 @@ pub view CuttingPlan(quote: Quote) {
       <span class="progress muted">{wording.progress(quote)}</span>
       <strong>{state.money(quote.cost())}</strong>
     </header>
-    for line in quote.lines key line.material_id { <MaterialPlan line={line}/> }
+    for line in quote.lines key line.id.material { <MaterialPlan line={line}/> }
   </section>
 }
 

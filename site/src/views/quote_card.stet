@@ -16,7 +16,7 @@ pub view QuoteCard(quote: Quote) {
       </p>
     }
     if quote.lines.is_empty() { <p class="muted">"It has no parts yet."</p> }
-    for line in quote.lines key line.material_id {
+    for line in quote.lines key line.id.material {
       <div class="line">
         <span class="what">"{line.sheets()} × {line.material.label()}"</span>
         <span class="price">{state.money(line.cost_to_buy())}</span>

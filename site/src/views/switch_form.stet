@@ -47,7 +47,7 @@ pub view SwitchForm(kitchen: Int, on.close) {
 
 fn used_by(kitchen: Int) -> List<Int> {
   quote = state.quote_of(kitchen) else return []
-  quote.lines.map(line => line.material_id)
+  quote.lines.map(line => line.id.material)
 }
 
 fn others(material: Int?) -> List<Int> { state.shop.materials.keys().filter(id => id != material) }

@@ -2,7 +2,7 @@
 import icons { Icon }
 import ../decisions
 import ../rules/advice { Advice }
-import ../rules/records { Material, Offcut, Reservation }
+import ../rules/records { LineId, Material, Offcut }
 import ../rules/suggestions { Suggestion }
 import ../state
 import ../wording
@@ -12,9 +12,9 @@ pub view Verdict(id: Int, offcut: Offcut, material: Material) {
   <section class="verdict" aria-label="Advice">
     <div class="advice" aria-live="polite">
       if state.shop.reservations.get(id) is some(reservation) {
-        <Booked id={id} reservation={reservation} material_id={offcut.material}/>
+        <Booked id={id} line_id={offcut.line_in(reservation.kitchen)}/>
       } else if decisions.suggestion is some(suggestion) {
-        <Suggested id={id} suggestion={suggestion} material_id={offcut.material}/>
+        <Suggested id={id} suggestion={suggestion} line_id={offcut.line_in(suggestion.kitchen)}/>
       } else if state.advice.get(id) is some(advice) {
         <NoFit advice={advice} material={material}/>
       }
@@ -23,12 +23,12 @@ pub view Verdict(id: Int, offcut: Offcut, material: Material) {
   </section>
 }
 
-view Booked(id: Int, reservation: Reservation, material_id: Int) {
-  line = state.line(reservation.kitchen, material_id) else return
+view Booked(id: Int, line_id: LineId) {
+  line = state.line(line_id) else return
   sheets = line.credits.first_where(credit => credit.offcut == id)?.sheets else 0
 
   <p class="eyebrow good">"Reserved for"</p>
-  <h3>{state.kitchen_name(reservation.kitchen)}</h3>
+  <h3>{state.kitchen_name(line_id.kitchen)}</h3>
   <p class="reason">
     "Its parts are off the shopping list. "
     if sheets > 0 {
@@ -39,8 +39,8 @@ view Booked(id: Int, reservation: Reservation, material_id: Int) {
   </p>
 }
 
-view Suggested(id: Int, suggestion: Suggestion, material_id: Int) {
-  line = state.line(suggestion.kitchen, material_id) else return
+view Suggested(id: Int, suggestion: Suggestion, line_id: LineId) {
+  line = state.line(line_id) else return
   material = line.material
 
   if suggestion.sheets_saved > 0 {
