@@ -13,7 +13,7 @@ import ./state
 pub fn numbers(offcuts: [Int]) -> Text { locale.list(offcuts.map(id => "No. {id}")) }
 
 pub fn reserved(done: Suggestion) -> Text {
-  news = "Reserved {numbers(done.layouts.keys())} for {state.kitchen_name(done.kitchen)}"
+  news = "Reserved {numbers(done.supplies.keys())} for {state.kitchen_name(done.kitchen)}"
   if done.sheets_saved > 0 { "{news}, saving {state.money(done.saving)}." } else { "{news}." }
 }
 
@@ -36,10 +36,10 @@ pub fn moved(id: Int, pile: Pile) -> Text {
 pub fn effect(suggestion: Suggestion, id: Int, material: Material) -> Text {
   kitchen = state.kitchen_name(suggestion.kitchen)
   fewer = "{kitchen} needs {material.form.counted(suggestion.sheets_saved)} less"
-  oversize = suggestion.layouts.values().flat_map(it => it.too_big_for(material.extent))
+  oversize = suggestion.supplies.values().flat_map(it => it.layout.too_big_for(material.extent))
   need = if oversize.is_empty() { "" } else { "{part_counts(oversize)} can't come from new wood. " }
   if suggestion.is_team() {
-    others = numbers(suggestion.layouts.keys().filter(other => other != id))
+    others = numbers(suggestion.supplies.keys().filter(other => other != id))
     "It saves nothing alone. Reserve it with {others}, and {fewer}."
   } else if suggestion.sheets_saved > 0 {
     "{need}Cut these parts from it, and {fewer}."

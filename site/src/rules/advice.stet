@@ -1,7 +1,7 @@
 // What to do with each offcut that isn't reserved, given the shopping list as it stands.
 import ./geometry { Extent }
-import ./layout { Layout }
 import ./pooling
+import ./purchase { Supply }
 import ./quote { Line, Quote }
 import ./records { LineId, Money, Offcut }
 import ./suggestions { Suggestion }
@@ -73,7 +73,7 @@ pub spec fn Advice.is_sound(self, id: Int, shop: Workshop, lines: [Line]) -> Boo
     and (@verdict == :makes_oversize) == holds_oversize(offcut, lines)
     and (every it in @suggestions { not it.is_team() or spares_oversize(it, shop, lines) })
     and (every it in @suggestions {
-      it.layouts.has(id) and any line in lines { it.is_sound(shop, line) }
+      it.supplies.has(id) and any line in lines { it.is_sound(shop, line) }
     })
     and every line in lines {
       if line.id.material == offcut.material and trial.has_part_for(offcut.extent, line.purchase) {
@@ -84,7 +84,7 @@ pub spec fn Advice.is_sound(self, id: Int, shop: Workshop, lines: [Line]) -> Boo
 
 // Whether it takes no offcut that holds an oversize part.
 pub spec fn spares_oversize(suggestion: Suggestion, shop: Workshop, lines: [Line]) -> Bool {
-  every id, _ in suggestion.layouts {
+  every id, _ in suggestion.supplies {
     shop.offcuts.get(id) is some(offcut) and not holds_oversize(offcut, lines)
   }
 }
@@ -164,7 +164,7 @@ fn advise_alone(id: Int, shop: Workshop, all_lines: [Line], edit trials: Trials)
   var suggestions = List<Suggestion>()
   for done, line in lines {
     invariant every it in suggestions {
-      it.layouts.has(id) and any other in all_lines { it.is_sound(shop, other) }
+      it.supplies.has(id) and any other in all_lines { it.is_sound(shop, other) }
     }
 
     invariant every it in suggestions { not it.is_team() }
@@ -190,7 +190,7 @@ fn suggest(id: Int, shop: Workshop, line: Line, edit trials: Trials) -> List<Sug
   proved require shop.offcuts.get(id)?.material == line.id.material
     and not shop.reservations.has(id)
   claim every it in result {
-    it.layouts.has(id) and not it.is_team() and it.is_sound(shop, line)
+    it.supplies.has(id) and not it.is_team() and it.is_sound(shop, line)
   }
 
   claim result.is_empty() == not trial.has_part_for(shop.offcuts[id].extent, line.purchase)
@@ -216,9 +216,9 @@ fn free_wood(shop: Workshop, material: Int) -> List<Extent> {
 }
 
 fn alone_on(id: Int, tried: Trial, line: Line) -> Suggestion {
-  var layouts = Map<Int, Layout>()
-  layouts[id] = tried.layout
-  Suggestion(line, layouts, tried.sheets_saved)
+  var supplies = Map<Int, Supply>()
+  supplies[id] = Supply { layout: tried.layout }
+  Suggestion(line, supplies, tried.sheets_saved)
 }
 
 fn miss(offcut: Extent, lines: [Line]) -> Miss {
@@ -264,7 +264,7 @@ fn put_best_first(edit advice: Map<Int, Advice>, shop: Workshop) {
     offcut = shop.offcuts[id]
     advice[id].suggestions.sort_by(it => {
       rivals = if it.sheets_saved > 0 { savers.get(offcut.line_in(it.kitchen)) else 0 } else { 0 }
-      (not it.is_for_oversize, -it.sheets_saved, rivals, -it.layouts[id].used_area())
+      (not it.is_for_oversize, -it.sheets_saved, rivals, -it.supplies[id].layout.used_area())
     })
   }
 }
@@ -307,10 +307,10 @@ fn offer(
   claim every id: Int { advice.has(id) == (old advice).has(id) }
 
   prove spares_oversize(found, shop, lines)
-  for id, _ in found.layouts {
+  for id, _ in found.supplies {
     invariant is_all_sound(advice, shop, lines)
     invariant every other: Int { advice.has(other) == (old advice).has(other) }
-    invariant every other, _ in found.layouts {
+    invariant every other, _ in found.supplies {
       if _rest.has(other) { advice.get(other)?.verdict == :only_fits }
     }
 

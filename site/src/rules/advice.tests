@@ -37,7 +37,7 @@ test "a small part that keeps a sheet on the list is preferred to a large one th
   )
   best = advice_for(shop)[1].suggestions[0]
   expect best.sheets_saved == 1
-  expect best.layouts[1].pieces().map(piece => piece.extent.label()) == ["300 × 300"]
+  expect best.supplies[1].layout.pieces().map(piece => piece.extent.label()) == ["300 × 300"]
 }
 
 test "when nothing fits, it says why, and keeps only what's big enough to be useful" {
@@ -186,7 +186,7 @@ test "an offcut isn't credited with a sheet that better packing saves anyway" {
 }
 
 fn drawn_first(advice: Advice, id: Int) -> List<Text> {
-  advice.suggestions[0].layouts[id].pieces().map(piece => piece.extent.label())
+  advice.suggestions[0].supplies[id].layout.pieces().map(piece => piece.extent.label())
 }
 
 test "wood that holds an oversize part leads the queue, and isn't taken for a team" {
@@ -214,7 +214,7 @@ test "two oversize parts come before one of them with a saving, which he can sti
     [part("Cornice", 2, 2700, 70, material: oak), part("Stile", 1, 2000, 70, material: oak)],
     [offcut(2800, 150, material: oak)],
   )
-  expect advice_for(shop)[1].suggestions
-      .map(it => (it.layouts[1].pieces().map(piece => shop.parts[piece.part].name), it.saving))
-    == [(["Cornice", "Cornice"], 0), (["Stile", "Cornice"], 38)]
+  expect advice_for(shop)[1].suggestions.map(
+    it => (it.supplies[1].layout.pieces().map(piece => shop.parts[piece.part].name), it.saving)
+  ) == [(["Cornice", "Cornice"], 0), (["Stile", "Cornice"], 38)]
 }

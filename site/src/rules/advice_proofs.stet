@@ -29,7 +29,7 @@ proof fn a_saving_keeps_advice_sound(
   require (any it in lines { identical(it, line) })
     and found.is_sound(shop, line)
     and found.sheets_saved > 0
-    and found.layouts.has(id)
+    and found.supplies.has(id)
     and not found.is_for_oversize
     and spares_oversize(found, shop, lines)
   require now.verdict is :saves | :saves_in_team

@@ -28,7 +28,7 @@ pub spec fn is_reserved(board: Board, shop: Workshop) -> Bool {
   board.source is :offcut(id)
     and shop.reservations.get(id) is some(reservation)
     and reservation.kitchen == board.kitchen
-    and reservation.layout == board.layout
+    and reservation.supply.layout == board.layout
     and shop.offcuts.get(id)?.material == board.material_id
 }
 
@@ -55,7 +55,7 @@ pub fn unsawn(shop: Workshop, line: Line) -> List<Board> {
 
   claim result.size == line.purchase.sheets.size + shop.booked(line.id).size
   claim every i, it in shop.booked(line.id) {
-    result[line.purchase.sheets.size + i].source == :offcut(it.0)
+    result[line.purchase.sheets.size + i].source == :offcut(it.offcut)
   }
 
   claim every i, board in result {
@@ -70,17 +70,18 @@ pub fn unsawn(shop: Workshop, line: Line) -> List<Board> {
   numbers = free_numbers(line.sawn, line.sheets())
   var plan = List<Board>()
   for i, sheet in line.purchase.sheets { plan.push(drawn(line, :new(numbers[i]), sheet)) }
-  reserved = shop.reservations_for(line.id)
-  for done, (id, reservation) in reserved {
+  reserved = shop.bookings_for(line.id)
+  for done, booking in reserved {
     invariant every other: Int {
-      plan.count(it => it.source == :offcut(other)) == reserved[..done].count(it => it.0 == other)
+      plan.count(it => it.source == :offcut(other))
+        == reserved[..done].count(it => it.offcut == other)
     }
 
-    plan.push(drawn(line, :offcut(id), reservation.layout))
+    plan.push(drawn(line, :offcut(booking.offcut), booking.supply.layout))
   }
 
   prove every id: Int {
-    reserved.count(it => it.0 == id) == Int(is_booked_for(id, shop, line))
+    reserved.count(it => it.offcut == id) == Int(is_booked_for(id, shop, line))
   }
 
   plan

@@ -4,6 +4,7 @@ import ./boards
 import ./geometry { Extent, Mm }
 import ./layout { Grain }
 import ./packing
+import ./purchase { Supply }
 import ./quote
 import ./records { Board, LineId, Material, Money, Offcut, Part, Quantity, Reservation, Source }
 import ./workshop { Workshop }
@@ -139,7 +140,7 @@ pub fn reservation_of(shop: Workshop, offcut_id: Int, count: Size, name: Str) ->
   id = id_of(shop, name)
   pieces = List.filled(count, shop.parts[id].piece(id))
   layout = packing.fill_best(shop.offcuts[offcut_id].extent, shop.kerf, pieces).layout
-  shop.new_reservation(shop.parts[id].kitchen, layout, none)
+  shop.new_reservation(shop.parts[id].kitchen, Supply { layout })
 }
 
 pub fn reserve(edit shop: Workshop, offcut_id: Int, count: Size, name: Str) {

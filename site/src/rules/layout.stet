@@ -75,6 +75,17 @@ pub fn Layout.copies(self, piece: Piece) -> Int {
   @placements.count(placed => placed.piece == piece)
 }
 
+// `part` is the id of a line in a cutting list.
+pub fn Layout.copies_of(self, part: Int) -> Int {
+  @placements.count(placed => placed.piece.part == part)
+}
+
+pub fn Layout.has_part(self, part: Int) -> Bool {
+  claim result == (@copies_of(part) > 0)
+
+  @placements.any(placed => placed.piece.part == part)
+}
+
 // The parts on it that couldn't come from this new sheet or board.
 pub fn Layout.too_big_for(self, sheet: Extent) -> List<Piece> {
   claim result.is_empty() == @placements.all(placed => placed.piece.fits_on(sheet))

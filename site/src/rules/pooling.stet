@@ -1,9 +1,9 @@
 // Looking for a saving among the idle offcuts, whose own trials found none. There are two searches.
 // What they find is usually a team, but may be one offcut with a better drawing.
-import ./layout { Layout, Piece }
+import ./layout { Piece }
 import ./purchase as purchasing { Supply }
 import ./quote { Line }
-import ./sharing { Sharing }
+import ./sharing
 import ./suggestions { Suggestion, are_drawn_for }
 import ./trial { Trials }
 import ./workshop { Workshop }
@@ -13,7 +13,7 @@ pub spec fn is_saving_from(found: Suggestion, offcuts: [Int], shop: Workshop, li
   found.is_sound(shop, line)
     and found.sheets_saved > 0
     and not found.is_for_oversize
-    and every id, _ in found.layouts { offcuts.has(id) }
+    and every id, _ in found.supplies { offcuts.has(id) }
 }
 
 spec fn are_free_for(offcuts: [Int], shop: Workshop, line: Line) -> Bool {
@@ -39,7 +39,7 @@ pub fn by_either_search(
   found = without_passengers(try by_filling_in_turn(shop, line, offcuts, edit trials), shop, line)
   if found.is_team()
       and by_sharing_a_sheet(shop, line, offcuts) is some(smaller)
-      and smaller.layouts.size < found.layouts.size
+      and smaller.supplies.size < found.supplies.size
       and smaller.sheets_saved >= found.sheets_saved {
     return smaller
   }
@@ -61,28 +61,27 @@ fn by_filling_in_turn(
   }
 
   claim if result is some(found) {
-    every id, _ in found.layouts { offcuts.has(id) }
+    every id, _ in found.supplies { offcuts.has(id) }
   }
 
-  var purchase = copy line.purchase, layouts = Map<Int, Layout>()
+  var purchase = copy line.purchase, supplies = Map<Int, Supply>()
   for done, id in offcuts {
-    invariant every other, _ in layouts { offcuts[..done].has(other) }
-    invariant are_drawn_for(layouts, shop, line)
-    invariant line.purchase.after(layouts.values().map(layout => Supply { layout })) == purchase
+    invariant every other, _ in supplies { offcuts[..done].has(other) }
+    invariant are_drawn_for(supplies, shop, line)
+    invariant line.purchase.after(supplies.values()) == purchase
     invariant purchase.kerf == line.purchase.kerf
       and purchase.sheets.size == line.purchase.sheets.size
     invariant every piece: Piece {
-      layouts.values().sum(it => it.copies(piece)) + purchase.copies(piece)
+      supplies.values().sum(it => it.layout.copies(piece)) + purchase.copies(piece)
         == line.purchase.copies(piece)
     }
 
     tried = trials.best(shop.offcuts[id].extent, purchase) else continue
-    spec earlier = layouts.values().map(layout => Supply { layout })
-    layouts[id] = tried.layout
-    prove layouts.values().map(layout => Supply { layout })
-      == earlier + [Supply { layout: tried.layout }]
+    spec earlier = supplies.values()
+    supplies[id] = Supply { layout: tried.layout }
+    prove supplies.values() == earlier + [Supply { layout: tried.layout }]
     proof purchasing.after_both(line.purchase, earlier, [Supply { layout: tried.layout }])
-    if tried.sheets_saved > 0 { return Suggestion(line, layouts, tried.sheets_saved) }
+    if tried.sheets_saved > 0 { return Suggestion(line, supplies, tried.sheets_saved) }
     purchase = purchase.without(tried.layout.pieces())
   }
 
@@ -94,13 +93,11 @@ pub fn by_sharing_a_sheet(shop: Workshop, line: Line, offcuts: [Int]) -> Suggest
   proved require are_free_for(offcuts, shop, line)
   claim if result is some(found) { is_saving_from(found, offcuts, shop, line) }
 
-  Sharing { sheet: index, layouts } = try sharing.drawings_for_a_sheet(
+  supplies = try sharing.drawings_for_a_sheet(
     line.purchase,
     Map.of(offcuts, id => (id, shop.offcuts[id].extent)),
   )
-  found = Suggestion.tried_on(line, layouts, from_sheet: index)
-  proof purchasing.emptying_saves_a_sheet(line.purchase, index, found.supplies())
-  without_passengers(found, shop, line)
+  without_passengers(Suggestion.tried_on(line, supplies), shop, line)
 }
 
 // An offcut that joined a team early may not be needed once the later ones have.
@@ -110,7 +107,7 @@ fn without_passengers(take found: Suggestion, shop: Workshop, line: Line) -> Sug
     and not found.is_for_oversize
   claim result.is_sound(shop, line) and result.sheets_saved >= found.sheets_saved
   claim not result.is_for_oversize
-  claim every id, _ in result.layouts { found.layouts.has(id) }
+  claim every id, _ in result.supplies { found.supplies.has(id) }
 
   var lean = copy found
   loop {
@@ -118,7 +115,7 @@ fn without_passengers(take found: Suggestion, shop: Workshop, line: Line) -> Sug
       and lean.sheets_saved >= found.sheets_saved
       and not lean.is_for_oversize
 
-    passenger = lean.layouts.keys()
+    passenger = lean.supplies.keys()
         .first_where(id => lean.less(id, shop, line).sheets_saved >= lean.sheets_saved)
       else return lean
     lean = lean.less(passenger, shop, line)

@@ -4,7 +4,7 @@ import ./helpers { advice_for, offcut, part, sides, total_cost, workshop_with }
 test "two offcuts that only empty a sheet together are offered together, unless one is scrap" {
   var shop = workshop_with([sides(8)], [offcut(730, 570), offcut(800, 600), offcut(720, 560)])
   team = advice_for(shop)[1].suggestions[0]
-  expect team.layouts.keys() == [2, 1] and team.saving == 96
+  expect team.supplies.keys() == [2, 1] and team.saving == 96
   expect advice_for(shop)[3].verdict == :only_fits
 
   shop.move_offcut(1, :scrap)
@@ -18,7 +18,7 @@ test "a team doesn't use up an offcut that the saving can do without" {
     [offcut(1500, 400), offcut(1100, 600), offcut(1300, 700)],
   )
   team = advice_for(shop)[1].suggestions[0]
-  expect team.layouts.keys() == [3, 1] and team.saving == 96
+  expect team.supplies.keys() == [3, 1] and team.saving == 96
   expect advice_for(shop)[2].verdict == :only_fits
 }
 
@@ -33,12 +33,12 @@ test "if all the rest of its team were passengers, an offcut saves by itself" {
   )
   all_advice = advice_for(shop)
   expect all_advice.values().map(it => it.verdict) == [:saves, :only_fits]
-  expect all_advice[1].suggestions.map(it => (it.layouts.keys(), it.sheets_saved)) == [([1], 1)]
+  expect all_advice[1].suggestions.map(it => (it.supplies.keys(), it.sheets_saved)) == [([1], 1)]
 }
 
 test "each pair that can empty a sheet is offered, even if another pair is after the same one" {
   shop = workshop_with([part("Panel", 4, 1200, 1220)], List.filled(5, offcut(1210, 1220)))
-  expect advice_for(shop).values().map(it => it.suggestions[0].layouts.keys())
+  expect advice_for(shop).values().map(it => it.suggestions[0].supplies.keys())
     == [[1, 2], [1, 2], [3, 4], [3, 4], [5]]
 }
 
@@ -65,7 +65,7 @@ test "a pair can share a sheet of more than four parts" {
     [offcut(1050, 650), offcut(1050, 650)],
   )
   team = advice_for(shop)[1].suggestions[0]
-  expect team.saving == 96 and team.layouts.values().map(it => it.placements.size) == [6, 2]
+  expect team.saving == 96 and team.supplies.values().map(it => it.layout.placements.size) == [6, 2]
 }
 
 test "three offcuts aren't used up where two can empty the sheet" {
@@ -73,6 +73,6 @@ test "three offcuts aren't used up where two can empty the sheet" {
     [part("Side", 2, 500, 600), part("Shelf", 2, 600, 400)],
     List.filled(3, offcut(1200, 700)),
   )
-  expect advice_for(shop).values().map(it => (it.suggestions[0].layouts.keys(), it.saving()))
+  expect advice_for(shop).values().map(it => (it.suggestions[0].supplies.keys(), it.saving()))
     == [([1, 2], 96), ([1, 2], 96), ([3], 0)]
 }

@@ -20,7 +20,7 @@ pub fn is_kept(shop: Workshop, offcut: Int, option: Int, line_id: LineId) -> Boo
   quotes = quote.quotes(shop)
   all_advice = advice.advise(shop, quotes)
   suggestion = all_advice.get(offcut)?.suggestions.get(option) else return true
-  if suggestion.layouts.any((id, _) => shop.offcuts[id].pile == :scrap) { return true }
+  if suggestion.supplies.any((id, _) => shop.offcuts[id].pile == :scrap) { return true }
 
   spec lines = quotes.flat_map(it => it.lines)
   prove every line in lines { line.is_true_to(shop) }
@@ -34,8 +34,8 @@ pub fn is_kept(shop: Workshop, offcut: Int, option: Int, line_id: LineId) -> Boo
   var after = copy shop
   suggestion.reserve_in(edit after) catch _ { return false }
   (was, now) = (quote.line_for(shop, line_id), quote.line_for(after, line_id))
-  spec added = suggestion.layouts.entry_list()
-    .map(it => (it.key, shop.new_reservation(suggestion.kitchen, it.value, suggestion.from_sheet)))
+  spec added = suggestion.supplies.entry_list()
+    .map(it => shop.new_reservation(suggestion.kitchen, it.value).booking(it.key))
   prove after.books_just(shop, shop.offcuts[offcut].line_in(suggestion.kitchen), added)
   is_here =
     line_id.kitchen == suggestion.kitchen and line_id.material == shop.offcuts[offcut].material
@@ -46,11 +46,12 @@ pub fn is_kept(shop: Workshop, offcut: Int, option: Int, line_id: LineId) -> Boo
     return now.purchase == was.purchase and now.cost() == was.cost()
   }
 
-  spec earlier = quote.unprinted(shop, line_id).map(it => it.1)
-  prove quote.unprinted(after, line_id).map(it => it.1) == earlier + suggestion.supplies()
-  prove was.purchase.after(suggestion.supplies()) == now.purchase by {
+  spec earlier = quote.unprinted(shop, line_id).map(it => it.supply)
+  prove quote.unprinted(after, line_id).map(it => it.supply)
+    == earlier + suggestion.supplies.values()
+  prove was.purchase.after(suggestion.supplies.values()) == now.purchase by {
     if quote.starting_line(shop, line_id) is some(start) {
-      purchase.after_both(start.purchase, earlier, suggestion.supplies())
+      purchase.after_both(start.purchase, earlier, suggestion.supplies.values())
     }
   }
 
@@ -243,8 +244,8 @@ pub fn keeps_wood_for_oversize(shop: Workshop, offcut_id: Int, part_id: Int) -> 
   if own.suggestions.is_empty() { return false }
 
   first = own.suggestions[0]
-  prove first.layouts.has(offcut_id)
-  drawn = first.layouts.get(offcut_id) else return false
+  prove first.supplies.has(offcut_id)
+  drawn = first.supplies.get(offcut_id)?.layout else return false
   prove first.is_for_oversize
   prove any line in lines { first.is_sound(shop, line) }
   prove every line in lines {
@@ -261,13 +262,13 @@ pub fn keeps_wood_for_oversize(shop: Workshop, offcut_id: Int, part_id: Int) -> 
   }
 
   prove every _, given in all_advice {
-    every it in given.suggestions { not it.is_team() or not it.layouts.has(offcut_id) }
+    every it in given.suggestions { not it.is_team() or not it.supplies.has(offcut_id) }
   }
 
   Int(own.verdict) == 0
     and drawn.placements.any(placed => not placed.piece.fits_on(sheet))
     and all_advice.all(
-      (_, given) => given.suggestions.all(it => not (it.is_team() and it.layouts.has(offcut_id)))
+      (_, given) => given.suggestions.all(it => not (it.is_team() and it.supplies.has(offcut_id)))
     )
 }
 

@@ -3,7 +3,7 @@ import ./geometry { Kerf }
 import ./layout { Layout, Piece }
 import ./packing { copies_in }
 import ./purchase as purchasing { Purchase, Supply }
-import ./records { Board, LineId, Material, Money, Part, Reservation, Switch }
+import ./records { Board, Booking, LineId, Material, Money, Part, Switch }
 import ./shopping
 import ./workshop { Workshop }
 
@@ -63,36 +63,38 @@ pub fn Line.saving(self) -> Money {
 }
 
 // Takes a reserved offcut's parts off the shopping list.
-fn Line.credit(edit self, offcut: Int, supply: Supply) {
+fn Line.credit(edit self, booking: Booking) {
   claim identical(self, Line { ..old self, purchase: @purchase, credits: @credits })
   claim @purchase.kerf == old @purchase.kerf
-  claim (old @purchase).after([supply]) == @purchase
-  claim @credits.map(it => it.offcut) == (old @credits).map(it => it.offcut) + [offcut]
+  claim (old @purchase).after([booking.supply]) == @purchase
+  claim @credits.map(it => it.offcut) == (old @credits).map(it => it.offcut) + [booking.offcut]
   claim every piece: Piece {
-    @purchase.copies(piece) == max(0, (old @purchase).copies(piece) - supply.layout.copies(piece))
+    @purchase.copies(piece)
+      == max(0, (old @purchase).copies(piece) - booking.supply.layout.copies(piece))
   }
 
+  Booking { offcut, supply, .. } = booking
   rest = @purchase.without(supply.layout.pieces(), from_sheet: supply.from_sheet)
   @credits.push(Credit { offcut, sheets: @purchase.sheets.size - rest.sheets.size })
   @purchase = rest
 }
 
-fn Line.credit_all(edit self, offcuts: [(Int, Supply)]) {
+fn Line.credit_all(edit self, offcuts: [Booking]) {
   claim identical(self, Line { ..old self, purchase: @purchase, credits: @credits })
   claim @purchase.kerf == old @purchase.kerf
-  claim (old @purchase).after(offcuts.map(it => it.1)) == @purchase
+  claim (old @purchase).after(offcuts.map(it => it.supply)) == @purchase
   claim @credits.map(it => it.offcut)
-    == (old @credits).map(it => it.offcut) + offcuts.map(it => it.0)
+    == (old @credits).map(it => it.offcut) + offcuts.map(it => it.offcut)
   claim every piece: Piece {
     @purchase.copies(piece) == max(0, (old @purchase).copies(piece) - copies_on(offcuts, piece))
   }
 
   claim if offcuts.is_empty() { self == old self }
 
-  for done, offcut in offcuts {
-    invariant (old @purchase).after(offcuts[..done].map(it => it.1)) == @purchase
+  for done, booking in offcuts {
+    invariant (old @purchase).after(offcuts[..done].map(it => it.supply)) == @purchase
 
-    @credit(offcut.0, offcut.1)
+    @credit(booking)
   }
 }
 
@@ -123,7 +125,7 @@ pub spec fn copies_to_buy(shop: Workshop, line_id: LineId, piece: Piece) -> Int 
 // What it has to buy, once its new reservations have been taken out in the order that they were
 // made.
 pub spec fn estimate(shop: Workshop, line_id: LineId) -> Purchase? {
-  (try starting_line(shop, line_id)).purchase.after(unprinted(shop, line_id).map(it => it.1))
+  (try starting_line(shop, line_id)).purchase.after(unprinted(shop, line_id).map(it => it.supply))
 }
 
 // Whether it's the whole list's estimate, with each reservation taken out in turn.
@@ -131,8 +133,8 @@ spec fn Line.is_replayed_from(self, shop: Workshop) -> Bool {
   booked = shop.booked(@id)
   full_estimate(shop, @id) is some(full)
     and full.sheets.size == @sheets_without_offcuts
-    and full.after(booked.map(it => it.1.supply())) == @purchase
-    and @credits.map(it => it.offcut) == booked.map(it => it.0)
+    and full.after(booked.map(it => it.supply)) == @purchase
+    and @credits.map(it => it.offcut) == booked.map(it => it.offcut)
 }
 
 // Whether the line is for today's sheet, price and saw, and has the parts of its own kitchen and
@@ -167,9 +169,7 @@ pub fn line_for(shop: Workshop, line_id: LineId) -> Line {
 
   basis = basis_of(shop, line_id)
   var line = basis.line()
-  newer = shop.reservations_for(line_id)
-    .filter(it => not is_printed(it.1, basis.printout))
-    .map(it => (it.0, it.1.supply()))
+  newer = shop.bookings_for(line_id).filter(it => not is_printed(it, basis.printout))
   prove newer == unprinted(shop, line_id)
   prove every piece: Piece {
     if copies_listed(shop.parts, line_id, piece) > 0 {
@@ -186,14 +186,12 @@ pub fn line_for(shop: Workshop, line_id: LineId) -> Line {
   }
 
   prove if basis.sawn.is_empty() { basis.printout is none }
-  prove if basis.printout is none {
-    basis.reserved == [] and newer == shop.booked(line_id).map(it => (it.0, it.1.supply()))
-  }
+  prove if basis.printout is none { basis.reserved == [] and newer == shop.booked(line_id) }
 
   prove if basis.printout is some(it) and it.is_true_to(shop, line_id) {
     newer == [] and basis.is_drawn_on(it)
   } by {
-    filter_none(shop.booked(line_id), other => not is_printed(other.1, basis.printout))
+    filter_none(shop.booked(line_id), other => not is_printed(other, basis.printout))
     prove newer.size == 0
   }
 

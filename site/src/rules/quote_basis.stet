@@ -15,7 +15,7 @@ pub data Printout {
 pub spec fn Printout.is_true_to(self, shop: Workshop, line_id: LineId) -> Bool {
   shop.materials.get(line_id.material)?.extent == @purchase.board
     and shop.kerf == @purchase.kerf
-    and (every it in shop.booked(line_id) { it.1.made_at < @made_at })
+    and (every it in shop.booked(line_id) { it.made_at < @made_at })
     and (every credit in @credits { shop.uses_offcut(line_id, credit.offcut) })
     and every piece: Piece {
       @purchase.copies(piece) == copies_to_buy(shop, line_id, piece)
@@ -23,8 +23,8 @@ pub spec fn Printout.is_true_to(self, shop: Workshop, line_id: LineId) -> Bool {
 }
 
 // An offcut that's released and then reserved again is a new reservation, and isn't on it.
-fn is_printed(reservation: Reservation, printout: Printout?) -> Bool {
-  printout is some(it) and reservation.made_at < it.made_at
+fn is_printed(booking: Booking, printout: Printout?) -> Bool {
+  printout is some(it) and booking.made_at < it.made_at
 }
 
 // All that a line depends on, but for the reservations that are newer than its printout.
@@ -34,12 +34,12 @@ data Basis {
   kerf: Kerf,
   listed: List<Piece>,
   sawn: List<Board>,
-  reserved: List<(Int, Supply)>,
+  reserved: List<Booking>,
   printout: Printout?,
 }
 
-spec fn copies_on(offcuts: [(Int, Supply)], piece: Piece) -> Int {
-  offcuts.sum(it => it.1.layout.copies(piece))
+spec fn copies_on(offcuts: [Booking], piece: Piece) -> Int {
+  offcuts.sum(it => it.supply.layout.copies(piece))
 }
 
 spec fn Basis.copies_left(self, piece: Piece) -> Int {
@@ -48,7 +48,7 @@ spec fn Basis.copies_left(self, piece: Piece) -> Int {
 }
 
 spec fn Basis.has_offcut(self, id: Int) -> Bool {
-  @sawn.any(board => board.source == :offcut(id)) or @reserved.any(it => it.0 == id)
+  @sawn.any(board => board.source == :offcut(id)) or @reserved.any(it => it.offcut == id)
 }
 
 // Whether the printout is for today's sheet, saw and offcuts, and has just the parts that are left.
@@ -59,16 +59,12 @@ spec fn Basis.is_drawn_on(self, printout: Printout) -> Bool {
     and every piece: Piece { printout.purchase.copies(piece) == @copies_left(piece) }
 }
 
-pub spec fn printed(shop: Workshop, line_id: LineId) -> [(Int, Supply)] {
-  shop.booked(line_id)
-    .filter(it => is_printed(it.1, shop.printouts.get(line_id)))
-    .map(it => (it.0, it.1.supply()))
+pub spec fn printed(shop: Workshop, line_id: LineId) -> [Booking] {
+  shop.booked(line_id).filter(it => is_printed(it, shop.printouts.get(line_id)))
 }
 
-pub spec fn unprinted(shop: Workshop, line_id: LineId) -> [(Int, Supply)] {
-  shop.booked(line_id)
-    .filter(it => not is_printed(it.1, shop.printouts.get(line_id)))
-    .map(it => (it.0, it.1.supply()))
+pub spec fn unprinted(shop: Workshop, line_id: LineId) -> [Booking] {
+  shop.booked(line_id).filter(it => not is_printed(it, shop.printouts.get(line_id)))
 }
 
 // The line before any reservation that's newer than its printout.
@@ -98,9 +94,7 @@ fn basis_of(shop: Workshop, line_id: LineId) -> Basis {
     kerf: shop.kerf,
     listed: pieces_needed(shop.parts, line_id),
     sawn: shop.sawn_for(line_id),
-    reserved: shop.reservations_for(line_id)
-      .filter(it => is_printed(it.1, printout))
-      .map(it => (it.0, it.1.supply())),
+    reserved: shop.bookings_for(line_id).filter(it => is_printed(it, printout)),
     printout,
   }
 }
@@ -120,21 +114,23 @@ proof fn sheets_and_offcuts_are_all(sawn: [Board]) {
 }
 
 // A sawn offcut counts as a reserved one does.
-fn Basis.offcuts(self) -> List<(Int, Supply)> {
-  claim every id: Int { result.any(it => it.0 == id) == @has_offcut(id) }
+fn Basis.offcuts(self) -> List<Booking> {
+  claim every id: Int { result.any(it => it.offcut == id) == @has_offcut(id) }
   claim every piece: Piece {
     copies_on(result, piece) == copies_from(@sawn, piece, false) + copies_on(@reserved, piece)
   }
 
   claim if @sawn.is_empty() { result == @reserved }
 
-  var found = List<(Int, Supply)>()
+  var found = List<Booking>()
   for done, board in @sawn {
     invariant every piece: Piece {
       copies_on(found, piece) == copies_from(@sawn[..done], piece, false)
     }
 
-    if board.source is :offcut(id) { found.push((id, Supply { layout: board.layout })) }
+    if board.source is :offcut(id) {
+      found.push(Booking { offcut: id, supply: Supply { layout: board.layout } })
+    }
   }
 
   found + @reserved
@@ -165,7 +161,7 @@ fn Basis.is_early(self, offcut: Int) -> Bool { @printout is some(it) and it.earl
 // Which of the offcuts that are reserved or sawn were spoken for before a new sheet was sawn.
 pub fn early_offcuts(shop: Workshop, line_id: LineId) -> List<Int> {
   basis = basis_of(shop, line_id)
-  basis.offcuts().map(it => it.0).filter(id => basis.is_early(id))
+  basis.offcuts().map(it => it.offcut).filter(id => basis.is_early(id))
 }
 
 fn Basis.line(self) -> Line {
@@ -185,12 +181,12 @@ fn Basis.line(self) -> Line {
 
   var line = @line_with(Purchase(@material.extent, @kerf, @wanted()), [])
   offcuts = @offcuts()
-  line.credit_all(offcuts.filter(it => @is_early(it.0)))
+  line.credit_all(offcuts.filter(it => @is_early(it.offcut)))
   line.limit_saving(@real_saving(line))
-  line.credit_all(offcuts.filter(it => not @is_early(it.0)))
+  line.credit_all(offcuts.filter(it => not @is_early(it.offcut)))
   proof sheets_and_offcuts_are_all(@sawn)
   prove every piece: Piece { line.purchase.copies(piece) == @copies_left(piece) } by {
-    filter_sum(offcuts, it => @is_early(it.0), it => it.1.layout.copies(piece))
+    filter_sum(offcuts, it => @is_early(it.offcut), it => it.supply.layout.copies(piece))
   }
 
   line
@@ -244,15 +240,15 @@ fn Basis.agrees_with(self, printout: Printout) -> Bool {
   proof sheets_and_offcuts_are_all(@sawn)
   printout.purchase.board == @material.extent
     and printout.purchase.kerf == @kerf
-    and printout.credits.all(credit => offcuts.any(it => it.0 == credit.offcut))
+    and printout.credits.all(credit => offcuts.any(it => it.offcut == credit.offcut))
     and is_among(to_buy, drawn)
     and is_among(drawn, to_buy)
 }
 
-fn pieces_on(offcuts: [(Int, Supply)]) -> List<Piece> {
+fn pieces_on(offcuts: [Booking]) -> List<Piece> {
   claim every piece: Piece { copies_in(result, piece) == copies_on(offcuts, piece) }
 
-  offcuts.flat_map(it => it.1.layout.pieces())
+  offcuts.flat_map(it => it.supply.layout.pieces())
 }
 
 fn is_among(pieces: [Piece], others: [Piece]) -> Bool {

@@ -19,20 +19,14 @@ proof fn every_copy_is_counted(shop: Workshop, line_id: LineId, piece: Piece) {
     == shop.sawn_on(line_id).sum(it => it.layout.copies(piece))
   workshop.reserved_from_its_own_boards(shop, line_id, piece)
   prove workshop.copies_reserved(shop.reservations, piece.part)
-    == shop.booked(line_id).sum(it => it.1.layout.copies(piece))
+    == shop.booked(line_id).sum(it => it.supply.layout.copies(piece))
   printed_or_not(shop.booked(line_id), shop.printouts.get(line_id), piece)
 }
 
-proof fn printed_or_not(booked: [(Int, Reservation)], printout: Printout?, piece: Piece) {
-  claim booked.sum(it => it.1.layout.copies(piece))
-    == copies_on(
-      booked.filter(it => is_printed(it.1, printout)).map(it => (it.0, it.1.supply())),
-      piece,
-    )
-      + copies_on(
-        booked.filter(it => not is_printed(it.1, printout)).map(it => (it.0, it.1.supply())),
-        piece,
-      )
+proof fn printed_or_not(booked: [Booking], printout: Printout?, piece: Piece) {
+  claim booked.sum(it => it.supply.layout.copies(piece))
+    == copies_on(booked.filter(it => is_printed(it, printout)), piece)
+      + copies_on(booked.filter(it => not is_printed(it, printout)), piece)
 
   if booked.size > 0 { printed_or_not(booked[..booked.size - 1], printout, piece) }
 }
@@ -42,8 +36,8 @@ proof fn every_offcut_is_found(shop: Workshop, line_id: LineId) {
   claim every id: Int {
     shop.uses_offcut(line_id, id)
       == (sawn.any(board => board.source == :offcut(id))
-        or printed(shop, line_id).any(it => it.0 == id)
-        or unprinted(shop, line_id).any(it => it.0 == id))
+        or printed(shop, line_id).any(it => it.offcut == id)
+        or unprinted(shop, line_id).any(it => it.offcut == id))
   }
 }
 
@@ -64,21 +58,20 @@ pub proof fn new_ones_come_last(
   before: Workshop,
   now: Workshop,
   line_id: LineId,
-  added: [(Int, Reservation)],
+  added: [Booking],
 ) {
   require identical(now.printouts, before.printouts)
   require now.booked(line_id) == before.booked(line_id) + added
   require every it in added {
-    it.1 == before.new_reservation(it.1.kitchen, it.1.layout, it.1.from_sheet)
+    it == before.new_reservation(line_id.kitchen, it.supply).booking(it.offcut)
   }
 
   claim printed(now, line_id) == printed(before, line_id)
-  claim unprinted(now, line_id)
-    == unprinted(before, line_id) + added.map(it => (it.0, it.1.supply()))
+  claim unprinted(now, line_id) == unprinted(before, line_id) + added
 
   spec printout = before.printouts.get(line_id)
-  filter_none(added, it => is_printed(it.1, printout))
-  filter_all(added, it => not is_printed(it.1, printout))
+  filter_none(added, it => is_printed(it, printout))
+  filter_all(added, it => not is_printed(it, printout))
 }
 
 // A switch leaves every line of another kitchen as it was.

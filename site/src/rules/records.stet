@@ -95,21 +95,35 @@ pub data Offcut { material: Int, extent: Extent, note: Text = "", pile: Pile = :
 // The line that its parts would come off, if it went to this kitchen.
 pub fn Offcut.line_in(self, kitchen: Int) -> LineId { LineId { kitchen, material: @material } }
 
-// The parts of one kitchen that are to come from one offcut.
-// `made_at` is the workshop's next id at the time, which says whether a board was sawn before it.
-// `from_sheet` is the position of the new sheet that it was reserved to empty, if any.
-pub data Reservation { kitchen: Int, layout: Layout, made_at: Int = 0, from_sheet: Size? = none }
+// The parts of one kitchen that are to come from one offcut. `made_at` is the time on the
+// workshop's clock, which says whether a board was sawn before it.
+pub data Reservation { kitchen: Int, supply: Supply, made_at: Int = 0 }
 
-pub fn Reservation.supply(self) -> Supply { Supply { layout: @layout, from_sheet: @from_sheet } }
-
-pub fn Reservation.copies_of(self, part: Int) -> Int {
-  @layout.placements.count(placed => placed.piece.part == part)
+// It's saved with its supply's fields among its own.
+pub data SavedReservation {
+  kitchen: Int,
+  layout: Layout,
+  made_at: Int = 0,
+  from_sheet: Size? = none,
 }
 
-pub fn Reservation.supplies(self, part: Int) -> Bool {
-  claim result == (@copies_of(part) > 0)
+pub Reservation is StandIn {
+  fn stand_in(self) -> SavedReservation {
+    Supply { layout, from_sheet } = @supply
+    SavedReservation { kitchen: @kitchen, layout, made_at: @made_at, from_sheet }
+  }
 
-  @layout.placements.any(placed => placed.piece.part == part)
+  fn from_stand_in(take saved: SavedReservation) -> Reservation? {
+    SavedReservation { kitchen, layout, made_at, from_sheet } = take saved
+    Reservation { kitchen, supply: Supply { layout, from_sheet }, made_at }
+  }
+}
+
+// An offcut that's reserved or sawn, as its line of a quote sees it.
+pub data Booking { offcut: Int, supply: Supply, made_at: Int = 0 }
+
+pub fn Reservation.booking(self, offcut: Int) -> Booking {
+  Booking { offcut, supply: @supply, made_at: @made_at }
 }
 
 // New sheets are numbered within their kitchen and material. An offcut goes by its chalked number.
@@ -130,10 +144,6 @@ pub fn Board.is_new(self) -> Bool { @source is :new(_) }
 
 pub fn Board.cost(self) -> Money {
   if @is_new() { @material.price } else { 0 }
-}
-
-pub fn Board.copies_of(self, part: Int) -> Int {
-  @layout.placements.count(placed => placed.piece.part == part)
 }
 
 pub fn Board.has_place_of(self, other: Board) -> Bool {

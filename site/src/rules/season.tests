@@ -100,7 +100,7 @@ fn happen(event: Event, edit rng: Rng, edit shop: Workshop) -> List<Int> {
       if options.is_empty() or shop.offcuts[offcut_id].pile == :scrap { return held }
       chosen = options[rng.below(options.size)]
       chosen.reserve_in(edit shop)
-      held + chosen.layouts.keys()
+      held + chosen.supplies.keys()
     }
     :saw => {
       plan = helpers.remaining_of(shop, kitchen)
@@ -128,7 +128,7 @@ fn happen(event: Event, edit rng: Rng, edit shop: Workshop) -> List<Int> {
       expect quantity >= cut
       var kept = List<Int>()
       for id in held {
-        if (kept + [id]).sum(it => drawn(before.reservations[it].layout, part_id))
+        if (kept + [id]).sum(it => drawn(before.reservations[it].supply.layout, part_id))
             <= quantity - cut {
           kept.push(id)
         }
@@ -147,7 +147,7 @@ fn happen(event: Event, edit rng: Rng, edit shop: Workshop) -> List<Int> {
 
       is_same = shop.parts[part_id] == before.parts[part_id]
       expect is_same or cut == 0
-      held.filter(id => is_same or drawn(before.reservations[id].layout, part_id) == 0)
+      held.filter(id => is_same or drawn(before.reservations[id].supply.layout, part_id) == 0)
     }
     :remove_part => {
       shop.remove_part(part_id) catch _ {
@@ -156,7 +156,7 @@ fn happen(event: Event, edit rng: Rng, edit shop: Workshop) -> List<Int> {
       }
 
       expect cut == 0
-      held.filter(id => drawn(before.reservations[id].layout, part_id) == 0)
+      held.filter(id => drawn(before.reservations[id].supply.layout, part_id) == 0)
     }
     :change_offcut => {
       was = before.offcuts[offcut_id]
@@ -183,7 +183,7 @@ fn happen(event: Event, edit rng: Rng, edit shop: Workshop) -> List<Int> {
     :set_kerf => {
       shop.set_kerf(1 + rng.below(12))
       held.filter(
-        id => has_room_for_blade(before.reservations[id].layout, shop.kerf)
+        id => has_room_for_blade(before.reservations[id].supply.layout, shop.kerf)
           or shop.reservations.has(id)
       )
     }
@@ -223,7 +223,7 @@ fn happen(event: Event, edit rng: Rng, edit shop: Workshop) -> List<Int> {
       check_switch(before, shop, kitchen, moved, to)
       check_preview(shop, kitchen, to, shown)
       expect shown.released == held.filter(id => not shop.reservations.has(id))
-      held.filter(id => moved.all(it => drawn(before.reservations[id].layout, it) == 0))
+      held.filter(id => moved.all(it => drawn(before.reservations[id].supply.layout, it) == 0))
     }
   }
 }
@@ -235,7 +235,7 @@ fn drawn(layout: Layout, part: Int) -> Int { layout.placements.count(it => it.pi
 // The copies that are neither reserved nor cut.
 fn still_to_buy(shop: Workshop, part: Int) -> Int {
   shop.parts[part].quantity
-    - shop.reservations.values().sum(it => drawn(it.layout, part))
+    - shop.reservations.values().sum(it => drawn(it.supply.layout, part))
     - shop.sawn.sum(it => drawn(it.layout, part))
 }
 
@@ -448,8 +448,8 @@ fn check_quotes(shop: Workshop, quotes: [Quote]) {
 
 fn check_suggestion(shop: Workshop, quotes: [Quote], suggestion: Suggestion) {
   var after = copy shop
-  for id, layout in suggestion.layouts {
-    _ = check_on_offcut(shop, id, layout, suggestion.kitchen)
+  for id, supply in suggestion.supplies {
+    _ = check_on_offcut(shop, id, supply.layout, suggestion.kitchen)
     if suggestion.is_team() { expect shop.offcuts[id].pile != :scrap }
     after.move_offcut(id, :queue)
   }
@@ -482,7 +482,7 @@ fn check_advice(shop: Workshop, quotes: [Quote], all_advice: Map<Int, Advice>) {
     for kitchen in shop.kitchens.keys() {
       own = given.suggestions.filter(it => it.kitchen == kitchen and not it.is_team())
       if fitting.has((kitchen, true)) {
-        expect own[0].layouts[id].placements.any(
+        expect own[0].supplies[id].layout.placements.any(
           it => not may_lie_in(shop.parts[it.piece.part], sheet.length, sheet.width)
         )
         expect own.size == 1 or (own.size == 2 and own[1].sheets_saved > own[0].sheets_saved)
@@ -523,7 +523,7 @@ fn run_season(seed: u64, event_count: Int, does_saw: Bool) -> Set<Text> {
     }
 
     expect shop.reservations.keys() == expected
-    for id, it in shop.reservations { _ = check_on_offcut(shop, id, it.layout, it.kitchen) }
+    for id, it in shop.reservations { _ = check_on_offcut(shop, id, it.supply.layout, it.kitchen) }
 
     quotes = quote.quotes(shop)
     all_advice = advice.advise(shop, quotes)

@@ -3,60 +3,68 @@
 import ./geometry { Direction, Extent, Kerf }
 import ./layout { Layout, Piece, Spot }
 import ./packing { Filled, Order, accounts_for, copies_in }
-import ./purchase { Purchase }
+import ./purchase as purchasing { Purchase, Supply }
 
 // Up to this many parts, every way to share them out and lay them is tried.
 const most_parts_for_certain = 4
 
-// The drawings, by the offcuts' ids, that have between them all the parts of the sheet at this
-// position in the estimate.
-pub data Sharing { sheet: Size, layouts: Map<Int, Layout> }
-
-spec fn are_drawn_on(layouts: Map<Int, Layout>, offcuts: Map<Int, Extent>, kerf: Kerf) -> Bool {
-  every id, layout in layouts {
+spec fn are_drawn_on(supplies: Map<Int, Supply>, offcuts: Map<Int, Extent>, kerf: Kerf) -> Bool {
+  every id, supply in supplies {
+    layout = supply.layout
     offcuts.get(id) == layout.board and layout.kerf == kerf and not layout.placements.is_empty()
   }
 }
 
-spec fn have_just(layouts: Map<Int, Layout>, sheet: Layout) -> Bool {
-  every piece: Piece {
-    layouts.values().sum(it => it.copies(piece)) == sheet.copies(piece)
-  }
+// Whether they have between them just the parts of the sheet at this position, and say so.
+spec fn take_over(supplies: Map<Int, Supply>, purchase: Purchase, index: Size) -> Bool {
+  index < purchase.sheets.size
+    and (every it in supplies.values() { it.from_sheet == index })
+    and every piece: Piece {
+      supplies.values().sum(it => it.layout.copies(piece)) == purchase.sheets[index].copies(piece)
+    }
 }
 
-pub fn drawings_for_a_sheet(purchase: Purchase, offcuts: Map<Int, Extent>) -> Sharing? {
+// The drawings go by the offcuts' ids.
+pub fn drawings_for_a_sheet(purchase: Purchase, offcuts: Map<Int, Extent>) -> Map<Int, Supply>? {
   claim if result is some(it) {
-    are_drawn_on(it.layouts, offcuts, purchase.kerf)
-      and it.sheet < purchase.sheets.size
-      and have_just(it.layouts, purchase.sheets[it.sheet])
+    are_drawn_on(it, offcuts, purchase.kerf)
+      and any index in 0..purchase.sheets.size { take_over(it, purchase, index) }
+  }
+
+  claim if result is some(it) and purchase.after(it.values()) is some(rest) {
+    rest.sheets.size < purchase.sheets.size
   }
 
   // The last sheets are the emptiest.
-  for index, sheet in reverse purchase.sheets {
-    if on_one(sheet, offcuts) is some(layouts) { return Sharing { sheet: index, layouts } }
+  for index in reverse 0..purchase.sheets.size {
+    supplies = on_one(purchase, index, offcuts) else continue
+    proof purchasing.emptying_saves_a_sheet(purchase, index, supplies.values())
+    return supplies
   }
 
   var hopeless = Set<List<Piece>>()
-  for index, sheet in reverse purchase.sheets {
-    if on_two(sheet, offcuts, edit hopeless) is some(layouts) {
-      return Sharing { sheet: index, layouts }
-    }
+  for index in reverse 0..purchase.sheets.size {
+    supplies = on_two(purchase, index, offcuts, edit hopeless) else continue
+    proof purchasing.emptying_saves_a_sheet(purchase, index, supplies.values())
+    return supplies
   }
 
   none
 }
 
-fn on_one(sheet: Layout, offcuts: Map<Int, Extent>) -> Map<Int, Layout>? {
+fn on_one(purchase: Purchase, index: Size, offcuts: Map<Int, Extent>) -> Map<Int, Supply>? {
+  proved require index < purchase.sheets.size
   claim if result is some(it) {
-    are_drawn_on(it, offcuts, sheet.kerf) and have_just(it, sheet)
+    are_drawn_on(it, offcuts, purchase.kerf) and take_over(it, purchase, index)
   }
 
+  sheet = purchase.sheets[index]
   pieces = sheet.pieces()
   for id, offcut in offcuts {
     layout = with_all(offcut, sheet.kerf, pieces) else continue
-    var layouts = Map<Int, Layout>()
-    layouts[id] = layout
-    return layouts
+    var supplies = Map<Int, Supply>()
+    supplies[id] = Supply { layout, from_sheet: index }
+    return supplies
   }
 
   none
@@ -65,14 +73,17 @@ fn on_one(sheet: Layout, offcuts: Map<Int, Extent>) -> Map<Int, Layout>? {
 // `hopeless` has the heaps of parts that no offcut holds, since the same ones come up again and
 // again.
 fn on_two(
-  sheet: Layout,
+  purchase: Purchase,
+  index: Size,
   offcuts: Map<Int, Extent>,
   edit hopeless: Set<List<Piece>>,
-) -> Map<Int, Layout>? {
+) -> Map<Int, Supply>? {
+  proved require index < purchase.sheets.size
   claim if result is some(it) {
-    are_drawn_on(it, offcuts, sheet.kerf) and have_just(it, sheet)
+    are_drawn_on(it, offcuts, purchase.kerf) and take_over(it, purchase, index)
   }
 
+  sheet = purchase.sheets[index]
   pieces = sheet.pieces()
   least_area = sheet.used_area() - (offcuts.map((_, it) => it.area()).max() else 0)
   for id, offcut in offcuts {
@@ -82,10 +93,10 @@ fn on_two(
       for partner, other in offcuts {
         if partner == id { continue }
         rest = with_all(other, sheet.kerf, share.left_over) else continue
-        var layouts = Map<Int, Layout>()
-        layouts[id] = share.layout
-        layouts[partner] = rest
-        return layouts
+        var supplies = Map<Int, Supply>()
+        supplies[id] = Supply { layout: share.layout, from_sheet: index }
+        supplies[partner] = Supply { layout: rest, from_sheet: index }
+        return supplies
       }
 
       if with_all(offcut, sheet.kerf, share.left_over) is none { hopeless.add(share.left_over) }

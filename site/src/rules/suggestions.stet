@@ -12,49 +12,39 @@ part suggestions_reserving
 // There's usually one. There are several if none saves a sheet alone, but together they do.
 pub data Suggestion {
   kitchen: Int,
-  layouts: Map<Int, Layout>,
+  supplies: Map<Int, Supply>,
   sheets_saved: Int,
   saving: Money,
   // Whether it's drawn to make a part that's too big for a new sheet, whatever that saves.
   is_for_oversize: Bool = false,
-  // The position of the new sheet whose parts these are, if it's drawn to empty just that one.
-  from_sheet: Size? = none,
 }
 
 pub fn Suggestion.new(
   line: Line,
-  take layouts: Map<Int, Layout>,
+  take supplies: Map<Int, Supply>,
   sheets_saved: Int,
-  from_sheet: Size? = none,
 ) -> Suggestion {
   saving = line.material.price * sheets_saved
-  Suggestion { kitchen: line.id.kitchen, layouts, sheets_saved, saving, from_sheet }
+  Suggestion { kitchen: line.id.kitchen, supplies, sheets_saved, saving }
 }
 
 // For drawings whose sheets saved have yet to be counted.
-pub fn Suggestion.tried_on(
-  line: Line,
-  take layouts: Map<Int, Layout>,
-  from_sheet: Size?,
-) -> Suggestion {
-  rest = line.purchase.without_each(layouts.values().map(layout => Supply { layout, from_sheet }))
-  Suggestion(line, layouts, line.sheets() - rest.sheets.size, from_sheet: from_sheet)
+pub fn Suggestion.tried_on(line: Line, take supplies: Map<Int, Supply>) -> Suggestion {
+  rest = line.purchase.without_each(supplies.values())
+  Suggestion(line, supplies, line.sheets() - rest.sheets.size)
 }
 
 // A team is two or more offcuts.
-pub fn Suggestion.is_team(self) -> Bool { @layouts.size > 1 }
+pub fn Suggestion.is_team(self) -> Bool { @supplies.size > 1 }
 
 pub fn Suggestion.redraws(self, other: Suggestion) -> Bool {
-  @kitchen == other.kitchen and @layouts.keys() == other.layouts.keys()
+  @kitchen == other.kitchen and @supplies.keys() == other.supplies.keys()
 }
 
-pub fn Suggestion.supplies(self) -> List<Supply> {
-  @layouts.values().map(layout => Supply { layout, from_sheet: @from_sheet })
-}
-
-// Whether each layout is drawn for a free offcut of the line's material, and for its saw.
-pub spec fn are_drawn_for(layouts: Map<Int, Layout>, shop: Workshop, line: Line) -> Bool {
-  every id, layout in layouts {
+// Whether each is drawn for a free offcut of the line's material, and for its saw.
+pub spec fn are_drawn_for(supplies: Map<Int, Supply>, shop: Workshop, line: Line) -> Bool {
+  every id, supply in supplies {
+    layout = supply.layout
     shop.offcuts.get(id) is some(offcut)
       and not shop.reservations.has(id)
       and offcut.material == line.id.material
@@ -67,16 +57,14 @@ pub spec fn are_drawn_for(layouts: Map<Int, Layout>, shop: Workshop, line: Line)
 // Whether it saves what it shows, and a team uses up no offcut for nothing.
 pub spec fn Suggestion.is_sound(self, shop: Workshop, line: Line) -> Bool {
   @is_honest(shop, line)
-    and (not @is_team() or @layouts.keys().all(id => @needs(id, line)))
+    and (not @is_team() or @supplies.keys().all(id => @needs(id, line)))
     and (not @is_for_oversize
-      or every _, it in @layouts { trial.has_oversize(it, line.purchase.board) })
+      or every _, it in @supplies { trial.has_oversize(it.layout, line.purchase.board) })
 }
 
 // Whether the other offcuts, cut as they're drawn, would save less without this one.
 pub spec fn Suggestion.needs(self, id: Int, line: Line) -> Bool {
-  others = @layouts.entry_list()
-    .filter(it => it.key != id)
-    .map(it => Supply { layout: it.value, from_sheet: @from_sheet })
+  others = @supplies.entry_list().filter(it => it.key != id).map(it => it.value)
   rest = line.purchase.after(others) else return true
   line.purchase.sheets.size - rest.sheets.size < @sheets_saved
 }
@@ -85,11 +73,11 @@ pub spec fn Suggestion.needs(self, id: Int, line: Line) -> Bool {
 // sheets that would then leave the line.
 pub spec fn Suggestion.is_honest(self, shop: Workshop, line: Line) -> Bool {
   @kitchen == line.id.kitchen
-    and are_drawn_for(@layouts, shop, line)
+    and are_drawn_for(@supplies, shop, line)
     and (every piece: Piece {
-      @layouts.values().sum(it => it.copies(piece)) <= line.purchase.copies(piece)
+      @supplies.values().sum(it => it.layout.copies(piece)) <= line.purchase.copies(piece)
     })
-    and (if line.purchase.after(@supplies()) is some(rest) {
+    and (if line.purchase.after(@supplies.values()) is some(rest) {
       @sheets_saved == line.purchase.sheets.size - rest.sheets.size
     })
     and @sheets_saved >= 0
@@ -100,10 +88,10 @@ pub spec fn Suggestion.is_honest(self, shop: Workshop, line: Line) -> Bool {
 pub fn Suggestion.less(self, id: Int, shop: Workshop, line: Line) -> Suggestion {
   proved require @is_honest(shop, line)
   claim result.is_honest(shop, line) and result.is_for_oversize == @is_for_oversize
-  claim every other, _ in result.layouts { @layouts.has(other) }
+  claim every other, _ in result.supplies { @supplies.has(other) }
   claim @needs(id, line) == (result.sheets_saved < @sheets_saved)
 
-  var others = copy @layouts
+  var others = copy @supplies
   others.retain((other, _) => other != id)
-  Suggestion { ..Suggestion.tried_on(line, others, @from_sheet), is_for_oversize: @is_for_oversize }
+  Suggestion { ..Suggestion.tried_on(line, others), is_for_oversize: @is_for_oversize }
 }

@@ -5,10 +5,11 @@ import ./geometry { Extent, Kerf }
 import ./boards
 import ./layout { Layout, Piece }
 import ./packing
+import ./purchase { Supply }
 import ./quote { Line, Printout }
 import ./records {
-  Board, Currency, Kitchen, LineId, Material, Offcut, Part, Pile, Reservation, Switch, Thickness,
-  max_quantity,
+  Board, Booking, Currency, Kitchen, LineId, Material, Offcut, Part, Pile, Reservation, Switch,
+  Thickness, max_quantity,
 }
 
 part workshop_edits
@@ -94,13 +95,15 @@ pub type Workshop {
 pub Workshop is Json
 
 pub spec fn copies_reserved(reservations: Map<Int, Reservation>, part: Int) -> Int {
-  reservations.values().sum(reservation => reservation.copies_of(part))
+  reservations.values().sum(reservation => reservation.supply.layout.copies_of(part))
 }
 
-pub spec fn copies_cut(sawn: [Board], part: Int) -> Int { sawn.sum(board => board.copies_of(part)) }
+pub spec fn copies_cut(sawn: [Board], part: Int) -> Int {
+  sawn.sum(board => board.layout.copies_of(part))
+}
 
 fn suits(reservation: Reservation, offcut: Offcut, parts: Map<Int, Part>, kerf: Kerf) -> Bool {
-  layout = reservation.layout
+  layout = reservation.supply.layout
   offcut.pile != :scrap
     and layout.board == offcut.extent
     and layout.kerf == kerf
@@ -124,7 +127,7 @@ fn is_listed(piece: Piece, line_id: LineId, parts: Map<Int, Part>) -> Bool {
 pub proof fn no_reservation_misleads(shop: Workshop) {
   // No part is cut from wood of another kind or thickness.
   claim every id, reservation in shop.reservations {
-    every placed in reservation.layout.placements {
+    every placed in reservation.supply.layout.placements {
       shop.parts.get(placed.piece.part) is some(part)
         and shop.offcuts.get(id) is some(offcut)
         and shop.materials[part.material] == shop.materials[offcut.material]
@@ -136,7 +139,7 @@ pub proof fn no_reservation_misleads(shop: Workshop) {
   // No part is cut more often than it's wanted.
   claim every id, part in shop.parts {
     shop.reservations.values()
-          .sum(it => it.layout.placements.count(placed => placed.piece.part == id))
+          .sum(it => it.supply.layout.placements.count(placed => placed.piece.part == id))
         + shop.sawn.sum(it => it.layout.placements.count(placed => placed.piece.part == id))
       <= part.quantity
   }
@@ -178,13 +181,13 @@ pub fn from_backup(text: Str) -> Workshop? {
 pub fn Workshop.reserved_copies(self, part: Int) -> Int {
   claim result == copies_reserved(@reservations, part)
 
-  @reservations.values().sum(reservation => reservation.copies_of(part))
+  @reservations.values().sum(reservation => reservation.supply.layout.copies_of(part))
 }
 
 pub fn Workshop.cut_copies(self, part: Int) -> Int {
   claim result == copies_cut(@sawn, part)
 
-  @sawn.sum(board => board.copies_of(part))
+  @sawn.sum(board => board.layout.copies_of(part))
 }
 
 // Whether `now` has this value under this id, and is otherwise as it was.
@@ -251,19 +254,19 @@ pub fn Workshop.add_offcut(edit self, offcut: Offcut) -> Int {
 }
 
 // The offcuts that are reserved for a line, oldest first.
-pub spec fn Workshop.booked(self, line_id: LineId) -> [(Int, Reservation)] {
+pub spec fn Workshop.booked(self, line_id: LineId) -> [Booking] {
   @reservations.entry_list()
     .filter(
       it => it.value.kitchen == line_id.kitchen
         and @offcuts.get(it.key)?.material == line_id.material
     )
-    .map(it => (it.key, it.value))
+    .map(it => it.value.booking(it.key))
 }
 
-pub fn Workshop.reservations_for(self, line_id: LineId) -> List<(Int, Reservation)> {
+pub fn Workshop.bookings_for(self, line_id: LineId) -> List<Booking> {
   claim result == @booked(line_id)
 
-  var found = List<(Int, Reservation)>()
+  var found = List<Booking>()
   for done, id in @reservations.keys() {
     invariant found
       == @reservations.entry_list()[..done]
@@ -271,10 +274,10 @@ pub fn Workshop.reservations_for(self, line_id: LineId) -> List<(Int, Reservatio
           it => it.value.kitchen == line_id.kitchen
             and @offcuts.get(it.key)?.material == line_id.material
         )
-        .map(it => (it.key, it.value))
+        .map(it => it.value.booking(it.key))
 
     reservation = @reservations[id]
-    if @offcuts[id].line_in(reservation.kitchen) == line_id { found.push((id, reservation)) }
+    if @offcuts[id].line_in(reservation.kitchen) == line_id { found.push(reservation.booking(id)) }
   }
 
   found
@@ -282,16 +285,12 @@ pub fn Workshop.reservations_for(self, line_id: LineId) -> List<(Int, Reservatio
 
 // Whether the offcut is reserved or sawn for this line.
 pub spec fn Workshop.uses_offcut(self, line_id: LineId, id: Int) -> Bool {
-  @booked(line_id).any(it => it.0 == id) or @sawn_on(line_id).any(it => it.source == :offcut(id))
+  @booked(line_id).any(it => it.offcut == id)
+    or @sawn_on(line_id).any(it => it.source == :offcut(id))
 }
 
 // Whether these have been booked for this line, and nothing else has changed hands.
-pub spec fn Workshop.books_just(
-  self,
-  before: Workshop,
-  line_id: LineId,
-  added: [(Int, Reservation)],
-) -> Bool {
+pub spec fn Workshop.books_just(self, before: Workshop, line_id: LineId, added: [Booking]) -> Bool {
   every key: LineId {
     @booked(key) == before.booked(key) + if key == line_id { added } else { [] }
   }
@@ -304,7 +303,7 @@ pub spec fn Workshop.would_accept(self, id: Int, reservation: Reservation) -> Bo
     and reservation.made_at <= @next_id
     and suits(reservation, offcut, @parts, @kerf)
     and every part_id, part in @parts {
-      @copies_taken(part_id) + reservation.copies_of(part_id) <= part.quantity
+      @copies_taken(part_id) + reservation.supply.layout.copies_of(part_id) <= part.quantity
     }
 }
 
@@ -313,13 +312,8 @@ pub spec fn Workshop.copies_taken(self, part: Int) -> Int {
   copies_reserved(@reservations, part) + copies_cut(@sawn, part)
 }
 
-pub fn Workshop.new_reservation(
-  self,
-  kitchen: Int,
-  layout: Layout,
-  from_sheet: Size?,
-) -> Reservation {
-  Reservation { kitchen, layout, made_at: @next_id, from_sheet }
+pub fn Workshop.new_reservation(self, kitchen: Int, supply: Supply) -> Reservation {
+  Reservation { kitchen, supply, made_at: @next_id }
 }
 
 pub fn Workshop.reserve(edit self, id: Int, reservation: Reservation) {
@@ -332,12 +326,12 @@ pub fn Workshop.reserve(edit self, id: Int, reservation: Reservation) {
   claim if succeeds {
     every part: Int {
       copies_reserved(@reservations, part)
-        == copies_reserved(old @reservations, part) + reservation.copies_of(part)
+        == copies_reserved(old @reservations, part) + reservation.supply.layout.copies_of(part)
     }
   }
 
   claim if succeeds {
-    @books_just(old self, @offcuts[id].line_in(reservation.kitchen), [(id, reservation)])
+    @books_just(old self, @offcuts[id].line_in(reservation.kitchen), [reservation.booking(id)])
   }
 
   offcut = @offcuts.get(id) else fail Refusal.gone
@@ -347,8 +341,10 @@ pub fn Workshop.reserve(edit self, id: Int, reservation: Reservation) {
   }
 
   if @parts.any(
-    (part_id, part) => reservation.supplies(part_id)
-      and @reserved_copies(part_id) + @cut_copies(part_id) + reservation.copies_of(part_id)
+    (part_id, part) => reservation.supply.layout.has_part(part_id)
+      and @reserved_copies(part_id)
+          + @cut_copies(part_id)
+          + reservation.supply.layout.copies_of(part_id)
         > part.quantity
   ) {
     fail Refusal.parts_taken

@@ -99,9 +99,9 @@ test "a thinner blade keeps a reservation that the rules of thumb can't lay out 
 
   layout = packing.fill(extent(810, 580), 3, pieces, :in_grids).layout
   expect layout.pieces() == pieces
-  shop.reserve(1, Reservation { kitchen: mill, layout })
+  shop.reserve(1, Reservation { kitchen: mill, supply: Supply { layout } })
   shop.set_kerf(2)
-  expect shop.reservations.get(1)?.layout.pieces() == pieces
+  expect shop.reservations.get(1)?.supply.layout.pieces() == pieces
 }
 
 test "removing a kitchen frees its offcuts, and removing another leaves them reserved" {

@@ -106,7 +106,7 @@ pub fn Workshop.remove_kitchen(edit self, id: Int) {
   spec listed = @parts
   @parts.retain((_, part) => part.kitchen != id)
   prove every _, it in @reservations {
-    every placed in it.layout.placements {
+    every placed in it.supply.layout.placements {
       @parts.get(placed.piece.part) == listed.get(placed.piece.part)
     }
   }
@@ -143,7 +143,8 @@ pub fn Workshop.change_part(edit self, id: Int, part: Part) {
 
   // One is released only if it has this part, and couldn't be made again beside those that remain.
   claim every other, reservation in old @reservations {
-    @reservations.has(other) or (reservation.supplies(id) and not @would_accept(other, reservation))
+    @reservations.has(other)
+      or (reservation.supply.layout.has_part(id) and not @would_accept(other, reservation))
   }
 
   if not @parts.has(id) { fail Refusal.gone }
@@ -170,12 +171,12 @@ pub fn Workshop.remove_part(edit self, id: Int) {
 
   claim every other: Int {
     before = (old @reservations).get(other)
-    is_released = succeeds and before is some(it) and it.supplies(id)
+    is_released = succeeds and before is some(it) and it.supply.layout.has_part(id)
     @reservations.get(other) == if is_released { none } else { before }
   }
 
   if @cut_copies(id) > 0 { fail Refusal.cut_is_removed }
-  @reservations.retain((_, reservation) => not reservation.supplies(id))
+  @reservations.retain((_, reservation) => not reservation.supply.layout.has_part(id))
   @parts.retain((other, _) => other != id)
 }
 
@@ -257,13 +258,13 @@ pub fn Workshop.change_offcut(edit self, id: Int, material: Int, extent: Extent,
 
   // If only the material is new, the reservation's first part is no longer listed in it.
   prove if is_remeasured and before.get(id) is some(it) {
-    it.layout.placements.size > 0
+    it.supply.layout.placements.size > 0
         and not is_listed(
-          it.layout.placements[0].piece,
+          it.supply.layout.placements[0].piece,
           LineId { kitchen: it.kitchen, material },
           @parts,
         )
-      or it.layout.board != extent
+      or it.supply.layout.board != extent
   }
 
   prove if is_remeasured { not @reservations.has(id) }
@@ -306,11 +307,11 @@ pub fn Workshop.set_kerf(edit self, kerf: Kerf) {
   claim every id, now in @reservations {
     (old @reservations).get(id) is some(before)
       and now.kitchen == before.kitchen
-      and packing.has_same_pieces(now.layout, before.layout)
+      and packing.has_same_pieces(now.supply.layout, before.supply.layout)
   }
 
   claim every id, before in old @reservations {
-    @reservations.has(id) or packing.relaid(before.layout, kerf) is none
+    @reservations.has(id) or packing.relaid(before.supply.layout, kerf) is none
   }
 
   if kerf == @kerf { return }
@@ -322,28 +323,25 @@ pub fn Workshop.set_kerf(edit self, kerf: Kerf) {
         and @reservations.get(other) is some(before)
         and now.kitchen == before.kitchen
         and now.made_at == before.made_at
-        and packing.has_same_pieces(now.layout, before.layout)
+        and packing.has_same_pieces(now.supply.layout, before.supply.layout)
         and suits(now, @offcuts[other], @parts, kerf)
     }
 
     invariant every other in @reservations.keys()[..done] {
-      redrawn.has(other) or packing.relaid(@reservations[other].layout, kerf) is none
+      redrawn.has(other) or packing.relaid(@reservations[other].supply.layout, kerf) is none
     }
 
     invariant every part, _ in @parts {
-      copies_reserved(redrawn, part) <= @reservations.values()[..done].sum(it => it.copies_of(part))
+      copies_reserved(redrawn, part)
+        <= @reservations.values()[..done].sum(it => it.supply.layout.copies_of(part))
     }
 
     reservation = @reservations[id]
     prove reservation == @reservations.values()[done]
-    layout = packing.relaid(reservation.layout, kerf) else continue
-    proof redrawing_keeps_parts(
-      reservation,
-      Reservation { ..reservation, layout },
-      @offcuts[id],
-      @parts,
-    )
-    redrawn[id] = Reservation { ..reservation, layout }
+    layout = packing.relaid(reservation.supply.layout, kerf) else continue
+    again = Reservation { ..reservation, supply: Supply { ..reservation.supply, layout } }
+    proof redrawing_keeps_parts(reservation, again, @offcuts[id], @parts)
+    redrawn[id] = again
   }
 
   @reservations.clear()
@@ -369,7 +367,7 @@ fn Workshop.reserve_again(edit self, reservations: Map<Int, Reservation>) {
 
     invariant every part: Int {
       copies_reserved(@reservations, part)
-        <= reservations.values()[..done].sum(it => it.copies_of(part))
+        <= reservations.values()[..done].sum(it => it.supply.layout.copies_of(part))
     }
 
     invariant every other in reservations.keys()[..done] {

@@ -27,9 +27,9 @@ spec fn Workshop.has_reason_to_release(
   reservation.made_at > @next_id
     or not suits(reservation, offcut, @parts, @kerf)
     or any part_id, part in @parts {
-      reservation.copies_of(part_id) > 0
+      reservation.supply.layout.copies_of(part_id) > 0
         and copies_reserved(all, part_id) + copies_cut(@sawn, part_id) > part.quantity
-        and @copies_taken(part_id) + reservation.copies_of(part_id) > part.quantity
+        and @copies_taken(part_id) + reservation.supply.layout.copies_of(part_id) > part.quantity
     }
 }
 
@@ -39,28 +39,34 @@ proof fn redrawing_keeps_parts(
   offcut: Offcut,
   parts: Map<Int, Part>,
 ) {
-  require suits(before, offcut, parts, before.layout.kerf)
-  require now.kitchen == before.kitchen and now.layout.board == before.layout.board
-  require packing.has_same_pieces(now.layout, before.layout)
-  claim suits(now, offcut, parts, now.layout.kerf)
-  claim every id, _ in parts { now.copies_of(id) == before.copies_of(id) }
+  require suits(before, offcut, parts, before.supply.layout.kerf)
+  require now.kitchen == before.kitchen and now.supply.layout.board == before.supply.layout.board
+  require packing.has_same_pieces(now.supply.layout, before.supply.layout)
+  claim suits(now, offcut, parts, now.supply.layout.kerf)
+  claim every id, _ in parts {
+    now.supply.layout.copies_of(id) == before.supply.layout.copies_of(id)
+  }
 
-  prove every placed in now.layout.placements {
+  prove every placed in now.supply.layout.placements {
     is_listed(placed.piece, offcut.line_in(now.kitchen), parts)
   }
 
-  prove every id, part in parts { now.copies_of(id) == now.layout.copies(part.piece(id)) }
+  prove every id, part in parts {
+    now.supply.layout.copies_of(id) == now.supply.layout.copies(part.piece(id))
+  }
 }
 
 proof fn booking_comes_last(before: Workshop, now: Workshop, id: Int, reservation: Reservation) {
   require now.has_same_wood(before) and now.offcuts.has(id)
   require now.reservations.entry_list()
     == before.reservations.entry_list() + [MapEntry { key: id, value: reservation }]
-  claim now.books_just(before, now.offcuts[id].line_in(reservation.kitchen), [(id, reservation)])
+  claim now.books_just(before, now.offcuts[id].line_in(reservation.kitchen), [
+    reservation.booking(id),
+  ])
 
   prove every key: LineId {
     is_here = key == now.offcuts[id].line_in(reservation.kitchen)
-    now.booked(key) == before.booked(key) + if is_here { [(id, reservation)] } else { [] }
+    now.booked(key) == before.booked(key) + if is_here { [reservation.booking(id)] } else { [] }
   } by {
     filter_same(
       before.reservations.entry_list(),
@@ -78,7 +84,7 @@ pub proof fn cut_from_its_own_boards(shop: Workshop, line_id: LineId, piece: Pie
 
   sum_same(
     shop.sawn,
-    it => it.copies_of(piece.part),
+    it => it.layout.copies_of(piece.part),
     it => if it.line_id() == line_id { it.layout.copies(piece) } else { 0 },
   )
 }
@@ -86,15 +92,15 @@ pub proof fn cut_from_its_own_boards(shop: Workshop, line_id: LineId, piece: Pie
 pub proof fn reserved_from_its_own_boards(shop: Workshop, line_id: LineId, piece: Piece) {
   require is_listed(piece, line_id, shop.parts)
   claim copies_reserved(shop.reservations, piece.part)
-    == shop.booked(line_id).sum(it => it.1.layout.copies(piece))
+    == shop.booked(line_id).sum(it => it.supply.layout.copies(piece))
 
   spec entries = shop.reservations.entry_list()
   sum_same(
     entries,
-    it => it.value.copies_of(piece.part),
+    it => it.value.supply.layout.copies_of(piece.part),
     it => if it.value.kitchen == line_id.kitchen
         and shop.offcuts.get(it.key)?.material == line_id.material {
-      it.value.layout.copies(piece)
+      it.value.supply.layout.copies(piece)
     } else {
       0
     },
@@ -126,15 +132,16 @@ proof fn removal_frees_one(before: Workshop, now: Workshop, id: Int) {
 
   claim every part: Int {
     copies_reserved(now.reservations, part)
-      == copies_reserved(before.reservations, part) - before.reservations[id].copies_of(part)
+      == copies_reserved(before.reservations, part)
+        - before.reservations[id].supply.layout.copies_of(part)
   }
 
   claim every line: LineId {
-    now.booked(line) == before.booked(line).filter(it => it.0 != id)
+    now.booked(line) == before.booked(line).filter(it => it.offcut != id)
   }
 
   prove every line: LineId {
-    now.booked(line) == before.booked(line).filter(it => it.0 != id)
+    now.booked(line) == before.booked(line).filter(it => it.offcut != id)
   } by {
     removal_keeps_order(before.reservations.entry_list(), before, now, id, line)
   }
@@ -157,14 +164,14 @@ proof fn removal_keeps_order(
         it => it.value.kitchen == line.kitchen
           and now.offcuts.get(it.key)?.material == line.material
       )
-      .map(it => (it.key, it.value))
+      .map(it => it.value.booking(it.key))
     == entries
       .filter(
         it => it.value.kitchen == line.kitchen
           and before.offcuts.get(it.key)?.material == line.material
       )
-      .map(it => (it.key, it.value))
-      .filter(it => it.0 != id)
+      .map(it => it.value.booking(it.key))
+      .filter(it => it.offcut != id)
 
   if entries.size > 0 {
     removal_keeps_order(entries[..entries.size - 1], before, now, id, line)

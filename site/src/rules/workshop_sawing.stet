@@ -100,7 +100,7 @@ fn Workshop.saw_sheet(edit self, board: Board, line: Line, index: Size) {
 
   @sawn.push(board)
   prove every part: Int {
-    @copies_taken(part) == (old self).copies_taken(part) + board.copies_of(part)
+    @copies_taken(part) == (old self).copies_taken(part) + board.layout.copies_of(part)
   }
 }
 
@@ -119,7 +119,7 @@ fn Workshop.saw_offcut(edit self, board: Board, line: Line, id: Int) {
   prove every key: LineId {
     if key != board.line_id() { @booked(key) == (old self).booked(key) }
   } by {
-    if key != board.line_id() { filter_all((old self).booked(key), it => it.0 != id) }
+    if key != board.line_id() { filter_all((old self).booked(key), it => it.offcut != id) }
   }
 
   @next_id += 1

@@ -49,8 +49,8 @@ pub view Bench(id: Int, on.correct) {
 }
 
 fn layout_of(id: Int) -> Layout? {
-  if state.shop.reservations.get(id) is some(reservation) { return reservation.layout }
-  decisions.suggestion?.layouts.get(id)
+  if state.shop.reservations.get(id) is some(reservation) { return reservation.supply.layout }
+  decisions.suggestion?.supplies.get(id)?.layout
 }
 
 view Options(id: Int) {
@@ -77,17 +77,17 @@ view Options(id: Int) {
 fn option_name(option: Suggestion, id: Int) -> Text {
   name = state.kitchen_name(option.kitchen)
   if option.is_for_oversize { return "{name}, for what's too big to buy" }
-  others = option.layouts.keys().filter(other => other != id)
+  others = option.supplies.keys().filter(other => other != id)
   if others.is_empty() { name } else { "{name}, with {wording.numbers(others)}" }
 }
 
 // The other offcuts that would be reserved along with this one.
 view Partners(id: Int, team: Suggestion, tone: Tone) {
   <ul class="partners" aria-label="Reserved with it">
-    for partner, layout in team.layouts if partner != id key partner {
+    for partner, supply in team.supplies if partner != id key partner {
       <li>
-        <Drawing layout={layout} tone={tone}/>
-        <p><b>"With No. {partner}"</b>": {wording.part_counts(layout.pieces())}"</p>
+        <Drawing layout={supply.layout} tone={tone}/>
+        <p><b>"With No. {partner}"</b>": {wording.part_counts(supply.layout.pieces())}"</p>
       </li>
     }
   </ul>

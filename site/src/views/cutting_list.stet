@@ -78,8 +78,8 @@ pub view CuttingList(kitchen: Int, on.correct: Int) {
 }
 
 fn sources(row: Row) -> Text {
-  offcuts =
-    state.shop.reservations.keys().filter(id => state.shop.reservations[id].supplies(row.id))
+  offcuts = state.shop.reservations.keys()
+    .filter(id => state.shop.reservations[id].supply.layout.has_part(row.id))
   "{row.reserved} from {wording.numbers(offcuts)}"
 }
 

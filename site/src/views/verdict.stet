@@ -57,7 +57,7 @@ view Suggested(id: Int, suggestion: Suggestion, line_id: LineId) {
   }
   <p class="reason">{wording.effect(suggestion, id, material)}</p>
 
-  after = line.purchase.without_each(suggestion.supplies())
+  after = line.purchase.without_each(suggestion.supplies.values())
 
   <dl class="change">
     <dt>"To buy now"<b>{material.form.counted(line.sheets())}</b></dt>
@@ -113,7 +113,7 @@ view Buttons(id: Int) {
         on.decide={decisions.reserve()}
       >
         <Icon name={icons.bookmark_check}/>
-        match decisions.suggestion?.layouts.size else 1 {
+        match decisions.suggestion?.supplies.size else 1 {
           1 => "Reserve"
           2 => "Reserve both"
           else => "Reserve them all"
