@@ -2,10 +2,10 @@
 import locale
 import ./rules/advice { Miss }
 import ./rules/boards
+import ./rules/heaps
 import ./rules/layout { Piece }
 import ./rules/quote { Quote }
 import ./rules/records { Board, Material, Pile }
-import ./rules/shopping
 import ./rules/suggestions { Suggestion }
 import ./rules/switching { Preview }
 import ./state
@@ -91,7 +91,7 @@ pub fn tally() -> Text {
 }
 
 pub fn part_counts(pieces: [Piece]) -> Text {
-  shopping.count_copies(pieces).map(counted).join(", ")
+  heaps.count_copies(pieces).map(counted).join(", ")
 }
 
 fn counted(piece: Piece, count: Int) -> Text {

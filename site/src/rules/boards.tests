@@ -1,21 +1,15 @@
 // Sawing, in small workshops whose answers can be worked out by hand.
 import json
 import random
-import ./advice
 import ./helpers {
-  board_of, extent, forge, id_of, mill, mill_ply, offcut, part, ply, reservation_of, reserve, saw,
-  set_quantity, sides, thin_ply, two_panels, workshop_with,
+  advice_for, board_of, extent, figures, forge, id_of, mill, mill_ply, offcut, ply, reservation_of,
+  reserve, saw, set_quantity, sides, thin_ply, two_panels, workshop_with,
 }
 import ./queueing
 import ./quote
-import ./records { Material, Part, Quantity }
+import ./records { Material, Part }
 import ./sample
 import ./workshop { Refusal }
-
-fn figures(shop: Workshop) -> Text {
-  line = quote.line_for(shop, mill_ply)
-  "costs {line.cost()}, saves {line.saving()}, buys {line.sheets()}"
-}
 
 fn rack(shop: Workshop) -> List<Text> {
   shop.offcuts.map((id, it) => "{id}: {it.extent.label()}, {it.note}")
@@ -52,7 +46,7 @@ test "a sawn offcut leaves the rack and goes on saving, and its parts can't be r
   saw(edit shop, :offcut(1))
   expect figures(shop) == "costs 0.00, saves 96.00, buys 0"
   expect rack(shop) == ["2: 800 × 600, ", "3: 577 × 560, Left from No. 1"]
-  expect advice.advise(shop, quote.quotes(shop))[2].suggestions == []
+  expect advice_for(shop)[2].suggestions == []
   expect shop.reserve(2, reservation_of(shop, 2, 1, "Side")) fails Refusal.parts_taken
 }
 
@@ -104,29 +98,6 @@ test "a line with cut copies takes a new name or quantity, down to the number cu
   expect shop.reservations.is_empty() and shop.sawn == before.sawn
 }
 
-test "a sawn offcut's saving goes if its partner is released" {
-  var shop = workshop_with([sides(2)], [offcut(730, 570), offcut(730, 570)])
-  for id in 1..=2 { reserve(edit shop, id, 1, "Side") }
-  (sawn, other) = each((1, 2), (2, 1))
-  saw(edit shop, :offcut(sawn))
-  expect figures(shop) == "costs 0.00, saves 96.00, buys 0"
-  shop.move_offcut(other, :queue)
-  expect figures(shop) == "costs 96.00, saves 0.00, buys 1"
-  expect board_of(shop, :new(1)).layout.placements.size == 1
-}
-
-test "an offcut that's released and reserved again saves what it then shows" {
-  var shop = workshop_with([sides(6)], [offcut(730, 570)])
-  reserve(edit shop, 1, 1, "Side")
-  saw(edit shop, :new(1))
-  expect figures(shop) == "costs 96.00, saves 0.00, buys 0"
-  shop.move_offcut(1, :queue)
-  expect figures(shop) == "costs 192.00, saves 0.00, buys 1"
-  suggested = advice.advise(shop, quote.quotes(shop))[1].suggestions[0]
-  suggested.reserve_in(edit shop)
-  expect suggested.saving == 96 and figures(shop) == "costs 96.00, saves 96.00, buys 0"
-}
-
 fn plan_of(shop: Workshop) -> List<Board> {
   remaining(shop, quote.quotes(shop).flat_map(it => it.lines))
 }
@@ -139,7 +110,7 @@ test "the sample's boards can be sawn in any order, and no other drawing, number
   set_time_limit(120s)
   var shop = sample.workshop(), rng = random.new(each(0..8))
   for _ in 0..3 {
-    given = advice.advise(shop, quote.quotes(shop))
+    given = advice_for(shop)
     given[queueing.queue(shop, given)[0]].suggestions[0].reserve_in(edit shop)
   }
 
@@ -165,61 +136,4 @@ test "a new price or name leaves the drawings as they were printed" {
   }
 
   expect plan_of(shop).map(it => (it.source, it.layout)) == printed
-}
-
-test "an offcut whose part would have gone on a sawn sheet saves nothing after an edit either" {
-  var shop = workshop_with([sides(6)], [offcut(730, 570)])
-  reserve(edit shop, 1, 1, "Side")
-  for source in each<List<Source>>([:new(1)], [:new(1), :offcut(1)], [:offcut(1), :new(1)]) {
-    saw(edit shop, source)
-  }
-
-  shop.set_kerf(4)
-  expect figures(shop) == "costs 96.00, saves 0.00, buys 0"
-
-  // Twelve sides would have taken two sheets without it, and thirteen three.
-  set_quantity(edit shop, "Side", 12)
-  expect figures(shop) == "costs 192.00, saves 0.00, buys 1"
-  set_quantity(edit shop, "Side", 13)
-  expect figures(shop) == "costs 288.00, saves 0.00, buys 2"
-}
-
-test "a sawn offcut saves a sheet just when the list is one side over, as a reserved one does" {
-  var shop = workshop_with([sides(12)], [offcut(730, 570)])
-  reserve(edit shop, 1, 1, "Side")
-  saw(edit shop, :new(1))
-  if each(true, false) { saw(edit shop, :offcut(1)) }
-  set_quantity(edit shop, "Side", 13)
-  expect figures(shop) == "costs 192.00, saves 96.00, buys 1"
-  set_quantity(edit shop, "Side", 14)
-  expect figures(shop) == "costs 288.00, saves 0.00, buys 2"
-}
-
-test "a part that's remade from a leftover saves a sheet, and goes on saving it" {
-  var shop = workshop_with([sides(1)])
-  saw(edit shop, :new(1))
-  set_quantity(edit shop, "Side", 2)
-  expect figures(shop) == "costs 192.00, saves 0.00, buys 1"
-  reserve(edit shop, 1, 1, "Side")
-  saw(edit shop, :offcut(1))
-  shop.set_kerf(4)
-  expect figures(shop) == "costs 96.00, saves 96.00, buys 0"
-}
-
-test "a sheet that was saved stays saved when larger ones come to be sold" {
-  var shop = workshop_with([part("Panel", 2, 1500, 1220)], [offcut(1600, 1220)])
-  reserve(edit shop, 1, 1, "Panel")
-  saw(edit shop, :new(1))
-  shop.change_material(ply, Material { ..shop.materials[ply], extent: extent(3050, 1220) })
-  expect figures(shop) == "costs 96.00, saves 96.00, buys 0"
-}
-
-test "a backup that's edited to credit an offcut with endless sheets has its saving worked out again" {
-  var shop = workshop_with([sides(7)], [offcut(730, 570)])
-  reserve(edit shop, 1, 1, "Side")
-  saw(edit shop, :new(1))
-  backup = json.encode(shop)
-  expect backup.contains(`"sheets":1`)
-  restored = workshop.from_backup(backup.replace(`"sheets":1`, `"sheets":72057594037927936`))
-  expect restored.map(figures) == "costs 96.00, saves 96.00, buys 0"
 }

@@ -150,6 +150,12 @@ pub fn reserve(edit shop: Workshop, offcut_id: Int, count: Size, name: Str) {
 pub fn advice_for(shop: Workshop) -> Map<Int, Advice> { advice.advise(shop, quote.quotes(shop)) }
 pub fn total_cost(shop: Workshop) -> Money { quote.quotes(shop).sum(it => it.cost()) }
 
+// Those of the Mill's 18 mm ply.
+pub fn figures(shop: Workshop) -> Text {
+  line = quote.line_for(shop, mill_ply)
+  "costs {line.cost()}, saves {line.saving()}, buys {line.sheets()}"
+}
+
 // One of the boards of the Mill's 18 mm ply that aren't sawn.
 pub fn board_of(shop: Workshop, source: Source) -> Board {
   plan = boards.unsawn(shop, quote.line_for(shop, mill_ply))

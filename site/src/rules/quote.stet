@@ -1,12 +1,13 @@
 // What each kitchen's material costs, and what the reserved offcuts have taken off that.
 import ./geometry { Kerf }
-import ./layout { Layout, Piece }
+import ./heaps
+import ./layout { Piece }
 import ./packing { copies_in }
 import ./purchase as purchasing { Purchase, Supply }
 import ./records { Board, Booking, LineId, Material, Money, Part, Switch }
-import ./shopping
 import ./workshop { Workshop }
 
+part quote_after_sawing
 part quote_basis
 part quote_proofs
 

@@ -125,3 +125,12 @@ pub proof fn quote_stays_through_switch(
     stays_through_switch(before, now, switch, was.lines[i], line)
   }
 }
+
+proof fn sheets_and_offcuts_are_all(sawn: [Board]) {
+  claim every piece: Piece {
+    copies_from(sawn, piece, true) + copies_from(sawn, piece, false)
+      == sawn.sum(board => board.layout.copies(piece))
+  }
+
+  if sawn.size > 0 { sheets_and_offcuts_are_all(sawn[..sawn.size - 1]) }
+}

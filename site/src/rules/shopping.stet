@@ -1,6 +1,4 @@
-// The order for the timber yard, and the parts that are still to come from it.
-import ./layout { Piece }
-import ./packing { copies_in }
+// The order for the timber yard.
 import ./quote { Line, Quote }
 import ./records { Material, Money }
 
@@ -81,17 +79,3 @@ proof fn lines_cost_what_quotes_do(quotes: [Quote]) {
   if quotes.size > 0 { lines_cost_what_quotes_do(quotes[..quotes.size - 1]) }
 }
 
-// How many copies there are of each part, in the order of the cutting list.
-pub fn count_copies(pieces: [Piece]) -> Map<Piece, Int> {
-  claim every piece: Piece { (result.get(piece) else 0) == copies_in(pieces, piece) }
-
-  ordered = pieces.sorted_by(it => it.part)
-  var counts = Map<Piece, Int>()
-  for done, piece in ordered {
-    invariant every it: Piece { (counts.get(it) else 0) == copies_in(ordered[..done], it) }
-
-    counts.get_or_insert(piece, 0) += 1
-  }
-
-  counts
-}
