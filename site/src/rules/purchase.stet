@@ -6,6 +6,8 @@ import ./layout { Layout, Piece }
 import ./packing { area_of, copies_in }
 import ./squeeze
 
+part purchase_proofs
+
 // Each offcut is tried in many ways, and packing a large kitchen afresh for each would take
 // seconds.
 const most_sheets_repacked = 8
@@ -47,17 +49,6 @@ pub spec fn Purchase.copies(self, piece: Piece) -> Int {
 }
 
 pub spec fn Purchase.area_on_sheets(self) -> Int { @sheets.sum(sheet => sheet.area_of_parts()) }
-
-pub proof fn sheets_hold_their_parts(purchase: Purchase) {
-  claim purchase.area_on_sheets()
-    <= purchase.sheets.size * (purchase.board.length * purchase.board.width)
-}
-
-// Every copy of a part that fits is on a sheet that's paid for, and no other part is.
-pub proof fn prices_just_what_fits(purchase: Purchase, piece: Piece) {
-  claim purchase.sheets.sum(sheet => sheet.copies(piece))
-    == if piece.fits_on(purchase.board) { purchase.copies(piece) } else { 0 }
-}
 
 pub fn Purchase.new(board: Extent, kerf: Kerf, pieces: [Piece]) -> Purchase {
   claim result.board == board and result.kerf == kerf
@@ -142,15 +133,48 @@ pub fn Purchase.without(self, taken: [Piece], from_sheet: Size? = none) -> Purch
   struck
 }
 
-pub spec fn Purchase.has_on_sheet(self, index: Size, pieces: [Piece]) -> Bool {
-  index < @sheets.size
-    and every piece: Piece { copies_in(pieces, piece) <= @sheets[index].copies(piece) }
+// Takes one copy off the last sheet that has one, since later sheets are nearer to being empty.
+fn Purchase.strike(edit self, piece: Piece) {
+  claim @board == old @board and @kerf == old @kerf and @sheets.size <= old @sheets.size
+  claim every it: Piece {
+    @copies(it) == max(0, (old self).copies(it) - Int(it == piece))
+  }
+
+  claim @area_on_sheets() >= (old self).area_on_sheets() - piece.area()
+
+  if @sheets.find_last_where(sheet => sheet.copies(piece) > 0) is some(index) {
+    _ = @sheets[index].strike(piece)
+    if @sheets[index].placements.is_empty() { _ = @sheets.remove(index) }
+  } else if @oversize.find(piece) is some(index) {
+    _ = @oversize.remove(index)
+  }
 }
 
-pub spec fn Purchase.has_lost_from(self, before: Purchase, index: Size, taken: [Piece]) -> Bool {
-  index < @sheets.size == before.sheets.size and every piece: Piece {
-    @sheets[index].copies(piece) == before.sheets[index].copies(piece) - copies_in(taken, piece)
+// Packs the emptiest sheets afresh. By bad luck that can take more sheets than before, and then the
+// search for a shorter plan starts from the old layouts, gaps and all.
+fn Purchase.close_gaps(edit self) {
+  claim @board == old @board and @kerf == old @kerf
+  claim @sheets.size <= old @sheets.size
+  claim @area_on_sheets() == (old self).area_on_sheets()
+  claim every piece: Piece { @copies(piece) == (old self).copies(piece) }
+
+  @sheets.sort_by(sheet => -sheet.used_area())
+  settled = max(0, @sheets.size - most_sheets_repacked)
+  loose = Purchase { ..self, sheets: @sheets[settled..], oversize: [] }
+  repacked = Purchase.sheet_by_sheet(@board, @kerf, loose.pieces())
+  prove every piece in repacked.oversize { false } by {
+    prices_just_what_fits(loose, piece)
+    prove copies_in(repacked.oversize, piece) > 0
   }
+
+  var best = if repacked.sheets.size <= loose.sheets.size { repacked } else { loose }
+  if @sheets.sum(sheet => sheet.placements.size) <= most_parts_searched {
+    best.shorten(effort_for_gaps)
+  }
+
+  @sheets.truncate(settled)
+  @sheets.extend(best.sheets)
+  @oversize.extend(best.oversize)
 }
 
 // The other sheets stay just as they are. It's none unless this one has all of the pieces.
@@ -187,6 +211,26 @@ fn Purchase.lifted_from(self, index: Size, taken: [Piece]) -> Purchase? {
   }
 
   rest
+}
+
+// A sheet that wasn't packed afresh still has the cuts for the parts that it has lost.
+fn Purchase.drop_idle_cuts(edit self) {
+  claim identical(self, Purchase { ..old self, sheets: @sheets })
+    and @sheets.size == old @sheets.size
+  claim @area_on_sheets() == (old self).area_on_sheets()
+  claim every piece: Piece { @copies(piece) == (old self).copies(piece) }
+  claim every i, sheet in @sheets { packing.has_same_pieces(sheet, (old @sheets)[i]) }
+
+  for i in 0..@sheets.size {
+    invariant every j, sheet in @sheets { packing.has_same_pieces(sheet, (old @sheets)[j]) }
+    invariant @area_on_sheets() == (old self).area_on_sheets()
+    invariant every piece: Piece { @copies(piece) == (old self).copies(piece) }
+
+    if @sheets[i].has_idle_cut() and @sheets[i].sawn_again(@board, @kerf) is some(redrawn) {
+      prove every piece: Piece { redrawn.copies(piece) == copies_in(redrawn.pieces(), piece) }
+      @sheets[i] = redrawn
+    }
+  }
 }
 
 // The estimate once this sheet has been sawn. The others stay just as they're drawn.
@@ -227,109 +271,4 @@ pub fn Purchase.without_each(self, supplies: [Supply]) -> Purchase {
   }
 
   rest
-}
-
-pub proof fn after_both(purchase: Purchase, first: [Supply], second: [Supply]) {
-  claim purchase.after(first + second)
-    == if purchase.after(first) is some(it) { it.after(second) } else { none }
-
-  if second.size > 0 { after_both(purchase, first, second[..second.size - 1]) }
-}
-
-// Offcuts that have all the parts of one sheet between them, and say which, always save a sheet.
-pub proof fn emptying_saves_a_sheet(purchase: Purchase, index: Size, supplies: [Supply]) {
-  require index < purchase.sheets.size and every it in supplies { it.from_sheet == index }
-  require every piece: Piece {
-    supplies.sum(it => it.layout.copies(piece)) == purchase.sheets[index].copies(piece)
-  }
-
-  claim if purchase.after(supplies) is some(rest) { rest.sheets.size < purchase.sheets.size }
-
-  takes_from_its_sheet(purchase, index, supplies)
-  prove if purchase.after(supplies) is some(rest) and index < rest.sheets.size {
-    rest.sheets[index].copies(rest.sheets[index].placements[0].piece) > 0
-  }
-}
-
-proof fn takes_from_its_sheet(purchase: Purchase, index: Size, supplies: [Supply]) {
-  require index < purchase.sheets.size and every it in supplies { it.from_sheet == index }
-  require every piece: Piece {
-    supplies.sum(it => it.layout.copies(piece)) <= purchase.sheets[index].copies(piece)
-  }
-
-  claim if purchase.after(supplies) is some(rest) {
-    rest.sheets.size < purchase.sheets.size
-      or (rest.sheets.size == purchase.sheets.size and every piece: Piece {
-        rest.sheets[index].copies(piece) + supplies.sum(it => it.layout.copies(piece))
-          == purchase.sheets[index].copies(piece)
-      })
-  }
-
-  if supplies.size > 0 {
-    takes_from_its_sheet(purchase, index, supplies[..supplies.size - 1])
-  }
-}
-
-// Packs the emptiest sheets afresh. By bad luck that can take more sheets than before, and then the
-// search for a shorter plan starts from the old layouts, gaps and all.
-fn Purchase.close_gaps(edit self) {
-  claim @board == old @board and @kerf == old @kerf
-  claim @sheets.size <= old @sheets.size
-  claim @area_on_sheets() == (old self).area_on_sheets()
-  claim every piece: Piece { @copies(piece) == (old self).copies(piece) }
-
-  @sheets.sort_by(sheet => -sheet.used_area())
-  settled = max(0, @sheets.size - most_sheets_repacked)
-  loose = Purchase { ..self, sheets: @sheets[settled..], oversize: [] }
-  repacked = Purchase.sheet_by_sheet(@board, @kerf, loose.pieces())
-  prove every piece in repacked.oversize { false } by {
-    prices_just_what_fits(loose, piece)
-    prove copies_in(repacked.oversize, piece) > 0
-  }
-
-  var best = if repacked.sheets.size <= loose.sheets.size { repacked } else { loose }
-  if @sheets.sum(sheet => sheet.placements.size) <= most_parts_searched {
-    best.shorten(effort_for_gaps)
-  }
-
-  @sheets.truncate(settled)
-  @sheets.extend(best.sheets)
-  @oversize.extend(best.oversize)
-}
-
-// A sheet that wasn't packed afresh still has the cuts for the parts that it has lost.
-fn Purchase.drop_idle_cuts(edit self) {
-  claim identical(self, Purchase { ..old self, sheets: @sheets })
-    and @sheets.size == old @sheets.size
-  claim @area_on_sheets() == (old self).area_on_sheets()
-  claim every piece: Piece { @copies(piece) == (old self).copies(piece) }
-  claim every i, sheet in @sheets { packing.has_same_pieces(sheet, (old @sheets)[i]) }
-
-  for i in 0..@sheets.size {
-    invariant every j, sheet in @sheets { packing.has_same_pieces(sheet, (old @sheets)[j]) }
-    invariant @area_on_sheets() == (old self).area_on_sheets()
-    invariant every piece: Piece { @copies(piece) == (old self).copies(piece) }
-
-    if @sheets[i].has_idle_cut() and @sheets[i].sawn_again(@board, @kerf) is some(redrawn) {
-      prove every piece: Piece { redrawn.copies(piece) == copies_in(redrawn.pieces(), piece) }
-      @sheets[i] = redrawn
-    }
-  }
-}
-
-// Takes one copy off the last sheet that has one, since later sheets are nearer to being empty.
-fn Purchase.strike(edit self, piece: Piece) {
-  claim @board == old @board and @kerf == old @kerf and @sheets.size <= old @sheets.size
-  claim every it: Piece {
-    @copies(it) == max(0, (old self).copies(it) - Int(it == piece))
-  }
-
-  claim @area_on_sheets() >= (old self).area_on_sheets() - piece.area()
-
-  if @sheets.find_last_where(sheet => sheet.copies(piece) > 0) is some(index) {
-    _ = @sheets[index].strike(piece)
-    if @sheets[index].placements.is_empty() { _ = @sheets.remove(index) }
-  } else if @oversize.find(piece) is some(index) {
-    _ = @oversize.remove(index)
-  }
 }

@@ -5,8 +5,8 @@ import ./geometry { Extent, Kerf }
 import ./boards
 import ./layout { Layout, Piece }
 import ./packing
-import ./purchase { Supply }
-import ./quote { Line, Printout }
+import ./purchase { Purchase, Supply }
+import ./quote { Credit, Line, Printout }
 import ./records {
   Board, Booking, Currency, Kitchen, LineId, Material, Offcut, Part, Pile, Reservation, Switch,
   Thickness, max_quantity,
@@ -51,6 +51,8 @@ pub type Workshop {
   // These are in the order that they were sawn.
   pub readonly sawn: List<Board> = [],
   pub readonly printouts: Map<LineId, Printout> = Map(),
+  // The id of the next material, kitchen or part. Since it only ever rises, it's also the clock
+  // that a reservation's and a printout's `made_at` are read from.
   next_id: Int,
   pub readonly next_offcut: Int,
   // Whether it began as the sample.
@@ -260,7 +262,7 @@ pub spec fn Workshop.booked(self, line_id: LineId) -> [Booking] {
       it => it.value.kitchen == line_id.kitchen
         and @offcuts.get(it.key)?.material == line_id.material
     )
-    .map(it => it.value.booking(it.key))
+    .map(it => Booking { offcut: it.key, supply: it.value.supply, made_at: it.value.made_at })
 }
 
 pub fn Workshop.bookings_for(self, line_id: LineId) -> List<Booking> {

@@ -1,5 +1,7 @@
-// What the proofs about edits need, and nothing else does.
+// The spec functions and lemmas that the proofs about the workshop need.
 part of workshop
+
+// ---- Reserving and editing
 
 pub spec fn Workshop.differs_only_in_rack(self, before: Workshop) -> Bool {
   identical(self, Workshop { ..before, offcuts: @offcuts, reservations: @reservations })
@@ -77,6 +79,8 @@ proof fn booking_comes_last(before: Workshop, now: Workshop, id: Int, reservatio
   }
 }
 
+// ---- Counting the copies on a line
+
 pub proof fn cut_from_its_own_boards(shop: Workshop, line_id: LineId, piece: Piece) {
   require is_listed(piece, line_id, shop.parts)
   claim copies_cut(shop.sawn, piece.part)
@@ -105,6 +109,18 @@ pub proof fn reserved_from_its_own_boards(shop: Workshop, line_id: LineId, piece
       0
     },
   )
+}
+
+// ---- Sawing
+
+// Whether the workshop's claims would still hold with this among its sawn boards.
+spec fn Workshop.could_have_sawn(self, board: Board) -> Bool {
+  has_listed_parts(board.layout, board.line_id(), @parts)
+    and (every it in @sawn { not board.has_place_of(it) })
+    and (if board.source is :offcut(id) { id < @next_offcut and not @offcuts.has(id) })
+    and every id, part in @parts {
+      @copies_taken(id) + board.layout.copies_of(id) <= part.quantity
+    }
 }
 
 proof fn sheet_is_still_needed(shop: Workshop, line: Line, index: Size) {
@@ -198,6 +214,8 @@ proof fn racking_keeps_printouts(before: Workshop, now: Workshop, line_id: LineI
     )
   }
 }
+
+// ---- Switching
 
 pub proof fn switch_keeps_bookings(
   entries: [MapEntry<Int, Reservation>],

@@ -90,15 +90,9 @@ fn Workshop.saw_sheet(edit self, board: Board, line: Line, index: Size) {
 
   purchase = line.purchase.without_sheet(index)
   proof sheet_is_still_needed(self, line, index)
-  @next_id += 1
-  @printouts[board.line_id()] = Printout {
-    made_at: @next_id,
-    purchase,
-    credits: line.credits,
-    early: line.credits.map(it => it.offcut),
-  }
 
-  @sawn.push(board)
+  // Every offcut that the line has so far becomes early.
+  @record_sawn(board, purchase, line.credits, early: line.credits.map(it => it.offcut))
   prove every part: Int {
     @copies_taken(part) == (old self).copies_taken(part) + board.layout.copies_of(part)
   }
@@ -113,6 +107,7 @@ fn Workshop.saw_offcut(edit self, board: Board, line: Line, id: Int) {
     @offcuts.get(other) == if other == id { none } else { (old @offcuts).get(other) }
   }
 
+  // Sawing an offcut uses no new wood, so it makes no other early.
   early = quote.early_offcuts(self, board.line_id())
   @remove_offcut(id)
   proof removal_frees_one(old self, self, id)
@@ -122,16 +117,18 @@ fn Workshop.saw_offcut(edit self, board: Board, line: Line, id: Int) {
     if key != board.line_id() { filter_all((old self).booked(key), it => it.offcut != id) }
   }
 
-  @next_id += 1
-  @printouts[board.line_id()] = Printout {
-    made_at: @next_id,
-    purchase: line.purchase,
-    credits: line.credits,
-    early,
-  }
-
-  @sawn.push(board)
+  @record_sawn(board, line.purchase, line.credits, early: early)
   prove every part: Int { @copies_taken(part) == (old self).copies_taken(part) }
+}
+
+// Keeps the board, and the rest of its line's plan as the printout.
+fn Workshop.record_sawn(edit self, board: Board, rest: Purchase, credits: [Credit], early: [Int]) {
+  proved require @could_have_sawn(board)
+
+  // The clock moves on, so the printout is later than every reservation so far.
+  @next_id += 1
+  @printouts[board.line_id()] = Printout { made_at: @next_id, purchase: rest, credits, early }
+  @sawn.push(board)
 }
 
 // The kitchen has been built, so all its remaining boards are taken as sawn. `shown` has those as
