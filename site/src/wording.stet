@@ -90,9 +90,7 @@ pub fn tally() -> Text {
   "{offcuts} {state.money(state.total_saving)} off the quotes."
 }
 
-pub fn part_counts(pieces: [Piece]) -> Text {
-  heaps.count_copies(pieces).map(counted).join(", ")
-}
+pub fn part_counts(pieces: [Piece]) -> Text { heaps.count_copies(pieces).map(counted).join(", ") }
 
 fn counted(piece: Piece, count: Int) -> Text {
   "{count} × {state.part_name(piece.part)} ({piece.extent.label()})"

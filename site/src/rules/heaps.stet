@@ -47,4 +47,3 @@ pub fn is_among(pieces: [Piece], others: [Piece]) -> Bool {
   prove extra.is_empty() or copies_in(extra, extra[0]) > 0
   extra.is_empty()
 }
-

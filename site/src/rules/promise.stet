@@ -55,6 +55,11 @@ pub fn is_kept(shop: Workshop, offcut: Int, option: Int, line_id: LineId) -> Boo
     }
   }
 
+  // The line that the suggestion was drawn for is this one.
+  prove every line in lines {
+    if suggestion.is_sound(shop, line) { line.id == line_id and line.purchase == was.purchase }
+  }
+
   prove was.sheets() - now.sheets() == suggestion.sheets_saved
   was.cost() - now.cost() == suggestion.saving and now.saving() - was.saving() == suggestion.saving
 }

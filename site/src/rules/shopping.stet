@@ -78,4 +78,3 @@ proof fn lines_cost_what_quotes_do(quotes: [Quote]) {
 
   if quotes.size > 0 { lines_cost_what_quotes_do(quotes[..quotes.size - 1]) }
 }
-
