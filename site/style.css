@@ -85,6 +85,7 @@ footer .remove { margin-inline-end: auto; color: var(--destructive); }
 .toasts { width: 17.5rem; }
 
 @media (width < 44rem) {
+  /* src/views/rooms.stet counts on this padding. */
   .panel { padding-inline: 0.85rem; }
   .panel > header:has(button + button) h2 { flex-basis: 100%; }
   .toasts { --toasts-inset: 0.5rem 0.75rem auto auto; }

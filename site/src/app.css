@@ -1,3 +1,4 @@
+/* views/rooms.stet counts on this padding, and on the narrower one for a phone. */
 .page {
   max-width: 86rem;
   min-height: 100dvh;

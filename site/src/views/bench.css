@@ -1,3 +1,5 @@
+/* rooms.stet counts on the verdict's column here, on the padding of .plan and figure, and on the
+   gap in .measured. */
 .bench {
   display: grid;
   grid-template: "header verdict" auto "plan verdict" 1fr / minmax(0, 1fr) 18.5rem;
@@ -30,6 +32,7 @@ h2 { font: 600 1.3rem/1.2 var(--font-heading); }
 .options { display: flex; flex-wrap: wrap; gap: 0.4rem; }
 .options small { color: var(--muted-foreground); }
 
+/* rooms.stet counts on this --tallest, and on the one for a figure with partners. */
 figure {
   --tallest: 16rem;
   margin: auto 0;
@@ -92,7 +95,8 @@ figure {
 
 .partners b { color: var(--primary-text); }
 
-/* On a phone, the decision comes straight after the drawing, and the cuts go last. */
+/* On a phone, the decision comes straight after the drawing, and the cuts go last.
+   rooms.stet counts on this width, and on this padding. */
 @media (width < 50rem) {
   .bench {
     display: flex;

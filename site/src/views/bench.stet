@@ -7,9 +7,10 @@ import ../rules/records { Tone }
 import ../rules/suggestions { Suggestion }
 import ../state
 import ../wording
-import ./crowding
+import ./arranging
 import ./cuts { Cuts }
 import ./drawing { Drawing }
+import ./rooms
 import ./verdict { Verdict }
 
 pub view Bench(id: Int, on.correct) {
@@ -93,20 +94,12 @@ view Partners(id: Int, team: Suggestion, tone: Tone) {
   </ul>
 }
 
-// How much of the window the style sheets give to all that's beside the drawing.
-table beside_drawing(window_width: Int) -> Int {
-  1120.. => 714
-  800..  => 414
-  else   => 86
-}
-
-live room = F64((viewport.width - beside_drawing(viewport.width)).clamp(200, 500))
-
 // The drawing with its measurements, and the cuts in order.
 view Plan(layout: Layout, tone: Tone, has_partners: Bool) {
   var lit_cut: Int? = none
 
-  live arrangement = crowding.arrange(layout, @room, if has_partners { 160.0 } else { 230.0 })
+  live room = rooms.on_bench(layout, viewport.width, has_partners)
+  live arrangement = @room.map(it => arranging.arrange(layout, it))
 
   <figure style.--ratio={F64(layout.board.length) / F64(layout.board.width)}>
     <div class="measured">

@@ -11,6 +11,7 @@ header strong { margin-inline-start: 0.5rem; font-size: 1.1rem; }
 h3 { font-size: 1.1rem; }
 .from-new, .from-sawn { color: var(--muted-foreground); }
 
+/* rooms.stet counts on the least width of these columns, for sheets and for boards. */
 .boards {
   --tallest: 24rem;
   display: grid;
@@ -39,7 +40,8 @@ figcaption { margin: 0; color: var(--muted-foreground); font-size: 0.8rem; }
 figcaption b { color: var(--foreground); font-size: 0.95rem; }
 .reserved figcaption b { color: var(--primary-text); }
 
-/* An offcut is drawn at the scale of the new wood beside it, unless its numbers need more room. */
+/* An offcut is drawn at the scale of the new wood beside it, unless its numbers need more room.
+   rooms.stet counts on the 4rem. */
 .to-scale { width: min(100%, max(4rem, 100% * var(--share), 1px * var(--least, 0))); }
 figure:not(.crowded) .to-scale:has(:global(.leader)) { margin-block: 1.1rem; }
 .reserved :global(.board) { outline: 2px solid var(--primary-text); outline-offset: 3px; }
@@ -63,5 +65,7 @@ figure:not(.crowded) .to-scale:has(:global(.leader)) { margin-block: 1.1rem; }
   button { display: none; }
   .crowded .to-scale { overflow: visible; }
   h3, .from-new, .from-sawn { break-after: avoid; }
+
+  /* rooms.stet counts on this --tallest. */
   .boards { --tallest: 14rem; grid-template-columns: 1fr; padding-inline: 0.25rem; }
 }

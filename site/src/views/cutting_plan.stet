@@ -6,9 +6,10 @@ import ../rules/quote { Line, Quote }
 import ../rules/records { Board }
 import ../state
 import ../wording
-import ./crowding { Arrangement }
+import ./arranging
 import ./cuts { Cuts }
 import ./drawing { Drawing }
+import ./rooms
 import ./sawing
 
 pub view CuttingPlan(quote: Quote) {
@@ -50,31 +51,11 @@ view MaterialPlan(line: Line) {
   </div>
 }
 
-// The least room that cutting_plan.css gives a drawing, on this screen or on paper.
-live room_on_screen = F64(viewport.width.clamp(300, 600) - 56)
-const room_for_sheet = 448.0
-const least_length = 64.0
-const least_height = 224.0
-
-fn share_of(board: Board) -> F64 {
-  F64(board.layout.board.length) / F64(board.material.extent.length)
-}
-
-fn arrange(board: Board) -> Arrangement? {
-  whole = if board.material.form == :sheet {
-    min(@room_on_screen, room_for_sheet)
-  } else {
-    @room_on_screen
-  }
-
-  length = max(least_length, whole * min(1.0, share_of(board)))
-  crowding.arrange(board.layout, length, least_height) else crowding.arrange_crowded(board.layout)
-}
-
 view BoardPlan(board: Board, is_sawn: Bool) {
   var lit_cut: Int? = none
 
-  live arrangement = arrange(board)
+  live room = rooms.in_plan(board, viewport.width)
+  live arrangement = @room.map(it => arranging.arrange(board.layout, it))
 
   (layout, material) = (board.layout, board.material)
 
@@ -99,7 +80,7 @@ view BoardPlan(board: Board, is_sawn: Bool) {
         "Sawn"
       </button>
     }
-    <div class="to-scale" style.--share={share_of(board)} style.--least={@arrangement?.length}>
+    <div class="to-scale" style.--share={rooms.share_of_column(board)} style.--least={@arrangement?.length}>
       <Drawing layout={layout} tone={material.tone} lit_cut={@lit_cut} arrangement={@arrangement}/>
     </div>
     <Cuts layout={layout} lit_cut={edit @lit_cut}/>

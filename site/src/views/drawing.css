@@ -87,7 +87,7 @@
 .crosscut i { left: 50%; }
 .lit i { background: var(--ember); }
 
-/* crowding.stet has found room for everything here, on a board of --length pixels. One of those is
+/* arranging.stet has found room for everything here, on a board of --length pixels. One of those is
    now --step long. Letters and numbers never grow by more than that, so they keep their distance. */
 .arranged { container-type: inline-size; }
 .arranged > div { --step: calc(100cqw / var(--length)); --px: min(var(--step), 0.075rem); }

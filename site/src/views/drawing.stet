@@ -5,7 +5,7 @@ import ../rules/geometry { Cut, Extent, Rect }
 import ../rules/layout { Layout }
 import ../rules/records { Tone }
 import ../state
-import ./crowding { Arrangement, Number }
+import ./arranging { Arrangement, Number }
 
 pub view Drawing(
   layout: Layout,

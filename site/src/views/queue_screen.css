@@ -1,3 +1,4 @@
+/* rooms.stet counts on the quotes' column and the gap, and on the width below which they go. */
 .screen {
   display: grid;
   grid-template-columns: minmax(0, 1fr) 17.5rem;

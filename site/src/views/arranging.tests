@@ -2,9 +2,12 @@
 import random
 import test_tabs { BoundingBox, BrowserTab, css, open_tab }
 import ../pages { open_workshop, pick }
-import ../rules/helpers { extent, forge, mill, oak, offcut, part, ply, reserve, workshop_with }
+import ../rules/helpers {
+  board_of, extent, forge, mill, oak, offcut, part, ply, reserve, two_panels, workshop_with,
+}
 import ../rules/layout { Grain, Piece }
 import ../rules/packing
+import ../rules/records { Board }
 import ../rules/workshop { Workshop }
 
 type Medium = desktop | phone | paper
@@ -119,9 +122,10 @@ test "thin, tiny and upright parts leave room for every number too" with test_ta
   check_numbers(tab, tab.count(css(".cuts li")), sizes)
 }
 
-test "on any board, a number is on its own cut unless a line leads there, and hides no other" (
-  seed: u64,
-) {
+// The scale is worked back from the drawing's length, which can be out in its last digit.
+const rounding = 1e-9
+
+fn check_any_board(seed: u64) {
   var rng = random.new(seed), pieces = List<Piece>()
   board = [extent(2440, 1220), extent(2400, 150), extent(600, 900)][rng.below(3)]
   for id in 0..1 + rng.below(8) {
@@ -130,11 +134,14 @@ test "on any board, a number is on its own cut unless a line leads there, and hi
   }
 
   drawn = packing.fill_best(board, 3, pieces).layout
-  plain = arrange(drawn, F64(64 + rng.below(480)), 224.0)
-  expect (plain is not none) == (drawn.cuts.size <= 16)
-  expect (arrange_crowded(drawn) is not none) == (17 <= drawn.cuts.size <= 40)
+  in_plan = rooms.in_plan(Board { ..board_of(two_panels(), :new(1)), layout: drawn }, 1280)
+  expect (rooms.on_bench(drawn, 1280, false) is not none) == (drawn.cuts.size <= 16)
+  expect in_plan?.is_crowded
+    == if drawn.cuts.size <= 40 { some(drawn.cuts.size >= 17) } else { none }
 
-  found = (plain else arrange_crowded(drawn)) else return
+  room = in_plan else return
+  plain = Room { length: F64(64 + rng.below(480)), height: 224.0 }
+  found = arrange(drawn, if room.is_crowded { room } else { plain })
   scale = found.length / F64(board.length)
   var centres = List<(F64, F64)>()
   for i, cut in drawn.cuts {
@@ -145,13 +152,22 @@ test "on any board, a number is on its own cut unless a line leads there, and hi
       (number.y, number.x, panel.bottom - panel.top, 2 * cut.at + 3, panel.top + panel.bottom)
     }
 
-    expect number.is_off_cut or (across == 0.0 and along.abs() <= F64(reach) * scale / 2.0)
+    expect number.is_off_cut
+      or (across == 0.0 and along.abs() <= F64(reach) * scale / 2.0 + rounding)
 
     centre = (F64(x) * scale / 2.0 + number.x, F64(y) * scale / 2.0 + number.y)
     expect centres.all(it => (it.0 - centre.0).hypot(it.1 - centre.1) >= 15.0)
     centres.push(centre)
   }
 }
+
+test "on any board, a number is on its own cut unless a line leads there, and hides no other" (
+  seed: u64,
+) {
+  check_any_board(seed)
+}
+
+test "a number at the very end of its cut is on it" { check_any_board(2463534242) }
 
 test "The Old Forge's first sheet shows all ten numbers, on any screen and on paper"
     with test_tabs {
@@ -239,6 +255,6 @@ test "on any drawing, wherever it's shown, no number covers another or a part's 
 test "a drawing that has no room for its numbers is made larger" {
   pegs = List.filled(16, Piece { part: 1, extent: extent(20, 10), grain: :along })
   drawn = packing.fill_best(extent(400, 10), 3, pegs).layout
-  found = arrange(drawn, 64.0, 224.0) else panic("it has 16 cuts")
+  found = arrange(drawn, Room { length: 64.0, height: 224.0 })
   expect found.numbers.size == 16 and 64.0 < found.length < 300.0
 }

@@ -4,21 +4,14 @@
 import math
 import ../rules/geometry { Cut, Rect }
 import ../rules/layout { Layout, Placement }
+import ./rooms { Room }
 
-// A drawing with more cuts than this is crowded, and needs all the room that the paper has.
-const most_plain_cuts = 16
-const most_numbered_cuts = 40
-
-// A crowded drawing fits across A4, with a margin for numbers.
-const widest = 640.0
-const tallest = 480.0
-const margin = 17.0
-
-// drawing.css has the sizes of the numbers and letters that these make room for.
+// A number's circle, and a line of a label, at the sizes that drawing.css gives them.
 const radius = 7.5
 const line_height = 10.0
-const room_for_name = 90.0
-const room_for_turned = 42.0
+
+// How far a number may reach beyond the board. cutting_plan.css and bench.css leave room for that.
+const margin = 17.0
 
 // A cut is drawn at least a pixel wide, which can move its number by this much.
 const play = 0.5
@@ -39,23 +32,11 @@ pub data Number { x: F64, y: F64, is_off_cut: Bool }
 // The labels and numbers are in the order of the layout's parts and cuts.
 pub data Arrangement { length: F64, is_crowded: Bool, labels: List<Label>, numbers: List<Number> }
 
-// For a drawing that will be at least this long or this tall. It's none if that's crowded.
-pub fn arrange(layout: Layout, length: F64, height: F64) -> Arrangement? {
-  if layout.cuts.size > most_plain_cuts { return none }
-  arrange_in(layout, length, height, false)
-}
-
-// It's none unless the drawing is crowded, and yet has few enough cuts to number.
-pub fn arrange_crowded(layout: Layout) -> Arrangement? {
-  if not most_plain_cuts < layout.cuts.size <= most_numbered_cuts { return none }
-  arrange_in(layout, widest, tallest, true)
-}
-
 // A drawing that's too small for its numbers is made larger.
-fn arrange_in(layout: Layout, length: F64, height: F64, is_crowded: Bool) -> Arrangement {
-  var scale = min(length / F64(layout.board.length), height / F64(layout.board.width))
+pub fn arrange(layout: Layout, room: Room) -> Arrangement {
+  var scale = min(room.length / F64(layout.board.length), room.height / F64(layout.board.width))
   loop {
-    if at_scale(layout, scale, is_crowded) is some(found) { return found }
+    if at_scale(layout, scale, room.is_crowded) is some(found) { return found }
     scale *= 1.2
   }
 }
@@ -64,7 +45,7 @@ fn at_scale(layout: Layout, scale: F64, is_crowded: Bool) -> Arrangement? {
   labels = layout.placements.map(placed => label_for(placed, scale))
   var space = Space {
     board: patch_of(layout.board.rect(), scale),
-    has_side_margins: is_crowded,
+    is_crowded,
     lines: layout.cuts.map(cut => line_of(cut, layout.kerf, scale)),
   }
 
@@ -85,26 +66,37 @@ fn at_scale(layout: Layout, scale: F64, is_crowded: Bool) -> Arrangement? {
   Arrangement { length: space.board.length, is_crowded, labels, numbers }
 }
 
+// ---- Labels
+
+// A size such as "720 × 560" takes this much for each character, less a little since its spaces are
+// narrow. The name and ", turned" are given about this much more.
+const character_length = 6.0
+const narrow_spaces = 5.0
+const most_for_name = 90.0
+const least_for_name = 40.0
+const room_for_turned = 42.0
+
+// A name above a size takes two lines and their spacing, and needs a little wood on either side.
+const stacked_height = 2.6 * line_height
+const width_to_stack = 3.0 * line_height + 4.0
+
+// A name stops short of the part's ends, to leave room for numbers there. A thin part has no room
+// above or below its label, so it leaves more.
+const stacked_ends = 2.0 * radius
+const in_a_row_ends = 6.0 * radius
+
 // Where there's no room for both, the size is kept and the name goes.
 fn label_for(placed: Placement, scale: F64) -> Label {
   Patch { length, width, .. } = patch_of(placed.rect, scale)
-  size = 6.0 * F64(placed.piece.extent.label().char_count()) - 5.0
-  roomy = min(length - 6.0 * radius, size + room_for_name)
-  if length >= size and width >= 3.0 * line_height + 4.0 {
-    stacked = max(size, min(length - 2.0 * radius, size + room_for_name))
-    Label {
-      lettering: :stacked,
-      length: stacked,
-      width: 2.6 * line_height,
-      says_turned: stacked >= size + room_for_turned,
-    }
-  } else if width >= line_height and roomy >= size + 40.0 {
-    Label {
-      lettering: :in_a_row,
-      length: roomy,
-      width: line_height,
-      says_turned: roomy >= size + room_for_turned,
-    }
+  size = character_length * F64(placed.piece.extent.label().char_count()) - narrow_spaces
+  stacked = max(size, min(length - stacked_ends, size + most_for_name))
+  in_a_row = min(length - in_a_row_ends, size + most_for_name)
+  if length >= size and width >= width_to_stack {
+    says_turned = stacked >= size + room_for_turned
+    Label { lettering: :stacked, length: stacked, width: stacked_height, says_turned }
+  } else if width >= line_height and in_a_row >= size + least_for_name {
+    says_turned = in_a_row >= size + room_for_turned
+    Label { lettering: :in_a_row, length: in_a_row, width: line_height, says_turned }
   } else if width >= line_height and length >= size {
     Label { lettering: :size_only, length: size, width: line_height }
   } else if length >= line_height and width >= size {
@@ -113,6 +105,8 @@ fn label_for(placed: Placement, scale: F64) -> Label {
     Label { lettering: :blank }
   }
 }
+
+// ---- Numbers
 
 // A rectangle about its middle. A cut's is a line, and a number's is a point.
 data Patch { x: F64, y: F64, length: F64 = 0.0, width: F64 = 0.0 }
@@ -149,7 +143,8 @@ fn span(cut: Cut) -> Int {
 
 data Space {
   board: Patch,
-  has_side_margins: Bool,
+  // Only a crowded drawing has a margin at its ends, as well as above and below.
+  is_crowded: Bool,
   lines: List<Patch>,
   labels: List<Patch> = [],
   taken: List<Patch> = [],
@@ -157,7 +152,7 @@ data Space {
 
 fn Space.is_free(self, spot: Patch) -> Bool {
   @board.is_within(margin - radius, spot)
-    and (@has_side_margins or (spot.x - @board.x).abs() <= @board.length / 2.0 + play)
+    and (@is_crowded or (spot.x - @board.x).abs() <= @board.length / 2.0 + play)
     and not @taken.any(it => it.is_within(2.0 * radius + play, spot))
     and not @labels.any(it => it.is_within(radius + play, spot))
 }
