@@ -20,7 +20,6 @@
 .board > div { position: absolute; }
 
 .part {
-  container: part / size;
   display: grid;
   place-items: center;
   overflow: hidden;
@@ -28,42 +27,10 @@
   outline-offset: -1px;
 }
 
-.part span {
-  display: flex;
-  flex-direction: column;
-  max-width: 94cqw;
-  font-size: 0.8rem;
-  line-height: 1.2;
-  text-align: center;
-}
-
-.part b, .part small {
-  display: block;
-  overflow: hidden;
-  white-space: nowrap;
-  text-overflow: ellipsis;
-}
-
-.part small { color: inherit; font-size: 0.9em; font-variant-numeric: tabular-nums; }
-
-@container part (height < 34px) {
-  .part span { flex-direction: row; gap: 0.5em; align-items: baseline; font-size: 0.68rem; }
-  .part small { flex: none; }
-}
-
-@container part (height < 34px) and (width < 120px) { .part small { font-size: 0; } }
-@container part (width < 110px) { .part em { font-size: 0; } }
-@container part (width < 90px) { .part span { font-size: 0.68rem; } }
-
-@container part (width < 56px) and (height > 56px) {
-  .part span { writing-mode: vertical-rl; max-width: none; max-height: 94cqh; }
-}
-
-@container part (width < 28px) { .part small { font-size: 0; } }
-
-@container part (height < 12px) or (width < 14px) or ((width < 48px) and (height <= 56px)) {
-  .part span { font-size: 0; }
-}
+.part span { display: flex; flex-direction: column; line-height: 1.2; text-align: center; }
+.part b, .part small { display: block; white-space: nowrap; text-overflow: ellipsis; }
+.part b { overflow: hidden; }
+.part small { color: inherit; font-variant-numeric: tabular-nums; }
 
 .cut { min-width: 1px; min-height: 1px; background: var(--cut-color, #3b2410); }
 .cut.lit { z-index: 2; background: var(--ember); box-shadow: 0 0 0 1.5px var(--ember); }
@@ -74,35 +41,32 @@
   z-index: 3;
   display: grid;
   place-items: center;
-  width: 1.15rem;
-  height: 1.15rem;
   translate: -50% -50%;
   border-radius: 50%;
   background: #3b2410;
   color: #fff;
-  font: 600 0.68rem/1 var(--font-sans);
+  font: 600 1em/1 var(--font-sans);
 }
 
-.rip i { top: 50%; }
-.crosscut i { left: 50%; }
 .lit i { background: var(--ember); }
 
-/* arranging.stet has found room for everything here, on a board of --length pixels. One of those is
-   now --step long. Letters and numbers never grow by more than that, so they keep their distance. */
+/* ---- An arranged drawing, which numbers every cut
+
+   arranging.stet has found room for everything here, on a board of --length pixels. One of those is
+   now --step long. Letters and numbers never grow by more than that, so they keep their distance.
+   It counts on the sizes below that are in --px. */
 .arranged { container-type: inline-size; }
 .arranged > div { --step: calc(100cqw / var(--length)); --px: min(var(--step), 0.075rem); }
 .board.crowded { width: calc(var(--length) * 0.0625rem); }
-.arranged .part { container: none; }
 
 .arranged .part span {
   align-items: stretch;
   justify-content: center;
   width: calc(var(--length) * var(--step));
-  max-width: none;
   font-size: calc(11 * var(--px));
 }
 
-.arranged .part small { flex: none; overflow: visible; font-size: calc(10 * var(--px)); }
+.arranged .part small { flex: none; font-size: calc(10 * var(--px)); }
 .arranged .part span:not(.stacked) { line-height: 1; }
 .arranged .part .in_a_row { flex-direction: row; gap: 0.4em; align-items: baseline; }
 .arranged .part .terse em { font-size: 0; }
@@ -138,3 +102,43 @@
   border-radius: 50%;
   background: var(--ember);
 }
+
+/* ---- An unarranged drawing, which numbers only the cut that's lit
+
+   With no numbers to keep clear of, each label goes by the size of its own part. */
+.unarranged .part { container: part / size; }
+.unarranged .part span { max-width: 94cqw; font-size: 0.8rem; }
+.unarranged .part small { overflow: hidden; font-size: 0.9em; }
+
+@container part (height < 34px) {
+  .unarranged .part span { flex-direction: row; gap: 0.5em; align-items: baseline; font-size: 0.68rem; }
+  .unarranged .part small { flex: none; }
+}
+
+@container part (height < 34px) and (width < 120px) {
+  .unarranged .part small { font-size: 0; }
+}
+
+@container part (width < 110px) {
+  .unarranged .part em { font-size: 0; }
+}
+
+@container part (width < 90px) {
+  .unarranged .part span { font-size: 0.68rem; }
+}
+
+@container part (width < 56px) and (height > 56px) {
+  .unarranged .part span { writing-mode: vertical-rl; max-width: none; max-height: 94cqh; }
+}
+
+@container part (width < 28px) {
+  .unarranged .part small { font-size: 0; }
+}
+
+@container part (height < 12px) or (width < 14px) or ((width < 48px) and (height <= 56px)) {
+  .unarranged .part span { font-size: 0; }
+}
+
+.unarranged .cut i { width: 1.15rem; height: 1.15rem; font-size: 0.68rem; }
+.unarranged .rip i { top: 50%; }
+.unarranged .crosscut i { left: 50%; }

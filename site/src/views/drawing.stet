@@ -1,6 +1,9 @@
 // A board drawn to scale, with its parts and its cuts. It's made of boxes and not of SVG, so that
-// the labels stay legible at any scale, and the style sheet can drop those that don't fit.
-// One that has an arrangement numbers all its cuts, and any other just the one that's lit.
+// the labels stay legible at any scale.
+//
+// Most drawings have an arrangement, which places a number on every cut and says how each part is
+// labelled. A partner's has none, and nor does one with too many cuts. Those number only the cut
+// that's lit, and drawing.css drops the labels that don't fit.
 import ../rules/geometry { Cut, Extent, Rect }
 import ../rules/layout { Layout }
 import ../rules/records { Tone }
@@ -19,6 +22,7 @@ pub view Drawing(
     class="board wood tone-{tone.name}"
     class.has-parts={not layout.placements.is_empty()}
     class.arranged={arrangement is not none}
+    class.unarranged={arrangement is none}
     class.crowded={arrangement?.is_crowded else false}
     role="img"
     aria-label={describe(layout)}
