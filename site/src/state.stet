@@ -59,7 +59,7 @@ pub fn change(make_change: pure fn(edit Workshop) fails Refusal) -> ignorable Bo
     make_change(edit saved)
     was
   }) catch refusal {
-    toasts.show(explain(refusal), kind: :error, duration: 10s)
+    toasts.show(wording.refused(refusal), kind: :error, duration: 10s)
     return false
   }
 
@@ -78,23 +78,6 @@ pub fn correct(make_change: pure fn(edit Workshop) fails Refusal) -> ignorable B
   }
 
   true
-}
-
-pub table explain(refusal: Refusal) -> Text {
-  :gone                => "That has been removed in the meantime, so nothing was changed."
-  :changed             => "Another tab has changed that, so this wasn't saved. Close it and open it again."
-  :in_use              => "Some parts or offcuts are made of this, so it has to stay."
-  :would_relabel       => "Another tab has just added an offcut of this, or sawn a board, so it wasn't saved. Try again."
-  :already_reserved    => "That offcut is already reserved."
-  :unsuitable          => "That layout no longer suits the offcut, so nothing was reserved."
-  :parts_taken         => "Some of those parts are already reserved from another offcut, or cut."
-  :redrawn             => "Another tab has sawn or redrawn that, so nothing was changed. Look at the plan again."
-  :cut_is_changed      => "Some of these are cut, so their size, grain and material can't change. Lower the quantity to the number cut, and add the new part as another line."
-  :cut_is_removed      => "Some of these are cut, so the line has to stay. Lower its quantity to the number cut instead."
-  :fewer_than_cut(cut) => "{cut} of these are cut, so the quantity can't be lower. Enter {cut} or more."
-  :nothing_to_switch   => "This kitchen no longer has any parts in that material, so there's nothing to switch."
-  :cut_is_switched     => "Some of these parts are cut, so they can't all be switched. Edit each line that has none cut instead."
-  :not_as_previewed    => "Another tab has just changed what that would do, so nothing was switched. Look at the form again."
 }
 
 pub live can_undo = @history.can_undo()

@@ -1,13 +1,16 @@
-// The sentences in which the page gives its advice.
+// The sentences in which the page gives its advice, its news and its refusals.
 import locale
 import ./rules/advice { Miss }
 import ./rules/boards
+import ./rules/geometry { max_mm }
 import ./rules/heaps
 import ./rules/layout { Piece }
+import ./rules/pasted_list { Fault }
 import ./rules/quote { Quote }
-import ./rules/records { Board, Material, Pile }
+import ./rules/records { Board, Material, Pile, max_price, max_quantity, max_thickness }
 import ./rules/suggestions { Suggestion }
 import ./rules/switching { Preview }
+import ./rules/workshop { Refusal }
 import ./state
 
 pub fn numbers(offcuts: [Int]) -> Text { locale.list(offcuts.map(id => "No. {id}")) }
@@ -54,7 +57,7 @@ pub fn holding_oversize(offcuts: [Int]) -> Text {
   "{numbers(offcuts)} could make a part that can't come from new wood."
 }
 
-pub fn worth_rescuing(scrap: [Int]) -> Text {
+pub fn before_burning(scrap: [Int]) -> Text {
   needed = scrap.filter(id => state.makes_oversize(id))
   savers = scrap.filter(id => not state.makes_oversize(id))
   var sentences = List<Text>()
@@ -138,4 +141,47 @@ pub fn finishing(kitchen: Int, remaining: Int) -> Text {
 
   if not used.is_empty() { text += " {numbers(used)} will leave the rack." }
   text
+}
+
+// ---- Refusals
+
+pub table refused(refusal: Refusal) -> Text {
+  :gone                => "That has been removed in the meantime, so nothing was changed."
+  :changed             => "Another tab has changed that, so this wasn't saved. Close it and open it again."
+  :in_use              => "Some parts or offcuts are made of this, so it has to stay."
+  :would_relabel       => "Another tab has just added an offcut of this, or sawn a board, so it wasn't saved. Try again."
+  :already_reserved    => "That offcut is already reserved."
+  :unsuitable          => "That layout no longer suits the offcut, so nothing was reserved."
+  :parts_taken         => "Some of those parts are already reserved from another offcut, or cut."
+  :redrawn             => "Another tab has sawn or redrawn that, so nothing was changed. Look at the plan again."
+  :cut_is_changed      => "Some of these are cut, so their size, grain and material can't change. Lower the quantity to the number cut, and add the new part as another line."
+  :cut_is_removed      => "Some of these are cut, so the line has to stay. Lower its quantity to the number cut instead."
+  :fewer_than_cut(cut) => "{cut} of these are cut, so the quantity can't be lower. Enter {cut} or more."
+  :nothing_to_switch   => "This kitchen no longer has any parts in that material, so there's nothing to switch."
+  :cut_is_switched     => "Some of these parts are cut, so they can't all be switched. Edit each line that has none cut instead."
+  :not_as_previewed    => "Another tab has just changed what that would do, so nothing was switched. Look at the form again."
+}
+
+// What each kind of number may be. The limits are those of its type.
+const sizes: Text = "whole millimetres, from 1 to {max_mm.with_commas()}"
+const quantities: Text = "from 1 to {max_quantity}"
+
+pub const size_allowed: Text = "Enter {sizes}."
+pub const quantity_allowed: Text = "Enter a whole number, {quantities}."
+
+pub const thickness_allowed: Text =
+  "Enter millimetres from 0.1 to {max_thickness}, with at most one decimal place."
+
+pub const price_allowed: Text =
+  "Enter a price from 0 to {max_price.with_commas()}, with at most two decimal places."
+
+// This follows "Line 2", for a line of a pasted list.
+pub table pasted_fault(fault: Fault) -> Text {
+  :shape    => "needs a name, a quantity, a length and a width"
+  :quantity => "needs a quantity {quantities}, as a whole number"
+  :size     => "needs sizes in {sizes}"
+  :material => "names a material that isn't under Workshop"
+  :grain    => "has a grain that isn't “along” or “either way”"
+  :extra    => "has more columns than name, quantity, length, width, material and grain"
+  :heading  => "isn't a part, or a heading of name, quantity, length and width, in that order and in mm"
 }

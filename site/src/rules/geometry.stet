@@ -4,11 +4,11 @@
 pub const max_mm = 10_000
 pub const max_kerf = 12
 
-pub type Mm = Int where 1 <= it <= max_mm, "Enter whole millimetres, from 1 to 10,000."
+pub type Mm = Int where 1 <= it <= max_mm
 pub type Offset = Int where 0 <= it <= max_mm
 
 // The width of the wood that one pass of the saw turns to dust.
-pub type Kerf = Int where 1 <= it <= max_kerf, "Enter whole millimetres, from 1 to 12."
+pub type Kerf = Int where 1 <= it <= max_kerf
 
 pub data Extent { length: Mm, width: Mm }
 

@@ -6,15 +6,8 @@ import ./geometry { Extent, Mm }
 import ./layout { Grain }
 import ./records { Material, Part, Quantity }
 
-pub table Fault | advice: Str {
-  shape         | "needs a name, a quantity, a length and a width"
-  quantity      | "needs a quantity from 1 to 200, as a whole number"
-  size          | "needs sizes in whole millimetres, from 1 to 10,000"
-  material      | "names a material that isn't under Workshop"
-  grain         | "has a grain that isn't “along” or “either way”"
-  extra         | "has more columns than name, quantity, length, width, material and grain"
-  heading       | "isn't a part, or a heading of name, quantity, length and width, in that order and in mm"
-}
+// What's wrong with a line. wording.stet says it.
+pub type Fault = shape | quantity | size | material | grain | extra | heading
 
 pub data Problem { line: Int, fault: Fault }
 pub data Pasted { parts: List<Part> = [], problems: List<Problem> = [] }

@@ -4,12 +4,14 @@ import ./geometry { Extent }
 import ./layout { Grain, Layout, Piece }
 import ./purchase { Supply }
 
-pub type Money = Decimal(2)
-pub type Price = Money where 0 <= it <= 100_000, "Enter a price from 0 to 100,000."
-pub type Thickness = Decimal(1) where 0 < it <= 300, "Enter a thickness up to 300 mm."
-
+pub const max_price = 100_000
+pub const max_thickness = 300
 pub const max_quantity = 200
-pub type Quantity = Int where 1 <= it <= max_quantity, "Enter a quantity from 1 to 200."
+
+pub type Money = Decimal(2)
+pub type Price = Money where 0 <= it <= max_price
+pub type Thickness = Decimal(1) where 0 < it <= max_thickness
+pub type Quantity = Int where 1 <= it <= max_quantity
 
 pub table Form | one: Str | many: Str {
   sheet        | "sheet"  | "sheets"

@@ -80,7 +80,11 @@ view BoardPlan(board: Board, is_sawn: Bool) {
         "Sawn"
       </button>
     }
-    <div class="to-scale" style.--share={rooms.share_of_column(board)} style.--least={@arrangement?.length}>
+    <div
+      class="to-scale"
+      style.--share={rooms.share_of_column(board)}
+      style.--least={@arrangement?.length}
+    >
       <Drawing layout={layout} tone={material.tone} lit_cut={@lit_cut} arrangement={@arrangement}/>
     </div>
     <Cuts layout={layout} lit_cut={edit @lit_cut}/>

@@ -3,6 +3,7 @@ import browser
 import widgets/dialog
 import ../rules/geometry { Extent, Mm }
 import ../state
+import ../wording
 
 // A stray click beside it doesn't close it, so a form that's half filled in isn't lost.
 pub view FormDialog(title: Str, children: view(), on.submit, on.close) {
@@ -52,11 +53,9 @@ pub view NumberField(label: Str, allowed: Str, is_valid: Bool, children: view())
   </div>
 }
 
-const sizes = "Enter whole millimetres, from 1 to 10,000."
-
 pub view SizeFields(edit length: Mm?, edit width: Mm?, autofocus: Bool = false) {
   <div class="pair">
-    <NumberField label="Length in mm" allowed={sizes} is_valid={@length is not none}>
+    <NumberField label="Length in mm" allowed={wording.size_allowed} is_valid={@length is not none}>
       <input
         id="length"
         required
@@ -66,7 +65,7 @@ pub view SizeFields(edit length: Mm?, edit width: Mm?, autofocus: Bool = false) 
         value={edit @length}
       />
     </NumberField>
-    <NumberField label="Width in mm" allowed={sizes} is_valid={@width is not none}>
+    <NumberField label="Width in mm" allowed={wording.size_allowed} is_valid={@width is not none}>
       <input required inputmode="numeric" autocomplete="off" value={edit @width}/>
     </NumberField>
     <small class="muted">"The length is the side that runs along the grain."</small>

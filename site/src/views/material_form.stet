@@ -4,6 +4,7 @@ import ../rules/geometry { Mm }
 import ../rules/records { Form, Material, Price, Thickness, Tone }
 import ../rules/workshop { Refusal, Relabelled, ensure_unchanged }
 import ../state
+import ../wording
 import ./form_parts { FormDialog, NameField, NumberField, SizeFields, extent_of }
 
 // What he means by a new thickness, when there are offcuts or sawn boards of the old one.
@@ -75,7 +76,7 @@ pub view MaterialForm(id: Int?, on.close) {
       <NameField name={edit @name} example="birch ply"/>
       <NumberField
         label="Thickness in mm"
-        allowed="Enter millimetres from 0.1 to 300, with at most one decimal place."
+        allowed={wording.thickness_allowed}
         is_valid={@thickness is not none}
       >
         <input required inputmode="decimal" value={edit @thickness}/>
@@ -90,7 +91,7 @@ pub view MaterialForm(id: Int?, on.close) {
       </label>
       <NumberField
         label="Price of one"
-        allowed="Enter a price from 0 to 100,000, with at most two decimal places."
+        allowed={wording.price_allowed}
         is_valid={@price is not none}
       >
         <input required inputmode="decimal" value={edit @price}/>

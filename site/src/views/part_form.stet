@@ -4,6 +4,7 @@ import ../rules/geometry { Mm }
 import ../rules/records { Part, Quantity }
 import ../rules/workshop { ensure_unchanged }
 import ../state
+import ../wording
 import ./form_parts { FormDialog, MaterialField, NameField, NumberField, SizeFields, extent_of }
 
 // `id` is none for a new part.
@@ -61,7 +62,7 @@ pub view PartForm(kitchen: Int, id: Int?, on.close) {
       <NameField name={edit @name} example="Wall shelf"/>
       <NumberField
         label="Quantity"
-        allowed="Enter a whole number, from 1 to 200."
+        allowed={wording.quantity_allowed}
         is_valid={@quantity is not none}
       >
         <input required inputmode="numeric" value={edit @quantity}/>

@@ -2,6 +2,7 @@
 import widgets/toasts
 import ../rules/pasted_list { Pasted }
 import ../state
+import ../wording
 import ./form_parts { FormDialog, MaterialField }
 
 const example = "Base side, 6, 720, 560\nDoor stile, 10, 716, 70, 20 mm oak\nBack, 3, 716, 596, 9 mm spruce ply, either way"
@@ -46,7 +47,7 @@ pub view PasteForm(kitchen: Int, on.close) {
     <MaterialField label="Material, where a line has none" material={edit @material}/>
     <div class="problems danger" role="status">
       for problem in @pasted.problems[..min(4, @pasted.problems.size)] key problem.line {
-        <p>"Line {problem.line} {problem.fault.advice}."</p>
+        <p>"Line {problem.line} {wording.pasted_fault(problem.fault)}."</p>
       }
     </div>
     <footer>

@@ -66,7 +66,7 @@ action empty_scrap_pile() {
   if not valuable.is_empty() {
     if not await dialog.confirm(
       "Empty the scrap pile?",
-      detail: wording.worth_rescuing(valuable),
+      detail: wording.before_burning(valuable),
       accept: "Empty it",
       is_destructive: true,
     ) {

@@ -59,7 +59,7 @@ fn look_ahead(kitchen: Int, from: Int?, to: Int?) -> Outlook {
 
   switch = Switch {
     kitchen,
-    from: from else return :refused(state.explain(:nothing_to_switch)),
+    from: from else return :refused(wording.refused(:nothing_to_switch)),
     to: to else return :refused("There's no other material to switch to."),
   }
 
@@ -68,7 +68,7 @@ fn look_ahead(kitchen: Int, from: Int?, to: Int?) -> Outlook {
       return :refused("Another tab has removed the material that you chose.")
     }
 
-    return :refused(state.explain(refusal))
+    return :refused(wording.refused(refusal))
   }
 
   :ready(switch, shown)

@@ -160,7 +160,7 @@ test "he's told that cut parts can't be switched, and can switch another materia
   saw(edit shop, :new(1))
   tab = open_workshop(shop)
   open_form(tab)
-  expect outlook(tab) == [state.explain(:cut_is_switched)] and tab.is_disabled("Switch")
+  expect outlook(tab) == [wording.refused(:cut_is_switched)] and tab.is_disabled("Switch")
 
   tab.type("From", "20 mm oak")
   tab.type("To", "20 mm walnut")
@@ -193,7 +193,7 @@ test "a cost that's out of date isn't confirmed, and he's shown the new one" {
   save_elsewhere(tab, shop, is_heard: false)
   expect outlook(tab) == ["£230.00", "£118.00"]
   tab.click("Switch")
-  expect saved_in(tab) == shop and tab.is_visible(state.explain(:not_as_previewed))
+  expect saved_in(tab) == shop and tab.is_visible(wording.refused(:not_as_previewed))
   expect outlook(tab) == ["£326.00", "£158.00"]
   tab.click("Switch")
   expect cost(tab) == ["£158.00"]
