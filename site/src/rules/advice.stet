@@ -125,8 +125,6 @@ pub fn advise_remembering(
         == (shop.offcuts.has(other) and not shop.reservations.has(other) and not _rest.has(other))
     }
 
-    invariant every other, given in advice { given.is_sound(other, shop, lines) }
-
     if not shop.reservations.has(id) { advice[id] = advise_alone(id, shop, lines, edit trials) }
   }
 

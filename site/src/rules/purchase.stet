@@ -227,7 +227,6 @@ fn Purchase.drop_idle_cuts(edit self) {
     invariant every piece: Piece { @copies(piece) == (old self).copies(piece) }
 
     if @sheets[i].has_idle_cut() and @sheets[i].sawn_again(@board, @kerf) is some(redrawn) {
-      prove every piece: Piece { redrawn.copies(piece) == copies_in(redrawn.pieces(), piece) }
       @sheets[i] = redrawn
     }
   }

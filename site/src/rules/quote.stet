@@ -214,8 +214,6 @@ fn pieces_needed(parts: Map<Int, Part>, line_id: LineId) -> List<Piece> {
 
   var pieces = List<Piece>()
   for id, part in parts {
-    invariant pieces == parts.entry_list()[..parts.size - _rest.size()]
-      .flat_map(it => pieces_of(it.key, it.value, line_id))
     invariant every piece: Piece {
       copies_in(pieces, piece)
         == if _rest.has(piece.part) { 0 } else { copies_listed(parts, line_id, piece) }

@@ -12,14 +12,16 @@ proof fn every_copy_is_counted(shop: Workshop, line_id: LineId, piece: Piece) {
   require copies_listed(shop.parts, line_id, piece) > 0
   claim shop.copies_taken(piece.part) == copies_on_boards(shop, line_id, piece)
 
-  prove piece == shop.parts[piece.part].piece(piece.part)
-
   workshop.cut_from_its_own_boards(shop, line_id, piece)
+  // So the copies that are cut are all on this line's sawn boards.
   prove workshop.copies_cut(shop.sawn, piece.part)
     == shop.sawn_on(line_id).sum(it => it.layout.copies(piece))
+
   workshop.reserved_from_its_own_boards(shop, line_id, piece)
+  // And those that are reserved are all on its offcuts.
   prove workshop.copies_reserved(shop.reservations, piece.part)
     == shop.booked(line_id).sum(it => it.supply.layout.copies(piece))
+
   printed_or_not(shop.booked(line_id), shop.printouts.get(line_id), piece)
 }
 
@@ -70,7 +72,6 @@ pub proof fn new_ones_come_last(
   claim unprinted(now, line_id) == unprinted(before, line_id) + added
 
   spec printout = before.printouts.get(line_id)
-  filter_none(added, it => is_printed(it, printout))
   filter_all(added, it => not is_printed(it, printout))
 }
 

@@ -81,10 +81,6 @@ pub proof fn sound_advice_is_open(suggestion: Suggestion, shop: Workshop, line: 
   }
 
   prove every supply in supplies {
-    every placed in supply.layout.placements { line.purchase.copies(placed.piece) > 0 }
-  }
-
-  prove every supply in supplies {
     every placed in supply.layout.placements {
       quote.copies_listed(shop.parts, line.id, placed.piece) > 0
     }
