@@ -13,11 +13,13 @@ proof fn every_copy_is_counted(shop: Workshop, line_id: LineId, piece: Piece) {
   claim shop.copies_taken(piece.part) == copies_on_boards(shop, line_id, piece)
 
   workshop.cut_from_its_own_boards(shop, line_id, piece)
+
   // So the copies that are cut are all on this line's sawn boards.
   prove workshop.copies_cut(shop.sawn, piece.part)
     == shop.sawn_on(line_id).sum(it => it.layout.copies(piece))
 
   workshop.reserved_from_its_own_boards(shop, line_id, piece)
+
   // And those that are reserved are all on its offcuts.
   prove workshop.copies_reserved(shop.reservations, piece.part)
     == shop.booked(line_id).sum(it => it.supply.layout.copies(piece))
